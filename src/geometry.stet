@@ -1,0 +1,81 @@
+// Rectangles and offsets, in pixels. The origin is at the top left, and y runs down.
+
+// A distance to the right and down. Negative numbers go left and up.
+pub data Offset { dx: Int = 0, dy: Int = 0 }
+
+pub fn Offset.reversed(self) -> Offset { Offset { dx: -@dx, dy: -@dy } }
+
+// The pixels in `x..x + width` and `y..y + height`.
+pub data Rect { x: Int, y: Int, width: Size, height: Size }
+
+pub Rect is Shown {
+  fn text(self) -> Text { "{@width}x{@height} at ({@x}, {@y})" }
+}
+
+pub const nowhere = Rect { x: 0, y: 0, width: 0, height: 0 }
+
+pub fn Rect.new(x: Int, y: Int, width: Size, height: Size) -> Rect { Rect { x, y, width, height } }
+
+// Returns the rectangle with these edges, which is empty if they meet or cross.
+pub fn Rect.between(left: Int, top: Int, right: Int, bottom: Int) -> Rect {
+  if left < right and top < bottom { Rect(left, top, right - left, bottom - top) } else { nowhere }
+}
+
+// The first column and the first row that are past the rectangle.
+pub fn Rect.right(self) -> Int { @x + @width }
+pub fn Rect.bottom(self) -> Int { @y + @height }
+
+pub fn Rect.is_empty(self) -> Bool { @width == 0 or @height == 0 }
+
+pub fn Rect.has(self, x: Int, y: Int) -> Bool {
+  @x <= x and x < @right() and @y <= y and y < @bottom()
+}
+
+pub fn Rect.encloses(self, other: Rect) -> Bool { other.is_empty() or @overlap(other) == other }
+
+pub fn Rect.shifted(self, offset: Offset) -> Rect {
+  Rect(@x + offset.dx, @y + offset.dy, @width, @height)
+}
+
+pub fn Rect.grown(self, margin: Size) -> Rect {
+  Rect(@x - margin, @y - margin, @width + 2 * margin, @height + 2 * margin)
+}
+
+// Returns the pixels that are in both rectangles.
+pub fn Rect.overlap(self, other: Rect) -> Rect {
+  // This comes first, since the far edge of a very distant `other` may not fit in an Int.
+  if other.x >= @right() or other.y >= @bottom() { return nowhere }
+
+  Rect.between(
+    max(@x, other.x),
+    max(@y, other.y),
+    min(@right(), other.right()),
+    min(@bottom(), other.bottom()),
+  )
+}
+
+// Returns the smallest rectangle that encloses both.
+pub fn Rect.hull(self, other: Rect) -> Rect {
+  if @is_empty() { return other }
+  if other.is_empty() { return self }
+
+  Rect.between(
+    min(@x, other.x),
+    min(@y, other.y),
+    max(@right(), other.right()),
+    max(@bottom(), other.bottom()),
+  )
+}
+
+// Returns what's above, below, left of and right of a hole. Any of them may be empty.
+pub fn Rect.without(self, hole: Rect) -> [Rect; 4] {
+  cut = @overlap(hole)
+  if cut.is_empty() { return [self, nowhere, nowhere, nowhere] }
+
+  [
+    Rect.between(@x, @y, @right(), cut.y),
+    Rect.between(@x, cut.bottom(), @right(), @bottom()),
+    Rect.between(@x, cut.y, cut.x, cut.bottom()),
+    Rect.between(cut.right(), cut.y, @right(), cut.bottom()),
+  ]
+}

@@ -1,0 +1,103 @@
+// Pictures in memory, and their colors.
+import ./geometry { Rect }
+
+pub data Color { red: u8, green: u8, blue: u8, alpha: u8 }
+
+pub fn Color.new(red: u8, green: u8, blue: u8, alpha: u8 = 255) -> Color {
+  Color { red, green, blue, alpha }
+}
+
+pub fn Color.channels(self) -> [u8; 4] { [@red, @green, @blue, @alpha] }
+
+// The largest difference in any one channel. This is what a color tolerance limits.
+pub fn Color.distance(self, other: Color) -> u8 {
+  max(
+    max(apart(@red, other.red), apart(@green, other.green)),
+    max(apart(@blue, other.blue), apart(@alpha, other.alpha)),
+  )
+}
+
+fn apart(a: u8, b: u8) -> u8 { max(a, b) - min(a, b) }
+
+pub type GridError =
+  | no_pixels(width: Int, height: Int)
+  | wrong_byte_count(width: Int, height: Int, pixel_size: Int, given: Int)
+
+pub GridError is Shown {
+  fn text(self) -> Text {
+    match self {
+      :no_pixels(width, height) => "a {width}x{height} grid has no pixels"
+      :wrong_byte_count(width, height, pixel_size, given) =>
+        "{given} bytes aren't {width}x{height} pixels of {pixel_size} bytes each"
+    }
+  }
+}
+
+// A picture with at least one pixel. The pixel at (x, y) is `rows[y][x]`.
+pub type Grid {
+  pub readonly width: Size,
+  pub readonly height: Size,
+  pub readonly rows: List<List<Color>>,
+}
+  claim @width > 0 and @height > 0
+  claim @rows.size == @height and every row in @rows { row.size == @width }
+
+pub fn Grid.filled(width: Int, height: Int, color: Color) -> Grid fails GridError {
+  check_size(width, height)
+  Grid { width, height, rows: List.filled(height, List.filled(width, color)) }
+}
+
+// Reads pixels of four bytes each, row by row from the top, with no padding between rows.
+pub fn Grid.from_rgba(width: Int, height: Int, bytes: [u8]) -> Grid fails GridError {
+  decode(width, height, bytes, 4)
+}
+
+// The same, for opaque pixels of three bytes each.
+pub fn Grid.from_rgb(width: Int, height: Int, bytes: [u8]) -> Grid fails GridError {
+  decode(width, height, bytes, 3)
+}
+
+fn decode(width: Int, height: Int, bytes: [u8], pixel_size: Int) -> Grid {
+  require 3 <= pixel_size <= 4
+
+  check_size(width, height)
+  if width.checked_mul(height)?.checked_mul(pixel_size) != bytes.size {
+    fail GridError.wrong_byte_count(width, height, pixel_size, bytes.size)
+  }
+
+  rows = List.filled_by(height, y => List.filled_by(width, x => {
+    at = (y * width + x) * pixel_size
+    Color(
+      bytes[at],
+      bytes[at + 1],
+      bytes[at + 2],
+      if pixel_size == 4 { bytes[at + 3] } else { 255 },
+    )
+  }))
+
+  Grid { width, height, rows }
+}
+
+// An empty screenshot comes from a capture that went wrong, and two of them would pass as equal.
+fn check_size(width: Int, height: Int) {
+  if width < 1 or height < 1 { fail GridError.no_pixels(width, height) }
+}
+
+pub fn Grid.to_rgba(self) -> List<u8> {
+  var bytes = List<u8>()
+  for row in @rows {
+    for color in row { bytes.extend(color.channels()) }
+  }
+
+  bytes
+}
+
+pub fn Grid.bounds(self) -> Rect { Rect(0, 0, @width, @height) }
+
+// Paints the part of an area that's inside the grid.
+pub fn Grid.fill(edit self, area: Rect, color: Color) {
+  inside = @bounds().overlap(area)
+  for y in inside.y..inside.bottom() {
+    for x in inside.x..inside.right() { @rows[y][x] = color }
+  }
+}
