@@ -1,0 +1,22 @@
+// What a caller can choose about a comparison.
+import ./geometry { Rect }
+
+// An allowance that no picture can exceed.
+pub const unlimited: Size = 1 << 56
+
+// How many pixels of each class a comparison may have and still pass.
+pub data Allowance {
+  smoothing: Size = unlimited,
+  moved: Size = 0,
+  color: Size = 0,
+  content: Size = 0,
+}
+
+pub data Options {
+  // Two colors match if no channel differs by more than this.
+  color_tolerance: u8 = 0,
+
+  // Differences in these areas are masked. They may overlap, or reach outside the pictures.
+  ignore: List<Rect> = [],
+  allow: Allowance = Allowance {},
+}
