@@ -3,20 +3,24 @@
 
 pub module
 
+import ./src/explain { explain }
 import ./src/geometry
 import ./src/grid
 import ./src/marks as marking
 import ./src/options as choices
+import ./src/regions as sorting
 
 pub type Allowance = choices.Allowance
 pub type Color = grid.Color
 pub type Counts = marking.Counts
 pub type Grid = grid.Grid
 pub type GridError = grid.GridError
+pub type Kind = sorting.Kind
 pub type Mark = marking.Mark
 pub type Offset = geometry.Offset
 pub type Options = choices.Options
 pub type Rect = geometry.Rect
+pub type Region = sorting.Region
 pub type Verdict = marking.Verdict
 
 // Allows any number of pixels in a class.
@@ -26,6 +30,9 @@ pub data Report {
   verdict: Verdict,
   counts: Counts,
 
+  // From top to bottom, and then from left to right.
+  regions: List<Region>,
+
   // What became of the position (x, y) is `marks[y][x]`. It's as wide and as tall as the larger of
   // the two pictures in each direction.
   marks: List<List<Mark>>,
@@ -33,7 +40,9 @@ pub data Report {
 
 // Judges how `after` differs from `before`. The two needn't be the same size.
 pub fn compare(before: Grid, after: Grid, options: Options = Options {}) -> Report {
-  marks = marking.mark_differences(before, after, options)
+  var marks = marking.mark_differences(before, after, options)
+  findings = explain(before, after, marks, options)
+  regions = sorting.settle(edit marks, findings)
   counts = Counts.of(marks)
-  Report { verdict: counts.verdict(options.allow), counts, marks }
+  Report { verdict: counts.verdict(options.allow), counts, regions, marks }
 }

@@ -19,4 +19,7 @@ pub data Options {
   // Differences in these areas are masked. They may overlap, or reach outside the pictures.
   ignore: List<Rect> = [],
   allow: Allowance = Allowance {},
+
+  // Differences with at most this many pixels between them belong to one region.
+  merge_gap: Size = 4,
 }

@@ -1,5 +1,5 @@
 // Helpers that draw the pictures for the other tests.
-import shotjudge { Color, Grid, Rect }
+import shotjudge { Color, Grid, Kind, Rect, Report }
 
 pub const white = Color(255, 255, 255)
 pub const black = Color(0, 0, 0)
@@ -13,4 +13,8 @@ pub fn page(width: Int, height: Int, boxes: [(Rect, Color)] = []) -> Grid {
   var grid = Grid.filled(width, height, white)
   for (area, color) in boxes { grid.fill(area, color) }
   grid
+}
+
+pub fn found(report: Report) -> List<(Kind, Rect)> {
+  report.regions.map(region => (region.kind, region.area))
 }

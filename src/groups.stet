@@ -1,0 +1,82 @@
+// Gathers pixels that are near each other into groups.
+//
+// A set of pixels is kept as runs: rectangles one pixel tall, in reading order.
+import graph { UnionFind }
+import ./geometry { Rect, nowhere }
+
+// `area` is the smallest rectangle around the runs.
+pub data Group { area: Rect, runs: List<Rect> }
+
+pub fn pixel_count(runs: [Rect]) -> Int { runs.sum(run => run.width) }
+
+// Returns the pixels of some areas that pass a test, as runs.
+pub fn runs_where(areas: [Rect], is_wanted: fn(Int, Int) -> Bool) -> List<Rect> {
+  var runs = List<Rect>()
+  for area in areas {
+    end = area.right()
+    for y in area.y..area.bottom() {
+      var x = area.x
+      while x < end {
+        start = x
+        while x < end and is_wanted(x, y) { x += 1 }
+        if x > start { runs.push(Rect(start, y, x - start, 1)) }
+        x += 1
+      }
+    }
+  }
+
+  runs
+}
+
+// Two pixels share a group if at most `gap` columns and at most `gap` rows lie between them. The
+// groups come in the order of their first pixels.
+pub fn group_runs(runs: [Rect], gap: Size) -> List<Group> {
+  var sets = UnionFind.new()
+  lines = split_into_lines(runs)
+  for at, line in lines {
+    for i in line.first + 1..line.end {
+      if are_near(runs[i - 1], runs[i], gap) { _ = sets.union(i - 1, i) }
+    }
+
+    for above in reverse lines[..at] {
+      if line.y - above.y > gap + 1 { break }
+      join_lines(edit sets, runs, above, line, gap)
+    }
+  }
+
+  var groups = Map<Int, Group>()
+  for i, run in runs {
+    edit group = groups.get_or_insert(sets.find(i), Group { area: nowhere, runs: [] })
+    group.area = group.area.hull(run)
+    group.runs.push(run)
+  }
+
+  groups.values()
+}
+
+// The runs of row `y` are `runs[first..end]`.
+data Line { y: Int, first: Int, end: Int }
+
+fn split_into_lines(runs: [Rect]) -> List<Line> {
+  var lines = List<Line>(), first = 0
+  for row in runs.chunks_by(run => run.y) {
+    lines.push(Line { y: row[0].y, first, end: first + row.size })
+    first += row.size
+  }
+
+  lines
+}
+
+// Walks along two rows together. If a run that's left behind is near a later run of the other row,
+// so is that row's current run, so no link is lost.
+fn join_lines(edit sets: UnionFind, runs: [Rect], above: Line, below: Line, gap: Size) {
+  var i = above.first, j = below.first
+  while i < above.end and j < below.end {
+    if are_near(runs[i], runs[j], gap) { _ = sets.union(i, j) }
+    if runs[i].right() < runs[j].right() { i += 1 } else { j += 1 }
+  }
+}
+
+fn are_near(a: Rect, b: Rect, gap: Size) -> Bool {
+  a.x <= b.right() + gap and b.x <= a.right() + gap
+}
