@@ -19,6 +19,7 @@ pub type Kind = sorting.Kind
 pub type Mark = marking.Mark
 pub type Offset = geometry.Offset
 pub type Options = choices.Options
+pub type Percent = choices.Percent
 pub type Rect = geometry.Rect
 pub type Region = sorting.Region
 pub type Verdict = marking.Verdict

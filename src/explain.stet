@@ -1,7 +1,7 @@
 // Proposes an explanation for each difference between two pictures.
 import ./band { Band }
+import ./classify { examine }
 import ./grid { Grid }
-import ./groups { group_runs, runs_where }
 import ./marks { Marks }
 import ./options { Options }
 import ./regions { Finding }
@@ -15,9 +15,4 @@ pub fn explain(before: Grid, after: Grid, marks: Marks, options: Options) -> Lis
   for margin in before.bounds().without(area) { findings.push(Finding.whole(:removed, margin)) }
   findings.sort_by_int(finding => Int(finding.kind))
   findings
-}
-
-fn examine(band: Band, marks: Marks, options: Options) -> List<Finding> {
-  changes = runs_where([band.area], (x, y) => marks[y][x] == :content)
-  group_runs(changes, options.merge_gap).map(group => Finding.of(:content, group))
 }

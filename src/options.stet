@@ -1,6 +1,8 @@
 // What a caller can choose about a comparison.
 import ./geometry { Rect }
 
+pub type Percent = Int where 0 <= it <= 100
+
 // An allowance that no picture can exceed.
 pub const unlimited: Size = 1 << 56
 
@@ -22,4 +24,7 @@ pub data Options {
 
   // Differences with at most this many pixels between them belong to one region.
   merge_gap: Size = 4,
+
+  // How far smoothing may change a pixel, as a share of its edge's contrast. 0 turns it off.
+  smoothing_strength: Percent = 60,
 }

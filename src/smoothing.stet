@@ -1,0 +1,61 @@
+// Recognizes a pixel that differs only because an edge was smoothed in another way.
+//
+// Each channel is judged alone, since text for LCD screens is smoothed a channel at a time.
+import ./band { Band }
+import ./geometry { Rect }
+import ./options { Percent }
+
+// A thin line that's spread over two pixels keeps half of its contrast. An edge that keeps less
+// than a third has appeared or vanished.
+const max_fading = 3
+
+// Ink that leaves a pixel goes to its neighbors, so one of the eight gets at least an eighth.
+const neighbor_count = 8
+
+// The lowest and highest of some values.
+data Span { low: Int, high: Int }
+
+fn Span.at(value: Int) -> Span { Span { low: value, high: value } }
+fn Span.extent(self) -> Int { @high - @low }
+fn Span.has(self, value: Int) -> Bool { @low <= value <= @high }
+
+fn Span.include(edit self, value: Int) {
+  @low = min(@low, value)
+  @high = max(@high, value)
+}
+
+pub fn is_softened(band: Band, x: Int, y: Int, strength: Percent) -> Bool {
+  [0, 1, 2, 3].all(channel => is_channel_softened(band, x, y, channel, strength))
+}
+
+fn is_channel_softened(band: Band, x: Int, y: Int, channel: Int, strength: Percent) -> Bool {
+  (was, now) = levels(band, x, y, channel)
+  change = (now - was).abs()
+  if change <= band.tolerance { return true }
+
+  var before = Span.at(was), after = Span.at(now), changes = Span.at(0)
+  around = band.area.overlap(Rect(x - 1, y - 1, 3, 3))
+  for near_y in around.y..around.bottom() {
+    for near_x in around.x..around.right() {
+      (near_was, near_now) = levels(band, near_x, near_y, channel)
+      before.include(near_was)
+      after.include(near_now)
+      changes.include(near_now - near_was)
+    }
+  }
+
+  // Both pictures need an edge here, and the pixel may only go part of the way across it.
+  contrast = max(before.extent(), after.extent())
+  if min(before.extent(), after.extent()) * max_fading < contrast { return false }
+  if change * 100 > contrast * strength { return false }
+
+  // A thin stroke that's recolored gets this far too. But it takes on a level that the other
+  // picture doesn't have nearby, and no neighbor makes up for that.
+  is_blend = before.has(now) and after.has(was)
+  opposite_change = if now > was { -changes.low } else { changes.high }
+  is_blend or opposite_change * neighbor_count >= change
+}
+
+fn levels(band: Band, x: Int, y: Int, channel: Int) -> (Int, Int) {
+  (Int(band.old_color(x, y).channels()[channel]), Int(band.new_color(x, y).channels()[channel]))
+}
