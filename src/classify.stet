@@ -3,6 +3,7 @@ import ./band { Band }
 import ./groups { Group, group_runs, pixel_count, runs_where }
 import ./marks { Marks }
 import ./options { Options }
+import ./recolor { is_recolored }
 import ./regions { Finding }
 import ./smoothing { is_softened }
 
@@ -20,10 +21,14 @@ fn classify(band: Band, group: Group, options: Options) -> List<Finding> {
   hard = runs_where(group.runs, (x, y) => not is_softened(band, x, y, options.smoothing_strength))
   hard_count = pixel_count(hard)
   if pixel_count(group.runs) - hard_count <= hard_count * soft_pixels_per_hard {
-    return [Finding.of(:content, group)]
+    return [real_change(band, group)]
   }
 
-  var findings = group_runs(hard, options.merge_gap).map(core => Finding.of(:content, core))
+  var findings = group_runs(hard, options.merge_gap).map(core => real_change(band, core))
   findings.push(Finding.of(:smoothing, group))  // It only counts what the others leave.
   findings
+}
+
+fn real_change(band: Band, take group: Group) -> Finding {
+  Finding.of(if is_recolored(band, group.runs) { :color } else { :content }, group)
 }

@@ -19,6 +19,9 @@ pub fn Color.distance(self, other: Color) -> u8 {
 
 fn apart(a: u8, b: u8) -> u8 { max(a, b) - min(a, b) }
 
+// Roughly how light it looks, whatever its alpha.
+pub fn Color.brightness(self) -> u8 { u8((2 * Int(@red) + 5 * Int(@green) + Int(@blue)) / 8) }
+
 pub type GridError =
   | no_pixels(width: Int, height: Int)
   | wrong_byte_count(width: Int, height: Int, pixel_size: Int, given: Int)

@@ -22,8 +22,9 @@ pub data Options {
   ignore: List<Rect> = [],
   allow: Allowance = Allowance {},
 
-  // Differences with at most this many pixels between them belong to one region.
-  merge_gap: Size = 4,
+  // Differences with at most this many pixels between them belong to one region. The default
+  // bridges the spaces in ordinary text.
+  merge_gap: Size = 8,
 
   // How far smoothing may change a pixel, as a share of its edge's contrast. 0 turns it off.
   smoothing_strength: Percent = 60,

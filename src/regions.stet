@@ -9,6 +9,7 @@ pub table Kind | class: Mark {
   content      | :content
   inserted     | :content
   removed      | :content
+  color        | :color
   smoothing    | :smoothing
 }
 

@@ -1,4 +1,5 @@
 // Helpers that draw the pictures for the other tests.
+import random
 import shotjudge { Color, Grid, Kind, Rect, Report }
 
 pub const white = Color(255, 255, 255)
@@ -14,6 +15,18 @@ pub fn page(width: Int, height: Int, boxes: [(Rect, Color)] = []) -> Grid {
   for (area, color) in boxes { grid.fill(area, color) }
   grid
 }
+
+// Paints a texture in which every pixel is random. It depends on the seed, and not on where it is.
+pub fn speckle(edit grid: Grid, area: Rect, seed: Int) {
+  var rng = random.new(seed)
+  for y in area.y..area.bottom() {
+    for x in area.x..area.right() {
+      grid.fill(Rect(x, y, 1, 1), Color(u8(rng.below(200)), u8(rng.below(256)), u8(rng.below(256))))
+    }
+  }
+}
+
+pub fn kinds(report: Report) -> List<Kind> { report.regions.map(region => region.kind) }
 
 pub fn found(report: Report) -> List<(Kind, Rect)> {
   report.regions.map(region => (region.kind, region.area))

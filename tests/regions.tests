@@ -3,7 +3,7 @@ import ./drawing { black, found, page }
 
 test "differences within the merge gap make one region" {
   after = page(30, 9, [(Rect(2, 2, 3, 3), black), (Rect(9, 3, 3, 3), black)])
-  joined = compare(page(30, 9), after)
+  joined = compare(page(30, 9), after, Options { merge_gap: 4 })
   expect found(joined) == [(:content, Rect(2, 2, 10, 4))] and joined.regions[0].pixel_count == 18
 
   apart = compare(page(30, 9), after, Options { merge_gap: 3 })

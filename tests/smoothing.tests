@@ -1,5 +1,5 @@
 import shotjudge { Allowance, Options, Rect, compare }
-import ./drawing { black, found, gray, page }
+import ./drawing { black, found, gray, kinds, page }
 import ./lettering { label, sum_38, sum_38_nudged, sum_88, write }
 
 const box = (Rect(2, 2, 5, 6), black)
@@ -47,6 +47,6 @@ test "one changed digit is picked out of a paragraph that's smoothed anew" {
   }
 
   report = compare(before, after)
-  expect report.regions.map(region => region.kind) == [:smoothing, :content]
+  expect kinds(report) == [:smoothing, :content]
   expect Rect(33, 24, 7, 10).encloses(report.regions[1].area)
 }

@@ -1,0 +1,61 @@
+// Tells a change of color from a change of content. New colors leave every edge where it was.
+import ./band { Band }
+import ./geometry { Rect }
+import ./grid { Color }
+
+const sides = [(-1, 0), (1, 0), (0, -1), (0, 1)]
+
+// In paler colors, the small steps of a soft edge round away to nothing. So a step only counts as
+// an edge of its own if it's more than a sixteenth of the group's strongest.
+const faint_share = 16
+
+// The steps between neighboring pixels in one picture.
+data Edges {
+  strongest: Int = 0,
+
+  // The strongest where the other picture is flat.
+  strongest_unmatched: Int = 0,
+}
+
+fn Edges.add(edit self, step: u8, is_matched: Bool) {
+  @strongest = max(@strongest, step)
+  if not is_matched { @strongest_unmatched = max(@strongest_unmatched, step) }
+}
+
+// Each side of a step may be off by the tolerance, and rounding adds one more.
+fn Edges.are_matched(self, tolerance: u8) -> Bool {
+  @strongest_unmatched <= 2 * Int(tolerance) + 1 + @strongest / faint_share
+}
+
+// Whether some changed pixels draw the same shapes in both pictures.
+pub fn is_recolored(band: Band, runs: [Rect]) -> Bool {
+  var before = Edges {}, after = Edges {}, steps = 0, kept = 0, reversed = 0
+  for run in runs {
+    for x in run.x..run.right() {
+      (was, now) = (band.old_color(x, run.y), band.new_color(x, run.y))
+      for (dx, dy) in sides {
+        if not band.area.has(x + dx, run.y + dy) { continue }
+        (near_was, near_now) =
+          (band.old_color(x + dx, run.y + dy), band.new_color(x + dx, run.y + dy))
+        was_edge = not band.are_alike(was, near_was)
+        is_edge = not band.are_alike(now, near_now)
+        before.add(was.distance(near_was), is_edge)
+        after.add(now.distance(near_now), was_edge)
+        steps += 1
+        if was_edge and is_edge {
+          if is_lighter(was, near_was) == is_lighter(now, near_now) {
+            kept += 1
+          } else {
+            reversed += 1
+          }
+        }
+      }
+    }
+  }
+
+  // Two unrelated textures both have edges everywhere, but about half of them run the other way.
+  is_scrambled = min(kept, reversed) * 4 > steps
+  before.are_matched(band.tolerance) and after.are_matched(band.tolerance) and not is_scrambled
+}
+
+fn is_lighter(a: Color, b: Color) -> Bool { a.brightness() > b.brightness() }

@@ -1,0 +1,55 @@
+import shotjudge { Color, Grid, Options, Rect, compare }
+import ./drawing { black, blue, found, gray, kinds, page, red, speckle, white }
+import ./lettering { label, sum_38, sum_88, write }
+
+const face = Rect(4, 4, 56, 20)
+
+fn button(color: Color, lettering: Str, ink: Color = white) -> Grid {
+  var grid = page(64, 32, [(face, color)])
+  write(edit grid, 10, 9, lettering, ink)
+  grid
+}
+
+test "a button in a new color is a color change" {
+  report = compare(button(blue, sum_38), button(red, sum_38))
+  expect found(report) == [(:color, face)] and report.verdict == :failed
+  expect report.counts.color == report.counts.differing
+}
+
+test "so is one that goes from light on dark to dark on light" {
+  expect kinds(compare(button(blue, sum_38), button(gray(235), sum_38, black))) == [:color]
+}
+
+test "text in a new color is a color change, soft edges and all" {
+  options = Options { color_tolerance: each(0, 12) }
+  expect kinds(compare(label(sum_38), label(sum_38, each(red, gray(40), gray(150))), options))
+    == [:color]
+}
+
+test "a new background is a color change" {
+  var after = Grid.filled(64, 32, gray(240))
+  write(edit after, 8, 8, sum_38, black)
+  expect found(compare(label(sum_38), after)) == [(:color, Rect(0, 0, 64, 32))]
+}
+
+test "a new color doesn't hide a new label" {
+  expect kinds(compare(button(blue, sum_38), button(red, sum_88))) == [:content]
+}
+
+test "a shape that appears, vanishes or grows is content" {
+  (before, after) = each(
+    (page(64, 32), page(64, 32, [(face, gray(252))])),
+    (button(blue, sum_38), button(blue, sum_38, blue)),
+    (page(64, 32, [(face, red)]), page(64, 32, [(face.grown(2), red)])),
+  )
+
+  expect kinds(compare(before, after)) == [:content] and kinds(compare(after, before)) == [:content]
+}
+
+test "a tinted texture is a color change, and another texture is content" {
+  var before = page(12, 12), other = page(12, 12)
+  speckle(edit before, Rect(0, 0, 12, 12), 1)
+  speckle(edit other, Rect(0, 0, 12, 12), 2)
+  darker = Grid.from_rgba(12, 12, before.to_rgba().map(level => level / 2))
+  expect kinds(compare(before, darker)) == [:color] and kinds(compare(before, other)) == [:content]
+}
