@@ -1,7 +1,9 @@
 // Sorts the differences within one band of rows.
 import ./band { Band }
+import ./coverage { Coverage }
 import ./groups { Group, group_runs, pixel_count, runs_where }
 import ./marks { Marks }
+import ./moves { find_move }
 import ./options { Options }
 import ./recolor { is_recolored }
 import ./regions { Finding }
@@ -12,7 +14,30 @@ const soft_pixels_per_hard = 7
 
 pub fn examine(band: Band, marks: Marks, options: Options) -> List<Finding> {
   changes = runs_where([band.area], (x, y) => marks[y][x] == :content)
-  group_runs(changes, options.merge_gap).flat_map(group => classify(band, group, options))
+  var findings = List<Finding>(), moved = Coverage(band.area)
+  for group in group_runs(changes, options.merge_gap) {
+    if group.runs.any(run => moved.touches(run)) or is_all_soft(band, group, options) { continue }
+    move = find_move(band, group, options.search_radius) else continue
+
+    // If two moves could share an end, a block that was duplicated or lost would count as moved.
+    if moved.touches(move.from) or moved.touches(move.to()) { continue }
+    moved.add(move.from)
+    moved.add(move.to())
+    findings.push(Finding.whole(:moved, move.to(), move.offset))
+  }
+
+  rest = runs_where(changes, (x, y) => not moved.has(x, y))
+  for group in group_runs(rest, options.merge_gap) {
+    findings.append(classify(band, group, options))
+  }
+
+  findings
+}
+
+fn is_all_soft(band: Band, group: Group, options: Options) -> Bool {
+  group.runs.all(
+    run => run.all_pixels((x, y) => is_softened(band, x, y, options.smoothing_strength))
+  )
 }
 
 // A real change takes its soft fringe with it. But in a group that's nearly all smoothing, such as

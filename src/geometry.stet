@@ -21,6 +21,13 @@ pub fn Rect.between(left: Int, top: Int, right: Int, bottom: Int) -> Rect {
   if left < right and top < bottom { Rect(left, top, right - left, bottom - top) } else { nowhere }
 }
 
+// Returns the smallest rectangle that encloses all of the parts.
+pub fn Rect.around(parts: [Rect]) -> Rect {
+  var whole = nowhere
+  for part in parts { whole = whole.hull(part) }
+  whole
+}
+
 // The first column and the first row that are past the rectangle.
 pub fn Rect.right(self) -> Int { @x + @width }
 pub fn Rect.bottom(self) -> Int { @y + @height }
@@ -31,7 +38,23 @@ pub fn Rect.has(self, x: Int, y: Int) -> Bool {
   @x <= x and x < @right() and @y <= y and y < @bottom()
 }
 
-pub fn Rect.encloses(self, other: Rect) -> Bool { other.is_empty() or @overlap(other) == other }
+pub fn Rect.all_pixels(self, passes: fn(Int, Int) -> Bool) -> Bool {
+  for y in @y..@bottom() {
+    for x in @x..@right() {
+      if not passes(x, y) { return false }
+    }
+  }
+
+  true
+}
+
+pub fn Rect.encloses(self, other: Rect) -> Bool {
+  other.is_empty()
+    or (@x <= other.x
+      and @y <= other.y
+      and other.right() <= @right()
+      and other.bottom() <= @bottom())
+}
 
 pub fn Rect.shifted(self, offset: Offset) -> Rect {
   Rect(@x + offset.dx, @y + offset.dy, @width, @height)
@@ -78,4 +101,9 @@ pub fn Rect.without(self, hole: Rect) -> [Rect; 4] {
     Rect.between(@x, cut.y, cut.x, cut.bottom()),
     Rect.between(cut.right(), cut.y, @right(), cut.bottom()),
   ]
+}
+
+// Returns the outermost pixels on each side.
+pub fn Rect.outline(self) -> [Rect; 4] {
+  @without(Rect.between(@x + 1, @y + 1, @right() - 1, @bottom() - 1))
 }

@@ -28,4 +28,7 @@ pub data Options {
 
   // How far smoothing may change a pixel, as a share of its edge's contrast. 0 turns it off.
   smoothing_strength: Percent = 60,
+
+  // How far to look for a moved block, along each axis. 0 turns the search off.
+  search_radius: Size = 32,
 }

@@ -10,6 +10,7 @@ pub table Kind | class: Mark {
   inserted     | :content
   removed      | :content
   color        | :color
+  moved        | :moved
   smoothing    | :smoothing
 }
 
@@ -19,17 +20,25 @@ pub data Region {
   // Where it is in the second picture, or for a `:removed` one, where it was in the first.
   area: Rect,
 
+  // How far it is from where it was in the first picture.
+  offset: Offset,
+
   // How many differing pixels it counts. No other region counts them.
   pixel_count: Int,
 }
 
-// A proposed region, with the pixels that it explains.
-pub data Finding { kind: Kind, area: Rect, parts: List<Rect> }
+// Where the region was in the first picture.
+pub fn Region.source(self) -> Rect { @area.shifted(@offset.reversed()) }
 
-pub fn Finding.whole(kind: Kind, area: Rect) -> Finding { Finding { kind, area, parts: [area] } }
+// A proposed region. It explains the pixels of its parts, both where they are and where they were.
+pub data Finding { kind: Kind, area: Rect, offset: Offset, parts: List<Rect> }
+
+pub fn Finding.whole(kind: Kind, area: Rect, offset: Offset = Offset {}) -> Finding {
+  Finding { kind, area, offset, parts: [area] }
+}
 
 pub fn Finding.of(kind: Kind, take group: Group) -> Finding {
-  Finding { kind, area: group.area, parts: group.runs }
+  Finding { kind, area: group.area, offset: Offset {}, parts: group.runs }
 }
 
 // Gives each differing pixel that isn't masked to one finding, and marks it with that one's class.
@@ -40,10 +49,17 @@ pub fn settle(edit marks: Marks, findings: [Finding]) -> List<Region> {
   for finding in findings {
     var pixel_count = 0
     for part in finding.parts {
-      pixel_count += assign(edit marks, edit is_open, part, finding.kind)
+      for end in [part, part.shifted(finding.offset.reversed())] {
+        pixel_count += assign(edit marks, edit is_open, end, finding.kind)
+      }
     }
 
-    regions.push(Region { kind: finding.kind, area: finding.area, pixel_count })
+    regions.push(Region {
+      kind: finding.kind,
+      area: finding.area,
+      offset: finding.offset,
+      pixel_count,
+    })
   }
 
   regions.retain(region => region.pixel_count > 0)

@@ -1,6 +1,6 @@
 // Helpers that draw the pictures for the other tests.
 import random
-import shotjudge { Color, Grid, Kind, Rect, Report }
+import shotjudge { Color, Grid, Kind, Offset, Rect, Report }
 
 pub const white = Color(255, 255, 255)
 pub const black = Color(0, 0, 0)
@@ -30,4 +30,11 @@ pub fn kinds(report: Report) -> List<Kind> { report.regions.map(region => region
 
 pub fn found(report: Report) -> List<(Kind, Rect)> {
   report.regions.map(region => (region.kind, region.area))
+}
+
+// Each moved region's area, and how far right and down it went.
+pub fn moves(report: Report) -> List<(Rect, Int, Int)> {
+  report.regions
+    .filter(region => region.kind == :moved)
+    .map(region => (region.area, region.offset.dx, region.offset.dy))
 }

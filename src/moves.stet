@@ -1,0 +1,93 @@
+// Finds blocks that were lifted off a plain background and put down nearby.
+//
+// A move has to explain both ends: the block matches, what it uncovered is background, and so was
+// what it covered. So it can't hide something that appeared or vanished. Here "ink" is any pixel
+// that isn't the background.
+import ./band { Band }
+import ./geometry { Offset, Rect, nowhere }
+import ./grid { Color }
+import ./groups { Group, runs_where }
+import ./search { nearest_offset }
+
+// A block that was at `from`, and is now `offset` further on.
+pub data Move { from: Rect, offset: Offset }
+
+pub fn Move.to(self) -> Rect { @from.shifted(@offset) }
+
+// A group's background, and the areas of its ink in each picture. Either may be empty, since the
+// two ends of a long move are separate groups.
+data Seed { background: Color, old_ink: Rect, new_ink: Rect }
+
+// Returns the shortest move that explains a group of differences.
+pub fn find_move(band: Band, group: Group, radius: Size) -> Move? {
+  background = background_around(band, group.area)
+  old_runs = runs_where(group.runs, (x, y) => not band.are_alike(band.old_color(x, y), background))
+  new_runs = runs_where(group.runs, (x, y) => not band.are_alike(band.new_color(x, y), background))
+  if old_runs.is_empty() and new_runs.is_empty() { return none }
+
+  seed = Seed { background, old_ink: Rect.around(old_runs), new_ink: Rect.around(new_runs) }
+  offset = try nearest_offset(band, radius, tried => {
+    // Ink rules out nearly every offset at its first pixel, where a blank corner wouldn't.
+    old_runs.all(run => band.has_moved(run, tried))
+      and new_runs.all(run => band.has_moved(run.shifted(tried.reversed()), tried))
+      and whole_block(band, seed, tried) is not none
+  })
+
+  whole_block(band, seed, offset)
+}
+
+// Where a block overlaps its old self, it may not differ, so the seed can be a mere sliver of it.
+// This grows the seed over any ink that the move would cover or uncover, until there's none left or
+// the block stops matching.
+fn whole_block(band: Band, seed: Seed, offset: Offset) -> Move? {
+  var matched = nowhere, block = seed.old_ink.hull(seed.new_ink.shifted(offset.reversed()))
+  while block != matched {
+    if not block.without(matched).all(part => band.has_moved(part, offset)) { return none }
+    matched = block
+    landing = matched.shifted(offset)
+    for covered in landing.without(matched) {
+      block = block.hull(old_ink(band, covered, seed.background))
+    }
+
+    for uncovered in matched.without(landing) {
+      block = block.hull(new_ink(band, uncovered, seed.background).shifted(offset.reversed()))
+    }
+  }
+
+  move = Move { from: block, offset }
+  if stands_free(band, move, seed.background) { move } else { none }
+}
+
+// A piece that touches other ink at both ends of its move is part of a shape that has changed, as
+// when a 6 turns into a 9.
+fn stands_free(band: Band, move: Move, background: Color) -> Bool {
+  border(band, move.from).all(side => old_ink(band, side, background).is_empty())
+    or border(band, move.to()).all(side => new_ink(band, side, background).is_empty())
+}
+
+fn old_ink(band: Band, area: Rect, background: Color) -> Rect {
+  Rect.around(runs_where([area], (x, y) => not band.are_alike(band.old_color(x, y), background)))
+}
+
+fn new_ink(band: Band, area: Rect, background: Color) -> Rect {
+  Rect.around(runs_where([area], (x, y) => not band.are_alike(band.new_color(x, y), background)))
+}
+
+// The pixels just outside an area, as far as the band goes.
+fn border(band: Band, area: Rect) -> [Rect; 4] { band.area.overlap(area.grown(1)).without(area) }
+
+// The commonest color around an area. Where the band ends, the area's own edge stands in.
+fn background_around(band: Band, area: Rect) -> Color {
+  outer = band.area.overlap(area.grown(1))
+  var tally = Map<Color, Int>()
+  for side in outer.outline() {
+    for y in side.y..side.bottom() {
+      for x in side.x..side.right() {
+        tally.increment(band.old_color(x, y))
+        tally.increment(band.new_color(x, y))
+      }
+    }
+  }
+
+  tally.entry_list().max_by(entry => entry.value)?.key else panic("a group has at least one pixel")
+}
