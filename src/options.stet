@@ -31,4 +31,7 @@ pub data Options {
 
   // How far to look for a moved block, along each axis. 0 turns the search off.
   search_radius: Size = 32,
+
+  // How far inserted or removed strips may have pushed a row. 0 turns alignment off.
+  max_row_shift: Size = 1000,
 }
