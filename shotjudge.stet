@@ -42,8 +42,12 @@ pub data Report {
 // Judges how `after` differs from `before`. The two needn't be the same size.
 pub fn compare(before: Grid, after: Grid, options: Options = Options {}) -> Report {
   var marks = marking.mark_differences(before, after, options)
-  findings = explain(before, after, marks, options)
-  regions = sorting.settle(edit marks, findings)
+  var regions = List<Region>()
+  if marks.any(row => row.has(:content)) {
+    findings = explain(before, after, marks, options)
+    regions = sorting.settle(edit marks, findings, options.merge_gap)
+  }
+
   counts = Counts.of(marks)
   Report { verdict: counts.verdict(options.allow), counts, regions, marks }
 }

@@ -55,7 +55,8 @@ pub fn align_rows(before: Grid, after: Grid, marks: Marks, options: Options) -> 
   stretches
 }
 
-fn extend(edit stretches: List<Stretch>, next: Stretch) {
+// Adds a stretch, as part of the last one if no strip comes between them.
+pub fn extend(edit stretches: List<Stretch>, next: Stretch) {
   if edit stretches.last() is some(last)
       and last.shift == next.shift
       and last.bottom() == next.top {

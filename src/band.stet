@@ -1,10 +1,28 @@
 // Rows of the two pictures, laid over each other so that they can be compared pixel by pixel.
+import ./alignment { Stretch }
 import ./geometry { Offset, Rect }
 import ./grid { Color, Grid }
 
-pub data Band { before: read Grid, after: read Grid, area: Rect, tolerance: u8 }
+// Positions are those of the second picture. In the first, the same rows are `shift` higher.
+pub data Band { before: read Grid, after: read Grid, area: Rect, shift: Int, tolerance: u8 }
 
-pub fn Band.old_color(self, x: Int, y: Int) -> Color { @before.rows[y][x] }
+pub fn Band.new(before: Grid, after: Grid, rows: Stretch, tolerance: u8) -> Band {
+  area = Rect(0, rows.top, min(before.width, after.width), rows.height)
+  Band { before, after, area, shift: rows.shift, tolerance }
+}
+
+pub fn Band.offset(self) -> Offset { Offset { dy: @shift } }
+
+// The positions that some areas of the band take up, in either picture.
+pub fn Band.positions(self, take areas: List<Rect>) -> List<Rect> {
+  if @shift != 0 {
+    areas.append(areas.map(area => area.shifted(@offset().reversed())))
+  }
+
+  areas
+}
+
+pub fn Band.old_color(self, x: Int, y: Int) -> Color { @before.rows[y - @shift][x] }
 pub fn Band.new_color(self, x: Int, y: Int) -> Color { @after.rows[y][x] }
 
 pub fn Band.are_alike(self, a: Color, b: Color) -> Bool { a.distance(b) <= @tolerance }

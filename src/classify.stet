@@ -1,19 +1,24 @@
 // Sorts the differences within one band of rows.
 import ./band { Band }
 import ./coverage { Coverage }
+import ./geometry { Offset }
 import ./groups { Group, group_runs, pixel_count, runs_where }
 import ./marks { Marks }
 import ./moves { find_move }
 import ./options { Options }
 import ./recolor { is_recolored }
-import ./regions { Finding }
+import ./regions { Finding, Kind }
 import ./smoothing { is_softened }
 
 // Many pixels of a changed word look softened, but seldom more than seven in eight.
 const soft_pixels_per_hard = 7
 
 pub fn examine(band: Band, marks: Marks, options: Options) -> List<Finding> {
-  changes = runs_where([band.area], (x, y) => marks[y][x] == :content)
+  changes = runs_where([band.area], (x, y) => {
+    // Marks compare each position with itself, so they only describe a band that stayed in place.
+    if band.shift == 0 { marks[y][x] == :content } else { band.has_changed(x, y) }
+  })
+
   var findings = List<Finding>(), moved = Coverage(band.area)
   for group in group_runs(changes, options.merge_gap) {
     if group.runs.any(run => moved.touches(run)) or is_all_soft(band, group, options) { continue }
@@ -23,7 +28,9 @@ pub fn examine(band: Band, marks: Marks, options: Options) -> List<Finding> {
     if moved.touches(move.from) or moved.touches(move.to()) { continue }
     moved.add(move.from)
     moved.add(move.to())
-    findings.push(Finding.whole(:moved, move.to(), move.offset))
+    offset = Offset { dx: move.offset.dx, dy: move.offset.dy + band.shift }
+    parts = band.positions([move.from, move.to()])
+    findings.push(Finding { kind: :moved, area: move.to(), offset, parts })
   }
 
   rest = runs_where(changes, (x, y) => not moved.has(x, y))
@@ -50,10 +57,16 @@ fn classify(band: Band, group: Group, options: Options) -> List<Finding> {
   }
 
   var findings = group_runs(hard, options.merge_gap).map(core => real_change(band, core))
-  findings.push(Finding.of(:smoothing, group))  // It only counts what the others leave.
+  findings.push(finding_of(band, group, :smoothing))  // It counts what the others leave.
   findings
 }
 
 fn real_change(band: Band, take group: Group) -> Finding {
-  Finding.of(if is_recolored(band, group.runs) { :color } else { :content }, group)
+  kind: Kind = if is_recolored(band, group.runs) { :color } else { :content }
+  finding_of(band, group, kind)
+}
+
+fn finding_of(band: Band, take group: Group, kind: Kind) -> Finding {
+  parts = band.positions(take group.runs)
+  Finding { kind, area: group.area, offset: band.offset(), parts, is_notable: kind != :smoothing }
 }

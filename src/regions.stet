@@ -1,6 +1,6 @@
 // The classified rectangles of a report, and how the differing pixels are shared out among them.
 import ./geometry { Offset, Rect }
-import ./groups { Group }
+import ./groups { Group, group_runs, pixel_count, runs_where }
 import ./marks { Mark, Marks }
 
 // What happened in a region, and the class that its pixels are counted in. A pixel that two regions
@@ -23,62 +23,89 @@ pub data Region {
   // How far it is from where it was in the first picture.
   offset: Offset,
 
-  // How many differing pixels it counts. No other region counts them.
+  // How many differing pixels it counts, in its area or its source. No other region counts them.
   pixel_count: Int,
 }
 
 // Where the region was in the first picture.
 pub fn Region.source(self) -> Rect { @area.shifted(@offset.reversed()) }
 
-// A proposed region. It explains the pixels of its parts, both where they are and where they were.
-pub data Finding { kind: Kind, area: Rect, offset: Offset, parts: List<Rect> }
+// A proposed region, whose parts are the positions that it explains. If it has an offset, it also
+// takes what no finding's parts explain in its area and its source.
+pub data Finding {
+  kind: Kind,
+  area: Rect,
+  offset: Offset,
+  parts: List<Rect> = [],
 
-pub fn Finding.whole(kind: Kind, area: Rect, offset: Offset = Offset {}) -> Finding {
-  Finding { kind, area, offset, parts: [area] }
+  // Pushed rows can land on others just like them, or on a strip, so a change may have no differing
+  // pixels of its own. A notable one is reported all the same, unless it was ignored.
+  is_notable: Bool = true,
 }
 
-pub fn Finding.of(kind: Kind, take group: Group) -> Finding {
-  Finding { kind, area: group.area, offset: Offset {}, parts: group.runs }
+pub fn Finding.whole(kind: Kind, area: Rect) -> Finding {
+  Finding { kind, area, offset: Offset {}, parts: [area] }
 }
 
-// Gives each differing pixel that isn't masked to one finding, and marks it with that one's class.
-// Returns the findings that got any, in reading order.
-pub fn settle(edit marks: Marks, findings: [Finding]) -> List<Region> {
+pub fn Finding.source(self) -> Rect { @area.shifted(@offset.reversed()) }
+
+// Gives each differing pixel that isn't masked to one region, and marks it with that one's class.
+// Returns the regions in reading order.
+pub fn settle(edit marks: Marks, take findings: List<Finding>, merge_gap: Size) -> List<Region> {
+  findings.sort_by_int(finding => Int(finding.kind))
   var is_open = marks.map(row => row.map(mark => mark == :content))
-  var regions = List<Region>()
-  for finding in findings {
-    var pixel_count = 0
-    for part in finding.parts {
-      for end in [part, part.shifted(finding.offset.reversed())] {
-        pixel_count += assign(edit marks, edit is_open, end, finding.kind)
-      }
-    }
+  var regions = findings.map(each => Region {
+    kind: each.kind,
+    area: each.area,
+    offset: each.offset,
+    pixel_count: 0,
+  })
 
-    regions.push(Region {
-      kind: finding.kind,
-      area: finding.area,
-      offset: finding.offset,
-      pixel_count,
-    })
+  for at, edit region in regions {
+    for part in findings[at].parts { region.count_in(part, edit marks, edit is_open) }
   }
 
-  regions.retain(region => region.pixel_count > 0)
-  regions.sort_by(region => (region.area.y, region.area.x))
-  regions
+  for edit region in regions {
+    if region.offset == Offset {} { continue }
+    for end in [region.area, region.source()] { region.count_in(end, edit marks, edit is_open) }
+  }
+
+  var reported = unexplained(is_open, merge_gap)
+  for at, region in regions {
+    if region.pixel_count > 0 or (findings[at].is_notable and not region.touches_mask(marks)) {
+      reported.push(region)
+    }
+  }
+
+  reported.sorted_by(region => (region.area.y, region.area.x))
 }
 
-// Marks the pixels of an area that no region has counted yet, and returns how many there were.
-fn assign(edit marks: Marks, edit is_open: List<List<Bool>>, area: Rect, kind: Kind) -> Int {
-  var count = 0
-  for y in area.y..area.bottom() {
-    for x in area.x..area.right() {
-      if is_open[y][x] {
-        is_open[y][x] = false
-        marks[y][x] = kind.class
-        count += 1
-      }
+fn Region.touches_mask(self, marks: Marks) -> Bool {
+  [@area, @source()].any(end => not end.all_pixels((x, y) => marks[y][x] != :masked))
+}
+
+// What no finding explains is still marked as content, such as the extra length of a fixed sidebar
+// on a page that grew.
+fn unexplained(is_open: [List<Bool>], merge_gap: Size) -> List<Region> {
+  runs = runs_where([Rect(0, 0, is_open[0].size, is_open.size)], (x, y) => is_open[y][x])
+  group_runs(runs, merge_gap).map(group => {
+    Region {
+      kind: :content,
+      area: group.area,
+      offset: Offset {},
+      pixel_count: pixel_count(group.runs),
+    }
+  })
+}
+
+// Counts and marks the pixels of a part that no region has counted yet.
+fn Region.count_in(edit self, part: Rect, edit marks: Marks, edit is_open: List<List<Bool>>) {
+  for y in part.y..part.bottom() {
+    for x in part.x..part.right() {
+      if not is_open[y][x] { continue }
+      is_open[y][x] = false
+      marks[y][x] = @kind.class
+      @pixel_count += 1
     }
   }
-
-  count
 }

@@ -1,0 +1,61 @@
+// Explains a band that a strip has pushed up or down. Whatever in it also changed is cut out, so
+// that the rest can be called moved.
+import ./band { Band }
+import ./classify { examine }
+import ./coverage { Coverage }
+import ./geometry { Offset, Rect }
+import ./groups { runs_where }
+import ./marks { Marks }
+import ./options { Options }
+import ./regions { Finding }
+
+pub fn examine_shifted(band: Band, marks: Marks, options: Options) -> List<Finding> {
+  var findings = examine(band, marks, options), changed = Coverage(band.area)
+  for finding in findings {
+    changed.add(finding.area)
+    changed.add(finding.source().shifted(band.offset()))
+  }
+
+  // The blank pieces come last, so that they seldom have anything left to count.
+  pieces = stack(runs_where([band.area], (x, y) => not changed.has(x, y))).map(area => {
+    Finding { kind: :moved, area, offset: band.offset(), is_notable: not is_blank(band, area) }
+  })
+
+  findings.append(pieces.sorted_by(piece => not piece.is_notable))
+
+  // A fixed sidebar or button only seems to have changed because the rest of its rows moved.
+  is_still = still_columns(band, marks)
+  findings.retain(finding => {
+    finding.offset != Offset {} and is_still[finding.area.x..finding.area.right()].has(false)
+  })
+
+  findings
+}
+
+// For each column, whether nothing differs in the rows where the band was or is.
+fn still_columns(band: Band, marks: Marks) -> List<Bool> {
+  both_ends = band.area.hull(band.area.shifted(band.offset().reversed()))
+  shared = both_ends.overlap(band.before.bounds()).overlap(band.after.bounds())
+  List.filled_by(band.area.width, column => {
+    Rect(column, shared.y, 1, shared.height).all_pixels((x, y) => marks[y][x] == :same)
+  })
+}
+
+// Joins runs that lie exactly on top of each other into rectangles.
+fn stack(runs: [Rect]) -> List<Rect> {
+  var pieces = List<Rect>()
+  for run in runs.sorted_by(each => (each.x, each.width)) {
+    if edit pieces.last() is some(last) and run == Rect(last.x, last.bottom(), last.width, 1) {
+      last.height += 1
+    } else {
+      pieces.push(run)
+    }
+  }
+
+  pieces
+}
+
+fn is_blank(band: Band, area: Rect) -> Bool {
+  corner = band.new_color(area.x, area.y)
+  area.all_pixels((x, y) => band.are_alike(band.new_color(x, y), corner))
+}
