@@ -1,13 +1,14 @@
 // Sorts the differences within one band of rows.
 import ./band { Band }
 import ./coverage { Coverage }
-import ./geometry { Offset }
+import ./geometry { Offset, Rect }
 import ./groups { Group, group_runs, pixel_count, runs_where }
 import ./marks { Marks }
-import ./moves { find_move }
+import ./moves { Move, find_move }
 import ./options { Options }
 import ./recolor { is_recolored }
 import ./regions { Finding, Kind }
+import ./scrolls { find_scroll, middle }
 import ./smoothing { is_softened }
 
 // Many pixels of a changed word look softened, but seldom more than seven in eight.
@@ -19,18 +20,23 @@ pub fn examine(band: Band, marks: Marks, options: Options) -> List<Finding> {
     if band.shift == 0 { marks[y][x] == :content } else { band.has_changed(x, y) }
   })
 
-  var findings = List<Finding>(), moved = Coverage(band.area)
+  var findings = List<Finding>(), used = Coverage(band.area), moved = Coverage(band.area)
   for group in group_runs(changes, options.merge_gap) {
-    if group.runs.any(run => moved.touches(run)) or is_all_soft(band, group, options) { continue }
-    move = find_move(band, group, options.search_radius) else continue
+    if group.runs.any(run => used.touches(run)) or is_all_soft(band, group, options) { continue }
+    (move, explained) = search_nearby(band, group, options.search_radius) else continue
 
     // If two moves could share an end, a block that was duplicated or lost would count as moved.
-    if moved.touches(move.from) or moved.touches(move.to()) { continue }
-    moved.add(move.from)
-    moved.add(move.to())
+    ends = [move.from, move.to()]
+    if ends.any(end => used.touches(end)) { continue }
+    for end in ends { used.add(end) }
+    for area in explained { moved.add(area) }
     offset = Offset { dx: move.offset.dx, dy: move.offset.dy + band.shift }
-    parts = band.positions([move.from, move.to()])
-    findings.push(Finding { kind: :moved, area: move.to(), offset, parts })
+    findings.push(Finding {
+      kind: :moved,
+      area: move.to(),
+      offset,
+      parts: band.positions(explained),
+    })
   }
 
   rest = runs_where(changes, (x, y) => not moved.has(x, y))
@@ -39,6 +45,13 @@ pub fn examine(band: Band, marks: Marks, options: Options) -> List<Finding> {
   }
 
   findings
+}
+
+// Returns a move that accounts for a group, and the areas that it explains.
+fn search_nearby(band: Band, group: Group, radius: Size) -> (Move, List<Rect>)? {
+  if find_move(band, group, radius) is some(move) { return (move, [move.from, move.to()]) }
+  scroll = try find_scroll(band, group, radius)
+  (scroll, [middle(scroll)])
 }
 
 fn is_all_soft(band: Band, group: Group, options: Options) -> Bool {

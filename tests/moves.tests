@@ -73,3 +73,22 @@ test "a stroke that moves within a shape changes the shape" {
   after = page(20, 20, [bar, (Rect(5, 13, 6, 2), black)])
   expect kinds(compare(before, after)) == [:content]
 }
+
+test "a scrolled pane has moved, and what left and entered it is content" {
+  var before = page(60, 60), after = page(60, 60)
+  speckle(edit before, Rect(-20, 10, 100, 30), 1)
+  speckle(edit after, Rect(-25, 10, 100, 30), 1)
+  report = compare(before, after)
+  expect moves(report) == [(Rect(0, 10, 55, 30), -5, 0)]
+  expect report.counts.moved == 50 * 30 and report.counts.content == 2 * 5 * 30
+}
+
+test "a card that's nudged on a photo has moved, and what it uncovered is content" {
+  var before = page(60, 60)
+  speckle(edit before, Rect(0, 0, 60, 60), 1)
+  var after = copy before
+  speckle(edit before, Rect(10, 10, 30, 30), 2)
+  speckle(edit after, Rect(13, 12, 30, 30), 2)
+  report = compare(before, after)
+  expect kinds(report) == [:content, :moved] and moves(report) == [(Rect(13, 12, 30, 30), 3, 2)]
+}
