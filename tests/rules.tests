@@ -1,0 +1,171 @@
+// The rules in NOTES.md, on generated scenes. The checks read raw bytes, and share no code with the
+// package.
+import random { Rng }
+import shotjudge { Allowance, Color, Grid, Mark, Options, Rect, Report, compare, unlimited }
+import ./drawing { black, blue, gray, page, red, speckle, white }
+
+const palette = [black, red, blue, white, gray(128), gray(250), Color(220, 30, 30, 240)]
+
+fn any_rect(edit rng: Rng) -> Rect {
+  Rect(rng.below(34) - 4, rng.below(34) - 4, rng.below(14), rng.below(14))
+}
+
+fn paint(edit grid: Grid, area: Rect, look: Int) {
+  if palette.get(look) is some(color) {
+    grid.fill(area, color)
+  } else {
+    speckle(edit grid, area, look)
+  }
+}
+
+// Two pictures of some shapes, which may move, change or vanish, with rows cut out or put in.
+fn scene(edit rng: Rng) -> (Grid, Grid) {
+  (width, height) = (1 + rng.below(36), 1 + rng.below(36))
+  new_width = if rng.chance(0.1) { 1 + rng.below(36) } else { width }
+  var before = page(width, height), after = page(new_width, height)
+  for _ in 0..rng.below(8) {
+    (area, look) = (any_rect(edit rng), rng.below(12))
+    paint(edit before, area, look)
+    nudged = Rect { ..area, x: area.x + rng.below(9) - 4, y: area.y + rng.below(9) - 4 }
+    match rng.below(8) {
+      0 => {}
+      1 => paint(edit after, area, rng.below(12))
+      2..=4 => paint(edit after, nudged, look)
+      else => paint(edit after, area, look)
+    }
+  }
+
+  var rows = after.to_rgba().chunks(4 * new_width).map(row => row.list())
+  for _ in 0..rng.below(3) {
+    (at, is_cut, level) = (rng.below(rows.size), rng.chance(0.5), u8(255 - 99 * rng.below(2)))
+    for _ in 0..rng.below(4) {
+      if not is_cut {
+        rows.insert(at, List.filled(4 * new_width, level))
+      } else if at + 1 < rows.size {
+        _ = rows.remove(at)
+      }
+    }
+  }
+
+  noise = if rng.chance(0.2) { 4 } else { 1 }
+  (before, Grid.from_rgba(new_width, rows.size, rows.flatten().map(n => n ^ u8(rng.below(noise)))))
+}
+
+fn any_options(edit rng: Rng) -> Options {
+  limits = List.filled_by(4, _ => [0, 20, unlimited][rng.below(3)])
+  Options {
+    color_tolerance: u8([0, 0, 3, 5, 40, 255][rng.below(6)]),
+    ignore: List.filled_by(rng.below(3), _ => any_rect(edit rng)),
+    allow: Allowance {
+      smoothing: limits[0],
+      moved: limits[1],
+      color: limits[2],
+      content: limits[3],
+    },
+    merge_gap: [0, 1, 8, unlimited][rng.below(4)],
+    smoothing_strength: [0, 60, 100][rng.below(3)],
+    search_radius: [0, 5, unlimited][rng.below(3)],
+    max_row_shift: [0, 2, unlimited][rng.below(3)],
+  }
+}
+
+data Raw { width: Int, height: Int, bytes: List<u8> }
+
+fn Raw.new(grid: Grid) -> Raw {
+  Raw { width: grid.width, height: grid.height, bytes: grid.to_rgba() }
+}
+
+fn Raw.at(self, x: Int, y: Int) -> [u8]? {
+  if 0 <= x < @width and 0 <= y < @height { @bytes.chunk(y * @width + x, 4) } else { none }
+}
+
+fn are_close(a: [u8]?, b: [u8]?, tolerance: u8) -> Bool {
+  if a is some(first) and b is some(second) {
+    [0, 1, 2, 3].all(i => (Int(first[i]) - Int(second[i])).abs() <= tolerance)
+  } else {
+    a is none and b is none
+  }
+}
+
+fn expect_full_account(before: Raw, after: Raw, options: Options, report: Report) {
+  expect report.marks.size == max(before.height, after.height)
+  for y, row in report.marks {
+    expect row.size == max(before.width, after.width)
+    for x, mark in row {
+      differs = not are_close(before.at(x, y), after.at(x, y), options.color_tolerance)
+      is_ignored = options.ignore.any(r => r.x <= x < r.x + r.width and r.y <= y < r.y + r.height)
+      expect (mark != :same) == differs and (mark == :masked) == (differs and is_ignored)
+    }
+  }
+
+  (marks, counts, allow) = (report.marks.flatten(), report.counts, options.allow)
+  expect counts.differing == marks.count(mark => mark != :same)
+  expect counts.masked == marks.count(mark => mark == :masked)
+  classes = [
+    (Mark.smoothing, counts.smoothing, allow.smoothing),
+    (Mark.moved, counts.moved, allow.moved),
+    (Mark.color, counts.color, allow.color),
+    (Mark.content, counts.content, allow.content),
+  ]
+
+  for (class, count, _) in classes {
+    expect count == marks.count(mark => mark == class)
+    expect count == report.regions.filter(r => r.kind.class == class).sum(r => r.pixel_count)
+  }
+
+  expect (report.verdict == :passed) == classes.all(((_, count, limit)) => count <= limit)
+}
+
+fn expect_true_moves(before: Raw, after: Raw, tolerance: u8, report: Report) {
+  for region in report.regions.filter(each => each.kind == :moved) {
+    (area, dx, dy) = (region.area, region.offset.dx, region.offset.dy)
+    expect (dx, dy) != (0, 0) and area.width > 0 and area.height > 0
+    for y in area.y..area.y + area.height {
+      for x in area.x..area.x + area.width {
+        expect after.at(x, y) is not none
+        expect are_close(before.at(x - dx, y - dy), after.at(x, y), tolerance)
+      }
+    }
+  }
+}
+
+test "every differing pixel is accounted for, and every move matches" (seed: u64) {
+  var rng = random.new(seed)
+  (before, after) = scene(edit rng)
+  options = any_options(edit rng)
+  report = compare(before, after, options)
+  expect_full_account(Raw(before), Raw(after), options, report)
+  expect_true_moves(Raw(before), Raw(after), options.color_tolerance, report)
+}
+
+test "a higher tolerance never finds more pixels" (seed: u64, a: u8, b: u8) {
+  var rng = random.new(seed)
+  (before, after) = scene(edit rng)
+  strict = compare(before, after, Options { color_tolerance: min(a, b) })
+  lenient = compare(before, after, Options { color_tolerance: max(a, b) })
+  expect lenient.counts.differing <= strict.counts.differing
+}
+
+test "changes that are all in ignored areas pass" (seed: u64) {
+  var rng = random.new(seed)
+  (before, _) = scene(edit rng)
+  options = any_options(edit rng)
+  var after = copy before
+  for area in options.ignore { paint(edit after, area, rng.below(12)) }
+  report = compare(before, after, options)
+  expect report.verdict == :passed and report.regions.is_empty()
+}
+
+test "if moves explain everything, no pixel of any color was gained or lost" (seed: u64) {
+  var rng = random.new(seed)
+  (before, after) = scene(edit rng)
+  options = Options { ..any_options(edit rng), color_tolerance: 0, ignore: [] }
+  counts = compare(before, after, options).counts
+  if counts.moved == counts.differing { expect census(before) == census(after) }
+}
+
+fn census(grid: Grid) -> Map<Color, Int> {
+  var tally = Map<Color, Int>()
+  for color in grid.rows.flatten() { tally.increment(color) }
+  tally
+}
