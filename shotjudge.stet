@@ -7,6 +7,7 @@ import ./src/explain { explain }
 import ./src/geometry
 import ./src/grid
 import ./src/marks as marking
+import ./src/markup { mark_up }
 import ./src/options as choices
 import ./src/regions as sorting
 
@@ -37,6 +38,10 @@ pub data Report {
   // What became of the position (x, y) is `marks[y][x]`. It's as wide and as tall as the larger of
   // the two pictures in each direction.
   marks: List<List<Mark>>,
+
+  // A picture of that size for review. Content is red, color changes are amber, moves are blue,
+  // smoothing is green and masked pixels are slate.
+  marked_up: Grid,
 }
 
 // Judges how `after` differs from `before`. The two needn't be the same size.
@@ -49,5 +54,6 @@ pub fn compare(before: Grid, after: Grid, options: Options = Options {}) -> Repo
   }
 
   counts = Counts.of(marks)
-  Report { verdict: counts.verdict(options.allow), counts, regions, marks }
+  marked_up = mark_up(after, marks, regions)
+  Report { verdict: counts.verdict(options.allow), counts, regions, marks, marked_up }
 }

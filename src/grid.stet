@@ -46,8 +46,17 @@ pub type Grid {
   claim @rows.size == @height and every row in @rows { row.size == @width }
 
 pub fn Grid.filled(width: Int, height: Int, color: Color) -> Grid fails GridError {
-  check_size(width, height)
-  Grid { width, height, rows: List.filled(height, List.filled(width, color)) }
+  Grid.filled_by(width, height, (_, _) => color)
+}
+
+// Calls `color_at(x, y)` for each pixel. It can read any other layout, such as BGRA or padded rows.
+pub fn Grid.filled_by(width: Int, height: Int, color_at: fn(Int, Int) -> Color) -> Grid
+    fails GridError {
+  // An empty screenshot comes from a capture that went wrong, and two of them would pass as equal.
+  if width < 1 or height < 1 { fail GridError.no_pixels(width, height) }
+
+  rows = List.filled_by(height, y => List.filled_by(width, x => color_at(x, y)))
+  Grid { width, height, rows }
 }
 
 // Reads pixels of four bytes each, row by row from the top, with no padding between rows.
@@ -63,27 +72,14 @@ pub fn Grid.from_rgb(width: Int, height: Int, bytes: [u8]) -> Grid fails GridErr
 fn decode(width: Int, height: Int, bytes: [u8], pixel_size: Int) -> Grid {
   require 3 <= pixel_size <= 4
 
-  check_size(width, height)
   if width.checked_mul(height)?.checked_mul(pixel_size) != bytes.size {
     fail GridError.wrong_byte_count(width, height, pixel_size, bytes.size)
   }
 
-  rows = List.filled_by(height, y => List.filled_by(width, x => {
-    at = (y * width + x) * pixel_size
-    Color(
-      bytes[at],
-      bytes[at + 1],
-      bytes[at + 2],
-      if pixel_size == 4 { bytes[at + 3] } else { 255 },
-    )
-  }))
-
-  Grid { width, height, rows }
-}
-
-// An empty screenshot comes from a capture that went wrong, and two of them would pass as equal.
-fn check_size(width: Int, height: Int) {
-  if width < 1 or height < 1 { fail GridError.no_pixels(width, height) }
+  Grid.filled_by(width, height, (x, y) => {
+    pixel = bytes.chunk(y * width + x, pixel_size)
+    Color(pixel[0], pixel[1], pixel[2], if pixel_size == 4 { pixel[3] } else { 255 })
+  })
 }
 
 pub fn Grid.to_rgba(self) -> List<u8> {

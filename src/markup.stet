@@ -1,0 +1,56 @@
+// Draws the picture for review: the second screenshot, faded, with its differences in color.
+import ./grid { Color, Grid }
+import ./groups { runs_where }
+import ./marks { Mark, Marks }
+import ./regions { Region }
+
+const paper = Color(255, 255, 255)
+
+// Each mark is drawn between two colors, for the picture's darkest and lightest pixels. That keeps
+// text legible, and shows what has gone as a pale trace beside what's there now.
+table shades(mark: Mark) -> (Color, Color) {
+  :same      => (Color(190, 190, 190), paper)
+  :masked    => (Color(90, 100, 110), Color(170, 180, 190))
+  :smoothing => (Color(0, 150, 60), Color(170, 235, 170))
+  :moved     => (Color(0, 80, 230), Color(205, 228, 255))
+  :color     => (Color(200, 115, 0), Color(255, 215, 90))
+  :content   => (Color(205, 0, 25), Color(255, 165, 165))
+}
+
+pub fn mark_up(after: Grid, marks: Marks, regions: [Region]) -> Grid {
+  var picture = Grid.filled_by(marks[0].size, marks.size, (x, y) => {
+    (dark, light) = shades(marks[y][x])
+    blend(dark, light, lightness(after, x, y))
+  }) catch _ {
+    panic("the marks cover two grids, which can't be empty")
+  }
+
+  // The most serious frames are drawn last. No frame covers a differing pixel.
+  for region in regions.sorted_by(each => -Int(each.kind)) {
+    if region.kind == :smoothing { continue }
+    (ink, _) = shades(region.kind.class)
+    for side in picture.bounds().overlap(region.area.grown(2)).outline() {
+      for run in runs_where([side], (x, y) => marks[y][x] == :same) { picture.fill(run, ink) }
+    }
+  }
+
+  picture
+}
+
+// How light a position looks when the picture is laid on white paper.
+fn lightness(picture: Grid, x: Int, y: Int) -> u8 {
+  color = if picture.bounds().has(x, y) { picture.rows[y][x] } else { paper }
+  mix(255, color.brightness(), color.alpha)
+}
+
+fn blend(from: Color, to: Color, amount: u8) -> Color {
+  Color(
+    mix(from.red, to.red, amount),
+    mix(from.green, to.green, amount),
+    mix(from.blue, to.blue, amount),
+  )
+}
+
+fn mix(from: u8, to: u8, amount: u8) -> u8 {
+  u8((Int(from) * (255 - Int(amount)) + Int(to) * amount) / 255)
+}

@@ -1,0 +1,31 @@
+import shotjudge { Color, Options, Rect, compare }
+import ./drawing { black, gray, page, red, white }
+
+test "each class has its own color, and the rest is faded" {
+  (still, recolored, ignored) = (Rect(5, 5, 4, 4), Rect(25, 5, 4, 4), Rect(95, 5, 4, 4))
+  before = page(110, 14, [(still, black), (recolored, red), (Rect(45, 5, 5, 5), black)])
+  after = page(110, 14, [
+    (still, black),
+    (Rect(9, 5, 1, 4), gray(170)),
+    (recolored, black),
+    (Rect(51, 5, 5, 5), black),
+    (Rect(75, 5, 3, 3), black),
+    (ignored, black),
+  ])
+
+  row = compare(before, after, Options { ignore: [ignored] }).marked_up.rows[6]
+  expect row[0] == white and row[5] == gray(190)
+  expect row[9] == Color(113, 206, 133)
+  expect row[25] == Color(200, 115, 0)
+  expect row[45] == Color(205, 228, 255) and row[51] == Color(0, 80, 230)
+  expect row[95] == Color(90, 100, 110)
+
+  // The frame stands one pixel clear of its region.
+  expect row[72..76] == [white, Color(205, 0, 25), white, Color(205, 0, 25)]
+}
+
+test "the picture covers both grids" {
+  picture = compare(page(9, 2), page(2, 9)).marked_up
+  expect (picture.width, picture.height) == (9, 9)
+  expect picture.rows[0][8] == Color(255, 165, 165) and picture.rows[8][8] == white
+}
