@@ -12,7 +12,7 @@ table shades(mark: Mark) -> (Color, Color) {
   :same      => (Color(190, 190, 190), paper)
   :masked    => (Color(90, 100, 110), Color(170, 180, 190))
   :smoothing => (Color(0, 150, 60), Color(170, 235, 170))
-  :moved     => (Color(0, 80, 230), Color(205, 228, 255))
+  :moved     => (Color(0, 80, 230), Color(220, 236, 255))
   :color     => (Color(200, 115, 0), Color(255, 215, 90))
   :content   => (Color(205, 0, 25), Color(255, 165, 165))
 }
@@ -25,9 +25,12 @@ pub fn mark_up(after: Grid, marks: Marks, regions: [Region]) -> Grid {
     panic("the marks cover two grids, which can't be empty")
   }
 
+  // Pushed rows are cut into pieces around each change, and frames on those would cross the text.
+  has_strips = regions.any(region => region.kind is :inserted | :removed)
+
   // The most serious frames are drawn last. No frame covers a differing pixel.
   for region in regions.sorted_by(each => -Int(each.kind)) {
-    if region.kind == :smoothing { continue }
+    if region.kind == :smoothing or (region.kind == :moved and has_strips) { continue }
     (ink, _) = shades(region.kind.class)
     for side in picture.bounds().overlap(region.area.grown(2)).outline() {
       for run in runs_where([side], (x, y) => marks[y][x] == :same) { picture.fill(run, ink) }

@@ -1,5 +1,5 @@
 import shotjudge { Color, Options, Rect, compare }
-import ./drawing { black, gray, page, red, white }
+import ./drawing { black, gray, page, red, speckle, white }
 
 test "each class has its own color, and the rest is faded" {
   (still, recolored, ignored) = (Rect(5, 5, 4, 4), Rect(25, 5, 4, 4), Rect(95, 5, 4, 4))
@@ -17,7 +17,7 @@ test "each class has its own color, and the rest is faded" {
   expect row[0] == white and row[5] == gray(190)
   expect row[9] == Color(113, 206, 133)
   expect row[25] == Color(200, 115, 0)
-  expect row[45] == Color(205, 228, 255) and row[51] == Color(0, 80, 230)
+  expect row[45] == Color(220, 236, 255) and row[51] == Color(0, 80, 230)
   expect row[95] == Color(90, 100, 110)
 
   // The frame stands one pixel clear of its region.
@@ -28,4 +28,12 @@ test "the picture covers both grids" {
   picture = compare(page(9, 2), page(2, 9)).marked_up
   expect (picture.width, picture.height) == (9, 9)
   expect picture.rows[0][8] == Color(255, 165, 165) and picture.rows[8][8] == white
+}
+
+test "rows that a strip pushed have no frame" {
+  var before = page(40, 30), after = page(40, 30, [(Rect(0, 0, 40, 5), red)])
+  speckle(edit before, Rect(9, 5, 20, 15), 1)
+  speckle(edit after, Rect(9, 10, 20, 15), 1)
+  report = compare(before, after)
+  expect report.counts.moved > 0 and report.marked_up.rows[15][0] == white
 }
