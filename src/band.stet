@@ -30,22 +30,3 @@ pub fn Band.are_alike(self, a: Color, b: Color) -> Bool { a.distance(b) <= @tole
 pub fn Band.has_changed(self, x: Int, y: Int) -> Bool {
   not @are_alike(@old_color(x, y), @new_color(x, y))
 }
-
-// Whether all that was in `from` is now `offset` further on, within the band.
-pub fn Band.has_moved(self, from: Rect, offset: Offset) -> Bool {
-  @area.encloses(from)
-    and @area.encloses(from.shifted(offset))
-    and @first_mismatch(from, offset) is none
-}
-
-// Returns the first pixel of `from` that isn't now `offset` further on.
-pub fn Band.first_mismatch(self, from: Rect, offset: Offset) -> Rect? {
-  for y in from.y..from.bottom() {
-    for x in from.x..from.right() {
-      now = @new_color(x + offset.dx, y + offset.dy)
-      if not @are_alike(@old_color(x, y), now) { return Rect(x, y, 1, 1) }
-    }
-  }
-
-  none
-}

@@ -7,7 +7,7 @@ import ./band { Band }
 import ./geometry { Offset, Rect, nowhere }
 import ./grid { Color }
 import ./groups { Group, runs_where }
-import ./search { nearest_offset }
+import ./search { Matcher, nearest_offset }
 
 // A block that was at `from`, and is now `offset` further on.
 pub data Move { from: Rect, offset: Offset }
@@ -26,23 +26,21 @@ pub fn find_move(band: Band, group: Group, radius: Size) -> Move? {
   if old_runs.is_empty() and new_runs.is_empty() { return none }
 
   seed = Seed { background, old_ink: Rect.around(old_runs), new_ink: Rect.around(new_runs) }
+  var matcher = Matcher(group.runs[0])
   offset = try nearest_offset(band, radius, tried => {
-    // Ink rules out nearly every offset at its first pixel, where a blank corner wouldn't.
-    old_runs.all(run => band.has_moved(run, tried))
-      and new_runs.all(run => band.has_moved(run.shifted(tried.reversed()), tried))
-      and whole_block(band, seed, tried) is not none
+    whole_block(band, seed, tried, edit matcher) is not none
   })
 
-  whole_block(band, seed, offset)
+  whole_block(band, seed, offset, edit matcher)
 }
 
 // Where a block overlaps its old self, it may not differ, so the seed can be a mere sliver of it.
 // This grows the seed over any ink that the move would cover or uncover, until there's none left or
 // the block stops matching.
-fn whole_block(band: Band, seed: Seed, offset: Offset) -> Move? {
-  var matched = nowhere, block = seed.old_ink.hull(seed.new_ink.shifted(offset.reversed()))
-  while block != matched {
-    if not block.without(matched).all(part => band.has_moved(part, offset)) { return none }
+fn whole_block(band: Band, seed: Seed, offset: Offset, edit matcher: Matcher) -> Move? {
+  var block = seed.old_ink.hull(seed.new_ink.shifted(offset.reversed()))
+  if not matcher.has_moved(band, block, offset) { return none }
+  loop {
     matched = block
     landing = matched.shifted(offset)
     for covered in landing.without(matched) {
@@ -52,6 +50,9 @@ fn whole_block(band: Band, seed: Seed, offset: Offset) -> Move? {
     for uncovered in matched.without(landing) {
       block = block.hull(new_ink(band, uncovered, seed.background).shifted(offset.reversed()))
     }
+
+    if block == matched { break }
+    if not block.without(matched).all(part => matcher.has_moved(band, part, offset)) { return none }
   }
 
   move = Move { from: block, offset }

@@ -6,7 +6,7 @@ import ./band { Band }
 import ./geometry { Offset, Rect }
 import ./groups { Group, pixel_count }
 import ./moves { Move }
-import ./search { nearest_offset }
+import ./search { Matcher, nearest_offset }
 
 // The part that's both moved from and moved onto.
 pub fn middle(move: Move) -> Rect { move.from.overlap(move.to()) }
@@ -14,29 +14,15 @@ pub fn middle(move: Move) -> Rect { move.from.overlap(move.to()) }
 // Returns the shortest slide of a group's whole area that explains most of its pixels.
 pub fn find_scroll(band: Band, group: Group, radius: Size) -> Move? {
   total = pixel_count(group.runs)
-  var culprits: [Rect; 2] = [group.runs[0], group.runs[0]]
-  offset = try nearest_offset(
-    band,
-    min(radius, max(group.area.width, group.area.height) / 2),
-    tried => {
-      move = slide(group.area, tried)
-      explained = middle(move)
-      if explained.width * explained.height * 2 <= total { return false }
-
-      // What spoiled the last offset usually spoils this one, and saves a scan of the whole area.
-      for culprit in culprits {
-        ends = [culprit, culprit.shifted(tried.reversed())]
-        if not ends.all(end => band.has_moved(move.from.overlap(end), tried)) { return false }
-      }
-
-      if band.first_mismatch(move.from, tried) is some(pixel) {
-        culprits = [pixel, pixel.shifted(tried)]
-        return false
-      }
-
-      group.runs.sum(run => explained.overlap(run).width) * 2 > total
-    },
-  )
+  reach = min(radius, max(group.area.width, group.area.height) / 2)
+  var matcher = Matcher(group.runs[0])
+  offset = try nearest_offset(band, reach, tried => {
+    move = slide(group.area, tried)
+    explained = middle(move)
+    explained.width * explained.height * 2 > total
+      and matcher.has_moved(band, move.from, tried)
+      and group.runs.sum(run => explained.overlap(run).width) * 2 > total
+  })
 
   slide(group.area, offset)
 }

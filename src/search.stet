@@ -1,6 +1,6 @@
 // The search for the offset that a block has moved by.
 import ./band { Band }
-import ./geometry { Offset }
+import ./geometry { Offset, Rect }
 
 // Returns the shortest offset that passes a test, going at most `radius` along each axis.
 pub fn nearest_offset(band: Band, radius: Size, fits: fn(Offset) -> Bool) -> Offset? {
@@ -17,4 +17,32 @@ pub fn nearest_offset(band: Band, radius: Size, fits: fn(Offset) -> Bool) -> Off
   }
 
   none
+}
+
+// Tries areas at one offset after another. The pixel that spoiled the last try usually spoils the
+// next, so it's looked at first. Otherwise a pattern with one flaw would be scanned at every
+// offset.
+pub type Matcher { culprits: [(Int, Int); 2] }
+
+// The first pixel of `suspect` is the first to be looked at.
+pub fn Matcher.new(suspect: Rect) -> Matcher { Matcher { culprits: [(suspect.x, suspect.y); 2] } }
+
+// Whether all that was in `from` is now `offset` further on, within the band.
+pub fn Matcher.has_moved(edit self, band: Band, from: Rect, offset: Offset) -> Bool {
+  if not band.area.encloses(from) or not band.area.encloses(from.shifted(offset)) { return false }
+  for (x, y) in @culprits {
+    if from.has(x, y) and not pixel_moved(band, x, y, offset) { return false }
+    (old_x, old_y) = (x - offset.dx, y - offset.dy)
+    if from.has(old_x, old_y) and not pixel_moved(band, old_x, old_y, offset) { return false }
+  }
+
+  from.all_pixels((x, y) => {
+    if pixel_moved(band, x, y, offset) { return true }
+    @culprits = [(x, y), (x + offset.dx, y + offset.dy)]
+    false
+  })
+}
+
+fn pixel_moved(band: Band, x: Int, y: Int, offset: Offset) -> Bool {
+  band.are_alike(band.old_color(x, y), band.new_color(x + offset.dx, y + offset.dy))
 }
