@@ -46,6 +46,23 @@ pub data Report {
 
 // Judges how `after` differs from `before`. The two needn't be the same size.
 pub fn compare(before: Grid, after: Grid, options: Options = Options {}) -> Report {
+  // Every differing pixel is either masked or counted in exactly one class.
+  claim marking.are_faithful(result.marks, before, after, options)
+  claim result.counts.tallies(result.marks)
+  claim result.counts.differing
+    == result.counts.masked
+      + result.counts.smoothing
+      + result.counts.moved
+      + result.counts.color
+      + result.counts.content
+
+  // It passes exactly when no class is over its allowance.
+  claim (result.verdict == :passed)
+    == (result.counts.smoothing <= options.allow.smoothing
+      and result.counts.moved <= options.allow.moved
+      and result.counts.color <= options.allow.color
+      and result.counts.content <= options.allow.content)
+
   var marks = marking.mark_differences(before, after, options)
   var regions = List<Region>()
   if marks.any(row => row.has(:content)) {

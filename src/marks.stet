@@ -2,6 +2,7 @@
 // guess: the rest of the package only chooses a class for each pixel that this module marks.
 import ./grid { Grid }
 import ./options { Allowance, Options }
+import ./rules { is_differing, is_ignored }
 
 // What became of one position. The last four are the classes.
 pub type Mark = same | masked | smoothing | moved | color | content
@@ -23,6 +24,8 @@ pub type Verdict = passed | failed
 
 // A position differs if its colors exceed the tolerance, or if only one picture has it.
 fn differs(before: Grid, after: Grid, x: Size, y: Size, tolerance: u8) -> Bool {
+  claim result == is_differing(before, after, x, y, tolerance)
+
   in_before = x < before.width and y < before.height
   in_after = x < after.width and y < after.height
   if in_before and in_after {
@@ -34,10 +37,14 @@ fn differs(before: Grid, after: Grid, x: Size, y: Size, tolerance: u8) -> Bool {
 
 // Marks each difference that isn't ignored as content, which it stays until something explains it.
 pub fn mark_differences(before: Grid, after: Grid, options: Options) -> Marks {
+  claim are_faithful(result, before, after, options)
+
   List.filled_by(max(before.height, after.height), y => mark_row(before, after, y, options))
 }
 
 fn mark_row(before: Grid, after: Grid, y: Size, options: Options) -> List<Mark> {
+  claim is_faithful_row(result, before, after, y, options)
+
   ignored = options.ignore.filter(area => area.y <= y and y < area.bottom())
   List.filled_by(max(before.width, after.width), x => {
     if not differs(before, after, x, y, options.color_tolerance) { return Mark.same }
@@ -46,6 +53,10 @@ fn mark_row(before: Grid, after: Grid, y: Size, options: Options) -> List<Mark> 
 }
 
 pub fn Counts.of(marks: Marks) -> Counts {
+  claim result.tallies(marks)
+  claim result.differing
+    == result.masked + result.smoothing + result.moved + result.color + result.content
+
   Counts {
     differing: marks.sum(row => row.count(mark => mark != :same)),
     masked: count(marks, :masked),
@@ -65,4 +76,46 @@ pub fn Counts.verdict(self, allow: Allowance) -> Verdict {
     or @content > allow.content
 
   if is_over { :failed } else { :passed }
+}
+
+// Every position has a mark. It's `:same` unless the pixel differs, and then it's `:masked` if the
+// caller asked to ignore it, and otherwise a class.
+pub spec fn are_faithful(marks: [List<Mark>], before: Grid, after: Grid, options: Options) -> Bool {
+  marks.size == max(before.height, after.height)
+    and every y, row in marks { is_faithful_row(row, before, after, y, options) }
+}
+
+pub spec fn is_faithful_row(
+  row: [Mark],
+  before: Grid,
+  after: Grid,
+  y: Int,
+  options: Options,
+) -> Bool {
+  row.size == max(before.width, after.width) and every x, mark in row {
+    (mark != :same) == is_differing(before, after, x, y, options.color_tolerance)
+      and (mark == :masked) == (mark != :same and is_ignored(options.ignore, x, y))
+  }
+}
+
+// Pixels may have gone from one class to another, and nothing else has changed.
+pub spec fn only_classes_changed(was: [List<Mark>], now: [List<Mark>]) -> Bool {
+  now.size == was.size and every y, row in was {
+    now[y].size == row.size and every x, mark in row {
+      (now[y][x] == :same) == (mark == :same) and (now[y][x] == :masked) == (mark == :masked)
+    }
+  }
+}
+
+pub spec fn Counts.tallies(self, marks: [List<Mark>]) -> Bool {
+  @differing == marks.sum(row => row.count(mark => mark != :same))
+    and @masked == tally(marks, :masked)
+    and @smoothing == tally(marks, :smoothing)
+    and @moved == tally(marks, :moved)
+    and @color == tally(marks, :color)
+    and @content == tally(marks, :content)
+}
+
+pub spec fn tally(marks: [List<Mark>], wanted: Mark) -> Int {
+  marks.sum(row => row.count(mark => mark == wanted))
 }

@@ -1,7 +1,7 @@
 // The classified rectangles of a report, and how the differing pixels are shared out among them.
 import ./geometry { Offset, Rect }
 import ./groups { Group, group_runs, pixel_count, runs_where }
-import ./marks { Mark, Marks }
+import ./marks { Mark, Marks, only_classes_changed }
 
 // What happened in a region, and the class that its pixels are counted in. A pixel that two regions
 // could count goes to the kind that's listed first.
@@ -52,8 +52,10 @@ pub fn Finding.source(self) -> Rect { @area.shifted(@offset.reversed()) }
 // Gives each differing pixel that isn't masked to one region, and marks it with that one's class.
 // Returns the regions in reading order.
 pub fn settle(edit marks: Marks, take findings: List<Finding>, merge_gap: Size) -> List<Region> {
+  claim only_classes_changed(old marks, marks)
+
   findings.sort_by_int(finding => Int(finding.kind))
-  var is_open = marks.map(row => row.map(mark => mark == :content))
+  var is_counted = marks.map(row => List.filled(row.size, false))
   var regions = findings.map(each => Region {
     kind: each.kind,
     area: each.area,
@@ -62,15 +64,15 @@ pub fn settle(edit marks: Marks, take findings: List<Finding>, merge_gap: Size) 
   })
 
   for at, edit region in regions {
-    for part in findings[at].parts { region.count_in(part, edit marks, edit is_open) }
+    for part in findings[at].parts { region.count_in(part, edit marks, edit is_counted) }
   }
 
   for edit region in regions {
     if region.offset == Offset {} { continue }
-    for end in [region.area, region.source()] { region.count_in(end, edit marks, edit is_open) }
+    for end in [region.area, region.source()] { region.count_in(end, edit marks, edit is_counted) }
   }
 
-  var reported = unexplained(is_open, merge_gap)
+  var reported = unexplained(marks, is_counted, merge_gap)
   for at, region in regions {
     if region.pixel_count > 0 or (findings[at].is_notable and not region.touches_mask(marks)) {
       reported.push(region)
@@ -86,8 +88,9 @@ fn Region.touches_mask(self, marks: Marks) -> Bool {
 
 // What no finding explains is still marked as content, such as the extra length of a fixed sidebar
 // on a page that grew.
-fn unexplained(is_open: [List<Bool>], merge_gap: Size) -> List<Region> {
-  runs = runs_where([Rect(0, 0, is_open[0].size, is_open.size)], (x, y) => is_open[y][x])
+fn unexplained(marks: Marks, is_counted: [List<Bool>], merge_gap: Size) -> List<Region> {
+  everything = Rect(0, 0, marks[0].size, marks.size)
+  runs = runs_where([everything], (x, y) => marks[y][x] == :content and not is_counted[y][x])
   group_runs(runs, merge_gap).map(group => {
     Region {
       kind: :content,
@@ -99,11 +102,13 @@ fn unexplained(is_open: [List<Bool>], merge_gap: Size) -> List<Region> {
 }
 
 // Counts and marks the pixels of a part that no region has counted yet.
-fn Region.count_in(edit self, part: Rect, edit marks: Marks, edit is_open: List<List<Bool>>) {
+fn Region.count_in(edit self, part: Rect, edit marks: Marks, edit is_counted: List<List<Bool>>) {
+  claim only_classes_changed(old marks, marks)
+
   for y in part.y..part.bottom() {
     for x in part.x..part.right() {
-      if not is_open[y][x] { continue }
-      is_open[y][x] = false
+      if marks[y][x] != :content or is_counted[y][x] { continue }
+      is_counted[y][x] = true
       marks[y][x] = @kind.class
       @pixel_count += 1
     }

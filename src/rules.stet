@@ -1,0 +1,29 @@
+// The terms that the package's claims are written in. They're worded from the specification, and
+// call none of the code that they judge.
+import ./geometry { Offset, Rect }
+import ./grid { Color, Grid }
+
+pub spec fn is_within(a: Color, b: Color, tolerance: Int) -> Bool {
+  (Int(a.red) - Int(b.red)).abs() <= tolerance
+    and (Int(a.green) - Int(b.green)).abs() <= tolerance
+    and (Int(a.blue) - Int(b.blue)).abs() <= tolerance
+    and (Int(a.alpha) - Int(b.alpha)).abs() <= tolerance
+}
+
+pub spec fn has_pixel(picture: Grid, x: Int, y: Int) -> Bool {
+  0 <= y < picture.rows.size and 0 <= x < picture.rows[y].size
+}
+
+pub spec fn is_differing(before: Grid, after: Grid, x: Int, y: Int, tolerance: Int) -> Bool {
+  if has_pixel(before, x, y) and has_pixel(after, x, y) {
+    not is_within(before.rows[y][x], after.rows[y][x], tolerance)
+  } else {
+    has_pixel(before, x, y) != has_pixel(after, x, y)
+  }
+}
+
+pub spec fn is_ignored(areas: [Rect], x: Int, y: Int) -> Bool {
+  any area in areas {
+    area.x <= x < area.x + area.width and area.y <= y < area.y + area.height
+  }
+}
