@@ -10,6 +10,7 @@ import ./src/marks as marking
 import ./src/markup { mark_up }
 import ./src/options as choices
 import ./src/regions as sorting
+import ./src/rules
 
 pub type Allowance = choices.Allowance
 pub type Color = grid.Color
@@ -56,6 +57,13 @@ pub fn compare(before: Grid, after: Grid, options: Options = Options {}) -> Repo
       + result.counts.color
       + result.counts.content
 
+  // A region is called moved only if its contents match at the reported offset.
+  claim every region in result.regions {
+    if region.kind == :moved {
+      rules.matches_at(before, after, region.area, region.offset, options.color_tolerance)
+    }
+  }
+
   // It passes exactly when no class is over its allowance.
   claim (result.verdict == :passed)
     == (result.counts.smoothing <= options.allow.smoothing
@@ -68,6 +76,14 @@ pub fn compare(before: Grid, after: Grid, options: Options = Options {}) -> Repo
   if marks.any(row => row.has(:content)) {
     findings = explain(before, after, marks, options)
     regions = sorting.settle(edit marks, findings, options.merge_gap)
+  }
+
+  // The searches aren't proved, so what they found is checked.
+  for region in regions {
+    if region.kind == :moved
+        and not sorting.matches_source(region, before, after, options.color_tolerance) {
+      panic("a region was called moved, and doesn't match its source")
+    }
   }
 
   counts = Counts.of(marks)

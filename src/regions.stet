@@ -1,7 +1,9 @@
 // The classified rectangles of a report, and how the differing pixels are shared out among them.
 import ./geometry { Offset, Rect }
+import ./grid { Grid }
 import ./groups { Group, group_runs, pixel_count, runs_where }
 import ./marks { Mark, Marks, only_classes_changed }
+import ./rules { matches_at }
 
 // What happened in a region, and the class that its pixels are counted in. A pixel that two regions
 // could count goes to the kind that's listed first.
@@ -29,6 +31,20 @@ pub data Region {
 
 // Where the region was in the first picture.
 pub fn Region.source(self) -> Rect { @area.shifted(@offset.reversed()) }
+
+// Whether the whole of a region's area matches its source.
+pub fn matches_source(region: Region, before: Grid, after: Grid, tolerance: u8) -> Bool {
+  claim if result {
+    matches_at(before, after, region.area, region.offset, tolerance)
+  }
+
+  after.bounds().encloses(region.area)
+    and before.bounds().encloses(region.source())
+    and region.area.all_pixels((x, y) => {
+      before.rows[y - region.offset.dy][x - region.offset.dx].distance(after.rows[y][x])
+        <= tolerance
+    })
+}
 
 // A proposed region, whose parts are the positions that it explains. If it has an offset, it also
 // takes what no finding's parts explain in its area and its source.

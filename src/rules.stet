@@ -27,3 +27,20 @@ pub spec fn is_ignored(areas: [Rect], x: Int, y: Int) -> Bool {
     area.x <= x < area.x + area.width and area.y <= y < area.y + area.height
   }
 }
+
+// Each pixel of `area` is in the second picture, and matches the one `offset` back in the first.
+pub spec fn matches_at(
+  before: Grid,
+  after: Grid,
+  area: Rect,
+  offset: Offset,
+  tolerance: Int,
+) -> Bool {
+  every y in area.y..area.y + area.height {
+    every x in area.x..area.x + area.width {
+      has_pixel(after, x, y)
+        and has_pixel(before, x - offset.dx, y - offset.dy)
+        and is_within(before.rows[y - offset.dy][x - offset.dx], after.rows[y][x], tolerance)
+    }
+  }
+}
