@@ -6,6 +6,7 @@ pub module
 import ./src/explain { explain }
 import ./src/geometry
 import ./src/grid
+import ./src/lemmas
 import ./src/marks as marking
 import ./src/markup { mark_up }
 import ./src/options as choices
@@ -50,6 +51,7 @@ pub fn compare(before: Grid, after: Grid, options: Options = Options {}) -> Repo
   // Every differing pixel is either masked or counted in exactly one class.
   claim marking.are_faithful(result.marks, before, after, options)
   claim result.counts.tallies(result.marks)
+  claim result.counts.differing == rules.differing_count(before, after, options.color_tolerance)
   claim result.counts.differing
     == result.counts.masked
       + result.counts.smoothing
@@ -71,6 +73,13 @@ pub fn compare(before: Grid, after: Grid, options: Options = Options {}) -> Repo
       and result.counts.color <= options.allow.color
       and result.counts.content <= options.allow.content)
 
+  // Ignored changes never fail it, and with nothing allowed, no other change gets through.
+  spec is_all_ignored = rules.are_all_ignored(before, after, options)
+  claim if is_all_ignored { result.verdict == :passed }
+  claim if options.allow == Allowance { smoothing: 0, moved: 0, color: 0, content: 0 } {
+    is_all_ignored or result.verdict == :failed
+  }
+
   var marks = marking.mark_differences(before, after, options)
   var regions = List<Region>()
   if marks.any(row => row.has(:content)) {
@@ -87,6 +96,8 @@ pub fn compare(before: Grid, after: Grid, options: Options = Options {}) -> Repo
   }
 
   counts = Counts.of(marks)
+  proof lemmas.rows_give_the_count(marks, before, after, options)
+  proof lemmas.classes_are_empty_if_all_is_ignored(marks, before, after, options)
   marked_up = mark_up(after, marks, regions)
   Report { verdict: counts.verdict(options.allow), counts, regions, marks, marked_up }
 }
