@@ -23,23 +23,4 @@ proof fn count_never_rises(before: Grid, after: Grid, low: Int, high: Int) {
   require low <= high
 
   claim differing_count(before, after, high) <= differing_count(before, after, low)
-
-  spec rows = range_list(0, max(before.height, after.height))
-  prove every y in rows {
-    differing_in_row(before, after, y, high) <= differing_in_row(before, after, y, low)
-  } by {
-    row_never_rises(before, after, y, low, high)
-  }
-
-  sum_le(
-    rows,
-    y => differing_in_row(before, after, y, high),
-    y => differing_in_row(before, after, y, low),
-  )
-}
-
-proof fn row_never_rises(before: Grid, after: Grid, y: Int, low: Int, high: Int) {
-  require low <= high
-
-  claim differing_in_row(before, after, y, high) <= differing_in_row(before, after, y, low)
 }

@@ -18,10 +18,6 @@ pub proof fn classes_are_empty_if_all_is_ignored(
       and tally(marks, :color) == 0
       and tally(marks, :content) == 0)
 
-  prove are_all_ignored(before, after, options) == every row in marks {
-    every mark in row { mark == :same or mark == :masked }
-  }
-
   tally_is_zero_if_absent(marks, :smoothing)
   tally_is_zero_if_absent(marks, :moved)
   tally_is_zero_if_absent(marks, :color)
