@@ -32,8 +32,8 @@ pub fn explain(before: Grid, after: Grid, marks: Marks, options: Options) -> Lis
 }
 
 // A button that moves down, with nothing beside it, aligns as a strip inserted above it and another
-// removed below. This undoes each such detour whose rows can be explained without strips, and with
-// no change of content.
+// removed below. This undoes each such detour whose rows can be explained without strips, by
+// moves and smoothing alone.
 fn straighten(
   stretches: [Stretch],
   radius: Size,
@@ -55,12 +55,13 @@ fn straighten(
   kept
 }
 
-// Finds the next stretch with the same shift, if those between stay within the search radius.
+// Finds the next stretch with the same shift. Detours from pushed rows may nest and overlap, so to
+// bound the work, those have to stay within the search radius.
 fn detour_end(stretches: [Stretch], start: Int, radius: Size) -> Int? {
   for at in start + 1..stretches.size {
     distance = (stretches[at].shift - stretches[start].shift).abs()
     if distance == 0 { return at }
-    if distance > radius { break }
+    if distance > radius and stretches[start].shift != 0 { break }
   }
 
   none
@@ -68,7 +69,7 @@ fn detour_end(stretches: [Stretch], start: Int, radius: Size) -> Int? {
 
 fn needs_strips(first: Stretch, last: Stretch, findings_in: fn(Stretch) -> List<Finding>) -> Bool {
   findings_in(Stretch { ..first, height: last.bottom() - first.top }).any(finding => {
-    finding.kind == :content
+    (finding.kind is :content | :color)
       and finding.area.y < last.top
       and finding.area.bottom() > first.bottom()
   })

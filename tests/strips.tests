@@ -1,6 +1,6 @@
 import random
 import shotjudge { Allowance, Grid, Offset, Options, Rect, compare, unlimited }
-import ./drawing { black, blue, found, kinds, moves, page, red, speckle }
+import ./drawing { black, blue, found, gray, kinds, moves, page, red, speckle }
 import ./lettering { sum_38, sum_38_nudged, write }
 
 // A header, then a banner of some height, and a picture that the banner pushes down.
@@ -104,4 +104,20 @@ test "a block that moves within the pushed rows has its whole offset" {
   speckle(edit after, Rect(8, 112, 9, 9), 2)
   report = compare(before, after)
   expect moves(report).has((Rect(8, 112, 9, 9), 3, 42)) and report.counts.content == 96 * 40
+}
+
+test "a stripe inserted among stripes isn't taken for new colors" {
+  before = Grid.filled_by(8, 8, (_, y) => gray(u8(30 * y)))
+  after = Grid.filled_by(8, 8, (_, y) => if y == 2 { red } else { gray(u8(30 * (y - Int(y > 2)))) })
+  expect kinds(compare(before, after)) == [:inserted, :moved, :removed]
+}
+
+test "equal lines that trade their smoothing aren't taken for a shift" {
+  var before = page(60, 200), after = page(60, 200)
+  for line in 0..4 {
+    write(edit before, 9, 9 + 50 * line, if line % 2 == 0 { sum_38 } else { sum_38_nudged }, black)
+    write(edit after, 9, 9 + 50 * line, if line % 2 == 1 { sum_38 } else { sum_38_nudged }, black)
+  }
+
+  expect compare(before, after).verdict == :passed
 }
