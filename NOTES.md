@@ -15,3 +15,20 @@
 4. A pixel is masked only if I asked to ignore it, and changes that are all in ignored areas pass.
 5. A comparison passes exactly when no class has more pixels than I allowed.
 6. Something that appears or vanishes isn't hidden by a move.
+
+## Other rules that a user would notice
+- The pictures are laid over each other at their top left corners.
+- Channels are compared as they're given, even in a pixel that's fully transparent.
+- A move has to match in ignored areas too.
+- A block that both moved and changed isn't called moved.
+- A piece that touches other ink at both ends of its move is a change of shape, and not a move.
+- When a pane scrolls, or a block slides on a texture, only the middle is counted as moved. What left
+  or came into view is judged as a change of its own.
+- A strip is content even if it's blank, so allowing moves doesn't pass a page that was pushed down.
+- Rows that moves and smoothing can explain where they are aren't reported as strips.
+- Pushed rows are reported as several moved rectangles if something among them also changed. That
+  change has the rows' offset, and is counted both where it is and where it was.
+- A region in pushed rows, or a strip, may have a `pixel_count` of 0, if it landed on pixels just like
+  its own or another region counts them.
+- A real change is counted with the softened pixels around it, unless they outnumber it by more than
+  seven to one.

@@ -1,7 +1,7 @@
 // The classified rectangles of a report, and how the differing pixels are shared out among them.
 import ./geometry { Offset, Rect }
 import ./grid { Grid }
-import ./groups { Group, group_runs, pixel_count, runs_where }
+import ./groups { group_runs, pixel_count, runs_where }
 import ./marks { Mark, Marks, only_classes_changed }
 import ./rules { matches_at }
 
@@ -25,8 +25,15 @@ pub data Region {
   // How far it is from where it was in the first picture.
   offset: Offset,
 
-  // How many differing pixels it counts, in its area or its source. No other region counts them.
+  // How many differing pixels it counts, where it is and where it was. No other region counts them.
   pixel_count: Int,
+}
+
+pub Region is Shown {
+  fn text(self) -> Text {
+    movement = if @offset == Offset {} { "" } else { ", offset ({@offset.dx}, {@offset.dy})" }
+    "{@kind}: {@area}{movement}, {@pixel_count.with_noun("pixel", "pixels")}"
+  }
 }
 
 // Where the region was in the first picture.
