@@ -1,12 +1,7 @@
 # Notes
 
 ## Open questions
-- Is a "differing pixel" found before or after rows are aligned? Here it's before: a position whose
-  two colors are further apart than the tolerance, or that only one picture has. Anyone can recount
-  that. Alignment only decides which class such a pixel goes in.
-- Should an ignored area travel with content that a strip has pushed down? Here it stays where the
-  caller put it, so that it never hides a place that the caller didn't name.
-- Which classes should fail a comparison? By default, all but edge smoothing.
+None.
 
 ## Rules that must always hold
 1. Every differing pixel is either masked or counted in exactly one class.
@@ -18,6 +13,9 @@
 
 ## Other rules that a user would notice
 - The pictures are laid over each other at their top left corners.
+- Pixels differ position by position, before rows are aligned. Alignment only decides their class.
+- An ignored area stays where the caller put it, even if a strip has pushed the content under it.
+- By default, only smoothing passes.
 - Channels are compared as they're given, even in a pixel that's fully transparent.
 - A move has to match in ignored areas too.
 - A block that both moved and changed isn't called moved.
