@@ -1,0 +1,67 @@
+// A column that slips up or down, beside a sidebar that stays put.
+import shotjudge { Allowance, Color, Grid, Offset, Options, Rect, Report, Kind, compare, unlimited }
+import ./drawing { black, found, kinds, page, white, with_strip }
+
+const amber = Color(255, 200, 0)
+const moves_allowed = Options { allow: Allowance { moved: unlimited } }
+
+fn layout(sidebar: [Rect], column: [Rect], slip: Int) -> Grid {
+  boxes = column.map(bar => bar.shifted(Offset { dy: slip })) + sidebar
+  page(120, 160, boxes.map(box => (box, black)))
+}
+
+fn three_bars(slip: Int) -> Grid {
+  bars = [Rect(50, 14, 50, 6), Rect(50, 24, 30, 10), Rect(50, 38, 30, 10)]
+  layout([Rect(4, 26, 20, 4)], bars, slip)
+}
+
+fn four_bars(slip: Int) -> Grid {
+  bars = [Rect(50, 15, 30, 6), Rect(50, 27, 40, 4), Rect(50, 35, 30, 6), Rect(50, 45, 30, 10)]
+  layout([Rect(4, 18, 10, 10), Rect(4, 32, 20, 6)], bars, slip)
+}
+
+fn all_but_moves(report: Report) -> List<(Kind, Rect)> {
+  found(report).filter(((kind, _)) => kind != :moved)
+}
+
+fn expect_only_slip(report: Report, slip: Int, pixels: Int) {
+  expect all_but_moves(report) == [] and report.verdict == :passed
+  expect report.counts.differing == pixels and report.counts.moved == pixels
+  expect report.regions.all(region => region.offset == Offset { dy: slip })
+}
+
+test "a column that slips down has only moved" {
+  expect_only_slip(compare(three_bars(0), three_bars(1), moves_allowed), 1, 220)
+}
+
+test "a column that slips up has only moved" {
+  expect_only_slip(compare(three_bars(1), three_bars(0), moves_allowed), -1, 220)
+}
+
+test "a column that slips past two sidebar items has only moved" {
+  expect_only_slip(compare(four_bars(0), four_bars(3), moves_allowed), 3, 780)
+}
+
+test "a new square below a slip is reported as itself" {
+  var after = three_bars(1)
+  after.fill(Rect(100, 120, 6, 6), black)
+  report = compare(three_bars(0), after, moves_allowed)
+  expect all_but_moves(report) == [(:content, Rect(100, 120, 6, 6))]
+  expect report.counts.moved == 220 and report.counts.content == 36 and report.verdict == :failed
+}
+
+test "a banner that pushes the page less than the search radius is still a strip" {
+  report = compare(three_bars(0), with_strip(three_bars(0), 0, 8, amber), moves_allowed)
+  expect all_but_moves(report) == [(:inserted, Rect(0, 0, 120, 8))]
+  expect report.counts.moved == 2200 and report.counts.content == 960 and report.verdict == :failed
+}
+
+test "a blank strip is content if the picture grew" {
+  report = compare(three_bars(0), with_strip(three_bars(0), 0, 8, white), moves_allowed)
+  expect all_but_moves(report) == [(:inserted, Rect(0, 14, 120, 8))] and report.verdict == :failed
+}
+
+test "a slip that's longer than the search radius is a strip" {
+  report = compare(three_bars(0), three_bars(each(33, 60)), moves_allowed)
+  expect kinds(report).has(:inserted) and report.verdict == :failed
+}
