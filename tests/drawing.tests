@@ -29,7 +29,13 @@ pub fn speckle(edit grid: Grid, area: Rect, seed: Int) {
 // A taller picture, with `height` rows of one color put in at `top`.
 pub fn with_strip(grid: Grid, top: Int, height: Int, color: Color) -> Grid {
   Grid.filled_by(grid.width, grid.height + height, (x, y) => {
-    if y < top { grid.rows[y][x] } else if y < top + height { color } else { grid.rows[y - height][x] }
+    if y < top {
+      grid.rows[y][x]
+    } else if y < top + height {
+      color
+    } else {
+      grid.rows[y - height][x]
+    }
   })
 }
 

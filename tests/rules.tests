@@ -156,6 +156,20 @@ test "changes that are all in ignored areas pass" (seed: u64) {
   expect report.verdict == :passed and report.regions.is_empty()
 }
 
+test "if moves and smoothing explain everything, aligning rows changes nothing" (seed: u64) {
+  var rng = random.new(seed)
+  (before, after) = scene(edit rng)
+  var options = Options { ..any_options(edit rng), max_row_shift: 0 }
+
+  // Pictures of two heights only get past the condition if their extra rows are ignored.
+  options.ignore.push(Rect(0, min(before.height, after.height), 99, 99))
+  unaligned = compare(before, after, options)
+  if unaligned.counts.content == 0 and unaligned.counts.color == 0 {
+    aligned = compare(before, after, Options { ..options, max_row_shift: unlimited })
+    expect aligned.regions == unaligned.regions and aligned.counts == unaligned.counts
+  }
+}
+
 test "if moves explain everything, no pixel of any color was gained or lost" (seed: u64) {
   var rng = random.new(seed)
   (before, after) = scene(edit rng)

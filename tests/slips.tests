@@ -1,13 +1,14 @@
 // A column that slips up or down, beside a sidebar that stays put.
+import random { Rng }
 import shotjudge { Allowance, Color, Grid, Offset, Options, Rect, Report, Kind, compare, unlimited }
-import ./drawing { black, found, kinds, page, white, with_strip }
+import ./drawing { black, blue, found, kinds, page, red, speckle, white, with_strip }
 
 const amber = Color(255, 200, 0)
 const moves_allowed = Options { allow: Allowance { moved: unlimited } }
 
-fn layout(sidebar: [Rect], column: [Rect], slip: Int) -> Grid {
+fn layout(sidebar: [Rect], column: [Rect], slip: Int, height: Int = 160) -> Grid {
   boxes = column.map(bar => bar.shifted(Offset { dy: slip })) + sidebar
-  page(120, 160, boxes.map(box => (box, black)))
+  page(120, height, boxes.map(box => (box, black)))
 }
 
 fn three_bars(slip: Int) -> Grid {
@@ -64,4 +65,48 @@ test "a blank strip is content if the picture grew" {
 test "a slip that's longer than the search radius is a strip" {
   report = compare(three_bars(0), three_bars(each(33, 60)), moves_allowed)
   expect kinds(report).has(:inserted) and report.verdict == :failed
+}
+
+// Boxes below each other, within rows 34 to 110. Few sizes are used, so that many rows look alike.
+fn any_boxes(edit rng: Rng, left: Int, least_width: Int) -> List<Rect> {
+  var boxes = List<Rect>(), top = 34 + rng.below(12)
+  for _ in 0..=rng.below(4) {
+    box = Rect(left, top, least_width + 10 * rng.below(3), 4 + 2 * rng.below(4))
+    boxes.push(box)
+    top = box.bottom() + 2 + rng.below(7)
+  }
+
+  boxes
+}
+
+// Something appears, vanishes, is recolored or is replaced, below all that a slip can reach.
+fn add_unrelated_change(edit rng: Rng, edit before: Grid, edit after: Grid) {
+  area = Rect(rng.below(110), 152 + rng.below(48), 1 + rng.below(60), 1 + rng.below(12))
+  match rng.below(4) {
+    0 => after.fill(area, red)
+    1 => before.fill(area, red)
+    2 => {
+      before.fill(area, red)
+      after.fill(area, blue)
+    }
+    else => {
+      speckle(edit before, area, 1)
+      speckle(edit after, area, 2)
+    }
+  }
+}
+
+test "a slip that moves explain is never a strip, whatever changed in other rows" (seed: u64) {
+  var rng = random.new(seed)
+  (sidebar, column) = (any_boxes(edit rng, 4, 10), any_boxes(edit rng, 50, 30))
+  reach = [3, 8, 32][rng.below(3)]
+  slip = rng.below(2 * reach + 1) - reach
+  var before = layout(sidebar, column, 0, 200), after = layout(sidebar, column, slip, 200)
+  unaligned = compare(before, after, Options { max_row_shift: 0 })
+  if unaligned.counts.moved < unaligned.counts.differing { return }
+  expect compare(before, after).regions == unaligned.regions
+
+  add_unrelated_change(edit rng, edit before, edit after)
+  expect compare(before, after).regions
+    == compare(before, after, Options { max_row_shift: 0 }).regions
 }
