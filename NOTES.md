@@ -10,6 +10,8 @@ None.
 4. A pixel is masked only if I asked to ignore it, and changes that are all in ignored areas pass.
 5. A comparison passes exactly when no class has more pixels than I allowed.
 6. Something that appears or vanishes isn't hidden by a move.
+7. If moves and smoothing explain every difference with row alignment off, turning it on reports no
+   strip, no content and no color change.
 
 ## Other rules that a user would notice
 - The pictures are laid over each other at their top left corners.
@@ -22,8 +24,12 @@ None.
 - A piece that touches other ink at both ends of its move is a change of shape, and not a move.
 - When a pane scrolls, or a block slides on a texture, only the middle is counted as moved. What left
   or came into view is judged as a change of its own.
-- A strip is content even if it's blank, so allowing moves doesn't pass a page that was pushed down.
-- Rows that moves and smoothing can explain where they are aren't reported as strips.
+- A true strip is content even if it's blank, as when the picture grew, or the rows went further than
+  the search radius. But if the extra rows are all ignored, rule 7 comes first.
+- Rows that moves and smoothing can explain where they are aren't reported as strips, even beside
+  something that stays still, or if other rows have an unrelated change.
+- A change isn't unrelated if the pushed rows explain some of its ink. Nor is a banner: a change that
+  has just the strip's rows, and more than half of its width.
 - Pushed rows are reported as several moved rectangles if something among them also changed. That
   change has the rows' offset, and is counted both where it is and where it was.
 - A region in pushed rows, or a strip, may have a `pixel_count` of 0, if it landed on pixels just like

@@ -56,7 +56,7 @@ pub fn align_rows(before: Grid, after: Grid, marks: Marks, options: Options) -> 
 }
 
 // Adds a stretch, as part of the last one if no strip comes between them.
-pub fn extend(edit stretches: List<Stretch>, next: Stretch) {
+fn extend(edit stretches: List<Stretch>, next: Stretch) {
   if edit stretches.last() is some(last)
       and last.shift == next.shift
       and last.bottom() == next.top {

@@ -1,78 +1,39 @@
 // Proposes an explanation for each difference between two pictures.
-import ./alignment { Stretch, align_rows, extend }
-import ./band { Band }
-import ./classify { examine }
+import ./alignment { Stretch, align_rows }
+import ./detours { straighten }
 import ./geometry { Rect }
 import ./grid { Grid }
 import ./marks { Marks }
 import ./options { Options }
 import ./regions { Finding }
-import ./shifts { examine_shifted }
+import ./shifts { explain_shifted }
+import ./survey { Survey }
 
 pub fn explain(before: Grid, after: Grid, marks: Marks, options: Options) -> List<Finding> {
-  aligned = align_rows(before, after, marks, options)
-  stretches = straighten(aligned, options.search_radius, rows => {
-    examine(Band(before, after, rows, options.color_tolerance), marks, options)
-  })
-
+  var survey = Survey { before, after, marks, options }
+  stretches = pair_rows(edit survey)
   var findings = strips(before, after, stretches)
-  for stretch in stretches {
-    if stretch.height == 0 { continue }
-    band = Band(before, after, stretch, options.color_tolerance)
+  for rows in stretches {
+    if rows.height == 0 { continue }
+    within = survey.findings(rows)
     findings.append(
-      if band.shift == 0 {
-        examine(band, marks, options)
-      } else {
-        examine_shifted(band, marks, options)
-      }
+      if rows.shift == 0 { within } else { explain_shifted(survey.band(rows), within, marks) }
     )
   }
 
   findings
 }
 
-// A button that moves down, with nothing beside it, aligns as a strip inserted above it and another
-// removed below. This undoes each such detour whose rows can be explained without strips, by
-// moves and smoothing alone.
-fn straighten(
-  stretches: [Stretch],
-  radius: Size,
-  findings_in: fn(Stretch) -> List<Finding>,
-) -> List<Stretch> {
-  var kept = List<Stretch>(), start = 0
-  while start < stretches.size {
-    end = detour_end(stretches, start, radius)
-    if end is some(last) and not needs_strips(stretches[start], stretches[last], findings_in) {
-      first = stretches[start]
-      extend(edit kept, Stretch { ..first, height: stretches[last].top - first.top })
-      start = last
-    } else {
-      extend(edit kept, stretches[start])
-      start += 1
-    }
-  }
+// Rows are only aligned if moves and smoothing can't explain every difference where it is.
+fn pair_rows(edit survey: Survey) -> List<Stretch> {
+  (old_height, new_height) = (survey.before.height, survey.after.height)
+  in_place = Stretch { top: 0, height: min(old_height, new_height), shift: 0 }
+  has_extra_rows = survey.marks[in_place.height..].any(row => row.has(:content))
+  if not has_extra_rows and survey.real_changes(in_place).is_empty() { return [in_place] }
 
-  kept
-}
-
-// Finds the next stretch with the same shift. Detours from pushed rows may nest and overlap, so to
-// bound the work, those have to stay within the search radius.
-fn detour_end(stretches: [Stretch], start: Int, radius: Size) -> Int? {
-  for at in start + 1..stretches.size {
-    distance = (stretches[at].shift - stretches[start].shift).abs()
-    if distance == 0 { return at }
-    if distance > radius and stretches[start].shift != 0 { break }
-  }
-
-  none
-}
-
-fn needs_strips(first: Stretch, last: Stretch, findings_in: fn(Stretch) -> List<Finding>) -> Bool {
-  findings_in(Stretch { ..first, height: last.bottom() - first.top }).any(finding => {
-    (finding.kind is :content | :color)
-      and finding.area.y < last.top
-      and finding.area.bottom() > first.bottom()
-  })
+  var stretches = align_rows(survey.before, survey.after, survey.marks, survey.options)
+  straighten(edit stretches, edit survey)
+  stretches
 }
 
 // The rows between the stretches, and the columns that only the wider picture has.

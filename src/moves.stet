@@ -18,11 +18,19 @@ pub fn Move.to(self) -> Rect { @from.shifted(@offset) }
 // two ends of a long move are separate groups.
 data Seed { background: Color, old_ink: Rect, new_ink: Rect }
 
-// Returns the shortest move that explains a group of differences.
-pub fn find_move(band: Band, group: Group, radius: Size) -> Move? {
+// The pixels of a group that aren't its background, in each picture.
+pub data Ink { background: Color, old_runs: List<Rect>, new_runs: List<Rect> }
+
+pub fn ink_of(band: Band, group: Group) -> Ink {
   background = background_around(band, group.area)
   old_runs = runs_where(group.runs, (x, y) => not band.are_alike(band.old_color(x, y), background))
   new_runs = runs_where(group.runs, (x, y) => not band.are_alike(band.new_color(x, y), background))
+  Ink { background, old_runs, new_runs }
+}
+
+// Returns the shortest move that explains a group of differences.
+pub fn find_move(band: Band, group: Group, radius: Size) -> Move? {
+  Ink { background, old_runs, new_runs } = ink_of(band, group)
   if old_runs.is_empty() and new_runs.is_empty() { return none }
 
   seed = Seed { background, old_ink: Rect.around(old_runs), new_ink: Rect.around(new_runs) }

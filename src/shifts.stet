@@ -1,16 +1,14 @@
 // Explains a band that a strip has pushed up or down. Whatever in it also changed is cut out, so
 // that the rest can be called moved.
 import ./band { Band }
-import ./classify { examine }
 import ./coverage { Coverage }
 import ./geometry { Offset, Rect }
 import ./groups { runs_where }
 import ./marks { Marks }
-import ./options { Options }
 import ./regions { Finding }
 
-pub fn examine_shifted(band: Band, marks: Marks, options: Options) -> List<Finding> {
-  var findings = examine(band, marks, options), changed = Coverage(band.area)
+pub fn explain_shifted(band: Band, take findings: List<Finding>, marks: Marks) -> List<Finding> {
+  var changed = Coverage(band.area)
   for finding in findings {
     changed.add(finding.area)
     changed.add(finding.source().shifted(band.offset()))

@@ -57,6 +57,14 @@ test "a banner that pushes the page less than the search radius is still a strip
   expect report.counts.moved == 2200 and report.counts.content == 960 and report.verdict == :failed
 }
 
+test "a small banner is a strip in a window of fixed height too" {
+  var after = three_bars(8)
+  after.fill(each(Rect(0, 0, 120, 8), Rect(40, 0, 80, 8)), amber)
+  options = Options { merge_gap: each(0, 8) }
+  expect found(compare(three_bars(0), after, options)).has((:inserted, Rect(0, 0, 120, 8)))
+  expect found(compare(after, three_bars(0), options)).has((:removed, Rect(0, 0, 120, 8)))
+}
+
 test "a blank strip is content if the picture grew" {
   report = compare(three_bars(0), with_strip(three_bars(0), 0, 8, white), moves_allowed)
   expect all_but_moves(report) == [(:inserted, Rect(0, 14, 120, 8))] and report.verdict == :failed
