@@ -30,6 +30,8 @@ None.
   something that stays still, or if other rows have an unrelated change.
 - A change isn't unrelated if the pushed rows explain some of its ink. Nor is a banner: a change that
   has just the strip's rows, and more than half of its width.
+- A slip above or below a true strip is a move too, and the strip keeps its own height. But blank strips
+  that push whole rows cleanly are each reported.
 - Pushed rows are reported as several moved rectangles if something among them also changed. That
   change has the rows' offset, and is counted both where it is and where it was.
 - A region in pushed rows, or a strip, may have a `pixel_count` of 0, if it landed on pixels just like

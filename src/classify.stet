@@ -14,12 +14,15 @@ import ./smoothing { is_softened }
 // Many pixels of a changed word look softened, but seldom more than seven in eight.
 const soft_pixels_per_hard = 7
 
-pub fn examine(band: Band, marks: Marks, options: Options) -> List<Finding> {
-  changes = runs_where([band.area], (x, y) => {
+pub fn changed_runs(band: Band, marks: Marks) -> List<Rect> {
+  runs_where([band.area], (x, y) => {
     // Marks compare each position with itself, so they only describe a band that stayed in place.
     if band.shift == 0 { marks[y][x] == :content } else { band.has_changed(x, y) }
   })
+}
 
+pub fn examine(band: Band, marks: Marks, options: Options) -> List<Finding> {
+  changes = changed_runs(band, marks)
   var findings = List<Finding>(), used = Coverage(band.area), moved = Coverage(band.area)
   for group in group_runs(changes, options.merge_gap) {
     if group.runs.any(run => used.touches(run)) or is_all_soft(band, group, options) { continue }

@@ -27,9 +27,19 @@ fn Span.split(self, is_barrier: fn(Int) -> Bool) -> List<Span> {
   parts
 }
 
+// Returns the part from the first stretch that's wanted to the last.
+fn Span.narrowed(self, is_wanted: fn(Int) -> Bool) -> Span? {
+  var first = @first, last = @last
+  while first <= last and not is_wanted(first) { first += 1 }
+  while first < last and not is_wanted(last) { last -= 1 }
+  if first <= last { Span { first, last } } else { none }
+}
+
 pub fn straighten(edit stretches: List<Stretch>, edit survey: Survey) {
   outer_shifts: List<Int> = [0, survey.after.height - survey.before.height]
   for shift in Set.of(outer_shifts + stretches.map(rows => rows.shift)) {
+    if shift.abs() > survey.options.max_row_shift { continue }
+
     // Detours may nest and overlap. So to bound the work, those from any shift but the picture's
     // top's and bottom's have to stay within the search radius.
     var pending = Span { first: 0, last: stretches.size - 1 }.split(at => {
@@ -39,18 +49,49 @@ pub fn straighten(edit stretches: List<Stretch>, edit survey: Survey) {
 
     // The lowest goes first, so that the others keep their places in the list.
     while pending.pop() is some(part) {
-      span = detours_in(stretches, part, shift) else continue
+      span = detours_in(stretches, part, shift, edit survey) else continue
       pending.append(try_straight(edit stretches, span, shift, edit survey))
     }
   }
 }
 
-// Narrows a span to the stretches that may belong at one shift, if any of them has another.
-fn detours_in(stretches: [Stretch], span: Span, shift: Int) -> Span? {
-  within = stretches[span.first..=span.last]
-  first = span.first + (try within.find_where(rows => rows.shift == shift))
-  last = span.first + (try within.find_last_where(rows => rows.shift == shift))
-  if first < last { Span { first, last } } else { none }
+// Narrows a span to the stretches that may belong at one shift, if any of them has another. Next to
+// a true strip, a slip doesn't come back to that shift, and only makes the strip taller or shorter.
+fn detours_in(stretches: [Stretch], span: Span, shift: Int, edit survey: Survey) -> Span? {
+  closed = try span.narrowed(at => stretches[at].shift == shift)
+  var slips = Set<Int>()
+  for at in max(span.first, 1)..min(span.last + 1, stretches.size - 1) {
+    if (stretches[at].shift - shift).abs() > survey.options.search_radius { continue }
+    if closed.first <= at <= closed.last or may_have_slipped(stretches, at, shift, edit survey) {
+      slips.add(stretches[at].shift)
+    }
+  }
+
+  whole = try span.narrowed(at => {
+    stretches[at].shift == shift or (0 < at < stretches.size - 1 and slips.has(stretches[at].shift))
+  })
+
+  if whole.first < whole.last { whole } else { none }
+}
+
+// True strips push whole rows, and cut through nothing. So it's a sign of a slip if something in a
+// stretch stayed behind, if something outside it went along, or if a change is by its strips.
+fn may_have_slipped(stretches: [Stretch], at: Int, shift: Int, edit survey: Survey) -> Bool {
+  (above, rows, below) = (stretches[at - 1], stretches[at], stretches[at + 1])
+  for finding in survey.findings(rows) {
+    ends = [finding.area, finding.source().shifted(Offset { dy: shift })]
+    if ends.all(end => survey.is_unchanged(end, shift)) { return true }
+  }
+
+  if (survey.findings(above) + survey.findings(below)).any(each => each.offset.dy == rows.shift) {
+    return true
+  }
+
+  gap = survey.options.merge_gap
+  edges = [above.bottom(), rows.top, rows.bottom(), below.top]
+  [above, rows, below].flat_map(each => survey.real_changes(each)).any(change => {
+    edges.any(edge => change.area.y - gap <= edge <= change.area.bottom() + gap)
+  })
 }
 
 // Makes a span one stretch, unless some of its stretches were truly pushed. In that case it returns
@@ -61,8 +102,11 @@ fn try_straight(
   shift: Int,
   edit survey: Survey,
 ) -> List<Span> {
-  top = stretches[span.first].top
-  straight = Stretch { top, height: stretches[span.last].bottom() - top, shift }
+  trial = laid_straight(stretches, span, shift, survey)
+  inner = span.split(at => [span.first, span.last].has(at) and stretches[at].shift != shift)
+  if inner != [span] and is_worse(trial, stretches, span, edit survey) { return inner }
+
+  straight = trial[span.first]
   changes = survey.real_changes(straight)
   left = Leftovers(survey.band(straight), changes)
   parts = span.split(at => {
@@ -74,14 +118,63 @@ fn try_straight(
   })
 
   if parts != [span] { return parts }
-  stretches.remove_range(span.first, span.last)
-  stretches[span.first] = straight
+  stretches = trial
   []
+}
+
+// Returns the alignment with a span made one stretch. If an end of the span had another shift, the
+// strip beyond that end is resized.
+fn laid_straight(stretches: [Stretch], span: Span, shift: Int, survey: Survey) -> List<Stretch> {
+  (first, last, at) = (stretches[span.first], stretches[span.last], span.first)
+  var top = first.top, bottom = last.bottom()
+  if first.shift != shift {
+    above = stretches[span.first - 1]
+    top = above.bottom() + max(shift - above.shift, 0)
+  }
+
+  if last.shift != shift {
+    below = stretches[span.last + 1]
+    bottom = below.top - max(below.shift - shift, 0)
+  }
+
+  straight = Stretch { top, height: bottom - top, shift }
+  var trial = stretches[..at] + [straight] + stretches[span.last + 1..]
+  if last.shift != shift {
+    slip_bottom = last.bottom() + max(shift - last.shift, 0)
+    lower_strip(edit trial[at], edit trial[at + 1], slip_bottom, survey)
+  }
+
+  if first.shift != shift { lower_strip(edit trial[at - 1], edit trial[at], 0, survey) }
+  trial
+}
+
+// Slides a resized strip down to the row `least_top`, and on until it starts at a row that has
+// changed. Otherwise a blank one might have no pixels to count as content.
+fn lower_strip(edit above: Stretch, edit below: Stretch, least_top: Int, survey: Survey) {
+  width = survey.band(above).area.width
+  while below.height > 0 {
+    row = Rect(0, above.bottom(), width, 1)
+    if row.y >= least_top and not survey.is_unchanged(row, above.shift) { break }
+    (above.height, below.top, below.height) = (above.height + 1, below.top + 1, below.height - 1)
+  }
+}
+
+// Whether resizing a true strip made it meet another, or left more unexplained.
+fn is_worse(trial: [Stretch], stretches: [Stretch], span: Span, edit survey: Survey) -> Bool {
+  from = max(span.first - 1, 0)
+  now = trial.first_items(span.first + 2)[from..]
+  was = stretches.first_items(span.last + 2)[from..]
+  trial[1..trial.size - 1].any(rows => rows.height == 0)
+    or changed_area(now, edit survey) > changed_area(was, edit survey)
+}
+
+fn changed_area(stretches: [Stretch], edit survey: Survey) -> Int {
+  stretches.sum(rows => survey.real_changes(rows).sum(each => each.area.width * each.area.height))
 }
 
 // The real changes that are left when some rows are laid straight, at one shift. They're either
 // signs of a true strip, or have nothing to do with it.
-type Leftovers { width: Size, shift: Int, areas: List<Rect>, old_ink: Coverage, new_ink: Coverage }
+type Leftovers { bounds: Rect, shift: Int, areas: List<Rect>, old_ink: Coverage, new_ink: Coverage }
 
 fn Leftovers.new(band: Band, changes: [Finding]) -> Leftovers {
   var old_ink = Coverage(band.area), new_ink = Coverage(band.area)
@@ -94,14 +187,14 @@ fn Leftovers.new(band: Band, changes: [Finding]) -> Leftovers {
   }
 
   areas = changes.map(change => change.area)
-  Leftovers { width: band.area.width, shift: band.shift, areas, old_ink, new_ink }
+  Leftovers { bounds: band.area, shift: band.shift, areas, old_ink, new_ink }
 }
 
 // Whether one of them is the very strip between two stretches, as a banner is: it has just those
 // rows, and most of their width.
 fn Leftovers.fill_strip(self, above: Stretch, below: Stretch) -> Bool {
-  inserted = Rect.between(0, above.bottom(), @width, below.top)
-  removed = Rect.between(0, above.bottom() - above.shift, @width, below.top - below.shift)
+  inserted = Rect.between(0, above.bottom(), @bounds.width, below.top)
+  removed = Rect.between(0, above.bottom() - above.shift, @bounds.width, below.top - below.shift)
   @fill(inserted, @new_ink) or @fill(removed.shifted(Offset { dy: @shift }), @old_ink)
 }
 
@@ -118,7 +211,7 @@ fn Leftovers.fill(self, strip: Rect, ink: Coverage) -> Bool {
 // it's among that stretch's findings too.
 fn Leftovers.were_pushed_with(self, rows: Stretch, findings: [Finding]) -> Bool {
   back = Offset { dy: @shift - rows.shift }
-  new_place = Rect(0, rows.top, @width, rows.height)
+  new_place = Rect(0, rows.top, @bounds.width, rows.height)
   old_place = new_place.shifted(back)
   var changed = Coverage(new_place.hull(old_place))
   for finding in findings {
@@ -127,6 +220,7 @@ fn Leftovers.were_pushed_with(self, rows: Stretch, findings: [Finding]) -> Bool 
     changed.add(finding.area.shifted(back))
   }
 
-  not (new_place.all_pixels((x, y) => not @new_ink.has(x, y) or changed.has(x, y))
-    and old_place.all_pixels((x, y) => not @old_ink.has(x, y) or changed.has(x, y)))
+  not (@bounds.overlap(new_place).all_pixels((x, y) => not @new_ink.has(x, y) or changed.has(x, y))
+    and @bounds.overlap(old_place)
+      .all_pixels((x, y) => not @old_ink.has(x, y) or changed.has(x, y)))
 }

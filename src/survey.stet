@@ -2,7 +2,8 @@
 // that are examined to choose the strips end up in the report.
 import ./alignment { Stretch }
 import ./band { Band }
-import ./classify { examine }
+import ./classify { changed_runs, examine }
+import ./geometry { Offset, Rect }
 import ./grid { Grid }
 import ./marks { Marks }
 import ./options { Options }
@@ -18,6 +19,14 @@ pub data Survey {
 
 pub fn Survey.band(self, rows: Stretch) -> Band {
   Band(@before, @after, rows, @options.color_tolerance)
+}
+
+// Whether an area of the second picture is just as it was, `shift` rows higher in the first.
+pub fn Survey.is_unchanged(self, area: Rect, shift: Int) -> Bool {
+  band = @band(Stretch { top: area.y, height: area.height, shift })
+  @after.bounds().encloses(area)
+    and @before.bounds().encloses(area.shifted(Offset { dy: -shift }))
+    and changed_runs(Band { ..band, area }, @marks).is_empty()
 }
 
 // What differs within some rows, once their shift is allowed for.

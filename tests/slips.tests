@@ -75,6 +75,29 @@ test "a slip that's longer than the search radius is a strip" {
   expect kinds(report).has(:inserted) and report.verdict == :failed
 }
 
+test "a slip doesn't change a true strip above or below it" {
+  (slip, top, height) = (each(-3, -1, 1, 3), each(0, 100, 160), each(8, 40))
+  var before = three_bars(0), after = three_bars(slip)
+  if each(false, true) { (before, after) = (four_bars(0), four_bars(slip)) }
+  after = with_strip(after, top, height, amber)
+  expect all_but_moves(compare(before, after)) == [(:inserted, Rect(0, top, 120, height))]
+  expect all_but_moves(compare(after, before)) == [(:removed, Rect(0, top, 120, height))]
+}
+
+test "a blank strip below a slip is still content" {
+  var before = three_bars(0), after = three_bars(each(-1, 1))
+  speckle(edit before, Rect(0, 120, 120, 10), 1)
+  speckle(edit after, Rect(0, 120, 120, 10), 1)
+  report = compare(before, with_strip(after, 100, 8, white), moves_allowed)
+  expect all_but_moves(report) == [(:inserted, Rect(0, 120, 120, 8))] and report.verdict == :failed
+}
+
+test "two blank strips that push whole rows aren't taken for a slip and one strip" {
+  after = with_strip(with_strip(three_bars(0), 36, 4, white), 0, 4, white)
+  expect all_but_moves(compare(three_bars(0), after)).map(((kind, area)) => (kind, area.height))
+    == [(:inserted, 4), (:inserted, 4)]
+}
+
 // Boxes below each other, within rows 34 to 110. Few sizes are used, so that many rows look alike.
 fn any_boxes(edit rng: Rng, left: Int, least_width: Int) -> List<Rect> {
   var boxes = List<Rect>(), top = 34 + rng.below(12)
