@@ -4,12 +4,8 @@
 // below. Beside a sidebar there may be several, which cut through the column anywhere. So detours
 // are judged together, by laying all of their rows straight and looking at what's left unexplained.
 import ./alignment { Stretch }
-import ./band { Band }
-import ./coverage { Coverage }
 import ./geometry { Offset, Rect }
-import ./groups { Group, runs_where }
-import ./moves { ink_of }
-import ./regions { Finding }
+import ./leftovers { Leftovers }
 import ./survey { Survey }
 
 // The stretches `first..=last` of an alignment.
@@ -170,57 +166,4 @@ fn is_worse(trial: [Stretch], stretches: [Stretch], span: Span, edit survey: Sur
 
 fn changed_area(stretches: [Stretch], edit survey: Survey) -> Int {
   stretches.sum(rows => survey.real_changes(rows).sum(each => each.area.width * each.area.height))
-}
-
-// The real changes that are left when some rows are laid straight, at one shift. They're either
-// signs of a true strip, or have nothing to do with it.
-type Leftovers { bounds: Rect, shift: Int, areas: List<Rect>, old_ink: Coverage, new_ink: Coverage }
-
-fn Leftovers.new(band: Band, changes: [Finding]) -> Leftovers {
-  var old_ink = Coverage(band.area), new_ink = Coverage(band.area)
-  for change in changes {
-    parts = change.parts.map(part => change.area.overlap(part))
-    runs = runs_where(parts, (x, y) => band.has_changed(x, y))
-    ink = ink_of(band, Group { area: change.area, runs })
-    for run in ink.old_runs { old_ink.add(run) }
-    for run in ink.new_runs { new_ink.add(run) }
-  }
-
-  areas = changes.map(change => change.area)
-  Leftovers { bounds: band.area, shift: band.shift, areas, old_ink, new_ink }
-}
-
-// Whether one of them is the very strip between two stretches, as a banner is: it has just those
-// rows, and most of their width.
-fn Leftovers.fill_strip(self, above: Stretch, below: Stretch) -> Bool {
-  inserted = Rect.between(0, above.bottom(), @bounds.width, below.top)
-  removed = Rect.between(0, above.bottom() - above.shift, @bounds.width, below.top - below.shift)
-  @fill(inserted, @new_ink) or @fill(removed.shifted(Offset { dy: @shift }), @old_ink)
-}
-
-fn Leftovers.fill(self, strip: Rect, ink: Coverage) -> Bool {
-  @areas.any(area => {
-    area.y == strip.y
-      and area.height == strip.height
-      and area.width * 2 > strip.width
-      and ink.touches(area)
-  })
-}
-
-// Whether some of their ink is explained by a stretch's own shift. An unrelated change isn't, since
-// it's among that stretch's findings too.
-fn Leftovers.were_pushed_with(self, rows: Stretch, findings: [Finding]) -> Bool {
-  back = Offset { dy: @shift - rows.shift }
-  new_place = Rect(0, rows.top, @bounds.width, rows.height)
-  old_place = new_place.shifted(back)
-  var changed = Coverage(new_place.hull(old_place))
-  for finding in findings {
-    if finding.kind == :smoothing { continue }
-    changed.add(finding.area)
-    changed.add(finding.area.shifted(back))
-  }
-
-  not (@bounds.overlap(new_place).all_pixels((x, y) => not @new_ink.has(x, y) or changed.has(x, y))
-    and @bounds.overlap(old_place)
-      .all_pixels((x, y) => not @old_ink.has(x, y) or changed.has(x, y)))
 }
