@@ -1,6 +1,6 @@
 import random
-import shotjudge { Allowance, Grid, Offset, Options, Rect, compare, unlimited }
-import ./drawing { black, blue, found, gray, kinds, moves, page, red, speckle }
+import shotjudge { Allowance, Color, Grid, Offset, Options, Rect, compare, unlimited }
+import ./drawing { black, blue, found, gray, kinds, moves, page, red, speckle, with_strip }
 import ./lettering { sum_38, sum_38_nudged, write }
 
 // A header, then a banner of some height, and a picture that the banner pushes down.
@@ -120,4 +120,29 @@ test "equal lines that trade their smoothing aren't taken for a shift" {
   }
 
   expect compare(before, after).verdict == :passed
+}
+
+// Three bars and a square, below a banner of some height.
+fn bars(banner: Size, square: Rect) -> Grid {
+  lines = [Rect(0, 2, 50, 2), Rect(0, 30, 40, 2), Rect(0, 55, 20, 2)].map(line => (line, black))
+  var grid = with_strip(page(60, 60, lines), 0, banner, Color(255, 200, 0))
+  grid.fill(square, Color(200, 0, 0))
+  grid
+}
+
+test "a block that moves within the pushed rows counts only its own pixels" {
+  square = Rect(20, 28, 6, 6)
+  options = Options { allow: Allowance { moved: unlimited } }
+  report = compare(bars(0, Rect(10, 20, 6, 6)), bars(8, square), options)
+  expect report.counts.content == 480 and report.counts.moved == 840 and report.verdict == :failed
+  moved = report.regions.filter(region => region.kind == :moved)
+  expect moved.sum(region => region.pixel_count) == 840
+  expect moves(report).has((square, 10, 8))
+  expect moved.filter(region => region.area == square).map(region => region.pixel_count) == [72]
+}
+
+test "the place that a block left isn't content, even in rows that only one picture has" {
+  (dx, dy) = (each(2, 12), each(-6, 0, 1))
+  (short, tall) = (bars(0, Rect(35, 52, 6, 6)), bars(8, Rect(35 + dx, 60 + dy, 6, 6)))
+  expect compare(short, tall).counts.content == 480 and compare(tall, short).counts.content == 480
 }
