@@ -126,6 +126,8 @@ fn unexplained(marks: Marks, is_counted: [List<Bool>], merge_gap: Size) -> List<
 
 // Counts and marks the pixels of a part that no region has counted yet.
 fn Region.count_in(edit self, part: Rect, edit marks: Marks, edit is_counted: List<List<Bool>>) {
+  require @area.encloses(part) or @source().encloses(part)
+
   claim only_classes_changed(old marks, marks)
 
   for y in part.y..part.bottom() {

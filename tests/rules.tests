@@ -2,7 +2,7 @@
 // package.
 import random { Rng }
 import shotjudge { Allowance, Color, Grid, Mark, Options, Rect, Report, compare, unlimited }
-import ./drawing { black, blue, gray, page, red, speckle, white }
+import ./drawing { black, blue, gray, page, red, speckle, white, with_strip }
 
 const palette = [black, red, blue, white, gray(128), gray(250), Color(220, 30, 30, 240)]
 
@@ -116,6 +116,30 @@ fn expect_full_account(before: Raw, after: Raw, options: Options, report: Report
   expect (report.verdict == :passed) == classes.all(((_, count, limit)) => count <= limit)
 }
 
+// No region counts more pixels than its two places have in its class, or fewer than only it has.
+fn expect_own_pixels(report: Report) {
+  var most = List.filled(report.regions.size, 0), least = List.filled(report.regions.size, 0)
+  for y, row in report.marks {
+    for x, mark in row {
+      if mark is :same | :masked { continue }
+      var owners = List<Int>()
+      for at, region in report.regions {
+        if region.kind.class == mark
+            and (region.area.has(x, y)
+              or region.area.has(x + region.offset.dx, y + region.offset.dy)) {
+          owners.push(at)
+        }
+      }
+
+      expect owners.size > 0
+      for at in owners { most[at] += 1 }
+      if owners is [at] { least[at] += 1 }
+    }
+  }
+
+  for at, region in report.regions { expect least[at] <= region.pixel_count <= most[at] }
+}
+
 fn expect_true_moves(before: Raw, after: Raw, tolerance: u8, report: Report) {
   for region in report.regions.filter(each => each.kind == :moved) {
     (area, dx, dy) = (region.area, region.offset.dx, region.offset.dy)
@@ -136,6 +160,21 @@ test "every differing pixel is accounted for, and every move matches" (seed: u64
   report = compare(before, after, options)
   expect_full_account(Raw(before), Raw(after), options, report)
   expect_true_moves(Raw(before), Raw(after), options.color_tolerance, report)
+}
+
+test "a region counts only pixels where it is or where it was" (seed: u64) {
+  var rng = random.new(seed)
+  (before, after) = scene(edit rng)
+  expect_own_pixels(compare(before, after, any_options(edit rng)))
+
+  // With a banner above the shapes and a picture below them, they change within pushed rows.
+  var short = with_strip(before, before.height, 6, white)
+  var tall = with_strip(after, after.height, 6, white)
+  speckle(edit short, Rect(0, before.height, 36, 6), 1)
+  speckle(edit tall, Rect(0, after.height, 36, 6), 1)
+  tall = with_strip(tall, 0, 1 + rng.below(8), blue)
+  expect_own_pixels(compare(short, tall, Options { merge_gap: 1 }))
+  expect_own_pixels(compare(tall, short, Options { merge_gap: 1 }))
 }
 
 test "a higher tolerance never finds more pixels" (seed: u64, a: u8, b: u8) {
