@@ -12,6 +12,8 @@ None.
 6. Something that appears or vanishes isn't hidden by a move.
 7. If moves and smoothing explain every difference with row alignment off, turning it on reports no
    strip, no content and no color change.
+8. Every pixel that a region counts lies where that region is or where it was, and the regions'
+   counts add up to their classes'.
 
 ## Other rules that a user would notice
 - The pictures are laid over each other at their top left corners.
@@ -34,6 +36,8 @@ None.
   that push whole rows cleanly are each reported.
 - Pushed rows are reported as several moved rectangles if something among them also changed. That
   change has the rows' offset, and is counted both where it is and where it was.
+- A block that moves within pushed rows trades places with some background. That background is a
+  moved region too if no other can count its pixels, as in rows that only one picture has.
 - A region in pushed rows, or a strip, may have a `pixel_count` of 0, if it landed on pixels just like
   its own or another region counts them.
 - A real change is counted with the softened pixels around it, unless they outnumber it by more than

@@ -26,19 +26,19 @@ pub fn examine(band: Band, marks: Marks, options: Options) -> List<Finding> {
   var findings = List<Finding>(), used = Coverage(band.area), moved = Coverage(band.area)
   for group in group_runs(changes, options.merge_gap) {
     if group.runs.any(run => used.touches(run)) or is_all_soft(band, group, options) { continue }
-    (move, explained) = search_nearby(band, group, options.search_radius) else continue
+    (move, old_part, new_part) = search_nearby(band, group, options.search_radius) else continue
 
     // If two moves could share an end, a block that was duplicated or lost would count as moved.
     ends = [move.from, move.to()]
     if ends.any(end => used.touches(end)) { continue }
     for end in ends { used.add(end) }
-    for area in explained { moved.add(area) }
+    for area in [old_part, new_part] { moved.add(area) }
     offset = Offset { dx: move.offset.dx, dy: move.offset.dy + band.shift }
     findings.push(Finding {
       kind: :moved,
       area: move.to(),
       offset,
-      parts: band.positions(explained),
+      parts: [old_part.shifted(band.offset().reversed()), new_part],
     })
   }
 
@@ -50,11 +50,11 @@ pub fn examine(band: Band, marks: Marks, options: Options) -> List<Finding> {
   findings
 }
 
-// Returns a move that accounts for a group, and the areas that it explains.
-fn search_nearby(band: Band, group: Group, radius: Size) -> (Move, List<Rect>)? {
-  if find_move(band, group, radius) is some(move) { return (move, [move.from, move.to()]) }
+// Returns a move that accounts for a group, and the area that it explains in each picture.
+fn search_nearby(band: Band, group: Group, radius: Size) -> (Move, Rect, Rect)? {
+  if find_move(band, group, radius) is some(move) { return (move, move.from, move.to()) }
   scroll = try find_scroll(band, group, radius)
-  (scroll, [middle(scroll)])
+  (scroll, middle(scroll), middle(scroll))
 }
 
 fn is_all_soft(band: Band, group: Group, options: Options) -> Bool {

@@ -6,21 +6,29 @@ import ./grid { Grid }
 import ./marks { Marks }
 import ./options { Options }
 import ./regions { Finding }
-import ./shifts { explain_shifted }
+import ./shifts { explain_shifted, traded_background }
 import ./survey { Survey }
 
 pub fn explain(before: Grid, after: Grid, marks: Marks, options: Options) -> List<Finding> {
   var survey = Survey { before, after, marks, options }
   stretches = pair_rows(edit survey)
-  var findings = strips(before, after, stretches)
+  var findings = strips(before, after, stretches), backgrounds = List<Finding>()
   for rows in stretches {
     if rows.height == 0 { continue }
-    within = survey.findings(rows)
-    findings.append(
-      if rows.shift == 0 { within } else { explain_shifted(survey.band(rows), within, marks) }
-    )
+    var within = survey.findings(rows)
+    if rows.shift != 0 {
+      band = survey.band(rows)
+      within = explain_shifted(band, within, marks)
+      for finding in within {
+        if finding.kind == :moved { backgrounds.append(traded_background(band, finding)) }
+      }
+    }
+
+    findings.append(within)
   }
 
+  // These come last, so that they only count what no other move can.
+  findings.append(backgrounds)
   findings
 }
 
