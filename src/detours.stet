@@ -31,43 +31,53 @@ fn Span.narrowed(self, is_wanted: fn(Int) -> Bool) -> Span? {
   if first <= last { Span { first, last } } else { none }
 }
 
+// Each shift is tried in turn. Their spans may nest and overlap, so to bound the work, all but the
+// shifts of the picture's top and bottom have two limits. Their spans stay within the search
+// radius, and one that was part of another's span can't resize a strip.
 pub fn straighten(edit stretches: List<Stretch>, edit survey: Survey) {
   outer_shifts: List<Int> = [0, survey.after.height - survey.before.height]
+  var spanned = Set<Int>()
   for shift in Set.of(outer_shifts + stretches.map(rows => rows.shift)) {
     if shift.abs() > survey.options.max_row_shift { continue }
-
-    // Detours may nest and overlap. So to bound the work, those from any shift but the picture's
-    // top's and bottom's have to stay within the search radius.
+    (is_inner, may_resize) = (not outer_shifts.has(shift), not spanned.has(shift))
     var pending = Span { first: 0, last: stretches.size - 1 }.split(at => {
-      not outer_shifts.has(shift)
-        and (stretches[at].shift - shift).abs() > survey.options.search_radius
+      is_inner and (stretches[at].shift - shift).abs() > survey.options.search_radius
     })
 
     // The lowest goes first, so that the others keep their places in the list.
     while pending.pop() is some(part) {
-      span = detours_in(stretches, part, shift, edit survey) else continue
+      var span = part.narrowed(at => stretches[at].shift == shift) else continue
+      if may_resize { span = with_open_ends(stretches, span, part, edit survey) }
+      if span.first == span.last { continue }
+      if is_inner {
+        spanned.extend(stretches[span.first..=span.last].map(rows => rows.shift))
+      }
+
       pending.append(try_straight(edit stretches, span, shift, edit survey))
     }
   }
 }
 
-// Narrows a span to the stretches that may belong at one shift, if any of them has another. Next to
-// a true strip, a slip doesn't come back to that shift, and only makes the strip taller or shorter.
-fn detours_in(stretches: [Stretch], span: Span, shift: Int, edit survey: Survey) -> Span? {
-  closed = try span.narrowed(at => stretches[at].shift == shift)
-  var slips = Set<Int>()
-  for at in max(span.first, 1)..min(span.last + 1, stretches.size - 1) {
+// Next to a true strip, a slip doesn't come back to its shift, and only makes that strip taller or
+// shorter. This widens a span whose ends share a shift over any such slips, within some bounds.
+fn with_open_ends(stretches: [Stretch], closed: Span, bounds: Span, edit survey: Survey) -> Span {
+  shift = stretches[closed.first].shift
+  (start, end) = (max(bounds.first, 1), min(bounds.last + 1, stretches.size - 1))
+  var slips = Set<Int>(), span = closed
+  for at in start..end {
     if (stretches[at].shift - shift).abs() > survey.options.search_radius { continue }
     if closed.first <= at <= closed.last or may_have_slipped(stretches, at, shift, edit survey) {
       slips.add(stretches[at].shift)
     }
   }
 
-  whole = try span.narrowed(at => {
-    stretches[at].shift == shift or (0 < at < stretches.size - 1 and slips.has(stretches[at].shift))
-  })
+  for at in start..end {
+    if slips.has(stretches[at].shift) {
+      span = Span { first: min(span.first, at), last: max(span.last, at) }
+    }
+  }
 
-  if whole.first < whole.last { whole } else { none }
+  span
 }
 
 // True strips push whole rows, and cut through nothing. So it's a sign of a slip if something in a
@@ -99,9 +109,6 @@ fn try_straight(
   edit survey: Survey,
 ) -> List<Span> {
   trial = laid_straight(stretches, span, shift, survey)
-  inner = span.split(at => [span.first, span.last].has(at) and stretches[at].shift != shift)
-  if inner != [span] and is_worse(trial, stretches, span, edit survey) { return inner }
-
   straight = trial[span.first]
   changes = survey.real_changes(straight)
   left = Leftovers(survey.band(straight), changes)
@@ -114,6 +121,9 @@ fn try_straight(
   })
 
   if parts != [span] { return parts }
+
+  inner = span.split(at => [span.first, span.last].has(at) and stretches[at].shift != shift)
+  if inner != [span] and is_worse(trial, stretches, span, edit survey) { return inner }
   stretches = trial
   []
 }

@@ -18,6 +18,14 @@ fn with_banner(width: Int, height: Int) -> Grid {
   })
 }
 
+// A column of text, some rows lower than the sidebar beside it.
+fn with_slip(width: Int, height: Int, slip: Int) -> Grid {
+  Grid.filled_by(width, height, (x, y) => {
+    line = if x < 240 { y } else { y - slip }
+    if 240 <= x < 300 or not (48 <= line < height - 96) { white } else { text_at(x, line) }
+  })
+}
+
 fn noise(seed: Int) -> Grid {
   Grid.from_rgb(3840, 2160, random.new(seed).bytes(3840 * 2160 * 3))
 }
@@ -48,6 +56,23 @@ fn main() {
     :inserted,
     :moved,
   ])
+
+  for slip in [1, 8] {
+    judge("1024x700, slip of {slip}", with_slip(1024, 700, 0), with_slip(1024, 700, slip), [:moved])
+  }
+
+  var slipped = with_slip(3840, 2160, -8)
+  slipped.fill(Rect(600, 2120, 200, 20), black)
+  judge("4K, slip and one edit", with_slip(3840, 2160, 0), slipped, [:moved, :content])
+
+  spaced = Grid.filled_by(1280, 4000, (x, y) => text_at(x, if x < 240 { y } else { y - y / 25 }))
+  kinds: List<Kind> = [:inserted, :moved, :removed, :content]
+  judge(
+    "1280x4000, 160 strips beside a sidebar",
+    Grid.filled_by(1280, 4000, text_at),
+    spaced,
+    kinds,
+  )
 
   blank = pattern((_, _) => false)
   judge("4K, noise", noise(1), noise(2), [:content])
