@@ -24,21 +24,21 @@ None.
 - A move has to match in ignored areas too.
 - A block that both moved and changed isn't called moved.
 - A piece that touches other ink at both ends of its move is a change of shape, and not a move.
-- When a pane scrolls, or a block slides on a texture, only the middle is counted as moved. What left
-  or came into view is judged as a change of its own.
-- A true strip is content even if it's blank, as when the picture grew, or the rows went further than
-  the search radius. But if the extra rows are all ignored, rule 7 comes first.
+- When a pane scrolls, or a block slides on a texture, only the middle is counted as moved. What
+  left or came into view is judged as a change of its own.
+- A true strip is content even if it's blank, as when the picture grew, or the rows went further
+  than the search radius. But if the extra rows are all ignored, rule 7 comes first.
 - Rows that moves and smoothing can explain where they are aren't reported as strips, even beside
   something that stays still, or if other rows have an unrelated change.
-- A change isn't unrelated if the pushed rows explain some of its ink. Nor is a banner: a change that
-  has just the strip's rows, and more than half of its width.
-- A slip above or below a true strip is a move too, and the strip keeps its own height. But blank strips
-  that push whole rows cleanly are each reported.
+- A change isn't unrelated if the pushed rows explain some of its ink. Nor is a banner: a change
+  that has just the strip's rows, and more than half of its width.
+- A slip above or below a true strip is a move too, and the strip keeps its own height. But blank
+  strips that push whole rows cleanly are each reported.
 - Pushed rows are reported as several moved rectangles if something among them also changed. That
   change has the rows' offset, and is counted both where it is and where it was.
 - A block that moves within pushed rows trades places with some background. That background is a
   moved region too if no other can count its pixels, as in rows that only one picture has.
-- A region in pushed rows, or a strip, may have a `pixel_count` of 0, if it landed on pixels just like
-  its own or another region counts them.
+- A region in pushed rows, or a strip, may have a `pixel_count` of 0, if it landed on pixels just
+  like its own or another region counts them.
 - A real change is counted with the softened pixels around it, unless they outnumber it by more than
   seven to one.
