@@ -1,9 +1,7 @@
-// Judges screenshots of real sizes, and some that are as awkward as can be, and prints the times.
+// Judges screenshots of real sizes, and prints the times.
 import random
-import shotjudge { Color, Grid, Kind, Rect, compare }
-
-const white = Color(255, 255, 255)
-const black = Color(0, 0, 0)
+import shotjudge { Color, Grid, Kind, Rect }
+import ./judging { black, judge, white }
 
 // Lines of random marks that stand in for words. The line at `y` is always the same.
 fn text_at(x: Int, y: Int) -> Color {
@@ -24,24 +22,6 @@ fn with_slip(width: Int, height: Int, slip: Int) -> Grid {
     line = if x < 240 { y } else { y - slip }
     if 240 <= x < 300 or not (48 <= line < height - 96) { white } else { text_at(x, line) }
   })
-}
-
-fn noise(seed: Int) -> Grid {
-  Grid.from_rgb(3840, 2160, random.new(seed).bytes(3840 * 2160 * 3))
-}
-
-fn pattern(is_ink: fn(Int, Int) -> Bool) -> Grid {
-  Grid.filled_by(3840, 2160, (x, y) => if is_ink(x, y) { black } else { white })
-}
-
-data WrongKinds { name: Text, found: List<Kind> }
-
-fn judge(name: Str, before: Grid, after: Grid, expected: [Kind]) {
-  start = Clock.monotonic()
-  report = compare(before, after)
-  Console.print("{name}: {report.regions.size} regions in {(Clock.monotonic() - start).ms()} ms")
-  found = Set.of(report.regions.map(region => region.kind))
-  if found != Set.of(expected) { fail WrongKinds { name, found: found.keys() } }
 }
 
 fn main() {
@@ -73,19 +53,4 @@ fn main() {
     spaced,
     kinds,
   )
-
-  blank = pattern((_, _) => false)
-  judge("4K, noise", noise(1), noise(2), [:content])
-  judge("4K, inverted", blank, pattern((_, _) => true), [:color])
-  judge("4K, dots", blank, pattern((x, y) => x % 10 == 0 and y % 10 == 0), [:content])
-  judge("4K, diagonals", blank, pattern((x, y) => (x + y) % 24 == 0), [:content])
-
-  (field, flaw) = (Rect(100, 100, 3600, 1960), Rect(3000, 2000, 4, 4))
-  board = pattern((x, y) => (x + y) % 2 == 0 and field.has(x, y))
-  flawed = pattern((x, y) => (x + y) % 2 == 1 and field.grown(40).has(x, y) and not flaw.has(x, y))
-  judge("4K, shifted checkerboard with a flaw", board, flawed, [:content])
-
-  stripes = pattern((x, _) => x % 4 == 0 and 100 < x < 3700)
-  broken = pattern((x, y) => x % 4 == 1 and 101 < x < 3701 and not flaw.has(x, y))
-  judge("4K, shifted stripes with a flaw", stripes, broken, [:content])
 }
