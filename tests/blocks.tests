@@ -1,0 +1,79 @@
+// A block of several pieces that moves cleanly, beside a sidebar that stays put.
+import shotjudge { Allowance, Color, Grid, Offset, Options, Rect, Report, compare, unlimited }
+import ./drawing { black, found, page, white }
+
+const moves_allowed = Options { allow: Allowance { moved: unlimited } }
+const dark_red = Color(200, 0, 0)
+
+const first_price = Rect(100, 44, 10, 10)
+const labels = [Rect(50, 44, 20, 6), Rect(50, 74, 14, 6)]
+const lines = [Rect(46, 60, 70, 1), Rect(46, 90, 70, 1)]
+const orders: List<Rect> = labels + [first_price, Rect(100, 74, 12, 10)] + lines
+const two_boxes = [Rect(66, 56, 30, 10), Rect(86, 70, 10, 10)]
+
+fn layout(pieces: [Rect], dx: Int = 0, dy: Int = 0) -> Grid {
+  boxes = pieces.map(piece => piece.shifted(Offset { dx, dy })) + [Rect(2, 50, 6, 4)]
+  page(160, 160, boxes.map(box => (box, black)))
+}
+
+// It's compared in both orders, with row alignment on and off.
+fn expect_only_move(pieces: [Rect], dx: Int, dy: Int, pixels: Int) {
+  options = Options { ..moves_allowed, max_row_shift: each(1000, 0) }
+  (before, after, offset) = (layout(pieces), layout(pieces, dx, dy), Offset { dx, dy })
+  expect_all_moved(compare(before, after, options), offset, pixels)
+  expect_all_moved(compare(after, before, options), offset.reversed(), pixels)
+}
+
+fn expect_all_moved(report: Report, offset: Offset, pixels: Int) {
+  expect report.verdict == :passed
+  expect report.counts.differing == pixels and report.counts.moved == pixels
+  expect report.regions.all(region => region.kind == :moved and region.offset == offset)
+}
+
+test "a table that's one pixel lower has only moved" { expect_only_move(orders, 0, 1, 392) }
+
+test "a small box that moves with a large one has only moved" {
+  expect_only_move(two_boxes, -3, 0, 120)
+}
+
+test "a line and a square that move down together have only moved" {
+  expect_only_move([Rect(54, 64, 60, 1), Rect(54, 82, 6, 6)], 0, 12, 192)
+}
+
+test "two boxes that move clear of their old places have only moved" {
+  expect_only_move([Rect(84, 68, 30, 10), Rect(54, 54, 20, 6)], -10, -16, 840)
+}
+
+test "a new square far from a moved block is reported as itself" {
+  var after = layout(two_boxes, -3, 0)
+  after.fill(Rect(140, 10, 6, 6), dark_red)
+  report = compare(layout(two_boxes), after, moves_allowed)
+  expect report.counts.moved == 120 and report.counts.content == 36 and report.verdict == :failed
+  expect found(report).filter(((kind, _)) => kind != :moved) == [(:content, Rect(140, 10, 6, 6))]
+}
+
+test "a table passes at every offset within the search radius" {
+  set_time_limit(120s)
+  (before, options) = (layout(orders), Options { ..moves_allowed, merge_gap: each(8, 0) })
+  for dy in -32..=32 {
+    for dx in -32..=32 {
+      report = compare(before, layout(orders, dx, dy), options)
+      expect_all_moved(report, Offset { dx, dy }, report.counts.differing)
+    }
+  }
+}
+
+test "a price that's missing from a moved table is content" {
+  var after = layout(orders, 0, 3)
+  after.fill(first_price.shifted(Offset { dy: 3 }), white)
+  report = compare(layout(orders), after, moves_allowed)
+  expect report.verdict == :failed
+  expect first_price.all_pixels((x, y) => report.marks[y][x] == :content)
+}
+
+test "a block that moves further than the search radius is content" {
+  options = Options { ..moves_allowed, search_radius: 2 }
+  report = compare(layout(two_boxes), layout(two_boxes, -3, 0), options)
+  expect report.counts.differing == 120 and report.counts.content == 120
+  expect report.verdict == :failed
+}
