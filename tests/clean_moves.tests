@@ -1,0 +1,113 @@
+// Blocks that move cleanly, on generated pages. Each move is clean by the way that it's drawn.
+import random { Rng }
+import shotjudge { Color, Grid, Offset, Options, Rect, Report, compare, unlimited }
+import ./drawing { black, blue, gray, red, speckle, white }
+
+const palette = [white, black, blue, gray(128)]
+
+data Scene { before: Grid, after: Grid, from: Rect, to: Rect, options: Options }
+
+// Few shapes and colors are used, so that many pieces look alike. They may overlap.
+fn scatter(edit grid: Grid, count: Int, colors: [Color], edit rng: Rng) {
+  sizes = [1, 3, 3, 8, 30]
+  for _ in 0..count {
+    (x, y) = (rng.between(-2, grid.width - 1), rng.between(-2, grid.height - 1))
+    var area = Rect(x, y, sizes[rng.below(5)], sizes[rng.below(5)])
+    (color, step) = (colors[rng.below(colors.size)], rng.between(2, 12))
+    pitch = if rng.chance(0.5) { Offset { dx: step } } else { Offset { dy: step } }
+    for _ in 0..[1, 1, 4][rng.below(3)] {
+      grid.fill(area, color)
+      area = area.shifted(pitch)
+    }
+  }
+}
+
+fn paste(edit grid: Grid, block: Grid, place: Rect) {
+  for y, row in block.rows {
+    for x, color in row { grid.fill(Rect(place.x + x, place.y + y, 1, 1), color) }
+  }
+}
+
+// Things that stay put may come within a pixel of the block, and it may touch the picture's edges.
+fn any_scene(edit rng: Rng) -> Scene {
+  (paper, reach) = (palette[rng.below(4)], [1, 4, 32][rng.below(3)])
+  offset = Offset {
+    dx: rng.between(-reach, reach) * rng.below(2),
+    dy: rng.between(-reach, reach) * min(rng.below(4), 1),
+  }
+
+  var block = Grid.filled(rng.between(1, 50), rng.between(1, 50), paper)
+  scatter(edit block, rng.between(1, 8), palette, edit rng)
+  if rng.chance(0.2) {
+    speckle(edit block, Rect(rng.below(20), rng.below(20), 9, 9), 1)
+  }
+
+  margins = List.filled_by(4, _ => [0, 1, 12, 30][rng.below(4)])
+  (left, top) = (margins[0] + max(-offset.dx, 0), margins[1] + max(-offset.dy, 0))
+  from = Rect(left, top, block.width, block.height)
+  to = from.shifted(offset)
+  both = from.hull(to)
+  var before = Grid.filled(both.right() + margins[2], both.bottom() + margins[3], paper)
+  scatter(edit before, rng.below(12), palette, edit rng)
+  for place in [from, to] { before.fill(place.grown(1), paper) }
+  var after = copy before
+  paste(edit before, block, from)
+  paste(edit after, block, to)
+
+  options = Options {
+    merge_gap: [0, 1, 8, 20][rng.below(4)],
+    search_radius: [reach, 32][rng.below(2)],
+    max_row_shift: [0, 1000][rng.below(2)],
+  }
+
+  Scene { before, after, from, to, options }
+}
+
+fn expect_only_moves(report: Report) {
+  expect report.counts.content == 0 and report.counts.color == 0
+  expect report.regions.all(region => region.kind is :moved | :smoothing)
+}
+
+test "if one block moved cleanly, nothing else is reported" (seed: u64) {
+  var rng = random.new(seed)
+  Scene { before, after, options, .. } = any_scene(edit rng)
+  expect_only_moves(compare(before, after, options))
+  expect_only_moves(compare(before, after, Options { ..options, merge_gap: unlimited }))
+
+  ignore = Rect(rng.below(before.width), rng.below(before.height), rng.below(30), rng.below(30))
+  expect_only_moves(compare(before, after, Options { ..options, ignore: [ignore] }))
+}
+
+// The other changes are in a color of their own, so they can't be taken for pieces of the block.
+// What's right for them comes from the same page with the block left where it was.
+test "a change beyond the merge gap is itself, and the block is still moved" (seed: u64) {
+  var rng = random.new(seed)
+  Scene { before, after, from, to, options } = any_scene(edit rng)
+  var changed = copy before
+  scatter(edit changed, rng.between(1, 3), [red], edit rng)
+  near = [from, to].map(place => place.grown(options.merge_gap + 1))
+  (still, moved) = (splice(before, changed, near), splice(after, changed, near))
+
+  is_reversed = rng.chance(0.5)
+  (alone, together) = if is_reversed {
+    (compare(still, before, options), compare(moved, before, options))
+  } else {
+    (compare(before, still, options), compare(before, moved, options))
+  }
+
+  for y, row in together.marks {
+    for x, mark in row {
+      if from.has(x, y) or to.has(x, y) {
+        expect mark is :same | :moved | :smoothing
+      } else {
+        expect mark == alone.marks[y][x]
+      }
+    }
+  }
+}
+
+fn splice(inside: Grid, outside: Grid, areas: [Rect]) -> Grid {
+  Grid.filled_by(inside.width, inside.height, (x, y) => {
+    if areas.any(area => area.has(x, y)) { inside.rows[y][x] } else { outside.rows[y][x] }
+  })
+}
