@@ -14,6 +14,8 @@ None.
    strip, no content and no color change.
 8. Every pixel that a region counts lies where that region is or where it was, and the regions'
    counts add up to their classes'.
+9. If the only difference between two pictures is that one block moved cleanly, no content, color
+   change or strip is reported.
 
 ## Other rules that a user would notice
 - The pictures are laid over each other at their top left corners.

@@ -1,5 +1,6 @@
 // Sorts the differences within one band of rows.
 import ./band { Band }
+import ./clean_moves { find_clean_moves }
 import ./coverage { Coverage }
 import ./geometry { Offset, Rect }
 import ./groups { Group, group_runs, pixel_count, runs_where }
@@ -23,9 +24,23 @@ pub fn changed_runs(band: Band, marks: Marks) -> List<Rect> {
 
 pub fn examine(band: Band, marks: Marks, options: Options) -> List<Finding> {
   changes = changed_runs(band, marks)
+  groups = group_runs(changes, options.merge_gap)
   var findings = List<Finding>(), used = Coverage(band.area), moved = Coverage(band.area)
-  for group in group_runs(changes, options.merge_gap) {
-    if group.runs.any(run => used.touches(run)) or is_all_soft(band, group, options) { continue }
+  for move in clean_moves(band, groups, marks, options) {
+    for end in [move.from, move.to()] {
+      used.add(end)
+      moved.add(end)
+    }
+
+    findings.push(moved_finding(band, move, move.from, move.to()))
+  }
+
+  // What's left is tried a group at a time, for moves that aren't clean.
+  for group in groups {
+    if group.runs.any(run => used.touches(run)) or is_all_soft(band, group.runs, options) {
+      continue
+    }
+
     (move, old_part, new_part) = search_nearby(band, group, options.search_radius) else continue
 
     // If two moves could share an end, a block that was duplicated or lost would count as moved.
@@ -33,13 +48,7 @@ pub fn examine(band: Band, marks: Marks, options: Options) -> List<Finding> {
     if ends.any(end => used.touches(end)) { continue }
     for end in ends { used.add(end) }
     for area in [old_part, new_part] { moved.add(area) }
-    offset = Offset { dx: move.offset.dx, dy: move.offset.dy + band.shift }
-    findings.push(Finding {
-      kind: :moved,
-      area: move.to(),
-      offset,
-      parts: [old_part.shifted(band.offset().reversed()), new_part],
-    })
+    findings.push(moved_finding(band, move, old_part, new_part))
   }
 
   rest = runs_where(changes, (x, y) => not moved.has(x, y))
@@ -50,6 +59,26 @@ pub fn examine(band: Band, marks: Marks, options: Options) -> List<Finding> {
   findings
 }
 
+// A block that only differs by smoothing, or in ignored areas, is left out.
+fn clean_moves(band: Band, groups: [Group], marks: Marks, options: Options) -> List<Move> {
+  moves = if band.shift != 0 or options.ignore.is_empty() {
+    find_clean_moves(band, groups, options.search_radius)
+  } else {
+    with_ignored = runs_where([band.area], (x, y) => marks[y][x] != :same)
+    find_clean_moves(band, group_runs(with_ignored, options.merge_gap), options.search_radius)
+  }
+
+  moves.filter(move => not [move.from, move.to()].all(area => {
+    is_all_soft(band, changed_runs(Band { ..band, area }, marks), options)
+  }))
+}
+
+fn moved_finding(band: Band, move: Move, old_part: Rect, new_part: Rect) -> Finding {
+  offset = Offset { dx: move.offset.dx, dy: move.offset.dy + band.shift }
+  parts: List<Rect> = [old_part.shifted(band.offset().reversed()), new_part]
+  Finding { kind: :moved, area: move.to(), offset, parts }
+}
+
 // Returns a move that accounts for a group, and the area that it explains in each picture.
 fn search_nearby(band: Band, group: Group, radius: Size) -> (Move, Rect, Rect)? {
   if find_move(band, group, radius) is some(move) { return (move, move.from, move.to()) }
@@ -57,10 +86,8 @@ fn search_nearby(band: Band, group: Group, radius: Size) -> (Move, Rect, Rect)? 
   (scroll, middle(scroll), middle(scroll))
 }
 
-fn is_all_soft(band: Band, group: Group, options: Options) -> Bool {
-  group.runs.all(
-    run => run.all_pixels((x, y) => is_softened(band, x, y, options.smoothing_strength))
-  )
+fn is_all_soft(band: Band, runs: [Rect], options: Options) -> Bool {
+  runs.all(run => run.all_pixels((x, y) => is_softened(band, x, y, options.smoothing_strength)))
 }
 
 // A real change takes its soft fringe with it. But in a group that's nearly all smoothing, such as

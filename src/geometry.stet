@@ -5,6 +5,9 @@ pub data Offset { dx: Int = 0, dy: Int = 0 }
 
 pub fn Offset.reversed(self) -> Offset { Offset { dx: -@dx, dy: -@dy } }
 
+// How far it goes along both axes together.
+pub fn Offset.length(self) -> Int { @dx.abs() + @dy.abs() }
+
 // The pixels in `x..x + width` and `y..y + height`.
 pub data Rect { x: Int, y: Int, width: Size, height: Size }
 

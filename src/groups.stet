@@ -80,3 +80,34 @@ fn join_lines(edit sets: UnionFind, runs: [Rect], above: Line, below: Line, gap:
 fn are_near(a: Rect, b: Rect, gap: Size) -> Bool {
   a.x <= b.right() + gap and b.x <= a.right() + gap
 }
+
+// Finds groups by where their pixels are. Each row has its runs from left to right.
+pub type GroupIndex { top: Int, rows: List<List<GroupRun>> }
+
+data GroupRun { left: Int, right: Int, group: Int }
+
+pub fn GroupIndex.new(bounds: Rect, groups: [Group]) -> GroupIndex {
+  var rows = List.filled(bounds.height, List<GroupRun>())
+  for group, each in groups {
+    for run in each.runs {
+      rows[run.y - bounds.y].push(GroupRun { left: run.x, right: run.right(), group })
+    }
+  }
+
+  for edit row in rows { row.sort_by_int(run => run.left) }
+  GroupIndex { top: bounds.y, rows }
+}
+
+// The groups that have a pixel in an area. They may be listed more than once.
+pub fn GroupIndex.within(self, area: Rect) -> List<Int> {
+  var found = List<Int>()
+  for y in area.y..area.bottom() {
+    row = @rows[y - @top]
+    for run in row[row.partition_point(each => each.right <= area.x)..] {
+      if run.left >= area.right() { break }
+      if found.last() != run.group { found.push(run.group) }
+    }
+  }
+
+  found
+}

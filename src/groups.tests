@@ -39,3 +39,15 @@ test "a group's area fits its runs" {
   expect group_runs(runs, 0).map(group => group.area) == [Rect(1, 0, 5, 2), Rect(9, 1, 1, 1)]
   expect group_runs(runs, 1 << 56).map(group => group.area) == [Rect(1, 0, 9, 2)]
 }
+
+test "the index finds just the groups that have a pixel in an area" (seed: u32, gap: Gap) {
+  var rng = random.new(seed)
+  bounds = Rect(0, 5, 20, 16)
+  pixels = List.filled_by(30, _ => (rng.below(20), 5 + rng.below(16)))
+  groups = group_runs(runs_where([bounds], (x, y) => pixels.has((x, y))), gap)
+  area = bounds.overlap(Rect(rng.below(20), rng.below(21), rng.below(20), rng.below(16)))
+  found = GroupIndex(bounds, groups).within(area)
+  for at, group in groups {
+    expect found.has(at) == group.runs.any(run => not area.overlap(run).is_empty())
+  }
+}

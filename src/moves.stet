@@ -1,4 +1,5 @@
-// Finds blocks that were lifted off a plain background and put down nearby.
+// Finds blocks that were lifted off a plain background and put down nearby, from one group of
+// differences. Unlike clean moves, these may touch other ink at one end, or other changes.
 //
 // A move has to explain both ends: the block matches, what it uncovered is background, and so was
 // what it covered. So it can't hide something that appeared or vanished. Here "ink" is any pixel
@@ -16,7 +17,12 @@ pub fn Move.to(self) -> Rect { @from.shifted(@offset) }
 
 // A group's background, and the areas of its ink in each picture. Either may be empty, since the
 // two ends of a long move are separate groups.
-data Seed { background: Color, old_ink: Rect, new_ink: Rect }
+pub data Seed { background: Color, old_ink: Rect, new_ink: Rect }
+
+// The least that has to have moved, for an offset to explain the ink.
+pub fn Seed.source(self, offset: Offset) -> Rect {
+  @old_ink.hull(@new_ink.shifted(offset.reversed()))
+}
 
 // The pixels of a group that aren't its background, in each picture.
 pub data Ink { background: Color, old_runs: List<Rect>, new_runs: List<Rect> }
@@ -46,25 +52,48 @@ pub fn find_move(band: Band, group: Group, radius: Size) -> Move? {
 // This grows the seed over any ink that the move would cover or uncover, until there's none left or
 // the block stops matching.
 fn whole_block(band: Band, seed: Seed, offset: Offset, edit matcher: Matcher) -> Move? {
-  var block = seed.old_ink.hull(seed.new_ink.shifted(offset.reversed()))
+  var block = seed.source(offset)
   if not matcher.has_moved(band, block, offset) { return none }
   loop {
     matched = block
-    landing = matched.shifted(offset)
-    for covered in landing.without(matched) {
-      block = block.hull(old_ink(band, covered, seed.background))
-    }
-
-    for uncovered in matched.without(landing) {
-      block = block.hull(new_ink(band, uncovered, seed.background).shifted(offset.reversed()))
-    }
-
+    block = with_ink_in_the_way(band, Move { from: matched, offset }, seed.background)
     if block == matched { break }
     if not block.without(matched).all(part => matcher.has_moved(band, part, offset)) { return none }
   }
 
   move = Move { from: block, offset }
   if stands_free(band, move, seed.background) { move } else { none }
+}
+
+// Returns a move's source, grown over the ink that it covers or uncovers.
+pub fn with_ink_in_the_way(band: Band, move: Move, background: Color) -> Rect {
+  with_ink(band, move, move.to().without(move.from), move.from.without(move.to()), background)
+}
+
+// The same, for the ink that it touches at either end. What touches `checked` is left out, or a
+// long line would be scanned again for each pixel that it grows by.
+pub fn with_ink_around(band: Band, move: Move, checked: Rect, background: Color) -> Rect {
+  seen = if checked.is_empty() { nowhere } else { checked.grown(1) }
+  old_sides = border(band, move.from).flat_map(side => side.without(seen).list())
+  new_sides =
+    border(band, move.to()).flat_map(side => side.without(seen.shifted(move.offset)).list())
+  with_ink(band, move, old_sides, new_sides, background)
+}
+
+fn with_ink(
+  band: Band,
+  move: Move,
+  old_areas: [Rect],
+  new_areas: [Rect],
+  background: Color,
+) -> Rect {
+  var block = move.from
+  for area in old_areas { block = block.hull(old_ink(band, area, background)) }
+  for area in new_areas {
+    block = block.hull(new_ink(band, area, background).shifted(move.offset.reversed()))
+  }
+
+  block
 }
 
 // A piece that touches other ink at both ends of its move is part of a shape that has changed, as

@@ -77,3 +77,19 @@ test "a block that moves further than the search radius is content" {
   expect report.counts.differing == 120 and report.counts.content == 120
   expect report.verdict == :failed
 }
+
+test "a piece isn't paired with a twin that appeared or vanished nearer by" {
+  (before, twin) = (layout(two_boxes), Rect(86, 92, 10, 10))
+  var after = layout(two_boxes, 32, 0)
+  after.fill(twin, black)
+  for report in [compare(before, after), compare(after, before)] {
+    expect found(report).filter(((kind, _)) => kind != :moved) == [(:content, twin)]
+  }
+}
+
+test "two like squares that move different ways each keep their own partner" {
+  before = layout([Rect(60, 60, 4, 4), Rect(95, 90, 4, 4)])
+  after = layout([Rect(30, each(50, 75), 4, 4), Rect(75, 70, 4, 4)])
+  expect compare(before, after, moves_allowed).verdict == :passed
+  expect compare(after, before, moves_allowed).verdict == :passed
+}
