@@ -1,6 +1,6 @@
 // A block of several pieces that moves cleanly, beside a sidebar that stays put.
 import shotjudge { Allowance, Color, Grid, Offset, Options, Rect, Report, compare, unlimited }
-import ./drawing { black, found, page, white }
+import ./drawing { all_but_moves, black, page, white }
 
 const moves_allowed = Options { allow: Allowance { moved: unlimited } }
 const dark_red = Color(200, 0, 0)
@@ -49,7 +49,7 @@ test "a new square far from a moved block is reported as itself" {
   after.fill(Rect(140, 10, 6, 6), dark_red)
   report = compare(layout(two_boxes), after, moves_allowed)
   expect report.counts.moved == 120 and report.counts.content == 36 and report.verdict == :failed
-  expect found(report).filter(((kind, _)) => kind != :moved) == [(:content, Rect(140, 10, 6, 6))]
+  expect all_but_moves(report) == [(:content, Rect(140, 10, 6, 6))]
 }
 
 test "a table passes at every offset within the search radius" {
@@ -80,10 +80,10 @@ test "a block that moves further than the search radius is content" {
 
 test "a piece isn't paired with a twin that appeared or vanished nearer by" {
   (before, twin) = (layout(two_boxes), Rect(86, 92, 10, 10))
-  var after = layout(two_boxes, 32, 0)
+  var after = layout(two_boxes, 32, each(0, -10))
   after.fill(twin, black)
   for report in [compare(before, after), compare(after, before)] {
-    expect found(report).filter(((kind, _)) => kind != :moved) == [(:content, twin)]
+    expect all_but_moves(report) == [(:content, twin)]
   }
 }
 
@@ -92,4 +92,14 @@ test "two like squares that move different ways each keep their own partner" {
   after = layout([Rect(30, each(50, 75), 4, 4), Rect(75, 70, 4, 4)])
   expect compare(before, after, moves_allowed).verdict == :passed
   expect compare(after, before, moves_allowed).verdict == :passed
+}
+
+test "a box that grew by as many rows as a table slipped is reported as itself" {
+  (slip, top) = (each(1, 3, 12), each(20, 50))
+  var before = layout(orders), after = layout(orders, 0, slip)
+  before.fill(Rect(130, top, 24, 20), dark_red)
+  after.fill(Rect(130, top, 24, 20 + slip), dark_red)
+  for report in [compare(before, after), compare(after, before)] {
+    expect all_but_moves(report) == [(:content, Rect(130, top + 20, 24, slip))]
+  }
 }

@@ -1,11 +1,11 @@
 // Blocks that move cleanly, on generated pages. Each move is clean by the way that it's drawn.
 import random { Rng }
-import shotjudge { Color, Grid, Offset, Options, Rect, Report, compare, unlimited }
-import ./drawing { black, blue, gray, red, speckle, white }
+import shotjudge { Color, Grid, Kind, Offset, Options, Rect, Report, compare, unlimited }
+import ./drawing { all_but_moves, black, blue, gray, red, speckle, white, with_strip }
 
 const palette = [white, black, blue, gray(128)]
 
-data Scene { before: Grid, after: Grid, from: Rect, to: Rect, options: Options }
+data Scene { before: Grid, after: Grid, paper: Color, from: Rect, to: Rect, options: Options }
 
 // Few shapes and colors are used, so that many pieces look alike. They may overlap.
 fn scatter(edit grid: Grid, count: Int, colors: [Color], edit rng: Rng) {
@@ -60,7 +60,7 @@ fn any_scene(edit rng: Rng) -> Scene {
     max_row_shift: [0, 1000][rng.below(2)],
   }
 
-  Scene { before, after, from, to, options }
+  Scene { before, after, paper, from, to, options }
 }
 
 fn expect_only_moves(report: Report) {
@@ -82,7 +82,7 @@ test "if one block moved cleanly, nothing else is reported" (seed: u64) {
 // What's right for them comes from the same page with the block left where it was.
 test "a change beyond the merge gap is itself, and the block is still moved" (seed: u64) {
   var rng = random.new(seed)
-  Scene { before, after, from, to, options } = any_scene(edit rng)
+  Scene { before, after, from, to, options, .. } = any_scene(edit rng)
   var changed = copy before
   scatter(edit changed, rng.between(1, 3), [red], edit rng)
   near = [from, to].map(place => place.grown(options.merge_gap + 1))
@@ -104,6 +104,29 @@ test "a change beyond the merge gap is itself, and the block is still moved" (se
       }
     }
   }
+}
+
+test "a true strip above or below a block is itself, and the block is still moved" (seed: u64) {
+  var rng = random.new(seed)
+  Scene { before, after, paper, options, .. } = any_scene(edit rng)
+  (top, height) = ([20, before.height + 80][rng.below(2)], [3, 8, 40][rng.below(3)])
+  (short, tall) = (framed(before, paper), with_strip(framed(after, paper), top, height, red))
+  aligned = Options { ..options, max_row_shift: 1000 }
+  strip = Rect(0, top, before.width, height)
+  expect real_changes(compare(short, tall, aligned)) == [(:inserted, strip)]
+  expect real_changes(compare(tall, short, aligned)) == [(:removed, strip)]
+}
+
+// Adds 50 rows above and below, with a photo at each end.
+fn framed(grid: Grid, paper: Color) -> Grid {
+  var tall = with_strip(with_strip(grid, grid.height, 50, paper), 0, 50, paper)
+  speckle(edit tall, Rect(0, 0, grid.width, 10), 2)
+  speckle(edit tall, Rect(0, tall.height - 10, grid.width, 10), 3)
+  tall
+}
+
+fn real_changes(report: Report) -> List<(Kind, Rect)> {
+  all_but_moves(report).filter(((kind, _)) => kind != :smoothing)
 }
 
 fn splice(inside: Grid, outside: Grid, areas: [Rect]) -> Grid {

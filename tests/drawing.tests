@@ -45,6 +45,10 @@ pub fn found(report: Report) -> List<(Kind, Rect)> {
   report.regions.map(region => (region.kind, region.area))
 }
 
+pub fn all_but_moves(report: Report) -> List<(Kind, Rect)> {
+  found(report).filter(((kind, _)) => kind != :moved)
+}
+
 // Each moved region's area, and how far right and down it went.
 pub fn moves(report: Report) -> List<(Rect, Int, Int)> {
   report.regions

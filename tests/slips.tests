@@ -1,7 +1,7 @@
 // A column that slips up or down, beside a sidebar that stays put.
 import random { Rng }
-import shotjudge { Allowance, Color, Grid, Offset, Options, Rect, Report, Kind, compare, unlimited }
-import ./drawing { black, blue, found, kinds, page, red, speckle, white, with_strip }
+import shotjudge { Allowance, Color, Grid, Offset, Options, Rect, Report, compare, unlimited }
+import ./drawing { all_but_moves, black, blue, found, kinds, page, red, speckle, white, with_strip }
 
 const amber = Color(255, 200, 0)
 const moves_allowed = Options { allow: Allowance { moved: unlimited } }
@@ -19,10 +19,6 @@ fn three_bars(slip: Int) -> Grid {
 fn four_bars(slip: Int) -> Grid {
   bars = [Rect(50, 15, 30, 6), Rect(50, 27, 40, 4), Rect(50, 35, 30, 6), Rect(50, 45, 30, 10)]
   layout([Rect(4, 18, 10, 10), Rect(4, 32, 20, 6)], bars, slip)
-}
-
-fn all_but_moves(report: Report) -> List<(Kind, Rect)> {
-  found(report).filter(((kind, _)) => kind != :moved)
 }
 
 fn expect_only_slip(report: Report, slip: Int, pixels: Int) {
