@@ -10,6 +10,15 @@ pub data Stretch { top: Int, height: Int, shift: Int }
 
 pub fn Stretch.bottom(self) -> Int { @top + @height }
 
+// Rows that differ only because a block moved, which are no evidence for a strip.
+pub data Excuses {
+  // For a row of the first picture, the rows of the second that count as matching it.
+  partners: Map<Int, List<Int>> = Map(),
+
+  // The rows that the first strip mustn't start at.
+  held: Set<Int> = Set(),
+}
+
 // Mere likeness is worth so much less than a point that it only breaks ties. Otherwise blank rows,
 // which match at any shift, would pay for strips.
 const point = 1 << 32
@@ -25,6 +34,9 @@ fn reward(before: Profile, after: Profile) -> Int {
   evidence * point + likeness
 }
 
+// An excused pair is worth just less than a true match, so a strip that's needed anyway stays put.
+const excused_reward = u32(0).leading_zeros() - 1
+
 // The scores for `i` rows of the first picture and `j` of the second. `paired` is the best whose
 // last rows are a pair, and `open` is the best that a strip may follow, before the strip's cost.
 data Scores { paired: Int = impossible, open: Int = impossible }
@@ -35,14 +47,24 @@ data Step { pair_follows_strip: Bool = false, open_from: Origin = :pair }
 
 // Returns stretches from top to bottom, with a strip between each and the next. The first starts at
 // the top of both pictures and the last ends at the bottom of both, so those two may be empty.
-pub fn align_rows(before: Grid, after: Grid, marks: Marks, options: Options) -> List<Stretch> {
+pub fn align_rows(
+  before: Grid,
+  after: Grid,
+  marks: Marks,
+  options: Options,
+  excuses: Excuses = Excuses {},
+) -> List<Stretch> {
   width = min(before.width, after.width)
-  old_rows = profile_rows(before, width, marks, options.color_tolerance)
-  new_rows = profile_rows(after, width, marks, options.color_tolerance)
-  has_changed = marks.map(row => row[..width].has(:content))
+  var old_rows = profile_rows(before, width, marks, options.color_tolerance)
+  var new_rows = profile_rows(after, width, marks, options.color_tolerance)
+  for i, partners in excuses.partners {
+    for j in partners { (old_rows[i].novelty, new_rows[j].novelty) = (0, 0) }
+  }
 
+  has_changed =
+    List.filled_by(marks.size, y => marks[y][..width].has(:content) and not excuses.held.has(y))
   var stretches: List<Stretch> = [Stretch { top: 0, height: 0, shift: 0 }]
-  for (i, j) in best_pairs(old_rows, new_rows, has_changed, options.max_row_shift) {
+  for (i, j) in best_pairs(old_rows, new_rows, has_changed, excuses, options.max_row_shift) {
     extend(edit stretches, Stretch { top: j, height: 1, shift: j - i })
   }
 
@@ -71,6 +93,7 @@ fn best_pairs(
   before: [Profile],
   after: [Profile],
   has_changed: [Bool],
+  excuses: Excuses,
   reach: Size,
 ) -> List<(Int, Int)> {
   var above = List.filled(after.size + 1, Scores {})
@@ -78,6 +101,7 @@ fn best_pairs(
   var steps = List<List<Step>>(), end = (0, 0), end_score = impossible
   for i in 0..=min(before.size, after.size + reach) {
     first = max(0, i - reach)
+    partners: List<Int> = excuses.partners.get(i - 1) else []
     var row = List.filled(min(after.size, i + reach) + 1 - first, Step {})
     for at, edit step in row {
       j = first + at
@@ -85,7 +109,9 @@ fn best_pairs(
       if i > 0 and j > 0 {
         (direct, after_strip) = (above[j - 1].paired, above[j - 1].open - strip_cost)
         step.pair_follows_strip = after_strip > direct
-        scores.paired = max(direct, after_strip) + reward(before[i - 1], after[j - 1])
+        var gain = reward(before[i - 1], after[j - 1])
+        if partners.has(j - 1) { gain = max(gain, excused_reward) }
+        scores.paired = max(direct, after_strip) + gain
       }
 
       // Rows stay in place until one has changed. So the first strip always has pixels to count as

@@ -22,6 +22,11 @@ pub fn Band.positions(self, take areas: List<Rect>) -> List<Rect> {
   areas
 }
 
+// The part of the band that's within a radius of an area. The radius may be unlimited.
+pub fn Band.around(self, area: Rect, radius: Size) -> Rect {
+  @area.overlap(area.grown(min(radius, max(@area.width, @area.height))))
+}
+
 pub fn Band.old_color(self, x: Int, y: Int) -> Color { @before.rows[y - @shift][x] }
 pub fn Band.new_color(self, x: Int, y: Int) -> Color { @after.rows[y][x] }
 

@@ -60,7 +60,7 @@ pub fn examine(band: Band, marks: Marks, options: Options) -> List<Finding> {
 }
 
 // A block that only differs by smoothing, or in ignored areas, is left out.
-fn clean_moves(band: Band, groups: [Group], marks: Marks, options: Options) -> List<Move> {
+pub fn clean_moves(band: Band, groups: [Group], marks: Marks, options: Options) -> List<Move> {
   moves = if band.shift != 0 or options.ignore.is_empty() {
     find_clean_moves(band, groups, options.search_radius)
   } else {

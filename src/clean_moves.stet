@@ -1,80 +1,143 @@
 // Finds the blocks that moved cleanly, however many pieces they have.
 //
 // A piece can't be judged alone. It may match a twin at a shorter offset than its own, and leave
-// that twin's true partner unexplained. So every offset that suits one piece is tried on all of
-// them, and those that explain the most are chosen.
+// that twin's true partner unexplained. So every offset that suits one piece is tried on those
+// around it, and the offsets that explain the most are chosen.
 import graph { UnionFind }
 import ./band { Band }
-import ./blocks { Block, BlockFinder }
-import ./geometry { Offset }
+import ./blocks { Block, BlockFinder, Motion }
+import ./geometry { Offset, nowhere }
 import ./grid { Color }
 import ./groups { Group, pixel_count }
 import ./moves { Move }
+import ./starts { backgrounds, is_amid_noise, likely_offsets }
+
+// With a tolerance, a background is partly a guess. After a wrong one, the true background passes
+// for ink, and is slow to grow at every offset. So a guess is dropped after this many failures.
+const max_failures = 64
 
 // The groups have to hold all of the band's differences, even the ignored ones.
 pub fn find_clean_moves(band: Band, groups: [Group], radius: Size) -> List<Move> {
-  choose(candidates(band, groups, radius), groups).map(block => block.move)
+  is_explained = List.filled(groups.size, false)
+  var search = Search { band, groups, radius, finder: BlockFinder(band, groups), is_explained }
+  for at, group in groups {
+    if search.is_explained[at] { continue }
+    for background in backgrounds(band, group) { search.try_offsets(at, background) }
+  }
+
+  choose(take search.blocks, groups.map(group => pixel_count(group.runs)))
 }
 
-// Offsets are only sought for groups that no earlier one suits.
-fn candidates(band: Band, groups: [Group], radius: Size) -> List<Block> {
-  var finder = BlockFinder(band, groups), blocks = List<Block>(), swept = Set<(Offset, Color)>()
-  for group in 0..groups.size {
-    if finder.is_explained[group] { continue }
-    start = finder.starts[group]
-    for background in start.backgrounds {
-      for offset in start.offsets(band, radius, background) {
-        if swept.has((offset, background)) or not finder.has_moved(group, offset, background) {
-          continue
-        }
+data Search {
+  band: Band,
+  groups: [Group],
+  radius: Size,
+  finder: BlockFinder,
+  blocks: List<Block> = [],
 
-        swept.add((offset, background))
-        found = finder.sweep(offset, background)
-        if found.sum(block => block.groups.size) == groups.size { return found }
-        blocks.append(found)
-      }
+  // The groups that need no search of their own, since another's best offset suits them.
+  is_explained: List<Bool>,
+}
+
+fn Search.try_offsets(edit self, group: Int, background: Color) {
+  var reached = Set<Int>(), best = List<Int>(), failures = 0
+  for offset in @fitting_offsets(group, background) {
+    motion = Motion { offset, background }
+    block = @finder.new_block(group, motion) else {
+      failures += 1
+      if @band.tolerance > 0 and failures == max_failures { break }
+      continue
     }
+
+    // A wrong offset can't reach the group's true partner, so a fine pattern's others can be
+    // spared.
+    found: List<Block> = if block.groups.all(member => reached.has(member)) {
+      [block]
+    } else {
+      @spread(block, motion)
+    }
+
+    members = found.flat_map(each => each.groups)
+    reached.extend(members)
+    if members.size > best.size { best = members }
+    @blocks.append(found)
   }
 
-  blocks
+  for member in best { @is_explained[member] = true }
 }
 
-// Returns blocks that share no group, so that no move can hide a copy or a loss.
-fn choose(take blocks: List<Block>, groups: [Group]) -> List<Block> {
-  rank(edit blocks, groups.map(group => pixel_count(group.runs)))
-  var chosen = List<Block>(), is_taken = List.filled(groups.size, false)
-  for block in take blocks {
-    if block.groups.any(group => is_taken[group]) { continue }
-    for group in block.groups { is_taken[group] = true }
-    chosen.push(block)
+// From the shortest up. Faint ink gets none if it's amid noise, which it would match anywhere.
+fn Search.fitting_offsets(edit self, group: Int, background: Color) -> List<Offset> {
+  start = @finder.start(group, background)
+  if start.strength != :clear and is_amid_noise(@band, @groups[group], @radius) { return [] }
+  var offsets = likely_offsets(@band, @groups[group], background, @radius)
+  offsets.retain(offset => @finder.fits(group, start, offset))
+  offsets.sorted_by(offset => offset.length())
+}
+
+// Returns a block, and all that moved with it and are linked to it by steps within the radius.
+fn Search.spread(edit self, take first: Block, motion: Motion) -> List<Block> {
+  var found: List<Block> = [first], seen = Set<Int>(), last_area = nowhere, at = 0
+  while at < found.size {
+    area = @band.around(found[at].move.extent(), @radius)
+    for group in area.without(last_area).flat_map(part => @finder.groups_in(part)) {
+      if not seen.add(group) { continue }
+      start = @finder.start(group, motion.background)
+      if not @finder.fits(group, start, motion.offset) { continue }
+      if @finder.new_block(group, motion) is some(block) { found.push(block) }
+    }
+
+    (last_area, at) = (area, at + 1)
   }
 
-  chosen
+  found
+}
+
+// No group is given two offsets, or a move could hide a copy or a loss.
+fn choose(take blocks: List<Block>, group_sizes: [Int]) -> List<Move> {
+  rank(edit blocks, group_sizes)
+  var moves = List<Move>(), given: List<Offset?> = List.filled(group_sizes.size, none)
+  for block in blocks {
+    offset = block.move.offset
+    open = block.groups.filter(group => given[group] != offset)
+    if open.is_empty() or open.any(group => given[group] is not none) { continue }
+    for group in open { given[group] = offset }
+    moves.push(block.move)
+  }
+
+  moves
 }
 
 // Blocks are rivals if shared groups link them. The offset that explains the most among rivals
 // comes first. Ties go to the one that explains the most anywhere, then to a group's only chance,
-// and then to the shortest.
+// then to the shortest, and then to the largest block.
 fn rank(edit blocks: List<Block>, group_sizes: [Int]) {
-  var links = UnionFind.new(), chances = List.filled(group_sizes.size, 0)
+  var links = UnionFind.new(), explained = Set<(Int, Offset)>()
   for block in blocks {
     for group in block.groups {
       _ = links.union(block.groups[0], group)
-      chances[group] += 1
+      explained.add((group, block.move.offset))
     }
   }
 
   contests = links.labels(group_sizes.size)
   var among_rivals = Map<(Int, Offset), Int>(), anywhere = Map<Offset, Int>()
-  for block in blocks {
-    pixels = block.groups.sum(group => group_sizes[group])
-    among_rivals.get_or_insert((contests[block.groups[0]], block.move.offset), 0) += pixels
-    anywhere.get_or_insert(block.move.offset, 0) += pixels
+  var chances = List.filled(group_sizes.size, 0)
+  for (group, offset) in explained {
+    among_rivals.get_or_insert((contests[group], offset), 0) += group_sizes[group]
+    anywhere.get_or_insert(offset, 0) += group_sizes[group]
+    chances[group] += 1
   }
 
   blocks.sort_by(block => {
     (contest, offset) = (contests[block.groups[0]], block.move.offset)
     has_stand_ins = block.groups.all(group => chances[group] > 1)
-    (-among_rivals[(contest, offset)], -anywhere[offset], has_stand_ins, offset.length())
+    (
+      -among_rivals[(contest, offset)],
+      -anywhere[offset],
+      has_stand_ins,
+      offset.length(),
+      -block.groups.size,
+    )
   })
 }

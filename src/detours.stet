@@ -174,6 +174,6 @@ fn is_worse(trial: [Stretch], stretches: [Stretch], span: Span, edit survey: Sur
     or changed_area(now, edit survey) > changed_area(was, edit survey)
 }
 
-fn changed_area(stretches: [Stretch], edit survey: Survey) -> Int {
+pub fn changed_area(stretches: [Stretch], edit survey: Survey) -> Int {
   stretches.sum(rows => survey.real_changes(rows).sum(each => each.area.width * each.area.height))
 }

@@ -5,6 +5,7 @@ import ./geometry { Rect }
 import ./grid { Grid }
 import ./marks { Marks }
 import ./options { Options }
+import ./realign { realign }
 import ./regions { Finding }
 import ./shifts { explain_shifted, traded_background }
 import ./survey { Survey }
@@ -41,6 +42,7 @@ fn pair_rows(edit survey: Survey) -> List<Stretch> {
 
   var stretches = align_rows(survey.before, survey.after, survey.marks, survey.options)
   straighten(edit stretches, edit survey)
+  realign(edit stretches, edit survey)
   stretches
 }
 

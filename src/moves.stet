@@ -15,6 +15,9 @@ pub data Move { from: Rect, offset: Offset }
 
 pub fn Move.to(self) -> Rect { @from.shifted(@offset) }
 
+// The smallest rectangle around both of its ends.
+pub fn Move.extent(self) -> Rect { @from.hull(@to()) }
+
 // A group's background, and the areas of its ink in each picture. Either may be empty, since the
 // two ends of a long move are separate groups.
 pub data Seed { background: Color, old_ink: Rect, new_ink: Rect }

@@ -18,7 +18,7 @@ pub type Profile {
   high: [u16; cell_count] = [0; cell_count],
 
   // Its distance from the row above, or 0 if it repeats that row to within the tolerance.
-  pub readonly novelty: Int = 0,
+  pub novelty: Int = 0,
 }
 
 pub fn Profile.distance(self, other: Profile) -> Int {

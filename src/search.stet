@@ -43,6 +43,6 @@ pub fn Matcher.has_moved(edit self, band: Band, from: Rect, offset: Offset) -> B
   })
 }
 
-pub fn pixel_moved(band: Band, x: Int, y: Int, offset: Offset) -> Bool {
+fn pixel_moved(band: Band, x: Int, y: Int, offset: Offset) -> Bool {
   band.are_alike(band.old_color(x, y), band.new_color(x + offset.dx, y + offset.dy))
 }

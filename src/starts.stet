@@ -1,44 +1,48 @@
-// Where the search for a block that moved cleanly starts.
+// What a group of differences says about a clean move that it's part of.
 //
 // A block's first difference, in reading order, has the background just above it. That tells ink
-// from background, and so whether the pixel left or arrived.
+// from background, and so where to look for the other end of the move.
 import ./band { Band }
-import ./geometry { Offset, Rect }
+import ./geometry { Offset, Rect, nowhere }
 import ./grid { Color }
-import ./groups { Group }
-import ./search { pixel_moved }
+import ./groups { Group, pixel_count, runs_where }
+import ./moves { Seed }
 
-// A group's first pixel, and the backgrounds that it may be on. There's usually one.
-pub data Start { x: Int, y: Int, backgrounds: List<Color> }
-
-// The pixel was either uncovered or covered, so one of its own colors is the background, and the
-// rows above say which. Only under a soft edge might it be neither.
-pub fn Start.new(band: Band, group: Group) -> Start {
+// The backgrounds that a group may be on. There's usually one. Its first pixel was uncovered or
+// covered, so one of that pixel's own colors is the background, unless a soft edge lies over it.
+pub fn backgrounds(band: Band, group: Group) -> List<Color> {
   run = group.runs[0]
-  above = colors_above(band, run)
-  own = [band.old_color(run.x, run.y), band.new_color(run.x, run.y)]
-  var backgrounds = own.filter(color => above.is_empty() or has_like(band, above, color))
-  if above.last() is some(farthest) { backgrounds.push_unique(farthest) }
+  own: List<Color> = [band.old_color(run.x, run.y), band.new_color(run.x, run.y)]
+  row = flat_row_above(band, run) else return own
+  above = fade_above(band, row.x, row.y)
+  var found = own.filter(color => has_like(band, above, color))
+  found.push_unique(above[above.size - 1])
   for color in above {
-    if not has_like(band, backgrounds, color) { backgrounds.push(color) }
+    if not has_like(band, found, color) { found.push(color) }
   }
 
-  Start { x: run.x, y: run.y, backgrounds }
+  found
 }
 
-// The color of the nearest flat row above a run. With a tolerance, that may be a soft edge that
-// doesn't differ, so the colors that it fades through follow.
-fn colors_above(band: Band, run: Rect) -> List<Color> {
-  var colors = List<Color>()
+// The nearest row above a run that's all one color in both pictures, and a pixel wider on each
+// side.
+fn flat_row_above(band: Band, run: Rect) -> Rect? {
   for y in reverse band.area.y..run.y {
     row = band.area.overlap(Rect(run.x - 1, y, run.width + 2, 1))
-    color = band.old_color(row.x, y)
-    if colors.last() is some(below) {
-      if band.tolerance == 0 or not band.are_alike(color, below) { break }
-      if color != below { colors.push(color) }
-    } else if is_all(band, row, color) {
-      colors.push(color)
-    }
+    if is_all(band, row, band.old_color(row.x, y)) { return row }
+  }
+
+  none
+}
+
+// With a tolerance, a flat row may be a soft edge that doesn't differ. This returns a pixel's
+// color, and those that it fades through on the way up.
+fn fade_above(band: Band, x: Int, bottom: Int) -> List<Color> {
+  var colors: List<Color> = [band.old_color(x, bottom)]
+  for y in reverse band.area.y..bottom {
+    (color, below) = (band.old_color(x, y), band.old_color(x, y + 1))
+    if band.tolerance == 0 or not band.are_alike(color, below) { break }
+    if color != below { colors.push(color) }
   }
 
   colors
@@ -54,42 +58,83 @@ fn has_like(band: Band, colors: [Color], color: Color) -> Bool {
   colors.any(each => band.are_alike(each, color))
 }
 
+// Whether most pixels at some distance from a group have changed a little, within the tolerance.
+pub fn is_amid_noise(band: Band, group: Group, distance: Size) -> Bool {
+  sides = band.around(group.area, distance).outline()
+  noise = runs_where(
+    sides,
+    (x, y) => band.old_color(x, y) != band.new_color(x, y) and not band.has_changed(x, y),
+  )
+  pixel_count(noise) * 2 > sides.sum(side => side.width * side.height)
+}
+
+// With a tolerance, a group may have no ink at all, or only faint ink, which can match a pixel that
+// passes for the background.
+pub type Strength = blank | faint | clear
+
+// A group's ink on some background.
+pub data Start { seed: Seed, strength: Strength }
+
+pub fn Start.new(band: Band, group: Group, background: Color) -> Start {
+  var old_ink = nowhere, new_ink = nowhere
+  for run in group.runs {
+    old_ink = old_ink.hull(trimmed(run, x => has_left(band, x, run.y, background)))
+    new_ink = new_ink.hull(trimmed(run, x => has_arrived(band, x, run.y, background)))
+  }
+
+  seed = Seed { background, old_ink, new_ink }
+  strength: Strength = if is_within(band, group, background, band.tolerance) {
+    :blank
+  } else if is_within(band, group, background, 2 * Int(band.tolerance)) {
+    :faint
+  } else {
+    :clear
+  }
+
+  Start { seed, strength }
+}
+
+fn is_within(band: Band, group: Group, background: Color, limit: Int) -> Bool {
+  group.runs.all(run => run.all_pixels((x, y) => {
+    max(band.old_color(x, y).distance(background), band.new_color(x, y).distance(background))
+      <= limit
+  }))
+}
+
+// The part of a run from the first pixel that's wanted to the last.
+fn trimmed(run: Rect, is_wanted: fn(Int) -> Bool) -> Rect {
+  var left = run.x, right = run.right()
+  while left < right and not is_wanted(left) { left += 1 }
+  while left < right and not is_wanted(right - 1) { right -= 1 }
+  Rect.between(left, run.y, right, run.bottom())
+}
+
 // Whether a differing pixel is in its block's new place.
-pub fn has_arrived(band: Band, x: Int, y: Int, background: Color) -> Bool {
+fn has_arrived(band: Band, x: Int, y: Int, background: Color) -> Bool {
   not band.are_alike(band.new_color(x, y), background)
 }
 
 // Whether it's in the old place. With a tolerance, both of its colors may pass for the background,
 // and it still has to be in one.
-pub fn has_left(band: Band, x: Int, y: Int, background: Color) -> Bool {
+fn has_left(band: Band, x: Int, y: Int, background: Color) -> Bool {
   not band.are_alike(band.old_color(x, y), background) or not has_arrived(band, x, y, background)
 }
 
-// Whether a move could explain the pixel. This rules out most, and quickly.
-pub fn Start.allows(self, band: Band, offset: Offset, background: Color) -> Bool {
-  if not has_like(band, @backgrounds, background) { return false }
-  step = if has_left(band, @x, @y, background) { Offset {} } else { offset }
-  (x, y) = (@x - step.dx, @y - step.dy)
-  band.area.has(x, y)
-    and band.area.has(x + offset.dx, y + offset.dy)
-    and pixel_moved(band, x, y, offset)
-}
-
-// All the offsets within a radius that it allows, from the shortest up.
-pub fn Start.offsets(self, band: Band, radius: Size, background: Color) -> List<Offset> {
-  is_old = has_left(band, @x, @y, background)
-  ink = if is_old { band.old_color(@x, @y) } else { band.new_color(@x, @y) }
-  reach = min(radius, max(band.area.width, band.area.height))
-  nearby = band.area.overlap(Rect(@x, @y, 1, 1).grown(reach))
+// The offsets within a radius that would explain a group's first pixel.
+pub fn likely_offsets(band: Band, group: Group, background: Color, radius: Size) -> List<Offset> {
+  Rect { x, y, .. } = group.runs[0]
+  is_old = has_left(band, x, y, background)
+  ink = if is_old { band.old_color(x, y) } else { band.new_color(x, y) }
+  nearby = band.around(Rect(x, y, 1, 1), radius)
   var offsets = List<Offset>()
-  for y in nearby.y..nearby.bottom() {
-    other = if is_old { band.after.rows[y][..] } else { band.before.rows[y - band.shift][..] }
+  for row in nearby.y..nearby.bottom() {
+    other = if is_old { band.after.rows[row][..] } else { band.before.rows[row - band.shift][..] }
     for at, color in other[nearby.x..nearby.right()] {
       if not band.are_alike(color, ink) { continue }
-      away = Offset { dx: nearby.x + at - @x, dy: y - @y }
+      away = Offset { dx: nearby.x + at - x, dy: row - y }
       offsets.push(if is_old { away } else { away.reversed() })
     }
   }
 
-  offsets.sorted_by(offset => offset.length())
+  offsets
 }

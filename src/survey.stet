@@ -2,10 +2,12 @@
 // that are examined to choose the strips end up in the report.
 import ./alignment { Stretch }
 import ./band { Band }
-import ./classify { changed_runs, examine }
+import ./classify { changed_runs, clean_moves, examine }
 import ./geometry { Offset, Rect }
 import ./grid { Grid }
+import ./groups { group_runs }
 import ./marks { Marks }
+import ./moves { Move }
 import ./options { Options }
 import ./regions { Finding }
 
@@ -35,6 +37,12 @@ pub fn Survey.findings(edit self, rows: Stretch) -> List<Finding> {
   findings = examine(@band(rows), @marks, @options)
   @known[rows] = findings
   findings
+}
+
+// The blocks that moved cleanly there. This is much quicker than all of the findings.
+pub fn Survey.clean_moves(self, rows: Stretch) -> List<Move> {
+  band = @band(rows)
+  clean_moves(band, group_runs(changed_runs(band, @marks), @options.merge_gap), @marks, @options)
 }
 
 // What moves and smoothing can't explain there.

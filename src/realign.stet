@@ -1,0 +1,105 @@
+// Takes out the strips that only a clean move paid for.
+//
+// A block that moves up or down is evidence for strips, which would count its pixels as content. So
+// the rows are aligned a second time, as if such blocks matched where they are.
+import ./alignment { Excuses, Stretch, align_rows }
+import ./detours { changed_area, straighten }
+import ./geometry { Offset, Rect }
+import ./leftovers { Leftovers }
+import ./survey { Survey }
+
+// The second alignment is kept unless it leaves more unexplained, as it may if the blocks were
+// truly pushed, and only happened to match where they are.
+pub fn realign(edit stretches: List<Stretch>, edit survey: Survey) {
+  if not is_in_doubt(stretches, edit survey) { return }
+  excuses = excuses_for(stretches, edit survey) else return
+  var trial = align_rows(survey.before, survey.after, survey.marks, survey.options, excuses)
+  straighten(edit trial, edit survey)
+  if unexplained_area(trial, edit survey) <= unexplained_area(stretches, edit survey) {
+    stretches = trial
+  }
+}
+
+// Returns none if the alignment already leaves each block's rows alone.
+fn excuses_for(stretches: [Stretch], edit survey: Survey) -> Excuses? {
+  push = Offset { dy: survey.after.height - survey.before.height }
+  var excuses = Excuses {}, is_any_disturbed = false
+  for rows in rows_to_search(stretches, edit survey) {
+    for move in survey.clean_moves(rows) {
+      extent = move.extent()
+      is_any_disturbed =
+        is_any_disturbed or not stretches.any(each => has_rows(each, extent, rows.shift))
+
+      // The row below it is evidence too, since that's where the background returns.
+      for y in extent.y..min(extent.bottom() + 1, rows.bottom()) {
+        excuses.partners.get_or_insert(y - rows.shift, []).push_unique(y)
+      }
+
+      // A block that moved by just what the picture grew may have a blank strip at its top.
+      if rows.shift == 0 and move.offset != push {
+        for y in extent.y..extent.bottom() { excuses.held.add(y) }
+      }
+    }
+  }
+
+  if is_any_disturbed { excuses } else { none }
+}
+
+fn has_rows(stretch: Stretch, area: Rect, shift: Int) -> Bool {
+  stretch.shift == shift and stretch.top <= area.y and area.bottom() <= stretch.bottom()
+}
+
+// Strips that only make up for the pictures' heights aren't in doubt, unless a change is near one,
+// or is wide enough to be the true strip. This spares most pictures the search.
+fn is_in_doubt(stretches: [Stretch], edit survey: Survey) -> Bool {
+  if stretches.size == 1 { return false }
+  if unpaired_rows(stretches, survey) > (survey.after.height - survey.before.height).abs() {
+    return true
+  }
+
+  reach = survey.options.search_radius
+  for at, rows in stretches {
+    for change in survey.findings(rows) {
+      if change.kind == :smoothing { continue }
+      if change.area.width * 2 > survey.after.width { return true }
+      if at > 0 and change.area.y - rows.top <= reach { return true }
+      if at < stretches.size - 1 and rows.bottom() - change.area.bottom() <= reach { return true }
+    }
+  }
+
+  false
+}
+
+// Blocks are sought with the pictures' tops laid together, and with their bottoms. In a window of
+// fixed height, the rows that a banner pushed are left out, since they show it to be a strip.
+fn rows_to_search(stretches: [Stretch], edit survey: Survey) -> List<Stretch> {
+  growth = survey.after.height - survey.before.height
+  in_place = Stretch { top: 0, height: min(survey.before.height, survey.after.height), shift: 0 }
+  if growth != 0 {
+    return [in_place, Stretch { ..in_place, top: max(growth, 0), shift: growth }]
+  }
+
+  changes = survey.real_changes(in_place)
+  left = Leftovers(survey.band(in_place), changes)
+  var parts = List<Stretch>(), top = 0
+  for at in 1..stretches.size {
+    (above, below) = (stretches[at - 1], stretches[at])
+    if left.fill_strip(above, below) {
+      parts.push(Stretch { top, height: above.bottom() - top, shift: 0 })
+      top = below.bottom()
+    }
+  }
+
+  parts.push(Stretch { top, height: in_place.height - top, shift: 0 })
+  parts.filter(rows => rows.height > 0)
+}
+
+// The area of the strips and of the real changes.
+fn unexplained_area(stretches: [Stretch], edit survey: Survey) -> Int {
+  width = min(survey.before.width, survey.after.width)
+  unpaired_rows(stretches, survey) * width + changed_area(stretches, edit survey)
+}
+
+fn unpaired_rows(stretches: [Stretch], survey: Survey) -> Int {
+  survey.before.height + survey.after.height - 2 * stretches.sum(rows => rows.height)
+}
