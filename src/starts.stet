@@ -15,10 +15,14 @@ pub fn backgrounds(band: Band, group: Group) -> List<Color> {
   own: List<Color> = [band.old_color(run.x, run.y), band.new_color(run.x, run.y)]
   row = flat_row_above(band, run) else return own
   above = fade_above(band, row.x, row.y)
-  var found = own.filter(color => has_like(band, above, color))
-  found.push_unique(above[above.size - 1])
+  farthest = above[above.size - 1]
+
+  // If it has no ink on the likeliest one, another guess could only pass a faint change as a move.
+  if is_within(band, group, farthest, band.tolerance) { return [] }
+  var found = own.filter(color => above.has(color))
+  found.push_unique(farthest)
   for color in above {
-    if not has_like(band, found, color) { found.push(color) }
+    if not found.any(each => band.are_alike(each, color)) { found.push(color) }
   }
 
   found
@@ -54,17 +58,13 @@ fn is_all(band: Band, area: Rect, color: Color) -> Bool {
   })
 }
 
-fn has_like(band: Band, colors: [Color], color: Color) -> Bool {
-  colors.any(each => band.are_alike(each, color))
-}
-
 // Whether most pixels at some distance from a group have changed a little, within the tolerance.
 pub fn is_amid_noise(band: Band, group: Group, distance: Size) -> Bool {
   sides = band.around(group.area, distance).outline()
-  noise = runs_where(
-    sides,
-    (x, y) => band.old_color(x, y) != band.new_color(x, y) and not band.has_changed(x, y),
-  )
+  noise = runs_where(sides, (x, y) => {
+    band.old_color(x, y) != band.new_color(x, y) and not band.has_changed(x, y)
+  })
+
   pixel_count(noise) * 2 > sides.sum(side => side.width * side.height)
 }
 

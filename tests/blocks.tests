@@ -1,6 +1,6 @@
 // A block of several pieces that moves cleanly, beside a sidebar that stays put.
 import shotjudge { Allowance, Color, Grid, Offset, Options, Rect, Report, compare, unlimited }
-import ./drawing { all_but_moves, black, page, white }
+import ./drawing { all_but_moves, black, gray, page, white, with_strip }
 
 const moves_allowed = Options { allow: Allowance { moved: unlimited } }
 const dark_red = Color(200, 0, 0)
@@ -102,4 +102,32 @@ test "a box that grew by as many rows as a table slipped is reported as itself" 
   for report in [compare(before, after), compare(after, before)] {
     expect all_but_moves(report) == [(:content, Rect(130, top + 20, 24, slip))]
   }
+}
+
+test "a table is still moved if the picture grew at the bottom" {
+  (dx, dy) = each((0, 15), (3, 4), (-20, 1), (0, -3))
+  (short, tall) = (layout(orders), with_strip(layout(orders, dx, dy), 160, 8, white))
+  expect all_but_moves(compare(short, tall)) == [(:inserted, Rect(0, 160, 160, 8))]
+  expect all_but_moves(compare(tall, short)) == [(:removed, Rect(0, 160, 160, 8))]
+}
+
+test "a wide bar that didn't push a table isn't taken for a banner" {
+  var after = layout(orders, 0, each(1, 3, 12))
+  after.fill(Rect(10, 4, 140, 8), dark_red)
+  expect all_but_moves(compare(layout(orders), after)) == [(:content, Rect(10, 4, 140, 8))]
+}
+
+test "a faint line that goes from darker than its background to lighter hasn't moved" {
+  paper = (Rect(0, 0, 30, 30), gray(128))
+  line = Rect(5, 9, 20, 1)
+  before = page(30, 30, [paper, (line, gray(125))])
+  after = page(30, 30, [paper, (line, gray(131))])
+  expect compare(before, after, Options { color_tolerance: 3 }).counts.moved == 0
+}
+
+test "nor has a faint box that appears over the corner of another" {
+  before = page(30, 30, [(Rect(0, 0, 30, 30), gray(128)), (Rect(7, 23, 9, 4), gray(124))])
+  var after = copy before
+  after.fill(Rect(15, 26, 5, 2), gray(136))
+  expect compare(before, after, Options { color_tolerance: 8 }).counts.moved == 0
 }

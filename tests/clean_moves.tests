@@ -1,7 +1,8 @@
 // Blocks that move cleanly, on generated pages. Each move is clean by the way that it's drawn.
 import random { Rng }
 import shotjudge { Color, Grid, Kind, Offset, Options, Rect, Report, compare, unlimited }
-import ./drawing { all_but_moves, black, blue, gray, red, speckle, white, with_strip }
+import ./drawing { all_but_moves, black, blue, census, gray, red, speckle, white, with_strip }
+import ./lettering { sum_38, write }
 
 const palette = [white, black, blue, gray(128)]
 
@@ -76,6 +77,44 @@ test "if one block moved cleanly, nothing else is reported" (seed: u64) {
 
   ignore = Rect(rng.below(before.width), rng.below(before.height), rng.below(30), rng.below(30))
   expect_only_moves(compare(before, after, Options { ..options, ignore: [ignore] }))
+}
+
+test "so it is through noise that's within the tolerance" (seed: u64) {
+  var rng = random.new(seed)
+  Scene { before, after, options, .. } = any_scene(edit rng)
+  noisy = after.to_rgba().map(level => level ^ u8(rng.below(4)))
+  tolerant = Options { ..options, color_tolerance: 3 }
+  expect_only_moves(compare(before, Grid.from_rgba(after.width, after.height, noisy), tolerant))
+}
+
+// Where a soft edge lands on itself, it may be ink and still not differ.
+test "so it is for lettering and shadows, with any tolerance" (seed: u64) {
+  var rng = random.new(seed), block = Grid.filled(60, 50, white)
+  write(edit block, rng.below(15), rng.below(8), sum_38, black)
+  (card, step) = (Rect(10 + rng.below(20), 28, 20, 10), rng.between(1, 12))
+  for ring in reverse 1..9 {
+    block.fill(card.grown(ring), gray(u8(255 - (9 - ring) * step)))
+  }
+
+  block.fill(card, white)
+
+  var before = Grid.filled(70, 60, white), after = Grid.filled(70, 60, white)
+  paste(edit before, block, Rect(5, 5, 60, 50))
+  paste(edit after, block, Rect(rng.between(1, 9), rng.between(1, 9), 60, 50))
+  options = Options { color_tolerance: u8(rng.below(25)), merge_gap: 8 * rng.below(2) }
+  expect_only_moves(compare(before, after, options))
+}
+
+test "a clean move doesn't hide a piece that appeared or vanished in the block" (seed: u64) {
+  var rng = random.new(seed)
+  Scene { before, after, to, options, .. } = any_scene(edit rng)
+  piece = Rect(to.x + rng.below(to.width), to.y + rng.below(to.height), 3, 3)
+  var changed = copy after
+  changed.fill(piece, palette[rng.below(4)])
+  if census(changed) == census(after) { return }
+  for report in [compare(before, changed, options), compare(changed, before, options)] {
+    expect report.counts.moved < report.counts.differing
+  }
 }
 
 // The other changes are in a color of their own, so they can't be taken for pieces of the block.

@@ -55,3 +55,10 @@ pub fn moves(report: Report) -> List<(Rect, Int, Int)> {
     .filter(region => region.kind == :moved)
     .map(region => (region.area, region.offset.dx, region.offset.dy))
 }
+
+// How many pixels there are of each color.
+pub fn census(grid: Grid) -> Map<Color, Int> {
+  var tally = Map<Color, Int>()
+  for color in grid.rows.flatten() { tally.increment(color) }
+  tally
+}

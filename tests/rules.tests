@@ -2,7 +2,7 @@
 // package.
 import random { Rng }
 import shotjudge { Allowance, Color, Grid, Mark, Options, Rect, Report, compare, unlimited }
-import ./drawing { black, blue, gray, page, red, speckle, white, with_strip }
+import ./drawing { black, blue, census, gray, page, red, speckle, white, with_strip }
 
 const palette = [black, red, blue, white, gray(128), gray(250), Color(220, 30, 30, 240)]
 
@@ -215,10 +215,4 @@ test "if moves explain everything, no pixel of any color was gained or lost" (se
   options = Options { ..any_options(edit rng), color_tolerance: 0, ignore: [] }
   counts = compare(before, after, options).counts
   if counts.moved == counts.differing { expect census(before) == census(after) }
-}
-
-fn census(grid: Grid) -> Map<Color, Int> {
-  var tally = Map<Color, Int>()
-  for color in grid.rows.flatten() { tally.increment(color) }
-  tally
 }
