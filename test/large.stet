@@ -24,6 +24,17 @@ fn with_slip(width: Int, height: Int, slip: Int) -> Grid {
   })
 }
 
+// Rows of like boxes between long lines, so that each box has twins at other offsets.
+fn with_table(dx: Int, dy: Int) -> Grid {
+  Grid.filled_by(3840, 2160, (x, y) => {
+    (column, row) = (x - dx - 300, y - dy - 50)
+    is_ink = Rect(0, 0, 3400, 2000).has(column, row)
+      and (row % 40 == 0 or (row % 40 >= 15 and row % 40 < 25 and column % 30 < 10))
+
+    if x < 240 { text_at(x, y) } else if is_ink { black } else { white }
+  })
+}
+
 fn main() {
   page = Grid.filled_by(3840, 2160, text_at)
   judge("4K, equal", page, page, [])
@@ -44,6 +55,12 @@ fn main() {
   var slipped = with_slip(3840, 2160, -8)
   slipped.fill(Rect(600, 2120, 200, 20), black)
   judge("4K, slip and one edit", with_slip(3840, 2160, 0), slipped, [:moved, :content])
+
+  orders = with_table(0, 0)
+  judge("4K, table moved down", orders, with_table(0, 3), [:moved])
+  var shifted = with_table(20, -13)
+  shifted.fill(Rect(600, 2120, 200, 20), black)
+  judge("4K, table moved aside and one edit", orders, shifted, [:moved, :content])
 
   spaced = Grid.filled_by(1280, 4000, (x, y) => text_at(x, if x < 240 { y } else { y - y / 25 }))
   kinds: List<Kind> = [:inserted, :moved, :removed, :content]
