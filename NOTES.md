@@ -1,7 +1,13 @@
 # Notes
 
 ## Open questions
-None.
+- A block that moved cleanly straight down or up may also be rows that a true strip pushed: next to
+  a banner of just that height, or when whole rows moved by no more than the picture's height
+  changed. Which is it? For now it's the strip, which may count some of the block's pixels as
+  content. The verdict fails either way, unless content is allowed.
+- With a tolerance, a faint change and a clean move of faint ink can look the same. Which comes
+  first, rule 6 or rule 9? For now it's rule 6: a difference whose colors both pass for the
+  background is only moved as part of a block that has other ink.
 
 ## Rules that must always hold
 1. Every differing pixel is either masked or counted in exactly one class.
@@ -15,7 +21,7 @@ None.
 8. Every pixel that a region counts lies where that region is or where it was, and the regions'
    counts add up to their classes'.
 9. If the only difference between two pictures is that one block moved cleanly, no content, color
-   change or strip is reported.
+   change or strip is reported. README.md says what a clean move is.
 
 ## Other rules that a user would notice
 - The pictures are laid over each other at their top left corners.
@@ -24,7 +30,12 @@ None.
 - By default, only smoothing passes.
 - Channels are compared as they're given, even in a pixel that's fully transparent.
 - A move has to match in ignored areas too.
-- A block that both moved and changed isn't called moved.
+- A block that both moved and changed isn't called moved, but its pieces are if they're further than
+  the merge gap from the change.
+- If a piece matches at several offsets, it gets the one that explains the most, and then the
+  shortest.
+- A clean move whose differences are all soft is smoothing.
+- An ignored change within the merge gap of a block may keep its move from being found.
 - A piece that touches other ink at both ends of its move is a change of shape, and not a move.
 - When a pane scrolls, or a block slides on a texture, only the middle is counted as moved. What
   left or came into view is judged as a change of its own.
@@ -32,10 +43,11 @@ None.
   than the search radius. But if the extra rows are all ignored, rule 7 comes first.
 - Rows that moves and smoothing can explain where they are aren't reported as strips, even beside
   something that stays still, or if other rows have an unrelated change.
-- A change isn't unrelated if the pushed rows explain some of its ink. Nor is a banner: a change
-  that has just the strip's rows, and more than half of its width.
+- A change isn't unrelated if the pushed rows explain some of its ink, unless only a clean move is
+  evidence for the push. Nor is a banner: a change that has just the strip's rows, and more than
+  half of its width.
 - A slip above or below a true strip is a move too, and the strip keeps its own height. But blank
-  strips that push whole rows cleanly are each reported.
+  strips that push whole rows cleanly are each reported, if nothing changed near them.
 - Pushed rows are reported as several moved rectangles if something among them also changed. That
   change has the rows' offset, and is counted both where it is and where it was.
 - A block that moves within pushed rows trades places with some background. That background is a
