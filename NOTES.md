@@ -6,8 +6,9 @@
   changed. Which is it? For now it's the strip, which may count some of the block's pixels as
   content. The verdict fails either way, unless content is allowed.
 - With a tolerance, a faint change and a clean move of faint ink can look the same. Which comes
-  first, rule 6 or rule 9? For now it's rule 6: a difference whose colors both pass for the
-  background is only moved as part of a block that has other ink.
+  first, rule 6 or rule 9? For now it's rule 6. Ink has only moved if the place that it came from
+  lost as much, to within the tolerance and any noise nearby. A difference whose colors both pass
+  for the background is only moved as part of a block that has other ink.
 
 ## Rules that must always hold
 1. Every differing pixel is either masked or counted in exactly one class.
@@ -29,6 +30,8 @@
 - An ignored area stays where the caller put it, even if a strip has pushed the content under it.
 - By default, only smoothing passes.
 - Channels are compared as they're given, even in a pixel that's fully transparent.
+- A shape that appears or vanishes is a color change if its edges are within about twice the
+  tolerance.
 - A move has to match in ignored areas too.
 - A block that both moved and changed isn't called moved, but its pieces are if they're further than
   the merge gap from the change.

@@ -10,6 +10,7 @@ import ./groups { Group, GroupIndex }
 import ./moves { Move, with_ink_around, with_ink_in_the_way }
 import ./search { Matcher }
 import ./starts { Start }
+import ./trails { shows_at_both_ends }
 
 // A clean move, and the groups that it explains. It explains all of each, and touches no other.
 pub data Block { move: Move, groups: List<Int> }
@@ -77,6 +78,7 @@ fn BlockFinder.grow(edit self, first: Int, motion: Motion) -> Block? {
     wanted = wanted.hull(with_ink_around(@band, move, matched, background))
   }
 
+  if not shows_at_both_ends(@band, from, offset, background) { return none }
   Block { move: Move { from, offset }, groups: groups.keys() }
 }
 

@@ -9,6 +9,7 @@ import ./geometry { Offset, Rect, nowhere }
 import ./grid { Color }
 import ./groups { Group, runs_where }
 import ./search { Matcher, nearest_offset }
+import ./trails { shows_at_both_ends }
 
 // A block that was at `from`, and is now `offset` further on.
 pub data Move { from: Rect, offset: Offset }
@@ -65,7 +66,8 @@ fn whole_block(band: Band, seed: Seed, offset: Offset, edit matcher: Matcher) ->
   }
 
   move = Move { from: block, offset }
-  if stands_free(band, move, seed.background) { move } else { none }
+  if not stands_free(band, move, seed.background) { return none }
+  if shows_at_both_ends(band, block, offset, seed.background) { move } else { none }
 }
 
 // Returns a move's source, grown over the ink that it covers or uncovers.

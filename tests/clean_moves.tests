@@ -1,7 +1,9 @@
 // Blocks that move cleanly, on generated pages. Each move is clean by the way that it's drawn.
 import random { Rng }
 import shotjudge { Color, Grid, Kind, Offset, Options, Rect, Report, compare, unlimited }
-import ./drawing { all_but_moves, black, blue, census, gray, red, speckle, white, with_strip }
+import ./drawing {
+  all_but_moves, black, blue, census, gray, red, speckle, white, with_noise, with_strip,
+}
 import ./lettering { sum_38, write }
 
 const palette = [white, black, blue, gray(128)]
@@ -87,9 +89,9 @@ test "so it is through noise that's within the tolerance" (seed: u64) {
   expect_only_moves(compare(before, Grid.from_rgba(after.width, after.height, noisy), tolerant))
 }
 
-// Where a soft edge lands on itself, it may be ink and still not differ.
-test "so it is for lettering and shadows, with any tolerance" (seed: u64) {
-  var rng = random.new(seed), block = Grid.filled(60, 50, white)
+// Some lettering above a card with a shadow, before and after a short move.
+fn soft_scene(edit rng: Rng) -> (Grid, Grid) {
+  var block = Grid.filled(60, 50, white)
   write(edit block, rng.below(15), rng.below(8), sum_38, black)
   (card, step) = (Rect(10 + rng.below(20), 28, 20, 10), rng.between(1, 12))
   for ring in reverse 1..9 {
@@ -101,8 +103,23 @@ test "so it is for lettering and shadows, with any tolerance" (seed: u64) {
   var before = Grid.filled(70, 60, white), after = Grid.filled(70, 60, white)
   paste(edit before, block, Rect(5, 5, 60, 50))
   paste(edit after, block, Rect(rng.between(1, 9), rng.between(1, 9), 60, 50))
+  (before, after)
+}
+
+// Where a soft edge lands on itself, it may be ink and still not differ.
+test "so it is for lettering and shadows, with any tolerance" (seed: u64) {
+  var rng = random.new(seed)
+  (before, after) = soft_scene(edit rng)
   options = Options { color_tolerance: u8(rng.below(25)), merge_gap: 8 * rng.below(2) }
   expect_only_moves(compare(before, after, options))
+}
+
+// Noise can make some of a shadow seem to have come from nowhere.
+test "so it is for those through noise of up to half the tolerance" (seed: u64) {
+  var rng = random.new(seed)
+  ((before, after), bits) = (soft_scene(edit rng), rng.between(1, 3))
+  options = Options { color_tolerance: u8((2 << bits) - 2 + rng.below(10)) }
+  expect_only_moves(compare(before, with_noise(after, bits, seed), options))
 }
 
 test "a clean move doesn't hide a piece that appeared or vanished in the block" (seed: u64) {

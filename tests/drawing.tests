@@ -39,6 +39,12 @@ pub fn with_strip(grid: Grid, top: Int, height: Int, color: Color) -> Grid {
   })
 }
 
+// The same picture, with the lowest `bits` bits of each channel scrambled.
+pub fn with_noise(grid: Grid, bits: Int, seed: u64) -> Grid {
+  var rng = random.new(seed)
+  Grid.from_rgba(grid.width, grid.height, grid.to_rgba().map(n => n ^ u8(rng.below(1 << bits))))
+}
+
 pub fn kinds(report: Report) -> List<Kind> { report.regions.map(region => region.kind) }
 
 pub fn found(report: Report) -> List<(Kind, Rect)> {

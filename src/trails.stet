@@ -1,0 +1,82 @@
+// Checks that the ink a move brings has left somewhere, and that the ink it takes has arrived.
+//
+// With a tolerance, it isn't enough that a block matches. New ink may match something paler that
+// passes for the background, and that never left its place.
+import ./band { Band }
+import ./geometry { Offset, Rect }
+import ./grid { Color }
+
+// How far around a block to look for noise.
+const noise_margin = 4
+
+// Whether a block that matches at an offset shows at both ends of its move.
+pub fn shows_at_both_ends(band: Band, from: Rect, offset: Offset, background: Color) -> Bool {
+  if band.tolerance == 0 { return true }
+
+  old_end = End { band, background, is_old: true, area: from, away: offset }
+  new_end = End { ..old_end, is_old: false, area: from.shifted(offset), away: offset.reversed() }
+  old_end.is_accounted_for() and new_end.is_accounted_for()
+}
+
+// A block's area in one of the pictures, and the way to its area in the other.
+data End { band: Band, background: Color, is_old: Bool, area: Rect, away: Offset }
+
+// A stray is a differing pixel of ink that the other end doesn't make up for. Noise makes a few
+// strays, but it keeps more pixels than that from matching exactly.
+fn End.is_accounted_for(self) -> Bool {
+  var shortfalls = List<Int>(), inexact = 0
+  for y in @area.y..@area.bottom() {
+    for x in @area.x..@area.right() {
+      if not @band.has_changed(x, y) or @own_ink(x, y) <= @band.tolerance { continue }
+      shortfall = @missing_ink(x, y) - @band.tolerance
+      if shortfall > 0 {
+        shortfalls.push(shortfall)
+      } else if @own_ink(x, y) != @other_ink(x + @away.dx, y + @away.dy) {
+        inexact += 1
+      }
+    }
+  }
+
+  if shortfalls.size <= inexact { return true }
+  noise = noise_in(@band, @band.around(@area.hull(@area.shifted(@away)), noise_margin))
+  shortfalls.count(shortfall => shortfall > noise) <= inexact
+}
+
+// Follows a pixel of ink by steps of the offset, across whatever its shape has landed on. The other
+// end is a pixel that differs, or a soft edge whose slight changes add up to as much ink.
+fn End.missing_ink(self, start_x: Int, start_y: Int) -> Int {
+  var x = start_x, y = start_y, missing = @own_ink(x, y)
+  while @area.has(x, y) and @own_ink(x, y) > @band.tolerance {
+    (x, y) = (x + @away.dx, y + @away.dy)
+    if @band.has_changed(x, y) { return 0 }
+    missing -= @other_ink(x, y) - @own_ink(x, y)
+  }
+
+  missing
+}
+
+// How far a pixel is from the background, in this end's picture and in the other.
+fn End.own_ink(self, x: Int, y: Int) -> Int {
+  @background.distance(if @is_old { @band.old_color(x, y) } else { @band.new_color(x, y) })
+}
+
+fn End.other_ink(self, x: Int, y: Int) -> Int {
+  @background.distance(if @is_old { @band.new_color(x, y) } else { @band.old_color(x, y) })
+}
+
+// How far apart the changes in an area's matching pixels are. Noise goes both ways, so there's none
+// if they only got lighter, or only darker.
+fn noise_in(band: Band, area: Rect) -> Int {
+  var lowest = 0, highest = 0
+  for y in area.y..area.bottom() {
+    for x in area.x..area.right() {
+      if band.has_changed(x, y) { continue }
+      for channel, was in band.old_color(x, y).channels() {
+        change = Int(band.new_color(x, y).channels()[channel]) - Int(was)
+        (lowest, highest) = (min(lowest, change), max(highest, change))
+      }
+    }
+  }
+
+  if lowest < 0 < highest { highest - lowest } else { 0 }
+}
