@@ -64,7 +64,7 @@ fn summarize(row: [Color], marks: [Mark]) -> Profile {
   profile
 }
 
-fn repeats(row: [Color], above: [Color], tolerance: u8) -> Bool {
+pub fn repeats(row: [Color], above: [Color], tolerance: u8) -> Bool {
   for x, color in row {
     if color.distance(above[x]) > tolerance { return false }
   }

@@ -5,19 +5,37 @@
 import ./alignment { Excuses, Stretch, align_rows }
 import ./detours { changed_area, straighten }
 import ./geometry { Offset, Rect }
+import ./groups { pixel_count }
 import ./leftovers { Leftovers }
+import ./lone_banner { around_lone_banner }
 import ./survey { Survey }
+
+pub fn realign(edit stretches: List<Stretch>, edit survey: Survey) {
+  if not is_in_doubt(stretches, edit survey) { return }
+  align_again(edit stretches, edit survey)
+
+  trial = around_lone_banner(edit survey) else return
+  if unexplained_area(trial, edit survey) < unexplained_area(stretches, edit survey) {
+    stretches = trial
+  }
+}
 
 // The second alignment is kept unless it leaves more unexplained, as it may if the blocks were
 // truly pushed, and only happened to match where they are.
-pub fn realign(edit stretches: List<Stretch>, edit survey: Survey) {
-  if not is_in_doubt(stretches, edit survey) { return }
+fn align_again(edit stretches: List<Stretch>, edit survey: Survey) {
   excuses = excuses_for(stretches, edit survey) else return
   var trial = align_rows(survey.before, survey.after, survey.marks, survey.options, excuses)
   straighten(edit trial, edit survey)
-  if unexplained_area(trial, edit survey) <= unexplained_area(stretches, edit survey) {
-    stretches = trial
+
+  // A strip through a sprawling change makes its rectangles smaller, and explains nothing by that.
+  // So an alignment that needs no strip is only charged for the pixels that changed.
+  left = if trial is [rows] {
+    survey.real_changes(rows).sum(change => pixel_count(change.parts))
+  } else {
+    unexplained_area(trial, edit survey)
   }
+
+  if left <= unexplained_area(stretches, edit survey) { stretches = trial }
 }
 
 // Returns none if the alignment already leaves each block's rows alone.
@@ -72,6 +90,7 @@ fn is_in_doubt(stretches: [Stretch], edit survey: Survey) -> Bool {
 
 // Blocks are sought with the pictures' tops laid together, and with their bottoms. In a window of
 // fixed height, the rows that a banner pushed are left out, since they show it to be a strip.
+// Rows that are just as they were show nothing.
 fn rows_to_search(stretches: [Stretch], edit survey: Survey) -> List<Stretch> {
   growth = survey.after.height - survey.before.height
   in_place = Stretch { top: 0, height: min(survey.before.height, survey.after.height), shift: 0 }
@@ -84,7 +103,7 @@ fn rows_to_search(stretches: [Stretch], edit survey: Survey) -> List<Stretch> {
   var parts = List<Stretch>(), top = 0
   for at in 1..stretches.size {
     (above, below) = (stretches[at - 1], stretches[at])
-    if left.fill_strip(above, below) {
+    if left.fill_strip(above, below) and not survey.is_unchanged(survey.band(below).area, 0) {
       parts.push(Stretch { top, height: above.bottom() - top, shift: 0 })
       top = below.bottom()
     }

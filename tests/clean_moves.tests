@@ -1,6 +1,6 @@
 // Blocks that move cleanly, on generated pages. Each move is clean by the way that it's drawn.
 import random { Rng }
-import shotjudge { Color, Grid, Kind, Offset, Options, Rect, Report, compare, unlimited }
+import shotjudge { Color, Grid, Kind, Offset, Options, Rect, Region, Report, compare, unlimited }
 import ./drawing {
   all_but_moves, black, blue, census, gray, red, speckle, white, with_noise, with_strip,
 }
@@ -136,7 +136,7 @@ test "a clean move doesn't hide a piece that appeared or vanished in the block" 
 
 // The other changes are in a color of their own, so they can't be taken for pieces of the block.
 // What's right for them comes from the same page with the block left where it was.
-test "a change beyond the merge gap is itself, and the block is still moved" (seed: u64) {
+fn expect_change_beside_move(seed: u64, allows_banner: Bool) {
   var rng = random.new(seed)
   Scene { before, after, from, to, options, .. } = any_scene(edit rng)
   var changed = copy before
@@ -145,10 +145,13 @@ test "a change beyond the merge gap is itself, and the block is still moved" (se
   (still, moved) = (splice(before, changed, near), splice(after, changed, near))
 
   is_reversed = rng.chance(0.5)
-  (alone, together) = if is_reversed {
-    (compare(still, before, options), compare(moved, before, options))
-  } else {
-    (compare(before, still, options), compare(before, moved, options))
+  alone = compare_in_order(before, still, options, is_reversed)
+  var together = compare_in_order(before, moved, options, is_reversed)
+
+  // A banner isn't an unrelated change, since it may have pushed the block. Beside one, the move is
+  // only promised with row alignment off.
+  if allows_banner and alone.regions.any(change => is_banner(change, together)) {
+    together = compare_in_order(before, moved, Options { ..options, max_row_shift: 0 }, is_reversed)
   }
 
   for y, row in together.marks {
@@ -162,7 +165,28 @@ test "a change beyond the merge gap is itself, and the block is still moved" (se
   }
 }
 
-test "a true strip above or below a block is itself, and the block is still moved" (seed: u64) {
+fn compare_in_order(a: Grid, b: Grid, options: Options, is_reversed: Bool) -> Report {
+  if is_reversed { compare(b, a, options) } else { compare(a, b, options) }
+}
+
+// Whether a change has just the rows of one of a report's strips, and more than half of its width.
+fn is_banner(change: Region, report: Report) -> Bool {
+  report.regions.any(strip => {
+    strip.kind is :inserted | :removed
+      and (change.area.y, change.area.height) == (strip.area.y, strip.area.height)
+      and change.area.width * 2 > strip.area.width
+  })
+}
+
+test "a change beyond the merge gap is itself, and the block is still moved" (seed: u64) {
+  expect_change_beside_move(seed, true)
+}
+
+test "so it is if a strip would cut the change in two, or make it a banner that pushed nothing" {
+  expect_change_beside_move(each(137_375, 141_770, 162_597, 177_029, 322_995, 524_623), false)
+}
+
+fn expect_strip_beside_move(seed: u64) {
   var rng = random.new(seed)
   Scene { before, after, paper, options, .. } = any_scene(edit rng)
   (top, height) = ([20, before.height + 80][rng.below(2)], [3, 8, 40][rng.below(3)])
@@ -171,6 +195,14 @@ test "a true strip above or below a block is itself, and the block is still move
   strip = Rect(0, top, before.width, height)
   expect real_changes(compare(short, tall, aligned)) == [(:inserted, strip)]
   expect real_changes(compare(tall, short, aligned)) == [(:removed, strip)]
+}
+
+test "a true strip above or below a block is itself, and the block is still moved" (seed: u64) {
+  expect_strip_beside_move(seed)
+}
+
+test "so it is where the block's rows match others by chance" {
+  expect_strip_beside_move(each(7341, 8171, 11_418, 11_756, 11_914, 17_817, 17_979, 18_703, 48_672))
 }
 
 // Adds 50 rows above and below, with a photo at each end.
