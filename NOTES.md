@@ -54,7 +54,8 @@
 - Pushed rows are reported as several moved rectangles if something among them also changed. That
   change has the rows' offset, and is counted both where it is and where it was.
 - A block that moves within pushed rows trades places with some background. That background is a
-  moved region too if no other can count its pixels, as in rows that only one picture has.
+  moved region too if no other can count its pixels, as in rows that only one picture has. It keeps
+  within the search radius like any move, so if there's none like it that near, it's content.
 - A region in pushed rows, or a strip, may have a `pixel_count` of 0, if it landed on pixels just
   like its own or another region counts them.
 - A real change is counted with the softened pixels around it, unless they outnumber it by more than

@@ -7,8 +7,9 @@ import ./marks { Marks }
 import ./options { Options }
 import ./realign { realign }
 import ./regions { Finding }
-import ./shifts { explain_shifted, traded_background }
+import ./shifts { explain_shifted }
 import ./survey { Survey }
+import ./trades { traded_background }
 
 pub fn explain(before: Grid, after: Grid, marks: Marks, options: Options) -> List<Finding> {
   var survey = Survey { before, after, marks, options }
@@ -21,7 +22,9 @@ pub fn explain(before: Grid, after: Grid, marks: Marks, options: Options) -> Lis
       band = survey.band(rows)
       within = explain_shifted(band, within, marks)
       for finding in within {
-        if finding.kind == :moved { backgrounds.append(traded_background(band, finding)) }
+        if finding.kind == :moved {
+          backgrounds.append(traded_background(band, finding, options.search_radius))
+        }
       }
     }
 

@@ -6,7 +6,6 @@ import ./geometry { Offset, Rect }
 import ./groups { runs_where }
 import ./marks { Marks }
 import ./regions { Finding }
-import ./search { Matcher }
 
 pub fn explain_shifted(band: Band, take findings: List<Finding>, marks: Marks) -> List<Finding> {
   var changed = Coverage(band.area)
@@ -27,29 +26,6 @@ pub fn explain_shifted(band: Band, take findings: List<Finding>, marks: Marks) -
   findings.retain(finding => {
     finding.offset != Offset {} and is_still[finding.area.x..finding.area.right()].has(false)
   })
-
-  findings
-}
-
-// A block that moves within pushed rows trades places with some background. Other regions usually
-// count what differs there, but in rows that only one picture has, it needs a region of its own.
-pub fn traded_background(band: Band, block: Finding) -> List<Finding> {
-  vacated = block.source().shifted(band.offset())
-  [above, below, left, right] = block.area.without(vacated)
-  var findings = List<Finding>()
-  for side, uncovered in vacated.without(block.area) {
-    covered = if vacated.overlap(block.area).is_empty() {
-      block.area
-    } else {
-      [below, above, right, left][side]
-    }
-
-    step = Offset { dx: uncovered.x - covered.x, dy: uncovered.y - covered.y }
-    var matcher = Matcher(covered)
-    if uncovered.is_empty() or not matcher.has_moved(band, covered, step) { continue }
-    offset = Offset { ..step, dy: step.dy + band.shift }
-    findings.push(Finding { kind: :moved, area: uncovered, offset, is_notable: false })
-  }
 
   findings
 }

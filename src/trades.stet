@@ -1,0 +1,77 @@
+// A block that moves within pushed rows trades places with some background. Other regions usually
+// count what differs there, but in rows that only one picture has, it needs a region of its own.
+import ./band { Band }
+import ./geometry { Offset, Rect }
+import ./moves { Move }
+import ./regions { Finding }
+import ./search { Matcher, nearest_offset }
+
+pub fn traded_background(band: Band, block: Finding, radius: Size) -> List<Finding> {
+  vacated = block.source().shifted(band.offset())
+  [above, below, left, right] = block.area.without(vacated)
+  var findings = List<Finding>()
+  for side, uncovered in vacated.without(block.area) {
+    covered = if vacated.overlap(block.area).is_empty() {
+      block.area
+    } else {
+      [below, above, right, left][side]
+    }
+
+    for move in trade(band, covered, uncovered, radius) {
+      offset = Offset { ..move.offset, dy: move.offset.dy + band.shift }
+      findings.push(Finding { kind: :moved, area: move.to(), offset, is_notable: false })
+    }
+  }
+
+  findings
+}
+
+// What a block covered is taken to have gone to what it uncovered. Across a large block that's
+// further than anything may move, so each of the two is paired with background near it.
+fn trade(band: Band, covered: Rect, uncovered: Rect, radius: Size) -> List<Move> {
+  step = Offset { dx: uncovered.x - covered.x, dy: uncovered.y - covered.y }
+  var matcher = Matcher(covered)
+  if uncovered.is_empty() or not matcher.has_moved(band, covered, step) { return [] }
+  if step.dx.abs() <= radius and step.dy.abs() <= radius {
+    return [Move { from: covered, offset: step }]
+  }
+
+  short_moves(band, covered, :source, radius) + short_moves(band, uncovered, :target, radius)
+}
+
+type End = source | target
+
+// The move that has an area as this end.
+fn End.move(self, area: Rect, offset: Offset) -> Move {
+  Move { from: if self == :source { area } else { area.shifted(offset.reversed()) }, offset }
+}
+
+// Matches as much of an area as it can. Where there's too little background nearby for all of it at
+// once, it's cut into thinner slices.
+fn short_moves(band: Band, whole: Rect, end: End, radius: Size) -> List<Move> {
+  var moves = List<Move>(), pending: List<Rect> = [whole], matcher = Matcher(whole)
+  while pending.pop() is some(area) {
+    found = nearest_offset(
+      band,
+      radius,
+      tried => matcher.has_moved(band, end.move(area, tried).from, tried),
+    )
+    if found is some(offset) {
+      moves.push(end.move(area, offset))
+    } else if min(area.width, area.height) > 1 {
+      pending.extend(slices(area))
+    }
+  }
+
+  moves
+}
+
+// Cuts an area in two, along its length.
+fn slices(area: Rect) -> [Rect; 2] {
+  Rect { x, y, width, height } = area
+  if width < height {
+    [Rect(x, y, width / 2, height), Rect(x + width / 2, y, width - width / 2, height)]
+  } else {
+    [Rect(x, y, width, height / 2), Rect(x, y + height / 2, width, height - height / 2)]
+  }
+}
