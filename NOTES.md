@@ -23,6 +23,8 @@
    counts add up to their classes'.
 9. If the only difference between two pictures is that one block moved cleanly, no content, color
    change or strip is reported. README.md says what a clean move is.
+10. No region's offset goes past the search radius and the row shift together, and a strength,
+    radius or shift of 0 turns its search off.
 
 ## Other rules that a user would notice
 - The pictures are laid over each other at their top left corners.

@@ -66,6 +66,26 @@ pub fn compare(before: Grid, after: Grid, options: Options = Options {}) -> Repo
     }
   }
 
+  // No region has gone further than the limits allow, and a moved one has gone somewhere. So with a
+  // radius of 0, only pushed rows move, and with a shift of 0 as well, nothing does.
+  claim every region in result.regions {
+    if region.kind == :moved {
+      region.offset != Offset {}
+        and region.offset.dx.abs() <= options.search_radius
+        and region.offset.dy.abs() <= options.search_radius + options.max_row_shift
+    } else {
+      region.offset.dx == 0 and region.offset.dy.abs() <= options.max_row_shift
+    }
+  }
+
+  // With a shift of 0, the only strips are the rows and columns that one picture lacks.
+  claim every region in result.regions {
+    if options.max_row_shift == 0 and region.kind is :inserted | :removed {
+      region.area.x >= min(before.width, after.width)
+        or region.area.y >= min(before.height, after.height)
+    }
+  }
+
   // It passes exactly when no class is over its allowance.
   claim (result.verdict == :passed)
     == (result.counts.smoothing <= options.allow.smoothing
@@ -85,14 +105,6 @@ pub fn compare(before: Grid, after: Grid, options: Options = Options {}) -> Repo
   if marks.any(row => row.has(:content)) {
     findings = explain(before, after, marks, options)
     regions = sorting.settle(edit marks, findings, options.merge_gap)
-  }
-
-  // The searches aren't proved, so what they found is checked.
-  for region in regions {
-    if region.kind == :moved
-        and not sorting.matches_source(region, before, after, options.color_tolerance) {
-      panic("a region was called moved, and doesn't match its source")
-    }
   }
 
   counts = Counts.of(marks)

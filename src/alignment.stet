@@ -6,9 +6,16 @@ import ./options { Options }
 import ./profiles { Profile, profile_rows }
 
 // The rows `top..top + height` of the second picture were `shift` rows higher in the first.
-pub data Stretch { top: Int, height: Int, shift: Int }
+pub data Stretch { top: Int, height: Size, shift: Int }
 
 pub fn Stretch.bottom(self) -> Int { @top + @height }
+
+// No row is further than `reach` from where it was. Only the last stretch, if it's empty, may be.
+pub spec fn are_in_reach(stretches: [Stretch], reach: Int) -> Bool {
+  every at, rows in stretches {
+    -reach <= rows.shift <= reach or (at == stretches.size - 1 and rows.height == 0)
+  }
+}
 
 // Rows that differ only because a block moved, which are no evidence for a strip.
 pub data Excuses {
@@ -54,6 +61,8 @@ pub fn align_rows(
   options: Options,
   excuses: Excuses = Excuses {},
 ) -> List<Stretch> {
+  claim are_in_reach(result, options.max_row_shift)
+
   width = min(before.width, after.width)
   var old_rows = profile_rows(before, width, marks, options.color_tolerance)
   var new_rows = profile_rows(after, width, marks, options.color_tolerance)
@@ -96,6 +105,8 @@ fn best_pairs(
   excuses: Excuses,
   reach: Size,
 ) -> List<(Int, Int)> {
+  claim every pair in result { (pair.1 - pair.0).abs() <= reach }
+
   var above = List.filled(after.size + 1, Scores {})
   var current = List.filled(after.size + 1, Scores {})
   var steps = List<List<Step>>(), end = (0, 0), end_score = impossible
@@ -138,6 +149,9 @@ fn best_pairs(
 }
 
 fn trace_back(steps: [List<Step>], end: (Int, Int), reach: Size) -> List<(Int, Int)> {
+  proved require every i, row in steps { row.size <= i + reach + 1 - max(0, i - reach) }
+  claim every pair in result { (pair.1 - pair.0).abs() <= reach }
+
   var pairs = List<(Int, Int)>(), i = end.0, j = end.1, in_strip = false
   while i > 0 or j > 0 {
     step = steps[i][j - max(0, i - reach)]

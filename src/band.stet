@@ -2,6 +2,7 @@
 import ./alignment { Stretch }
 import ./geometry { Offset, Rect }
 import ./grid { Color, Grid }
+import ./rules { pixels_match }
 
 // Positions are those of the second picture. In the first, the same rows are `shift` higher.
 pub data Band { before: read Grid, after: read Grid, area: Rect, shift: Int, tolerance: u8 }
@@ -33,5 +34,18 @@ pub fn Band.new_color(self, x: Int, y: Int) -> Color { @after.rows[y][x] }
 pub fn Band.are_alike(self, a: Color, b: Color) -> Bool { a.distance(b) <= @tolerance }
 
 pub fn Band.has_changed(self, x: Int, y: Int) -> Bool {
+  claim result == not pixels_match(@before, x, y - @shift, @after, x, y, @tolerance)
+
   not @are_alike(@old_color(x, y), @new_color(x, y))
+}
+
+// All that was in `from` is now `offset` further on.
+pub spec fn Band.shows_move(self, from: Rect, offset: Offset) -> Bool {
+  every y in from.y..from.y + from.height {
+    every x in from.x..from.x + from.width { @shows_pixel_move(x, y, offset) }
+  }
+}
+
+pub spec fn Band.shows_pixel_move(self, x: Int, y: Int, offset: Offset) -> Bool {
+  pixels_match(@before, x, y - @shift, @after, x + offset.dx, y + offset.dy, @tolerance)
 }

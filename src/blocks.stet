@@ -18,7 +18,7 @@ pub data Block { move: Move, groups: List<Int> }
 pub data Motion { offset: Offset, background: Color }
 
 pub type BlockFinder {
-  band: Band,
+  pub readonly band: Band,
   groups: [Group],
   index: GroupIndex,
   matchers: List<Matcher>,
@@ -49,6 +49,10 @@ pub fn BlockFinder.fits(edit self, group: Int, start: Start, offset: Offset) -> 
 
 // Returns the block that a group grows into, unless it's in one with that motion already.
 pub fn BlockFinder.new_block(edit self, group: Int, motion: Motion) -> Block? {
+  claim if result is some(block) {
+    block.move.offset == motion.offset and @band.shows_move(block.move.from, motion.offset)
+  }
+
   if @outcomes.has((group, motion)) { return none }
   @outcomes[(group, motion)] = false
   block = try @grow(group, motion)
@@ -57,13 +61,18 @@ pub fn BlockFinder.new_block(edit self, group: Int, motion: Motion) -> Block? {
 }
 
 fn BlockFinder.grow(edit self, first: Int, motion: Motion) -> Block? {
+  claim if result is some(block) {
+    block.move.offset == motion.offset and @band.shows_move(block.move.from, motion.offset)
+  }
+
   Motion { offset, background } = motion
   var from = nowhere, wanted = @start(first, background).seed.source(offset), groups = Set<Int>()
   while wanted != from {
-    added = wanted.without(from)
-    if not added.all(part => @matchers[first].has_moved(@band, part, offset)) { return none }
+    invariant @band.shows_move(from, offset)
+
+    if not @matchers[first].has_rest_moved(@band, wanted, from, offset) { return none }
     matched = replace(edit from, wanted)
-    for part in added {
+    for part in from.without(matched) {
       for group in @index.within(part) + @index.within(part.shifted(offset)) {
         if not groups.add(group) { continue }
 

@@ -9,6 +9,7 @@ import ./moves { Move, find_move }
 import ./options { Options }
 import ./recolor { is_recolored }
 import ./regions { Finding, Kind }
+import ./rules { matches_at }
 import ./scrolls { find_scroll, middle }
 import ./smoothing { is_softened }
 
@@ -23,6 +24,8 @@ pub fn changed_runs(band: Band, marks: Marks) -> List<Rect> {
 }
 
 pub fn examine(band: Band, marks: Marks, options: Options) -> List<Finding> {
+  claim every finding in result { finding.suits(band, options.search_radius) }
+
   changes = changed_runs(band, marks)
   groups = group_runs(changes, options.merge_gap)
   var findings = List<Finding>(), used = Coverage(band.area), moved = Coverage(band.area)
@@ -61,6 +64,8 @@ pub fn examine(band: Band, marks: Marks, options: Options) -> List<Finding> {
 
 // A block that only differs by smoothing, or in ignored areas, is left out.
 pub fn clean_moves(band: Band, groups: [Group], marks: Marks, options: Options) -> List<Move> {
+  claim every move in result { move.is_sound(band, options.search_radius) }
+
   moves = if band.shift != 0 or options.ignore.is_empty() {
     find_clean_moves(band, groups, options.search_radius)
   } else {
@@ -74,6 +79,9 @@ pub fn clean_moves(band: Band, groups: [Group], marks: Marks, options: Options) 
 }
 
 fn moved_finding(band: Band, move: Move, old_part: Rect, new_part: Rect) -> Finding {
+  proved require band.shows_move(move.from, move.offset)
+  claim matches_at(band.before, band.after, result.area, result.offset, band.tolerance)
+
   offset = Offset { dx: move.offset.dx, dy: move.offset.dy + band.shift }
   parts: List<Rect> = [old_part.shifted(band.offset().reversed()), new_part]
   Finding { kind: :moved, area: move.to(), offset, parts }
@@ -81,6 +89,8 @@ fn moved_finding(band: Band, move: Move, old_part: Rect, new_part: Rect) -> Find
 
 // Returns a move that accounts for a group, and the area that it explains in each picture.
 fn search_nearby(band: Band, group: Group, radius: Size) -> (Move, Rect, Rect)? {
+  claim if result is some((move, _, _)) { move.is_sound(band, radius) }
+
   if find_move(band, group, radius) is some(move) { return (move, move.from, move.to()) }
   scroll = try find_scroll(band, group, radius)
   (scroll, middle(scroll), middle(scroll))
@@ -93,6 +103,8 @@ fn is_all_soft(band: Band, runs: [Rect], options: Options) -> Bool {
 // A real change takes its soft fringe with it. But in a group that's nearly all smoothing, such as
 // a paragraph with one new letter, the real changes get regions of their own.
 fn classify(band: Band, group: Group, options: Options) -> List<Finding> {
+  claim every finding in result { finding.suits(band, options.search_radius) }
+
   hard = runs_where(group.runs, (x, y) => not is_softened(band, x, y, options.smoothing_strength))
   hard_count = pixel_count(hard)
   if pixel_count(group.runs) - hard_count <= hard_count * soft_pixels_per_hard {

@@ -10,6 +10,7 @@ import ./geometry { Offset, nowhere }
 import ./grid { Color }
 import ./groups { Group, pixel_count }
 import ./moves { Move }
+import ./rules { goes_at_most }
 import ./starts { backgrounds, is_amid_noise, likely_offsets }
 
 // With a tolerance, a background is partly a guess. After a wrong one, the true background passes
@@ -18,6 +19,8 @@ const max_failures = 64
 
 // The groups have to hold all of the band's differences, even the ignored ones.
 pub fn find_clean_moves(band: Band, groups: [Group], radius: Size) -> List<Move> {
+  claim every move in result { move.is_sound(band, radius) }
+
   is_explained = List.filled(groups.size, false)
   var search = Search { band, groups, radius, finder: BlockFinder(band, groups), is_explained }
   for at, group in groups {
@@ -39,7 +42,14 @@ data Search {
   is_explained: List<Bool>,
 }
 
+spec fn are_sound(blocks: [Block], band: Band, radius: Int) -> Bool {
+  every block in blocks { block.move.is_sound(band, radius) }
+}
+
 fn Search.try_offsets(edit self, group: Int, background: Color) {
+  proved require are_sound(@blocks, @finder.band, @radius)
+  claim are_sound(@blocks, @finder.band, @radius)
+
   var reached = Set<Int>(), best = List<Int>(), failures = 0
   for offset in @fitting_offsets(group, background) {
     motion = Motion { offset, background }
@@ -68,15 +78,22 @@ fn Search.try_offsets(edit self, group: Int, background: Color) {
 
 // From the shortest up. Faint ink gets none if it's amid noise, which it would match anywhere.
 fn Search.fitting_offsets(edit self, group: Int, background: Color) -> List<Offset> {
+  claim every offset in result {
+    offset != Offset {} and goes_at_most(offset, @radius, @radius)
+  }
+
   start = @finder.start(group, background)
   if start.strength != :clear and is_amid_noise(@band, @groups[group], @radius) { return [] }
   var offsets = likely_offsets(@band, @groups[group], background, @radius)
-  offsets.retain(offset => @finder.fits(group, start, offset))
+  offsets.retain(offset => offset != Offset {} and @finder.fits(group, start, offset))
   offsets.sorted_by(offset => offset.length())
 }
 
 // Returns a block, and all that moved with it and are linked to it by steps within the radius.
 fn Search.spread(edit self, take first: Block, motion: Motion) -> List<Block> {
+  proved require first.move.offset == motion.offset and first.move.is_sound(@finder.band, @radius)
+  claim are_sound(result, @finder.band, @radius)
+
   var found: List<Block> = [first], seen = Set<Int>(), last_area = nowhere, at = 0
   while at < found.size {
     area = @band.around(found[at].move.extent(), @radius)
@@ -95,6 +112,10 @@ fn Search.spread(edit self, take first: Block, motion: Motion) -> List<Block> {
 
 // No group is given two offsets, or a move could hide a copy or a loss.
 fn choose(take blocks: List<Block>, group_sizes: [Int]) -> List<Move> {
+  claim every move in result {
+    any block in old blocks { block.move == move }
+  }
+
   rank(edit blocks, group_sizes)
   var moves = List<Move>(), given: List<Offset?> = List.filled(group_sizes.size, none)
   for block in blocks {
@@ -112,6 +133,8 @@ fn choose(take blocks: List<Block>, group_sizes: [Int]) -> List<Move> {
 // comes first. Ties go to the one that explains the most anywhere, then to a group's only chance,
 // then to the shortest, and then to the largest block.
 fn rank(edit blocks: List<Block>, group_sizes: [Int]) {
+  claim is_permutation(blocks, old blocks)
+
   var links = UnionFind.new(), explained = Set<(Int, Offset)>()
   for block in blocks {
     for group in block.groups {

@@ -3,7 +3,7 @@
 // A column that slips down aligns as a detour: a strip inserted above it, and another removed
 // below. Beside a sidebar there may be several, which cut through the column anywhere. So detours
 // are judged together, by laying all of their rows straight and looking at what's left unexplained.
-import ./alignment { Stretch }
+import ./alignment { Stretch, are_in_reach }
 import ./geometry { Offset, Rect }
 import ./leftovers { Leftovers }
 import ./survey { Survey }
@@ -35,6 +35,9 @@ fn Span.narrowed(self, is_wanted: fn(Int) -> Bool) -> Span? {
 // shifts of the picture's top and bottom have two limits. Their spans stay within the search
 // radius, and one that was part of another's span can't resize a strip.
 pub fn straighten(edit stretches: List<Stretch>, edit survey: Survey) {
+  proved require are_in_reach(stretches, survey.options.max_row_shift)
+  claim are_in_reach(stretches, survey.options.max_row_shift)
+
   outer_shifts: List<Int> = [0, survey.after.height - survey.before.height]
   var spanned = Set<Int>()
   for shift in Set.of(outer_shifts + stretches.map(rows => rows.shift)) {
@@ -108,6 +111,11 @@ fn try_straight(
   shift: Int,
   edit survey: Survey,
 ) -> List<Span> {
+  proved require span.first <= span.last
+  proved require shift.abs() <= survey.options.max_row_shift
+  proved require are_in_reach(stretches, survey.options.max_row_shift)
+  claim are_in_reach(stretches, survey.options.max_row_shift)
+
   trial = laid_straight(stretches, span, shift, survey)
   straight = trial[span.first]
   changes = survey.real_changes(straight)
@@ -131,6 +139,11 @@ fn try_straight(
 // Returns the alignment with a span made one stretch. If an end of the span had another shift, the
 // strip beyond that end is resized.
 fn laid_straight(stretches: [Stretch], span: Span, shift: Int, survey: Survey) -> List<Stretch> {
+  proved require shift.abs() <= survey.options.max_row_shift
+  proved require are_in_reach(stretches, survey.options.max_row_shift)
+  proved require span.first <= span.last
+  claim are_in_reach(result, survey.options.max_row_shift)
+
   (first, last, at) = (stretches[span.first], stretches[span.last], span.first)
   var top = first.top, bottom = last.bottom()
   if first.shift != shift {

@@ -41,6 +41,11 @@ pub fn Rect.has(self, x: Int, y: Int) -> Bool {
   @x <= x and x < @right() and @y <= y and y < @bottom()
 }
 
+// The same as `has`, for claims.
+pub spec fn Rect.covers(self, x: Int, y: Int) -> Bool {
+  @x <= x < @x + @width and @y <= y < @y + @height
+}
+
 pub fn Rect.all_pixels(self, passes: fn(Int, Int) -> Bool) -> Bool {
   for y in @y..@bottom() {
     for x in @x..@right() {

@@ -2,7 +2,7 @@
 //
 // Rows are aligned by their summaries, so a block that moved can draw the strip away from its place
 // by a chance match. This finds that place from the pixels themselves.
-import ./alignment { Stretch }
+import ./alignment { Stretch, are_in_reach }
 import ./coverage { Coverage }
 import ./geometry { Rect }
 import ./grid { Grid }
@@ -11,6 +11,8 @@ import ./survey { Survey }
 
 // Returns the stretches above and below the banner, if moves and smoothing explain all of both.
 pub fn around_lone_banner(edit survey: Survey) -> List<Stretch>? {
+  claim if result is some(found) { are_in_reach(found, survey.options.max_row_shift) }
+
   growth = survey.after.height - survey.before.height
   if growth == 0 or growth.abs() > survey.options.max_row_shift { return none }
 

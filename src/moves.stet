@@ -8,6 +8,7 @@ import ./band { Band }
 import ./geometry { Offset, Rect, nowhere }
 import ./grid { Color }
 import ./groups { Group, runs_where }
+import ./rules { goes_at_most }
 import ./search { Matcher, nearest_offset }
 import ./trails { shows_at_both_ends }
 
@@ -18,6 +19,11 @@ pub fn Move.to(self) -> Rect { @from.shifted(@offset) }
 
 // The smallest rectangle around both of its ends.
 pub fn Move.extent(self) -> Rect { @from.hull(@to()) }
+
+// What every search promises of a move: it goes somewhere within the radius, and matches there.
+pub spec fn Move.is_sound(self, band: Band, radius: Int) -> Bool {
+  @offset != Offset {} and goes_at_most(@offset, radius, radius) and band.shows_move(@from, @offset)
+}
 
 // A group's background, and the areas of its ink in each picture. Either may be empty, since the
 // two ends of a long move are separate groups.
@@ -40,6 +46,8 @@ pub fn ink_of(band: Band, group: Group) -> Ink {
 
 // Returns the shortest move that explains a group of differences.
 pub fn find_move(band: Band, group: Group, radius: Size) -> Move? {
+  claim if result is some(move) { move.is_sound(band, radius) }
+
   Ink { background, old_runs, new_runs } = ink_of(band, group)
   if old_runs.is_empty() and new_runs.is_empty() { return none }
 
@@ -56,13 +64,17 @@ pub fn find_move(band: Band, group: Group, radius: Size) -> Move? {
 // This grows the seed over any ink that the move would cover or uncover, until there's none left or
 // the block stops matching.
 fn whole_block(band: Band, seed: Seed, offset: Offset, edit matcher: Matcher) -> Move? {
+  claim if result is some(move) { move.offset == offset and band.shows_move(move.from, offset) }
+
   var block = seed.source(offset)
   if not matcher.has_moved(band, block, offset) { return none }
   loop {
+    invariant band.shows_move(block, offset)
+
     matched = block
     block = with_ink_in_the_way(band, Move { from: matched, offset }, seed.background)
     if block == matched { break }
-    if not block.without(matched).all(part => matcher.has_moved(band, part, offset)) { return none }
+    if not matcher.has_rest_moved(band, block, matched, offset) { return none }
   }
 
   move = Move { from: block, offset }

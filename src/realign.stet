@@ -2,7 +2,7 @@
 //
 // A block that moves up or down is evidence for strips, which would count its pixels as content. So
 // the rows are aligned a second time, as if such blocks matched where they are.
-import ./alignment { Excuses, Stretch, align_rows }
+import ./alignment { Excuses, Stretch, align_rows, are_in_reach }
 import ./detours { changed_area, straighten }
 import ./geometry { Offset, Rect }
 import ./groups { pixel_count }
@@ -11,6 +11,9 @@ import ./lone_banner { around_lone_banner }
 import ./survey { Survey }
 
 pub fn realign(edit stretches: List<Stretch>, edit survey: Survey) {
+  proved require are_in_reach(stretches, survey.options.max_row_shift)
+  claim are_in_reach(stretches, survey.options.max_row_shift)
+
   if not is_in_doubt(stretches, edit survey) { return }
   align_again(edit stretches, edit survey)
 
@@ -23,6 +26,9 @@ pub fn realign(edit stretches: List<Stretch>, edit survey: Survey) {
 // The second alignment is kept unless it leaves more unexplained, as it may if the blocks were
 // truly pushed, and only happened to match where they are.
 fn align_again(edit stretches: List<Stretch>, edit survey: Survey) {
+  proved require are_in_reach(stretches, survey.options.max_row_shift)
+  claim are_in_reach(stretches, survey.options.max_row_shift)
+
   excuses = excuses_for(stretches, edit survey) else return
   var trial = align_rows(survey.before, survey.after, survey.marks, survey.options, excuses)
   straighten(edit trial, edit survey)

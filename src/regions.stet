@@ -1,9 +1,11 @@
 // The classified rectangles of a report, and how the differing pixels are shared out among them.
+import ./band { Band }
 import ./geometry { Offset, Rect }
 import ./grid { Grid }
 import ./groups { group_runs, pixel_count, runs_where }
 import ./marks { Mark, Marks, only_classes_changed }
-import ./rules { matches_at }
+import ./options { Options }
+import ./rules { goes_at_most, matches_at }
 
 // What happened in a region, and the class that its pixels are counted in. A pixel that two regions
 // could count goes to the kind that's listed first.
@@ -39,20 +41,6 @@ pub Region is Shown {
 // Where the region was in the first picture.
 pub fn Region.source(self) -> Rect { @area.shifted(@offset.reversed()) }
 
-// Whether the whole of a region's area matches its source.
-pub fn matches_source(region: Region, before: Grid, after: Grid, tolerance: u8) -> Bool {
-  claim if result {
-    matches_at(before, after, region.area, region.offset, tolerance)
-  }
-
-  after.bounds().encloses(region.area)
-    and before.bounds().encloses(region.source())
-    and region.area.all_pixels((x, y) => {
-      before.rows[y - region.offset.dy][x - region.offset.dx].distance(after.rows[y][x])
-        <= tolerance
-    })
-}
-
 // A proposed region, whose parts are the positions that it explains. If it has an offset, it also
 // takes what no finding's parts explain in its area and its source.
 pub data Finding {
@@ -72,9 +60,60 @@ pub fn Finding.whole(kind: Kind, area: Rect) -> Finding {
 
 pub fn Finding.source(self) -> Rect { @area.shifted(@offset.reversed()) }
 
+// A move has gone somewhere and matches there. Nothing goes further than its rows were pushed, but
+// for a move's search radius. With alignment off, a strip is only what one picture lacks.
+pub spec fn is_sound(
+  kind: Kind,
+  area: Rect,
+  offset: Offset,
+  before: Grid,
+  after: Grid,
+  options: Options,
+) -> Bool {
+  if kind == :moved {
+    offset != Offset {}
+      and goes_at_most(offset, options.search_radius, options.search_radius + options.max_row_shift)
+      and matches_at(before, after, area, offset, options.color_tolerance)
+  } else if kind is :inserted | :removed {
+    offset == Offset {}
+      and (options.max_row_shift > 0
+        or area.x >= min(before.width, after.width)
+        or area.y >= min(before.height, after.height))
+  } else {
+    goes_at_most(offset, 0, options.max_row_shift)
+  }
+}
+
+pub spec fn are_sound(findings: [Finding], before: Grid, after: Grid, options: Options) -> Bool {
+  every each in findings {
+    is_sound(each.kind, each.area, each.offset, before, after, options)
+  }
+}
+
+// The same, for what was found within one band of rows. If those were pushed, a move may have
+// undone that.
+pub spec fn Finding.suits(self, band: Band, radius: Int) -> Bool {
+  if @kind == :moved {
+    (@offset != Offset {} or band.shift != 0)
+      and @offset.dx.abs() <= radius
+      and (@offset.dy - band.shift).abs() <= radius
+      and matches_at(band.before, band.after, @area, @offset, band.tolerance)
+  } else {
+    @kind is :content | :color | :smoothing and @offset.dx == 0 and @offset.dy == band.shift
+  }
+}
+
 // Gives each differing pixel that isn't masked to one region, and marks it with that one's class.
 // Returns the regions in reading order.
 pub fn settle(edit marks: Marks, take findings: List<Finding>, merge_gap: Size) -> List<Region> {
+  claim every region in result {
+    (region.kind == :content and region.offset == Offset {}) or any finding in old findings {
+      finding.kind == region.kind
+        and finding.area == region.area
+        and finding.offset == region.offset
+    }
+  }
+
   claim only_classes_changed(old marks, marks)
 
   findings.sort_by_int(finding => Int(finding.kind))

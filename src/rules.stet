@@ -58,9 +58,25 @@ pub spec fn matches_at(
 ) -> Bool {
   every y in area.y..area.y + area.height {
     every x in area.x..area.x + area.width {
-      has_pixel(after, x, y)
-        and has_pixel(before, x - offset.dx, y - offset.dy)
-        and is_within(before.rows[y - offset.dy][x - offset.dx], after.rows[y][x], tolerance)
+      pixels_match(before, x - offset.dx, y - offset.dy, after, x, y, tolerance)
     }
   }
+}
+
+pub spec fn pixels_match(
+  before: Grid,
+  old_x: Int,
+  old_y: Int,
+  after: Grid,
+  x: Int,
+  y: Int,
+  tolerance: Int,
+) -> Bool {
+  has_pixel(before, old_x, old_y)
+    and has_pixel(after, x, y)
+    and is_within(before.rows[old_y][old_x], after.rows[y][x], tolerance)
+}
+
+pub spec fn goes_at_most(offset: Offset, across: Int, down: Int) -> Bool {
+  -across <= offset.dx <= across and -down <= offset.dy <= down
 }

@@ -13,6 +13,8 @@ pub fn middle(move: Move) -> Rect { move.from.overlap(move.to()) }
 
 // Returns the shortest slide of a group's whole area that explains most of its pixels.
 pub fn find_scroll(band: Band, group: Group, radius: Size) -> Move? {
+  claim if result is some(move) { move.is_sound(band, radius) }
+
   total = pixel_count(group.runs)
   reach = min(radius, max(group.area.width, group.area.height) / 2)
   var matcher = Matcher(group.runs[0])

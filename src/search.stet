@@ -1,9 +1,12 @@
 // The search for the offset that a block has moved by.
 import ./band { Band }
 import ./geometry { Offset, Rect }
+import ./rules { goes_at_most }
 
 // Returns the shortest offset that passes a test, going at most `radius` along each axis.
 pub fn nearest_offset(band: Band, radius: Size, fits: fn(Offset) -> Bool) -> Offset? {
+  claim if result is some(offset) { offset != Offset {} and goes_at_most(offset, radius, radius) }
+
   reach_x = min(radius, band.area.width - 1)
   reach_y = min(radius, band.area.height - 1)
   for distance in 1..=reach_x + reach_y {
@@ -29,6 +32,8 @@ pub fn Matcher.new(suspect: Rect) -> Matcher { Matcher { culprits: [(suspect.x, 
 
 // Whether all that was in `from` is now `offset` further on, within the band.
 pub fn Matcher.has_moved(edit self, band: Band, from: Rect, offset: Offset) -> Bool {
+  claim if result { band.shows_move(from, offset) }
+
   if not band.area.encloses(from) or not band.area.encloses(from.shifted(offset)) { return false }
   for (x, y) in @culprits {
     if from.has(x, y) and not pixel_moved(band, x, y, offset) { return false }
@@ -43,6 +48,23 @@ pub fn Matcher.has_moved(edit self, band: Band, from: Rect, offset: Offset) -> B
   })
 }
 
+// The same, for an area that has grown from a part that's known to have moved.
+pub fn Matcher.has_rest_moved(
+  edit self,
+  band: Band,
+  from: Rect,
+  known: Rect,
+  offset: Offset,
+) -> Bool {
+  proved require band.shows_move(known, offset)
+
+  claim if result { band.shows_move(from, offset) }
+
+  from.without(known).all(part => @has_moved(band, part, offset))
+}
+
 fn pixel_moved(band: Band, x: Int, y: Int, offset: Offset) -> Bool {
+  claim result == band.shows_pixel_move(x, y, offset)
+
   band.are_alike(band.old_color(x, y), band.new_color(x + offset.dx, y + offset.dy))
 }

@@ -6,16 +6,16 @@ import ./geometry { Offset, Rect }
 import ./groups { runs_where }
 import ./marks { Marks }
 import ./regions { Finding }
+import ./rules { matches_at }
 
 pub fn explain_shifted(band: Band, take findings: List<Finding>, marks: Marks) -> List<Finding> {
-  var changed = Coverage(band.area)
-  for finding in findings {
-    changed.add(finding.area)
-    changed.add(finding.source().shifted(band.offset()))
+  claim every finding in result {
+    finding.offset != Offset {}
+      and ((old findings).has(finding) or (finding.kind == :moved and finding.suits(band, 0)))
   }
 
   // The blank pieces come last, so that they seldom have anything left to count.
-  pieces = stack(runs_where([band.area], (x, y) => not changed.has(x, y))).map(area => {
+  pieces = unchanged_areas(band, findings).map(area => {
     Finding { kind: :moved, area, offset: band.offset(), is_notable: not is_blank(band, area) }
   })
 
@@ -30,6 +30,27 @@ pub fn explain_shifted(band: Band, take findings: List<Finding>, marks: Marks) -
   findings
 }
 
+// What's left of a band once its findings are cut out.
+fn unchanged_areas(band: Band, findings: [Finding]) -> List<Rect> {
+  claim every area in result {
+    matches_at(band.before, band.after, area, band.offset(), band.tolerance)
+  }
+
+  var changed = Coverage(band.area)
+  for finding in findings {
+    changed.add(finding.area)
+    changed.add(finding.source().shifted(band.offset()))
+  }
+
+  // The findings should cover every change. The second test keeps the claim from resting on that.
+  runs = runs_where([band.area], (x, y) => not changed.has(x, y) and not band.has_changed(x, y))
+  prove every run in runs {
+    matches_at(band.before, band.after, run, band.offset(), band.tolerance)
+  }
+
+  stack(runs)
+}
+
 // For each column, whether nothing differs in the rows where the band was or is.
 fn still_columns(band: Band, marks: Marks) -> List<Bool> {
   both_ends = band.area.hull(band.area.shifted(band.offset().reversed()))
@@ -41,6 +62,14 @@ fn still_columns(band: Band, marks: Marks) -> List<Bool> {
 
 // Joins runs that lie exactly on top of each other into rectangles.
 fn stack(runs: [Rect]) -> List<Rect> {
+  claim every piece in result {
+    every y in piece.y..piece.y + piece.height {
+      any run in runs {
+        run.x == piece.x and run.width == piece.width and run.y <= y < run.y + run.height
+      }
+    }
+  }
+
   var pieces = List<Rect>()
   for run in runs.sorted_by(each => (each.x, each.width)) {
     if edit pieces.last() is some(last) and run == Rect(last.x, last.bottom(), last.width, 1) {

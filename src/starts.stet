@@ -7,6 +7,7 @@ import ./geometry { Offset, Rect, nowhere }
 import ./grid { Color }
 import ./groups { Group, pixel_count, runs_where }
 import ./moves { Seed }
+import ./rules { goes_at_most }
 
 // The backgrounds that a group may be on. There's usually one. Its first pixel was uncovered or
 // covered, so one of that pixel's own colors is the background, unless a soft edge lies over it.
@@ -122,6 +123,8 @@ fn has_left(band: Band, x: Int, y: Int, background: Color) -> Bool {
 
 // The offsets within a radius that would explain a group's first pixel.
 pub fn likely_offsets(band: Band, group: Group, background: Color, radius: Size) -> List<Offset> {
+  claim every offset in result { goes_at_most(offset, radius, radius) }
+
   Rect { x, y, .. } = group.runs[0]
   is_old = has_left(band, x, y, background)
   ink = if is_old { band.old_color(x, y) } else { band.new_color(x, y) }

@@ -11,12 +11,20 @@ import ./moves { Move }
 import ./options { Options }
 import ./regions { Finding }
 
-pub data Survey {
-  before: read Grid,
-  after: read Grid,
-  marks: read Marks,
-  options: read Options,
-  known: Map<Stretch, List<Finding>> = Map(),
+pub type Survey {
+  pub readonly before: read Grid,
+  pub readonly after: read Grid,
+  pub readonly marks: read Marks,
+  pub readonly options: read Options,
+  known: Map<Stretch, List<Finding>>,
+}
+  // What it remembers is never stale.
+  claim every rows, findings in @known {
+    findings == examine(Band(@before, @after, rows, @options.color_tolerance), @marks, @options)
+  }
+
+pub fn Survey.new(before: Grid, after: Grid, marks: Marks, options: Options) -> Survey {
+  Survey { before, after, marks, options, known: Map() }
 }
 
 pub fn Survey.band(self, rows: Stretch) -> Band {
@@ -33,6 +41,9 @@ pub fn Survey.is_unchanged(self, area: Rect, shift: Int) -> Bool {
 
 // What differs within some rows, once their shift is allowed for.
 pub fn Survey.findings(edit self, rows: Stretch) -> List<Finding> {
+  claim result == examine(@band(rows), @marks, @options)
+  claim every finding in result { finding.suits(@band(rows), @options.search_radius) }
+
   if @known.get(rows) is some(findings) { return findings }
   findings = examine(@band(rows), @marks, @options)
   @known[rows] = findings

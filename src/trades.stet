@@ -4,9 +4,14 @@ import ./band { Band }
 import ./geometry { Offset, Rect }
 import ./moves { Move }
 import ./regions { Finding }
+import ./rules { goes_at_most }
 import ./search { Matcher, nearest_offset }
 
 pub fn traded_background(band: Band, block: Finding, radius: Size) -> List<Finding> {
+  claim every finding in result {
+    finding.kind == :moved and finding.offset != Offset {} and finding.suits(band, radius)
+  }
+
   vacated = block.source().shifted(band.offset())
   [above, below, left, right] = block.area.without(vacated)
   var findings = List<Finding>()
@@ -19,6 +24,7 @@ pub fn traded_background(band: Band, block: Finding, radius: Size) -> List<Findi
 
     for move in trade(band, covered, uncovered, radius) {
       offset = Offset { ..move.offset, dy: move.offset.dy + band.shift }
+      if offset == Offset {} { continue }
       findings.push(Finding { kind: :moved, area: move.to(), offset, is_notable: false })
     }
   }
@@ -29,6 +35,10 @@ pub fn traded_background(band: Band, block: Finding, radius: Size) -> List<Findi
 // What a block covered is taken to have gone to what it uncovered. Across a large block that's
 // further than anything may move, so each of the two is paired with background near it.
 fn trade(band: Band, covered: Rect, uncovered: Rect, radius: Size) -> List<Move> {
+  claim every move in result {
+    goes_at_most(move.offset, radius, radius) and band.shows_move(move.from, move.offset)
+  }
+
   step = Offset { dx: uncovered.x - covered.x, dy: uncovered.y - covered.y }
   var matcher = Matcher(covered)
   if uncovered.is_empty() or not matcher.has_moved(band, covered, step) { return [] }
@@ -49,6 +59,10 @@ fn End.move(self, area: Rect, offset: Offset) -> Move {
 // Matches as much of an area as it can. Where there's too little background nearby for all of it at
 // once, it's cut into thinner slices.
 fn short_moves(band: Band, whole: Rect, end: End, radius: Size) -> List<Move> {
+  claim every move in result {
+    goes_at_most(move.offset, radius, radius) and band.shows_move(move.from, move.offset)
+  }
+
   var moves = List<Move>(), pending: List<Rect> = [whole], matcher = Matcher(whole)
   while pending.pop() is some(area) {
     found = nearest_offset(
