@@ -12,6 +12,15 @@ import ./src/markup { mark_up }
 import ./src/options as choices
 import ./src/regions as sorting
 import ./src/rules
+import ./src/settle { settle }
+import ./src/band
+import ./src/alignment
+
+pub type Stretch = alignment.Stretch
+
+pub type Band = band.Band
+
+pub type Finding = sorting.Finding
 
 pub type Allowance = choices.Allowance
 pub type Color = grid.Color
@@ -59,6 +68,12 @@ pub fn compare(before: Grid, after: Grid, options: Options = Options {}) -> Repo
       + result.counts.color
       + result.counts.content
 
+  // The regions' counts add up to their classes'.
+  claim sorting.counted(result.regions, :smoothing) == result.counts.smoothing
+  claim sorting.counted(result.regions, :moved) == result.counts.moved
+  claim sorting.counted(result.regions, :color) == result.counts.color
+  claim sorting.counted(result.regions, :content) == result.counts.content
+
   // A region is called moved only if its contents match at the reported offset.
   claim every region in result.regions {
     if region.kind == :moved {
@@ -104,7 +119,7 @@ pub fn compare(before: Grid, after: Grid, options: Options = Options {}) -> Repo
   var regions = List<Region>()
   if marks.any(row => row.has(:content)) {
     findings = explain(before, after, marks, options)
-    regions = sorting.settle(edit marks, findings, options.merge_gap)
+    regions = settle(edit marks, findings, options.merge_gap)
   }
 
   counts = Counts.of(marks)

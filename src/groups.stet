@@ -31,6 +31,8 @@ pub fn runs_where(areas: [Rect], is_wanted: fn(Int, Int) -> Bool) -> List<Rect> 
 // Two pixels share a group if at most `gap` columns and at most `gap` rows lie between them. The
 // groups come in the order of their first pixels.
 pub fn group_runs(runs: [Rect], gap: Size) -> List<Group> {
+  claim result.sum(group => group.runs.sum(run => run.width)) == runs.sum(run => run.width)
+
   var sets = UnionFind.new()
   lines = split_into_lines(runs)
   for at, line in lines {

@@ -38,12 +38,14 @@ fn differs(before: Grid, after: Grid, x: Size, y: Size, tolerance: u8) -> Bool {
 // Marks each difference that isn't ignored as content, which it stays until something explains it.
 pub fn mark_differences(before: Grid, after: Grid, options: Options) -> Marks {
   claim are_faithful(result, before, after, options)
+  claim are_unsorted(result)
 
   List.filled_by(max(before.height, after.height), y => mark_row(before, after, y, options))
 }
 
 fn mark_row(before: Grid, after: Grid, y: Size, options: Options) -> List<Mark> {
   claim is_faithful_row(result, before, after, y, options)
+  claim every mark in result { mark is :same | :masked | :content }
 
   ignored = options.ignore.filter(area => area.y <= y and y < area.bottom())
   List.filled_by(max(before.width, after.width), x => {
@@ -95,6 +97,13 @@ pub spec fn is_faithful_row(
   row.size == max(before.width, after.width) and every x, mark in row {
     (mark != :same) == is_differing(before, after, x, y, options.color_tolerance)
       and (mark == :masked) == (mark != :same and is_ignored(options.ignore, x, y))
+  }
+}
+
+// No difference has been given its class yet.
+pub spec fn are_unsorted(marks: [List<Mark>]) -> Bool {
+  every row in marks {
+    every mark in row { mark is :same | :masked | :content }
   }
 }
 

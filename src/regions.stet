@@ -1,9 +1,8 @@
-// The classified rectangles of a report, and how the differing pixels are shared out among them.
+// The classified rectangles of a report, and the findings that they come from.
 import ./band { Band }
 import ./geometry { Offset, Rect }
 import ./grid { Grid }
-import ./groups { group_runs, pixel_count, runs_where }
-import ./marks { Mark, Marks, only_classes_changed }
+import ./marks { Mark }
 import ./options { Options }
 import ./rules { goes_at_most, matches_at }
 
@@ -40,6 +39,11 @@ pub Region is Shown {
 
 // Where the region was in the first picture.
 pub fn Region.source(self) -> Rect { @area.shifted(@offset.reversed()) }
+
+// How many pixels some regions count in a class.
+pub spec fn counted(regions: [Region], class: Mark) -> Int {
+  regions.sum(region => if region.kind.class == class { region.pixel_count } else { 0 })
+}
 
 // A proposed region, whose parts are the positions that it explains. If it has an offset, it also
 // takes what no finding's parts explain in its area and its source.
@@ -103,78 +107,6 @@ pub spec fn Finding.suits(self, band: Band, radius: Int) -> Bool {
   }
 }
 
-// Gives each differing pixel that isn't masked to one region, and marks it with that one's class.
-// Returns the regions in reading order.
-pub fn settle(edit marks: Marks, take findings: List<Finding>, merge_gap: Size) -> List<Region> {
-  claim every region in result {
-    (region.kind == :content and region.offset == Offset {}) or any finding in old findings {
-      finding.kind == region.kind
-        and finding.area == region.area
-        and finding.offset == region.offset
-    }
-  }
-
-  claim only_classes_changed(old marks, marks)
-
-  findings.sort_by_int(finding => Int(finding.kind))
-  var is_counted = marks.map(row => List.filled(row.size, false))
-  var regions = findings.map(each => Region {
-    kind: each.kind,
-    area: each.area,
-    offset: each.offset,
-    pixel_count: 0,
-  })
-
-  for at, edit region in regions {
-    for part in findings[at].parts { region.count_in(part, edit marks, edit is_counted) }
-  }
-
-  for edit region in regions {
-    if region.offset == Offset {} { continue }
-    for end in [region.area, region.source()] { region.count_in(end, edit marks, edit is_counted) }
-  }
-
-  var reported = unexplained(marks, is_counted, merge_gap)
-  for at, region in regions {
-    if region.pixel_count > 0 or (findings[at].is_notable and not region.touches_mask(marks)) {
-      reported.push(region)
-    }
-  }
-
-  reported.sorted_by(region => (region.area.y, region.area.x))
-}
-
-fn Region.touches_mask(self, marks: Marks) -> Bool {
-  [@area, @source()].any(end => not end.all_pixels((x, y) => marks[y][x] != :masked))
-}
-
-// What no finding explains is still marked as content, such as the extra length of a fixed sidebar
-// on a page that grew.
-fn unexplained(marks: Marks, is_counted: [List<Bool>], merge_gap: Size) -> List<Region> {
-  everything = Rect(0, 0, marks[0].size, marks.size)
-  runs = runs_where([everything], (x, y) => marks[y][x] == :content and not is_counted[y][x])
-  group_runs(runs, merge_gap).map(group => {
-    Region {
-      kind: :content,
-      area: group.area,
-      offset: Offset {},
-      pixel_count: pixel_count(group.runs),
-    }
-  })
-}
-
-// Counts and marks the pixels of a part that no region has counted yet.
-fn Region.count_in(edit self, part: Rect, edit marks: Marks, edit is_counted: List<List<Bool>>) {
-  require @area.encloses(part) or @source().encloses(part)
-
-  claim only_classes_changed(old marks, marks)
-
-  for y in part.y..part.bottom() {
-    for x in part.x..part.right() {
-      if marks[y][x] != :content or is_counted[y][x] { continue }
-      is_counted[y][x] = true
-      marks[y][x] = @kind.class
-      @pixel_count += 1
-    }
-  }
+pub spec fn Region.is_from(self, finding: Finding) -> Bool {
+  @kind == finding.kind and @area == finding.area and @offset == finding.offset
 }

@@ -1,0 +1,206 @@
+// Shares out the differing pixels among the findings, which makes regions of them.
+import ./geometry { Offset, Rect }
+import ./groups { group_runs, pixel_count }
+import ./marks { Mark, Marks, are_unsorted, only_classes_changed, tally }
+import ./regions { Finding, Region, counted }
+
+// Gives each differing pixel that isn't masked to one region, and marks it with that one's class.
+// Returns the regions in reading order.
+pub fn settle(edit marks: Marks, take findings: List<Finding>, merge_gap: Size) -> List<Region> {
+  proved require are_unsorted(marks)
+
+  claim only_classes_changed(old marks, marks)
+  claim every class: Mark {
+    class is :same | :masked or counted(result, class) == tally(marks, class)
+  }
+
+  claim every region in result {
+    (region.kind == :content and region.offset == Offset {})
+      or any finding in old findings { region.is_from(finding) }
+  }
+
+  findings.sort_by_int(finding => Int(finding.kind))
+  var is_open = marks.map(row => row.map(mark => mark == :content))
+  var regions = findings.map(each => Region {
+    kind: each.kind,
+    area: each.area,
+    offset: each.offset,
+    pixel_count: 0,
+  })
+
+  proof starts_balanced(marks, is_open, regions)
+  for at, finding in findings {
+    invariant is_balanced(marks, is_open, regions)
+
+    count_in(finding.parts, at, edit regions, edit marks, edit is_open)
+  }
+
+  for at, finding in findings {
+    invariant is_balanced(marks, is_open, regions)
+
+    if finding.offset == Offset {} { continue }
+    count_in([finding.area, finding.source()], at, edit regions, edit marks, edit is_open)
+  }
+
+  reported = unexplained(is_open, merge_gap) + worth_reporting(regions, findings, marks)
+  reported.sorted_by(region => (region.area.y, region.area.x))
+}
+
+// Gives the region `at` the pixels of some parts that are still open, and marks them.
+fn count_in(
+  parts: [Rect],
+  at: Int,
+  edit regions: List<Region>,
+  edit marks: Marks,
+  edit is_open: List<List<Bool>>,
+) {
+  require parts.all(part => regions[at].area.encloses(part) or regions[at].source().encloses(part))
+  proved require is_balanced(marks, is_open, regions)
+
+  claim is_balanced(marks, is_open, regions)
+  claim only_classes_changed(old marks, marks)
+  claim regions.size == (old regions).size and every i, was in old regions {
+    regions[i] == Region { ..was, pixel_count: regions[i].pixel_count }
+  }
+
+  class = regions[at].kind.class
+  for part in parts {
+    invariant is_balanced(marks, is_open, regions)
+
+    regions[at].pixel_count += mark_open_pixels(part, class, edit marks, edit is_open)
+  }
+}
+
+// Returns how many it marked.
+fn mark_open_pixels(
+  part: Rect,
+  class: Mark,
+  edit marks: Marks,
+  edit is_open: List<List<Bool>>,
+) -> Int {
+  proved require class is not (:same | :masked) and open_is_content(marks, is_open)
+
+  claim only_classes_changed(old marks, marks) and open_is_content(marks, is_open)
+  claim result >= 0 and open_count(is_open) == open_count(old is_open) - result
+  claim left_content(old marks, marks, class, result)
+
+  var count = 0
+  for y in part.y..part.bottom() {
+    invariant only_classes_changed(old marks, marks) and open_is_content(marks, is_open)
+    invariant open_count(is_open) == open_count(old is_open) - count
+    invariant left_content(old marks, marks, class, count)
+
+    for x in part.x..part.right() {
+      invariant only_classes_changed(old marks, marks) and open_is_content(marks, is_open)
+      invariant open_count(is_open) == open_count(old is_open) - count
+      invariant left_content(old marks, marks, class, count)
+
+      if not is_open[y][x] { continue }
+      is_open[y][x] = false
+      marks[y][x] = class
+      count += 1
+    }
+  }
+
+  count
+}
+
+fn worth_reporting(regions: [Region], findings: [Finding], marks: Marks) -> List<Region> {
+  proved require every region in regions { region.pixel_count >= 0 }
+
+  claim every region in result { regions.has(region) }
+  claim every class: Mark { counted(result, class) == counted(regions, class) }
+
+  var reported = List<Region>()
+  for at, region in regions {
+    invariant every class: Mark { counted(reported, class) == counted(regions[..at], class) }
+
+    if region.pixel_count > 0 or (findings[at].is_notable and not touches_mask(region, marks)) {
+      reported.push(region)
+    }
+  }
+
+  reported
+}
+
+fn touches_mask(region: Region, marks: Marks) -> Bool {
+  [region.area, region.source()].any(end => not end.all_pixels((x, y) => marks[y][x] != :masked))
+}
+
+// What no finding explains is still marked as content, such as the extra length of a fixed sidebar
+// on a page that grew.
+fn unexplained(is_open: [List<Bool>], merge_gap: Size) -> List<Region> {
+  claim every region in result { region.kind == :content and region.offset == Offset {} }
+  claim every class: Mark {
+    counted(result, class) == if class == :content { open_count(is_open) } else { 0 }
+  }
+
+  var runs = List<Rect>()
+  for y, row in is_open {
+    invariant runs.sum(run => run.width) == open_count(is_open[..y])
+
+    runs.append(open_runs(row, y))
+  }
+
+  group_runs(runs, merge_gap).map(group => {
+    Region {
+      kind: :content,
+      area: group.area,
+      offset: Offset {},
+      pixel_count: pixel_count(group.runs),
+    }
+  })
+}
+
+fn open_runs(row: [Bool], y: Int) -> List<Rect> {
+  claim result.sum(run => run.width) == row.count(is_open => is_open)
+
+  var runs = List<Rect>()
+  for x, is_open in row {
+    invariant runs.sum(run => run.width) == row[..x].count(each => each)
+
+    if not is_open { continue }
+    if edit runs.last() is some(last) and last.right() == x {
+      last.width += 1
+    } else {
+      runs.push(Rect(x, y, 1, 1))
+    }
+  }
+
+  runs
+}
+
+// An open pixel differs, isn't masked, and has no region yet.
+spec fn open_count(is_open: [List<Bool>]) -> Int { is_open.sum(row => row.count(each => each)) }
+
+spec fn open_is_content(marks: [List<Mark>], is_open: [List<Bool>]) -> Bool {
+  is_open.size == marks.size and every y, row in marks {
+    is_open[y].size == row.size and every x, mark in row { mark == :content or not is_open[y][x] }
+  }
+}
+
+// That many pixels have gone from content to a class.
+spec fn left_content(was: [List<Mark>], now: [List<Mark>], class: Mark, count: Int) -> Bool {
+  every mark: Mark {
+    tally(now, mark) + (if mark == :content { count } else { 0 })
+      == tally(was, mark) + (if mark == class { count } else { 0 })
+  }
+}
+
+// Each pixel of a class is either open or counted by a region of that class.
+spec fn is_balanced(marks: [List<Mark>], is_open: [List<Bool>], regions: [Region]) -> Bool {
+  open_is_content(marks, is_open)
+    and every region in regions { region.pixel_count >= 0 }
+    and tally(marks, :content) == counted(regions, :content) + open_count(is_open)
+    and tally(marks, :color) == counted(regions, :color)
+    and tally(marks, :moved) == counted(regions, :moved)
+    and tally(marks, :smoothing) == counted(regions, :smoothing)
+}
+
+proof fn starts_balanced(marks: [List<Mark>], is_open: [List<Bool>], regions: [Region]) {
+  require are_unsorted(marks)
+  require is_open == marks.map(row => row.map(mark => mark == :content))
+  require every region in regions { region.pixel_count == 0 }
+
+  claim is_balanced(marks, is_open, regions)
+}
