@@ -3,15 +3,16 @@ import ./band { Band }
 import ./clean_moves { find_clean_moves }
 import ./coverage { Coverage }
 import ./geometry { Offset, Rect }
-import ./groups { Group, group_runs, pixel_count, runs_where }
+import ./groups { Group, add_pixel, group_runs, pixel_count, runs_where }
 import ./marks { Marks }
 import ./moves { Move, find_move }
-import ./options { Options }
+import ./options { Options, Percent }
 import ./recolor { is_recolored }
 import ./regions { Finding, Kind }
 import ./rules { matches_at }
 import ./scrolls { find_scroll, middle }
 import ./smoothing { is_softened }
+import ./soft_edges { are_smoothed }
 
 // Many pixels of a changed word look softened, but seldom more than seven in eight.
 const soft_pixels_per_hard = 7
@@ -105,15 +106,39 @@ fn is_all_soft(band: Band, runs: [Rect], options: Options) -> Bool {
 fn classify(band: Band, group: Group, options: Options) -> List<Finding> {
   claim every finding in result { finding.suits(band, options.search_radius) }
 
-  hard = runs_where(group.runs, (x, y) => not is_softened(band, x, y, options.smoothing_strength))
-  hard_count = pixel_count(hard)
-  if pixel_count(group.runs) - hard_count <= hard_count * soft_pixels_per_hard {
+  (soft, hard) = split_by_softness(band, group.runs, options.smoothing_strength)
+  if pixel_count(soft) <= pixel_count(hard) * soft_pixels_per_hard {
     return [real_change(band, group)]
   }
 
   var findings = group_runs(hard, options.merge_gap).map(core => real_change(band, core))
-  findings.push(finding_of(band, group, :smoothing))  // It counts what the others leave.
+  findings.push(finding_of(band, Group { area: group.area, runs: soft }, :smoothing))
   findings
+}
+
+// Returns the pixels that are softened, and the rest.
+fn split_by_softness(band: Band, runs: [Rect], strength: Percent) -> (List<Rect>, List<Rect>) {
+  claim strength > 0 or result.0.is_empty()
+  claim if band.shift == 0 {
+    are_smoothed(result.0, band.before, band.after, band.tolerance, strength)
+  }
+
+  var soft = List<Rect>(), hard = List<Rect>()
+  for run in runs {
+    invariant every each in soft { each.height == 1 }
+
+    for x in run.x..run.right() {
+      invariant every each in soft { each.height == 1 }
+
+      if is_softened(band, x, run.y, strength) {
+        add_pixel(edit soft, x, run.y)
+      } else {
+        add_pixel(edit hard, x, run.y)
+      }
+    }
+  }
+
+  (soft, hard)
 }
 
 fn real_change(band: Band, take group: Group) -> Finding {

@@ -28,6 +28,15 @@ pub fn runs_where(areas: [Rect], is_wanted: fn(Int, Int) -> Bool) -> List<Rect> 
   runs
 }
 
+// Adds a pixel that comes after all the others in reading order.
+pub inline fn add_pixel(edit runs: List<Rect>, x: Int, y: Int) {
+  if edit runs.last() is some(last) and last.y == y and last.right() == x {
+    last.width += 1
+  } else {
+    runs.push(Rect(x, y, 1, 1))
+  }
+}
+
 // Two pixels share a group if at most `gap` columns and at most `gap` rows lie between them. The
 // groups come in the order of their first pixels.
 pub fn group_runs(runs: [Rect], gap: Size) -> List<Group> {

@@ -1,6 +1,6 @@
 // Shares out the differing pixels among the findings, which makes regions of them.
 import ./geometry { Offset, Rect }
-import ./groups { group_runs, pixel_count }
+import ./groups { add_pixel, group_runs, pixel_count }
 import ./marks { Mark, Marks, are_unsorted, only_classes_changed, tally }
 import ./regions { Finding, Region, counted }
 
@@ -159,12 +159,7 @@ fn open_runs(row: [Bool], y: Int) -> List<Rect> {
   for x, is_open in row {
     invariant runs.sum(run => run.width) == row[..x].count(each => each)
 
-    if not is_open { continue }
-    if edit runs.last() is some(last) and last.right() == x {
-      last.width += 1
-    } else {
-      runs.push(Rect(x, y, 1, 1))
-    }
+    if is_open { add_pixel(edit runs, x, y) }
   }
 
   runs

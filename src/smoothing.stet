@@ -3,7 +3,13 @@
 // Each channel is judged alone, since text for LCD screens is smoothed a channel at a time.
 import ./band { Band }
 import ./geometry { Rect }
+import ./grid { Grid }
 import ./options { Percent }
+import ./rules { has_pixel }
+import ./soft_edges {
+  change_at, has_change_nearby, has_level_nearby, is_blended_anew, is_share_of_edge, is_smoothed,
+  level,
+}
 
 // A thin line that's spread over two pixels keeps half of its contrast. An edge that keeps less
 // than a third has appeared or vanished.
@@ -25,10 +31,20 @@ fn Span.include(edit self, value: Int) {
 }
 
 pub fn is_softened(band: Band, x: Int, y: Int, strength: Percent) -> Bool {
-  [0, 1, 2, 3].all(channel => is_channel_softened(band, x, y, channel, strength))
+  claim if result { strength > 0 }
+  claim if result and band.shift == 0 {
+    is_smoothed(band.before, band.after, x, y, band.tolerance, strength)
+  }
+
+  strength > 0 and [0, 1, 2, 3].all(channel => is_channel_softened(band, x, y, channel, strength))
 }
 
 fn is_channel_softened(band: Band, x: Int, y: Int, channel: Int, strength: Percent) -> Bool {
+  claim if result and band.shift == 0 {
+    change_at(band.before, band.after, x, y, channel).abs() <= band.tolerance
+      or is_blended_anew(band.before, band.after, x, y, channel, strength)
+  }
+
   (was, now) = levels(band, x, y, channel)
   change = (now - was).abs()
   if change <= band.tolerance { return true }
@@ -36,7 +52,11 @@ fn is_channel_softened(band: Band, x: Int, y: Int, channel: Int, strength: Perce
   var before = Span.at(was), after = Span.at(now), changes = Span.at(0)
   around = band.area.overlap(Rect(x - 1, y - 1, 3, 3))
   for near_y in around.y..around.bottom() {
+    invariant if band.shift == 0 { were_seen(before, after, changes, band, x, y, channel) }
+
     for near_x in around.x..around.right() {
+      invariant if band.shift == 0 { were_seen(before, after, changes, band, x, y, channel) }
+
       (near_was, near_now) = levels(band, near_x, near_y, channel)
       before.include(near_was)
       after.include(near_now)
@@ -57,5 +77,33 @@ fn is_channel_softened(band: Band, x: Int, y: Int, channel: Int, strength: Perce
 }
 
 fn levels(band: Band, x: Int, y: Int, channel: Int) -> (Int, Int) {
+  claim has_pixel(band.before, x, y - band.shift) and has_pixel(band.after, x, y)
+  claim result.0 == level(band.before, x, y - band.shift, channel)
+  claim result.1 == level(band.after, x, y, channel)
+
   (Int(band.old_color(x, y).channels()[channel]), Int(band.new_color(x, y).channels()[channel]))
+}
+
+// The ends of each span are found near a pixel.
+spec fn were_seen(
+  before: Span,
+  after: Span,
+  changes: Span,
+  band: Band,
+  x: Int,
+  y: Int,
+  channel: Int,
+) -> Bool {
+  before.was_seen(band.before, x, y, channel)
+    and after.was_seen(band.after, x, y, channel)
+    and -255 <= changes.low <= 0 <= changes.high <= 255
+    and (changes.low == 0 or has_change_nearby(band.before, band.after, x, y, channel, changes.low))
+    and (changes.high == 0
+      or has_change_nearby(band.before, band.after, x, y, channel, changes.high))
+}
+
+spec fn Span.was_seen(self, picture: Grid, x: Int, y: Int, channel: Int) -> Bool {
+  0 <= @low <= @high <= 255
+    and has_level_nearby(picture, x, y, channel, @low)
+    and has_level_nearby(picture, x, y, channel, @high)
 }
