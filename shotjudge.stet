@@ -13,6 +13,7 @@ import ./src/options as choices
 import ./src/regions as sorting
 import ./src/rules
 import ./src/settle { settle }
+import ./src/soft_edges { is_smoothed }
 import ./src/band
 import ./src/alignment
 
@@ -73,6 +74,27 @@ pub fn compare(before: Grid, after: Grid, options: Options = Options {}) -> Repo
   claim sorting.counted(result.regions, :moved) == result.counts.moved
   claim sorting.counted(result.regions, :color) == result.counts.color
   claim sorting.counted(result.regions, :content) == result.counts.content
+
+  // Each pixel of a class lies where a region of that class is, or where it was.
+  claim every y, row in result.marks {
+    every x, mark in row {
+      mark is :same | :masked or sorting.is_in_region(result.regions, mark, x, y)
+    }
+  }
+
+  // Outside pushed rows, a pixel only passes as smoothing if it's on an edge that was blended anew.
+  claim every y, row in result.marks {
+    every x, mark in row {
+      if mark == :smoothing and not sorting.is_in_pushed_region(result.regions, mark, x, y) {
+        is_smoothed(before, after, x, y, options.color_tolerance, options.smoothing_strength)
+      }
+    }
+  }
+
+  // With a strength of 0, nothing is smoothing.
+  claim if options.smoothing_strength == 0 {
+    result.counts.smoothing == 0 and every region in result.regions { region.kind != :smoothing }
+  }
 
   // A region is called moved only if its contents match at the reported offset.
   claim every region in result.regions {

@@ -25,6 +25,10 @@ pub fn changed_runs(band: Band, marks: Marks) -> List<Rect> {
 }
 
 pub fn examine(band: Band, marks: Marks, options: Options) -> List<Finding> {
+  claim every finding in result {
+    finding.hides_no_change(band.before, band.after, band.tolerance, options.smoothing_strength)
+  }
+
   claim every finding in result { finding.suits(band, options.search_radius) }
 
   changes = changed_runs(band, marks)
@@ -104,6 +108,10 @@ fn is_all_soft(band: Band, runs: [Rect], options: Options) -> Bool {
 // A real change takes its soft fringe with it. But in a group that's nearly all smoothing, such as
 // a paragraph with one new letter, the real changes get regions of their own.
 fn classify(band: Band, group: Group, options: Options) -> List<Finding> {
+  claim every finding in result {
+    finding.hides_no_change(band.before, band.after, band.tolerance, options.smoothing_strength)
+  }
+
   claim every finding in result { finding.suits(band, options.search_radius) }
 
   (soft, hard) = split_by_softness(band, group.runs, options.smoothing_strength)

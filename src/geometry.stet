@@ -46,6 +46,10 @@ pub spec fn Rect.covers(self, x: Int, y: Int) -> Bool {
   @x <= x < @x + @width and @y <= y < @y + @height
 }
 
+pub spec fn is_in(areas: [Rect], x: Int, y: Int) -> Bool {
+  any area in areas { area.covers(x, y) }
+}
+
 pub fn Rect.all_pixels(self, passes: fn(Int, Int) -> Bool) -> Bool {
   for y in @y..@bottom() {
     for x in @x..@right() {
@@ -62,6 +66,16 @@ pub fn Rect.encloses(self, other: Rect) -> Bool {
       and @y <= other.y
       and other.right() <= @right()
       and other.bottom() <= @bottom())
+}
+
+// The same as `encloses`, for claims.
+pub spec fn Rect.includes(self, other: Rect) -> Bool {
+  other.width == 0
+    or other.height == 0
+    or (@x <= other.x
+      and @y <= other.y
+      and other.x + other.width <= @x + @width
+      and other.y + other.height <= @y + @height)
 }
 
 pub fn Rect.shifted(self, offset: Offset) -> Rect {
@@ -87,6 +101,8 @@ pub fn Rect.overlap(self, other: Rect) -> Rect {
 
 // Returns the smallest rectangle that encloses both.
 pub fn Rect.hull(self, other: Rect) -> Rect {
+  claim result.includes(self) and result.includes(other)
+
   if @is_empty() { return other }
   if other.is_empty() { return self }
 

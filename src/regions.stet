@@ -5,6 +5,7 @@ import ./grid { Grid }
 import ./marks { Mark }
 import ./options { Options }
 import ./rules { goes_at_most, matches_at }
+import ./soft_edges { are_smoothed }
 
 // What happened in a region, and the class that its pixels are counted in. A pixel that two regions
 // could count goes to the kind that's listed first.
@@ -39,6 +40,22 @@ pub Region is Shown {
 
 // Where the region was in the first picture.
 pub fn Region.source(self) -> Rect { @area.shifted(@offset.reversed()) }
+
+// Whether a position is where the region is, or where it was.
+pub spec fn Region.reaches(self, x: Int, y: Int) -> Bool {
+  @area.covers(x, y) or @area.covers(x + @offset.dx, y + @offset.dy)
+}
+
+pub spec fn is_in_region(regions: [Region], class: Mark, x: Int, y: Int) -> Bool {
+  any region in regions { region.kind.class == class and region.reaches(x, y) }
+}
+
+// The same, for a region that has an offset.
+pub spec fn is_in_pushed_region(regions: [Region], class: Mark, x: Int, y: Int) -> Bool {
+  any region in regions {
+    region.kind.class == class and region.offset != Offset {} and region.reaches(x, y)
+  }
+}
 
 // How many pixels some regions count in a class.
 pub spec fn counted(regions: [Region], class: Mark) -> Int {
@@ -91,7 +108,21 @@ pub spec fn is_sound(
 pub spec fn are_sound(findings: [Finding], before: Grid, after: Grid, options: Options) -> Bool {
   every each in findings {
     is_sound(each.kind, each.area, each.offset, before, after, options)
+      and each.hides_no_change(before, after, options.color_tolerance, options.smoothing_strength)
   }
+}
+
+// Smoothing is only found if it's turned on, and in rows that stayed put, only in smoothed pixels.
+pub spec fn Finding.hides_no_change(
+  self,
+  before: Grid,
+  after: Grid,
+  tolerance: Int,
+  strength: Int,
+) -> Bool {
+  @kind != :smoothing
+    or (strength > 0
+      and (@offset != Offset {} or are_smoothed(@parts, before, after, tolerance, strength)))
 }
 
 // The same, for what was found within one band of rows. If those were pushed, a move may have

@@ -1,8 +1,11 @@
-// Shares out the differing pixels among the findings, which makes regions of them.
-import ./geometry { Offset, Rect }
+// Shares out the differing pixels among the findings, which makes regions of them. A pixel is
+// "open" if it differs, isn't masked, and has no region yet.
+part proofs/settle
+
+import ./geometry { Offset, Rect, is_in }
 import ./groups { add_pixel, group_runs, pixel_count }
 import ./marks { Mark, Marks, are_unsorted, only_classes_changed, tally }
-import ./regions { Finding, Region, counted }
+import ./regions { Finding, Region, counted, is_in_pushed_region, is_in_region }
 
 // Gives each differing pixel that isn't masked to one region, and marks it with that one's class.
 // Returns the regions in reading order.
@@ -19,6 +22,20 @@ pub fn settle(edit marks: Marks, take findings: List<Finding>, merge_gap: Size) 
       or any finding in old findings { region.is_from(finding) }
   }
 
+  claim every y, row in marks {
+    every x, mark in row { mark is :same | :masked or is_in_region(result, mark, x, y) }
+  }
+
+  claim every y, row in marks {
+    every x, mark in row {
+      if mark == :smoothing {
+        is_in_pushed_region(result, mark, x, y) or any finding in old findings {
+          finding.kind == :smoothing and finding.offset == Offset {} and is_in(finding.parts, x, y)
+        }
+      }
+    }
+  }
+
   findings.sort_by_int(finding => Int(finding.kind))
   var is_open = marks.map(row => row.map(mark => mark == :content))
   var regions = findings.map(each => Region {
@@ -30,12 +47,14 @@ pub fn settle(edit marks: Marks, take findings: List<Finding>, merge_gap: Size) 
 
   proof starts_balanced(marks, is_open, regions)
   for at, finding in findings {
+    invariant are_all_owned(marks, is_open, regions, findings)
     invariant is_balanced(marks, is_open, regions)
 
     count_in(finding.parts, at, edit regions, edit marks, edit is_open)
   }
 
   for at, finding in findings {
+    invariant are_all_owned(marks, is_open, regions, findings)
     invariant is_balanced(marks, is_open, regions)
 
     if finding.offset == Offset {} { continue }
@@ -63,6 +82,17 @@ fn count_in(
     regions[i] == Region { ..was, pixel_count: regions[i].pixel_count }
   }
 
+  claim every i, was in old regions { regions[i].pixel_count >= was.pixel_count }
+  claim every y, row in marks {
+    every x, mark in row {
+      if (old is_open)[y][x] and is_in(parts, x, y) {
+        not is_open[y][x] and mark == regions[at].kind.class and regions[at].pixel_count > 0
+      } else {
+        is_open[y][x] == (old is_open)[y][x] and mark == (old marks)[y][x]
+      }
+    }
+  }
+
   class = regions[at].kind.class
   for part in parts {
     invariant is_balanced(marks, is_open, regions)
@@ -80,20 +110,24 @@ fn mark_open_pixels(
 ) -> Int {
   proved require class is not (:same | :masked) and open_is_content(marks, is_open)
 
-  claim only_classes_changed(old marks, marks) and open_is_content(marks, is_open)
-  claim result >= 0 and open_count(is_open) == open_count(old is_open) - result
-  claim left_content(old marks, marks, class, result)
+  claim is_marking(
+    old marks,
+    old is_open,
+    marks,
+    is_open,
+    part,
+    class,
+    result,
+    part.x,
+    part.y + part.height,
+  )
 
   var count = 0
   for y in part.y..part.bottom() {
-    invariant only_classes_changed(old marks, marks) and open_is_content(marks, is_open)
-    invariant open_count(is_open) == open_count(old is_open) - count
-    invariant left_content(old marks, marks, class, count)
+    invariant is_marking(old marks, old is_open, marks, is_open, part, class, count, part.x, y)
 
     for x in part.x..part.right() {
-      invariant only_classes_changed(old marks, marks) and open_is_content(marks, is_open)
-      invariant open_count(is_open) == open_count(old is_open) - count
-      invariant left_content(old marks, marks, class, count)
+      invariant is_marking(old marks, old is_open, marks, is_open, part, class, count, x, y)
 
       if not is_open[y][x] { continue }
       is_open[y][x] = false
@@ -109,6 +143,7 @@ fn worth_reporting(regions: [Region], findings: [Finding], marks: Marks) -> List
   proved require every region in regions { region.pixel_count >= 0 }
 
   claim every region in result { regions.has(region) }
+  claim every region in regions { region.pixel_count == 0 or result.has(region) }
   claim every class: Mark { counted(result, class) == counted(regions, class) }
 
   var reported = List<Region>()
@@ -130,6 +165,10 @@ fn touches_mask(region: Region, marks: Marks) -> Bool {
 // What no finding explains is still marked as content, such as the extra length of a fixed sidebar
 // on a page that grew.
 fn unexplained(is_open: [List<Bool>], merge_gap: Size) -> List<Region> {
+  claim every y, row in is_open {
+    every x, each in row { not each or is_in_region(result, :content, x, y) }
+  }
+
   claim every region in result { region.kind == :content and region.offset == Offset {} }
   claim every class: Mark {
     counted(result, class) == if class == :content { open_count(is_open) } else { 0 }
@@ -138,6 +177,10 @@ fn unexplained(is_open: [List<Bool>], merge_gap: Size) -> List<Region> {
   var runs = List<Rect>()
   for y, row in is_open {
     invariant runs.sum(run => run.width) == open_count(is_open[..y])
+
+    invariant every done, above in is_open[..y] {
+      every x, each in above { not each or is_in(runs, x, done) }
+    }
 
     runs.append(open_runs(row, y))
   }
@@ -153,49 +196,18 @@ fn unexplained(is_open: [List<Bool>], merge_gap: Size) -> List<Region> {
 }
 
 fn open_runs(row: [Bool], y: Int) -> List<Rect> {
+  claim every x, is_open in row { not is_open or is_in(result, x, y) }
   claim result.sum(run => run.width) == row.count(is_open => is_open)
 
   var runs = List<Rect>()
   for x, is_open in row {
     invariant runs.sum(run => run.width) == row[..x].count(each => each)
 
+    invariant every run in runs { run.height == 1 }
+    invariant every done, each in row[..x] { not each or is_in(runs, done, y) }
+
     if is_open { add_pixel(edit runs, x, y) }
   }
 
   runs
-}
-
-// An open pixel differs, isn't masked, and has no region yet.
-spec fn open_count(is_open: [List<Bool>]) -> Int { is_open.sum(row => row.count(each => each)) }
-
-spec fn open_is_content(marks: [List<Mark>], is_open: [List<Bool>]) -> Bool {
-  is_open.size == marks.size and every y, row in marks {
-    is_open[y].size == row.size and every x, mark in row { mark == :content or not is_open[y][x] }
-  }
-}
-
-// That many pixels have gone from content to a class.
-spec fn left_content(was: [List<Mark>], now: [List<Mark>], class: Mark, count: Int) -> Bool {
-  every mark: Mark {
-    tally(now, mark) + (if mark == :content { count } else { 0 })
-      == tally(was, mark) + (if mark == class { count } else { 0 })
-  }
-}
-
-// Each pixel of a class is either open or counted by a region of that class.
-spec fn is_balanced(marks: [List<Mark>], is_open: [List<Bool>], regions: [Region]) -> Bool {
-  open_is_content(marks, is_open)
-    and every region in regions { region.pixel_count >= 0 }
-    and tally(marks, :content) == counted(regions, :content) + open_count(is_open)
-    and tally(marks, :color) == counted(regions, :color)
-    and tally(marks, :moved) == counted(regions, :moved)
-    and tally(marks, :smoothing) == counted(regions, :smoothing)
-}
-
-proof fn starts_balanced(marks: [List<Mark>], is_open: [List<Bool>], regions: [Region]) {
-  require are_unsorted(marks)
-  require is_open == marks.map(row => row.map(mark => mark == :content))
-  require every region in regions { region.pixel_count == 0 }
-
-  claim is_balanced(marks, is_open, regions)
 }

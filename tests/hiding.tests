@@ -2,6 +2,7 @@
 import random { Rng }
 import shotjudge { Allowance, Color, Grid, Offset, Options, Rect, compare, unlimited }
 import ./drawing { all_but_moves, black, blue, found, gray, page, red, white, with_noise }
+import ./scenes
 
 const tolerant = Options { color_tolerance: 8, allow: Allowance { moved: unlimited } }
 
@@ -111,4 +112,18 @@ test "if moves explain all that isn't ignored, they gained and lost no pixel" (s
   }
 
   expect gained.all((_, count) => count == 0)
+}
+
+// Otherwise a banner would pass wherever moves are allowed.
+test "if rows were pushed, some pixels are counted as content" (seed: u64) {
+  var rng = random.new(seed)
+  (first, second) = scenes.scene(edit rng)
+  (short, tall) = scenes.pushed(first, second, edit rng)
+  options = scenes.any_options(edit rng)
+  for (before, after) in [(first, second), (second, first), (short, tall), (tall, short)] {
+    report = compare(before, after, options)
+    if report.counts.content == 0 {
+      expect report.marks == compare(before, after, Options { ..options, max_row_shift: 0 }).marks
+    }
+  }
 }
