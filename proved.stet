@@ -1,6 +1,8 @@
-// A rule about two comparisons. This file is only here for its proof.
+// Rules about two comparisons. This file is only here for their proofs.
 import ./shotjudge { Grid, Options, compare }
+import ./src/lemmas { tally_is_zero_if_absent }
 import ./src/rules { differing_count, differing_in_row }
+import ./src/stages { alignment_is_needless }
 
 // The other options may differ too, since the count doesn't depend on them.
 pub proof fn more_tolerance_never_counts_more(
@@ -23,4 +25,25 @@ proof fn count_never_rises(before: Grid, after: Grid, low: Int, high: Int) {
   require low <= high
 
   claim differing_count(before, after, high) <= differing_count(before, after, low)
+}
+
+// If moves and smoothing explain every difference with alignment off, turning it on changes
+// nothing.
+pub proof fn needless_alignment_changes_nothing(before: Grid, after: Grid, options: Options) {
+  spec off = Options { ..options, max_row_shift: 0 }
+  claim if compare(before, after, off) returns unaligned
+      and unaligned.counts.content == 0
+      and unaligned.counts.color == 0
+      and compare(before, after, options) returns aligned {
+    aligned.regions == unaligned.regions and aligned.counts == unaligned.counts
+  }
+
+  if compare(before, after, off) returns unaligned
+      and unaligned.counts.content == 0
+      and unaligned.counts.color == 0
+      and compare(before, after, options) returns _ {
+    tally_is_zero_if_absent(unaligned.marks, :content)
+    tally_is_zero_if_absent(unaligned.marks, :color)
+    alignment_is_needless(before, after, off, options)
+  }
 }

@@ -3,7 +3,6 @@
 
 pub module
 
-import ./src/explain { explain }
 import ./src/geometry
 import ./src/grid
 import ./src/lemmas
@@ -12,10 +11,12 @@ import ./src/markup { mark_up }
 import ./src/options as choices
 import ./src/regions as sorting
 import ./src/rules
-import ./src/settle { settle }
 import ./src/soft_edges { is_smoothed }
+import ./src/stages { Sorted, sort_differences }
 import ./src/band
 import ./src/alignment
+
+pub type BandOptions = choices.BandOptions
 
 pub type Stretch = alignment.Stretch
 
@@ -137,13 +138,7 @@ pub fn compare(before: Grid, after: Grid, options: Options = Options {}) -> Repo
     is_all_ignored or result.verdict == :failed
   }
 
-  var marks = marking.mark_differences(before, after, options)
-  var regions = List<Region>()
-  if marks.any(row => row.has(:content)) {
-    findings = explain(before, after, marks, options)
-    regions = settle(edit marks, findings, options.merge_gap)
-  }
-
+  Sorted { marks, regions } = sort_differences(before, after, options)
   counts = Counts.of(marks)
   proof lemmas.rows_give_the_count(marks, before, after, options)
   proof lemmas.classes_are_empty_if_all_is_ignored(marks, before, after, options)

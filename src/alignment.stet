@@ -10,6 +10,16 @@ pub data Stretch { top: Int, height: Size, shift: Int }
 
 pub fn Stretch.bottom(self) -> Int { @top + @height }
 
+// The rows that both pictures have, with their tops laid together.
+pub fn Stretch.in_place(before: Grid, after: Grid) -> Stretch {
+  Stretch { top: 0, height: min(before.height, after.height), shift: 0 }
+}
+
+// An empty stretch at the bottom of both.
+pub fn Stretch.at_end(before: Grid, after: Grid) -> Stretch {
+  Stretch { top: after.height, height: 0, shift: after.height - before.height }
+}
+
 // No row is further than `reach` from where it was. Only the last stretch, if it's empty, may be.
 pub spec fn are_in_reach(stretches: [Stretch], reach: Int) -> Bool {
   every at, rows in stretches {
@@ -77,12 +87,7 @@ pub fn align_rows(
     extend(edit stretches, Stretch { top: j, height: 1, shift: j - i })
   }
 
-  extend(edit stretches, Stretch {
-    top: after.height,
-    height: 0,
-    shift: after.height - before.height,
-  })
-
+  extend(edit stretches, Stretch.at_end(before, after))
   stretches
 }
 

@@ -2,11 +2,11 @@
 import ./band { Band }
 import ./clean_moves { find_clean_moves }
 import ./coverage { Coverage }
-import ./geometry { Offset, Rect }
+import ./geometry { Offset, Rect, is_in }
 import ./groups { Group, add_pixel, group_runs, pixel_count, runs_where }
-import ./marks { Marks }
+import ./marks { Marks, is_all_content }
 import ./moves { Move, find_move }
-import ./options { Options, Percent }
+import ./options { BandOptions, Percent }
 import ./recolor { is_recolored }
 import ./regions { Finding, Kind }
 import ./rules { matches_at }
@@ -18,18 +18,25 @@ import ./soft_edges { are_smoothed }
 const soft_pixels_per_hard = 7
 
 pub fn changed_runs(band: Band, marks: Marks) -> List<Rect> {
+  claim if band.shift == 0 {
+    every run in result { is_all_content(marks, run) }
+  }
+
   runs_where([band.area], (x, y) => {
     // Marks compare each position with itself, so they only describe a band that stayed in place.
     if band.shift == 0 { marks[y][x] == :content } else { band.has_changed(x, y) }
   })
 }
 
-pub fn examine(band: Band, marks: Marks, options: Options) -> List<Finding> {
+pub fn examine(band: Band, marks: Marks, options: BandOptions) -> List<Finding> {
   claim every finding in result {
     finding.hides_no_change(band.before, band.after, band.tolerance, options.smoothing_strength)
   }
 
   claim every finding in result { finding.suits(band, options.search_radius) }
+  claim if band.shift == 0 {
+    every finding in result { not finding.is_real() or finding.has_content(marks) }
+  }
 
   changes = changed_runs(band, marks)
   groups = group_runs(changes, options.merge_gap)
@@ -60,6 +67,11 @@ pub fn examine(band: Band, marks: Marks, options: Options) -> List<Finding> {
   }
 
   rest = runs_where(changes, (x, y) => not moved.has(x, y))
+  prove every run in rest { run.height == 1 and run.width > 0 }
+  prove if band.shift == 0 {
+    every run in rest { is_all_content(marks, run) }
+  }
+
   for group in group_runs(rest, options.merge_gap) {
     findings.append(classify(band, group, options))
   }
@@ -68,10 +80,10 @@ pub fn examine(band: Band, marks: Marks, options: Options) -> List<Finding> {
 }
 
 // A block that only differs by smoothing, or in ignored areas, is left out.
-pub fn clean_moves(band: Band, groups: [Group], marks: Marks, options: Options) -> List<Move> {
+pub fn clean_moves(band: Band, groups: [Group], marks: Marks, options: BandOptions) -> List<Move> {
   claim every move in result { move.is_sound(band, options.search_radius) }
 
-  moves = if band.shift != 0 or options.ignore.is_empty() {
+  moves = if band.shift != 0 or not options.has_ignored_areas {
     find_clean_moves(band, groups, options.search_radius)
   } else {
     with_ignored = runs_where([band.area], (x, y) => marks[y][x] != :same)
@@ -101,13 +113,25 @@ fn search_nearby(band: Band, group: Group, radius: Size) -> (Move, Rect, Rect)? 
   (scroll, middle(scroll), middle(scroll))
 }
 
-fn is_all_soft(band: Band, runs: [Rect], options: Options) -> Bool {
+fn is_all_soft(band: Band, runs: [Rect], options: BandOptions) -> Bool {
   runs.all(run => run.all_pixels((x, y) => is_softened(band, x, y, options.smoothing_strength)))
 }
 
 // A real change takes its soft fringe with it. But in a group that's nearly all smoothing, such as
 // a paragraph with one new letter, the real changes get regions of their own.
-fn classify(band: Band, group: Group, options: Options) -> List<Finding> {
+fn classify(band: Band, group: Group, options: BandOptions) -> List<Finding> {
+  proved require every run in group.runs { run.height == 1 and run.width > 0 }
+  proved require group.runs.size > 0
+
+  claim if band.shift == 0 {
+    every finding in result {
+      not finding.is_real()
+        or (finding.parts.size > 0
+          and finding.parts[0].covers(finding.parts[0].x, finding.parts[0].y)
+          and is_in(group.runs, finding.parts[0].x, finding.parts[0].y))
+    }
+  }
+
   claim every finding in result {
     finding.hides_no_change(band.before, band.after, band.tolerance, options.smoothing_strength)
   }
@@ -126,6 +150,12 @@ fn classify(band: Band, group: Group, options: Options) -> List<Finding> {
 
 // Returns the pixels that are softened, and the rest.
 fn split_by_softness(band: Band, runs: [Rect], strength: Percent) -> (List<Rect>, List<Rect>) {
+  proved require every run in runs { run.height == 1 }
+
+  claim every run in result.1 {
+    run.width > 0 and run.height == 1 and is_in(runs, run.x, run.y)
+  }
+
   claim strength > 0 or result.0.is_empty()
   claim if band.shift == 0 {
     are_smoothed(result.0, band.before, band.after, band.tolerance, strength)

@@ -1,41 +1,98 @@
 // Proposes an explanation for each difference between two pictures.
 import ./alignment { Stretch, align_rows, are_in_reach }
+import ./band { Band }
+import ./classify { examine }
 import ./detours { straighten }
-import ./geometry { Offset, Rect }
+import ./geometry { Offset, Rect, is_in }
 import ./grid { Grid }
-import ./marks { Marks }
-import ./options { Options }
+import ./marks { Mark, Marks, are_faithful }
+import ./options { BandOptions, Options }
 import ./realign { realign }
 import ./regions { Finding, are_sound }
+import ./rules { has_pixel }
 import ./shifts { explain_shifted }
 import ./survey { Survey }
 import ./trades { traded_background }
 
 pub fn explain(before: Grid, after: Grid, marks: Marks, options: Options) -> List<Finding> {
+  proved require are_faithful(marks, before, after, options)
+
   claim are_sound(result, before, after, options)
+
+  // If everything is explained where it is, `max_row_shift` makes no difference. If it isn't, a
+  // real change is found with alignment off.
+  spec found = findings_in_place(before, after, marks, options.color_tolerance, options.for_band())
+  spec is_explained = is_explained_in_place(before, after, marks, found)
+  claim if is_explained {
+    result == strips(before, after, [Stretch.in_place(before, after)]) + found
+  }
+
+  claim if not is_explained and options.max_row_shift == 0 {
+    any finding in result { finding.is_real() and finding.has_content(marks) }
+  }
 
   var survey = Survey(before, after, marks, options)
   stretches = pair_rows(edit survey)
-  var findings = strips(before, after, stretches), backgrounds = List<Finding>()
-  for rows in stretches {
-    invariant are_sound(findings, before, after, options)
-    invariant are_sound(backgrounds, before, after, options)
+  between = strips(before, after, stretches)
+  within = within_stretches(stretches, edit survey)
+  prove if options.max_row_shift == 0 {
+    within == findings_in_place(before, after, marks, options.color_tolerance, options.for_band())
+  }
+
+  prove if options.max_row_shift == 0 {
+    every finding in within { not finding.is_real() or finding.has_content(marks) }
+  }
+
+  prove if options.max_row_shift == 0 {
+    every y, row in marks {
+      every mark in row {
+        if y >= min(before.height, after.height) and mark == :content {
+          any strip in between { strip.is_real() and strip.has_content(marks) }
+        }
+      }
+    }
+  }
+
+  between + within
+}
+
+fn within_stretches(stretches: [Stretch], edit survey: Survey) -> List<Finding> {
+  proved require are_in_reach(stretches, survey.options.max_row_shift)
+
+  claim are_sound(result, survey.before, survey.after, survey.options)
+  claim if has_only_top_rows(stretches) {
+    result == examine(survey.band(stretches[0]), survey.marks, survey.options.for_band())
+  }
+
+  var findings = List<Finding>(), backgrounds = List<Finding>()
+  for at, rows in stretches {
+    invariant if has_only_top_rows(stretches) {
+      backgrounds.is_empty()
+        and if at == 0 {
+          findings.is_empty()
+        } else {
+          findings == examine(survey.band(stretches[0]), survey.marks, survey.options.for_band())
+        }
+    }
+
+    invariant are_sound(findings, survey.before, survey.after, survey.options)
+    invariant are_sound(backgrounds, survey.before, survey.after, survey.options)
 
     if rows.height == 0 { continue }
     var within = survey.findings(rows)
     if rows.shift != 0 {
       band = survey.band(rows)
-      within = explain_shifted(band, within, marks)
+      within = explain_shifted(band, within, survey.marks)
       for finding in within {
-        invariant are_sound(backgrounds, before, after, options)
+        invariant are_sound(backgrounds, survey.before, survey.after, survey.options)
 
         if finding.kind == :moved {
-          backgrounds.append(traded_background(band, finding, options.search_radius))
+          backgrounds.append(traded_background(band, finding, survey.options.search_radius))
         }
       }
     }
 
-    prove are_sound(within, before, after, options)
+    prove are_sound(within, survey.before, survey.after, survey.options)
     findings.append(within)
   }
 
@@ -44,22 +101,52 @@ pub fn explain(before: Grid, after: Grid, marks: Marks, options: Options) -> Lis
   findings
 }
 
+spec fn has_only_top_rows(stretches: [Stretch]) -> Bool {
+  stretches.size > 0
+    and stretches[0].shift == 0
+    and every at, rows in stretches { (rows.height > 0) == (at == 0) }
+}
+
+// What's found with the pictures' tops laid together. Only claims call this.
+pub fn findings_in_place(
+  before: Grid,
+  after: Grid,
+  marks: Marks,
+  tolerance: u8,
+  options: BandOptions,
+) -> List<Finding> {
+  examine(Band(before, after, Stretch.in_place(before, after), tolerance), marks, options)
+}
+
+pub spec fn is_explained_in_place(
+  before: Grid,
+  after: Grid,
+  marks: [List<Mark>],
+  found: [Finding],
+) -> Bool {
+  (every finding in found { not finding.is_real() }) and every y, row in marks {
+    y < min(before.height, after.height) or not row.has(:content)
+  }
+}
+
 // Rows are only aligned if moves and smoothing can't explain every difference where it is.
 fn pair_rows(edit survey: Survey) -> List<Stretch> {
   claim are_in_reach(result, survey.options.max_row_shift)
-  claim if survey.options.max_row_shift == 0 {
-    1 <= result.size <= 2
-      and result[0]
-        == Stretch { top: 0, height: min(survey.before.height, survey.after.height), shift: 0 }
+  spec given = old survey
+  spec in_place = Stretch.in_place(given.before, given.after)
+  spec found = examine(given.band(in_place), given.marks, given.options.for_band())
+  claim if is_explained_in_place(survey.before, survey.after, survey.marks, found) {
+    result == [in_place]
+  } else {
+    survey.options.max_row_shift > 0
+      or result == [in_place, Stretch.at_end(survey.before, survey.after)]
   }
 
-  (old_height, new_height) = (survey.before.height, survey.after.height)
-  in_place = Stretch { top: 0, height: min(old_height, new_height), shift: 0 }
-  has_extra_rows = survey.marks[in_place.height..].any(row => row.has(:content))
-  if not has_extra_rows and survey.real_changes(in_place).is_empty() { return [in_place] }
-
+  rows = Stretch.in_place(survey.before, survey.after)
+  has_extra_rows = survey.marks[rows.height..].any(row => row.has(:content))
+  if not has_extra_rows and survey.real_changes(rows).is_empty() { return [rows] }
   if survey.options.max_row_shift == 0 {
-    return [in_place, Stretch { top: new_height, height: 0, shift: new_height - old_height }]
+    return [rows, Stretch.at_end(survey.before, survey.after)]
   }
 
   var stretches = align_rows(survey.before, survey.after, survey.marks, survey.options)
@@ -78,6 +165,16 @@ fn strips(before: Grid, after: Grid, stretches: [Stretch]) -> List<Finding> {
     every strip in result {
       strip.area.x >= min(before.width, after.width)
         or strip.area.y == stretches[0].top + stretches[0].height
+    }
+  }
+
+  claim if stretches == [Stretch.in_place(before, after), Stretch.at_end(before, after)] {
+    every y in stretches[0].height..max(before.height, after.height) {
+      every x in 0..max(before.width, after.width) {
+        if has_pixel(before, x, y) or has_pixel(after, x, y) {
+          any strip in result { is_in(strip.parts, x, y) }
+        }
+      }
     }
   }
 

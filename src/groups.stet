@@ -40,6 +40,10 @@ pub inline fn add_pixel(edit runs: List<Rect>, x: Int, y: Int) {
 // Two pixels share a group if at most `gap` columns and at most `gap` rows lie between them. The
 // groups come in the order of their first pixels.
 pub fn group_runs(runs: [Rect], gap: Size) -> List<Group> {
+  claim every group in result {
+    group.runs.size > 0 and every run in group.runs { runs.has(run) }
+  }
+
   claim every run in runs {
     any group in result { group.area.includes(run) }
   }

@@ -24,7 +24,7 @@ pub proof fn classes_are_empty_if_all_is_ignored(
   tally_is_zero_if_absent(marks, :content)
 }
 
-proof fn tally_is_zero_if_absent(marks: [List<Mark>], wanted: Mark) {
+pub proof fn tally_is_zero_if_absent(marks: [List<Mark>], wanted: Mark) {
   claim tally(marks, wanted) >= 0
   claim (tally(marks, wanted) == 0) == every row in marks {
     every mark in row { mark != wanted }

@@ -16,7 +16,7 @@ pub fn around_lone_banner(edit survey: Survey) -> List<Stretch>? {
   growth = survey.after.height - survey.before.height
   if growth == 0 or growth.abs() > survey.options.max_row_shift { return none }
 
-  in_place = Stretch { top: 0, height: min(survey.before.height, survey.after.height), shift: 0 }
+  in_place = Stretch.in_place(survey.before, survey.after)
   above = Stretch { ..in_place, height: explained_rows(in_place, survey) }
   taller = if growth > 0 { survey.after } else { survey.before }
   edges = [above.height, above.height + growth.abs()]

@@ -1,5 +1,6 @@
 // Which pixels differ, how many are in each class, and the verdict that follows. Nothing here is a
 // guess: the rest of the package only chooses a class for each pixel that this module marks.
+import ./geometry { Rect }
 import ./grid { Grid }
 import ./options { Allowance, Options }
 import ./rules { is_differing, is_ignored }
@@ -97,6 +98,16 @@ pub spec fn is_faithful_row(
   row.size == max(before.width, after.width) and every x, mark in row {
     (mark != :same) == is_differing(before, after, x, y, options.color_tolerance)
       and (mark == :masked) == (mark != :same and is_ignored(options.ignore, x, y))
+  }
+}
+
+pub spec fn is_content(marks: [List<Mark>], x: Int, y: Int) -> Bool {
+  0 <= y < marks.size and 0 <= x < marks[y].size and marks[y][x] == :content
+}
+
+pub spec fn is_all_content(marks: [List<Mark>], area: Rect) -> Bool {
+  every y in area.y..area.y + area.height {
+    every x in area.x..area.x + area.width { is_content(marks, x, y) }
   }
 }
 

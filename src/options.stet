@@ -35,3 +35,21 @@ pub data Options {
   // How far inserted or removed strips may have pushed a row. 0 turns alignment off.
   max_row_shift: Size = 1000,
 }
+
+// All that the searches within a band of rows may know. It has no `max_row_shift`, so they find the
+// same whether rows are aligned or not.
+pub data BandOptions {
+  merge_gap: Size,
+  smoothing_strength: Percent,
+  search_radius: Size,
+  has_ignored_areas: Bool,
+}
+
+pub fn Options.for_band(self) -> BandOptions {
+  BandOptions {
+    merge_gap: @merge_gap,
+    smoothing_strength: @smoothing_strength,
+    search_radius: @search_radius,
+    has_ignored_areas: not @ignore.is_empty(),
+  }
+}

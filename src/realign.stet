@@ -99,7 +99,7 @@ fn is_in_doubt(stretches: [Stretch], edit survey: Survey) -> Bool {
 // Rows that are just as they were show nothing.
 fn rows_to_search(stretches: [Stretch], edit survey: Survey) -> List<Stretch> {
   growth = survey.after.height - survey.before.height
-  in_place = Stretch { top: 0, height: min(survey.before.height, survey.after.height), shift: 0 }
+  in_place = Stretch.in_place(survey.before, survey.after)
   if growth != 0 {
     return [in_place, Stretch { ..in_place, top: max(growth, 0), shift: growth }]
   }

@@ -1,6 +1,6 @@
 // The classified rectangles of a report, and the findings that they come from.
 import ./band { Band }
-import ./geometry { Offset, Rect }
+import ./geometry { Offset, Rect, is_in }
 import ./grid { Grid }
 import ./marks { Mark }
 import ./options { Options }
@@ -140,4 +140,19 @@ pub spec fn Finding.suits(self, band: Band, radius: Int) -> Bool {
 
 pub spec fn Region.is_from(self, finding: Finding) -> Bool {
   @kind == finding.kind and @area == finding.area and @offset == finding.offset
+}
+
+// A real change is one that moves and smoothing don't explain.
+pub spec fn Finding.is_real(self) -> Bool { @kind.class is :content | :color }
+
+pub spec fn Finding.has_content(self, marks: [List<Mark>]) -> Bool {
+  any y, row in marks {
+    any x, mark in row { mark == :content and is_in(@parts, x, y) }
+  }
+}
+
+pub spec fn Finding.keeps_its_pixels(self, marks: [List<Mark>]) -> Bool {
+  not @is_real() or every y, row in marks {
+    every x, mark in row { mark is not (:moved | :smoothing) or not is_in(@parts, x, y) }
+  }
 }

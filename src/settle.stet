@@ -36,7 +36,28 @@ pub fn settle(edit marks: Marks, take findings: List<Finding>, merge_gap: Size) 
     }
   }
 
+  // No move or smoothing takes a pixel from a real change.
+  claim every finding in old findings { finding.keeps_its_pixels(marks) }
+
   findings.sort_by_int(finding => Int(finding.kind))
+  (regions, is_open) = share_out(edit marks, findings)
+  reported = unexplained(is_open, merge_gap) + worth_reporting(regions, findings, marks)
+  reported.sorted_by(region => (region.area.y, region.area.x))
+}
+
+// Returns a region for each finding, and the pixels that are still open.
+fn share_out(edit marks: Marks, findings: [Finding]) -> (List<Region>, List<List<Bool>>) {
+  proved require are_unsorted(marks)
+  proved require every at in 1..findings.size {
+    findings[at - 1].is_real() or not findings[at].is_real()
+  }
+
+  claim only_classes_changed(old marks, marks)
+  claim is_balanced(marks, result.1, result.0)
+    and are_all_owned(marks, result.1, result.0, findings)
+  claim every at, finding in findings { result.0[at].is_from(finding) }
+  claim every finding in findings { finding.keeps_its_pixels(marks) }
+
   var is_open = marks.map(row => row.map(mark => mark == :content))
   var regions = findings.map(each => Region {
     kind: each.kind,
@@ -47,22 +68,33 @@ pub fn settle(edit marks: Marks, take findings: List<Finding>, merge_gap: Size) 
 
   proof starts_balanced(marks, is_open, regions)
   for at, finding in findings {
-    invariant are_all_owned(marks, is_open, regions, findings)
     invariant is_balanced(marks, is_open, regions)
+    invariant are_all_owned(marks, is_open, regions, findings)
+    invariant every done in findings[..at] {
+      is_closed(done.parts, is_open) and done.keeps_its_pixels(marks)
+    }
+
+    invariant if at == 0 or findings[at - 1].is_real() {
+      every row in marks {
+        every mark in row { mark is not (:moved | :smoothing) }
+      }
+    }
 
     count_in(finding.parts, at, edit regions, edit marks, edit is_open)
   }
 
   for at, finding in findings {
-    invariant are_all_owned(marks, is_open, regions, findings)
     invariant is_balanced(marks, is_open, regions)
+    invariant are_all_owned(marks, is_open, regions, findings)
+    invariant every done in findings {
+      is_closed(done.parts, is_open) and done.keeps_its_pixels(marks)
+    }
 
     if finding.offset == Offset {} { continue }
     count_in([finding.area, finding.source()], at, edit regions, edit marks, edit is_open)
   }
 
-  reported = unexplained(is_open, merge_gap) + worth_reporting(regions, findings, marks)
-  reported.sorted_by(region => (region.area.y, region.area.x))
+  (regions, is_open)
 }
 
 // Gives the region `at` the pixels of some parts that are still open, and marks them.

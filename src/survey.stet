@@ -20,7 +20,8 @@ pub type Survey {
 }
   // What it remembers is never stale.
   claim every rows, findings in @known {
-    findings == examine(Band(@before, @after, rows, @options.color_tolerance), @marks, @options)
+    findings
+      == examine(Band(@before, @after, rows, @options.color_tolerance), @marks, @options.for_band())
   }
 
 pub fn Survey.new(before: Grid, after: Grid, marks: Marks, options: Options) -> Survey {
@@ -45,11 +46,11 @@ pub fn Survey.findings(edit self, rows: Stretch) -> List<Finding> {
     finding.hides_no_change(@before, @after, @options.color_tolerance, @options.smoothing_strength)
   }
 
-  claim result == examine(@band(rows), @marks, @options)
+  claim result == examine(@band(rows), @marks, @options.for_band())
   claim every finding in result { finding.suits(@band(rows), @options.search_radius) }
 
   if @known.get(rows) is some(findings) { return findings }
-  findings = examine(@band(rows), @marks, @options)
+  findings = examine(@band(rows), @marks, @options.for_band())
   @known[rows] = findings
   findings
 }
@@ -57,7 +58,12 @@ pub fn Survey.findings(edit self, rows: Stretch) -> List<Finding> {
 // The blocks that moved cleanly there. This is much quicker than all of the findings.
 pub fn Survey.clean_moves(self, rows: Stretch) -> List<Move> {
   band = @band(rows)
-  clean_moves(band, group_runs(changed_runs(band, @marks), @options.merge_gap), @marks, @options)
+  clean_moves(
+    band,
+    group_runs(changed_runs(band, @marks), @options.merge_gap),
+    @marks,
+    @options.for_band(),
+  )
 }
 
 // What moves and smoothing can't explain there.

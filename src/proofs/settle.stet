@@ -9,6 +9,12 @@ spec fn open_is_content(marks: [List<Mark>], is_open: [List<Bool>]) -> Bool {
   }
 }
 
+spec fn is_closed(parts: [Rect], is_open: [List<Bool>]) -> Bool {
+  every y, row in is_open {
+    every x, each in row { not each or not is_in(parts, x, y) }
+  }
+}
+
 // That many pixels have gone from content to a class.
 spec fn left_content(was: [List<Mark>], now: [List<Mark>], class: Mark, count: Int) -> Bool {
   every mark: Mark {

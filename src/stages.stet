@@ -1,0 +1,66 @@
+// The steps of a comparison: mark the differences, explain them, and share them out among regions.
+import ./explain { explain, findings_in_place, is_explained_in_place }
+import ./grid { Grid }
+import ./marks { Mark, Marks, are_faithful, are_unsorted, mark_differences }
+import ./options { Options }
+import ./regions { Finding, Region }
+import ./settle { settle }
+
+pub data Sorted { marks: Marks, regions: List<Region> }
+
+pub fn sort_differences(before: Grid, after: Grid, options: Options) -> Sorted {
+  marks = mark_differences(before, after, options)
+  if not marks.any(row => row.has(:content)) { return Sorted { marks, regions: [] } }
+  findings = explain(before, after, marks, options)
+  settled(marks, findings, options.merge_gap)
+}
+
+// A claim can compare two calls of this, as it can't for a function that edits its argument.
+fn settled(take marks: Marks, take findings: List<Finding>, merge_gap: Size) -> Sorted {
+  proved require are_unsorted(marks)
+
+  regions = settle(edit marks, findings, merge_gap)
+  Sorted { marks, regions }
+}
+
+pub spec fn has_no_real_change(marks: [List<Mark>]) -> Bool {
+  every row in marks {
+    every mark in row { mark is not (:content | :color) }
+  }
+}
+
+pub proof fn alignment_is_needless(before: Grid, after: Grid, off: Options, on: Options) {
+  require off == Options { ..on, max_row_shift: 0 }
+  require sort_differences(before, after, on) returns _
+  require sort_differences(before, after, off) returns _
+  require has_no_real_change(sort_differences(before, after, off).marks)
+
+  claim sort_differences(before, after, on) == sort_differences(before, after, off)
+
+  marks = mark_differences(before, after, off)
+  first_marks_are_unique(marks, mark_differences(before, after, on), before, after, on)
+  if marks.any(row => row.has(:content)) {
+    found = findings_in_place(before, after, marks, on.color_tolerance, on.for_band())
+    prove every finding in explain(before, after, marks, off) {
+      not finding.is_real() or not finding.has_content(marks)
+    }
+
+    prove is_explained_in_place(before, after, marks, found)
+    prove explain(before, after, marks, on) == explain(before, after, marks, off)
+  }
+}
+
+proof fn first_marks_are_unique(
+  a: [List<Mark>],
+  b: [List<Mark>],
+  before: Grid,
+  after: Grid,
+  options: Options,
+) {
+  require are_faithful(a, before, after, options) and are_unsorted(a)
+  require are_faithful(b, before, after, options) and are_unsorted(b)
+
+  claim a == b
+
+  prove every y, row in a { row == b[y] }
+}
