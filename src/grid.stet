@@ -61,11 +61,15 @@ pub fn Grid.filled_by(width: Int, height: Int, color_at: fn(Int, Int) -> Color) 
 
 // Reads pixels of four bytes each, row by row from the top, with no padding between rows.
 pub fn Grid.from_rgba(width: Int, height: Int, bytes: [u8]) -> Grid fails GridError {
+  claim never panics
+
   decode(width, height, bytes, 4)
 }
 
 // The same, for opaque pixels of three bytes each.
 pub fn Grid.from_rgb(width: Int, height: Int, bytes: [u8]) -> Grid fails GridError {
+  claim never panics
+
   decode(width, height, bytes, 3)
 }
 
@@ -95,6 +99,8 @@ pub fn Grid.bounds(self) -> Rect { Rect(0, 0, @width, @height) }
 
 // Paints the part of an area that's inside the grid.
 pub fn Grid.fill(edit self, area: Rect, color: Color) {
+  claim never panics
+
   inside = @bounds().overlap(area)
   for y in inside.y..inside.bottom() {
     for x in inside.x..inside.right() { @rows[y][x] = color }

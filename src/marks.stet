@@ -38,6 +38,7 @@ fn differs(before: Grid, after: Grid, x: Size, y: Size, tolerance: u8) -> Bool {
 
 // Marks each difference that isn't ignored as content, which it stays until something explains it.
 pub fn mark_differences(before: Grid, after: Grid, options: Options) -> Marks {
+  claim never panics
   claim are_faithful(result, before, after, options)
   claim are_unsorted(result)
 
