@@ -30,10 +30,13 @@ pub fn changed_runs(band: Band, marks: Marks) -> List<Rect> {
 
 pub fn examine(band: Band, marks: Marks, options: BandOptions) -> List<Finding> {
   claim every finding in result {
-    finding.hides_no_change(band.before, band.after, band.tolerance, options.smoothing_strength)
+    finding.suits(band, options.search_radius)
+      and finding.holds_its_parts()
+      and finding.hides_no_change(
+        band.before, band.after, band.tolerance, options.smoothing_strength,
+      )
   }
 
-  claim every finding in result { finding.suits(band, options.search_radius) }
   claim if band.shift == 0 {
     every finding in result { not finding.is_real() or finding.has_content(marks) }
   }
@@ -97,6 +100,7 @@ pub fn clean_moves(band: Band, groups: [Group], marks: Marks, options: BandOptio
 
 fn moved_finding(band: Band, move: Move, old_part: Rect, new_part: Rect) -> Finding {
   proved require band.shows_move(move.from, move.offset)
+
   claim matches_at(band.before, band.after, result.area, result.offset, band.tolerance)
 
   offset = Offset { dx: move.offset.dx, dy: move.offset.dy + band.shift }
@@ -106,6 +110,10 @@ fn moved_finding(band: Band, move: Move, old_part: Rect, new_part: Rect) -> Find
 
 // Returns a move that accounts for a group, and the area that it explains in each picture.
 fn search_nearby(band: Band, group: Group, radius: Size) -> (Move, Rect, Rect)? {
+  claim if result is some((move, old_part, new_part)) {
+    move.from.includes(old_part) and move.from.includes_shifted(new_part, move.offset.reversed())
+  }
+
   claim if result is some((move, _, _)) { move.is_sound(band, radius) }
 
   if find_move(band, group, radius) is some(move) { return (move, move.from, move.to()) }
@@ -120,23 +128,27 @@ fn is_all_soft(band: Band, runs: [Rect], options: BandOptions) -> Bool {
 // A real change takes its soft fringe with it. But in a group that's nearly all smoothing, such as
 // a paragraph with one new letter, the real changes get regions of their own.
 fn classify(band: Band, group: Group, options: BandOptions) -> List<Finding> {
-  proved require every run in group.runs { run.height == 1 and run.width > 0 }
   proved require group.runs.size > 0
-
-  claim if band.shift == 0 {
-    every finding in result {
-      not finding.is_real()
-        or (finding.parts.size > 0
-          and finding.parts[0].covers(finding.parts[0].x, finding.parts[0].y)
-          and is_in(group.runs, finding.parts[0].x, finding.parts[0].y))
-    }
+  proved require every run in group.runs {
+    run.height == 1 and run.width > 0 and group.area.includes(run)
   }
 
   claim every finding in result {
-    finding.hides_no_change(band.before, band.after, band.tolerance, options.smoothing_strength)
+    finding.suits(band, options.search_radius)
+      and finding.holds_its_parts()
+      and finding.hides_no_change(
+        band.before, band.after, band.tolerance, options.smoothing_strength,
+      )
   }
 
-  claim every finding in result { finding.suits(band, options.search_radius) }
+  // A real change starts at one of the group's pixels.
+  claim every finding in result {
+    if band.shift == 0 and finding.is_real() {
+      finding.parts.first() is some(part)
+        and part.covers(part.x, part.y)
+        and is_in(group.runs, part.x, part.y)
+    }
+  }
 
   (soft, hard) = split_by_softness(band, group.runs, options.smoothing_strength)
   if pixel_count(soft) <= pixel_count(hard) * soft_pixels_per_hard {
@@ -154,6 +166,10 @@ fn split_by_softness(band: Band, runs: [Rect], strength: Percent) -> (List<Rect>
 
   claim every run in result.1 {
     run.width > 0 and run.height == 1 and is_in(runs, run.x, run.y)
+  }
+
+  claim every part in result.0 + result.1 {
+    every x in part.x..part.x + part.width { is_in(runs, x, part.y) }
   }
 
   claim strength > 0 or result.0.is_empty()
@@ -180,11 +196,17 @@ fn split_by_softness(band: Band, runs: [Rect], strength: Percent) -> (List<Rect>
 }
 
 fn real_change(band: Band, take group: Group) -> Finding {
+  proved require every run in group.runs { group.area.includes(run) }
+
   kind: Kind = if is_recolored(band, group.runs) { :color } else { :content }
   finding_of(band, group, kind)
 }
 
 fn finding_of(band: Band, take group: Group, kind: Kind) -> Finding {
+  proved require every run in group.runs { group.area.includes(run) }
+
+  claim result.holds_its_parts()
+
   parts = band.positions(take group.runs)
   Finding { kind, area: group.area, offset: band.offset(), parts, is_notable: kind != :smoothing }
 }

@@ -157,6 +157,7 @@ fn pair_rows(edit survey: Survey) -> List<Stretch> {
 
 // The rows between the stretches, and the columns that only the wider picture has.
 fn strips(before: Grid, after: Grid, stretches: [Stretch]) -> List<Finding> {
+  claim every finding in result { finding.holds_its_parts() }
   claim every strip in result {
     strip.kind is :inserted | :removed and strip.offset == Offset {}
   }

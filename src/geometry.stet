@@ -69,13 +69,13 @@ pub fn Rect.encloses(self, other: Rect) -> Bool {
 }
 
 // The same as `encloses`, for claims.
-pub spec fn Rect.includes(self, other: Rect) -> Bool {
+pub spec fn Rect.includes(self, other: Rect) -> Bool { @includes_shifted(other, Offset {}) }
+
+pub spec fn Rect.includes_shifted(self, other: Rect, offset: Offset) -> Bool {
+  (x, y) = (other.x + offset.dx, other.y + offset.dy)
   other.width == 0
     or other.height == 0
-    or (@x <= other.x
-      and @y <= other.y
-      and other.x + other.width <= @x + @width
-      and other.y + other.height <= @y + @height)
+    or (@x <= x and @y <= y and x + other.width <= @x + @width and y + other.height <= @y + @height)
 }
 
 pub fn Rect.shifted(self, offset: Offset) -> Rect {

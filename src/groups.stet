@@ -7,6 +7,11 @@ import ./geometry { Rect, nowhere }
 // `area` is the smallest rectangle around the runs.
 pub data Group { area: Rect, runs: List<Rect> }
 
+// It has some of these runs and no others, and its area is around them.
+pub spec fn Group.is_made_of(self, runs: [Rect]) -> Bool {
+  @runs.size > 0 and every run in @runs { runs.has(run) and @area.includes(run) }
+}
+
 pub fn pixel_count(runs: [Rect]) -> Int { runs.sum(run => run.width) }
 
 // Returns the pixels of some areas that pass a test, as runs.
@@ -40,10 +45,8 @@ pub inline fn add_pixel(edit runs: List<Rect>, x: Int, y: Int) {
 // Two pixels share a group if at most `gap` columns and at most `gap` rows lie between them. The
 // groups come in the order of their first pixels.
 pub fn group_runs(runs: [Rect], gap: Size) -> List<Group> {
-  claim every group in result {
-    group.runs.size > 0 and every run in group.runs { runs.has(run) }
-  }
-
+  // No run is made up or lost.
+  claim every group in result { group.is_made_of(runs) }
   claim every run in runs {
     any group in result { group.area.includes(run) }
   }
@@ -65,12 +68,22 @@ pub fn group_runs(runs: [Rect], gap: Size) -> List<Group> {
 
   var groups = Map<Int, Group>()
   for i, run in runs {
-    edit group = groups.get_or_insert(sets.find(i), Group { area: nowhere, runs: [] })
-    group.area = group.area.hull(run)
-    group.runs.push(run)
+    invariant every _, group in groups { group.is_made_of(runs) }
+
+    groups.get_or_insert(sets.find(i), Group { area: nowhere, runs: [] }).add(run)
   }
 
   groups.values()
+}
+
+fn Group.add(edit self, run: Rect) {
+  claim @runs == old @runs + [run] and @area.includes(run) and @area.includes(old @area)
+  claim every each in @runs {
+    if (old @area).includes(each) { @area.includes(each) }
+  }
+
+  @area = @area.hull(run)
+  @runs.push(run)
 }
 
 // The runs of row `y` are `runs[first..end]`.

@@ -108,6 +108,7 @@ pub spec fn is_sound(
 pub spec fn are_sound(findings: [Finding], before: Grid, after: Grid, options: Options) -> Bool {
   every each in findings {
     is_sound(each.kind, each.area, each.offset, before, after, options)
+      and each.holds_its_parts()
       and each.hides_no_change(before, after, options.color_tolerance, options.smoothing_strength)
   }
 }
@@ -155,4 +156,11 @@ pub spec fn Finding.keeps_its_pixels(self, marks: [List<Mark>]) -> Bool {
   not @is_real() or every y, row in marks {
     every x, mark in row { mark is not (:moved | :smoothing) or not is_in(@parts, x, y) }
   }
+}
+
+// Each part is within its area, or within its source.
+pub spec fn Finding.holds_its_parts(self) -> Bool { are_in_either_place(@parts, @area, @offset) }
+
+pub spec fn are_in_either_place(parts: [Rect], area: Rect, offset: Offset) -> Bool {
+  every part in parts { area.includes(part) or area.includes_shifted(part, offset) }
 }

@@ -5,12 +5,14 @@ part proofs/settle
 import ./geometry { Offset, Rect, is_in }
 import ./groups { add_pixel, group_runs, pixel_count }
 import ./marks { Mark, Marks, are_unsorted, only_classes_changed, tally }
-import ./regions { Finding, Region, counted, is_in_pushed_region, is_in_region }
+import ./regions {
+  Finding, Region, are_in_either_place, counted, is_in_pushed_region, is_in_region,
+}
 
 // Gives each differing pixel that isn't masked to one region, and marks it with that one's class.
 // Returns the regions in reading order.
 pub fn settle(edit marks: Marks, take findings: List<Finding>, merge_gap: Size) -> List<Region> {
-  proved require are_unsorted(marks)
+  proved require are_unsorted(marks) and every finding in findings { finding.holds_its_parts() }
 
   claim only_classes_changed(old marks, marks)
   claim every class: Mark {
@@ -47,7 +49,7 @@ pub fn settle(edit marks: Marks, take findings: List<Finding>, merge_gap: Size) 
 
 // Returns a region for each finding, and the pixels that are still open.
 fn share_out(edit marks: Marks, findings: [Finding]) -> (List<Region>, List<List<Bool>>) {
-  proved require are_unsorted(marks)
+  proved require are_unsorted(marks) and every finding in findings { finding.holds_its_parts() }
   proved require every at in 1..findings.size {
     findings[at - 1].is_real() or not findings[at].is_real()
   }
@@ -105,13 +107,14 @@ fn count_in(
   edit marks: Marks,
   edit is_open: List<List<Bool>>,
 ) {
-  require parts.all(part => regions[at].area.encloses(part) or regions[at].source().encloses(part))
+  proved require 0 <= at < regions.size
+    and are_in_either_place(parts, regions[at].area, regions[at].offset)
   proved require is_balanced(marks, is_open, regions)
 
   claim is_balanced(marks, is_open, regions)
   claim only_classes_changed(old marks, marks)
   claim regions.size == (old regions).size and every i, was in old regions {
-    regions[i] == Region { ..was, pixel_count: regions[i].pixel_count }
+    regions[i] == if i == at { Region { ..was, pixel_count: regions[i].pixel_count } } else { was }
   }
 
   claim every i, was in old regions { regions[i].pixel_count >= was.pixel_count }

@@ -11,7 +11,8 @@ import ./rules { matches_at }
 pub fn explain_shifted(band: Band, take findings: List<Finding>, marks: Marks) -> List<Finding> {
   claim every finding in result {
     finding.offset != Offset {}
-      and ((old findings).has(finding) or (finding.kind == :moved and finding.suits(band, 0)))
+      and ((old findings).has(finding)
+        or (finding.kind == :moved and finding.suits(band, 0) and finding.parts.is_empty()))
   }
 
   // The blank pieces come last, so that they seldom have anything left to count.

@@ -17,7 +17,7 @@ pub fn sort_differences(before: Grid, after: Grid, options: Options) -> Sorted {
 
 // A claim can compare two calls of this, as it can't for a function that edits its argument.
 fn settled(take marks: Marks, take findings: List<Finding>, merge_gap: Size) -> Sorted {
-  proved require are_unsorted(marks)
+  proved require are_unsorted(marks) and every finding in findings { finding.holds_its_parts() }
 
   regions = settle(edit marks, findings, merge_gap)
   Sorted { marks, regions }

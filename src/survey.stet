@@ -42,6 +42,7 @@ pub fn Survey.is_unchanged(self, area: Rect, shift: Int) -> Bool {
 
 // What differs within some rows, once their shift is allowed for.
 pub fn Survey.findings(edit self, rows: Stretch) -> List<Finding> {
+  claim every finding in result { finding.holds_its_parts() }
   claim every finding in result {
     finding.hides_no_change(@before, @after, @options.color_tolerance, @options.smoothing_strength)
   }

@@ -8,6 +8,7 @@ import ./rules { goes_at_most }
 import ./search { Matcher, nearest_offset }
 
 pub fn traded_background(band: Band, block: Finding, radius: Size) -> List<Finding> {
+  claim every finding in result { finding.holds_its_parts() }
   claim every finding in result {
     finding.kind == :moved and finding.offset != Offset {} and finding.suits(band, radius)
   }
