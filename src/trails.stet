@@ -11,18 +11,22 @@ const noise_margin = 4
 
 // Whether a block that matches at an offset shows at both ends of its move.
 pub fn shows_at_both_ends(band: Band, from: Rect, offset: Offset, background: Color) -> Bool {
-  if band.tolerance == 0 { return true }
+  if band.tolerance == 0 or matches_exactly(band, from, offset) { return true }
 
   old_end = End { band, background, is_old: true, area: from, away: offset }
   new_end = End { ..old_end, is_old: false, area: from.shifted(offset), away: offset.reversed() }
   old_end.is_accounted_for() and new_end.is_accounted_for()
 }
 
+fn matches_exactly(band: Band, from: Rect, offset: Offset) -> Bool {
+  from.all_pixels((x, y) => band.old_color(x, y) == band.new_color(x + offset.dx, y + offset.dy))
+}
+
 // A block's area in one of the pictures, and the way to its area in the other.
 data End { band: Band, background: Color, is_old: Bool, area: Rect, away: Offset }
 
-// A stray is a differing pixel of ink that the other end doesn't make up for. Noise makes a few
-// strays, but it keeps more pixels than that from matching exactly.
+// A stray is a differing pixel of ink that the other end doesn't make up for. Only noise excuses
+// one. A few may be larger than the noise, if it keeps as many pixels from matching exactly.
 fn End.is_accounted_for(self) -> Bool {
   var shortfalls = List<Int>(), inexact = 0
   for y in @area.y..@area.bottom() {
@@ -37,9 +41,9 @@ fn End.is_accounted_for(self) -> Bool {
     }
   }
 
-  if shortfalls.size <= inexact { return true }
+  if shortfalls.is_empty() { return true }
   noise = noise_in(@band, @band.around(@area.hull(@area.shifted(@away)), noise_margin))
-  shortfalls.count(shortfall => shortfall > noise) <= inexact
+  noise > 0 and shortfalls.count(shortfall => shortfall > noise) <= inexact
 }
 
 // Follows a pixel of ink by steps of the offset, across whatever its shape has landed on. The other
