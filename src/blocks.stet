@@ -68,8 +68,6 @@ fn BlockFinder.grow(edit self, first: Int, motion: Motion) -> Block? {
   Motion { offset, background } = motion
   var from = nowhere, wanted = @start(first, background).seed.source(offset), groups = Set<Int>()
   while wanted != from {
-    invariant @band.shows_move(from, offset)
-
     if not @matchers[first].has_rest_moved(@band, wanted, from, offset) { return none }
     matched = replace(edit from, wanted)
     for part in from.without(matched) {

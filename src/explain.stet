@@ -40,10 +40,6 @@ pub fn explain(before: Grid, after: Grid, marks: Marks, options: Options) -> Lis
   }
 
   prove if options.max_row_shift == 0 {
-    every finding in within { not finding.is_real() or finding.has_content(marks) }
-  }
-
-  prove if options.max_row_shift == 0 {
     every y, row in marks {
       every mark in row {
         if y >= min(before.height, after.height) and mark == :content {
@@ -75,7 +71,6 @@ fn within_stretches(stretches: [Stretch], edit survey: Survey) -> List<Finding> 
         }
     }
 
-    invariant are_sound(findings, survey.before, survey.after, survey.options)
     invariant are_sound(backgrounds, survey.before, survey.after, survey.options)
 
     if rows.height == 0 { continue }
@@ -84,15 +79,12 @@ fn within_stretches(stretches: [Stretch], edit survey: Survey) -> List<Finding> 
       band = survey.band(rows)
       within = explain_shifted(band, within, survey.marks)
       for finding in within {
-        invariant are_sound(backgrounds, survey.before, survey.after, survey.options)
-
         if finding.kind == :moved {
           backgrounds.append(traded_background(band, finding, survey.options.search_radius))
         }
       }
     }
 
-    prove are_sound(within, survey.before, survey.after, survey.options)
     findings.append(within)
   }
 

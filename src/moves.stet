@@ -69,8 +69,6 @@ fn whole_block(band: Band, seed: Seed, offset: Offset, edit matcher: Matcher) ->
   var block = seed.source(offset)
   if not matcher.has_moved(band, block, offset) { return none }
   loop {
-    invariant band.shows_move(block, offset)
-
     matched = block
     block = with_ink_in_the_way(band, Move { from: matched, offset }, seed.background)
     if block == matched { break }

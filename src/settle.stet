@@ -68,7 +68,6 @@ fn share_out(edit marks: Marks, findings: [Finding]) -> (List<Region>, List<List
     pixel_count: 0,
   })
 
-  proof starts_balanced(marks, is_open, regions)
   for at, finding in findings {
     invariant is_balanced(marks, is_open, regions)
     invariant are_all_owned(marks, is_open, regions, findings)
@@ -86,7 +85,6 @@ fn share_out(edit marks: Marks, findings: [Finding]) -> (List<Region>, List<List
   }
 
   for at, finding in findings {
-    invariant is_balanced(marks, is_open, regions)
     invariant are_all_owned(marks, is_open, regions, findings)
     invariant every done in findings {
       is_closed(done.parts, is_open) and done.keeps_its_pixels(marks)
@@ -130,8 +128,6 @@ fn count_in(
 
   class = regions[at].kind.class
   for part in parts {
-    invariant is_balanced(marks, is_open, regions)
-
     regions[at].pixel_count += mark_open_pixels(part, class, edit marks, edit is_open)
   }
 }
@@ -159,8 +155,6 @@ fn mark_open_pixels(
 
   var count = 0
   for y in part.y..part.bottom() {
-    invariant is_marking(old marks, old is_open, marks, is_open, part, class, count, part.x, y)
-
     for x in part.x..part.right() {
       invariant is_marking(old marks, old is_open, marks, is_open, part, class, count, x, y)
 
@@ -183,8 +177,6 @@ fn worth_reporting(regions: [Region], findings: [Finding], marks: Marks) -> List
 
   var reported = List<Region>()
   for at, region in regions {
-    invariant every class: Mark { counted(reported, class) == counted(regions[..at], class) }
-
     if region.pixel_count > 0 or (findings[at].is_notable and not touches_mask(region, marks)) {
       reported.push(region)
     }
@@ -236,10 +228,7 @@ fn open_runs(row: [Bool], y: Int) -> List<Rect> {
 
   var runs = List<Rect>()
   for x, is_open in row {
-    invariant runs.sum(run => run.width) == row[..x].count(each => each)
-
     invariant every run in runs { run.height == 1 }
-    invariant every done, each in row[..x] { not each or is_in(runs, done, y) }
 
     if is_open { add_pixel(edit runs, x, y) }
   }

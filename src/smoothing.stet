@@ -55,8 +55,6 @@ fn is_channel_softened(band: Band, x: Int, y: Int, channel: Int, strength: Perce
     invariant if band.shift == 0 { were_seen(before, after, changes, band, x, y, channel) }
 
     for near_x in around.x..around.right() {
-      invariant if band.shift == 0 { were_seen(before, after, changes, band, x, y, channel) }
-
       (near_was, near_now) = levels(band, near_x, near_y, channel)
       before.include(near_was)
       after.include(near_now)

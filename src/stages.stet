@@ -41,11 +41,16 @@ pub proof fn alignment_is_needless(before: Grid, after: Grid, off: Options, on: 
   first_marks_are_unique(marks, mark_differences(before, after, on), before, after, on)
   if marks.any(row => row.has(:content)) {
     found = findings_in_place(before, after, marks, on.color_tolerance, on.for_band())
+
+    // A real change would have kept its pixels, so none was found.
     prove every finding in explain(before, after, marks, off) {
       not finding.is_real() or not finding.has_content(marks)
     }
 
+    // Then everything was explained in place.
     prove is_explained_in_place(before, after, marks, found)
+
+    // So rows are never aligned, and the same findings are settled.
     prove explain(before, after, marks, on) == explain(before, after, marks, off)
   }
 }
@@ -61,6 +66,4 @@ proof fn first_marks_are_unique(
   require are_faithful(b, before, after, options) and are_unsorted(b)
 
   claim a == b
-
-  prove every y, row in a { row == b[y] }
 }

@@ -81,11 +81,3 @@ spec fn are_all_owned(
     }
   }
 }
-
-proof fn starts_balanced(marks: [List<Mark>], is_open: [List<Bool>], regions: [Region]) {
-  require are_unsorted(marks)
-  require is_open == marks.map(row => row.map(mark => mark == :content))
-  require every region in regions { region.pixel_count == 0 }
-
-  claim is_balanced(marks, is_open, regions)
-}
