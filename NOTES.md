@@ -53,6 +53,8 @@
   half of its width.
 - A slip above or below a true strip is a move too, and the strip keeps its own height. But blank
   strips that push whole rows cleanly are each reported, if nothing changed near them.
+- If one banner as tall as the change in height explains all that moves and smoothing don't, it's
+  the only strip.
 - Pushed rows are reported as several moved rectangles if something among them also changed. That
   change has the rows' offset, and is counted both where it is and where it was.
 - A block that moves within pushed rows trades places with some background. That background is a

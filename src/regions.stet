@@ -126,8 +126,8 @@ pub spec fn Finding.hides_no_change(
       and (@offset != Offset {} or are_smoothed(@parts, before, after, tolerance, strength)))
 }
 
-// The same, for what was found within one band of rows. If those were pushed, a move may have
-// undone that.
+// Like `is_sound`, for what was found within one band of rows. If those were pushed, a move may
+// have undone that, and so have no offset.
 pub spec fn Finding.suits(self, band: Band, radius: Int) -> Bool {
   if @kind == :moved {
     (@offset != Offset {} or band.shift != 0)
@@ -146,12 +146,14 @@ pub spec fn Region.is_from(self, finding: Finding) -> Bool {
 // A real change is one that moves and smoothing don't explain.
 pub spec fn Finding.is_real(self) -> Bool { @kind.class is :content | :color }
 
+// One of its pixels is marked as content.
 pub spec fn Finding.has_content(self, marks: [List<Mark>]) -> Bool {
   any y, row in marks {
     any x, mark in row { mark == :content and is_in(@parts, x, y) }
   }
 }
 
+// If it's a real change, none of its pixels is marked as moved or smoothing.
 pub spec fn Finding.keeps_its_pixels(self, marks: [List<Mark>]) -> Bool {
   not @is_real() or every y, row in marks {
     every x, mark in row { mark is not (:moved | :smoothing) or not is_in(@parts, x, y) }
