@@ -49,18 +49,7 @@ fn is_channel_softened(band: Band, x: Int, y: Int, channel: Int, strength: Perce
   change = (now - was).abs()
   if change <= band.tolerance { return true }
 
-  var before = Span.at(was), after = Span.at(now), changes = Span.at(0)
-  around = band.area.overlap(Rect(x - 1, y - 1, 3, 3))
-  for near_y in around.y..around.bottom() {
-    invariant if band.shift == 0 { were_seen(before, after, changes, band, x, y, channel) }
-
-    for near_x in around.x..around.right() {
-      (near_was, near_now) = levels(band, near_x, near_y, channel)
-      before.include(near_was)
-      after.include(near_now)
-      changes.include(near_now - near_was)
-    }
-  }
+  (before, after) = spans_nearby(band, x, y, channel)
 
   // Both pictures need an edge here, and the pixel may only go part of the way across it.
   contrast = max(before.extent(), after.extent())
@@ -70,8 +59,70 @@ fn is_channel_softened(band: Band, x: Int, y: Int, channel: Int, strength: Perce
   // A thin stroke that's recolored gets this far too. But it takes on a level that the other
   // picture doesn't have nearby, and no neighbor makes up for that.
   is_blend = before.has(now) and after.has(was)
-  opposite_change = if now > was { -changes.low } else { changes.high }
-  is_blend or opposite_change * neighbor_count >= change
+  is_blend or is_made_up_for(band, x, y, channel, now - was)
+}
+
+// The levels of a pixel and its neighbors, in each picture.
+inline fn spans_nearby(band: Band, x: Int, y: Int, channel: Int) -> (Span, Span) {
+  claim if band.shift == 0 {
+    result.0.was_seen(band.before, x, y, channel) and result.1.was_seen(band.after, x, y, channel)
+  }
+
+  (was, now) = levels(band, x, y, channel)
+  var before = Span.at(was), after = Span.at(now)
+  around = band.area.overlap(Rect(x - 1, y - 1, 3, 3))
+  for near_y in around.y..around.bottom() {
+    invariant if band.shift == 0 {
+      before.was_seen(band.before, x, y, channel) and after.was_seen(band.after, x, y, channel)
+    }
+
+    for near_x in around.x..around.right() {
+      (near_was, near_now) = levels(band, near_x, near_y, channel)
+      before.include(near_was)
+      after.include(near_now)
+    }
+  }
+
+  (before, after)
+}
+
+// Whether a neighbor got the ink that a pixel lost, or lost what it got. It didn't if it only
+// changed along with all that's beyond it, which may be ignored, or within the tolerance.
+fn is_made_up_for(band: Band, x: Int, y: Int, channel: Int, change: Int) -> Bool {
+  claim if result and band.shift == 0 {
+    any other in -255..256 {
+      has_change_nearby(band.before, band.after, x, y, channel, other)
+        and makes_up_for(other, change)
+    }
+  }
+
+  around = band.area.overlap(Rect(x - 1, y - 1, 3, 3))
+  for near_y in around.y..around.bottom() {
+    for near_x in around.x..around.right() {
+      (was, now) = levels(band, near_x, near_y, channel)
+      if not makes_up_for(now - was, change) { continue }
+      beyond = surface_change(band, 2 * near_x - x, 2 * near_y - y, channel)
+      prove if band.shift == 0 {
+        has_change_nearby(band.before, band.after, x, y, channel, now - was)
+      }
+
+      if makes_up_for(now - was - beyond, change) { return true }
+    }
+  }
+
+  false
+}
+
+fn makes_up_for(other: Int, change: Int) -> Bool {
+  (if change > 0 { -other } else { other }) * neighbor_count >= change.abs()
+}
+
+// Returns a pixel's change if no edge nearby is strong enough to be its cause, and otherwise 0.
+fn surface_change(band: Band, x: Int, y: Int, channel: Int) -> Int {
+  if not band.area.has(x, y) { return 0 }
+  (was, now) = levels(band, x, y, channel)
+  (before, after) = spans_nearby(band, x, y, channel)
+  if (now - was).abs() > max(before.extent(), after.extent()) { now - was } else { 0 }
 }
 
 fn levels(band: Band, x: Int, y: Int, channel: Int) -> (Int, Int) {
@@ -82,24 +133,7 @@ fn levels(band: Band, x: Int, y: Int, channel: Int) -> (Int, Int) {
   (Int(band.old_color(x, y).channels()[channel]), Int(band.new_color(x, y).channels()[channel]))
 }
 
-// The ends of each span are found near a pixel.
-spec fn were_seen(
-  before: Span,
-  after: Span,
-  changes: Span,
-  band: Band,
-  x: Int,
-  y: Int,
-  channel: Int,
-) -> Bool {
-  before.was_seen(band.before, x, y, channel)
-    and after.was_seen(band.after, x, y, channel)
-    and -255 <= changes.low <= 0 <= changes.high <= 255
-    and (changes.low == 0 or has_change_nearby(band.before, band.after, x, y, channel, changes.low))
-    and (changes.high == 0
-      or has_change_nearby(band.before, band.after, x, y, channel, changes.high))
-}
-
+// Both of its ends are found near a pixel.
 spec fn Span.was_seen(self, picture: Grid, x: Int, y: Int, channel: Int) -> Bool {
   0 <= @low <= @high <= 255
     and has_level_nearby(picture, x, y, channel, @low)
