@@ -1,7 +1,7 @@
 // A thin line in a new color looks much like smoothing, and mustn't pass as that.
 import random { Rng }
 import shotjudge { Color, Grid, Options, Rect, compare }
-import ./drawing { black, found, gray, white }
+import ./drawing { black, found, gray, red, white }
 import ./lettering { label, sum_38, sum_38_nudged }
 
 const field = Rect(10, 10, 60, 20)
@@ -51,4 +51,14 @@ test "new smoothing passes with any tolerance, and wherever an ignored area cuts
   ignored = Rect(rng.below(50), rng.below(18), rng.below(30), rng.below(12))
   options = Options { color_tolerance: u8(rng.below(40)), ignore: [ignored] }
   expect compare(label(sum_38), label(sum_38_nudged), options).verdict == :passed
+}
+
+test "a white field on a dark page has changed color if its gray outline turns red" {
+  report = compare(outlined(gray(20), gray(128), white), outlined(gray(20), red, white))
+  expect found(report) == [(:color, field.grown(1))] and report.verdict == :failed
+}
+
+test "a pink ring that appears around a black box is content" {
+  report = compare(outlined(white, white, black), outlined(white, Color(255, 110, 110), black))
+  expect found(report) == [(:content, field.grown(1))]
 }
