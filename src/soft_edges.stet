@@ -2,7 +2,7 @@
 // none of the code that it judges. "Nearby" is the pixel and its eight neighbors.
 import ./geometry { Rect }
 import ./grid { Grid }
-import ./rules { has_pixel }
+import ./rules { has_pixel, pixels_match }
 
 pub spec fn are_smoothed(
   areas: [Rect],
@@ -20,7 +20,8 @@ pub spec fn are_smoothed(
   }
 }
 
-// In each channel that exceeds the tolerance, an edge that both pictures have is blended anew.
+// In each channel that exceeds the tolerance, an edge that both pictures have is blended anew. On
+// a line, which has no colored fringes, no tint comes from nowhere.
 pub spec fn is_smoothed(
   before: Grid,
   after: Grid,
@@ -31,9 +32,30 @@ pub spec fn is_smoothed(
 ) -> Bool {
   opaque
 
-  every channel in 0..4 {
+  are_channels_blended = every channel in 0..4 {
     change_at(before, after, x, y, channel).abs() <= tolerance
       or is_blended_anew(before, after, x, y, channel, strength)
+  }
+
+  are_tints_blended = every tint in 4..7 {
+    change_at(before, after, x, y, tint).abs() <= tolerance + 8
+      or has_source_nearby(before, after, x, y, tint)
+  }
+
+  is_line = has_line_through(before, x, y, tolerance) or has_line_through(after, x, y, tolerance)
+  are_channels_blended and (are_tints_blended or not is_line)
+}
+
+// The pixel matches the 2 on its left and on its right, or the 24 above it and below it.
+pub spec fn has_line_through(picture: Grid, x: Int, y: Int, tolerance: Int) -> Bool {
+  is_one_color(picture, x, y, 2, 0, tolerance) or is_one_color(picture, x, y, 0, 24, tolerance)
+}
+
+pub spec fn is_one_color(picture: Grid, x: Int, y: Int, across: Int, down: Int, tolerance: Int) -> Bool {
+  every far_y in y - down..y + down + 1 {
+    every far_x in x - across..x + across + 1 {
+      pixels_match(picture, x, y, picture, far_x, far_y, tolerance)
+    }
   }
 }
 
@@ -54,8 +76,13 @@ pub spec fn is_blended_anew(
   is_edge_kept = is_share_of_edge(change.abs(), 3 * strength, before, x, y, channel)
     and is_share_of_edge(change.abs(), 3 * strength, after, x, y, channel)
 
-  // Each picture's level is a blend of the other's levels nearby, or else a neighbor has changed
-  // the opposite way by at least an eighth as much.
+  is_slight and is_edge_kept and has_source_nearby(before, after, x, y, channel)
+}
+
+// Each picture's level is a blend of the other's levels nearby, or else a neighbor has changed the
+// opposite way by at least an eighth as much.
+pub spec fn has_source_nearby(before: Grid, after: Grid, x: Int, y: Int, channel: Int) -> Bool {
+  change = change_at(before, after, x, y, channel)
   is_blend = is_between_levels(level(after, x, y, channel), before, x, y, channel)
     and is_between_levels(level(before, x, y, channel), after, x, y, channel)
   is_made_up_for = any other in -255..256 {
@@ -63,7 +90,7 @@ pub spec fn is_blended_anew(
       and if change > 0 { -8 * other >= change } else { 8 * other >= -change }
   }
 
-  is_slight and is_edge_kept and (is_blend or is_made_up_for)
+  is_blend or is_made_up_for
 }
 
 pub spec fn is_share_of_edge(
@@ -117,16 +144,21 @@ pub spec fn change_at(before: Grid, after: Grid, x: Int, y: Int, channel: Int) -
   level(after, x, y, channel) - level(before, x, y, channel)
 }
 
-// The channels are numbered red, green, blue and alpha.
+// The channels are numbered red, green, blue and alpha. Then come three tints, each of which is
+// half of the difference between two of the first three.
 pub spec fn level(picture: Grid, x: Int, y: Int, channel: Int) -> Int {
   claim 0 <= result <= 255
 
   if not has_pixel(picture, x, y) { return 0 }
   color = picture.rows[y][x]
+  (red, green, blue) = (Int(color.red), Int(color.green), Int(color.blue))
   match channel {
-    0 => color.red
-    1 => color.green
-    2 => color.blue
-    else => color.alpha
+    0 => red
+    1 => green
+    2 => blue
+    3 => color.alpha
+    4 => (255 + red - green) / 2
+    5 => (255 + green - blue) / 2
+    else => (255 + blue - red) / 2
   }
 }
