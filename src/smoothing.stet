@@ -1,14 +1,15 @@
 // Recognizes a pixel that differs only because an edge was smoothed in another way.
 //
-// Each channel is judged alone, since text for LCD screens is smoothed a channel at a time.
+// Each channel is judged alone, since text for LCD screens is smoothed a channel at a time. That
+// only tints the sides of letters, so on a line, the tints are judged as well.
 import ./band { Band }
 import ./geometry { Rect }
-import ./grid { Grid }
+import ./grid { Color, Grid }
 import ./options { Percent }
 import ./rules { has_pixel }
 import ./soft_edges {
-  change_at, has_change_nearby, has_level_nearby, is_blended_anew, is_share_of_edge, is_smoothed,
-  level,
+  change_at, has_change_nearby, has_level_nearby, is_blended_anew, is_one_color, has_line_through,
+  has_source_nearby, is_share_of_edge, is_smoothed, level,
 }
 
 // A thin line that's spread over two pixels keeps half of its contrast. An edge that keeps less
@@ -17,6 +18,13 @@ const max_fading = 3
 
 // Ink that leaves a pixel goes to its neighbors, so one of the eight gets at least an eighth.
 const neighbor_count = 8
+
+// How far a line has to run each way. Upright, it has to be longer than a letter's stem.
+const line_reach_across = 2
+const line_reach_down = 24
+
+// Nearly gray colors have so little contrast in a tint that rounding would pass for a change.
+const tint_slack = 8
 
 // The lowest and highest of some values.
 data Span { low: Int, high: Int }
@@ -36,7 +44,43 @@ pub fn is_softened(band: Band, x: Int, y: Int, strength: Percent) -> Bool {
     is_smoothed(band.before, band.after, x, y, band.tolerance, strength)
   }
 
-  strength > 0 and [0, 1, 2, 3].all(channel => is_channel_softened(band, x, y, channel, strength))
+  strength > 0
+    and [0, 1, 2, 3].all(channel => is_channel_softened(band, x, y, channel, strength))
+    and (not is_on_line(band, x, y) or [4, 5, 6].all(tint => is_tint_kept(band, x, y, tint)))
+}
+
+fn is_tint_kept(band: Band, x: Int, y: Int, tint: Int) -> Bool {
+  claim if result and band.shift == 0 {
+    change_at(band.before, band.after, x, y, tint).abs() <= Int(band.tolerance) + tint_slack
+      or has_source_nearby(band.before, band.after, x, y, tint)
+  }
+
+  (was, now) = levels(band, x, y, tint)
+  if (now - was).abs() <= Int(band.tolerance) + tint_slack { return true }
+
+  (before, after) = spans_nearby(band, x, y, tint)
+  (before.has(now) and after.has(was)) or is_made_up_for(band, x, y, tint, now - was)
+}
+
+fn is_on_line(band: Band, x: Int, y: Int) -> Bool {
+  claim if has_line_through(band.before, x, y - band.shift, band.tolerance) { result }
+  claim if has_line_through(band.after, x, y, band.tolerance) { result }
+
+  is_even(band.before, x, y - band.shift, line_reach_across, 0, band.tolerance)
+    or is_even(band.before, x, y - band.shift, 0, line_reach_down, band.tolerance)
+    or is_even(band.after, x, y, line_reach_across, 0, band.tolerance)
+    or is_even(band.after, x, y, 0, line_reach_down, band.tolerance)
+}
+
+// Whether a pixel matches all those within some columns and rows of it.
+fn is_even(picture: Grid, x: Int, y: Int, across: Size, down: Size, tolerance: u8) -> Bool {
+  claim if is_one_color(picture, x, y, across, down, tolerance) { result }
+
+  area = Rect(x - across, y - down, 2 * across + 1, 2 * down + 1)
+  area.all_pixels((far_x, far_y) => {
+    picture.bounds().has(far_x, far_y)
+      and picture.rows[y][x].distance(picture.rows[far_y][far_x]) <= tolerance
+  })
 }
 
 fn is_channel_softened(band: Band, x: Int, y: Int, channel: Int, strength: Percent) -> Bool {
@@ -130,8 +174,20 @@ fn levels(band: Band, x: Int, y: Int, channel: Int) -> (Int, Int) {
   claim result.0 == level(band.before, x, y - band.shift, channel)
   claim result.1 == level(band.after, x, y, channel)
 
-  (Int(band.old_color(x, y).channels()[channel]), Int(band.new_color(x, y).channels()[channel]))
+  (level_of(band.old_color(x, y), channel), level_of(band.new_color(x, y), channel))
 }
+
+// The three tints are numbered after the four channels.
+fn level_of(color: Color, channel: Int) -> Int {
+  match channel {
+    4 => tint_between(color.red, color.green)
+    5 => tint_between(color.green, color.blue)
+    6 => tint_between(color.blue, color.red)
+    else => color.channels()[channel]
+  }
+}
+
+fn tint_between(one: Int, other: Int) -> Int { (255 + one - other) / 2 }
 
 // Both of its ends are found near a pixel.
 spec fn Span.was_seen(self, picture: Grid, x: Int, y: Int, channel: Int) -> Bool {

@@ -51,7 +51,14 @@ pub spec fn has_line_through(picture: Grid, x: Int, y: Int, tolerance: Int) -> B
   is_one_color(picture, x, y, 2, 0, tolerance) or is_one_color(picture, x, y, 0, 24, tolerance)
 }
 
-pub spec fn is_one_color(picture: Grid, x: Int, y: Int, across: Int, down: Int, tolerance: Int) -> Bool {
+pub spec fn is_one_color(
+  picture: Grid,
+  x: Int,
+  y: Int,
+  across: Int,
+  down: Int,
+  tolerance: Int,
+) -> Bool {
   every far_y in y - down..y + down + 1 {
     every far_x in x - across..x + across + 1 {
       pixels_match(picture, x, y, picture, far_x, far_y, tolerance)
