@@ -30,6 +30,18 @@ test "nor if a block beside it has truly moved by that offset" {
   }
 }
 
+test "nor if one pixel nearby got a little lighter, and another a little darker" {
+  (kept, gained) = (Rect(19, 28, 14, 12), Rect(30, 10, 13, 10))
+  before = page(60, 60, [(kept, pale), (Rect(16, 8, 2, 1), gray(100))])
+  var after = copy before
+  after.fill(gained, faint)
+  after.fill(Rect(16, 8, 1, 1), gray(98))
+  after.fill(Rect(17, 8, 1, 1), gray(102))
+  for report in [compare(before, after, tolerant), compare(after, before, tolerant)] {
+    expect found(report) == [(:color, gained)]
+  }
+}
+
 fn fading_bar(length: Size) -> Grid {
   Grid.filled_by(60, 20, (x, y) => {
     if Rect(5, 5, length, 6).has(x, y) { gray(u8(255 - 4 * (x - 5))) } else { white }
