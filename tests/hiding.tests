@@ -96,6 +96,33 @@ test "if a picture only got darker, or only lighter, moves don't explain it" (se
   }
 }
 
+test "a few specks of noise don't let moves explain a larger box that appeared" (seed: u64) {
+  var rng = random.new(seed)
+  tolerance = rng.between(2, 20)
+  (paper, ink) = (128, rng.between(tolerance + 1, 2 * tolerance))
+  gained = Rect(rng.below(28), rng.below(8), rng.between(7, 12), rng.between(7, 12))
+  var before = Grid.filled(40, 40, gray(u8(paper)))
+  before.fill(
+    Rect(rng.below(28), rng.between(20, 28), 12, 12),
+    gray(u8(paper - rng.between(1, tolerance))),
+  )
+
+  var after = copy before
+  after.fill(gained, gray(u8(paper - ink)))
+  for _ in 0..rng.between(2, 12) {
+    (x, y) = (rng.below(40), rng.below(40))
+    after.fill(
+      Rect(x, y, 1, 1),
+      gray(u8(before.rows[y][x].red + rng.between(-tolerance, tolerance))),
+    )
+  }
+
+  options = Options { ..any_options(tolerance, edit rng), ignore: [] }
+  for counts in [compare(before, after, options).counts, compare(after, before, options).counts] {
+    expect counts.content + counts.color > 0
+  }
+}
+
 // The colors are far apart, so those of the picture without its noise can be counted exactly. An
 // ignored pixel is counted too, if a move is said to start or end there.
 test "if moves explain all that isn't ignored, they gained and lost no pixel" (seed: u64) {
