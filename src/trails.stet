@@ -25,8 +25,8 @@ fn matches_exactly(band: Band, from: Rect, offset: Offset) -> Bool {
 // A block's area in one of the pictures, and the way to its area in the other.
 data End { band: Band, background: Color, is_old: Bool, area: Rect, away: Offset }
 
-// A stray is a differing pixel of ink that the other end doesn't make up for. Only noise excuses
-// one. A few may be larger than the noise, if it keeps as many pixels from matching exactly.
+// A stray is a differing pixel of ink that the other end doesn't make up for. It takes a pixel of
+// noise to excuse each. A few more may be left, if noise keeps as many from matching exactly.
 fn End.is_accounted_for(self) -> Bool {
   var shortfalls = List<Int>(), inexact = 0
   for y in @area.y..@area.bottom() {
@@ -43,7 +43,8 @@ fn End.is_accounted_for(self) -> Bool {
 
   if shortfalls.is_empty() { return true }
   noise = noise_in(@band, @band.around(@area.hull(@area.shifted(@away)), noise_margin))
-  noise > 0 and shortfalls.count(shortfall => shortfall > noise) <= inexact
+  excused = min(shortfalls.count(shortfall => shortfall <= noise.spread), noise.pixel_count)
+  noise.spread > 0 and shortfalls.size - excused <= inexact
 }
 
 // Follows a pixel of ink by steps of the offset, across whatever its shape has landed on. The other
@@ -68,13 +69,16 @@ fn End.other_ink(self, x: Int, y: Int) -> Int {
   @background.distance(if @is_old { @band.new_color(x, y) } else { @band.old_color(x, y) })
 }
 
-// How far apart the changes in an area's matching pixels are. Noise goes both ways, so there's none
-// if they only got lighter, or only darker.
-fn noise_in(band: Band, area: Rect) -> Int {
-  var lowest = 0, highest = 0
+// How many pixels changed within the tolerance, and how far apart their changes are. Noise goes
+// both ways, so it has no spread if they only got lighter, or only darker.
+data Noise { pixel_count: Int, spread: Int }
+
+fn noise_in(band: Band, area: Rect) -> Noise {
+  var lowest = 0, highest = 0, pixel_count = 0
   for y in area.y..area.bottom() {
     for x in area.x..area.right() {
-      if band.has_changed(x, y) { continue }
+      if band.has_changed(x, y) or band.old_color(x, y) == band.new_color(x, y) { continue }
+      pixel_count += 1
       for channel, was in band.old_color(x, y).channels() {
         change = Int(band.new_color(x, y).channels()[channel]) - Int(was)
         (lowest, highest) = (min(lowest, change), max(highest, change))
@@ -82,5 +86,5 @@ fn noise_in(band: Band, area: Rect) -> Int {
     }
   }
 
-  if lowest < 0 < highest { highest - lowest } else { 0 }
+  Noise { pixel_count, spread: if lowest < 0 < highest { highest - lowest } else { 0 } }
 }
