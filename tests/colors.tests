@@ -53,3 +53,10 @@ test "a tinted texture is a color change, and another texture is content" {
   darker = Grid.from_rgba(12, 12, before.to_rgba().map(level => level / 2))
   expect kinds(compare(before, darker)) == [:color] and kinds(compare(before, other)) == [:content]
 }
+
+test "a box that appears on a diagonal gradient is content" {
+  before = Grid.filled_by(64, 32, (x, y) => gray(u8(100 + x + y)))
+  var after = copy before
+  after.fill(face, red)
+  expect kinds(compare(before, after)) == [:content] and kinds(compare(after, before)) == [:content]
+}
