@@ -1,3 +1,4 @@
+import random
 import shotjudge { Color, Grid, Options, Rect, compare }
 import ./drawing { black, blue, found, gray, kinds, page, red, speckle, white }
 import ./lettering { label, sum_38, sum_88, write }
@@ -59,4 +60,21 @@ test "a box that appears on a diagonal gradient is content" {
   var after = copy before
   after.fill(face, red)
   expect kinds(compare(before, after)) == [:content] and kinds(compare(after, before)) == [:content]
+}
+
+test "on any gradient, a new box is content, and a recolored one is a color change" (seed: u64) {
+  var rng = random.new(seed)
+  most = [8, 12, 32][rng.below(3)]
+  (across, down) = (rng.between(-most, most), rng.between(-most, most))
+  bare =
+    Grid.filled_by(30, 30, (x, y) => gray(u8((1024 + (x - 15) * across + (y - 15) * down) / 8)))
+  box = Rect(rng.between(-3, 20), rng.between(-3, 20), rng.between(4, 20), rng.between(4, 20))
+  var with_red = copy bare, with_blue = copy bare
+  with_red.fill(box, red)
+  with_blue.fill(box, blue)
+
+  options = Options { color_tolerance: u8(rng.below(4) * rng.below(2)) }
+  expect kinds(compare(bare, with_red, options)) == [:content]
+  expect kinds(compare(with_red, bare, options)) == [:content]
+  expect kinds(compare(with_red, with_blue, options)) == [:color]
 }
