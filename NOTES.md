@@ -34,6 +34,7 @@
 - Channels are compared as they're given, even in a pixel that's fully transparent.
 - A shape that appears or vanishes is a color change if its edges are within about twice the
   tolerance.
+- A shape that was within one level of its background has appeared, if it now stands out.
 - A move has to match in ignored areas too.
 - A block that both moved and changed isn't called moved, but its pieces are if they're further than
   the merge gap from the change.

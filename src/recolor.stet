@@ -9,6 +9,9 @@ const sides = [(-1, 0), (1, 0), (0, -1), (0, 1)]
 // an edge of its own if it's more than a sixteenth of the group's strongest.
 const faint_share = 16
 
+// A shadow that gets darker is steeper too. A shape's edge has to outdo a gradient by more.
+const clear_step = 16
+
 // The steps between neighboring pixels in one picture.
 data Edges {
   strongest: Int = 0,
@@ -55,7 +58,44 @@ pub fn is_recolored(band: Band, runs: [Rect]) -> Bool {
 
   // Two unrelated textures both have edges everywhere, but about half of them run the other way.
   is_scrambled = min(kept, reversed) * 4 > steps
-  before.are_matched(band.tolerance) and after.are_matched(band.tolerance) and not is_scrambled
+  before.are_matched(band.tolerance)
+    and after.are_matched(band.tolerance)
+    and not is_scrambled
+    and not stands_on_gradient(band, runs)
 }
+
+// A gradient has a step between any two pixels, so it would match any shape's outline. This says
+// whether most of the outline is only a gradient in one picture, and stands out in the other.
+fn stands_on_gradient(band: Band, runs: [Rect]) -> Bool {
+  var outline = 0, on_gradient = 0
+  for run in runs {
+    for x in run.x..run.right() {
+      for (dx, dy) in sides {
+        if not band.area.has(x + 2 * dx, run.y + 2 * dy) or band.has_changed(x + dx, run.y + dy) {
+          continue
+        }
+
+        was = Slope.of(at => band.old_color(x + at * dx, run.y + at * dy))
+        now = Slope.of(at => band.new_color(x + at * dx, run.y + at * dy))
+        (weak, strong) = if was.step < now.step { (was, now) } else { (now, was) }
+        outline += 1
+        stands_out = strong.step > 2 * (weak.step + band.tolerance) + clear_step
+        if weak.is_even() and stands_out { on_gradient += 1 }
+      }
+    }
+  }
+
+  on_gradient * 2 > outline
+}
+
+// The two steps between three pixels in a line.
+data Slope { step: Int, next: Int }
+
+fn Slope.of(color_at: fn(Int) -> Color) -> Slope {
+  Slope { step: color_at(0).distance(color_at(1)), next: color_at(1).distance(color_at(2)) }
+}
+
+// A gradient's steps only differ by rounding.
+fn Slope.is_even(self) -> Bool { (@step - @next).abs() <= 1 }
 
 fn is_lighter(a: Color, b: Color) -> Bool { a.brightness() > b.brightness() }
