@@ -78,3 +78,17 @@ test "on any gradient, a new box is content, and a recolored one is a color chan
   expect kinds(compare(with_red, bare, options)) == [:content]
   expect kinds(compare(with_red, with_blue, options)) == [:color]
 }
+
+// A texture in one channel of a gray picture. No two neighbors are equal, even at half its depth.
+fn channel_texture(channel: Int, seed: u64, depth: Int = 2) -> Grid {
+  var rng = random.new(seed)
+  Grid.filled_by(24, 24, (x, y) => {
+    var levels: [u8; 4] = [128, 128, 128, 255]
+    levels[channel] = u8((2 * rng.below(64) + (x + y) % 2) * depth)
+    Color(levels[0], levels[1], levels[2], levels[3])
+  })
+}
+
+test "an alpha mask that's replaced by another is content" {
+  expect kinds(compare(channel_texture(3, 1), channel_texture(3, 2))) == [:content]
+}
