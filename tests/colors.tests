@@ -92,3 +92,12 @@ fn channel_texture(channel: Int, seed: u64, depth: Int = 2) -> Grid {
 test "an alpha mask that's replaced by another is content" {
   expect kinds(compare(channel_texture(3, 1), channel_texture(3, 2))) == [:content]
 }
+
+test "in any one channel, another texture is content, and a fainter one is a color change" (
+  seed: u64,
+) {
+  channel = each(0..4)
+  before = channel_texture(channel, seed)
+  expect kinds(compare(before, channel_texture(channel, seed +% 1))) == [:content]
+  expect kinds(compare(before, channel_texture(channel, seed, depth: 1))) == [:color]
+}
