@@ -98,4 +98,5 @@ fn Slope.of(color_at: fn(Int) -> Color) -> Slope {
 // A gradient's steps only differ by rounding.
 fn Slope.is_even(self) -> Bool { (@step - @next).abs() <= 1 }
 
-fn is_lighter(a: Color, b: Color) -> Bool { a.brightness() > b.brightness() }
+// Alpha breaks a tie, since a mask or a shadow is drawn in nothing else.
+fn is_lighter(a: Color, b: Color) -> Bool { (a.brightness(), b.alpha) > (b.brightness(), a.alpha) }
