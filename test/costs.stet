@@ -1,0 +1,58 @@
+// A tolerance or a merge gap mustn't make a comparison many times slower. Times are only compared
+// with each other, so this holds on a slow machine too.
+import shotjudge { Color, Grid, Options, Rect, compare, unlimited }
+import ./judging { white }
+
+const max_slowdown = 10
+
+data TooSlow { name: Text }
+
+type Paper = plain | gradient
+type Change = specks | nudged_box | hatching
+
+fn picture(width: Int, height: Int, paper: Paper, change: Change, is_after: Bool) -> Grid {
+  Grid.filled_by(width, height, (x, y) => {
+    is_ink = match change {
+      :specks => is_after and x % 20 == 3 and y % 20 < 4
+      :hatching => is_after and (x + y) % 4 == 0
+      :nudged_box => Rect(width / 2 + 3 * Int(is_after), height - 60, 8, 40).has(x, y)
+    }
+
+    level = u8(y * 255 / height)
+    if is_ink {
+      Color(220, 30, 30)
+    } else if paper == :plain {
+      white
+    } else {
+      Color(level, level, level)
+    }
+  })
+}
+
+fn time_of(before: Grid, after: Grid, options: Options) -> Duration {
+  start = Clock.monotonic()
+  if compare(before, after, options).verdict == :passed { panic("each pair has a real change") }
+  Clock.monotonic() - start
+}
+
+// It gets three tries, since other work on the machine can slow any one of them.
+fn check(width: Int, height: Int, paper: Paper, change: Change, options: Options) {
+  name = "{width}x{height}, {paper}, {change}, tolerance {options.color_tolerance}, gap {options.merge_gap}"
+  before = picture(width, height, paper, change, false)
+  after = picture(width, height, paper, change, true)
+  unaligned = Options { ..options, max_row_shift: 0 }
+  for _ in 0..3 {
+    usual = time_of(before, after, Options { max_row_shift: 0 })
+    taken = time_of(before, after, unaligned)
+    Console.print("{name}: {taken.ms()} ms, against {usual.ms()} ms")
+    if taken <= usual * max_slowdown { return }
+  }
+
+  fail TooSlow { name }
+}
+
+fn main() {
+  check(1920, 1080, :gradient, :nudged_box, Options { color_tolerance: 1 })
+  check(480, 540, :gradient, :specks, Options { color_tolerance: 1 })
+  check(40, 8000, :plain, :hatching, Options { merge_gap: unlimited })
+}
