@@ -52,7 +52,20 @@ fn check(width: Int, height: Int, paper: Paper, change: Change, options: Options
 }
 
 fn main() {
-  check(1920, 1080, :gradient, :nudged_box, Options { color_tolerance: 1 })
-  check(480, 540, :gradient, :specks, Options { color_tolerance: 1 })
-  check(40, 8000, :plain, :hatching, Options { merge_gap: unlimited })
+  choices = [
+    Options { color_tolerance: 1 },
+    Options { color_tolerance: 8 },
+    Options { merge_gap: 0 },
+    Options { merge_gap: unlimited },
+  ]
+
+  for (width, height) in [(1920, 1080), (480, 540), (40, 8000)] {
+    for paper in Paper.all {
+      for change in Change.all {
+        // The other changes cover the page, so they'd make this a long wait.
+        if width > 1000 and change != :nudged_box { continue }
+        for options in choices { check(width, height, paper, change, options) }
+      }
+    }
+  }
 }
