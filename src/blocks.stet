@@ -7,7 +7,7 @@ import ./band { Band }
 import ./geometry { Offset, Rect, nowhere }
 import ./grid { Color }
 import ./groups { Group, GroupIndex }
-import ./moves { Move, with_ink_around, with_ink_in_the_way }
+import ./moves { Move, is_hopeless, with_ink_around, with_ink_in_the_way }
 import ./search { Matcher }
 import ./starts { Start }
 import ./trails { shows_at_both_ends }
@@ -81,6 +81,7 @@ fn BlockFinder.grow(edit self, first: Int, motion: Motion) -> Block? {
     }
 
     move = Move { from, offset }
+    if is_hopeless(@band, move, matched, background) { return none }
     wanted = wanted.hull(with_ink_in_the_way(@band, move, background))
     wanted = wanted.hull(with_ink_around(@band, move, matched, background))
   }

@@ -12,6 +12,9 @@ import ./rules { goes_at_most }
 import ./search { Matcher, nearest_offset }
 import ./trails { shows_at_both_ends }
 
+// A block of fewer pixels is quicker to grow than to look ahead of.
+const pixels_worth_a_look = 4096
+
 // A block that was at `from`, and is now `offset` further on.
 pub data Move { from: Rect, offset: Offset }
 
@@ -73,11 +76,45 @@ fn whole_block(band: Band, seed: Seed, offset: Offset, edit matcher: Matcher) ->
     block = with_ink_in_the_way(band, Move { from: matched, offset }, seed.background)
     if block == matched { break }
     if not matcher.has_rest_moved(band, block, matched, offset) { return none }
+    if is_hopeless(band, Move { from: block, offset }, matched, seed.background) { return none }
   }
 
   move = Move { from: block, offset }
   if not stands_free(band, move, seed.background) { return none }
   if shows_at_both_ends(band, block, offset, seed.background) { move } else { none }
+}
+
+// From any pixel of a move, steps of its offset come to background that it covered, and steps back
+// to some that it uncovered. On a gradient they seldom do, and the block would be grown across the
+// picture before it failed. So two of its corners are tried each time that its size doubles.
+pub fn is_hopeless(band: Band, move: Move, grown_from: Rect, background: Color) -> Bool {
+  if doublings(move.from) == doublings(grown_from) { return false }
+
+  Move { from, offset } = move
+  not [(from.x, from.y), (from.right() - 1, from.bottom() - 1)].all(corner => {
+    leads_to(band, corner, offset, (x, y) => band.are_alike(band.old_color(x, y), background))
+      and leads_to(
+        band,
+        (corner.0 + offset.dx, corner.1 + offset.dy),
+        offset.reversed(),
+        (x, y) => { band.are_alike(band.new_color(x, y), background) },
+      )
+  })
+}
+
+fn doublings(area: Rect) -> Int {
+  64 - u64(area.width * area.height / pixels_worth_a_look).leading_zeros()
+}
+
+// Whether steps from a pixel come to a wanted one before the band ends.
+fn leads_to(band: Band, start: (Int, Int), step: Offset, is_wanted: fn(Int, Int) -> Bool) -> Bool {
+  var x = start.0, y = start.1
+  while band.area.has(x, y) {
+    if is_wanted(x, y) { return true }
+    (x, y) = (x + step.dx, y + step.dy)
+  }
+
+  false
 }
 
 // Returns a move's source, grown over the ink that it covers or uncovers.
