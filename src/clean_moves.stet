@@ -6,12 +6,12 @@
 import graph { UnionFind }
 import ./band { Band }
 import ./blocks { Block, BlockFinder, Motion }
-import ./geometry { Offset, nowhere }
+import ./geometry { Offset, Rect, nowhere }
 import ./grid { Color }
 import ./groups { Group, pixel_count }
 import ./moves { Move }
 import ./rules { goes_at_most }
-import ./starts { backgrounds, is_amid_noise, likely_offsets }
+import ./starts { Start, Strength, backgrounds, is_amid_noise, likely_offsets }
 
 // With a tolerance, a background is partly a guess. After a wrong one, the true background passes
 // for ink, and is slow to grow at every offset. So a guess is dropped after this many failures.
@@ -23,9 +23,9 @@ pub fn find_clean_moves(band: Band, groups: [Group], radius: Size) -> List<Move>
 
   is_explained = List.filled(groups.size, false)
   var search = Search { band, groups, radius, finder: BlockFinder(band, groups), is_explained }
-  for at, group in groups {
+  for at in 0..groups.size {
     if search.is_explained[at] { continue }
-    for background in backgrounds(band, group) { search.try_offsets(at, background) }
+    search.try_backgrounds(at)
   }
 
   choose(take search.blocks, groups.map(group => pixel_count(group.runs)))
@@ -46,12 +46,32 @@ spec fn are_sound(blocks: [Block], band: Band, radius: Int) -> Bool {
   every block in blocks { block.move.is_sound(band, radius) }
 }
 
-fn Search.try_offsets(edit self, group: Int, background: Color) {
+// On a gradient there are many guesses. Most leave the same ink, which fits at the same offsets.
+fn Search.try_backgrounds(edit self, group: Int) {
+  proved require are_sound(@blocks, @finder.band, @radius)
+  claim are_sound(@blocks, @finder.band, @radius)
+
+  var misfits = Set<(Rect, Rect, Strength)>()
+  for background in backgrounds(@band, @groups[group]) {
+    start = Start(@band, @groups[group], background)
+    ink = (start.seed.old_ink, start.seed.new_ink, start.strength)
+    if misfits.has(ink) { continue }
+    offsets = @fitting_offsets(group, start)
+    if offsets.is_empty() { misfits.add(ink) }
+    @try_offsets(group, background, offsets)
+  }
+}
+
+fn Search.try_offsets(edit self, group: Int, background: Color, offsets: [Offset]) {
+  proved require every offset in offsets {
+    offset != Offset {} and goes_at_most(offset, @radius, @radius)
+  }
+
   proved require are_sound(@blocks, @finder.band, @radius)
   claim are_sound(@blocks, @finder.band, @radius)
 
   var reached = Set<Int>(), best = List<Int>(), failures = 0
-  for offset in @fitting_offsets(group, background) {
+  for offset in offsets {
     motion = Motion { offset, background }
     block = @finder.new_block(group, motion) else {
       failures += 1
@@ -77,14 +97,13 @@ fn Search.try_offsets(edit self, group: Int, background: Color) {
 }
 
 // From the shortest up. Faint ink gets none if it's amid noise, which it would match anywhere.
-fn Search.fitting_offsets(edit self, group: Int, background: Color) -> List<Offset> {
+fn Search.fitting_offsets(edit self, group: Int, start: Start) -> List<Offset> {
   claim every offset in result {
     offset != Offset {} and goes_at_most(offset, @radius, @radius)
   }
 
-  start = @finder.start(group, background)
   if start.strength != :clear and is_amid_noise(@band, @groups[group], @radius) { return [] }
-  var offsets = likely_offsets(@band, @groups[group], background, @radius)
+  var offsets = likely_offsets(@band, @groups[group], start.seed.background, @radius)
   offsets.retain(offset => offset != Offset {} and @finder.fits(group, start, offset))
   offsets.sorted_by(offset => offset.length())
 }
