@@ -53,19 +53,7 @@ pub fn group_runs(runs: [Rect], gap: Size) -> List<Group> {
 
   claim result.sum(group => group.runs.sum(run => run.width)) == runs.sum(run => run.width)
 
-  var sets = UnionFind.new()
-  lines = split_into_lines(runs)
-  for at, line in lines {
-    for i in line.first + 1..line.end {
-      if are_near(runs[i - 1], runs[i], gap) { _ = sets.union(i - 1, i) }
-    }
-
-    for above in reverse lines[..at] {
-      if line.y - above.y > gap + 1 { break }
-      join_lines(edit sets, runs, above, line, gap)
-    }
-  }
-
+  var sets = link_runs(runs, gap)
   var groups = Map<Int, Group>()
   for i, run in runs {
     invariant every _, group in groups { group.is_made_of(runs) }
@@ -86,31 +74,31 @@ fn Group.add(edit self, run: Rect) {
   @runs.push(run)
 }
 
-// The runs of row `y` are `runs[first..end]`.
-data Line { y: Int, first: Int, end: Int }
+// Only the lowest run so far in each column is looked at. Any above it that's near enough has been
+// linked to it already. So the work for a row depends on its width, and not on the gap.
+fn link_runs(runs: [Rect], gap: Size) -> UnionFind {
+  bounds = Rect.around(runs)
+  var sets = UnionFind.new(), lowest: List<Int?> = List.filled(bounds.width, none), end = 0
+  for i, run in runs {
+    left = run.x - bounds.x
+    joins_last = i > 0 and runs[i - 1].y == run.y and run.x <= runs[i - 1].right() + gap
+    if joins_last { _ = sets.union(i - 1, i) }
 
-fn split_into_lines(runs: [Rect]) -> List<Line> {
-  var lines = List<Line>(), first = 0
-  for row in runs.chunks_by(run => run.y) {
-    lines.push(Line { y: row[0].y, first, end: first + row.size })
-    first += row.size
+    // A run that joins the last one carries on from where that one's search ended.
+    start = if joins_last { end } else { max(left - gap - 1, 0) }
+    end = min(left + run.width + gap + 1, bounds.width)
+    var linked = i
+    for column in start..end {
+      other = lowest[column] else continue
+      if other == linked or run.y - runs[other].y > gap + 1 { continue }
+      _ = sets.union(other, i)
+      linked = other
+    }
+
+    lowest[left..left + run.width].fill(i)
   }
 
-  lines
-}
-
-// Walks along two rows together. If a run that's left behind is near a later run of the other row,
-// so is that row's current run, so no link is lost.
-fn join_lines(edit sets: UnionFind, runs: [Rect], above: Line, below: Line, gap: Size) {
-  var i = above.first, j = below.first
-  while i < above.end and j < below.end {
-    if are_near(runs[i], runs[j], gap) { _ = sets.union(i, j) }
-    if runs[i].right() < runs[j].right() { i += 1 } else { j += 1 }
-  }
-}
-
-fn are_near(a: Rect, b: Rect, gap: Size) -> Bool {
-  a.x <= b.right() + gap and b.x <= a.right() + gap
+  sets
 }
 
 // Finds groups by where their pixels are. Each row has its runs from left to right.
