@@ -5,6 +5,9 @@ import ./judging { white }
 
 const max_slowdown = 10
 
+// Shorter times are mostly noise.
+const least_measured = 20ms
+
 data TooSlow { name: Text }
 
 type Paper = plain | gradient
@@ -14,7 +17,7 @@ fn picture(width: Int, height: Int, paper: Paper, change: Change, is_after: Bool
   Grid.filled_by(width, height, (x, y) => {
     is_ink = match change {
       :specks => is_after and x % 20 == 3 and y % 20 < 4
-      :hatching => is_after and (x + y) % 4 == 0
+      :hatching => is_after and (x + y) % 2 == 0
       :nudged_box => Rect(width / 2 + 3 * Int(is_after), height - 60, 8, 40).has(x, y)
     }
 
@@ -45,7 +48,7 @@ fn check(width: Int, height: Int, paper: Paper, change: Change, options: Options
     usual = time_of(before, after, Options { max_row_shift: 0 })
     taken = time_of(before, after, unaligned)
     Console.print("{name}: {taken.ms()} ms, against {usual.ms()} ms")
-    if taken <= usual * max_slowdown { return }
+    if taken <= max(usual, least_measured) * max_slowdown { return }
   }
 
   fail TooSlow { name }
