@@ -13,16 +13,6 @@ import ./src/regions as sorting
 import ./src/rules
 import ./src/soft_edges { is_smoothed }
 import ./src/stages { Sorted, sort_differences }
-import ./src/band
-import ./src/alignment
-
-pub type BandOptions = choices.BandOptions
-
-pub type Stretch = alignment.Stretch
-
-pub type Band = band.Band
-
-pub type Finding = sorting.Finding
 
 pub type Allowance = choices.Allowance
 pub type Color = grid.Color

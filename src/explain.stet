@@ -21,7 +21,8 @@ pub fn explain(before: Grid, after: Grid, marks: Marks, options: Options) -> Lis
 
   // If everything is explained where it is, `max_row_shift` makes no difference. If it isn't, a
   // real change is found with alignment off.
-  spec found = findings_in_place(before, after, marks, options.color_tolerance, options.for_band())
+  spec found =
+    findings_in_place(before, after, marks, options.color_tolerance, BandOptions.of(options))
   spec is_explained = is_explained_in_place(before, after, marks, found)
   claim if is_explained {
     result == strips(before, after, [Stretch.in_place(before, after)]) + found
@@ -36,7 +37,8 @@ pub fn explain(before: Grid, after: Grid, marks: Marks, options: Options) -> Lis
   between = strips(before, after, stretches)
   within = within_stretches(stretches, edit survey)
   prove if options.max_row_shift == 0 {
-    within == findings_in_place(before, after, marks, options.color_tolerance, options.for_band())
+    within
+      == findings_in_place(before, after, marks, options.color_tolerance, BandOptions.of(options))
   }
 
   prove if options.max_row_shift == 0 {
@@ -57,7 +59,7 @@ fn within_stretches(stretches: [Stretch], edit survey: Survey) -> List<Finding> 
 
   claim are_sound(result, survey.before, survey.after, survey.options)
   claim if has_only_top_rows(stretches) {
-    result == examine(survey.band(stretches[0]), survey.marks, survey.options.for_band())
+    result == examine(survey.band(stretches[0]), survey.marks, BandOptions.of(survey.options))
   }
 
   var findings = List<Finding>(), backgrounds = List<Finding>()
@@ -67,7 +69,8 @@ fn within_stretches(stretches: [Stretch], edit survey: Survey) -> List<Finding> 
         and if at == 0 {
           findings.is_empty()
         } else {
-          findings == examine(survey.band(stretches[0]), survey.marks, survey.options.for_band())
+          findings
+            == examine(survey.band(stretches[0]), survey.marks, BandOptions.of(survey.options))
         }
     }
 
@@ -126,7 +129,7 @@ fn pair_rows(edit survey: Survey) -> List<Stretch> {
   claim are_in_reach(result, survey.options.max_row_shift)
   spec given = old survey
   spec in_place = Stretch.in_place(given.before, given.after)
-  spec found = examine(given.band(in_place), given.marks, given.options.for_band())
+  spec found = examine(given.band(in_place), given.marks, BandOptions.of(given.options))
   claim if is_explained_in_place(survey.before, survey.after, survey.marks, found) {
     result == [in_place]
   } else {

@@ -45,11 +45,11 @@ pub data BandOptions {
   has_ignored_areas: Bool,
 }
 
-pub fn Options.for_band(self) -> BandOptions {
+pub fn BandOptions.of(options: Options) -> BandOptions {
   BandOptions {
-    merge_gap: @merge_gap,
-    smoothing_strength: @smoothing_strength,
-    search_radius: @search_radius,
-    has_ignored_areas: not @ignore.is_empty(),
+    merge_gap: options.merge_gap,
+    smoothing_strength: options.smoothing_strength,
+    search_radius: options.search_radius,
+    has_ignored_areas: not options.ignore.is_empty(),
   }
 }

@@ -139,8 +139,8 @@ pub spec fn Finding.suits(self, band: Band, radius: Int) -> Bool {
   }
 }
 
-pub spec fn Region.is_from(self, finding: Finding) -> Bool {
-  @kind == finding.kind and @area == finding.area and @offset == finding.offset
+pub spec fn Finding.gives(self, region: Region) -> Bool {
+  @kind == region.kind and @area == region.area and @offset == region.offset
 }
 
 // A real change is one that moves and smoothing don't explain.

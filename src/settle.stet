@@ -21,7 +21,7 @@ pub fn settle(edit marks: Marks, take findings: List<Finding>, merge_gap: Size) 
 
   claim every region in result {
     (region.kind == :content and region.offset == Offset {})
-      or any finding in old findings { region.is_from(finding) }
+      or any finding in old findings { finding.gives(region) }
   }
 
   claim every y, row in marks {
@@ -57,7 +57,7 @@ fn share_out(edit marks: Marks, findings: [Finding]) -> (List<Region>, List<List
   claim only_classes_changed(old marks, marks)
   claim is_balanced(marks, result.1, result.0)
     and are_all_owned(marks, result.1, result.0, findings)
-  claim every at, finding in findings { result.0[at].is_from(finding) }
+  claim every at, finding in findings { finding.gives(result.0[at]) }
   claim every finding in findings { finding.keeps_its_pixels(marks) }
 
   var is_open = marks.map(row => row.map(mark => mark == :content))

@@ -2,7 +2,7 @@
 import ./explain { explain, findings_in_place, is_explained_in_place }
 import ./grid { Grid }
 import ./marks { Mark, Marks, are_faithful, are_unsorted, mark_differences }
-import ./options { Options }
+import ./options { BandOptions, Options }
 import ./regions { Finding, Region }
 import ./settle { settle }
 
@@ -40,7 +40,7 @@ pub proof fn alignment_is_needless(before: Grid, after: Grid, off: Options, on: 
   marks = mark_differences(before, after, off)
   first_marks_are_unique(marks, mark_differences(before, after, on), before, after, on)
   if marks.any(row => row.has(:content)) {
-    found = findings_in_place(before, after, marks, on.color_tolerance, on.for_band())
+    found = findings_in_place(before, after, marks, on.color_tolerance, BandOptions.of(on))
 
     // A real change would have kept its pixels, so none was found.
     prove every finding in explain(before, after, marks, off) {

@@ -8,7 +8,7 @@ import ./grid { Grid }
 import ./groups { group_runs }
 import ./marks { Marks }
 import ./moves { Move }
-import ./options { Options }
+import ./options { BandOptions, Options }
 import ./regions { Finding }
 
 pub type Survey {
@@ -20,8 +20,11 @@ pub type Survey {
 }
   // What it remembers is never stale.
   claim every rows, findings in @known {
-    findings
-      == examine(Band(@before, @after, rows, @options.color_tolerance), @marks, @options.for_band())
+    findings == examine(
+      Band(@before, @after, rows, @options.color_tolerance),
+      @marks,
+      BandOptions.of(@options),
+    )
   }
 
 pub fn Survey.new(before: Grid, after: Grid, marks: Marks, options: Options) -> Survey {
@@ -47,11 +50,11 @@ pub fn Survey.findings(edit self, rows: Stretch) -> List<Finding> {
     finding.hides_no_change(@before, @after, @options.color_tolerance, @options.smoothing_strength)
   }
 
-  claim result == examine(@band(rows), @marks, @options.for_band())
+  claim result == examine(@band(rows), @marks, BandOptions.of(@options))
   claim every finding in result { finding.suits(@band(rows), @options.search_radius) }
 
   if @known.get(rows) is some(findings) { return findings }
-  findings = examine(@band(rows), @marks, @options.for_band())
+  findings = examine(@band(rows), @marks, BandOptions.of(@options))
   @known[rows] = findings
   findings
 }
@@ -63,7 +66,7 @@ pub fn Survey.clean_moves(self, rows: Stretch) -> List<Move> {
     band,
     group_runs(changed_runs(band, @marks), @options.merge_gap),
     @marks,
-    @options.for_band(),
+    BandOptions.of(@options),
   )
 }
 
