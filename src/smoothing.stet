@@ -84,6 +84,7 @@ fn is_even(picture: Grid, x: Int, y: Int, across: Size, down: Size, tolerance: u
 }
 
 fn is_channel_softened(band: Band, x: Int, y: Int, channel: Int, strength: Percent) -> Bool {
+  claim has_pixel(band.before, x, y - band.shift) and has_pixel(band.after, x, y)
   claim if result and band.shift == 0 {
     change_at(band.before, band.after, x, y, channel).abs() <= band.tolerance
       or is_blended_anew(band.before, band.after, x, y, channel, strength)

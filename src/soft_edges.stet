@@ -43,7 +43,10 @@ pub spec fn is_smoothed(
   }
 
   is_line = has_line_through(before, x, y, tolerance) or has_line_through(after, x, y, tolerance)
-  are_channels_blended and (are_tints_blended or not is_line)
+  has_pixel(before, x, y)
+    and has_pixel(after, x, y)
+    and are_channels_blended
+    and (are_tints_blended or not is_line)
 }
 
 // The pixel matches the 2 on its left and on its right, or the 24 above it and below it.
