@@ -98,6 +98,13 @@ test "every differing pixel is accounted for, and every move matches" (seed: u64
   expect_true_moves(Raw(before), Raw(after), options.color_tolerance, report)
 }
 
+test "regions come from top to bottom, and then from left to right" (seed: u64) {
+  var rng = random.new(seed)
+  (before, after) = scene(edit rng)
+  regions = compare(before, after, any_options(edit rng)).regions
+  expect regions.map(region => (region.area.y, region.area.x)).is_sorted()
+}
+
 test "a region counts only pixels where it is or where it was" (seed: u64) {
   var rng = random.new(seed)
   (before, after) = scene(edit rng)
