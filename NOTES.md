@@ -9,6 +9,13 @@
   first, rule 6 or rule 9? For now it's rule 6. Ink has only moved if the place that it came from
   lost as much, to within the tolerance and any noise nearby. A difference whose colors both pass
   for the background is only moved as part of a block that has other ink.
+- Smoothing is judged a pixel at a time, and any amount of it passes by default. So an l can turn
+  into an I, and a thin border between dark and light can change its shade, and both pass. Should
+  the default be stricter? That would fail more text that's only drawn anew. For now it isn't.
+- If a page gets new colors and loses a faint card too, is that content? For now it's all color,
+  since faint steps also come and go in shadows and soft edges. For the same reason in reverse, text
+  that turns very pale may be content with a tolerance. Mending either would make the other worse.
+- Should two fully transparent pixels match, whatever their hidden colors? For now they differ.
 
 ## Rules that must always hold
 1. Every differing pixel is either masked or counted in exactly one class.
@@ -31,7 +38,6 @@
 - Pixels differ position by position, before rows are aligned. Alignment only decides their class.
 - An ignored area stays where the caller put it, even if a strip has pushed the content under it.
 - By default, only smoothing passes.
-- Channels are compared as they're given, even in a pixel that's fully transparent.
 - A shape that appears or vanishes is a color change if its edges are within about twice the
   tolerance.
 - A shape that was within one level of its background has appeared, if it now stands out.
