@@ -69,6 +69,7 @@ fn share_out(edit marks: Marks, findings: [Finding]) -> (List<Region>, List<List
   })
 
   for at, finding in findings {
+    // Each pixel of a class is either still open, or counted by one region.
     invariant is_balanced(marks, is_open, regions)
     invariant are_all_owned(marks, is_open, regions, findings)
     invariant every done in findings[..at] {
