@@ -14,7 +14,7 @@
   the default be stricter? That would fail more text that's only drawn anew. For now it isn't.
 - If a page gets new colors and loses a faint card too, is that content? For now it's all color,
   since faint steps also come and go in shadows and soft edges. For the same reason in reverse, text
-  that turns very pale may be content with a tolerance. Mending either would make the other worse.
+  that turns very pale may be content with a tolerance. Mending either may make the other worse.
 - Should two fully transparent pixels match, whatever their hidden colors? For now they differ.
 
 ## Rules that must always hold
