@@ -1,7 +1,9 @@
 // Rules about two comparisons. This file is only here for their proofs.
 import ./shotjudge { Grid, Options, compare }
+import ./src/grid { as_shown }
 import ./src/lemmas { tally_is_zero_if_absent }
-import ./src/rules { differing_count, differing_in_row }
+import ./src/markup { hidden_colors_are_not_drawn }
+import ./src/rules { differ_only_where_hidden, differing_count, differing_in_row }
 import ./src/stages { alignment_is_needless }
 
 // The other options may differ too, since the count doesn't depend on them.
@@ -18,7 +20,12 @@ pub proof fn more_tolerance_never_counts_more(
     second.counts.differing <= first.counts.differing
   }
 
-  count_never_rises(before, after, strict.color_tolerance, lenient.color_tolerance)
+  count_never_rises(
+    as_shown(before),
+    as_shown(after),
+    strict.color_tolerance,
+    lenient.color_tolerance,
+  )
 }
 
 proof fn count_never_rises(before: Grid, after: Grid, low: Int, high: Int) {
@@ -44,6 +51,31 @@ pub proof fn needless_alignment_changes_nothing(before: Grid, after: Grid, optio
       and compare(before, after, options) returns _ {
     tally_is_zero_if_absent(unaligned.marks, :content)
     tally_is_zero_if_absent(unaligned.marks, :color)
-    alignment_is_needless(before, after, off, options)
+    alignment_is_needless(as_shown(before), as_shown(after), off, options)
+  }
+}
+
+// The color that a fully transparent pixel hides changes nothing, not even the marked-up picture.
+pub proof fn hidden_colors_change_nothing(
+  before: Grid,
+  after: Grid,
+  other_before: Grid,
+  other_after: Grid,
+  options: Options,
+) {
+  require differ_only_where_hidden(before, other_before)
+  require differ_only_where_hidden(after, other_after)
+
+  claim if compare(before, after, options) returns first
+      and compare(other_before, other_after, options) returns second {
+    first == second
+  }
+
+  prove as_shown(before) == as_shown(other_before)
+  prove as_shown(after) == as_shown(other_after)
+  if compare(before, after, options) returns first
+      and compare(other_before, other_after, options) returns second {
+    prove first.marks == second.marks and first.regions == second.regions
+    hidden_colors_are_not_drawn(after, other_after, first.marks, first.regions)
   }
 }

@@ -49,16 +49,32 @@ pub data Report {
 
 // Judges how `after` differs from `before`. The two needn't be the same size.
 pub fn compare(before: Grid, after: Grid, options: Options = Options {}) -> Report {
+  // A color counts only as far as it shows, so the claims go by these two pictures.
+  spec first = grid.as_shown(before)
+  spec second = grid.as_shown(after)
+
   // Every differing pixel is either masked or counted in exactly one class.
-  claim marking.are_faithful(result.marks, before, after, options)
+  claim marking.are_faithful(result.marks, first, second, options)
   claim result.counts.tallies(result.marks)
-  claim result.counts.differing == rules.differing_count(before, after, options.color_tolerance)
+  claim result.counts.differing == rules.differing_count(first, second, options.color_tolerance)
   claim result.counts.differing
     == result.counts.masked
       + result.counts.smoothing
       + result.counts.moved
       + result.counts.color
       + result.counts.content
+
+  // Fully transparent pixels always match, and alphas that exceed the tolerance never do.
+  claim every y in 0..min(before.height, after.height) {
+    every x in 0..min(before.width, after.width) {
+      (was, now) = (Int(before.rows[y][x].alpha), Int(after.rows[y][x].alpha))
+      if result.marks[y][x] == :same {
+        (now - was).abs() <= options.color_tolerance
+      } else {
+        was > 0 or now > 0
+      }
+    }
+  }
 
   // The regions' counts add up to their classes'.
   claim sorting.counted(result.regions, :smoothing) == result.counts.smoothing
@@ -77,7 +93,7 @@ pub fn compare(before: Grid, after: Grid, options: Options = Options {}) -> Repo
   claim every y, row in result.marks {
     every x, mark in row {
       if mark == :smoothing and not sorting.is_in_pushed_region(result.regions, mark, x, y) {
-        is_smoothed(before, after, x, y, options.color_tolerance, options.smoothing_strength)
+        is_smoothed(first, second, x, y, options.color_tolerance, options.smoothing_strength)
       }
     }
   }
@@ -90,7 +106,7 @@ pub fn compare(before: Grid, after: Grid, options: Options = Options {}) -> Repo
   // A region is called moved only if its contents match at the reported offset.
   claim every region in result.regions {
     if region.kind == :moved {
-      rules.matches_at(before, after, region.area, region.offset, options.color_tolerance)
+      rules.matches_at(first, second, region.area, region.offset, options.color_tolerance)
     }
   }
 
@@ -122,7 +138,7 @@ pub fn compare(before: Grid, after: Grid, options: Options = Options {}) -> Repo
       and result.counts.content <= options.allow.content)
 
   // Ignored changes never fail it, and with nothing allowed, no other change gets through.
-  spec is_all_ignored = rules.are_all_ignored(before, after, options)
+  spec is_all_ignored = rules.are_all_ignored(first, second, options)
   claim if is_all_ignored { result.verdict == :passed }
   claim if options.allow == Allowance { smoothing: 0, moved: 0, color: 0, content: 0 } {
     is_all_ignored or result.verdict == :failed
@@ -130,8 +146,8 @@ pub fn compare(before: Grid, after: Grid, options: Options = Options {}) -> Repo
 
   Sorted { marks, regions } = sort_differences(before, after, options)
   counts = Counts.of(marks)
-  proof lemmas.rows_give_the_count(marks, before, after, options)
-  proof lemmas.classes_are_empty_if_all_is_ignored(marks, before, after, options)
+  proof lemmas.rows_give_the_count(marks, first, second, options)
+  proof lemmas.classes_are_empty_if_all_is_ignored(marks, first, second, options)
   marked_up = mark_up(after, marks, regions)
   Report { verdict: counts.verdict(options.allow), counts, regions, marks, marked_up }
 }

@@ -1,5 +1,6 @@
 // Pictures in memory, and their colors.
 import ./geometry { Rect }
+import ./rules { shown_color }
 
 pub data Color { red: u8, green: u8, blue: u8, alpha: u8 }
 
@@ -105,4 +106,9 @@ pub fn Grid.fill(edit self, area: Rect, color: Color) {
   for y in inside.y..inside.bottom() {
     for x in inside.x..inside.right() { @rows[y][x] = color }
   }
+}
+
+// The picture that every judgment goes by. It's not in rules.stet, which can't build a Grid.
+pub spec fn as_shown(picture: Grid) -> Grid {
+  Grid { ..picture, rows: picture.rows.map(row => row.map(color => shown_color(color))) }
 }

@@ -3,6 +3,7 @@ import ./grid { Color, Grid }
 import ./groups { runs_where }
 import ./marks { Mark, Marks }
 import ./regions { Region }
+import ./rules { differ_only_where_hidden }
 
 const paper = Color(255, 255, 255)
 
@@ -56,4 +57,15 @@ fn blend(from: Color, to: Color, amount: u8) -> Color {
 
 fn mix(from: u8, to: u8, amount: u8) -> u8 {
   u8((Int(from) * (255 - Int(amount)) + Int(to) * amount) / 255)
+}
+
+pub proof fn hidden_colors_are_not_drawn(a: Grid, b: Grid, marks: Marks, regions: [Region]) {
+  require differ_only_where_hidden(a, b)
+  require mark_up(a, marks, regions) returns _ and mark_up(b, marks, regions) returns _
+
+  claim mark_up(a, marks, regions) == mark_up(b, marks, regions)
+
+  prove every y in 0..marks.size {
+    every x in 0..marks[0].size { lightness(a, x, y) == lightness(b, x, y) }
+  }
 }

@@ -4,6 +4,31 @@ import ./geometry { Offset, Rect }
 import ./grid { Color, Grid }
 import ./options { Options }
 
+// What a pixel counts as. Its red, green and blue count only as far as they show.
+pub spec fn shown_color(color: Color) -> Color {
+  Color {
+    ..color,
+    red: shown_level(color.red, color.alpha),
+    green: shown_level(color.green, color.alpha),
+    blue: shown_level(color.blue, color.alpha),
+  }
+}
+
+// The level times the alpha, over 255, to the nearest level.
+spec fn shown_level(level: u8, alpha: u8) -> u8 {
+  (whole, rest) = (Int(level) * alpha / 255, Int(level) * alpha % 255)
+  u8(if 2 * rest < 255 { whole } else { whole + 1 })
+}
+
+// The two are the same, but for the colors that their fully transparent pixels hold.
+pub spec fn differ_only_where_hidden(a: Grid, b: Grid) -> Bool {
+  a.width == b.width and a.height == b.height and every y, row in a.rows {
+    every x, color in row {
+      color == b.rows[y][x] or (color.alpha == 0 and b.rows[y][x].alpha == 0)
+    }
+  }
+}
+
 pub spec fn is_within(a: Color, b: Color, tolerance: Int) -> Bool {
   (Int(a.red) - Int(b.red)).abs() <= tolerance
     and (Int(a.green) - Int(b.green)).abs() <= tolerance

@@ -39,6 +39,18 @@ pub fn with_strip(grid: Grid, top: Int, height: Int, color: Color) -> Grid {
   })
 }
 
+// Says what README.md does about the four levels that a pixel is judged by.
+pub fn shown(color: Color) -> Color {
+  levels = color.channels().map(level => nearest(F64(level) * F64(color.alpha) / 255.0))
+  Color(levels[0], levels[1], levels[2], color.alpha)
+}
+
+fn nearest(level: F64) -> u8 { u8(level.round().to_int() else panic("a level is finite")) }
+
+pub fn repainted(grid: Grid, new_color: fn(Color) -> Color) -> Grid {
+  Grid.filled_by(grid.width, grid.height, (x, y) => new_color(grid.rows[y][x]))
+}
+
 // The same picture, with the lowest `bits` bits of each channel scrambled.
 pub fn with_noise(grid: Grid, bits: Int, seed: u64) -> Grid {
   var rng = random.new(seed)
