@@ -73,6 +73,7 @@ pub proof fn hidden_colors_change_nothing(
 
   prove as_shown(before) == as_shown(other_before)
   prove as_shown(after) == as_shown(other_after)
+
   if compare(before, after, options) returns first
       and compare(other_before, other_after, options) returns second {
     prove first.marks == second.marks and first.regions == second.regions

@@ -84,9 +84,8 @@ test "if one block moved cleanly, nothing else is reported" (seed: u64) {
 test "so it is through noise that's within the tolerance" (seed: u64) {
   var rng = random.new(seed)
   Scene { before, after, options, .. } = any_scene(edit rng)
-  noisy = after.to_rgba().map(level => level ^ u8(rng.below(4)))
   tolerant = Options { ..options, color_tolerance: 3 }
-  expect_only_moves(compare(before, Grid.from_rgba(after.width, after.height, noisy), tolerant))
+  expect_only_moves(compare(before, with_noise(after, 2, rng.next()), tolerant))
 }
 
 // Some lettering above a card with a shadow, before and after a short move.

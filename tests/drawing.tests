@@ -51,10 +51,16 @@ pub fn repainted(grid: Grid, new_color: fn(Color) -> Color) -> Grid {
   Grid.filled_by(grid.width, grid.height, (x, y) => new_color(grid.rows[y][x]))
 }
 
-// The same picture, with the lowest `bits` bits of each channel scrambled.
+// The same picture, with the lowest `bits` bits of each level that it shows scrambled. No color can
+// show more than its alpha.
 pub fn with_noise(grid: Grid, bits: Int, seed: u64) -> Grid {
   var rng = random.new(seed)
-  Grid.from_rgba(grid.width, grid.height, grid.to_rgba().map(n => n ^ u8(rng.below(1 << bits))))
+  repainted(grid, color => {
+    levels = shown(color).channels().map(level => level ^ u8(rng.below(1 << bits)))
+    alpha = levels[3]
+    stored = levels.map(level => nearest(F64(min(level, alpha)) * 255.0 / F64(max(alpha, 1))))
+    Color(stored[0], stored[1], stored[2], alpha)
+  })
 }
 
 pub fn kinds(report: Report) -> List<Kind> { report.regions.map(region => region.kind) }
@@ -79,4 +85,10 @@ pub fn census(grid: Grid) -> Map<Color, Int> {
   var tally = Map<Color, Int>()
   for color in grid.rows.flatten() { tally.increment(color) }
   tally
+}
+
+test "noise changes what shows by no more than its bits" (color: Color, seed: u64) {
+  bits = each(0..4)
+  noisy = with_noise(Grid.filled(1, 1, color), bits, seed).rows[0][0]
+  expect shown(noisy).distance(shown(color)) < (1 << bits)
 }

@@ -1,14 +1,14 @@
-// The rules in NOTES.md, on generated scenes. The checks read raw bytes, and share no code with the
-// package.
+// The rules in NOTES.md, on generated scenes. The checks read the bytes that a picture shows, and
+// share no code with the package.
 import random
 import shotjudge { Grid, Mark, Options, Rect, Report, compare, unlimited }
-import ./drawing { census }
+import ./drawing { census, repainted, shown }
 import ./scenes { any_options, paint, pushed, scene }
 
 data Raw { width: Int, height: Int, bytes: List<u8> }
 
 fn Raw.new(grid: Grid) -> Raw {
-  Raw { width: grid.width, height: grid.height, bytes: grid.to_rgba() }
+  Raw { width: grid.width, height: grid.height, bytes: repainted(grid, shown).to_rgba() }
 }
 
 fn Raw.at(self, x: Int, y: Int) -> [u8]? {
@@ -152,5 +152,7 @@ test "if moves explain everything, no pixel of any color was gained or lost" (se
   (before, after) = scene(edit rng)
   options = Options { ..any_options(edit rng), color_tolerance: 0, ignore: [] }
   counts = compare(before, after, options).counts
-  if counts.moved == counts.differing { expect census(before) == census(after) }
+  if counts.moved == counts.differing {
+    expect census(repainted(before, shown)) == census(repainted(after, shown))
+  }
 }

@@ -1,6 +1,6 @@
 import random
 import shotjudge { Allowance, Color, Grid, Options, Rect, Region, compare }
-import ./drawing { black, found, gray, kinds, page }
+import ./drawing { black, found, gray, kinds, page, shown }
 import ./lettering { label, sum_38, sum_38_nudged, sum_88, write }
 import ./scenes { pushed, scene }
 
@@ -69,14 +69,14 @@ fn looks_smoothed(before: Grid, after: Grid, x: Int, y: Int, shift: Int, options
     for near_y in y - 1..=y + 1 {
       for near_x in x - 1..=x + 1 {
         if before.bounds().has(near_x, near_y - shift) and after.bounds().has(near_x, near_y) {
-          olds.push(before.rows[near_y - shift][near_x].channels()[channel])
-          news.push(after.rows[near_y][near_x].channels()[channel])
+          olds.push(shown(before.rows[near_y - shift][near_x]).channels()[channel])
+          news.push(shown(after.rows[near_y][near_x]).channels()[channel])
         }
       }
     }
 
-    was = Int(before.rows[y - shift][x].channels()[channel])
-    now = Int(after.rows[y][x].channels()[channel])
+    was = Int(shown(before.rows[y - shift][x]).channels()[channel])
+    now = Int(shown(after.rows[y][x]).channels()[channel])
     change = (now - was).abs()
     limits = [olds, news].map(levels => contrast(levels) * options.smoothing_strength)
     is_slight =

@@ -1,6 +1,7 @@
-import random
 import shotjudge { Allowance, Color, Grid, Offset, Options, Rect, compare, unlimited }
-import ./drawing { black, blue, found, gray, kinds, moves, page, red, speckle, with_strip }
+import ./drawing {
+  black, blue, found, gray, kinds, moves, page, red, speckle, with_noise, with_strip,
+}
 import ./lettering { sum_38, sum_38_nudged, write }
 
 // A header, then a banner of some height, and a picture that the banner pushes down.
@@ -53,9 +54,8 @@ test "a lost dot is reported even if its twin was pushed into its place" {
 }
 
 test "rows are aligned through noise that's within the tolerance" (seed: u32) {
-  var rng = random.new(seed)
-  noisy = article(140, 40).to_rgba().map(level => level ^ u8(rng.below(4)))
-  report = compare(article(100, 0), Grid.from_rgba(96, 140, noisy), Options { color_tolerance: 3 })
+  noisy = with_noise(article(140, 40), 2, seed)
+  report = compare(article(100, 0), noisy, Options { color_tolerance: 3 })
   expect found(report) == [(:inserted, Rect(0, 10, 96, 40)), (:moved, Rect(0, 50, 96, 90))]
 }
 
