@@ -15,7 +15,6 @@
 - If a page gets new colors and loses a faint card too, is that content? For now it's all color,
   since faint steps also come and go in shadows and soft edges. For the same reason in reverse, text
   that turns very pale may be content with a tolerance. Mending either may make the other worse.
-- Should two fully transparent pixels match, whatever their hidden colors? For now they differ.
 
 ## Rules that must always hold
 1. Every differing pixel is either masked or counted in exactly one class.
@@ -32,6 +31,8 @@
    change or strip is reported. README.md says what a clean move is.
 10. No region's offset goes past the search radius and the row shift together, and a strength,
     radius or shift of 0 turns its search off.
+11. The hidden color of a fully transparent pixel never changes anything in a report.
+12. Two pixels whose alphas differ by more than the tolerance always differ.
 
 ## Other rules that a user would notice
 - The pictures are laid over each other at their top left corners.

@@ -12,7 +12,7 @@ import ./src/options as choices
 import ./src/regions as sorting
 import ./src/rules
 import ./src/soft_edges { is_smoothed }
-import ./src/stages { Sorted, sort_differences }
+import ./src/stages { Sorted, sort_as_shown }
 
 pub type Allowance = choices.Allowance
 pub type Color = grid.Color
@@ -144,7 +144,7 @@ pub fn compare(before: Grid, after: Grid, options: Options = Options {}) -> Repo
     is_all_ignored or result.verdict == :failed
   }
 
-  Sorted { marks, regions } = sort_differences(before, after, options)
+  Sorted { marks, regions } = sort_as_shown(before, after, options)
   counts = Counts.of(marks)
   proof lemmas.rows_give_the_count(marks, first, second, options)
   proof lemmas.classes_are_empty_if_all_is_ignored(marks, first, second, options)

@@ -2,6 +2,7 @@
 import ./geometry { Rect }
 import ./rules { shown_color }
 
+// Red, green and blue aren't yet multiplied by alpha, as in a PNG.
 pub data Color { red: u8, green: u8, blue: u8, alpha: u8 }
 
 pub fn Color.new(red: u8, green: u8, blue: u8, alpha: u8 = 255) -> Color {
@@ -10,7 +11,8 @@ pub fn Color.new(red: u8, green: u8, blue: u8, alpha: u8 = 255) -> Color {
 
 pub fn Color.channels(self) -> [u8; 4] { [@red, @green, @blue, @alpha] }
 
-// The largest difference in any one channel. This is what a color tolerance limits.
+// The largest difference in any one channel. This is what a color tolerance limits, once both
+// colors are multiplied by their alphas.
 pub fn Color.distance(self, other: Color) -> u8 {
   max(
     max(apart(@red, other.red), apart(@green, other.green)),
@@ -112,3 +114,26 @@ pub fn Grid.fill(edit self, area: Rect, color: Color) {
 pub spec fn as_shown(picture: Grid) -> Grid {
   Grid { ..picture, rows: picture.rows.map(row => row.map(color => shown_color(color))) }
 }
+
+pub fn is_opaque(picture: Grid) -> Bool {
+  claim if result { as_shown(picture) == picture }
+
+  picture.rows.all(row => row.all(color => color.alpha == 255))
+}
+
+pub fn multiplied_by_alpha(picture: Grid) -> Grid {
+  claim never panics
+  claim result == as_shown(picture)
+
+  Grid { ..picture, rows: picture.rows.map(row => row.map(color => multiplied(color))) }
+}
+
+fn multiplied(color: Color) -> Color {
+  claim result == shown_color(color)
+
+  Color { red, green, blue, alpha } = color
+  Color(scaled(red, alpha), scaled(green, alpha), scaled(blue, alpha), alpha)
+}
+
+// Rounds to the nearest level.
+fn scaled(level: u8, alpha: u8) -> u8 { u8((Int(level) * alpha + 127) / 255) }

@@ -15,7 +15,7 @@ pub data Allowance {
 }
 
 pub data Options {
-  // Two colors match if no channel differs by more than this.
+  // Two colors match if no channel differs by more than this, once they're multiplied by alpha.
   color_tolerance: u8 = 0,
 
   // Differences in these areas are masked. They may overlap, or reach outside the pictures.

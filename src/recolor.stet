@@ -98,5 +98,6 @@ fn Slope.of(color_at: fn(Int) -> Color) -> Slope {
 // A gradient's steps only differ by rounding.
 fn Slope.is_even(self) -> Bool { (@step - @next).abs() <= 1 }
 
-// Alpha breaks a tie, since a mask or a shadow is drawn in nothing else.
-fn is_lighter(a: Color, b: Color) -> Bool { (a.brightness(), b.alpha) > (b.brightness(), a.alpha) }
+// Alpha breaks a tie, since a black mask or shadow is drawn in nothing else. More of it counts as
+// lighter, as it does in any other ink once that's multiplied by alpha.
+fn is_lighter(a: Color, b: Color) -> Bool { (a.brightness(), a.alpha) > (b.brightness(), b.alpha) }

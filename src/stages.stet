@@ -1,12 +1,18 @@
 // The steps of a comparison: mark the differences, explain them, and share them out among regions.
 import ./explain { explain, findings_in_place, is_explained_in_place }
-import ./grid { Grid }
+import ./grid { Grid, is_opaque, multiplied_by_alpha }
 import ./marks { Mark, Marks, are_faithful, are_unsorted, mark_differences }
 import ./options { BandOptions, Options }
 import ./regions { Finding, Region }
 import ./settle { settle }
 
 pub data Sorted { marks: Marks, regions: List<Region> }
+
+// Every step after this sees colors that are multiplied by alpha. Opaque pictures need no copies.
+pub fn sort_as_shown(before: Grid, after: Grid, options: Options) -> Sorted {
+  if is_opaque(before) and is_opaque(after) { return sort_differences(before, after, options) }
+  sort_differences(multiplied_by_alpha(before), multiplied_by_alpha(after), options)
+}
 
 pub fn sort_differences(before: Grid, after: Grid, options: Options) -> Sorted {
   marks = mark_differences(before, after, options)
