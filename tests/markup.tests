@@ -1,4 +1,4 @@
-import shotjudge { Color, Options, Rect, compare }
+import shotjudge { Color, Grid, Options, Rect, compare }
 import ./drawing { black, gray, page, red, speckle, white }
 
 test "each class has its own color, and the rest is faded" {
@@ -36,4 +36,22 @@ test "rows that a strip pushed have no frame" {
   speckle(edit after, Rect(9, 10, 20, 15), 1)
   report = compare(before, after)
   expect report.counts.moved > 0 and report.marked_up.rows[15][0] == white
+}
+
+test "a transparent background is drawn as white paper, and the grid keeps its bytes" {
+  bytes: List<u8> = [0, 0, 0, 0, 200, 200, 200, 128]
+  picture = Grid.from_rgba(2, 1, bytes)
+  expect compare(picture, picture).marked_up.rows[0] == [white, gray(247)]
+  expect picture.to_rgba() == bytes
+}
+
+fn drawn(color: Color) -> Color {
+  picture = Grid.filled(1, 1, color)
+  compare(picture, picture).marked_up.rows[0][0]
+}
+
+// The two are rounded at different steps.
+test "any color is drawn as it looks on white paper, to within a level" (color: Color) {
+  levels = color.channels().map(level => u8(255 - (255 - Int(level)) * color.alpha / 255))
+  expect drawn(color).distance(drawn(Color(levels[0], levels[1], levels[2]))) <= 1
 }
