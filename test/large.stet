@@ -35,6 +35,13 @@ fn with_table(dx: Int, dy: Int) -> Grid {
   })
 }
 
+// Makes the white paper transparent, with some color hidden in it.
+fn cut_out(page: Grid, hidden: Color) -> Grid {
+  Grid.filled_by(page.width, page.height, (x, y) => {
+    if page.rows[y][x] == white { Color { ..hidden, alpha: 0 } } else { page.rows[y][x] }
+  })
+}
+
 fn main() {
   page = Grid.filled_by(3840, 2160, text_at)
   judge("4K, equal", page, page, [])
@@ -42,6 +49,7 @@ fn main() {
   var edited = copy page
   edited.fill(Rect(600, 600, 200, 40), black)
   judge("4K, one edit", page, edited, [:content])
+  judge("4K, transparent, one edit", cut_out(page, white), cut_out(edited, black), [:content])
   judge("4K, banner", page, with_banner(3840, 2160), [:inserted, :moved, :removed])
   judge("1280x20000, banner", Grid.filled_by(1280, 20_000, text_at), with_banner(1280, 20_300), [
     :inserted,
