@@ -1,20 +1,7 @@
 # Notes
 
 ## Open questions
-- A block that moved cleanly straight down or up may also be rows that a true strip pushed: next to
-  a banner of just that height, or when whole rows moved by no more than the picture's height
-  changed. Which is it? For now it's the strip, which may count some of the block's pixels as
-  content. The verdict fails either way, unless content is allowed.
-- With a tolerance, a faint change and a clean move of faint ink can look the same. Which comes
-  first, rule 6 or rule 9? For now it's rule 6. Ink has only moved if the place that it came from
-  lost as much, to within the tolerance and any noise nearby. A difference whose colors both pass
-  for the background is only moved as part of a block that has other ink.
-- Smoothing is judged a pixel at a time, and any amount of it passes by default. So an l can turn
-  into an I, and a thin border between dark and light can change its shade, and both pass. Should
-  the default be stricter? That would fail more text that's only drawn anew. For now it isn't.
-- If a page gets new colors and loses a faint card too, is that content? For now it's all color,
-  since faint steps also come and go in shadows and soft edges. For the same reason in reverse, text
-  that turns very pale may be content with a tolerance. Mending either may make the other worse.
+None.
 
 ## Rules that must always hold
 1. Every differing pixel is either masked or counted in exactly one class.
@@ -38,10 +25,19 @@
 - The pictures are laid over each other at their top left corners.
 - Pixels differ position by position, before rows are aligned. Alignment only decides their class.
 - An ignored area stays where the caller put it, even if a strip has pushed the content under it.
-- By default, only smoothing passes.
+- By default, only smoothing passes, and any amount of it does. It's judged a pixel at a time, so an
+  l can turn into an I, and a thin border between dark and light can change its shade.
 - A shape that appears or vanishes is a color change if its edges are within about twice the
   tolerance.
 - A shape that was within one level of its background has appeared, if it now stands out.
+- A faint shape that's lost while a page gets new colors may be color. With a tolerance, text that
+  turns very pale may be content.
+- With a tolerance, rule 6 comes before rule 9. Ink has only moved if the place that it came from
+  lost as much, to within the tolerance and any noise nearby. A difference whose colors both pass
+  for the background is only moved as part of a block that has other ink.
+- A clean move that a true strip explains too is pushed rows: next to a banner of just that height,
+  or when whole rows moved by no more than the picture's height changed. The strip may count some of
+  the block's pixels as content.
 - A move has to match in ignored areas too.
 - A block that both moved and changed isn't called moved, but its pieces are if they're further than
   the merge gap from the change.
