@@ -9,7 +9,9 @@ None.
 3. Raising the color tolerance never increases the count of pixels that exceed it.
 4. A pixel is masked only if I asked to ignore it, and changes that are all in ignored areas pass.
 5. A comparison passes exactly when no class has more pixels than I allowed.
-6. Something that appears or vanishes isn't hidden by a move.
+6. Something that appears or vanishes isn't hidden by a move. The exception is faint ink, with a
+   tolerance. It can pass as a move from something paler amid changes that are within the tolerance,
+   or be counted with a block that did move. README.md's Limits says just when.
 7. If moves and smoothing explain every difference with row alignment off, turning it on reports no
    strip, no content and no color change.
 8. Every pixel that a region counts lies where that region is or where it was, and the regions'
