@@ -1,8 +1,8 @@
 # Notes
 
 ## Open questions
-- May opaque pictures' reports change, to mend a rare fault in pushed rows? `explain_shifted` drops a
-  real change if its columns are the same in all the rows that both pictures have. If it's in rows
+- May opaque pictures' reports change, to mend a rare fault in pushed rows? `explain_shifted` drops
+  a real change if its columns are the same in all the rows that both pictures have. If it's in rows
   that only the taller one has, a smoothing region around it can then count it. For now that stays,
   since opaque pictures were to keep exactly their reports. The test "whatever isn't smoothed in a
   smoothing region is reported by another" shows it with the seed 6874155774578558443.
