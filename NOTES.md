@@ -1,18 +1,20 @@
 # Notes
 
 ## Open questions
-- May opaque pictures' reports change, to mend a rare fault in pushed rows? `explain_shifted` drops
-  a real change if its columns are the same in all the rows that both pictures have. If it's in rows
-  that only the taller one has, a smoothing region around it can then count it. For now that stays,
-  since opaque pictures were to keep exactly their reports. The test "whatever isn't smoothed in a
-  smoothing region is reported by another" shows it with the seed 6874155774578558443.
+None.
 
 ## Rules that must always hold
-1. Every differing pixel is either masked or counted in exactly one class.
+A tolerance, strength, radius or shift is that of the pane in question, or the comparison's for the
+rest. Rules 3, 7, 8 and 10 hold of the rest and of each pane.
+
+1. Every differing pixel is either masked or counted in exactly one class, and is counted by exactly
+   one pane or by the rest.
 2. A region is called moved only if its contents match at the reported offset.
 3. Raising the color tolerance never increases the count of pixels that exceed it.
 4. A pixel is masked only if I asked to ignore it, and changes that are all in ignored areas pass.
-5. A comparison passes exactly when no class has more pixels than I allowed.
+5. A comparison passes exactly when the rest and every pane pass. A pane with its own allowance
+   passes exactly when no class is over it. The others and the rest add up their counts, and each
+   fails exactly when it has a pixel of a class that's then over the comparison's allowance.
 6. Something that appears or vanishes isn't hidden by a move. The exception is faint ink, with a
    tolerance. It can pass as a move from something paler amid changes that are within the tolerance,
    or be counted with a block that did move. README.md's Limits says just when.
@@ -20,12 +22,16 @@
    strip, no content and no color change.
 8. Every pixel that a region counts lies where that region is or where it was, and the regions'
    counts add up to their classes'.
-9. If the only difference between two pictures is that one block moved cleanly, no content, color
-   change or strip is reported. README.md says what a clean move is.
+9. If the only difference between two pictures is that one block moved cleanly, and it stays with
+   the pixels around it in one pane or in the rest, no content, color change or strip is reported.
+   README.md says what a clean move is.
 10. No region's offset goes past the search radius and the row shift together, and a strength,
     radius or shift of 0 turns its search off.
 11. The hidden color of a fully transparent pixel never changes anything in a report.
 12. Two pixels whose alphas differ by more than the tolerance always differ.
+13. Nothing that the pictures have outside a pane's rectangle changes that pane's counts or regions.
+14. The rest and the panes without their own allowance never pass more of a class, together, than
+    the comparison allows.
 
 ## Other rules that a user would notice
 - The pictures are laid over each other at their top left corners.
@@ -74,3 +80,9 @@
   like its own or another region counts them.
 - A real change is counted with the softened pixels around it, unless they outnumber it by more than
   seven to one.
+- A pane's allowance is one setting. A class that it doesn't name gets the usual default, and not
+  what the comparison allows.
+- A pane's edge is drawn around the part of its rectangle that's in the marked-up picture, even
+  where a later pane covers it. A region's frame may reach outside its pane.
+- A pane, like an ignored area, stays where the caller put it, even if a strip has pushed the
+  content under it.
