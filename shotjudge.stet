@@ -9,10 +9,11 @@ import ./src/lemmas
 import ./src/marks as marking
 import ./src/markup { mark_up }
 import ./src/options as choices
+import ./src/panes { Judged, judge_as_shown }
 import ./src/regions as sorting
 import ./src/rules
 import ./src/soft_edges { is_smoothed }
-import ./src/stages { Sorted, sort_as_shown }
+import ./src/verdicts
 
 pub type Allowance = choices.Allowance
 pub type Color = grid.Color
@@ -23,6 +24,8 @@ pub type Kind = sorting.Kind
 pub type Mark = marking.Mark
 pub type Offset = geometry.Offset
 pub type Options = choices.Options
+pub type Pane = choices.Pane
+pub type PaneReport = verdicts.PaneReport
 pub type Percent = choices.Percent
 pub type Rect = geometry.Rect
 pub type Region = sorting.Region
@@ -32,11 +35,17 @@ pub type Verdict = marking.Verdict
 pub const unlimited: Size = choices.unlimited
 
 pub data Report {
+  // These three sum up the rest and the panes.
   verdict: Verdict,
   counts: Counts,
 
-  // From top to bottom, and then from left to right.
+  // From top to bottom, and then from left to right. At the same corner, the rest's come first, and
+  // then each pane's.
   regions: List<Region>,
+
+  // What belongs to no pane, and then each pane, in the order that they were given.
+  rest: PaneReport,
+  panes: List<PaneReport>,
 
   // What became of the position (x, y) is `marks[y][x]`. It's as wide and as tall as the larger of
   // the two pictures in each direction.
@@ -144,10 +153,17 @@ pub fn compare(before: Grid, after: Grid, options: Options = Options {}) -> Repo
     is_all_ignored or result.verdict == :failed
   }
 
-  Sorted { marks, regions } = sort_as_shown(before, after, options)
-  counts = Counts.of(marks)
-  proof lemmas.rows_give_the_count(marks, first, second, options)
-  proof lemmas.classes_are_empty_if_all_is_ignored(marks, first, second, options)
+  Judged { marks, shares } = judge_as_shown(before, after, options)
+  reports = verdicts.report_on(shares, options)
+  regions = reports.flat_map(each => each.regions).sorted_by(each => (each.area.y, each.area.x))
   marked_up = mark_up(after, marks, regions)
-  Report { verdict: counts.verdict(options.allow), counts, regions, marks, marked_up }
+  Report {
+    verdict: if reports.all(each => each.verdict == :passed) { :passed } else { :failed },
+    counts: marking.total(reports.map(each => each.counts)),
+    regions,
+    rest: reports[0],
+    panes: copy reports[1..],
+    marks,
+    marked_up,
+  }
 }

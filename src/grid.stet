@@ -110,6 +110,15 @@ pub fn Grid.fill(edit self, area: Rect, color: Color) {
   }
 }
 
+// The part of a picture that's inside an area, if it has any.
+pub fn cut(picture: Grid, area: Rect) -> Grid? {
+  inside = picture.bounds().overlap(area)
+  if inside.is_empty() { return none }
+
+  rows = picture.rows[inside.y..inside.bottom()].map(row => copy row[inside.x..inside.right()])
+  Grid { width: inside.width, height: inside.height, rows }
+}
+
 // The picture that every judgment goes by. It's not in rules.stet, which can't build a Grid.
 pub spec fn as_shown(picture: Grid) -> Grid {
   Grid { ..picture, rows: picture.rows.map(row => row.map(color => shown_color(color))) }

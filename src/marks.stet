@@ -56,6 +56,16 @@ fn mark_row(before: Grid, after: Grid, y: Size, options: Options) -> List<Mark> 
   })
 }
 
+// Every pixel differs if the other picture has none.
+pub fn mark_strip(picture: Grid, ignore: [Rect]) -> Marks {
+  List.filled_by(picture.height, y => {
+    ignored = ignore.filter(area => area.y <= y and y < area.bottom())
+    List.filled_by(picture.width, x => {
+      if ignored.any(area => area.has(x, y)) { Mark.masked } else { Mark.content }
+    })
+  })
+}
+
 pub fn Counts.of(marks: Marks) -> Counts {
   claim result.tallies(marks)
   claim result.differing
@@ -73,11 +83,26 @@ pub fn Counts.of(marks: Marks) -> Counts {
 
 fn count(marks: Marks, wanted: Mark) -> Int { marks.sum(row => row.count(mark => mark == wanted)) }
 
-pub fn Counts.verdict(self, allow: Allowance) -> Verdict {
-  is_over = @smoothing > allow.smoothing
-    or @moved > allow.moved
-    or @color > allow.color
-    or @content > allow.content
+pub fn total(counts: [Counts]) -> Counts {
+  Counts {
+    differing: counts.sum(each => each.differing),
+    masked: counts.sum(each => each.masked),
+    smoothing: counts.sum(each => each.smoothing),
+    moved: counts.sum(each => each.moved),
+    color: counts.sum(each => each.color),
+    content: counts.sum(each => each.content),
+  }
+}
+
+pub fn Counts.verdict(self, allow: Allowance) -> Verdict { shared_verdict(self, self, allow) }
+
+// `pool` adds up all who share the allowance. If a class is over, it fails those who have any of
+// it.
+pub fn shared_verdict(own: Counts, pool: Counts, allow: Allowance) -> Verdict {
+  is_over = (own.smoothing > 0 and pool.smoothing > allow.smoothing)
+    or (own.moved > 0 and pool.moved > allow.moved)
+    or (own.color > 0 and pool.color > allow.color)
+    or (own.content > 0 and pool.content > allow.content)
 
   if is_over { :failed } else { :passed }
 }

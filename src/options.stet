@@ -34,7 +34,25 @@ pub data Options {
 
   // How far inserted or removed strips may have pushed a row. 0 turns alignment off.
   max_row_shift: Size = 1000,
+
+  // Parts of the page that are each judged on their own. Where they overlap, the last one counts.
+  panes: List<Pane> = [],
 }
+
+// It's judged as if both pictures were cut to its area, which may reach outside them. What it
+// doesn't set, it takes from the comparison.
+pub data Pane {
+  name: Text,
+  area: Rect,
+  color_tolerance: u8? = none,
+  merge_gap: Size? = none,
+  smoothing_strength: Percent? = none,
+  search_radius: Size? = none,
+  max_row_shift: Size? = none,
+}
+
+// What belongs to no pane is judged like a first pane that covers everything and sets nothing.
+pub fn rest_pane() -> Pane { Pane { name: "", area: Rect(0, 0, unlimited, unlimited) } }
 
 // All that the searches within a band of rows may know. It has no `max_row_shift`, so they find the
 // same whether rows are aligned or not.

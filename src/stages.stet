@@ -1,24 +1,24 @@
 // The steps of a comparison: mark the differences, explain them, and share them out among regions.
 import ./explain { explain, findings_in_place, is_explained_in_place }
-import ./grid { Grid, is_opaque, multiplied_by_alpha }
-import ./marks { Mark, Marks, are_faithful, are_unsorted, mark_differences }
+import ./grid { Grid }
+import ./marks { Mark, Marks, are_faithful, are_unsorted, mark_differences, mark_strip }
 import ./options { BandOptions, Options }
-import ./regions { Finding, Region }
+import ./regions { Finding, Kind, Region }
 import ./settle { settle }
 
 pub data Sorted { marks: Marks, regions: List<Region> }
-
-// Every step after this sees colors that are multiplied by alpha. Opaque pictures need no copies.
-pub fn sort_as_shown(before: Grid, after: Grid, options: Options) -> Sorted {
-  if is_opaque(before) and is_opaque(after) { return sort_differences(before, after, options) }
-  sort_differences(multiplied_by_alpha(before), multiplied_by_alpha(after), options)
-}
 
 pub fn sort_differences(before: Grid, after: Grid, options: Options) -> Sorted {
   marks = mark_differences(before, after, options)
   if not marks.any(row => row.has(:content)) { return Sorted { marks, regions: [] } }
   findings = explain(before, after, marks, options)
   settled(marks, findings, options.merge_gap)
+}
+
+// A picture with nothing to compare it to is one strip.
+pub fn sort_strip(kind: Kind, picture: Grid, options: Options) -> Sorted {
+  marks = mark_strip(picture, options.ignore)
+  settled(marks, [Finding.whole(kind, picture.bounds())], options.merge_gap)
 }
 
 // A claim can compare two calls of this, as it can't for a function that edits its argument.

@@ -1,0 +1,123 @@
+// Each pane is judged on its own.
+import shotjudge {
+  Allowance, Color, Counts, Grid, Options, Pane, PaneReport, Rect, Region, compare,
+}
+import ./drawing { black, gray, page }
+
+const left = Pane { name: "left", area: Rect(0, 0, 50, 100) }
+const right = Pane { name: "right", area: Rect(50, 0, 50, 100) }
+const list = Pane { name: "list", area: Rect(30, 0, 70, 10_000) }
+
+fn boxes(areas: [Rect]) -> Grid { page(100, 100, areas.map(area => (area, black))) }
+
+fn lines(regions: [Region]) -> List<Text> { regions.map(region => "{region}") }
+
+fn is_untouched(pane: PaneReport) -> Bool {
+  pane.verdict == :passed and pane.counts == Counts {} and pane.regions.is_empty()
+}
+
+fn old_list() -> Grid {
+  sidebar = [12, 32, 52].map(y => Rect(5, y, 20, 6))
+  boxes(sidebar + [10, 20, 30, 40].map(size => Rect(40, size, size, 10)))
+}
+
+// The list has gained a row, and the sidebar's top box starts at `x`.
+fn new_list(x: Int = 5) -> Grid {
+  sidebar: List<Rect> = [Rect(x, 12, 20, 6), Rect(5, 32, 20, 6), Rect(5, 52, 20, 6)]
+  bars = [20, 30, 40].map(size => Rect(40, size + 10, size, 10))
+  var picture = boxes(sidebar + bars + [Rect(40, 10, 10, 10)])
+  picture.fill(Rect(40, 20, 50, 10), Color(200, 0, 0))
+  picture
+}
+
+test "a list beside a sidebar gains a row" {
+  report = compare(old_list(), new_list(), Options { panes: [list] })
+  expect is_untouched(report.rest) and report.verdict == :failed
+  expect report.panes.map(pane => (pane.name, pane.verdict)) == [("list", :failed)]
+  expect report.panes[0].counts == Counts { differing: 1100, content: 500, moved: 600 }
+  expect lines(report.panes[0].regions) == [
+    "inserted: 70x10 at (30, 20), 500 pixels",
+    "moved: 70x70 at (30, 30), offset (0, 10), 600 pixels",
+    "removed: 70x10 at (30, 90), 0 pixels",
+  ]
+
+  expect compare(old_list(), new_list()).counts.content == 860
+}
+
+test "a pane may turn its own row alignment off" {
+  report = compare(old_list(), new_list(), Options { panes: [Pane { ..list, max_row_shift: 0 }] })
+  expect lines(report.panes[0].regions) == ["content: 50x40 at (40, 20), 1,100 pixels"]
+}
+
+test "a change in the sidebar is the rest's" {
+  report = compare(old_list(), new_list(7), Options { panes: [list] })
+  expect report.panes == compare(old_list(), new_list(), Options { panes: [list] }).panes
+  expect report.rest.verdict == :failed
+  expect lines(report.rest.regions) == ["moved: 20x6 at (7, 12), offset (2, 0), 24 pixels"]
+  expect report.regions == report.rest.regions + report.panes[0].regions
+}
+
+test "a pane has its own tolerance, or else the comparison's" {
+  areas = [Rect(10, 10, 10, 10), Rect(60, 10, 10, 10)]
+  before = page(100, 100, areas.map(area => (area, gray(100))))
+  after = page(100, 100, areas.map(area => (area, gray(108))))
+  one_box = Counts { differing: 100, color: 100 }
+
+  lenient = compare(before, after, Options { panes: [Pane { ..right, color_tolerance: 8 }] })
+  expect is_untouched(lenient.panes[0]) and lenient.counts == one_box
+  expect lenient.rest.verdict == :failed
+
+  exact = Pane { ..right, color_tolerance: 0 }
+  strict = compare(before, after, Options { color_tolerance: 8, panes: [exact] })
+  expect is_untouched(strict.rest)
+  expect strict.panes[0].verdict == :failed and strict.panes[0].counts == one_box
+
+  expect compare(before, after, Options { color_tolerance: 8, panes: [right] }).counts == Counts {}
+}
+
+fn verdicts(allowed: Size, take panes: List<Pane>) -> Text {
+  after = boxes([Rect(10, 10, 3, 2), Rect(60, 10, 3, 2)])
+  report = compare(boxes([]), after, Options { allow: Allowance { content: allowed }, panes })
+  expect report.counts == Counts { differing: 12, content: 12 }
+  expect report.panes[panes.size - 1].counts.content == 6
+  "{report.verdict}: {report.rest.verdict} {report.panes.map(pane => "{pane.verdict}").join(" ")}"
+}
+
+test "the rest and the panes share the comparison's allowance" {
+  expect verdicts(12, [right]) == "passed: passed passed"
+  expect verdicts(11, [right]) == "failed: failed failed"
+  expect verdicts(11, [left, right]) == "failed: passed failed failed"
+}
+
+test "a block that crosses a pane's edge appears or vanishes in that pane" {
+  (before, after) = (boxes([Rect(38, 10, 10, 10)]), boxes([Rect(52, 10, 10, 10)]))
+  expect compare(before, after).counts == Counts { differing: 200, moved: 200 }
+
+  one_box = Counts { differing: 100, content: 100 }
+  halves = compare(before, after, Options { panes: [left, right] })
+  expect halves.panes.map(pane => pane.counts) == [one_box, one_box] and halves.counts.moved == 0
+
+  half = compare(before, after, Options { panes: [right] })
+  expect half.panes[0].counts == one_box
+  expect lines(half.rest.regions) == ["moved: 10x10 at (52, 10), offset (14, 0), 100 pixels"]
+}
+
+test "a pane that only one picture has is a strip, and one that neither has passes" {
+  foot = Pane { name: "foot", area: Rect(-10, 100, 60, 10_000) }
+  beyond = Pane { name: "beyond", area: Rect(200, 0, 10, 10) }
+  (old_height, new_height, kind) = each((100, 120, "inserted"), (120, 100, "removed"))
+  report = compare(page(100, old_height), page(100, new_height), Options { panes: [foot, beyond] })
+  expect is_untouched(report.panes[1])
+  expect lines(report.rest.regions) == ["{kind}: 100x20 at (0, 100), 1,000 pixels"]
+  expect lines(report.panes[0].regions) == ["{kind}: 50x20 at (0, 100), 1,000 pixels"]
+  expect report.regions == report.rest.regions + report.panes[0].regions
+}
+
+test "a pane that covers everything gets what a comparison with no panes does" {
+  all = Pane { name: "all", area: Rect(0, 0, 10_000, 10_000) }
+  plain = compare(old_list(), new_list())
+  report = compare(old_list(), new_list(), Options { panes: [all] })
+  expect (report.verdict, report.counts) == (plain.verdict, plain.counts)
+  expect report.marks == plain.marks and report.regions == plain.regions
+  expect report.panes == [PaneReport { ..plain.rest, name: "all" }] and is_untouched(report.rest)
+}
