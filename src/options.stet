@@ -45,6 +45,9 @@ pub data Pane {
   name: Text,
   area: Rect,
   color_tolerance: u8? = none,
+
+  // Without one, it shares the comparison's with the rest and the other panes that have none.
+  allow: Allowance? = none,
   merge_gap: Size? = none,
   smoothing_strength: Percent? = none,
   search_radius: Size? = none,

@@ -11,10 +11,17 @@ pub data PaneReport { name: Text, verdict: Verdict, counts: Counts, regions: Lis
 // Returns a report for the rest, and then one for each pane.
 pub fn report_on(shares: [Share], options: Options) -> List<PaneReport> {
   panes = [rest_pane()] + options.panes
-  pool = total(shares.map(share => share.counts))
+  pool = total(List.filled_by(shares.size, at => {
+    if panes[at].allow is none { shares[at].counts } else { Counts {} }
+  }))
+
   List.filled_by(shares.size, at => {
     Share { counts, regions } = shares[at]
-    verdict = shared_verdict(counts, pool, options.allow)
+    verdict = match panes[at].allow {
+      some(own) => counts.verdict(own)
+      none => shared_verdict(counts, pool, options.allow)
+    }
+
     PaneReport { name: panes[at].name, verdict, counts, regions }
   })
 }

@@ -1,6 +1,6 @@
 // Each pane is judged on its own.
 import shotjudge {
-  Allowance, Color, Counts, Grid, Options, Pane, PaneReport, Rect, Region, compare,
+  Allowance, Color, Counts, Grid, Options, Pane, PaneReport, Rect, Region, compare, unlimited,
 }
 import ./drawing { black, gray, page }
 
@@ -87,6 +87,29 @@ test "the rest and the panes share the comparison's allowance" {
   expect verdicts(12, [right]) == "passed: passed passed"
   expect verdicts(11, [right]) == "failed: failed failed"
   expect verdicts(11, [left, right]) == "failed: passed failed failed"
+}
+
+test "a pane with its own allowance neither uses the comparison's nor gets it" {
+  expect verdicts(6, [Pane { ..right, allow: Allowance { content: 6 } }]) == "passed: passed passed"
+  expect verdicts(1000, [Pane { ..right, allow: Allowance { content: 5 } }])
+    == "failed: passed failed"
+}
+
+test "where panes overlap, a position belongs to the last" {
+  clock = Pane { name: "clock", area: Rect(60, 5, 20, 20), allow: Allowance { content: unlimited } }
+  after = boxes([Rect(65, 10, 10, 10), Rect(60, 60, 3, 2)])
+  options = Options { ignore: [Rect(70, 0, 30, 15)] }
+
+  on_top = compare(boxes([]), after, Options { ..options, panes: [right, clock] })
+  expect on_top.counts.differing == 106
+  expect on_top.panes.map(pane => (pane.verdict, pane.counts)) == [
+    (:failed, Counts { differing: 6, content: 6 }),
+    (:passed, Counts { differing: 100, masked: 25, content: 75 }),
+  ]
+
+  beneath = compare(boxes([]), after, Options { ..options, panes: [clock, right] })
+  expect is_untouched(beneath.panes[0])
+  expect beneath.panes[1].counts == Counts { differing: 106, masked: 25, content: 81 }
 }
 
 test "a block that crosses a pane's edge appears or vanishes in that pane" {
