@@ -2,7 +2,7 @@
 import ./shotjudge { Grid, Options, compare }
 import ./src/grid { as_shown }
 import ./src/lemmas { tally_is_zero_if_absent }
-import ./src/markup { hidden_colors_are_not_drawn }
+import ./src/markup { hidden_colors_are_not_drawn, worth_framing }
 import ./src/rules { differ_only_where_hidden, differing_count, differing_in_row }
 import ./src/stages { alignment_is_needless }
 
@@ -77,6 +77,8 @@ pub proof fn hidden_colors_change_nothing(
   if compare(before, after, options) returns first
       and compare(other_before, other_after, options) returns second {
     prove first.marks == second.marks and first.regions == second.regions
-    hidden_colors_are_not_drawn(after, other_after, first.marks, first.regions)
+    framed = ([first.rest] + first.panes).flat_map(each => worth_framing(each.regions))
+    edges = options.panes.map(pane => pane.area)
+    hidden_colors_are_not_drawn(after, other_after, first.marks, framed, edges)
   }
 }

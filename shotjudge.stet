@@ -7,7 +7,7 @@ import ./src/geometry
 import ./src/grid
 import ./src/lemmas
 import ./src/marks as marking
-import ./src/markup { mark_up }
+import ./src/markup { mark_up, worth_framing }
 import ./src/options as choices
 import ./src/panes { Judged, judge_as_shown }
 import ./src/regions as sorting
@@ -52,7 +52,7 @@ pub data Report {
   marks: List<List<Mark>>,
 
   // A picture of that size for review. Content is red, color changes are amber, moves are blue,
-  // smoothing is green and masked pixels are slate.
+  // smoothing is green and masked pixels are slate. The panes' edges are purple.
   marked_up: Grid,
 }
 
@@ -156,7 +156,8 @@ pub fn compare(before: Grid, after: Grid, options: Options = Options {}) -> Repo
   Judged { marks, shares } = judge_as_shown(before, after, options)
   reports = verdicts.report_on(shares, options)
   regions = reports.flat_map(each => each.regions).sorted_by(each => (each.area.y, each.area.x))
-  marked_up = mark_up(after, marks, regions)
+  framed = reports.flat_map(each => worth_framing(each.regions))
+  marked_up = mark_up(after, marks, framed, options.panes.map(pane => pane.area))
   Report {
     verdict: if reports.all(each => each.verdict == :passed) { :passed } else { :failed },
     counts: marking.total(reports.map(each => each.counts)),

@@ -1,4 +1,5 @@
 // Draws the picture for review: the second screenshot, faded, with its differences in color.
+import ./geometry { Rect }
 import ./grid { Color, Grid }
 import ./groups { runs_where }
 import ./marks { Mark, Marks }
@@ -6,6 +7,7 @@ import ./regions { Region }
 import ./rules { differ_only_where_hidden }
 
 const paper = Color(255, 255, 255)
+const pane_edge = Color(170, 70, 200)
 
 // Each mark is drawn between two colors, for the picture's darkest and lightest pixels. That keeps
 // text legible, and shows what has gone as a pale trace beside what's there now.
@@ -18,7 +20,7 @@ table shades(mark: Mark) -> (Color, Color) {
   :content   => (Color(205, 0, 25), Color(255, 165, 165))
 }
 
-pub fn mark_up(after: Grid, marks: Marks, regions: [Region]) -> Grid {
+pub fn mark_up(after: Grid, marks: Marks, framed: [Region], panes: [Rect]) -> Grid {
   var picture = Grid.filled_by(marks[0].size, marks.size, (x, y) => {
     (dark, light) = shades(marks[y][x])
     blend(dark, light, lightness(after, x, y))
@@ -26,19 +28,29 @@ pub fn mark_up(after: Grid, marks: Marks, regions: [Region]) -> Grid {
     panic("the marks cover two grids, which can't be empty")
   }
 
-  // Pushed rows are cut into pieces around each change, and frames on those would cross the text.
-  has_strips = regions.any(region => region.kind is :inserted | :removed)
+  for area in panes { draw_frame(edit picture, area, pane_edge, marks) }
 
-  // The most serious frames are drawn last. No frame covers a differing pixel.
-  for region in regions.sorted_by(each => -Int(each.kind)) {
-    if region.kind == :smoothing or (region.kind == :moved and has_strips) { continue }
+  // The most serious frames are drawn last.
+  for region in framed.sorted_by(each => -Int(each.kind)) {
     (ink, _) = shades(region.kind.class)
-    for side in picture.bounds().overlap(region.area.grown(2)).outline() {
-      for run in runs_where([side], (x, y) => marks[y][x] == :same) { picture.fill(run, ink) }
-    }
+    draw_frame(edit picture, region.area.grown(2), ink, marks)
   }
 
   picture
+}
+
+// Those of one pane's regions that get a frame.
+pub fn worth_framing(regions: [Region]) -> List<Region> {
+  // Pushed rows are cut into pieces around each change, and frames on those would cross the text.
+  has_strips = regions.any(region => region.kind is :inserted | :removed)
+  regions.filter(region => region.kind != :smoothing and not (region.kind == :moved and has_strips))
+}
+
+// No frame covers a differing pixel.
+fn draw_frame(edit picture: Grid, area: Rect, ink: Color, marks: Marks) {
+  for side in picture.bounds().overlap(area).outline() {
+    for run in runs_where([side], (x, y) => marks[y][x] == :same) { picture.fill(run, ink) }
+  }
 }
 
 // How light a position looks when the picture is laid on white paper.
@@ -59,11 +71,17 @@ fn mix(from: u8, to: u8, amount: u8) -> u8 {
   u8((Int(from) * (255 - Int(amount)) + Int(to) * amount) / 255)
 }
 
-pub proof fn hidden_colors_are_not_drawn(a: Grid, b: Grid, marks: Marks, regions: [Region]) {
+pub proof fn hidden_colors_are_not_drawn(
+  a: Grid,
+  b: Grid,
+  marks: Marks,
+  framed: [Region],
+  panes: [Rect],
+) {
   require differ_only_where_hidden(a, b)
-  require mark_up(a, marks, regions) returns _ and mark_up(b, marks, regions) returns _
+  require mark_up(a, marks, framed, panes) returns _ and mark_up(b, marks, framed, panes) returns _
 
-  claim mark_up(a, marks, regions) == mark_up(b, marks, regions)
+  claim mark_up(a, marks, framed, panes) == mark_up(b, marks, framed, panes)
 
   prove every y in 0..marks.size {
     every x in 0..marks[0].size { lightness(a, x, y) == lightness(b, x, y) }

@@ -2,11 +2,13 @@
 import shotjudge {
   Allowance, Color, Counts, Grid, Options, Pane, PaneReport, Rect, Region, compare, unlimited,
 }
-import ./drawing { black, gray, page }
+import ./drawing { black, gray, page, white }
 
 const left = Pane { name: "left", area: Rect(0, 0, 50, 100) }
 const right = Pane { name: "right", area: Rect(50, 0, 50, 100) }
 const list = Pane { name: "list", area: Rect(30, 0, 70, 10_000) }
+
+const purple = Color(170, 70, 200)
 
 fn boxes(areas: [Rect]) -> Grid { page(100, 100, areas.map(area => (area, black))) }
 
@@ -55,6 +57,35 @@ test "a change in the sidebar is the rest's" {
   expect report.rest.verdict == :failed
   expect lines(report.rest.regions) == ["moved: 20x6 at (7, 12), offset (2, 0), 24 pixels"]
   expect report.regions == report.rest.regions + report.panes[0].regions
+}
+
+test "a moved region only loses its frame to a strip in its own pane" {
+  rows = compare(old_list(), new_list(7), Options { panes: [list] }).marked_up.rows
+  expect rows[10][15] == Color(0, 80, 230)
+  expect rows[5][29..32] == [white, purple, white]
+
+  // The frame of the list's pushed rows would start here.
+  expect rows[60][28] == white
+}
+
+test "a pane's outermost pixels are drawn, unless they differ or a frame is there" {
+  under = Pane { name: "under", area: Rect(-3, 1, 10, 99) }
+  over = Pane { name: "over", area: Rect(4, 0, 6, 4) }
+  after = page(11, 9, [(Rect(6, 6, 1, 1), black), (Rect(2, 1, 1, 1), black)])
+  options = Options { ignore: [Rect(2, 1, 1, 1)], panes: [under, over] }
+  symbols = Map.of_pairs([(white, "."), (purple, "o"), (Color(205, 0, 25), "#")])
+  rows = compare(page(11, 9), after, options).marked_up.rows
+  expect rows.map(row => row.map(color => symbols.get(color) else "?").join("")) == [
+    "....oooooo.",
+    "oo?oooo..o.",
+    "o...o.o..o.",
+    "o...oooooo.",
+    "o...#####..",
+    "o...#.o.#..",
+    "o...#.#.#..",
+    "o...#.o.#..",
+    "oooo#####..",
+  ]
 }
 
 test "a pane has its own tolerance, or else the comparison's" {
