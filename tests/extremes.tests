@@ -1,6 +1,6 @@
 // No pictures and no options make `compare` panic.
 import random { Rng }
-import shotjudge { Color, Grid, Options, Rect, compare, unlimited }
+import shotjudge { Color, Grid, Options, Pane, Rect, compare, unlimited }
 import ./drawing { black, gray, page, red, white }
 
 const inks = [white, white, white, black, red, gray(250), gray(128), Color(0, 0, 0, 0)]
@@ -64,4 +64,16 @@ test "an ignored area may be as large and as far off as its type allows" {
   area = each(Rect(corner, 0, size, 9), Rect(0, corner, 9, size), Rect(corner, corner, size, size))
   report = compare(page(9, 9), page(9, 9, [(area, black)]), Options { ignore: [area] })
   expect report.verdict == :passed and report.counts.masked == report.counts.differing
+}
+
+test "so may a pane, and an ignored area in it" {
+  corner = each(Int.min_value(), 3 - unlimited, 0, Int.max_value() - 1, Int.max_value())
+  size: Size = each(0, 1, unlimited)
+  area = each(Rect(corner, 0, size, 9), Rect(0, corner, 9, size), Rect(corner, corner, size, size))
+  (before, after) = (page(9, 9), page(9, 9, [(area, black)]))
+  panes: List<Pane> = [Pane { name: "near", area: Rect(1, 1, 5, 5) }, Pane { name: "far", area }]
+  report = compare(before, after, Options { panes })
+  expect report.panes[1].counts.differing == compare(before, after).counts.differing
+  expect report.panes[1].counts == report.counts
+  expect compare(before, after, Options { ignore: [area], panes: [panes[0]] }).verdict == :passed
 }

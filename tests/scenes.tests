@@ -1,6 +1,6 @@
 // Generates pairs of pictures, and options to compare them with.
 import random { Rng }
-import shotjudge { Allowance, Color, Grid, Options, Rect, unlimited }
+import shotjudge { Allowance, Color, Grid, Options, Pane, Rect, unlimited }
 import ./drawing { black, blue, gray, page, red, speckle, white, with_strip }
 
 const palette = [black, red, blue, white, gray(128), gray(250), Color(220, 30, 30, 240)]
@@ -75,4 +75,21 @@ pub fn any_options(edit rng: Rng) -> Options {
     search_radius: [0, 5, unlimited][rng.below(3)],
     max_row_shift: [0, 2, unlimited][rng.below(3)],
   }
+}
+
+// Each takes some of its settings from other options. They often overlap, or reach outside.
+pub fn any_panes(edit rng: Rng) -> List<Pane> {
+  List.filled_by(rng.below(5), _ => {
+    own = any_options(edit rng)
+    Pane {
+      name: ["a", "b", ""][rng.below(3)],
+      area: Rect(rng.between(-6, 26), rng.between(-6, 26), rng.below(40), rng.below(40)),
+      color_tolerance: if rng.chance(0.4) { own.color_tolerance } else { none },
+      allow: if rng.chance(0.4) { own.allow } else { none },
+      merge_gap: if rng.chance(0.4) { own.merge_gap } else { none },
+      smoothing_strength: if rng.chance(0.4) { own.smoothing_strength } else { none },
+      search_radius: if rng.chance(0.4) { own.search_radius } else { none },
+      max_row_shift: if rng.chance(0.4) { own.max_row_shift } else { none },
+    }
+  })
 }

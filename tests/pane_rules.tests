@@ -1,0 +1,150 @@
+// Panes on generated scenes, against a slow model that cuts the pictures and compares the pieces.
+import random
+import shotjudge {
+  Allowance, Counts, Grid, Kind, Mark, Offset, Options, Pane, Rect, Region, Report, Verdict,
+  compare,
+}
+import ./drawing { page, speckle }
+import ./scenes { any_options, any_panes, scene }
+
+// A pane's marks, by their positions in the whole picture, and its regions.
+data Piece { marks: Map<(Int, Int), Mark>, regions: List<Region> }
+
+fn cut_out(picture: Grid, area: Rect) -> Grid? {
+  (left, top) = (max(area.x, 0), max(area.y, 0))
+  (right, bottom) = (min(area.right(), picture.width), min(area.bottom(), picture.height))
+  if left >= right or top >= bottom { return none }
+  Grid.filled_by(right - left, bottom - top, (x, y) => picture.rows[top + y][left + x])
+}
+
+fn lone_strip(kind: Kind, picture: Grid, ignore: [Rect]) -> (List<List<Mark>>, List<Region>) {
+  marks = List.filled_by(picture.height, y => List.filled_by(picture.width, x => {
+    if ignore.any(area => area.has(x, y)) { Mark.masked } else { Mark.content }
+  }))
+
+  pixel_count = marks.flatten().count(mark => mark == :content)
+  strip = Region { kind, area: picture.bounds(), offset: Offset {}, pixel_count }
+  (marks, if pixel_count > 0 { [strip] } else { [] })
+}
+
+fn judged_alone(before: Grid, after: Grid, pane: Pane, later: [Rect], options: Options) -> Piece {
+  corner = Offset { dx: max(pane.area.x, 0), dy: max(pane.area.y, 0) }
+  alone = Options {
+    color_tolerance: pane.color_tolerance else options.color_tolerance,
+    ignore: (options.ignore + later).map(area => area.shifted(corner.reversed())),
+    merge_gap: pane.merge_gap else options.merge_gap,
+    smoothing_strength: pane.smoothing_strength else options.smoothing_strength,
+    search_radius: pane.search_radius else options.search_radius,
+    max_row_shift: pane.max_row_shift else options.max_row_shift,
+  }
+
+  (rows, regions) = match (cut_out(before, pane.area), cut_out(after, pane.area)) {
+    (some(was), some(now)) => {
+      report = compare(was, now, alone)
+      (report.marks, report.regions)
+    }
+    (some(was), none) => lone_strip(:removed, was, alone.ignore)
+    (none, some(now)) => lone_strip(:inserted, now, alone.ignore)
+    (none, none) => ([], [])
+  }
+
+  var marks = Map<(Int, Int), Mark>()
+  for down, row in rows {
+    for across, mark in row {
+      (x, y) = (corner.dx + across, corner.dy + down)
+      if mark != :same and not later.any(area => area.has(x, y)) { marks[(x, y)] = mark }
+    }
+  }
+
+  Piece { marks, regions: regions.map(each => Region { ..each, area: each.area.shifted(corner) }) }
+}
+
+fn counts_of(marks: [Mark]) -> Counts {
+  Counts {
+    differing: marks.count(mark => mark != :same),
+    masked: marks.count(mark => mark == :masked),
+    smoothing: marks.count(mark => mark == :smoothing),
+    moved: marks.count(mark => mark == :moved),
+    color: marks.count(mark => mark == :color),
+    content: marks.count(mark => mark == :content),
+  }
+}
+
+fn classes_over(marks: [Mark], allow: Allowance) -> List<Mark> {
+  limits = [
+    (Mark.smoothing, allow.smoothing),
+    (Mark.moved, allow.moved),
+    (Mark.color, allow.color),
+    (Mark.content, allow.content),
+  ]
+
+  limits.filter(((class, limit)) => marks.count(mark => mark == class) > limit).map(each => each.0)
+}
+
+fn expect_as_modeled(before: Grid, after: Grid, options: Options, report: Report) {
+  panes = [Pane { name: "", area: Rect(0, 0, 999, 999) }] + options.panes
+  pieces = List.filled_by(panes.size, at => {
+    judged_alone(before, after, panes[at], panes[at + 1..].map(pane => pane.area), options)
+  })
+
+  var shared = List<Mark>(), regions = List<(Int, Region)>()
+  for at, piece in pieces {
+    if panes[at].allow is none { shared.append(piece.marks.values()) }
+    for region in piece.regions { regions.push((at, region)) }
+  }
+
+  reports = [report.rest] + report.panes
+  expect reports.map(each => each.name) == panes.map(pane => pane.name)
+  for at, piece in pieces {
+    own = piece.marks.values()
+    expect reports[at].counts == counts_of(own) and reports[at].regions == piece.regions
+    over = if panes[at].allow is some(allow) {
+      classes_over(own, allow)
+    } else {
+      classes_over(shared, options.allow).filter(class => own.has(class))
+    }
+
+    expect reports[at].verdict == if over.is_empty() { Verdict.passed } else { Verdict.failed }
+  }
+
+  expect (report.verdict == :passed) == reports.all(each => each.verdict == :passed)
+  expect report.counts == counts_of(report.marks.flatten())
+  regions.sort_by(((at, region)) => (region.area.y, region.area.x, at))
+  expect report.regions == regions.map(each => each.1)
+  expect report.marks == List.filled_by(max(before.height, after.height), y => {
+    List.filled_by(max(before.width, after.width), x => {
+      pieces.filter_map(piece => piece.marks.get((x, y))).first() else Mark.same
+    })
+  })
+}
+
+test "each pane is judged as if both pictures were cut to it" (seed: u64) {
+  var rng = random.new(seed)
+  (before, after) = scene(edit rng)
+  options = Options { ..any_options(edit rng), panes: any_panes(edit rng) }
+  expect_as_modeled(before, after, options, compare(before, after, options))
+}
+
+// It's also made wider or taller, if that adds nothing to the area.
+fn scrambled_outside(picture: Grid, area: Rect, seed: Int) -> Grid {
+  width = picture.width + if area.right() <= picture.width { seed % 5 } else { 0 }
+  height = picture.height + if area.bottom() <= picture.height { seed % 7 } else { 0 }
+  var other = page(width, height)
+  speckle(edit other, other.bounds(), seed)
+  Grid.filled_by(width, height, (x, y) => {
+    if area.has(x, y) { picture.rows[y][x] } else { other.rows[y][x] }
+  })
+}
+
+test "nothing outside a pane changes its counts or regions" (seed: u64) {
+  var rng = random.new(seed)
+  (before, after) = scene(edit rng)
+  options = Options { ..any_options(edit rng), panes: any_panes(edit rng) }
+  for at, found in compare(before, after, options).panes {
+    area = options.panes[at].area
+    other_before = scrambled_outside(before, area, rng.below(99))
+    other_after = scrambled_outside(after, area, rng.below(99))
+    other = compare(other_before, other_after, options).panes[at]
+    expect other.counts == found.counts and other.regions == found.regions
+  }
+}
