@@ -1,7 +1,11 @@
 # Notes
 
 ## Open questions
-None.
+- Which gives way where two panes overlap in part, rule 6 or rule 13? Say that a block vanishes from
+  the first pane, and a copy of it moves into the overlap from a part of the second that's outside
+  the first. Both panes then report a move to the same place, which passes if moves are allowed. The
+  first can only know better by looking outside its rectangle, so for now rule 13 holds. The other
+  way to keep both is to call every block that crosses into such an overlap content.
 
 ## Rules that must always hold
 A tolerance, strength, radius or shift is that of the pane in question, or the comparison's for the
@@ -17,7 +21,8 @@ rest. Rules 3, 7, 8 and 10 hold of the rest and of each pane.
    fails exactly when it has a pixel of a class that's then over the comparison's allowance.
 6. Something that appears or vanishes isn't hidden by a move. The exception is faint ink, with a
    tolerance. It can pass as a move from something paler amid changes that are within the tolerance,
-   or be counted with a block that did move. README.md's Limits says just when.
+   or be counted with a block that did move. README.md's Limits says just when, and what can be
+   hidden at a pane's edge.
 7. If moves and smoothing explain every difference with row alignment off, turning it on reports no
    strip, no content and no color change.
 8. Every pixel that a region counts lies where that region is or where it was, and the regions'
@@ -86,3 +91,6 @@ rest. Rules 3, 7, 8 and 10 hold of the rest and of each pane.
   where a later pane covers it. A region's frame may reach outside its pane.
 - A pane, like an ignored area, stays where the caller put it, even if a strip has pushed the
   content under it.
+- Rule 6 comes before treating a later pane as an ignored area. If a move reaches into one, which
+  explains the same end by another move of its own, the first is content. It stays a move if that
+  pane has a real change at either of its ends, or one of just the size of the pane's own move.

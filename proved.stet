@@ -51,7 +51,7 @@ pub proof fn needless_alignment_changes_nothing(before: Grid, after: Grid, optio
       and compare(before, after, options) returns _ {
     tally_is_zero_if_absent(unaligned.marks, :content)
     tally_is_zero_if_absent(unaligned.marks, :color)
-    alignment_is_needless(as_shown(before), as_shown(after), off, options)
+    alignment_is_needless(as_shown(before), as_shown(after), off, options, [])
   }
 }
 

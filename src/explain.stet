@@ -102,7 +102,7 @@ spec fn has_only_top_rows(stretches: [Stretch]) -> Bool {
     and every at, rows in stretches { (rows.height > 0) == (at == 0) }
 }
 
-// What's found with the pictures' tops laid together. Only claims call this.
+// What's found with the pictures' tops laid together.
 pub fn findings_in_place(
   before: Grid,
   after: Grid,

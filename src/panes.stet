@@ -1,4 +1,5 @@
 // Judges the rest and each pane on its own, and puts their marks together.
+import ./disputes { Overlay }
 import ./geometry { Offset, Rect }
 import ./grid { Grid, cut, is_opaque, multiplied_by_alpha }
 import ./marks { Counts, Marks }
@@ -43,18 +44,9 @@ fn judge_pane(
   options: Options,
 ) -> (Marks, Share) {
   window = window_of(before, after, pane.area)
-  holes = seen_through(window, later.map(each => each.area))
-  settings = Options {
-    color_tolerance: pane.color_tolerance else options.color_tolerance,
-    ignore: seen_through(window, options.ignore) + holes,
-    merge_gap: pane.merge_gap else options.merge_gap,
-    smoothing_strength: pane.smoothing_strength else options.smoothing_strength,
-    search_radius: pane.search_radius else options.search_radius,
-    max_row_shift: pane.max_row_shift else options.max_row_shift,
-  }
-
-  var sorted = sort_within(before, after, pane.area, settings)
-  for hole in holes { clear(edit sorted.marks, hole) }
+  settings = settings_of(pane, later, window, options)
+  var sorted = sort_within(before, after, pane.area, settings, overlays_on(window, later, options))
+  for hole in seen_through(window, later.map(each => each.area)) { clear(edit sorted.marks, hole) }
   corner = Offset { dx: window.x, dy: window.y }
   regions = sorted.regions.map(region => Region { ..region, area: region.area.shifted(corner) })
   counts = Counts.of(sorted.marks)
@@ -66,6 +58,33 @@ fn window_of(before: Grid, after: Grid, area: Rect) -> Rect {
   before.bounds().overlap(area).hull(after.bounds().overlap(area))
 }
 
+// The options for comparing pictures that are cut to a window of a pane.
+fn settings_of(pane: Pane, later: [Pane], window: Rect, options: Options) -> Options {
+  Options {
+    color_tolerance: pane.color_tolerance else options.color_tolerance,
+    ignore: seen_through(window, options.ignore + later.map(each => each.area)),
+    merge_gap: pane.merge_gap else options.merge_gap,
+    smoothing_strength: pane.smoothing_strength else options.smoothing_strength,
+    search_radius: pane.search_radius else options.search_radius,
+    max_row_shift: pane.max_row_shift else options.max_row_shift,
+  }
+}
+
+// Their rows aren't aligned, so a dispute ends the same way whatever the row shifts are.
+fn overlays_on(window: Rect, later: [Pane], options: Options) -> List<Overlay> {
+  var overlays = List<Overlay>()
+  for at, pane in later {
+    shared = window.overlap(pane.area)
+    if shared.is_empty() { continue }
+    overlays.push(Overlay {
+      area: shared.shifted(Offset { dx: -window.x, dy: -window.y }),
+      options: Options { ..settings_of(pane, later[at + 1..], shared, options), max_row_shift: 0 },
+    })
+  }
+
+  overlays
+}
+
 // The parts of some areas that are in a window, measured from its corner.
 fn seen_through(window: Rect, areas: [Rect]) -> List<Rect> {
   areas
@@ -74,13 +93,19 @@ fn seen_through(window: Rect, areas: [Rect]) -> List<Rect> {
     .map(part => part.shifted(Offset { dx: -window.x, dy: -window.y }))
 }
 
-fn sort_within(before: Grid, after: Grid, area: Rect, options: Options) -> Sorted {
+fn sort_within(
+  before: Grid,
+  after: Grid,
+  area: Rect,
+  options: Options,
+  overlays: [Overlay],
+) -> Sorted {
   // This saves the rest from copying both pictures.
   whole = before.bounds().hull(after.bounds())
-  if whole.overlap(area) == whole { return sort_differences(before, after, options) }
+  if whole.overlap(area) == whole { return sort_differences(before, after, options, overlays) }
 
   match (cut(before, area), cut(after, area)) {
-    (some(was), some(now)) => sort_differences(was, now, options)
+    (some(was), some(now)) => sort_differences(was, now, options, overlays)
     (some(was), none) => sort_strip(:removed, was, options)
     (none, some(now)) => sort_strip(:inserted, now, options)
     (none, none) => Sorted { marks: [], regions: [] }

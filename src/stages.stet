@@ -1,4 +1,5 @@
 // The steps of a comparison: mark the differences, explain them, and share them out among regions.
+import ./disputes { Overlay, undisputed }
 import ./explain { explain, findings_in_place, is_explained_in_place }
 import ./grid { Grid }
 import ./marks { Mark, Marks, are_faithful, are_unsorted, mark_differences, mark_strip }
@@ -8,10 +9,15 @@ import ./settle { settle }
 
 pub data Sorted { marks: Marks, regions: List<Region> }
 
-pub fn sort_differences(before: Grid, after: Grid, options: Options) -> Sorted {
+pub fn sort_differences(
+  before: Grid,
+  after: Grid,
+  options: Options,
+  overlays: [Overlay],
+) -> Sorted {
   marks = mark_differences(before, after, options)
   if not marks.any(row => row.has(:content)) { return Sorted { marks, regions: [] } }
-  findings = explain(before, after, marks, options)
+  findings = undisputed(explain(before, after, marks, options), before, after, marks, overlays)
   settled(marks, findings, options.merge_gap)
 }
 
@@ -35,13 +41,20 @@ pub spec fn has_no_real_change(marks: [List<Mark>]) -> Bool {
   }
 }
 
-pub proof fn alignment_is_needless(before: Grid, after: Grid, off: Options, on: Options) {
+pub proof fn alignment_is_needless(
+  before: Grid,
+  after: Grid,
+  off: Options,
+  on: Options,
+  overlays: [Overlay],
+) {
   require off == Options { ..on, max_row_shift: 0 }
-  require sort_differences(before, after, on) returns _
-  require sort_differences(before, after, off) returns _
-  require has_no_real_change(sort_differences(before, after, off).marks)
+  require sort_differences(before, after, on, overlays) returns _
+  require sort_differences(before, after, off, overlays) returns _
+  require has_no_real_change(sort_differences(before, after, off, overlays).marks)
 
-  claim sort_differences(before, after, on) == sort_differences(before, after, off)
+  claim sort_differences(before, after, on, overlays)
+    == sort_differences(before, after, off, overlays)
 
   marks = mark_differences(before, after, off)
   first_marks_are_unique(marks, mark_differences(before, after, on), before, after, on)

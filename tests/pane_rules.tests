@@ -81,11 +81,41 @@ fn classes_over(marks: [Mark], allow: Allowance) -> List<Mark> {
   limits.filter(((class, limit)) => marks.count(mark => mark == class) > limit).map(each => each.0)
 }
 
+// Whether one of a pane's moves shares an end with another that a later pane finds in their
+// overlap.
+fn has_rival(before: Grid, after: Grid, own: Piece, panes: [Pane], options: Options) -> Bool {
+  for at in 1..panes.size {
+    overlap = Pane { ..panes[at], area: panes[0].area.overlap(panes[at].area), max_row_shift: 0 }
+    other = judged_alone(before, after, overlap, panes[at + 1..].map(pane => pane.area), options)
+    for a in own.regions.filter(each => each.kind == :moved) {
+      for b in other.regions.filter(each => each.kind == :moved and each.offset != a.offset) {
+        shared = [a.area.overlap(b.area), a.source().overlap(b.source())]
+        if shared.any(end => not end.is_empty()) { return true }
+      }
+    }
+  }
+
+  false
+}
+
 fn expect_as_modeled(before: Grid, after: Grid, options: Options, report: Report) {
   panes = [Pane { name: "", area: Rect(0, 0, 999, 999) }] + options.panes
-  pieces = List.filled_by(panes.size, at => {
-    judged_alone(before, after, panes[at], panes[at + 1..].map(pane => pane.area), options)
-  })
+  reports = [report.rest] + report.panes
+  var pieces = List<Piece>()
+  for at, pane in panes {
+    var piece = judged_alone(before, after, pane, panes[at + 1..].map(each => each.area), options)
+
+    // Rule 6 may take such a move away, so its pixels' classes are the report's to choose.
+    if has_rival(before, after, piece, panes[at..], options) {
+      for (x, y) in piece.marks.keys() {
+        if piece.marks.get((x, y)) == :moved { piece.marks[(x, y)] = report.marks[y][x] }
+      }
+
+      piece.regions = reports[at].regions
+    }
+
+    pieces.push(piece)
+  }
 
   var shared = List<Mark>(), regions = List<(Int, Region)>()
   for at, piece in pieces {
@@ -93,7 +123,6 @@ fn expect_as_modeled(before: Grid, after: Grid, options: Options, report: Report
     for region in piece.regions { regions.push((at, region)) }
   }
 
-  reports = [report.rest] + report.panes
   expect reports.map(each => each.name) == panes.map(pane => pane.name)
   for at, piece in pieces {
     own = piece.marks.values()
