@@ -1,6 +1,6 @@
 // Judges screenshots of real sizes, and prints the times.
 import random
-import shotjudge { Color, Grid, Kind, Rect }
+import shotjudge { Color, Grid, Kind, Pane, Rect }
 import ./judging { black, judge, white }
 
 // Lines of random marks that stand in for words. The line at `y` is always the same.
@@ -42,6 +42,31 @@ fn cut_out(page: Grid, hidden: Color) -> Grid {
   })
 }
 
+fn judge_with_panes(page: Grid) {
+  small = List.filled_by(100, at => {
+    Pane { name: "tile", area: Rect(100 + at % 10 * 360, 96 + at / 10 * 192, 200, 120) }
+  })
+
+  judge("4K, 100 panes, equal", page, page, [], small)
+  var edited = copy page
+  for pane in small {
+    edited.fill(Rect(pane.area.x + 50, pane.area.y + 48, 90, 30), black)
+  }
+
+  judge("4K, 100 panes, an edit in each", page, edited, [:content], small)
+  edited.fill(Rect(600, 2100, 200, 40), black)
+  judge("4K, 100 panes, an edit in each and in the rest", page, edited, [:content], small)
+
+  kinds: List<Kind> = [:inserted, :moved, :removed]
+  banner = with_banner(3840, 2160)
+  judge("4K, 100 panes, banner", page, banner, kinds + [:content], small)
+
+  column = Pane { name: "column", area: Rect(240, 0, 3600, 10_000) }
+  longer =
+    Grid.filled_by(3840, 2160, (x, y) => if x < 240 { page.rows[y][x] } else { banner.rows[y][x] })
+  judge("4K, banner in a column's pane", page, longer, kinds, [column])
+}
+
 fn main() {
   page = Grid.filled_by(3840, 2160, text_at)
   judge("4K, equal", page, page, [])
@@ -51,6 +76,7 @@ fn main() {
   judge("4K, one edit", page, edited, [:content])
   judge("4K, transparent, one edit", cut_out(page, white), cut_out(edited, black), [:content])
   judge("4K, banner", page, with_banner(3840, 2160), [:inserted, :moved, :removed])
+  judge_with_panes(page)
   judge("1280x20000, banner", Grid.filled_by(1280, 20_000, text_at), with_banner(1280, 20_300), [
     :inserted,
     :moved,
