@@ -20,6 +20,10 @@ pub fn undisputed(
   marks: Marks,
   overlays: [Overlay],
 ) -> List<Finding> {
+  // Only moves are dropped.
+  claim every finding in result { (old findings).has(finding) }
+  claim every finding in old findings { finding.kind == :moved or result.has(finding) }
+
   for overlay in overlays {
     if not findings.any(each => moves_through(each, overlay.area)) { continue }
     rivals = findings_in(overlay, before, after)

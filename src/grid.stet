@@ -112,11 +112,23 @@ pub fn Grid.fill(edit self, area: Rect, color: Color) {
 
 // The part of a picture that's inside an area, if it has any.
 pub fn cut(picture: Grid, area: Rect) -> Grid? {
+  claim result == as_cut(picture, area)
+
   inside = picture.bounds().overlap(area)
   if inside.is_empty() { return none }
 
   rows = picture.rows[inside.y..inside.bottom()].map(row => copy row[inside.x..inside.right()])
   Grid { width: inside.width, height: inside.height, rows }
+}
+
+// The same as `cut`, for claims.
+pub spec fn as_cut(picture: Grid, area: Rect) -> Grid? {
+  (left, right) = (max(area.x, 0), min(area.x + area.width, picture.width))
+  (top, bottom) = (max(area.y, 0), min(area.y + area.height, picture.height))
+  if left >= right or top >= bottom { return none }
+
+  rows = picture.rows[top..bottom].map(row => row[left..right])
+  Grid { width: right - left, height: bottom - top, rows }
 }
 
 // The picture that every judgment goes by. It's not in rules.stet, which can't build a Grid.

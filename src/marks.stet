@@ -58,6 +58,8 @@ fn mark_row(before: Grid, after: Grid, y: Size, options: Options) -> List<Mark> 
 
 // Every pixel differs if the other picture has none.
 pub fn mark_strip(picture: Grid, ignore: [Rect]) -> Marks {
+  claim covers_strip(result, picture, ignore) and are_unsorted(result)
+
   List.filled_by(picture.height, y => {
     ignored = ignore.filter(area => area.y <= y and y < area.bottom())
     List.filled_by(picture.width, x => {
@@ -124,6 +126,15 @@ pub spec fn is_faithful_row(
   row.size == max(before.width, after.width) and every x, mark in row {
     (mark != :same) == is_differing(before, after, x, y, options.color_tolerance)
       and (mark == :masked) == (mark != :same and is_ignored(options.ignore, x, y))
+  }
+}
+
+// Every pixel of a picture differs, and is masked if the caller asked to ignore it.
+pub spec fn covers_strip(marks: [List<Mark>], picture: Grid, ignore: [Rect]) -> Bool {
+  marks.size == picture.height and every y, row in marks {
+    row.size == picture.width and every x, mark in row {
+      mark != :same and (mark == :masked) == is_ignored(ignore, x, y)
+    }
   }
 }
 

@@ -1,13 +1,31 @@
 // The steps of a comparison: mark the differences, explain them, and share them out among regions.
 import ./disputes { Overlay, undisputed }
 import ./explain { explain, findings_in_place, is_explained_in_place }
+import ./geometry { Offset }
 import ./grid { Grid }
-import ./marks { Mark, Marks, are_faithful, are_unsorted, mark_differences, mark_strip }
+import ./marks {
+  Mark, Marks, are_faithful, are_unsorted, covers_strip, mark_differences, mark_strip, tally,
+}
 import ./options { BandOptions, Options }
-import ./regions { Finding, Kind, Region }
+import ./regions { Finding, Kind, Region, counted, is_in_pushed_region, is_in_region, is_sound }
 import ./settle { settle }
+import ./soft_edges { is_smoothed }
 
 pub data Sorted { marks: Marks, regions: List<Region> }
+
+// The regions' counts add up to their classes', and each pixel of a class lies where a region of
+// that class is or was.
+pub spec fn Sorted.adds_up(self) -> Bool {
+  are_all_counted = every class: Mark {
+    class is :same | :masked or counted(@regions, class) == tally(@marks, class)
+  }
+
+  are_all_counted and every y, row in @marks {
+    every x, mark in row {
+      mark is :same | :masked or is_in_region(@regions, mark, x, y)
+    }
+  }
+}
 
 pub fn sort_differences(
   before: Grid,
@@ -15,6 +33,20 @@ pub fn sort_differences(
   options: Options,
   overlays: [Overlay],
 ) -> Sorted {
+  claim are_faithful(result.marks, before, after, options) and result.adds_up()
+  claim every region in result.regions {
+    is_sound(region.kind, region.area, region.offset, before, after, options)
+      and (options.smoothing_strength > 0 or region.kind != :smoothing)
+  }
+
+  claim every y, row in result.marks {
+    every x, mark in row {
+      if mark == :smoothing and not is_in_pushed_region(result.regions, mark, x, y) {
+        is_smoothed(before, after, x, y, options.color_tolerance, options.smoothing_strength)
+      }
+    }
+  }
+
   marks = mark_differences(before, after, options)
   if not marks.any(row => row.has(:content)) { return Sorted { marks, regions: [] } }
   findings = undisputed(explain(before, after, marks, options), before, after, marks, overlays)
@@ -23,6 +55,18 @@ pub fn sort_differences(
 
 // A picture with nothing to compare it to is one strip.
 pub fn sort_strip(kind: Kind, picture: Grid, options: Options) -> Sorted {
+  proved require kind is :inserted | :removed
+
+  claim covers_strip(result.marks, picture, options.ignore) and result.adds_up()
+  claim every region in result.regions {
+    region.offset == Offset {}
+      and (region.kind == :content or (region.kind == kind and region.area == picture.bounds()))
+  }
+
+  claim every row in result.marks {
+    every mark in row { mark != :smoothing }
+  }
+
   marks = mark_strip(picture, options.ignore)
   settled(marks, [Finding.whole(kind, picture.bounds())], options.merge_gap)
 }
