@@ -1,11 +1,18 @@
 // Judges the rest and each pane on its own, and puts their marks together.
+part proofs/panes
+
 import ./disputes { Overlay }
-import ./geometry { Offset, Rect }
-import ./grid { Grid, cut, is_opaque, multiplied_by_alpha }
-import ./marks { Counts, Marks }
+import ./geometry { Offset, Rect, nowhere }
+import ./grid { Grid, as_cut, as_shown, cut, is_opaque, multiplied_by_alpha }
+import ./marks { Counts, Mark, Marks, are_faithful, covers_strip, tally }
 import ./options { Options, Pane, rest_pane }
-import ./regions { Region }
-import ./stages { Sorted, sort_differences, sort_strip }
+import ./pane_rules {
+  differing_in, is_past_either, is_smoothed_within, owner, pixels_in, settings, tally_in, with_rest,
+}
+import ./regions { Region, counted, is_in_pushed_region, is_in_region, is_sound }
+import ./rules { goes_at_most, has_pixel, is_differing, is_ignored, matches_at, pixels_match }
+import ./soft_edges { is_smoothed }
+import ./stages { Sorted, adds_up, sort_differences, sort_strip }
 
 // What one pane, or the rest, has of the differences.
 pub data Share { counts: Counts, regions: List<Region> }
@@ -15,23 +22,43 @@ pub data Judged { marks: Marks, shares: List<Share> }
 
 // Every step after this sees colors that are multiplied by alpha. Opaque pictures need no copies.
 pub fn judge_as_shown(before: Grid, after: Grid, options: Options) -> Judged {
+  claim is_rightly_judged(result.marks, result.shares, as_shown(before), as_shown(after), options)
+
   if is_opaque(before) and is_opaque(after) { return judge_all(before, after, options) }
   judge_all(multiplied_by_alpha(before), multiplied_by_alpha(after), options)
 }
 
 fn judge_all(before: Grid, after: Grid, options: Options) -> Judged {
+  claim is_rightly_judged(result.marks, result.shares, before, after, options)
+
   var marks = Marks(), shares = List<Share>()
   panes = [rest_pane()] + options.panes
+  prove panes == with_rest(options)
+  spec var pieces: [Marks] = []
   for at, pane in panes {
+    invariant shares.size == at and pieces.size == at
+    invariant every done in 0..at {
+      is_piece(pieces[done], shares[done], before, after, panes[done], panes[done + 1..], options)
+    }
+
+    invariant at == 0 or is_made_of(marks, pieces, before, after, panes)
+
     (own_marks, share) = judge_pane(before, after, pane, panes[at + 1..], options)
-    shares.push(share)
+    spec earlier = marks
+    spec piece = own_marks
     if at == 0 {
       marks = own_marks
+      proof rest_comes_first(piece, share, before, after, options)
     } else {
       paste(edit marks, own_marks, window_of(before, after, pane.area))
+      proof one_more_piece(earlier, marks, pieces, piece, share, before, after, options)
     }
+
+    shares.push(share)
+    spec pieces = pieces + [piece]
   }
 
+  proof pieces_give_the_whole(marks, pieces, shares, before, after, options)
   Judged { marks, shares }
 }
 
@@ -43,23 +70,43 @@ fn judge_pane(
   later: [Pane],
   options: Options,
 ) -> (Marks, Share) {
+  claim is_piece(result.0, result.1, before, after, pane, later, options)
+
   window = window_of(before, after, pane.area)
-  settings = settings_of(pane, later, window, options)
-  var sorted = sort_within(before, after, pane.area, settings, overlays_on(window, later, options))
-  for hole in seen_through(window, later.map(each => each.area)) { clear(edit sorted.marks, hole) }
-  corner = Offset { dx: window.x, dy: window.y }
-  regions = sorted.regions.map(region => Region { ..region, area: region.area.shifted(corner) })
-  counts = Counts.of(sorted.marks)
-  (take sorted.marks, Share { counts, regions })
+  own = settings_of(pane, later, window, options)
+  sorted = sort_within(before, after, pane.area, own, overlays_on(window, later, options))
+  regions = placed(sorted.regions, window)
+  proof cuts_speak_for_the_whole(
+    sorted.marks, sorted.regions, regions, before, after, pane.area, own,
+  )
+  spec unclear = sorted.marks
+  marks = cleared(take sorted.marks, seen_through(window, later.map(each => each.area)))
+  counts = Counts.of(marks)
+  proof later_panes_are_left_out(
+    unclear,
+    marks,
+    Share { counts, regions },
+    before,
+    after,
+    pane,
+    later,
+    options,
+    own,
+  )
+  (marks, Share { counts, regions })
 }
 
 // The smallest rectangle around the pixels that the pictures have in an area.
 fn window_of(before: Grid, after: Grid, area: Rect) -> Rect {
+  claim result == as_window(before, after, area)
+
   before.bounds().overlap(area).hull(after.bounds().overlap(area))
 }
 
 // The options for comparing pictures that are cut to a window of a pane.
 fn settings_of(pane: Pane, later: [Pane], window: Rect, options: Options) -> Options {
+  claim are_settings_of(result, pane, later, window, options)
+
   Options {
     color_tolerance: pane.color_tolerance else options.color_tolerance,
     ignore: seen_through(window, options.ignore + later.map(each => each.area)),
@@ -87,6 +134,12 @@ fn overlays_on(window: Rect, later: [Pane], options: Options) -> List<Overlay> {
 
 // The parts of some areas that are in a window, measured from its corner.
 fn seen_through(window: Rect, areas: [Rect]) -> List<Rect> {
+  claim every y in 0..window.height {
+    every x in 0..window.width {
+      is_ignored(result, x, y) == is_ignored(areas, window.x + x, window.y + y)
+    }
+  }
+
   areas
     .map(area => window.overlap(area))
     .filter(part => not part.is_empty())
@@ -100,6 +153,14 @@ fn sort_within(
   options: Options,
   overlays: [Overlay],
 ) -> Sorted {
+  claim is_sorting_of(
+    result.marks,
+    result.regions,
+    as_cut(before, area),
+    as_cut(after, area),
+    options,
+  )
+
   // This saves the rest from copying both pictures.
   whole = before.bounds().hull(after.bounds())
   if whole.overlap(area) == whole { return sort_differences(before, after, options, overlays) }
@@ -112,10 +173,44 @@ fn sort_within(
   }
 }
 
+// Gives regions their positions in the whole picture.
+fn placed(regions: [Region], window: Rect) -> List<Region> {
+  claim are_placed(result, regions, window)
+
+  corner = Offset { dx: window.x, dy: window.y }
+  regions.map(region => Region { ..region, area: region.area.shifted(corner) })
+}
+
+fn cleared(take marks: Marks, areas: [Rect]) -> Marks {
+  claim is_cleared(result, old marks, areas)
+
+  for at, area in areas {
+    invariant is_cleared(marks, old marks, areas[..at])
+
+    clear(edit marks, area)
+  }
+
+  marks
+}
+
 fn clear(edit marks: Marks, area: Rect) {
+  claim marks.size == (old marks).size and every y, row in old marks {
+    marks[y].size == row.size and every x, mark in row {
+      marks[y][x] == if area.covers(x, y) { Mark.same } else { mark }
+    }
+  }
+
   for y in area.y..area.bottom() { marks[y][area.x..area.right()].fill(:same) }
 }
 
 fn paste(edit marks: Marks, piece: Marks, window: Rect) {
-  for y, row in piece { marks[window.y + y][window.x..window.right()].copy_from(row) }
+  proved require has_size(piece, window.width, window.height)
+
+  claim is_pasted(marks, old marks, piece, window, window.height)
+
+  for y, row in piece {
+    invariant is_pasted(marks, old marks, piece, window, y)
+
+    marks[window.y + y][window.x..window.right()].copy_from(row)
+  }
 }

@@ -15,15 +15,13 @@ pub data Sorted { marks: Marks, regions: List<Region> }
 
 // The regions' counts add up to their classes', and each pixel of a class lies where a region of
 // that class is or was.
-pub spec fn Sorted.adds_up(self) -> Bool {
+pub spec fn adds_up(marks: [List<Mark>], regions: [Region]) -> Bool {
   are_all_counted = every class: Mark {
-    class is :same | :masked or counted(@regions, class) == tally(@marks, class)
+    class is :same | :masked or counted(regions, class) == tally(marks, class)
   }
 
-  are_all_counted and every y, row in @marks {
-    every x, mark in row {
-      mark is :same | :masked or is_in_region(@regions, mark, x, y)
-    }
+  are_all_counted and every y, row in marks {
+    every x, mark in row { mark is :same | :masked or is_in_region(regions, mark, x, y) }
   }
 }
 
@@ -33,7 +31,7 @@ pub fn sort_differences(
   options: Options,
   overlays: [Overlay],
 ) -> Sorted {
-  claim are_faithful(result.marks, before, after, options) and result.adds_up()
+  claim are_faithful(result.marks, before, after, options) and adds_up(result.marks, result.regions)
   claim every region in result.regions {
     is_sound(region.kind, region.area, region.offset, before, after, options)
       and (options.smoothing_strength > 0 or region.kind != :smoothing)
@@ -57,7 +55,8 @@ pub fn sort_differences(
 pub fn sort_strip(kind: Kind, picture: Grid, options: Options) -> Sorted {
   proved require kind is :inserted | :removed
 
-  claim covers_strip(result.marks, picture, options.ignore) and result.adds_up()
+  claim covers_strip(result.marks, picture, options.ignore)
+    and adds_up(result.marks, result.regions)
   claim every region in result.regions {
     region.offset == Offset {}
       and (region.kind == :content or (region.kind == kind and region.area == picture.bounds()))
