@@ -1,37 +1,101 @@
 // Rules about two comparisons. This file is only here for their proofs.
-import ./shotjudge { Grid, Options, compare }
-import ./src/grid { as_shown }
-import ./src/lemmas { tally_is_zero_if_absent }
+import ./shotjudge { Grid, Options, Pane, PaneReport, Rect, Report, compare }
+import ./src/grid { as_cut, as_shown }
+import ./src/marks { Mark }
 import ./src/markup { hidden_colors_are_not_drawn, worth_framing }
-import ./src/rules { differ_only_where_hidden, differing_count, differing_in_row }
-import ./src/stages { alignment_is_needless }
+import ./src/pane_rules {
+  differ_only_in_shifts, differing_in, owner, pixels_in, settings, with_rest,
+}
+import ./src/panes {
+  Share, come_from_each_pane, needless_alignment_keeps_a_share, only_the_cuts_matter,
+}
+import ./src/rules { differ_only_where_hidden }
 
-// The other options may differ too, since the count doesn't depend on them.
+spec fn parts(report: Report) -> [PaneReport] { [report.rest] + report.panes }
+
+spec fn share(part: PaneReport) -> Share { Share { counts: part.counts, regions: part.regions } }
+
+// The panes have the same areas, and no tolerance falls. The other options may differ too, since
+// the counts don't depend on them.
 pub proof fn more_tolerance_never_counts_more(
   before: Grid,
   after: Grid,
   strict: Options,
   lenient: Options,
 ) {
-  require strict.color_tolerance <= lenient.color_tolerance
+  spec (low, high) = (with_rest(strict), with_rest(lenient))
+
+  require low.size == high.size and every at, pane in low {
+    pane.area == high[at].area
+      and settings(pane, strict).color_tolerance <= settings(high[at], lenient).color_tolerance
+  }
 
   claim if compare(before, after, strict) returns first
       and compare(before, after, lenient) returns second {
-    second.counts.differing <= first.counts.differing
+    second.counts.differing <= first.counts.differing and every at, part in parts(second) {
+      part.counts.differing <= parts(first)[at].counts.differing
+    }
   }
 
-  count_never_rises(
-    as_shown(before),
-    as_shown(after),
-    strict.color_tolerance,
-    lenient.color_tolerance,
-  )
+  prove every at, pane in low {
+    differing_in(
+      as_shown(before),
+      as_shown(after),
+      high,
+      at,
+      settings(high[at], lenient).color_tolerance,
+    )
+      <= differing_in(
+        as_shown(before),
+        as_shown(after),
+        low,
+        at,
+        settings(pane, strict).color_tolerance,
+      )
+  } by {
+    count_never_rises(
+      as_shown(before),
+      as_shown(after),
+      low,
+      high,
+      at,
+      settings(pane, strict).color_tolerance,
+      settings(high[at], lenient).color_tolerance,
+    )
+  }
+
+  if compare(before, after, strict) returns first
+      and compare(before, after, lenient) returns second {
+    smaller_parts_give_less(parts(second), parts(first))
+  }
 }
 
-proof fn count_never_rises(before: Grid, after: Grid, low: Int, high: Int) {
-  require low <= high
+proof fn smaller_parts_give_less(a: [PaneReport], b: [PaneReport]) {
+  require a.size == b.size
+    and every at, part in a { part.counts.differing <= b[at].counts.differing }
 
-  claim differing_count(before, after, high) <= differing_count(before, after, low)
+  claim a.sum(part => part.counts.differing) <= b.sum(part => part.counts.differing)
+
+  if a.size > 0 { smaller_parts_give_less(a[..a.size - 1], b[..b.size - 1]) }
+}
+
+proof fn count_never_rises(
+  before: Grid,
+  after: Grid,
+  a: [Pane],
+  b: [Pane],
+  at: Int,
+  low: Int,
+  high: Int,
+) {
+  require low <= high
+  require a.size == b.size and every i, pane in a { pane.area == b[i].area }
+
+  claim differing_in(before, after, b, at, high) <= differing_in(before, after, a, at, low)
+
+  prove every y in 0..max(before.height, after.height) {
+    every x in 0..max(before.width, after.width) { owner(a, x, y) == owner(b, x, y) }
+  }
 }
 
 // If moves and smoothing explain every difference with alignment off, turning it on changes
@@ -48,10 +112,158 @@ pub proof fn needless_alignment_changes_nothing(before: Grid, after: Grid, optio
   if compare(before, after, off) returns unaligned
       and unaligned.counts.content == 0
       and unaligned.counts.color == 0
-      and compare(before, after, options) returns _ {
-    tally_is_zero_if_absent(unaligned.marks, :content)
-    tally_is_zero_if_absent(unaligned.marks, :color)
-    alignment_is_needless(as_shown(before), as_shown(after), off, options, [])
+      and compare(before, after, options) returns aligned {
+    (few, all) = (parts(unaligned), parts(aligned))
+    prove few.size == options.panes.size + 1 and all.size == few.size
+    prove come_from_each_pane(few.map(share), as_shown(before), as_shown(after), off)
+    prove come_from_each_pane(all.map(share), as_shown(before), as_shown(after), options)
+    prove every part in few {
+      pixels_in(part.counts, :content) == 0 and pixels_in(part.counts, :color) == 0
+    }
+
+    prove every part in few { part.counts.content == 0 and part.counts.color == 0 }
+    needless_alignment_keeps_every_share(
+      few.map(share),
+      all.map(share),
+      as_shown(before),
+      as_shown(after),
+      options,
+    )
+    equal_shares_add_up_the_same(few, all)
+    prove aligned.counts.differing == unaligned.counts.differing
+    prove every mark: Mark {
+      pixels_in(aligned.counts, mark) == pixels_in(unaligned.counts, mark)
+    }
+
+    prove pixels_in(aligned.counts, :masked) == pixels_in(unaligned.counts, :masked)
+    prove pixels_in(aligned.counts, :smoothing) == pixels_in(unaligned.counts, :smoothing)
+    prove pixels_in(aligned.counts, :moved) == pixels_in(unaligned.counts, :moved)
+    prove pixels_in(aligned.counts, :color) == pixels_in(unaligned.counts, :color)
+    prove pixels_in(aligned.counts, :content) == pixels_in(unaligned.counts, :content)
+  }
+}
+
+proof fn needless_alignment_keeps_every_share(
+  unaligned: [Share],
+  aligned: [Share],
+  before: Grid,
+  after: Grid,
+  options: Options,
+) {
+  spec off = Options { ..options, max_row_shift: 0 }
+
+  require unaligned.size == options.panes.size + 1 and aligned.size == unaligned.size
+  require come_from_each_pane(unaligned, before, after, off)
+  require come_from_each_pane(aligned, before, after, options)
+  require every each in unaligned { each.counts.content == 0 and each.counts.color == 0 }
+
+  claim aligned == unaligned
+
+  prove every at, each in unaligned { aligned[at] == each } by {
+    needless_alignment_keeps_a_share(each, aligned[at], before, after, at, off, options)
+  }
+}
+
+proof fn equal_shares_add_up_the_same(a: [PaneReport], b: [PaneReport]) {
+  require a.map(share) == b.map(share)
+
+  claim a.sum(part => part.counts.differing) == b.sum(part => part.counts.differing)
+  claim every mark: Mark {
+    a.sum(part => pixels_in(part.counts, mark)) == b.sum(part => pixels_in(part.counts, mark))
+  }
+
+  claim a.flat_map(part => part.regions) == b.flat_map(part => part.regions)
+
+  prove every at, part in a {
+    a.map(share)[at] == share(part) and share(b[at]) == share(part)
+  }
+
+  flat_map_same(a, part => part.regions, b, part => part.regions)
+}
+
+// The same holds of the rest or any one pane, whatever the others have and whatever their shifts.
+pub proof fn needless_alignment_changes_no_pane(
+  before: Grid,
+  after: Grid,
+  off: Options,
+  on: Options,
+  at: Int,
+) {
+  require differ_only_in_shifts(off, on) and 0 <= at <= off.panes.size
+  require settings(with_rest(off)[at], off).max_row_shift == 0
+
+  claim if compare(before, after, off) returns unaligned
+      and parts(unaligned)[at].counts.content == 0
+      and parts(unaligned)[at].counts.color == 0
+      and compare(before, after, on) returns aligned {
+    share(parts(aligned)[at]) == share(parts(unaligned)[at])
+  }
+
+  if compare(before, after, off) returns unaligned
+      and parts(unaligned)[at].counts.content == 0
+      and parts(unaligned)[at].counts.color == 0
+      and compare(before, after, on) returns aligned {
+    needless_alignment_keeps_a_share(
+      share(parts(unaligned)[at]),
+      share(parts(aligned)[at]),
+      as_shown(before),
+      as_shown(after),
+      at,
+      off,
+      on,
+    )
+  }
+}
+
+// Nothing that the pictures have outside a pane's rectangle changes its counts or regions. They may
+// even have other sizes.
+pub proof fn nothing_outside_changes_a_pane(
+  before: Grid,
+  after: Grid,
+  other_before: Grid,
+  other_after: Grid,
+  options: Options,
+  at: Int,
+) {
+  require 0 <= at < options.panes.size
+
+  spec area = options.panes[at].area
+
+  require as_cut(before, area) == as_cut(other_before, area)
+  require as_cut(after, area) == as_cut(other_after, area)
+
+  claim if compare(before, after, options) returns first
+      and compare(other_before, other_after, options) returns second {
+    share(first.panes[at]) == share(second.panes[at])
+  }
+
+  equal_cuts_show_the_same(before, other_before, area)
+  equal_cuts_show_the_same(after, other_after, area)
+  if compare(before, after, options) returns first
+      and compare(other_before, other_after, options) returns second {
+    panes = with_rest(options)
+    only_the_cuts_matter(
+      share(first.panes[at]),
+      share(second.panes[at]),
+      as_shown(before),
+      as_shown(after),
+      as_shown(other_before),
+      as_shown(other_after),
+      panes[at + 1],
+      panes[at + 2..],
+      options,
+    )
+  }
+}
+
+proof fn equal_cuts_show_the_same(a: Grid, b: Grid, area: Rect) {
+  require as_cut(a, area) == as_cut(b, area)
+
+  claim as_cut(as_shown(a), area) == as_cut(as_shown(b), area)
+
+  if as_cut(a, area) is some(part) {
+    prove as_cut(as_shown(a), area) == as_shown(part)
+    prove as_cut(as_shown(b), area) == as_shown(part)
   }
 }
 

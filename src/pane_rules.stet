@@ -41,6 +41,22 @@ pub spec fn tolerance_at(options: Options, x: Int, y: Int) -> Int {
   settings(panes[owner(panes, x, y)], options).color_tolerance
 }
 
+// Every position has a mark. It's `:same` unless the pixel differs at its pane's tolerance, and
+// then it's `:masked` if the caller asked to ignore it, and otherwise a class.
+pub spec fn marks_each_difference(
+  marks: [List<Mark>],
+  before: Grid,
+  after: Grid,
+  options: Options,
+) -> Bool {
+  marks.size == max(before.height, after.height) and every y, row in marks {
+    row.size == max(before.width, after.width) and every x, mark in row {
+      (mark != :same) == is_differing(before, after, x, y, tolerance_at(options, x, y))
+        and (mark == :masked) == (mark != :same and is_ignored(options.ignore, x, y))
+    }
+  }
+}
+
 // How many of the positions that belong to a pane have a mark.
 pub spec fn tally_in(marks: [List<Mark>], panes: [Pane], at: Int, wanted: Mark) -> Int {
   range_list(0, marks.size).sum(y => {
@@ -106,4 +122,12 @@ pub spec fn is_over(count: Int, class: Mark, allow: Allowance) -> Bool {
     :color => count > allow.color
     :content => count > allow.content
   }
+}
+
+pub spec fn differ_only_in_shifts(a: Options, b: Options) -> Bool {
+  a == Options { ..b, max_row_shift: a.max_row_shift, panes: a.panes }
+    and a.panes.size == b.panes.size
+    and every at, pane in a.panes {
+      pane == Pane { ..b.panes[at], max_row_shift: pane.max_row_shift }
+    }
 }

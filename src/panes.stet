@@ -1,18 +1,22 @@
 // Judges the rest and each pane on its own, and puts their marks together.
-part proofs/panes
+part proofs/panes, proofs/pane_pairs
 
 import ./disputes { Overlay }
 import ./geometry { Offset, Rect, nowhere }
 import ./grid { Grid, as_cut, as_shown, cut, is_opaque, multiplied_by_alpha }
+import ./lemmas { tally_is_zero_if_absent }
 import ./marks { Counts, Mark, Marks, are_faithful, covers_strip, tally }
 import ./options { Options, Pane, rest_pane }
 import ./pane_rules {
-  differing_in, is_past_either, is_smoothed_within, owner, pixels_in, settings, tally_in, with_rest,
+  differ_only_in_shifts, differing_in, is_past_either, is_smoothed_within, owner, pixels_in,
+  settings, tally_in, with_rest,
 }
 import ./regions { Region, counted, is_in_pushed_region, is_in_region, is_sound }
 import ./rules { goes_at_most, has_pixel, is_differing, is_ignored, matches_at, pixels_match }
 import ./soft_edges { is_smoothed }
-import ./stages { Sorted, adds_up, sort_differences, sort_strip }
+import ./stages {
+  Sorted, adds_up, alignment_is_needless, has_no_real_change, sort_differences, sort_strip,
+}
 
 // What one pane, or the rest, has of the differences.
 pub data Share { counts: Counts, regions: List<Region> }
@@ -23,6 +27,7 @@ pub data Judged { marks: Marks, shares: List<Share> }
 // Every step after this sees colors that are multiplied by alpha. Opaque pictures need no copies.
 pub fn judge_as_shown(before: Grid, after: Grid, options: Options) -> Judged {
   claim is_rightly_judged(result.marks, result.shares, as_shown(before), as_shown(after), options)
+  claim come_from_each_pane(result.shares, as_shown(before), as_shown(after), options)
 
   if is_opaque(before) and is_opaque(after) { return judge_all(before, after, options) }
   judge_all(multiplied_by_alpha(before), multiplied_by_alpha(after), options)
@@ -30,6 +35,7 @@ pub fn judge_as_shown(before: Grid, after: Grid, options: Options) -> Judged {
 
 fn judge_all(before: Grid, after: Grid, options: Options) -> Judged {
   claim is_rightly_judged(result.marks, result.shares, before, after, options)
+  claim come_from_each_pane(result.shares, before, after, options)
 
   var marks = Marks(), shares = List<Share>()
   panes = [rest_pane()] + options.panes
@@ -41,6 +47,7 @@ fn judge_all(before: Grid, after: Grid, options: Options) -> Judged {
       is_piece(pieces[done], shares[done], before, after, panes[done], panes[done + 1..], options)
     }
 
+    invariant come_from_each_pane(shares, before, after, options)
     invariant at == 0 or is_made_of(marks, pieces, before, after, panes)
 
     (own_marks, share) = judge_pane(before, after, pane, panes[at + 1..], options)

@@ -41,6 +41,11 @@ pub Region is Shown {
 // Where the region was in the first picture.
 pub fn Region.source(self) -> Rect { @area.shifted(@offset.reversed()) }
 
+// From top to bottom, and then from left to right. Those at the same corner keep their order.
+pub fn in_reading_order(regions: [Region]) -> List<Region> {
+  regions.sorted_by(region => (region.area.y, region.area.x))
+}
+
 // Whether a position is where the region is, or where it was.
 pub spec fn Region.reaches(self, x: Int, y: Int) -> Bool {
   @area.covers(x, y) or @area.covers(x + @offset.dx, y + @offset.dy)

@@ -2,7 +2,6 @@
 // call none of the code that they judge.
 import ./geometry { Offset, Rect }
 import ./grid { Color, Grid }
-import ./options { Options }
 
 // What a pixel counts as. Its red, green and blue count only as far as they show.
 pub spec fn shown_color(color: Color) -> Color {
@@ -48,28 +47,9 @@ pub spec fn is_differing(before: Grid, after: Grid, x: Int, y: Int, tolerance: I
   }
 }
 
-pub spec fn differing_in_row(before: Grid, after: Grid, y: Int, tolerance: Int) -> Int {
-  range_list(0, max(before.width, after.width))
-    .count(x => is_differing(before, after, x, y, tolerance))
-}
-
-pub spec fn differing_count(before: Grid, after: Grid, tolerance: Int) -> Int {
-  range_list(0, max(before.height, after.height))
-    .sum(y => differing_in_row(before, after, y, tolerance))
-}
-
 pub spec fn is_ignored(areas: [Rect], x: Int, y: Int) -> Bool {
   any area in areas {
     area.x <= x < area.x + area.width and area.y <= y < area.y + area.height
-  }
-}
-
-pub spec fn are_all_ignored(before: Grid, after: Grid, options: Options) -> Bool {
-  every y in 0..max(before.height, after.height) {
-    every x in 0..max(before.width, after.width) {
-      not is_differing(before, after, x, y, options.color_tolerance)
-        or is_ignored(options.ignore, x, y)
-    }
   }
 }
 

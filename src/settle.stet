@@ -6,7 +6,8 @@ import ./geometry { Offset, Rect, is_in }
 import ./groups { add_pixel, group_runs, pixel_count }
 import ./marks { Mark, Marks, are_unsorted, only_classes_changed, tally }
 import ./regions {
-  Finding, Region, are_in_either_place, counted, is_in_pushed_region, is_in_region,
+  Finding, Region, are_in_either_place, counted, in_reading_order, is_in_pushed_region,
+  is_in_region,
 }
 
 // Gives each differing pixel that isn't masked to one region, and marks it with that one's class.
@@ -44,7 +45,7 @@ pub fn settle(edit marks: Marks, take findings: List<Finding>, merge_gap: Size) 
   findings.sort_by_int(finding => Int(finding.kind))
   (regions, is_open) = share_out(edit marks, findings)
   reported = unexplained(is_open, merge_gap) + worth_reporting(regions, findings, marks)
-  reported.sorted_by(region => (region.area.y, region.area.x))
+  in_reading_order(reported)
 }
 
 // Returns a region for each finding, and the pixels that are still open.

@@ -1,6 +1,7 @@
 // Decides which panes pass.
-import ./marks { Counts, Verdict, shared_verdict, total }
-import ./options { Options, rest_pane }
+import ./marks { Counts, Mark, Verdict, shared_verdict, total }
+import ./options { Allowance, Options, Pane, rest_pane }
+import ./pane_rules { is_over, pixels_in, settings, with_rest }
 import ./panes { Share }
 import ./regions { Region }
 
@@ -10,6 +11,16 @@ pub data PaneReport { name: Text, verdict: Verdict, counts: Counts, regions: Lis
 
 // Returns a report for the rest, and then one for each pane.
 pub fn report_on(shares: [Share], options: Options) -> List<PaneReport> {
+  proved require shares.size == options.panes.size + 1
+
+  claim result.size == shares.size and every at, report in result {
+    report.name == with_rest(options)[at].name
+      and report.counts == shares[at].counts
+      and report.regions == shares[at].regions
+  }
+
+  claim follow_the_allowances(result, with_rest(options), options.allow)
+
   panes = [rest_pane()] + options.panes
   pool = total(List.filled_by(shares.size, at => {
     if panes[at].allow is none { shares[at].counts } else { Counts {} }
@@ -24,4 +35,94 @@ pub fn report_on(shares: [Share], options: Options) -> List<PaneReport> {
 
     PaneReport { name: panes[at].name, verdict, counts, regions }
   })
+}
+
+// A pane with its own allowance fails if a class is over it. Any other fails if it has a pixel of a
+// class that's over the shared allowance, once all of their counts are added.
+pub spec fn follow_the_allowances(reports: [PaneReport], panes: [Pane], shared: Allowance) -> Bool {
+  reports.size == panes.size and every at, report in reports {
+    (report.verdict == :failed)
+      == [Mark.smoothing, Mark.moved, Mark.color, Mark.content].any(class => {
+        count = pixels_in(report.counts, class)
+        match panes[at].allow {
+          some(own) => is_over(count, class, own)
+          none => count > 0 and is_over(pooled(reports, panes, class), class, shared)
+        }
+      })
+  }
+}
+
+// How many pixels of a class there are in the rest and the panes that have no allowance.
+pub spec fn pooled(reports: [PaneReport], panes: [Pane], class: Mark) -> Int {
+  range_list(0, min(reports.size, panes.size)).sum(at => {
+    if panes[at].allow is none { pixels_in(reports[at].counts, class) } else { 0 }
+  })
+}
+
+// The same, in those of them that passed.
+pub spec fn passed_together(reports: [PaneReport], panes: [Pane], class: Mark) -> Int {
+  range_list(0, min(reports.size, panes.size)).sum(at => {
+    is_counted = panes[at].allow is none and reports[at].verdict == :passed
+    if is_counted { pixels_in(reports[at].counts, class) } else { 0 }
+  })
+}
+
+pub proof fn allowances_are_kept(reports: [PaneReport], panes: [Pane], shared: Allowance) {
+  require follow_the_allowances(reports, panes, shared)
+  require every report in reports {
+    every class: Mark { pixels_in(report.counts, class) >= 0 }
+  }
+
+  claim every class: Mark {
+    not is_over(passed_together(reports, panes, class), class, shared)
+  }
+
+  claim every class: Mark {
+    every at, report in reports {
+      panes[at].allow is not none
+        or pixels_in(report.counts, class) <= pooled(reports, panes, class)
+    }
+  }
+
+  prove every class: Mark {
+    passed_together(reports, panes, class) <= pooled(reports, panes, class)
+  }
+
+  prove every class: Mark {
+    if is_over(pooled(reports, panes, class), class, shared) {
+      passed_together(reports, panes, class) == 0
+    }
+  }
+}
+
+pub proof fn nothing_allowed_passes_nothing(
+  reports: [PaneReport],
+  panes: [Pane],
+  options: Options,
+) {
+  require follow_the_allowances(reports, panes, options.allow)
+  require every report in reports {
+    every class: Mark { pixels_in(report.counts, class) >= 0 }
+  }
+
+  spec nothing = Allowance { smoothing: 0, moved: 0, color: 0, content: 0 }
+  claim if (every pane in panes { settings(pane, options).allow == nothing })
+      and every report in reports { report.verdict == :passed } {
+    every report in reports {
+      report.counts.smoothing == 0
+        and report.counts.moved == 0
+        and report.counts.color == 0
+        and report.counts.content == 0
+    }
+  }
+
+  allowances_are_kept(reports, panes, options.allow)
+  prove every at, report in reports {
+    if settings(panes[at], options).allow == nothing and report.verdict == :passed {
+      pixels_in(report.counts, :smoothing) == 0
+        and pixels_in(report.counts, :moved) == 0
+        and pixels_in(report.counts, :color) == 0
+        and pixels_in(report.counts, :content) == 0
+    }
+  }
 }
