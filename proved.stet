@@ -7,7 +7,8 @@ import ./src/pane_rules {
   differ_only_in_shifts, differing_in, owner, pixels_in, settings, with_rest,
 }
 import ./src/panes {
-  Share, come_from_each_pane, needless_alignment_keeps_a_share, only_the_cuts_matter,
+  Share, come_from_each_pane, judge_as_shown, needless_alignment_keeps_a_share,
+  only_the_cuts_matter,
 }
 import ./src/rules { differ_only_where_hidden }
 
@@ -115,6 +116,8 @@ pub proof fn needless_alignment_changes_nothing(before: Grid, after: Grid, optio
       and compare(before, after, options) returns aligned {
     (few, all) = (parts(unaligned), parts(aligned))
     prove few.size == options.panes.size + 1 and all.size == few.size
+    prove few.map(share) == judge_as_shown(before, after, off).shares
+    prove all.map(share) == judge_as_shown(before, after, options).shares
     prove come_from_each_pane(few.map(share), as_shown(before), as_shown(after), off)
     prove come_from_each_pane(all.map(share), as_shown(before), as_shown(after), options)
     prove every part in few {
@@ -173,10 +176,6 @@ proof fn equal_shares_add_up_the_same(a: [PaneReport], b: [PaneReport]) {
   }
 
   claim a.flat_map(part => part.regions) == b.flat_map(part => part.regions)
-
-  prove every at, part in a {
-    a.map(share)[at] == share(part) and share(b[at]) == share(part)
-  }
 
   flat_map_same(a, part => part.regions, b, part => part.regions)
 }
@@ -260,11 +259,6 @@ proof fn equal_cuts_show_the_same(a: Grid, b: Grid, area: Rect) {
   require as_cut(a, area) == as_cut(b, area)
 
   claim as_cut(as_shown(a), area) == as_cut(as_shown(b), area)
-
-  if as_cut(a, area) is some(part) {
-    prove as_cut(as_shown(a), area) == as_shown(part)
-    prove as_cut(as_shown(b), area) == as_shown(part)
-  }
 }
 
 // The color that a fully transparent pixel hides changes nothing, not even the marked-up picture.

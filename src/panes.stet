@@ -43,19 +43,16 @@ fn judge_all(before: Grid, after: Grid, options: Options) -> Judged {
   spec var pieces: [Marks] = []
   for at, pane in panes {
     invariant shares.size == at and pieces.size == at
-    invariant every done in 0..at {
-      is_piece(pieces[done], shares[done], before, after, panes[done], panes[done + 1..], options)
-    }
 
-    invariant come_from_each_pane(shares, before, after, options)
+    // Each position has its owner's mark, or is `:same` until that pane's turn.
     invariant at == 0 or is_made_of(marks, pieces, before, after, panes)
 
     (own_marks, share) = judge_pane(before, after, pane, panes[at + 1..], options)
     spec earlier = marks
     spec piece = own_marks
     if at == 0 {
+      // The rest's marks cover both pictures.
       marks = own_marks
-      proof rest_comes_first(piece, share, before, after, options)
     } else {
       paste(edit marks, own_marks, window_of(before, after, pane.area))
       proof one_more_piece(earlier, marks, pieces, piece, share, before, after, options)
@@ -86,21 +83,11 @@ fn judge_pane(
   proof cuts_speak_for_the_whole(
     sorted.marks, sorted.regions, regions, before, after, pane.area, own,
   )
-  spec unclear = sorted.marks
+  spec uncleared = sorted.marks
   marks = cleared(take sorted.marks, seen_through(window, later.map(each => each.area)))
-  counts = Counts.of(marks)
-  proof later_panes_are_left_out(
-    unclear,
-    marks,
-    Share { counts, regions },
-    before,
-    after,
-    pane,
-    later,
-    options,
-    own,
-  )
-  (marks, Share { counts, regions })
+  share = Share { counts: Counts.of(marks), regions }
+  proof later_panes_are_left_out(uncleared, marks, share, before, after, pane, later, options, own)
+  (marks, share)
 }
 
 // The smallest rectangle around the pixels that the pictures have in an area.
@@ -191,11 +178,7 @@ fn placed(regions: [Region], window: Rect) -> List<Region> {
 fn cleared(take marks: Marks, areas: [Rect]) -> Marks {
   claim is_cleared(result, old marks, areas)
 
-  for at, area in areas {
-    invariant is_cleared(marks, old marks, areas[..at])
-
-    clear(edit marks, area)
-  }
+  for area in areas { clear(edit marks, area) }
 
   marks
 }
@@ -215,9 +198,5 @@ fn paste(edit marks: Marks, piece: Marks, window: Rect) {
 
   claim is_pasted(marks, old marks, piece, window, window.height)
 
-  for y, row in piece {
-    invariant is_pasted(marks, old marks, piece, window, y)
-
-    marks[window.y + y][window.x..window.right()].copy_from(row)
-  }
+  for y, row in piece { marks[window.y + y][window.x..window.right()].copy_from(row) }
 }

@@ -88,6 +88,7 @@ pub proof fn allowances_are_kept(reports: [PaneReport], panes: [Pane], shared: A
     passed_together(reports, panes, class) <= pooled(reports, panes, class)
   }
 
+  // If the pool is over, all who have a pixel of that class fail.
   prove every class: Mark {
     if is_over(pooled(reports, panes, class), class, shared) {
       passed_together(reports, panes, class) == 0
@@ -116,7 +117,6 @@ pub proof fn nothing_allowed_passes_nothing(
     }
   }
 
-  allowances_are_kept(reports, panes, options.allow)
   prove every at, report in reports {
     if settings(panes[at], options).allow == nothing and report.verdict == :passed {
       pixels_in(report.counts, :smoothing) == 0

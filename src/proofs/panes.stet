@@ -341,11 +341,7 @@ proof fn cuts_speak_for_the_whole(
 
   claim is_uncleared(marks, regions, before, after, area, own)
 
-  window = as_window(before, after, area)
-  prove has_size(marks, window.width, window.height)
-  prove every class: Mark { counted(regions, class) == counted(local, class) } by {
-    placing_keeps_counts(regions, local, window, class)
-  }
+  prove every class: Mark { counted(regions, class) == counted(local, class) }
 
   prove every at, region in regions { is_right_region(region, before, after, area, own) } by {
     if as_cut(before, area) is some(was)
@@ -363,46 +359,12 @@ proof fn cuts_speak_for_the_whole(
       )
     }
   }
-
-  prove every y, row in marks {
-    every x, mark in row {
-      (mark != :same)
-        == is_differing(before, after, window.x + x, window.y + y, own.color_tolerance)
-    }
-  }
-
-  prove every y, row in marks {
-    every x, mark in row {
-      has_its_reason(mark, window.x + x, window.y + y, regions, before, after, area, own)
-    }
-  } by {
-    placing_keeps_pixels(regions, local, window, mark, x, y)
-  }
 }
 
 proof fn placing_keeps_counts(regions: [Region], local: [Region], window: Rect, class: Mark) {
   require are_placed(regions, local, window)
 
   claim counted(regions, class) == counted(local, class)
-}
-
-proof fn placing_keeps_pixels(
-  regions: [Region],
-  local: [Region],
-  window: Rect,
-  class: Mark,
-  x: Int,
-  y: Int,
-) {
-  require are_placed(regions, local, window)
-
-  claim if is_in_region(local, class, x, y) {
-    is_in_region(regions, class, window.x + x, window.y + y)
-  }
-
-  claim if is_in_pushed_region(local, class, x, y) {
-    is_in_pushed_region(regions, class, window.x + x, window.y + y)
-  }
 }
 
 proof fn a_move_matches_in_the_whole(
@@ -420,21 +382,6 @@ proof fn a_move_matches_in_the_whole(
   require matches_at(was, now, local.area, local.offset, tolerance)
 
   claim matches_at(before, after, region.area, region.offset, tolerance)
-
-  (left, top, offset) = (max(area.x, 0), max(area.y, 0), region.offset)
-  prove every y in region.area.y..region.area.y + region.area.height {
-    every x in region.area.x..region.area.x + region.area.width {
-      pixels_match(
-        was,
-        x - left - offset.dx,
-        y - top - offset.dy,
-        now,
-        x - left,
-        y - top,
-        tolerance,
-      )
-    }
-  }
 }
 
 proof fn later_panes_are_left_out(
@@ -475,7 +422,6 @@ proof fn later_panes_are_left_out(
   }
 
   prove every class: Mark { tally(marks, class) >= 0 }
-  prove is_right_share(share, before, after, pane.area, settings(pane, options))
 }
 
 proof fn same_places_give_the_same_tally(a: [List<Mark>], b: [List<Mark>], class: Mark) {
@@ -484,21 +430,6 @@ proof fn same_places_give_the_same_tally(a: [List<Mark>], b: [List<Mark>], class
   }
 
   claim tally(a, class) == tally(b, class)
-}
-
-proof fn rest_comes_first(piece: Marks, share: Share, before: Grid, after: Grid, options: Options) {
-  spec panes = with_rest(options)
-
-  require is_piece(piece, share, before, after, panes[0], panes[1..], options)
-
-  claim is_made_of(piece, [piece], before, after, panes)
-
-  prove as_window(before, after, panes[0].area) == Rect {
-    x: 0,
-    y: 0,
-    width: max(before.width, after.width),
-    height: max(before.height, after.height),
-  }
 }
 
 proof fn one_more_piece(
@@ -531,8 +462,6 @@ proof fn one_more_piece(
         mark == earlier[y][x]
       }
     }
-  } by {
-    a_piece_marks_only_its_own(piece, share, before, after, at, options, x, y)
   }
 }
 
@@ -569,14 +498,6 @@ proof fn a_piece_marks_only_its_own(
   } else {
     mark == :same
   }
-
-  prove has_size(piece, window.width, window.height)
-  prove if window.covers(x, y) { panes[at].area.covers(x, y) }
-  prove if panes[at].area.covers(x, y) and not window.covers(x, y) {
-    not has_pixel(before, x, y) and not has_pixel(after, x, y)
-  }
-
-  prove is_in_any(panes[at + 1..], x, y) == (owner(panes, x, y) > at)
 }
 
 proof fn pieces_give_the_whole(
@@ -596,33 +517,6 @@ proof fn pieces_give_the_whole(
   }
 
   claim is_rightly_judged(marks, shares, before, after, options)
-
-  prove every y, row in marks {
-    every x, mark in row {
-      at = owner(panes, x, y)
-      is_right_mark(
-        mark,
-        x,
-        y,
-        shares[at].regions,
-        before,
-        after,
-        panes[at].area,
-        settings(panes[at], options),
-      )
-    }
-  } by {
-    a_piece_marks_only_its_own(
-      pieces[owner(panes, x, y)],
-      shares[owner(panes, x, y)],
-      before,
-      after,
-      owner(panes, x, y),
-      options,
-      x,
-      y,
-    )
-  }
 
   prove every at, share in shares {
     is_right_share(share, before, after, panes[at].area, settings(panes[at], options))
