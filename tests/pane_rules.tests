@@ -177,3 +177,26 @@ test "nothing outside a pane changes its counts or regions" (seed: u64) {
     expect other.counts == found.counts and other.regions == found.regions
   }
 }
+
+test "a clean move is found if it stays in one pane or in the rest" (seed: u64) {
+  var rng = random.new(seed)
+  from = Rect(rng.between(8, 24), rng.between(8, 24), rng.between(1, 8), rng.between(1, 8))
+  to = from.shifted(Offset { dx: rng.between(-7, 7), dy: rng.between(-7, 7) })
+  var before = page(40, 40), after = page(40, 40)
+  speckle(edit before, from, 1)
+  speckle(edit after, to, 1)
+
+  // Any pane may lie under the one that has the move, but none may cut into it from above.
+  var panes =
+    any_panes(edit rng).map(pane => Pane { ..pane, color_tolerance: none, search_radius: none })
+  home = from.hull(to).grown(rng.between(1, 3))
+  on_top = panes.filter(pane => [from, to].all(end => pane.area.overlap(end.grown(1)).is_empty()))
+  panes = if rng.chance(0.5) {
+    on_top
+  } else {
+    panes + [Pane { name: "home", area: home }] + on_top
+  }
+
+  counts = compare(before, after, Options { panes }).counts
+  expect counts.content == 0 and counts.color == 0
+}
