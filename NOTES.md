@@ -63,7 +63,7 @@ rest. Rules 3, 7, 8 and 10 hold of the rest and of each pane.
 - A clean move whose differences are all soft is smoothing.
 - An ignored change within the merge gap of a block may keep its move from being found.
 - A piece that touches other ink at both ends of its move is a change of shape, and not a move.
-- When a pane scrolls, or a block slides on a texture, only the middle is counted as moved. What
+- When an area scrolls, or a block slides on a texture, only the middle is counted as moved. What
   left or came into view is judged as a change of its own.
 - A true strip is content even if it's blank, as when the picture grew, or the rows went further
   than the search radius. But if the extra rows are all ignored, rule 7 comes first.
