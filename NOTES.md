@@ -1,11 +1,11 @@
 # Notes
 
 ## Open questions
-- Which gives way where two panes overlap in part, rule 6 or rule 13? Say that a block vanishes from
-  the first pane, and a copy of it moves into the overlap from a part of the second that's outside
-  the first. Both panes then report a move to the same place, which passes if moves are allowed. The
-  first can only know better by looking outside its rectangle, so for now rule 13 holds. The other
-  way to keep both is to call every block that crosses into such an overlap content.
+- Should moved pieces be joined across something that didn't move with them? You asked for all that
+  share an offset to be joined, but the rectangle around them may hold a still divider, a real
+  change or a piece with another offset. It then doesn't match at their offset, which breaks rule 2.
+  So for now those stay apart. To join them too, rule 2 would have to speak of a region's pieces,
+  and a region would have to list them.
 
 ## Rules that must always hold
 A tolerance, strength, radius or shift is that of the pane in question, or the comparison's for the
@@ -37,6 +37,8 @@ rest. Rules 3, 7, 8 and 10 hold of the rest and of each pane.
 13. Nothing that the pictures have outside a pane's rectangle changes that pane's counts or regions.
 14. The rest and the panes without their own allowance never pass more of a class, together, than
     the comparison allows.
+15. Joining moved regions changes no verdict, no pixel's class, and no count of a class.
+16. The same pictures and options always give the same regions, in the same order.
 
 ## Other rules that a user would notice
 - The pictures are laid over each other at their top left corners.
@@ -76,6 +78,12 @@ rest. Rules 3, 7, 8 and 10 hold of the rest and of each pane.
   strips that push whole rows cleanly are each reported, if nothing changed near them.
 - If one banner as tall as the change in height explains all that moves and smoothing don't, it's
   the only strip.
+- Moved regions of one pane that share an offset are joined, wherever the rectangle around them
+  matches at that offset, in ignored areas and later panes too. If they can't all be, each in
+  reading order joins the first that it can. No two that are left could be joined, though another
+  grouping might have left fewer.
+- Regions of one pane that have the same corner come in the order content, inserted, removed, color,
+  moved, smoothing. A joined region goes by its own corner.
 - Pushed rows are reported as several moved rectangles if something among them also changed. That
   change has the rows' offset, and is counted both where it is and where it was.
 - A block that moves within pushed rows trades places with some background. That background is a
@@ -94,3 +102,10 @@ rest. Rules 3, 7, 8 and 10 hold of the rest and of each pane.
 - Rule 6 comes before treating a later pane as an ignored area. If a move reaches into one, which
   explains the same end by another move of its own, the first is content. It stays a move if that
   pane has a real change at either of its ends, or one of just the size of the pane's own move.
+- If a later pane covers part of an earlier one and also reaches outside it, a block that crosses
+  into or out of their overlap is content in the earlier one. That goes by the panes' rectangles,
+  even where the pictures have no pixels, because of rule 13. It doesn't apply to the rest or to
+  pushed rows, but does to a block that makes a move of its own within them.
+- A block crosses if any part of it is in the overlap at just one end of its move, so one that
+  slides along the edge doesn't. Nor does one that changes nothing in the overlap, because of rule
+  9.
