@@ -3,6 +3,7 @@ import ./disputes { Overlay, undisputed }
 import ./explain { explain, findings_in_place, is_explained_in_place }
 import ./geometry { Offset }
 import ./grid { Grid }
+import ./joins { join_moves }
 import ./marks {
   Mark, Marks, are_faithful, are_unsorted, covers_strip, mark_differences, mark_strip, tally,
 }
@@ -48,7 +49,9 @@ pub fn sort_differences(
   marks = mark_differences(before, after, options)
   if not marks.any(row => row.has(:content)) { return Sorted { marks, regions: [] } }
   findings = undisputed(explain(before, after, marks, options), before, after, marks, overlays)
-  settled(marks, findings, options.merge_gap)
+  pieces = settled(marks, findings, options.merge_gap)
+  regions = join_moves(pieces.regions, before, after, options.color_tolerance)
+  Sorted { marks: take pieces.marks, regions }
 }
 
 // A picture with nothing to compare it to is one strip.
