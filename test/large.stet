@@ -1,7 +1,7 @@
 // Judges screenshots of real sizes, and prints the times.
 import random
 import shotjudge { Color, Grid, Kind, Pane, Rect }
-import ./judging { black, judge, white }
+import ./judging { black, count_moves, judge, white }
 
 // Lines of random marks that stand in for words. The line at `y` is always the same.
 fn text_at(x: Int, y: Int) -> Color {
@@ -67,6 +67,40 @@ fn judge_with_panes(page: Grid) {
   judge("4K, banner in a column's pane", page, longer, kinds, [column])
 }
 
+// A box in each of 128 by 72 cells, pushed some way to the right.
+fn cells(push: fn(Int, Int) -> Int, is_rule: fn(Int, Int) -> Bool) -> Grid {
+  Grid.filled_by(3840, 2160, (x, y) => {
+    is_box = Rect(10 + push(x / 30, y / 30), 12, 6, 6).has(x % 30, y % 30)
+    if is_box or is_rule(x, y) { black } else { white }
+  })
+}
+
+fn count_cells(name: Str, expected: Int, push: fn(Int, Int) -> Int, is_rule: fn(Int, Int) -> Bool) {
+  count_moves(
+    "4K, 9,216 pieces {name}",
+    cells((_, _) => 0, is_rule),
+    cells(push, is_rule),
+    expected,
+  )
+}
+
+fn judge_cells() {
+  count_cells("together", 1, (_, _) => 2, (_, _) => false)
+  count_cells("between still lines", 128, (_, _) => 2, (x, _) => x % 30 == 0)
+  count_cells(
+    "between still dashes",
+    9216,
+    (_, _) => 2,
+    (x, y) => x % 30 == 0 and y % 30 > 9 or x % 30 == 14 and y % 30 == 0,
+  )
+  count_cells(
+    "at four offsets",
+    9216,
+    (column, row) => 1 + column % 2 + row % 2 * 2,
+    (_, _) => false,
+  )
+}
+
 fn main() {
   page = Grid.filled_by(3840, 2160, text_at)
   judge("4K, equal", page, page, [])
@@ -91,7 +125,8 @@ fn main() {
   judge("4K, slip and one edit", with_slip(3840, 2160, 0), slipped, [:moved, :content])
 
   orders = with_table(0, 0)
-  judge("4K, table moved down", orders, with_table(0, 3), [:moved])
+  count_moves("4K, table moved down", orders, with_table(0, 3), 1)
+  judge_cells()
   var shifted = with_table(20, -13)
   shifted.fill(Rect(600, 2120, 200, 20), black)
   judge("4K, table moved aside and one edit", orders, shifted, [:moved, :content])
