@@ -11,7 +11,13 @@ import ./options { BandOptions, Options }
 import ./regions { Finding }
 
 // The part of a later pane that lies over the pictures, and the options that it's judged with.
-pub data Overlay { area: Rect, options: Options }
+pub data Overlay {
+  area: Rect,
+  options: Options,
+
+  // Whether it has more outside the earlier pane's rectangle. It never has for the rest.
+  reaches_outside: Bool,
+}
 
 pub fn undisputed(
   take findings: List<Finding>,
@@ -35,9 +41,9 @@ pub fn undisputed(
   findings
 }
 
-// Pushed rows have no parts. They're left alone, since their strip is content.
+// Pushed rows are left alone, since their strip is content.
 fn moves_through(finding: Finding, area: Rect) -> Bool {
-  finding.kind == :moved and not finding.parts.is_empty() and touches(finding, area)
+  finding.is_moved_block() and touches(finding, area)
 }
 
 fn touches(move: Finding, area: Rect) -> Bool {
@@ -45,7 +51,7 @@ fn touches(move: Finding, area: Rect) -> Bool {
 }
 
 fn findings_in(overlay: Overlay, before: Grid, after: Grid) -> List<Finding> {
-  Overlay { area, options } = overlay
+  Overlay { area, options, .. } = overlay
   was = cut(before, area) else return []
   now = cut(after, area) else return []
   marks = mark_differences(was, now, options)

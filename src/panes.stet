@@ -78,7 +78,8 @@ fn judge_pane(
 
   window = window_of(before, after, pane.area)
   own = settings_of(pane, later, window, options)
-  sorted = sort_within(before, after, pane.area, own, overlays_on(window, later, options))
+  sorted =
+    sort_within(before, after, pane.area, own, overlays_on(pane.area, window, later, options))
   regions = placed(sorted.regions, window)
   proof cuts_speak_for_the_whole(
     sorted.marks, sorted.regions, regions, before, after, pane.area, own,
@@ -112,7 +113,8 @@ fn settings_of(pane: Pane, later: [Pane], window: Rect, options: Options) -> Opt
 }
 
 // Their rows aren't aligned, so a dispute ends the same way whatever the row shifts are.
-fn overlays_on(window: Rect, later: [Pane], options: Options) -> List<Overlay> {
+fn overlays_on(area: Rect, window: Rect, later: [Pane], options: Options) -> List<Overlay> {
+  is_rest = later.size == options.panes.size
   var overlays = List<Overlay>()
   for at, pane in later {
     shared = window.overlap(pane.area)
@@ -120,6 +122,9 @@ fn overlays_on(window: Rect, later: [Pane], options: Options) -> List<Overlay> {
     overlays.push(Overlay {
       area: shared.shifted(Offset { dx: -window.x, dy: -window.y }),
       options: Options { ..settings_of(pane, later[at + 1..], shared, options), max_row_shift: 0 },
+
+      // This goes by the rectangles, since the pane can't know what the pictures have out there.
+      reaches_outside: not is_rest and not area.encloses(pane.area),
     })
   }
 

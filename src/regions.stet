@@ -86,6 +86,9 @@ pub fn Finding.whole(kind: Kind, area: Rect) -> Finding {
 
 pub fn Finding.source(self) -> Rect { @area.shifted(@offset.reversed()) }
 
+// Pushed rows have moved too, but have no parts.
+pub fn Finding.is_moved_block(self) -> Bool { @kind == :moved and not @parts.is_empty() }
+
 // A move has gone somewhere and matches there. Nothing goes further than its rows were pushed, but
 // for a move's search radius. With alignment off, a strip is only what one picture lacks.
 pub spec fn is_sound(

@@ -1,4 +1,5 @@
 // The steps of a comparison: mark the differences, explain them, and share them out among regions.
+import ./crossings { crossings_as_content }
 import ./disputes { Overlay, undisputed }
 import ./explain { explain, findings_in_place, is_explained_in_place }
 import ./geometry { Offset }
@@ -48,7 +49,10 @@ pub fn sort_differences(
 
   marks = mark_differences(before, after, options)
   if not marks.any(row => row.has(:content)) { return Sorted { marks, regions: [] } }
-  findings = undisputed(explain(before, after, marks, options), before, after, marks, overlays)
+  overlaps = overlays.filter(each => each.reaches_outside).map(each => each.area)
+  found =
+    crossings_as_content(explain(before, after, marks, options), overlaps, marks, options.merge_gap)
+  findings = undisputed(found, before, after, marks, overlays)
   pieces = settled(marks, findings, options.merge_gap)
   regions = join_moves(pieces.regions, before, after, options.color_tolerance)
   Sorted { marks: take pieces.marks, regions }

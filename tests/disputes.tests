@@ -42,8 +42,7 @@ test "only the disputed move is lost" {
   expect report.rest.regions.map(region => region.kind) == [:content, :moved]
 }
 
-// Each pane is inside the one before it. README.md's Limits has the case where they overlap in
-// part.
+// Each pane is inside the one before it. crossings.tests has those that overlap in part.
 test "if moves explain everything in every pane, no pixel was gained or lost" (seed: u64) {
   var rng = random.new(seed)
   var before = page(48, 32), after = page(48, 32)

@@ -98,6 +98,19 @@ fn has_rival(before: Grid, after: Grid, own: Piece, panes: [Pane], options: Opti
   false
 }
 
+// The moved regions of which some pixel goes into or out of a later pane that isn't inside theirs.
+fn crossing_regions(own: Piece, area: Rect, later: [Pane]) -> List<Region> {
+  own.regions.filter(region => {
+    Offset { dx, dy } = region.offset
+    region.kind == :moved and later.any(pane => {
+      not area.encloses(pane.area)
+        and not region.area.all_pixels(
+          (x, y) => pane.area.has(x, y) == pane.area.has(x - dx, y - dy)
+        )
+    })
+  })
+}
+
 fn expect_as_modeled(before: Grid, after: Grid, options: Options, report: Report) {
   panes = [Pane { name: "", area: Rect(0, 0, 999, 999) }] + options.panes
   reports = [report.rest] + report.panes
@@ -112,6 +125,17 @@ fn expect_as_modeled(before: Grid, after: Grid, options: Options, report: Report
       }
 
       piece.regions = reports[at].regions
+    }
+
+    // Only some of such a region's pieces may cross, so the report says which pixels are content.
+    for region in if at == 0 { [] } else { crossing_regions(piece, pane.area, panes[at + 1..]) } {
+      for (x, y) in piece.marks.keys() {
+        is_its = region.area.has(x, y) or region.source().has(x, y)
+        if is_its and report.marks[y][x] == :content {
+          piece.marks[(x, y)] = :content
+          piece.regions = reports[at].regions
+        }
+      }
     }
 
     pieces.push(piece)

@@ -51,7 +51,8 @@ pub proof fn only_the_cuts_matter(
   cutting_to_more_changes_nothing(after, pane.area)
   cutting_to_more_changes_nothing(other_before, pane.area)
   cutting_to_more_changes_nothing(other_after, pane.area)
-  (own, overlays) = (settings_of(pane, later, window, options), overlays_on(window, later, options))
+  (own, overlays) =
+    (settings_of(pane, later, window, options), overlays_on(pane.area, window, later, options))
   prove sort_within(before, after, pane.area, own, overlays)
     == sort_within(other_before, other_after, pane.area, own, overlays)
 }
@@ -88,8 +89,8 @@ pub proof fn needless_alignment_keeps_a_share(
   prove all[at].area == area
   window = as_window(before, after, area)
   prove few[at + 1..].map(each => each.area) == all[at + 1..].map(each => each.area)
-  overlays_ignore_shifts(window, few[at + 1..], all[at + 1..], off, on)
-  overlays = overlays_on(window, few[at + 1..], off)
+  overlays_ignore_shifts(area, window, few[at + 1..], all[at + 1..], off, on)
+  overlays = overlays_on(area, window, few[at + 1..], off)
   own_off = settings_of(few[at], few[at + 1..], window, off)
   own_on = settings_of(all[at], all[at + 1..], window, on)
   prove own_off == Options { ..own_on, max_row_shift: own_off.max_row_shift }
@@ -132,13 +133,20 @@ proof fn alignment_is_needless_within(
   }
 }
 
-proof fn overlays_ignore_shifts(window: Rect, a: [Pane], b: [Pane], off: Options, on: Options) {
+proof fn overlays_ignore_shifts(
+  area: Rect,
+  window: Rect,
+  a: [Pane],
+  b: [Pane],
+  off: Options,
+  on: Options,
+) {
   require differ_only_in_shifts(off, on)
   require a.size == b.size
     and every at, pane in a { pane == Pane { ..b[at], max_row_shift: pane.max_row_shift } }
-  require overlays_on(window, a, off) returns _ and overlays_on(window, b, on) returns _
+  require overlays_on(area, window, a, off) returns _ and overlays_on(area, window, b, on) returns _
 
-  claim overlays_on(window, a, off) == overlays_on(window, b, on)
+  claim overlays_on(area, window, a, off) == overlays_on(area, window, b, on)
 
   prove every at in 0..a.size {
     a[at + 1..].map(each => each.area) == b[at + 1..].map(each => each.area)
