@@ -1,6 +1,7 @@
 // A move hides nothing that appeared or vanished, even with a tolerance or ignored areas.
 import random { Rng }
 import shotjudge { Allowance, Color, Grid, Offset, Options, Rect, compare, unlimited }
+import ./before_joining { unjoined }
 import ./drawing { all_but_moves, black, blue, found, gray, page, red, white, with_noise }
 import ./scenes
 
@@ -124,8 +125,8 @@ test "a few specks of noise don't let moves explain a larger box that appeared" 
 }
 
 // The colors are far apart, so those of the picture without its noise can be counted exactly. An
-// ignored pixel is counted too, if a move is said to start or end there.
-test "if moves explain all that isn't ignored, they gained and lost no pixel" (seed: u64) {
+// ignored pixel is counted too, if a piece is said to start or end there.
+fn expect_no_gain_or_loss(seed: u64) {
   var rng = random.new(seed), before = page(40, 40), after = page(40, 40)
   var options = any_options(rng.between(3, 40), edit rng)
   for _ in 0..rng.between(1, 4) {
@@ -137,13 +138,15 @@ test "if moves explain all that isn't ignored, they gained and lost no pixel" (s
     if rng.chance(0.3) { options.ignore.push([from, to][rng.below(2)]) }
   }
 
-  report = compare(before, with_noise(after, rng.below(3), seed), options)
+  noisy = with_noise(after, rng.below(3), seed)
+  report = compare(before, noisy, options)
   if report.counts.content + report.counts.color > 0 { return }
 
+  pieces = unjoined(before, noisy, options).regions
   var gained = Map<Color, Int>()
   for y, row in report.marks {
     for x, mark in row {
-      is_in_move = report.regions.any(each => each.area.has(x, y) or each.source().has(x, y))
+      is_in_move = pieces.any(each => each.area.has(x, y) or each.source().has(x, y))
       if mark == :masked and not is_in_move { continue }
       gained.get_or_insert(after.rows[y][x], 0) += 1
       gained.get_or_insert(before.rows[y][x], 0) -= 1
@@ -151,6 +154,14 @@ test "if moves explain all that isn't ignored, they gained and lost no pixel" (s
   }
 
   expect gained.all((_, count) => count == 0)
+}
+
+test "if moves explain all that isn't ignored, they gained and lost no pixel" (seed: u64) {
+  expect_no_gain_or_loss(seed)
+}
+
+test "nor did they if an ignored box came or went between two pieces that are joined" {
+  expect_no_gain_or_loss(each(12_628, 16_289))
 }
 
 // Otherwise a banner would pass wherever moves are allowed.

@@ -1,9 +1,7 @@
 // Joining on generated scenes, against a slow model that starts from the separate pieces.
 import random { Rng }
 import shotjudge { Grid, Kind, Offset, Options, Rect, Region, compare }
-import /src/explain { explain }
-import /src/marks { mark_differences }
-import /src/settle { settle }
+import ./before_joining { unjoined }
 import ./drawing { black, page, repainted, shown }
 import ./scenes { any_options, pushed, scene }
 
@@ -36,17 +34,10 @@ fn slowly_joined(pieces: [Region], before: Grid, after: Grid, tolerance: u8) -> 
 
 fn expect_as_modeled(before: Grid, after: Grid, options: Options) {
   (was, now) = (repainted(before, shown), repainted(after, shown))
-  var marks = mark_differences(was, now, options)
-  findings = explain(was, now, marks, options)
-  pieces = if marks.flatten().has(:content) {
-    settle(edit marks, findings, options.merge_gap)
-  } else {
-    []
-  }
-
+  pieces = unjoined(before, after, options)
   report = compare(before, after, options)
-  expect report.marks == marks
-  expect report.regions == slowly_joined(pieces, was, now, options.color_tolerance)
+  expect report.marks == pieces.marks
+  expect report.regions == slowly_joined(pieces.regions, was, now, options.color_tolerance)
   for at, a in report.regions {
     expect not report.regions[..at].any(b => can_join(a, b, was, now, options.color_tolerance))
   }

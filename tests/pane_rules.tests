@@ -4,11 +4,13 @@ import shotjudge {
   Allowance, Counts, Grid, Kind, Mark, Offset, Options, Pane, Rect, Region, Report, Verdict,
   compare,
 }
+import ./before_joining { unjoined }
 import ./drawing { page, speckle }
 import ./scenes { any_options, any_panes, scene }
 
-// A pane's marks, by their positions in the whole picture, and its regions.
-data Piece { marks: Map<(Int, Int), Mark>, regions: List<Region> }
+// A pane's marks, by their positions in the whole picture, and its regions. `moves` has the moved
+// ones as they were before they were joined.
+data Piece { marks: Map<(Int, Int), Mark>, regions: List<Region>, moves: List<Region> }
 
 fn cut_out(picture: Grid, area: Rect) -> Grid? {
   (left, top) = (max(area.x, 0), max(area.y, 0))
@@ -38,8 +40,10 @@ fn judged_alone(before: Grid, after: Grid, pane: Pane, later: [Rect], options: O
     max_row_shift: pane.max_row_shift else options.max_row_shift,
   }
 
+  var moves = List<Region>()
   (rows, regions) = match (cut_out(before, pane.area), cut_out(after, pane.area)) {
     (some(was), some(now)) => {
+      moves = unjoined(was, now, alone).regions.filter(each => each.kind == :moved)
       report = compare(was, now, alone)
       (report.marks, report.regions)
     }
@@ -56,7 +60,11 @@ fn judged_alone(before: Grid, after: Grid, pane: Pane, later: [Rect], options: O
     }
   }
 
-  Piece { marks, regions: regions.map(each => Region { ..each, area: each.area.shifted(corner) }) }
+  Piece { marks, regions: placed(regions, corner), moves: placed(moves, corner) }
+}
+
+fn placed(regions: [Region], corner: Offset) -> List<Region> {
+  regions.map(each => Region { ..each, area: each.area.shifted(corner) })
 }
 
 fn counts_of(marks: [Mark]) -> Counts {
@@ -87,8 +95,8 @@ fn has_rival(before: Grid, after: Grid, own: Piece, panes: [Pane], options: Opti
   for at in 1..panes.size {
     overlap = Pane { ..panes[at], area: panes[0].area.overlap(panes[at].area), max_row_shift: 0 }
     other = judged_alone(before, after, overlap, panes[at + 1..].map(pane => pane.area), options)
-    for a in own.regions.filter(each => each.kind == :moved) {
-      for b in other.regions.filter(each => each.kind == :moved and each.offset != a.offset) {
+    for a in own.moves {
+      for b in other.moves.filter(each => each.offset != a.offset) {
         shared = [a.area.overlap(b.area), a.source().overlap(b.source())]
         if shared.any(end => not end.is_empty()) { return true }
       }
@@ -98,11 +106,11 @@ fn has_rival(before: Grid, after: Grid, own: Piece, panes: [Pane], options: Opti
   false
 }
 
-// The moved regions of which some pixel goes into or out of a later pane that isn't inside theirs.
-fn crossing_regions(own: Piece, area: Rect, later: [Pane]) -> List<Region> {
-  own.regions.filter(region => {
+// The moves of which some pixel goes into or out of a later pane that isn't inside theirs.
+fn crossing_moves(own: Piece, area: Rect, later: [Pane]) -> List<Region> {
+  own.moves.filter(region => {
     Offset { dx, dy } = region.offset
-    region.kind == :moved and later.any(pane => {
+    later.any(pane => {
       not area.encloses(pane.area)
         and not region.area.all_pixels(
           (x, y) => pane.area.has(x, y) == pane.area.has(x - dx, y - dy)
@@ -127,8 +135,8 @@ fn expect_as_modeled(before: Grid, after: Grid, options: Options, report: Report
       piece.regions = reports[at].regions
     }
 
-    // Only some of such a region's pieces may cross, so the report says which pixels are content.
-    for region in if at == 0 { [] } else { crossing_regions(piece, pane.area, panes[at + 1..]) } {
+    // Pushed rows may cross, and blocks may not. crossings.tests says which pixels are content.
+    for region in if at == 0 { [] } else { crossing_moves(piece, pane.area, panes[at + 1..]) } {
       for (x, y) in piece.marks.keys() {
         is_its = region.area.has(x, y) or region.source().has(x, y)
         if is_its and report.marks[y][x] == :content {
