@@ -1,25 +1,27 @@
 // Joins the moved regions that share an offset, as far as the rectangle around them matches at it.
 // One that took in a still divider or a real change would say that those had moved.
-import ./geometry { Offset, Rect, nowhere }
+import ./geometry { Offset, Rect }
 import ./grid { Grid }
 import ./regions { Region }
+
+data Pictures { before: read Grid, after: read Grid, tolerance: u8 }
 
 // The regions have to be in reading order, and so is the result. Each move joins the first that it
 // can. A rectangle that doesn't match never will once it's larger, so no two that are left could be
 // joined.
 pub fn join_moves(regions: [Region], before: Grid, after: Grid, tolerance: u8) -> List<Region> {
-  ahead = areas_ahead(regions)
+  pictures = Pictures { before, after, tolerance }
   var joined = List<Region>(), open = Map<Offset, List<Room>>()
-  for at, region in regions {
+  for region in regions {
     if region.kind == :moved {
       edit rooms = open.get_or_insert(region.offset, [])
-      if find_host(region.area, edit rooms, joined, before, after, tolerance) is some(host) {
+      if find_host(region.area, edit rooms, joined, pictures) is some(host) {
         joined[host].area = joined[host].area.hull(region.area)
         joined[host].pixel_count += region.pixel_count
         continue
       }
 
-      rooms.push(Room(joined.size, region, ahead[at]))
+      rooms.push(Room(joined.size, region))
     }
 
     joined.push(region)
@@ -28,37 +30,32 @@ pub fn join_moves(regions: [Region], before: Grid, after: Grid, tolerance: u8) -
   joined.sorted_by(region => (region.area.y, region.area.x, Int(region.kind)))
 }
 
-// For each region, the rectangle around it and the later ones that have its offset.
-fn areas_ahead(regions: [Region]) -> List<Rect> {
-  var ahead = List.filled(regions.size, nowhere), latest = Map<Offset, Rect>()
-  for at, region in reverse regions {
-    ahead[at] = region.area.hull(latest.get(region.offset) else nowhere)
-    latest[region.offset] = ahead[at]
-  }
-
-  ahead
-}
-
 // Returns the index of the first region that has room for a piece.
-fn find_host(
-  piece: Rect,
-  edit rooms: List<Room>,
-  joined: [Region],
-  before: Grid,
-  after: Grid,
-  tolerance: u8,
-) -> Int? {
-  for edit room in rooms {
-    room.scan_to(max(joined[room.host].area.bottom(), piece.bottom()), before, after, tolerance)
+fn find_host(piece: Rect, edit rooms: List<Room>, joined: [Region], pictures: Pictures) -> Int? {
+  var at = 0, flaw: (Int, Int)? = none
+  while at < rooms.size {
+    area = joined[rooms[at].host].area
+    whole = area.hull(piece)
+
+    // What kept the piece from one region often keeps it from the next, which then needs no scan.
+    if not (flaw is some((x, y)) and whole.has(x, y)) {
+      flaw = rooms[at].flaw_in(whole, pictures)
+      if flaw is none { return rooms[at].host }
+    }
+
+    // No later piece starts any higher, so a region that can't reach this row is finished.
+    if rooms[at].flaw_in(area.hull(Rect(area.x, piece.y, 1, 1)), pictures) is none {
+      at += 1
+    } else {
+      _ = rooms.remove(at)
+    }
   }
 
-  // No later piece starts any higher, so a region that can't reach this row is finished.
-  rooms.retain(room => room.holds(joined[room.host].area.hull(Rect(room.x, piece.y, 1, 1))))
-  rooms.first_where(room => room.holds(joined[room.host].area.hull(piece)))?.host
+  none
 }
 
-// Where a moved region could grow and still match. Its top stays that of its first piece, so each
-// row below that is scanned just once, however many pieces are tried.
+// What's known of where a moved region could grow and still match. Its top stays that of its first
+// piece, so a row that was scanned for one piece needn't be for the next.
 type Room {
   // The region's index.
   host: Int,
@@ -69,25 +66,50 @@ type Room {
   y: Int,
 
   // For each height from 0 up, the widest rectangle that matches and has that corner on its top.
+  // The first sets the columns that are looked at.
   widest: List<Rect>,
 }
 
-// No column outside `bounds` is ever scanned.
-fn Room.new(host: Int, first: Region, bounds: Rect) -> Room {
-  Rect { x, y, .. } = first.area
-  Room { host, offset: first.offset, x, y, widest: [Rect(bounds.x, y, bounds.width, 0)] }
+fn Room.new(host: Int, first: Region) -> Room {
+  Rect { x, y, width, .. } = first.area
+  Room { host, offset: first.offset, x, y, widest: [Rect(x, y, width, 0)] }
 }
 
-fn Room.scan_to(edit self, bottom: Int, before: Grid, after: Grid, tolerance: u8) {
-  for height in @widest.size..=bottom - @y {
-    (last, row) = (@widest[height - 1], @y + height - 1)
-    (was, now, dx) = (before.rows[row - @offset.dy], after.rows[row], @offset.dx)
-    var left = @x, right = @x
-    while left > last.x and was[left - 1 - dx].distance(now[left - 1]) <= tolerance { left -= 1 }
-    while right < last.right() and was[right - dx].distance(now[right]) <= tolerance { right += 1 }
-    @widest.push(Rect(left, @y, right - left, height))
+// Returns a pixel that doesn't match, in an area that the region might grow to.
+fn Room.flaw_in(edit self, area: Rect, pictures: Pictures) -> (Int, Int)? {
+  loop {
+    while @widest.size <= area.height { @scan_next_row(pictures) }
+    (columns, found) = (@widest[0], @widest[area.height])
+    if found.encloses(area) { return none }
+    if found.x > max(area.x, columns.x) { return @stop_at(found.x - 1) }
+    if found.right() < min(area.right(), columns.right()) { return @stop_at(found.right()) }
+    @widest = [@widened(area, pictures)]
   }
 }
 
-// The area's rows have to have been scanned.
-fn Room.holds(self, area: Rect) -> Bool { @widest[area.bottom() - @y].encloses(area) }
+// The pixel at which the rectangles lost a column.
+fn Room.stop_at(self, column: Int) -> (Int, Int) {
+  (column, @y + @widest.partition_point(each => each.x <= column < each.right()) - 1)
+}
+
+// The columns are doubled toward an area. So a region seldom starts over, and doesn't scan a wide
+// blank page that no piece asks for.
+fn Room.widened(self, area: Rect, pictures: Pictures) -> Rect {
+  columns = @widest[0]
+  movable = pictures.after.bounds().overlap(pictures.before.bounds().shifted(@offset))
+  var left = columns.x, right = columns.right()
+  if area.x < left { left = max(left - columns.width, movable.x) }
+  if area.right() > right { right = min(right + columns.width, movable.right()) }
+  Rect(left, @y, right - left, 0)
+}
+
+fn Room.scan_next_row(edit self, pictures: Pictures) {
+  last = @widest[@widest.size - 1]
+  (was, now) =
+    (pictures.before.rows[last.bottom() - @offset.dy], pictures.after.rows[last.bottom()])
+  (dx, tolerance) = (@offset.dx, pictures.tolerance)
+  var left = @x, right = @x
+  while left > last.x and was[left - 1 - dx].distance(now[left - 1]) <= tolerance { left -= 1 }
+  while right < last.right() and was[right - dx].distance(now[right]) <= tolerance { right += 1 }
+  @widest.push(Rect(left, @y, right - left, last.height + 1))
+}

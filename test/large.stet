@@ -101,6 +101,17 @@ fn judge_cells() {
   )
 }
 
+// Steps whose neighbors went another way, above two pieces that keep each other from joining them.
+fn stairs(is_after: Bool) -> Grid {
+  var picture = Grid.filled(3840, 2160, white)
+  steps = List.filled_by(130, at => Rect(400 + at * 26, 10 + at * 15, 4, 4))
+  for at, box in steps + [Rect(10, 2100, 4, 4), Rect(60, 2100, 4, 4)] {
+    picture.fill(Rect { ..box, x: box.x + Int(is_after) * (1 + at % 2) }, black)
+  }
+
+  picture
+}
+
 fn main() {
   page = Grid.filled_by(3840, 2160, text_at)
   judge("4K, equal", page, page, [])
@@ -127,6 +138,7 @@ fn main() {
   orders = with_table(0, 0)
   count_moves("4K, table moved down", orders, with_table(0, 3), 1)
   judge_cells()
+  count_moves("4K, stairs on a blank page", stairs(false), stairs(true), 131)
   var shifted = with_table(20, -13)
   shifted.fill(Rect(600, 2120, 200, 20), black)
   judge("4K, table moved aside and one edit", orders, shifted, [:moved, :content])
