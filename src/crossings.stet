@@ -16,6 +16,10 @@ pub fn crossings_as_content(
   marks: Marks,
   merge_gap: Size,
 ) -> List<Finding> {
+  // Only moves are dropped, and only content is added.
+  claim every finding in old findings { finding.kind == :moved or result.has(finding) }
+  claim every finding in result { (old findings).has(finding) or is_plain_content(finding) }
+
   var parts = List<Rect>(), kept = List<Finding>()
   for finding in take findings {
     if finding.is_moved_block() and overlaps.any(overlap => crosses(finding, overlap, marks)) {
@@ -28,6 +32,10 @@ pub fn crossings_as_content(
   kept + content_in(parts, marks, merge_gap)
 }
 
+spec fn is_plain_content(finding: Finding) -> Bool {
+  finding.kind == :content and finding.offset == Offset {} and finding.holds_its_parts()
+}
+
 // A move that changes nothing in the overlap can't hide anything there. It may be how a clean move
 // past the overlap was explained, if there's a still twin of the block in it.
 fn crosses(move: Finding, overlap: Rect, marks: Marks) -> Bool {
@@ -38,6 +46,8 @@ fn crosses(move: Finding, overlap: Rect, marks: Marks) -> Bool {
 
 // The parts may overlap, and come in any order.
 fn content_in(parts: [Rect], marks: Marks, merge_gap: Size) -> List<Finding> {
+  claim every finding in result { is_plain_content(finding) }
+
   bounds = Rect.around(parts)
   var covered = Coverage(bounds)
   for part in parts { covered.add(part) }
