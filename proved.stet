@@ -118,8 +118,6 @@ pub proof fn needless_alignment_changes_nothing(before: Grid, after: Grid, optio
     prove few.size == options.panes.size + 1 and all.size == few.size
     prove few.map(share) == judge_as_shown(before, after, off).shares
     prove all.map(share) == judge_as_shown(before, after, options).shares
-    prove come_from_each_pane(few.map(share), as_shown(before), as_shown(after), off)
-    prove come_from_each_pane(all.map(share), as_shown(before), as_shown(after), options)
     prove every part in few {
       pixels_in(part.counts, :content) == 0 and pixels_in(part.counts, :color) == 0
     }
@@ -133,16 +131,6 @@ pub proof fn needless_alignment_changes_nothing(before: Grid, after: Grid, optio
       options,
     )
     equal_shares_add_up_the_same(few, all)
-    prove aligned.counts.differing == unaligned.counts.differing
-    prove every mark: Mark {
-      pixels_in(aligned.counts, mark) == pixels_in(unaligned.counts, mark)
-    }
-
-    prove pixels_in(aligned.counts, :masked) == pixels_in(unaligned.counts, :masked)
-    prove pixels_in(aligned.counts, :smoothing) == pixels_in(unaligned.counts, :smoothing)
-    prove pixels_in(aligned.counts, :moved) == pixels_in(unaligned.counts, :moved)
-    prove pixels_in(aligned.counts, :color) == pixels_in(unaligned.counts, :color)
-    prove pixels_in(aligned.counts, :content) == pixels_in(unaligned.counts, :content)
   }
 }
 
@@ -176,8 +164,6 @@ proof fn equal_shares_add_up_the_same(a: [PaneReport], b: [PaneReport]) {
   }
 
   claim a.flat_map(part => part.regions) == b.flat_map(part => part.regions)
-
-  flat_map_same(a, part => part.regions, b, part => part.regions)
 }
 
 // The same holds of the rest or any one pane, whatever the others have and whatever their shifts.

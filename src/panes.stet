@@ -39,7 +39,6 @@ fn judge_all(before: Grid, after: Grid, options: Options) -> Judged {
 
   var marks = Marks(), shares = List<Share>()
   panes = [rest_pane()] + options.panes
-  prove panes == with_rest(options)
   spec var pieces: [Marks] = []
   for at, pane in panes {
     invariant shares.size == at and pieces.size == at

@@ -84,10 +84,6 @@ pub proof fn allowances_are_kept(reports: [PaneReport], panes: [Pane], shared: A
     }
   }
 
-  prove every class: Mark {
-    passed_together(reports, panes, class) <= pooled(reports, panes, class)
-  }
-
   // If the pool is over, all who have a pixel of that class fail.
   prove every class: Mark {
     if is_over(pooled(reports, panes, class), class, shared) {
@@ -114,15 +110,6 @@ pub proof fn nothing_allowed_passes_nothing(
         and report.counts.moved == 0
         and report.counts.color == 0
         and report.counts.content == 0
-    }
-  }
-
-  prove every at, report in reports {
-    if settings(panes[at], options).allow == nothing and report.verdict == :passed {
-      pixels_in(report.counts, :smoothing) == 0
-        and pixels_in(report.counts, :moved) == 0
-        and pixels_in(report.counts, :color) == 0
-        and pixels_in(report.counts, :content) == 0
     }
   }
 }

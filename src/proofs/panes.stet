@@ -341,8 +341,6 @@ proof fn cuts_speak_for_the_whole(
 
   claim is_uncleared(marks, regions, before, after, area, own)
 
-  prove every class: Mark { counted(regions, class) == counted(local, class) }
-
   prove every at, region in regions { is_right_region(region, before, after, area, own) } by {
     if as_cut(before, area) is some(was)
         and as_cut(after, area) is some(now)
