@@ -32,7 +32,7 @@ pub fn crossings_as_content(
   kept + content_in(parts, marks, merge_gap)
 }
 
-spec fn is_plain_content(finding: Finding) -> Bool {
+pub spec fn is_plain_content(finding: Finding) -> Bool {
   finding.kind == :content and finding.offset == Offset {} and finding.holds_its_parts()
 }
 

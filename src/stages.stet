@@ -1,5 +1,5 @@
 // The steps of a comparison: mark the differences, explain them, and share them out among regions.
-import ./crossings { crossings_as_content }
+import ./crossings { crossings_as_content, is_plain_content }
 import ./disputes { Overlay, undisputed }
 import ./explain { explain, findings_in_place, is_explained_in_place }
 import ./geometry { Offset }
@@ -9,7 +9,9 @@ import ./marks {
   Mark, Marks, are_faithful, are_unsorted, covers_strip, mark_differences, mark_strip, tally,
 }
 import ./options { BandOptions, Options }
-import ./regions { Finding, Kind, Region, counted, is_in_pushed_region, is_in_region, is_sound }
+import ./regions {
+  Finding, Kind, Region, are_sound, counted, is_in_pushed_region, is_in_region, is_sound,
+}
 import ./settle { settle }
 import ./soft_edges { is_smoothed }
 
@@ -49,13 +51,30 @@ pub fn sort_differences(
 
   marks = mark_differences(before, after, options)
   if not marks.any(row => row.has(:content)) { return Sorted { marks, regions: [] } }
-  overlaps = overlays.filter(each => each.reaches_outside).map(each => each.area)
-  found =
-    crossings_as_content(explain(before, after, marks, options), overlaps, marks, options.merge_gap)
-  findings = undisputed(found, before, after, marks, overlays)
+  found = explain(before, after, marks, options)
+  findings = upheld(found, before, after, marks, overlays, options.merge_gap)
+  prove are_sound(findings, before, after, options)
   pieces = settled(marks, findings, options.merge_gap)
   regions = join_moves(pieces.regions, before, after, options.color_tolerance)
+  prove every piece in pieces.regions { piece.kind == :moved or regions.has(piece) }
   Sorted { marks: take pieces.marks, regions }
+}
+
+// Takes away the moves that could hide something at a later pane's edge.
+fn upheld(
+  take findings: List<Finding>,
+  before: Grid,
+  after: Grid,
+  marks: Marks,
+  overlays: [Overlay],
+  merge_gap: Size,
+) -> List<Finding> {
+  claim every finding in old findings { finding.kind == :moved or result.has(finding) }
+  claim every finding in result { (old findings).has(finding) or is_plain_content(finding) }
+
+  overlaps = overlays.filter(each => each.reaches_outside).map(each => each.area)
+  kept = crossings_as_content(findings, overlaps, marks, merge_gap)
+  undisputed(kept, before, after, marks, overlays)
 }
 
 // A picture with nothing to compare it to is one strip.
@@ -112,6 +131,8 @@ pub proof fn alignment_is_needless(
     found = findings_in_place(before, after, marks, on.color_tolerance, BandOptions.of(on))
 
     // A real change would have kept its pixels, so none was found.
+    kept = upheld(explain(before, after, marks, off), before, after, marks, overlays, off.merge_gap)
+    prove every finding in kept { not finding.is_real() or not finding.has_content(marks) }
     prove every finding in explain(before, after, marks, off) {
       not finding.is_real() or not finding.has_content(marks)
     }
