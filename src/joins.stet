@@ -6,7 +6,7 @@ import ./geometry { Offset, Rect }
 import ./grid { Grid }
 import ./marks { Mark }
 import ./regions { Region, counted }
-import ./rules { matches_at, pixels_match }
+import ./rules { matches_at }
 
 data Pictures { before: read Grid, after: read Grid, tolerance: u8 }
 

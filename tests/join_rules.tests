@@ -18,6 +18,10 @@ fn can_join(a: Region, b: Region, before: Grid, after: Grid, tolerance: u8) -> B
     })
 }
 
+fn place_in_list(region: Region) -> (Int, Int, Int) {
+  (region.area.y, region.area.x, Int(region.kind))
+}
+
 fn slowly_joined(pieces: [Region], before: Grid, after: Grid, tolerance: u8) -> List<Region> {
   var regions = List<Region>()
   for piece in pieces {
@@ -29,7 +33,7 @@ fn slowly_joined(pieces: [Region], before: Grid, after: Grid, tolerance: u8) -> 
     }
   }
 
-  regions.sorted_by(region => (region.area.y, region.area.x, Int(region.kind)))
+  regions.sorted_by(place_in_list)
 }
 
 fn expect_as_modeled(before: Grid, after: Grid, options: Options) {
@@ -37,6 +41,7 @@ fn expect_as_modeled(before: Grid, after: Grid, options: Options) {
   pieces = unjoined(before, after, options)
   report = compare(before, after, options)
   expect report.marks == pieces.marks
+  expect pieces.regions.map(place_in_list).is_sorted()
   expect report.regions == slowly_joined(pieces.regions, was, now, options.color_tolerance)
   for at, a in report.regions {
     expect not report.regions[..at].any(b => can_join(a, b, was, now, options.color_tolerance))
