@@ -80,3 +80,82 @@ I saw each of these. They may be deliberate, but could hurt a user.
    blank, or a pane on the table's column instead, it gave 3 and 2,610.
 7. **No moved region gets a frame if its pane has a strip,** though README.md says that a joined one
    "has one frame". The ticket's three boxes have none if the second picture is one row taller.
+
+## 2027-01-08, a second look at the same code (2177758)
+I looked where the review above didn't, again from programs that aren't committed:
+- About 600,000 small, odd pairs with unequal widths, transparency, panes, ignored areas and each
+  option at its ends. None panicked, and in none did strips and moves come with no content.
+- 3,000 pages of real text, tables and cards that gained one section. Each gave just one strip, and
+  moves. Another 1,500 gained up to three (gap 8).
+- Pushed rows beside things that stay still, with no panes (bugs 3 and 6).
+- Shapes that come and go on gradients, grain and a photo, with and without new colors (bug 4).
+- Times for noise and specks with a tolerance (bug 5), and for new line heights and font sizes.
+- `stet add` into a new project, where both of README.md's examples print what it shows.
+
+The cases are written as above, and the numbers carry on from there.
+
+### Bug 3: a block that vanishes from pushed rows passes, if it has a twin in a still sidebar
+This breaks rule 6 in NOTES.md. Unlike bug 1 it needs no pane, so README.md doesn't warn of it.
+The pictures are 100x160 and 100x200.
+- The first has the lines (30, 10, 50, 4), (30, 30, 60, 4), (30, 140, 30, 4) and (30, 150, 60, 4),
+  and the boxes (5, 100, 8, 8) and (30, 60, 8, 8).
+- The second has the banner (25, 0, 75, 40), the four lines 40 lower, and the box (5, 100, 8, 8).
+- The comparison allows any amount of moved, and 3,000 of content, which is just the banner.
+
+The sidebar's box stayed where it was, and the other is gone. So it should fail with
+`content: 8x8 at (30, 100), offset (0, 40), 64 pixels`. It does if the sidebar's box is left out of
+both pictures.
+
+It **passes**, with only the strip and two regions of pushed rows. The lost box's pixels are marked
+as moved. It also passes if (0, 0, 25, 200) is ignored. With the pictures swapped it passes too, and
+calls the new box `moved: 8x8 at (30, 60), offset (25, -40)`, from a box that never left.
+
+### Bug 4: a shape that appears or vanishes on a gradient is color, if the gradient changes too
+Both pictures are 100x100, with a tile at (20, 20, 60, 60). Let x and y run from its corner.
+- In the first, the tile's color is (x + y, 60, 200), with a white box (35, 35, 30, 30) on top.
+- In the second, it's (x + y, 62, 200), and there's no box.
+- The comparison allows any amount of color, and no content.
+
+A quarter of the tile vanished, so it should fail with content. It does if the green stays at 60.
+Limits doesn't cover this, since the box isn't faint or a changed digit. It has the region's
+strongest edges.
+
+It **passes**, with only `color: 60x60 at (20, 20), 3,600 pixels`. So it does with the pictures
+swapped, or a green of 160. A bold "Sale" also vanished unreported from recolored tiles of 48, 64
+and 96 pixels, with diagonal gradients. On the larger, gentler ones that I tried, it was content.
+
+### Bug 5: specks on a gradient take minutes with a tolerance
+Both pictures are 1920x1080, and row y is the gray `60 + y * 160 / 1080`. In the second, each pixel
+whose x and y are both 20 more than a multiple of 40 is 6 levels lighter. That's 1,296 pixels. The
+tolerance is 4.
+
+It should take seconds at most. It takes 0.3 s with no tolerance, or on a flat gray. Limits says
+that gradients are slow with a tolerance, but the worst that it gives is 25 s, at 4K.
+
+It takes **290 s**. At 3840x2160, dividing by 2160, I stopped it after 560 s. Ordinary noise does
+this too, once a few pixels exceed the tolerance. That 4K gradient with no specks, but Gaussian
+noise of one level in each picture, took 166 s with a tolerance of 5, and 6 s with none.
+
+### Bug 6: smoothing or a new color in the last row of a list that grew is content
+Row i of a list has a (0, 160, 0) icon at (5, 20i + 6, 8, 8), and a bar at (30, 20i + 8, w, 4).
+- The first picture is 100x100, and its rows have a w of 20, 50, 30, 60 and 40.
+- The second is 100x120, with 20, 10, 50, 30, 60 and 40. Its last icon has a soft edge of
+  (170, 220, 170) at (13, 106, 1, 8).
+- The comparison allows any amount of moved, and 160 of content, which is just the new row.
+
+It should pass, with 8 pixels of smoothing. It does if the icon above has that edge instead.
+
+It **fails**, with `content: 14x8 at (0, 106), 112 pixels`, which takes in the blank margin. If the
+last icon turns (200, 0, 0) instead, that's `content: 13x8 at (0, 106), 104 pixels`, where the icon
+above would be 64 pixels of color. With those two pictures swapped, the region is still at
+(0, 106), which is below the end of the second picture.
+
+### More gaps for the owner to decide
+8. **Several new sections can misplace a strip.** On about 1 in 125 of those pages, a content or
+   color region was reported too, though rows had only been inserted.
+9. **One still box in a sidebar can add two false strips,** which is like gap 6. If bug 3's sidebar
+   box is 8x7 in both pictures, there's also a removed strip at y = 35 and an inserted one at
+   y = 140, and 5,864 pixels of content.
+10. **A new page color can hide a swapped thumbnail.** When white turned to (245, 245, 245), 11 of
+    200 swaps between 16x16 crops of a photo were all color, and 2 of 200 at 32x32. None was if the
+    page stayed white.
