@@ -1,6 +1,7 @@
 // Pushed rows are judged alike, whether or not they land in rows that only one picture has.
-import shotjudge { Allowance, Color, Grid, Options, Rect, Report, compare, unlimited }
-import ./drawing { all_but_moves, black, gray, page }
+import random { Rng }
+import shotjudge { Allowance, Color, Grid, Kind, Offset, Options, Rect, Report, compare, unlimited }
+import ./drawing { all_but_moves, black, gray, page, white }
 
 const green = Color(0, 160, 0)
 const pale_green = Color(170, 220, 170)
@@ -68,4 +69,72 @@ test "a longer link in a footer is content only where it grew" {
   long = long_list([(Rect(88, 116, 9, 2), black)])
   expect all_but_moves(compare(short, long))[1..] == [(:content, Rect(92, 116, 5, 2))]
   expect all_but_moves(compare(long, short))[1..] == [(:content, Rect(92, 96, 5, 2))]
+}
+
+// A soft edge, a new color, a lost icon, a dot or a link, in a row whose bar has some width.
+fn any_change(row: Int, width: Int, edit rng: Rng) -> (Rect, Color) {
+  top = 20 * row
+  [
+    (Rect(13, top + 6, 1, 8), pale_green),
+    (Rect(30, top + 12, width, 1), gray(170)),
+    (Rect(5, top + 6, 8, 8), dark_red),
+    (Rect(5, top + 6, 8, 8), white),
+    (Rect(rng.between(15, 27), top + rng.between(2, 17), 1, 1), black),
+    (Rect(88, top + 15, rng.between(2, 9), 2), black),
+  ][rng.below(6)]
+}
+
+// Each smoothing, color or content region, as it would be if its rows were pushed further.
+fn pushed_changes(report: Report, push: Int, moves_area: Bool) -> List<(Kind, Rect, Int)> {
+  report.regions.filter(each => each.kind is :smoothing | :color | :content).map(each => {
+    (each.kind, each.area.shifted(Offset { dy: push * Int(moves_area) }), each.offset.dy + push)
+  })
+}
+
+// What's right comes from the same changes to a list that gained no rows.
+test "a change has the same class and area wherever it's pushed to" (seed: u64) {
+  var rng = random.new(seed), widths: List<Int> = [20, 26, 32, 38, 44, 50, 56]
+  rng.shuffle(edit widths)
+  gained = [8, 12, 16][..rng.between(1, 3)]
+  extras = List.filled_by(rng.between(1, 2), _ => {
+    row = rng.between(3, 6)
+    any_change(row, widths[row], edit rng)
+  })
+
+  push = 20 * gained.size
+  (short, changed) = (list(widths), list(widths, extras))
+  long = list(
+    widths[..1] + gained + widths[1..],
+    extras.map(((area, color)) => (area.shifted(Offset { dy: push }), color)),
+  )
+
+  in_place = Options { max_row_shift: 0 }
+  expect pushed_changes(compare(short, long), 0, true)
+    == pushed_changes(compare(short, changed, in_place), push, true)
+  expect pushed_changes(compare(long, short), 0, false)
+    == pushed_changes(compare(changed, short, in_place), -push, false)
+}
+
+// The sidebar is left of the list, and a banner of some height pushes only the list.
+fn beside_list(banner: Size, sidebar: [Rect]) -> Grid {
+  widths = [20, 50, 30, 60, 40]
+  bars = List.filled_by(5, row => Rect(30, banner + 20 * row + 8, widths[row], 4))
+  page(100, 100 + banner, (bars + sidebar + [Rect(30, 0, 70, banner)]).map(area => (area, black)))
+}
+
+test "a still sidebar adds no content, however near its boxes are to the end" (seed: u64) {
+  var rng = random.new(seed)
+  (banner, box) = (rng.between(10, 45), Rect(5, rng.between(48, 96), 4, 4))
+  (short, long) = (beside_list(0, [box]), beside_list(banner, [box]))
+  expect all_but_moves(compare(short, long)) == [(:inserted, Rect(0, 0, 100, banner))]
+  expect all_but_moves(compare(long, short)) == [(:removed, Rect(0, 0, 100, banner))]
+}
+
+test "what a still sidebar gains in the extra rows is content" {
+  (box, gained) = (Rect(5, 85, 4, 4), Rect(5, each(102, 110, 125, 134), 6, 4))
+  (short, long) = (beside_list(0, [box]), beside_list(40, [box, gained]))
+  for report in [compare(short, long), compare(long, short)] {
+    expect gained.all_pixels((x, y) => report.marks[y][x] == :content)
+    expect report.regions.all(each => each.kind != :content or each.area.height <= 40)
+  }
 }
