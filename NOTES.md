@@ -39,6 +39,8 @@ rest. Rules 3, 7, 8 and 10 hold of the rest and of each pane.
     the comparison allows.
 15. Joining moved regions changes no verdict, no pixel's class, and no count of a class.
 16. The same pictures and options always give the same regions, in the same order.
+17. Smoothing, color and content in pushed rows are judged alike, whether or not they land in rows
+    that only one picture has.
 
 ## Other rules that a user would notice
 - The pictures are laid over each other at their top left corners.
@@ -89,6 +91,9 @@ rest. Rules 3, 7, 8 and 10 hold of the rest and of each pane.
 - A block that moves within pushed rows trades places with some background. That background is a
   moved region too if no other can count its pixels, as in rows that only one picture has. It keeps
   within the search radius like any move, so if there's none like it that near, it's content.
+- Columns beside pushed rows are a still sidebar if nothing in them differs, though the push would
+  have changed something. Where it goes on in rows that only one picture has, bare background is
+  moved, and anything new is judged as pushed rows are.
 - A region in pushed rows, or a strip, may have a `pixel_count` of 0, if it landed on pixels just
   like its own or another region counts them.
 - A real change is counted with the softened pixels around it, unless they outnumber it by more than

@@ -11,6 +11,7 @@ import ./realign { realign }
 import ./regions { Finding, are_sound }
 import ./rules { has_pixel }
 import ./shifts { explain_shifted }
+import ./sidebars { around_sidebars }
 import ./survey { Survey }
 import ./trades { traded_background }
 
@@ -80,12 +81,12 @@ fn within_stretches(stretches: [Stretch], edit survey: Survey) -> List<Finding> 
     var within = survey.findings(rows)
     if rows.shift != 0 {
       band = survey.band(rows)
-      within = explain_shifted(band, within, survey.marks)
+      radius = survey.options.search_radius
       for finding in within {
-        if finding.kind == :moved {
-          backgrounds.append(traded_background(band, finding, survey.options.search_radius))
-        }
+        if finding.kind == :moved { backgrounds.append(traded_background(band, finding, radius)) }
       }
+
+      within = around_sidebars(band, explain_shifted(band, within), survey.marks, radius)
     }
 
     findings.append(within)

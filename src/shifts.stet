@@ -4,11 +4,10 @@ import ./band { Band }
 import ./coverage { Coverage }
 import ./geometry { Offset, Rect }
 import ./groups { runs_where }
-import ./marks { Marks }
 import ./regions { Finding }
 import ./rules { matches_at }
 
-pub fn explain_shifted(band: Band, take findings: List<Finding>, marks: Marks) -> List<Finding> {
+pub fn explain_shifted(band: Band, take findings: List<Finding>) -> List<Finding> {
   claim every finding in result {
     finding.offset != Offset {}
       and ((old findings).has(finding)
@@ -22,12 +21,8 @@ pub fn explain_shifted(band: Band, take findings: List<Finding>, marks: Marks) -
 
   findings.append(pieces.sorted_by(piece => not piece.is_notable))
 
-  // A fixed sidebar or button only seems to have changed because the rest of its rows moved.
-  is_still = still_columns(band, marks)
-  findings.retain(finding => {
-    finding.offset != Offset {} and is_still[finding.area.x..finding.area.right()].has(false)
-  })
-
+  // A move that undoes the push is something that stayed where it was.
+  findings.retain(finding => finding.offset != Offset {})
   findings
 }
 
@@ -50,15 +45,6 @@ fn unchanged_areas(band: Band, findings: [Finding]) -> List<Rect> {
   }
 
   stack(runs)
-}
-
-// For each column, whether nothing differs in the rows where the band was or is.
-fn still_columns(band: Band, marks: Marks) -> List<Bool> {
-  both_ends = band.area.hull(band.area.shifted(band.offset().reversed()))
-  shared = both_ends.overlap(band.before.bounds()).overlap(band.after.bounds())
-  List.filled_by(band.area.width, column => {
-    Rect(column, shared.y, 1, shared.height).all_pixels((x, y) => marks[y][x] == :same)
-  })
 }
 
 // Joins runs that lie exactly on top of each other into rectangles.

@@ -8,14 +8,11 @@ import ./rules { goes_at_most }
 import ./search { Matcher, nearest_offset }
 
 pub fn traded_background(band: Band, block: Finding, radius: Size) -> List<Finding> {
-  claim every finding in result { finding.holds_its_parts() }
-  claim every finding in result {
-    finding.kind == :moved and finding.offset != Offset {} and finding.suits(band, radius)
-  }
+  claim are_background(result, band, radius)
 
   vacated = block.source().shifted(band.offset())
   [above, below, left, right] = block.area.without(vacated)
-  var findings = List<Finding>()
+  var moves = List<Move>()
   for side, uncovered in vacated.without(block.area) {
     covered = if vacated.overlap(block.area).is_empty() {
       block.area
@@ -23,11 +20,35 @@ pub fn traded_background(band: Band, block: Finding, radius: Size) -> List<Findi
       [below, above, right, left][side]
     }
 
-    for move in trade(band, covered, uncovered, radius) {
-      offset = Offset { ..move.offset, dy: move.offset.dy + band.shift }
-      if offset == Offset {} { continue }
-      findings.push(Finding { kind: :moved, area: move.to(), offset, is_notable: false })
-    }
+    moves.append(trade(band, covered, uncovered, radius))
+  }
+
+  as_findings(band, moves)
+}
+
+// Pairs a bare area of the taller picture's extra rows with like background near it.
+pub fn background_near(band: Band, area: Rect, radius: Size) -> List<Finding> {
+  claim are_background(result, band, radius)
+
+  end: End = if band.shift > 0 { :target } else { :source }
+  as_findings(band, short_moves(band, area, end, radius))
+}
+
+pub spec fn are_background(findings: [Finding], band: Band, radius: Int) -> Bool {
+  every finding in findings {
+    finding.kind == :moved
+      and finding.offset != Offset {}
+      and finding.suits(band, radius)
+      and finding.holds_its_parts()
+  }
+}
+
+fn as_findings(band: Band, moves: [Move]) -> List<Finding> {
+  var findings = List<Finding>()
+  for move in moves {
+    offset = Offset { ..move.offset, dy: move.offset.dy + band.shift }
+    if offset == Offset {} { continue }
+    findings.push(Finding { kind: :moved, area: move.to(), offset, is_notable: false })
   }
 
   findings

@@ -1,7 +1,7 @@
 // Pushed rows are judged alike, whether or not they land in rows that only one picture has.
 import random { Rng }
 import shotjudge { Allowance, Color, Grid, Kind, Offset, Options, Rect, Report, compare, unlimited }
-import ./drawing { all_but_moves, black, gray, page, white }
+import ./drawing { all_but_moves, black, gray, page, speckle, white }
 
 const green = Color(0, 160, 0)
 const pale_green = Color(170, 220, 170)
@@ -91,6 +91,13 @@ fn pushed_changes(report: Report, push: Int, moves_area: Bool) -> List<(Kind, Re
   })
 }
 
+// With bars alone, rows are so alike that the strip may be put at a changed one.
+fn titled(widths: [Int], extras: [(Rect, Color)]) -> Grid {
+  var picture = list(widths, extras)
+  for row, width in widths { speckle(edit picture, Rect(30, 20 * row + 1, 50, 4), width) }
+  picture
+}
+
 // What's right comes from the same changes to a list that gained no rows.
 test "a change has the same class and area wherever it's pushed to" (seed: u64) {
   var rng = random.new(seed), widths: List<Int> = [20, 26, 32, 38, 44, 50, 56]
@@ -102,8 +109,8 @@ test "a change has the same class and area wherever it's pushed to" (seed: u64) 
   })
 
   push = 20 * gained.size
-  (short, changed) = (list(widths), list(widths, extras))
-  long = list(
+  (short, changed) = (titled(widths, []), titled(widths, extras))
+  long = titled(
     widths[..1] + gained + widths[1..],
     extras.map(((area, color)) => (area.shifted(Offset { dy: push }), color)),
   )
@@ -132,7 +139,8 @@ test "a still sidebar adds no content, however near its boxes are to the end" (s
 
 test "what a still sidebar gains in the extra rows is content" {
   (box, gained) = (Rect(5, 85, 4, 4), Rect(5, each(102, 110, 125, 134), 6, 4))
-  (short, long) = (beside_list(0, [box]), beside_list(40, [box, gained]))
+  var short = beside_list(0, [box]), long = beside_list(40, [box])
+  long.fill(gained, dark_red)
   for report in [compare(short, long), compare(long, short)] {
     expect gained.all_pixels((x, y) => report.marks[y][x] == :content)
     expect report.regions.all(each => each.kind != :content or each.area.height <= 40)
