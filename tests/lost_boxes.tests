@@ -1,6 +1,7 @@
 // Pushed rows hide nothing that appeared or vanished.
-import shotjudge { Allowance, Grid, Options, Rect, Report, compare, unlimited }
-import ./drawing { black, blue, page }
+import random { Rng }
+import shotjudge { Allowance, Grid, Offset, Options, Rect, Report, compare, unlimited }
+import ./drawing { black, blue, page, red, speckle }
 
 fn picture(height: Int, banner: Rect, boxes: [Rect]) -> Grid {
   page(100, height, [(banner, blue)] + boxes.map(box => (box, black)))
@@ -42,4 +43,62 @@ test "if it was only pushed, the banner is all the content" {
   for report in [compare(short, long, allowing(3000)), compare(long, short, allowing(3000))] {
     expect report.verdict == :passed and report.counts.content == 3000
   }
+}
+
+data Scene { short: Grid, long: Grid, options: Options }
+
+// A page of like boxes that's pushed by a banner, and gains or loses one. The others stay still, go
+// along, or also make a move of their own. They're on a lattice, so they often land on each other.
+fn any_scene(edit rng: Rng) -> Scene {
+  push = [10, 20, 40, 15][rng.below(4)]
+  banner = [Rect(0, 0, 100, push), Rect(22, 0, 78, push)][rng.below(2)]
+  var short = page(100, 170), long = page(100, 170 + push * rng.below(2), [(banner, blue)])
+  for (top, look) in [(0, 1), (45, 2), (80, 3), (115, 4)] {
+    speckle(edit short, Rect(66, top, 34, 12), look)
+    speckle(edit long, Rect(66, top + push, 34, 12), look)
+  }
+
+  var options = Options { merge_gap: [0, 8][rng.below(2)] }
+  for _ in 0..rng.below(4) {
+    still = Rect(13, 10 * rng.between(if banner.x == 0 { 4 } else { 0 }, 16), 6, 6)
+    short.fill(still, black)
+    long.fill(still, black)
+  }
+
+  if rng.chance(0.3) {
+    options.ignore.push(Rect(0, 0, 22, 999))
+    long.fill(Rect(rng.between(8, 20), rng.between(40, 165), 2, 2), red)
+  }
+
+  var taken = Set<(Bool, Rect)>()
+  for at in 0..rng.between(1, 4) {
+    from = Rect(25 + 10 * rng.below(4), 40 + 10 * rng.below(8), 6, 6)
+    (across, down) = [(0, push), (0, push), (0, 0), (10, push), (0, push + 10)][rng.below(5)]
+    to = from.shifted(Offset { dx: if from.x < 55 { across } else { 0 }, dy: down })
+    if not taken.add((false, from)) or not taken.add((true, to)) { continue }
+    is_lost = rng.chance(0.5)
+    if at > 0 or is_lost { short.fill(from, black) }
+    if at > 0 or not is_lost { long.fill(to, black) }
+  }
+
+  Scene { short, long, options }
+}
+
+fn is_black(grid: Grid, x: Int, y: Int) -> Bool {
+  grid.bounds().has(x, y) and grid.rows[y][x] == black
+}
+
+// No box is under the banner, so the banner's own pixels can't stand in for it.
+fn expect_a_box_is_content(short: Grid, long: Grid, options: Options) {
+  for report in [compare(short, long, options), compare(long, short, options)] {
+    expect not long.bounds().all_pixels((x, y) => {
+      report.marks[y][x] != :content or is_black(short, x, y) == is_black(long, x, y)
+    })
+  }
+}
+
+test "if a pushed page has one box more or less, some of a box is content" (seed: u64) {
+  var rng = random.new(seed)
+  Scene { short, long, options } = any_scene(edit rng)
+  expect_a_box_is_content(short, long, options)
 }
