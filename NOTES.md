@@ -22,7 +22,8 @@ rest. Rules 3, 7, 8 and 10 hold of the rest and of each pane.
 6. Something that appears or vanishes isn't hidden by a move. The exception is faint ink, with a
    tolerance. It can pass as a move from something paler amid changes that are within the tolerance,
    or be counted with a block that did move. README.md's Limits says just when, and what can be
-   hidden at a pane's edge.
+   hidden at a pane's edge. Nor do pushed rows hide it, even with panes, ignored areas or a still
+   sidebar.
 7. If moves and smoothing explain every difference with row alignment off, turning it on reports no
    strip, no content and no color change.
 8. Every pixel that a region counts lies where that region is or where it was, and the regions'
@@ -96,6 +97,9 @@ rest. Rules 3, 7, 8 and 10 hold of the rest and of each pane.
   moved, and anything new is judged as pushed rows are.
 - A region in pushed rows, or a strip, may have a `pixel_count` of 0, if it landed on pixels just
   like its own or another region counts them.
+- In pushed rows, a block hasn't moved to or from a twin that stayed where it was, or one that made
+  another move of its own. A lost or new shape whose twin was pushed into its place gets a second
+  region, which counts the last of those twins whose pixels do differ.
 - A real change is counted with the softened pixels around it, unless they outnumber it by more than
   seven to one.
 - A pane's allowance is one setting. A class that it doesn't name gets the usual default, and not

@@ -98,14 +98,14 @@ pub fn clean_moves(band: Band, groups: [Group], marks: Marks, options: BandOptio
   }))
 }
 
-fn moved_finding(band: Band, move: Move, old_part: Rect, new_part: Rect) -> Finding {
+pub fn moved_finding(band: Band, move: Move, old_part: Rect, new_part: Rect) -> Finding {
   proved require band.shows_move(move.from, move.offset)
 
   claim matches_at(band.before, band.after, result.area, result.offset, band.tolerance)
 
   offset = Offset { dx: move.offset.dx, dy: move.offset.dy + band.shift }
   parts: List<Rect> = [old_part.shifted(band.offset().reversed()), new_part]
-  Finding { kind: :moved, area: move.to(), offset, parts }
+  Finding { kind: :moved, area: move.to(), offset, parts, push: band.shift }
 }
 
 // Returns a move that accounts for a group, and the area that it explains in each picture.
@@ -208,5 +208,6 @@ fn finding_of(band: Band, take group: Group, kind: Kind) -> Finding {
   claim result.holds_its_parts()
 
   parts = band.positions(take group.runs)
-  Finding { kind, area: group.area, offset: band.offset(), parts, is_notable: kind != :smoothing }
+  is_notable = kind != :smoothing
+  Finding { kind, area: group.area, offset: band.offset(), parts, push: band.shift, is_notable }
 }

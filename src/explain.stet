@@ -14,6 +14,7 @@ import ./shifts { explain_shifted }
 import ./sidebars { around_sidebars }
 import ./survey { Survey }
 import ./trades { traded_background }
+import ./twins { with_twins_traced }
 
 pub fn explain(before: Grid, after: Grid, marks: Marks, options: Options) -> List<Finding> {
   proved require are_faithful(marks, before, after, options)
@@ -94,7 +95,7 @@ fn within_stretches(stretches: [Stretch], edit survey: Survey) -> List<Finding> 
 
   // These come last, so that they only count what no other move can.
   findings.append(backgrounds)
-  findings
+  with_twins_traced(findings, survey.before, survey.after, survey.marks, survey.options)
 }
 
 spec fn has_only_top_rows(stretches: [Stretch]) -> Bool {

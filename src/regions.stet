@@ -75,6 +75,9 @@ pub data Finding {
   offset: Offset,
   parts: List<Rect> = [],
 
+  // How far down its rows were pushed. Only a move's offset may have more than that in it.
+  push: Int = 0,
+
   // Pushed rows can land on others just like them, or on a strip, so a change may have no differing
   // pixels of its own. A notable one is reported all the same, unless it was ignored.
   is_notable: Bool = true,

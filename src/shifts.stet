@@ -16,7 +16,8 @@ pub fn explain_shifted(band: Band, take findings: List<Finding>) -> List<Finding
 
   // The blank pieces come last, so that they seldom have anything left to count.
   pieces = unchanged_areas(band, findings).map(area => {
-    Finding { kind: :moved, area, offset: band.offset(), is_notable: not is_blank(band, area) }
+    is_notable = not is_blank(band, area)
+    Finding { kind: :moved, area, offset: band.offset(), push: band.shift, is_notable }
   })
 
   findings.append(pieces.sorted_by(piece => not piece.is_notable))

@@ -48,7 +48,13 @@ fn as_findings(band: Band, moves: [Move]) -> List<Finding> {
   for move in moves {
     offset = Offset { ..move.offset, dy: move.offset.dy + band.shift }
     if offset == Offset {} { continue }
-    findings.push(Finding { kind: :moved, area: move.to(), offset, is_notable: false })
+    findings.push(Finding {
+      kind: :moved,
+      area: move.to(),
+      offset,
+      push: band.shift,
+      is_notable: false,
+    })
   }
 
   findings

@@ -45,6 +45,32 @@ test "if it was only pushed, the banner is all the content" {
   }
 }
 
+test "a still twin doesn't link a lost box to a new one that's beyond the search radius" {
+  short = article(160, no_banner, [sidebar_box, Rect(30, 45, 8, 8)])
+  long = article(200, column_banner, [sidebar_box, Rect(30, 150, 8, 8)])
+  expect content_of(compare(short, long)) == [
+    "content: 8x8 at (30, 85), offset (0, 40), 40 pixels",
+    "content: 8x8 at (30, 150), offset (0, 40), 32 pixels",
+  ]
+}
+
+test "a box that did move is still found between still twins" {
+  twins = [Rect(13, 70, 6, 6), Rect(13, 150, 6, 6)]
+  short = article(160, no_banner, twins + [Rect(30, 85, 6, 6)])
+  long = article(200, column_banner, twins + [Rect(each(30, 42), 105, 6, 6)])
+  for report in [compare(short, long, allowing(3000)), compare(long, short, allowing(3000))] {
+    expect report.verdict == :passed
+  }
+}
+
+test "a lost box is counted even if its twin was pushed into its place" {
+  short = article(160, no_banner, [Rect(91, 55, 8, 8), Rect(91, 95, 8, 8)])
+  long = article(200, column_banner, [Rect(91, 95, 8, 8)])
+  for report in [compare(short, long), compare(long, short)] {
+    expect report.counts.content == 3064 and report.marks[55][91] == :content
+  }
+}
+
 data Scene { short: Grid, long: Grid, options: Options }
 
 // A page of like boxes that's pushed by a banner, and gains or loses one. The others stay still, go

@@ -1,0 +1,51 @@
+// Looks up the finding that ties a pixel of one picture to a pixel of the other.
+import ./geometry { Offset, Rect }
+import ./regions { Finding }
+
+// The first picture, or the second.
+pub type Side = old | new
+
+pub fn Side.other(self) -> Side {
+  if self == :old { :new } else { :old }
+}
+
+// From a finding's place in this picture to its place in the other.
+pub fn Side.way_out(self, finding: Finding) -> Offset {
+  if self == :old { finding.offset } else { finding.offset.reversed() }
+}
+
+// Content ties nothing, and so has no finding.
+data Link { left: Int, right: Int, finding: Int? }
+
+// Each row has the links that cross it. The first that has a pixel is the one that counts.
+pub type Links { old_rows: List<List<Link>>, new_rows: List<List<Link>> }
+
+pub fn Links.new(findings: [Finding], height: Size, is_wanted: fn(Finding) -> Bool) -> Links {
+  var links = Links { old_rows: List.filled(height, []), new_rows: List.filled(height, []) }
+
+  // A block may lie within the area of a change, and a real change within that of smoothing.
+  order = List
+    .filled_by(findings.size, at => at)
+    .filter(at => is_wanted(findings[at]))
+    .sorted_by(at => (not findings[at].is_moved_block(), Int(findings[at].kind)))
+  for at in order {
+    finding: Int? = if findings[at].kind == :content { none } else { at }
+    add(edit links.old_rows, findings[at].source(), finding)
+    add(edit links.new_rows, findings[at].area, finding)
+  }
+
+  links
+}
+
+fn add(edit rows: List<List<Link>>, area: Rect, finding: Int?) {
+  for y in area.y..area.bottom() {
+    rows[y].push(Link { left: area.x, right: area.right(), finding })
+  }
+}
+
+// Returns its index among the findings.
+pub fn Links.finding_at(self, side: Side, x: Int, y: Int) -> Int? {
+  row = if side == :old { @old_rows[y][..] } else { @new_rows[y][..] }
+  link = try row.first_where(each => each.left <= x < each.right)
+  link.finding
+}

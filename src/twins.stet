@@ -1,0 +1,206 @@
+// Keeps a twin from hiding ink that appeared or vanished in pushed rows.
+//
+// Those rows are compared with others, so ink can seem to come or go where no pixel differs. Such a
+// change counts nothing, and a block that has such an end may not have moved. The truth is at the
+// far end of the moves that link the ink with its twins, where a pixel does differ.
+import ./band { Band }
+import ./classify { moved_finding }
+import ./geometry { Offset, Rect }
+import ./grid { Grid }
+import ./groups { Group, group_runs, runs_where }
+import ./links { Links, Side }
+import ./marks { Marks }
+import ./moves { Move, ink_of }
+import ./options { Options }
+import ./regions { Finding }
+import ./search { Matcher }
+
+// Pixels that have ink in one of the pictures.
+data Ink { side: Side, runs: List<Rect> }
+
+// Where a chain of twins ends. `by` is the last finding that it followed, or the one it began at.
+type End = differing(x: Int, y: Int, by: Int) | stayed | unseen
+
+data Tracer {
+  before: read Grid,
+  after: read Grid,
+  marks: read Marks,
+  options: read Options,
+  findings: [Finding],
+  links: Links,
+}
+
+pub fn with_twins_traced(
+  findings: [Finding],
+  before: Grid,
+  after: Grid,
+  marks: Marks,
+  options: Options,
+) -> List<Finding> {
+  given = Tracer { before, after, marks, options, findings, links: pushed_links(findings, marks) }
+  mended = given.with_blocks_mended()
+  Tracer { ..given, findings: mended, links: pushed_links(mended, marks) }.with_hidden_content()
+}
+
+fn pushed_links(findings: [Finding], marks: Marks) -> Links {
+  Links(findings, marks.size, each => each.push != 0)
+}
+
+// A block that did move may have been taken for two: one that went to a still twin, and one that
+// came from there. This makes them one again.
+fn Tracer.with_blocks_mended(self) -> List<Finding> {
+  var departures = List<Int>(), arrivals = List<Int>()
+  for at in 0..@findings.size {
+    [ink] = @loose_ends(at) else continue
+    if ink.side == :old { departures.push(at) } else { arrivals.push(at) }
+  }
+
+  var blocks = List<Finding>(), used = Set<Int>()
+  for departure in departures {
+    for arrival in arrivals {
+      if used.has(arrival) { continue }
+      blocks.push(@move_between(@findings[departure], @findings[arrival]) else continue)
+      used.extend([departure, arrival])
+      break
+    }
+  }
+
+  blocks + without_blocks(@findings, used)
+}
+
+// The move from where one block was to where another is.
+fn Tracer.move_between(self, departure: Finding, arrival: Finding) -> Finding? {
+  band = @band(departure.push)
+  (from, to) = (departure.source().shifted(band.offset()), arrival.area)
+  offset = Offset { dx: to.x - from.x, dy: to.y - from.y }
+  var matcher = Matcher(from)
+  is_move = arrival.push == departure.push
+    and from.shifted(offset) == to
+    and to != departure.source()
+    and max(offset.dx.abs(), offset.dy.abs()) <= @options.search_radius
+    and matcher.has_moved(band, from, offset)
+
+  if is_move { moved_finding(band, Move { from, offset }, from, to) } else { none }
+}
+
+// Ink that nothing explains is content where it's counted, and no block took it from there.
+fn Tracer.with_hidden_content(self) -> List<Finding> {
+  var found = Map<(Side, Int), List<Rect>>(), refuted = Set<Int>()
+  for at in 0..@findings.size {
+    for ink in @loose_ends(at) + @uncounted_ink(at) {
+      for (run, by) in @where_counted(ink, at) {
+        found.get_or_insert((ink.side, @findings[by].push), []).push(run)
+        refuted.extend([at, by])
+      }
+    }
+  }
+
+  var findings = without_blocks(@findings, refuted)
+  for (side, push), runs in found {
+    offset = Offset { dy: push }
+    for group in group_runs(runs.sorted_by(run => (run.y, run.x)), @options.merge_gap) {
+      area = if side == :old { group.area.shifted(offset) } else { group.area }
+      findings.push(Finding { kind: :content, area, offset, parts: group.runs, push })
+    }
+  }
+
+  findings
+}
+
+// Some ink itself, or else the ends of its chains, each with the finding that leads there.
+fn Tracer.where_counted(self, ink: Ink, finding: Int) -> List<(Rect, Int)> {
+  if @is_counted(ink) { return ink.runs.map(run => (run, finding)) }
+
+  var ends = List<(Rect, Int)>()
+  for run in ink.runs {
+    for x in run.x..run.right() {
+      if @follow(ink.side, x, run.y, finding) is :differing(end_x, end_y, by) {
+        ends.push((Rect(end_x, end_y, 1, 1), by))
+      }
+    }
+  }
+
+  ends
+}
+
+fn Tracer.is_counted(self, ink: Ink) -> Bool {
+  ink.runs.any(run => @marks[run.y][run.x..run.right()].has(:content))
+}
+
+fn without_blocks(findings: [Finding], unwanted: Set<Int>) -> List<Finding> {
+  var kept = List<Finding>()
+  for at, finding in findings {
+    if not (finding.is_moved_block() and unwanted.has(at)) { kept.push(finding) }
+  }
+
+  kept
+}
+
+// Each end of a block in pushed rows whose other end is something that stayed.
+fn Tracer.loose_ends(self, at: Int) -> List<Ink> {
+  block = @findings[at]
+  if block.push == 0 or not block.is_moved_block() { return [] }
+
+  band = @band(block.push)
+  (was, _) = inks_in(band, block.source().shifted(band.offset()))
+  (_, now) = inks_in(band, block.area)
+  [(was, now), (now, was)].filter(ends => @has_stayed(ends.0, at)).map(ends => ends.1)
+}
+
+// The ink of a shape that came or went in pushed rows, if it has no pixel to count.
+fn Tracer.uncounted_ink(self, at: Int) -> List<Ink> {
+  Finding { kind, area, push, .. } = @findings[at]
+  if push == 0 or kind != :content or not stands_alone(@band(push), area) { return [] }
+
+  (was, now) = inks_in(@band(push), area)
+  if @is_counted(was) or @is_counted(now) { [] } else { [was, now] }
+}
+
+// All the rows that a push could have brought from the first picture to the second.
+fn Tracer.band(self, shift: Int) -> Band {
+  area = @after.bounds().overlap(@before.bounds().shifted(Offset { dy: shift }))
+  Band { before: @before, after: @after, area, shift, tolerance: @options.color_tolerance }
+}
+
+// What an area of a band lost and gained, each at its positions in its own picture.
+fn inks_in(band: Band, area: Rect) -> (Ink, Ink) {
+  ink = ink_of(band, Group { area, runs: runs_where([area], (x, y) => band.has_changed(x, y)) })
+  lost = ink.old_runs.map(run => run.shifted(band.offset().reversed()))
+  (Ink { side: :old, runs: lost }, Ink { side: :new, runs: ink.new_runs })
+}
+
+// With more than one color around it, the background could be taken for ink.
+fn stands_alone(band: Band, area: Rect) -> Bool {
+  sides = band.around(area, 1).without(area)
+  first = sides.first_where(side => not side.is_empty()) else return false
+  background = band.new_color(first.x, first.y)
+  sides.all(side => side.all_pixels((x, y) => band.are_alike(band.new_color(x, y), background)))
+}
+
+// Whether one end of a block is a twin that didn't make way for it, or take its place.
+fn Tracer.has_stayed(self, end: Ink, block: Int) -> Bool {
+  differing = runs_where(end.runs, (x, y) => @marks[y][x] != :same)
+  Rect { x, y, .. } = (differing + end.runs).first() else return false
+
+  // Two moves that met at a twin could pass ink on by further than anything may move.
+  is_relay = differing.is_empty()
+    and @links.finding_at(end.side.other(), x, y) is some(next)
+    and @findings[next].is_moved_block()
+    and @findings[next].offset != @findings[block].offset
+
+  is_relay or @follow(end.side, x, y, block) is :stayed
+}
+
+// Where a pixel doesn't differ, the other picture has its ink too. So this goes on to where that
+// ink is said to have come from, or gone to.
+fn Tracer.follow(self, side: Side, start_x: Int, start_y: Int, start: Int) -> End {
+  var x = start_x, y = start_y, by = start, seen = Set<(Int, Int)>()
+  while @marks[y][x] != :content {
+    if @marks[y][x] == :masked or not seen.add((x, y)) { return :unseen }
+    by = @links.finding_at(side.other(), x, y) else return :stayed
+    step = side.other().way_out(@findings[by])
+    (x, y) = (x + step.dx, y + step.dy)
+  }
+
+  :differing(x, y, by)
+}
