@@ -1,6 +1,6 @@
 // Pushed rows hide nothing that appeared or vanished.
 import random { Rng }
-import shotjudge { Allowance, Grid, Offset, Options, Rect, Report, compare, unlimited }
+import shotjudge { Allowance, Grid, Offset, Options, Pane, Rect, Report, compare, unlimited }
 import ./drawing { black, blue, page, red, speckle }
 
 fn picture(height: Int, banner: Rect, boxes: [Rect]) -> Grid {
@@ -69,6 +69,36 @@ test "a lost box is counted even if its twin was pushed into its place" {
   for report in [compare(short, long), compare(long, short)] {
     expect report.counts.content == 3064 and report.marks[55][91] == :content
   }
+}
+
+test "a box that's lost beside a pane hasn't moved to a twin that the pane's banner pushed" {
+  before =
+    picture(200, no_banner, [Rect(38, 70, 10, 10), Rect(52, 30, 10, 10), Rect(55, 120, 40, 4)])
+  after = picture(200, Rect(50, 0, 50, 40), [Rect(52, 70, 10, 10), Rect(55, 160, 40, 4)])
+  pane = Pane { name: "", area: Rect(50, 0, 50, 200), allow: allowing(unlimited).allow }
+  options = Options { ..allowing(0), panes: [pane] }
+  for report in [compare(before, after, options), compare(after, before, options)] {
+    expect report.panes[0].verdict == :passed and report.rest.verdict == :failed
+    expect report.rest.regions.map(region => "{region}")
+      == ["content: 10x10 at (38, 70), 100 pixels"]
+  }
+}
+
+test "two boxes that became one at a pane's edge haven't both moved, if the page was pushed" {
+  push = each(15, 40)
+  lines: List<Rect> = [Rect(0, 10, 100, 4), Rect(0, 80, 100, 4)]
+  short = picture(100, no_banner, lines + [Rect(38, 40, 10, 10), Rect(74, 40, 10, 10)])
+  boxes = (lines + [Rect(52, 40, 10, 10)]).map(box => box.shifted(Offset { dy: push }))
+  long = picture(100 + push, Rect(0, 0, 100, push), boxes)
+  options = Options {
+    ..allowing(100 * push),
+    panes: [Pane { name: "", area: Rect(50, 0, 50, 1000) }],
+  }
+
+  (lost, gained) = (compare(short, long, options), compare(long, short, options))
+  expect content_of(lost) == ["content: 10x10 at (38, {40 + push}), offset (0, {push}), 100 pixels"]
+  expect content_of(gained) == ["content: 10x10 at (38, 40), offset (0, {-push}), 100 pixels"]
+  expect lost.verdict == :failed and gained.verdict == :failed
 }
 
 data Scene { short: Grid, long: Grid, options: Options }
