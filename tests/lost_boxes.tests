@@ -158,3 +158,37 @@ test "if a pushed page has one box more or less, some of a box is content" (seed
   Scene { short, long, options } = any_scene(edit rng)
   expect_a_box_is_content(short, long, options)
 }
+
+// A column, some rows or a card, whose edges are between the boxes. A second lies inside it.
+fn any_panes(edit rng: Rng) -> List<Pane> {
+  (x, y) = (22 + 10 * rng.below(4), 38 + 10 * rng.below(8))
+  area = [
+    Rect(x, 0, 999, 999),
+    Rect(0, 0, x, 999),
+    Rect(0, y, 999, 999),
+    Rect(x - 20, y, 10 * rng.between(3, 5), 10 * rng.between(2, 7)),
+  ][rng.below(4)]
+
+  outer = Pane { name: "", area, max_row_shift: if rng.chance(0.15) { 0 } else { none } }
+  inner = Pane { name: "", area: area.overlap(Rect(x + 10, y + 10, 999, 999)) }
+  if rng.chance(0.7) { [outer] } else { [outer, inner] }
+}
+
+// Few scenes have a twin in the right place, so each run draws several.
+test "so it is with panes, wherever their edges are" (seed: u64) {
+  set_time_limit(120s)
+  var rng = random.new(seed)
+  for _ in 0..8 {
+    Scene { short, long, options } = any_scene(edit rng)
+    expect_a_box_is_content(short, long, Options { ..options, panes: any_panes(edit rng) })
+  }
+}
+
+test "a box that was pushed into a pane hasn't also moved there from inside it" {
+  short = article(160, no_banner, [Rect(91, 45, 8, 8), Rect(91, 75, 8, 8)])
+  long = article(200, column_banner, [Rect(91, 85, 8, 8)])
+  options = Options { ..allowing(3000), panes: [Pane { name: "", area: Rect(90, 65, 10, 40) }] }
+  for report in [compare(short, long, options), compare(long, short, options)] {
+    expect report.verdict == :failed and report.counts.content == 3064
+  }
+}
