@@ -110,7 +110,12 @@ rest. Rules 3, 7, 8 and 10 hold of the rest and of each pane.
   content under it.
 - Rule 6 comes before treating a later pane as an ignored area. If a move reaches into one, which
   explains the same end by another move of its own, the first is content. It stays a move if that
-  pane has a real change at either of its ends, or one of just the size of the pane's own move.
+  pane has a real change at either of its ends, or one of just the size of the pane's own move,
+  but not if either move is in pushed rows.
+- For that, the later pane's rows are tried both in place and pushed any distance, whatever its
+  `max_row_shift` is. Otherwise turning alignment on could make a move content, against rule 7.
+- Pushed rows that carry a shape into a later pane, or out of it, give way in the same manner if
+  that leaves a twin in the pane unexplained.
 - If a later pane covers part of an earlier one and also reaches outside it, a block that crosses
   into or out of their overlap is content in the earlier one. That goes by the panes' rectangles,
   even where the pictures have no pixels, because of rule 13. It doesn't apply to the rest or to

@@ -38,7 +38,7 @@ pub spec fn is_plain_content(finding: Finding) -> Bool {
 
 // A move that changes nothing in the overlap can't hide anything there. It may be how a clean move
 // past the overlap was explained, if there's a still twin of the block in it.
-fn crosses(move: Finding, overlap: Rect, marks: Marks) -> Bool {
+pub fn crosses(move: Finding, overlap: Rect, marks: Marks) -> Bool {
   (was_in, is_in) = (move.source().overlap(overlap), move.area.overlap(overlap))
   was_in.shifted(move.offset) != is_in
     and [was_in, is_in].any(end => not end.all_pixels((x, y) => marks[y][x] == :same))

@@ -3,12 +3,15 @@
 //
 // The later pane is examined afresh, and only where the two overlap. Its own report can't be used,
 // since that may depend on pixels that are outside the earlier pane.
-import ./explain { findings_in_place }
+import ./crossings { crosses }
+import ./explain { explain }
 import ./geometry { Offset, Rect }
 import ./grid { Grid, cut }
+import ./links { Account }
 import ./marks { Marks, mark_differences }
-import ./options { BandOptions, Options }
+import ./options { Options, unlimited }
 import ./regions { Finding }
+import ./twins { with_twins_traced }
 
 // The part of a later pane that lies over the pictures, and the options that it's judged with.
 pub data Overlay {
@@ -24,47 +27,71 @@ pub fn undisputed(
   before: Grid,
   after: Grid,
   marks: Marks,
+  options: Options,
   overlays: [Overlay],
 ) -> List<Finding> {
-  // Only moves are dropped.
-  claim every finding in result { (old findings).has(finding) }
-  claim every finding in old findings { finding.kind == :moved or result.has(finding) }
-
-  for overlay in overlays {
-    if not findings.any(each => moves_through(each, overlay.area)) { continue }
-    rivals = findings_in(overlay, before, after)
-    findings.retain(each => {
-      not (moves_through(each, overlay.area) and is_disputed(each, rivals, marks))
+  // If this went by a pane's own row shift, turning alignment on could make a move content. So each
+  // pane is heard both with its rows in place and with them pushed any distance.
+  for shift in [0, unlimited] {
+    if not overlays.any(overlay => is_at_stake(findings, overlay.area, marks)) { break }
+    accounts = overlays.map(overlay => {
+      is_needed = is_at_stake(findings, overlay.area, marks)
+      Account(overlay.area, if is_needed { findings_in(overlay, before, after, shift) } else { [] })
     })
+
+    for account in accounts {
+      findings.retain(each => {
+        not (moves_through(each, account.area) and is_disputed(each, account.findings, marks))
+      })
+    }
+
+    findings = with_twins_traced(findings, before, after, marks, options, accounts)
   }
 
   findings
 }
 
-// Pushed rows are left alone, since their strip is content.
+// Pushed rows can only hide something in a pane if they carry something over its edge, and don't
+// explain all that it has.
+fn is_at_stake(findings: [Finding], area: Rect, marks: Marks) -> Bool {
+  findings.any(each => moves_through(each, area))
+    or (findings.any(each => {
+      each.push != 0 and (each.kind == :content or each.is_moved_block()) and touches(each, area)
+    })
+      and findings.any(
+        each => each.push != 0 and each.kind == :moved and crosses(each, area, marks)
+      ))
+}
+
+// What's in pushed rows is traced instead, since it may have twins where nothing differs.
 fn moves_through(finding: Finding, area: Rect) -> Bool {
-  finding.is_moved_block() and touches(finding, area)
+  finding.is_moved_block() and finding.push == 0 and touches(finding, area)
 }
 
 fn touches(move: Finding, area: Rect) -> Bool {
   [move.area, move.source()].any(end => not end.overlap(area).is_empty())
 }
 
-fn findings_in(overlay: Overlay, before: Grid, after: Grid) -> List<Finding> {
-  Overlay { area, options, .. } = overlay
-  was = cut(before, area) else return []
-  now = cut(after, area) else return []
-  marks = mark_differences(was, now, options)
-  corner = Offset { dx: area.x, dy: area.y }
-  findings_in_place(was, now, marks, options.color_tolerance, BandOptions.of(options))
-    .map(each => Finding { ..each, area: each.area.shifted(corner), parts: [] })
+fn findings_in(overlay: Overlay, before: Grid, after: Grid, max_row_shift: Size) -> List<Finding> {
+  was = cut(before, overlay.area) else return []
+  now = cut(after, overlay.area) else return []
+  options = Options { ..overlay.options, max_row_shift }
+  corner = Offset { dx: overlay.area.x, dy: overlay.area.y }
+  explain(was, now, mark_differences(was, now, options), options).map(each => Finding {
+    ..each,
+    area: each.area.shifted(corner),
+    parts: each.parts.map(part => part.shifted(corner)),
+  })
 }
 
-// Nothing is hidden if the later pane reports the block that crossed its edge, or a copy of it.
+// Nothing is hidden if the later pane reports the block that crossed its edge, or a copy of it. In
+// pushed rows, such a change may count no pixel, so it excuses nothing.
 fn is_disputed(move: Finding, rivals: [Finding], marks: Marks) -> Bool {
   rivals.any(rival => {
     rival.kind == :moved and share_an_end(move, rival, marks) and not rivals.any(change => {
       change.kind is :content | :color
+        and change.push == 0
+        and rival.push == 0
         and (touches(move, change.area)
           or (change.area.width, change.area.height) == (rival.area.width, rival.area.height))
     })

@@ -111,7 +111,7 @@ fn settings_of(pane: Pane, later: [Pane], window: Rect, options: Options) -> Opt
   }
 }
 
-// Their rows aren't aligned, so a dispute ends the same way whatever the row shifts are.
+// Their row shifts are left out, so a dispute ends the same way whatever those are.
 fn overlays_on(area: Rect, window: Rect, later: [Pane], options: Options) -> List<Overlay> {
   is_rest = later.size == options.panes.size
   var overlays = List<Overlay>()

@@ -52,7 +52,7 @@ pub fn sort_differences(
   marks = mark_differences(before, after, options)
   if not marks.any(row => row.has(:content)) { return Sorted { marks, regions: [] } }
   found = explain(before, after, marks, options)
-  findings = upheld(found, before, after, marks, overlays, options.merge_gap)
+  findings = upheld(found, before, after, marks, options, overlays)
   prove are_sound(findings, before, after, options)
   pieces = settled(marks, findings, options.merge_gap)
   regions = join_moves(pieces.regions, before, after, options.color_tolerance)
@@ -66,15 +66,15 @@ fn upheld(
   before: Grid,
   after: Grid,
   marks: Marks,
+  options: Options,
   overlays: [Overlay],
-  merge_gap: Size,
 ) -> List<Finding> {
   claim every finding in old findings { finding.kind == :moved or result.has(finding) }
   claim every finding in result { (old findings).has(finding) or is_plain_content(finding) }
 
   overlaps = overlays.filter(each => each.reaches_outside).map(each => each.area)
-  kept = crossings_as_content(findings, overlaps, marks, merge_gap)
-  undisputed(kept, before, after, marks, overlays)
+  kept = crossings_as_content(findings, overlaps, marks, options.merge_gap)
+  undisputed(kept, before, after, marks, options, overlays)
 }
 
 // A picture with nothing to compare it to is one strip.
@@ -131,7 +131,7 @@ pub proof fn alignment_is_needless(
     found = findings_in_place(before, after, marks, on.color_tolerance, BandOptions.of(on))
 
     // A real change would have kept its pixels, so none was found.
-    kept = upheld(explain(before, after, marks, off), before, after, marks, overlays, off.merge_gap)
+    kept = upheld(explain(before, after, marks, off), before, after, marks, off, overlays)
     prove every finding in kept { not finding.is_real() or not finding.has_content(marks) }
     prove every finding in explain(before, after, marks, off) {
       not finding.is_real() or not finding.has_content(marks)

@@ -8,7 +8,7 @@ import ./classify { moved_finding }
 import ./geometry { Offset, Rect }
 import ./grid { Grid }
 import ./groups { Group, group_runs, runs_where }
-import ./links { Links, Side }
+import ./links { Account, Links, Side }
 import ./marks { Marks }
 import ./moves { Move, ink_of }
 import ./options { Options }
@@ -26,6 +26,7 @@ data Tracer {
   after: read Grid,
   marks: read Marks,
   options: read Options,
+  panes: [Account],
   findings: [Finding],
   links: Links,
 }
@@ -36,14 +37,17 @@ pub fn with_twins_traced(
   after: Grid,
   marks: Marks,
   options: Options,
+  panes: [Account] = [],
 ) -> List<Finding> {
-  given = Tracer { before, after, marks, options, findings, links: pushed_links(findings, marks) }
+  bounds = before.bounds().hull(after.bounds())
+  links = Links(findings, bounds, each => each.push != 0)
+  given = Tracer { before, after, marks, options, panes, findings, links }
   mended = given.with_blocks_mended()
-  Tracer { ..given, findings: mended, links: pushed_links(mended, marks) }.with_hidden_content()
-}
-
-fn pushed_links(findings: [Finding], marks: Marks) -> Links {
-  Links(findings, marks.size, each => each.push != 0)
+  Tracer {
+    ..given,
+    findings: mended,
+    links: Links(mended, bounds, each => each.push != 0),
+  }.with_hidden_content()
 }
 
 // A block that did move may have been taken for two: one that went to a still twin, and one that
@@ -191,12 +195,19 @@ fn Tracer.has_stayed(self, end: Ink, block: Int) -> Bool {
   is_relay or @follow(end.side, x, y, block) is :stayed
 }
 
-// Where a pixel doesn't differ, the other picture has its ink too. So this goes on to where that
-// ink is said to have come from, or gone to.
+// Where a pixel doesn't differ, the other picture has its ink too, and a later pane may say that
+// it has it somewhere else. So this goes on to where that ink is said to have come from, or gone
+// to.
 fn Tracer.follow(self, side: Side, start_x: Int, start_y: Int, start: Int) -> End {
   var x = start_x, y = start_y, by = start, seen = Set<(Int, Int)>()
   while @marks[y][x] != :content {
-    if @marks[y][x] == :masked or not seen.add((x, y)) { return :unseen }
+    if not seen.add((x, y)) { return :unseen }
+    if @marks[y][x] == :masked {
+      pane = @panes.last_where(each => each.area.has(x, y)) else return :unseen
+      across = pane.way_out(side, x, y) else return :unseen
+      (x, y) = (x + across.dx, y + across.dy)
+    }
+
     by = @links.finding_at(side.other(), x, y) else return :stayed
     step = side.other().way_out(@findings[by])
     (x, y) = (x + step.dx, y + step.dy)

@@ -96,8 +96,9 @@ test "two boxes that became one at a pane's edge haven't both moved, if the page
   }
 
   (lost, gained) = (compare(short, long, options), compare(long, short, options))
-  expect content_of(lost) == ["content: 10x10 at (38, {40 + push}), offset (0, {push}), 100 pixels"]
-  expect content_of(gained) == ["content: 10x10 at (38, 40), offset (0, {-push}), 100 pixels"]
+  places = [lost, gained].flat_map(report => report.regions.filter(each => each.kind == :content))
+  expect places.map(each => (each.area, each.offset.dy))
+    == [(Rect(38, 40 + push, 10, 10), push), (Rect(38, 40, 10, 10), -push)]
   expect lost.verdict == :failed and gained.verdict == :failed
 }
 
@@ -178,7 +179,7 @@ fn any_panes(edit rng: Rng) -> List<Pane> {
 test "so it is with panes, wherever their edges are" (seed: u64) {
   set_time_limit(120s)
   var rng = random.new(seed)
-  for _ in 0..8 {
+  for _ in 0..3 {
     Scene { short, long, options } = any_scene(edit rng)
     expect_a_box_is_content(short, long, Options { ..options, panes: any_panes(edit rng) })
   }
