@@ -54,6 +54,24 @@ test "a still twin doesn't link a lost box to a new one that's beyond the search
   ]
 }
 
+test "nor has a lost box moved to a twin that slipped in an ignored sidebar" {
+  short = article(160, no_banner, [sidebar_box, Rect(30, 60, 8, 8)])
+  long = article(200, column_banner, [sidebar_box.shifted(Offset { dy: each(-12, -2, 3) })])
+  options = Options { ignore: [Rect(0, 0, 25, 200)] }
+  for report in [compare(short, long, options), compare(long, short, options)] {
+    expect report.counts.content == 3064
+  }
+}
+
+test "but a box can move into an ignored area" {
+  short = article(160, no_banner, [Rect(30, 60, 8, 8)])
+  long = article(200, column_banner, [sidebar_box])
+  options = Options { ignore: [Rect(0, 0, 25, 200)] }
+  for report in [compare(short, long, options), compare(long, short, options)] {
+    expect report.counts.content == 3000
+  }
+}
+
 test "a box that did move is still found between still twins" {
   twins = [Rect(13, 70, 6, 6), Rect(13, 150, 6, 6)]
   short = article(160, no_banner, twins + [Rect(30, 85, 6, 6)])
