@@ -9,11 +9,11 @@ import ./geometry { Offset, Rect }
 import ./grid { Grid }
 import ./groups { Group, group_runs, runs_where }
 import ./links { Account, Links, Side }
-import ./marks { Marks }
+import ./marks { Mark, Marks }
 import ./moves { Move, ink_of }
 import ./options { Options }
 import ./regions { Finding }
-import ./search { Matcher }
+import ./search { Matcher, nearest_offset }
 
 // Pixels that have ink in one of the pictures.
 data Ink { side: Side, runs: List<Rect> }
@@ -127,8 +127,10 @@ fn Tracer.where_counted(self, ink: Ink, finding: Int) -> List<(Rect, Int)> {
   ends
 }
 
-fn Tracer.is_counted(self, ink: Ink) -> Bool {
-  ink.runs.any(run => @marks[run.y][run.x..run.right()].has(:content))
+fn Tracer.is_counted(self, ink: Ink) -> Bool { @has_mark(ink.runs, :content) }
+
+fn Tracer.has_mark(self, runs: [Rect], mark: Mark) -> Bool {
+  runs.any(run => @marks[run.y][run.x..run.right()].has(mark))
 }
 
 fn without_blocks(findings: [Finding], unwanted: Set<Int>) -> List<Finding> {
@@ -140,7 +142,7 @@ fn without_blocks(findings: [Finding], unwanted: Set<Int>) -> List<Finding> {
   kept
 }
 
-// Each end of a block in pushed rows whose other end is something that stayed.
+// Each end of a block in pushed rows whose other end is something that wasn't pushed.
 fn Tracer.loose_ends(self, at: Int) -> List<Ink> {
   block = @findings[at]
   if block.push == 0 or not block.is_moved_block() { return [] }
@@ -148,7 +150,11 @@ fn Tracer.loose_ends(self, at: Int) -> List<Ink> {
   band = @band(block.push)
   (was, _) = inks_in(band, block.source().shifted(band.offset()))
   (_, now) = inks_in(band, block.area)
-  [(was, now), (now, was)].filter(ends => @has_stayed(ends.0, at)).map(ends => ends.1)
+  [(was, now), (now, was)]
+    .filter(((end, other)) => {
+      @has_stayed(other, at) or (@is_counted(end) and @slipped_unseen(other))
+    })
+    .map(((end, _)) => end)
 }
 
 // The ink of a shape that came or went in pushed rows, if it has no pixel to count.
@@ -193,6 +199,29 @@ fn Tracer.has_stayed(self, end: Ink, block: Int) -> Bool {
     and @findings[next].offset != @findings[block].offset
 
   is_relay or @follow(end.side, x, y, block) is :stayed
+}
+
+// Whether an end that's ignored has an ignored twin nearby in the other picture, which nothing else
+// explains. The push can take those two out of each other's reach.
+fn Tracer.slipped_unseen(self, end: Ink) -> Bool {
+  if end.runs.is_empty() or @is_counted(end) { return false }
+
+  (own, other) = if end.side == :old { (@before, @after) } else { (@after, @before) }
+  (band, first) = (@band(0), end.runs[0])
+  slip = nearest_offset(band, @options.search_radius, away => {
+    is_twin = end.runs.all(run => run.all_pixels((x, y) => {
+      (far_x, far_y) = (x + away.dx, y + away.dy)
+      other.bounds().has(far_x, far_y)
+        and @marks[far_y][far_x] != :content
+        and band.are_alike(own.rows[y][x], other.rows[far_y][far_x])
+    }))
+
+    is_twin
+      and @has_mark(end.runs.map(run => run.shifted(away)), :masked)
+      and @links.finding_at(end.side.other(), first.x + away.dx, first.y + away.dy) is none
+  })
+
+  slip is not none
 }
 
 // Where a pixel doesn't differ, the other picture has its ink too, and a later pane may say that

@@ -134,15 +134,17 @@ fn any_scene(edit rng: Rng) -> Scene {
   }
 
   var options = Options { merge_gap: [0, 8][rng.below(2)] }
-  for _ in 0..rng.below(4) {
-    still = Rect(13, 10 * rng.between(if banner.x == 0 { 4 } else { 0 }, 16), 6, 6)
-    short.fill(still, black)
-    long.fill(still, black)
-  }
-
+  var slip = Offset {}
   if rng.chance(0.3) {
     options.ignore.push(Rect(0, 0, 22, 999))
     long.fill(Rect(rng.between(8, 20), rng.between(40, 165), 2, 2), red)
+    slip.dx = -rng.below(3)
+  }
+
+  for _ in 0..rng.below(4) {
+    box = Rect(13, 10 * rng.between(if banner.x == 0 { 4 } else { 0 }, 16), 6, 6)
+    short.fill(box, black)
+    long.fill(box.shifted(slip), black)
   }
 
   var taken = Set<(Bool, Rect)>()
@@ -163,11 +165,15 @@ fn is_black(grid: Grid, x: Int, y: Int) -> Bool {
   grid.bounds().has(x, y) and grid.rows[y][x] == black
 }
 
-// No box is under the banner, so the banner's own pixels can't stand in for it.
+// No box is under the banner, so the banner's own pixels can't stand in for it. A strip that has
+// a box is content too, even if it has no pixel to count there, since a twin is in the same place.
 fn expect_a_box_is_content(short: Grid, long: Grid, options: Options) {
   for report in [compare(short, long, options), compare(long, short, options)] {
+    strips = report.regions.filter(region => region.kind is :inserted | :removed)
     expect not long.bounds().all_pixels((x, y) => {
-      report.marks[y][x] != :content or is_black(short, x, y) == is_black(long, x, y)
+      (was, now) = (is_black(short, x, y), is_black(long, x, y))
+      is_in_strip = was and now and x > 22 and strips.any(strip => strip.area.has(x, y))
+      not is_in_strip and (was == now or report.marks[y][x] != :content)
     })
   }
 }
