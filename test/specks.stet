@@ -1,5 +1,6 @@
 // With a tolerance, faint changes mustn't take far longer on a gradient than on a flat gray. Times
 // are only compared with each other, so this holds on a slow machine too.
+import random
 import shotjudge { Color, Counts, Grid, Options, compare }
 
 const max_slowdown = 30
@@ -10,21 +11,32 @@ const least_measured = 40ms
 data TooSlow { name: Text }
 data WrongCounts { found: Counts }
 
-type Paper = flat | downward
+type Paper = flat | downward | upward | across | diagonal | round | there_and_back
 
-fn Paper.level(self, _x: Int, y: Int, _width: Int, height: Int) -> Int {
+fn Paper.level(self, x: Int, y: Int, width: Int, height: Int) -> Int {
   match self {
     :flat => 128
     :downward => 60 + y * 160 / height
+    :upward => 220 - y * 160 / height
+    :across => 60 + x * 160 / width
+    :diagonal => 60 + (x + y) * 160 / (width + height)
+    :round => 60 + ((x - width / 2).pow(2) + (y - height / 2).pow(2)).isqrt() * 160 / width
+    :there_and_back => 60 + (2 * y - height).abs() * 160 / height
   }
 }
 
-type Change = lighter_specks
+type Change = lighter_specks | darker_specks | noise
 
 fn Change.at(self, x: Int, y: Int, is_after: Bool) -> Int {
   is_speck = is_after and x % 40 == 20 and y % 40 == 20
   match self {
     :lighter_specks => 6 * Int(is_speck)
+    :darker_specks => -6 * Int(is_speck)
+    :noise => {
+      // Four coins give a spread of one level. One pixel in 4,096 is further off.
+      bits = random.new((y * 10_000 + x) * 2 + Int(is_after)).next()
+      Int((bits & 15).count_ones()) - 2 + 4 * Int(bits >> 52 == 0)
+    }
   }
 }
 
@@ -58,5 +70,9 @@ fn main() {
   for (width, height, specks) in [(1920, 1080, 1296), (3840, 2160, 5184)] {
     found = check(width, height, :downward, :lighter_specks)
     if found != (Counts { differing: specks, color: specks }) { fail WrongCounts { found } }
+  }
+
+  for paper in Paper.all {
+    for change in Change.all { _ = check(1280, 720, paper, change) }
   }
 }
