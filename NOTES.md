@@ -57,6 +57,8 @@ rest. Rules 3, 7, 8 and 10 hold of the rest and of each pane.
 - With a tolerance, rule 6 comes before rule 9. Ink has only moved if the place that it came from
   lost as much, to within the tolerance and any noise nearby. A difference whose colors both pass
   for the background is only moved as part of a block that has other ink.
+- With a tolerance, a faint speck around which nothing changed at all has only moved if it did so on
+  the color that it's in, and not as part of a whole gradient.
 - A clean move that a true strip explains too is pushed rows: next to a banner of just that height,
   or when whole rows moved by no more than the picture's height changed. The strip may count some of
   the block's pixels as content.

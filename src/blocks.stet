@@ -4,10 +4,11 @@
 // background. A block takes in only what a clean move can't leave out. So if its group is part of
 // any clean move by that offset, it stays within that one, and is found.
 import ./band { Band }
+import ./extents { Terrain }
 import ./geometry { Offset, Rect, nowhere }
 import ./grid { Color }
 import ./groups { Group, GroupIndex }
-import ./moves { Move, is_hopeless, with_ink_around, with_ink_in_the_way }
+import ./moves { Move, Seed, is_hopeless, with_ink_around, with_ink_in_the_way }
 import ./search { Matcher }
 import ./starts { Start }
 import ./trails { shows_at_both_ends }
@@ -22,6 +23,8 @@ pub type BlockFinder {
   groups: [Group],
   index: GroupIndex,
   matchers: List<Matcher>,
+  old_terrain: Terrain,
+  new_terrain: Terrain,
   starts: Map<(Int, Color), Start> = Map(),
 
   // For each group that a motion was tried on, whether it's in a block.
@@ -30,7 +33,14 @@ pub type BlockFinder {
 
 pub fn BlockFinder.new(band: Band, groups: [Group]) -> BlockFinder {
   matchers = groups.map(group => Matcher(group.runs[0]))
-  BlockFinder { band, groups, index: GroupIndex(band.area, groups), matchers }
+  BlockFinder {
+    band,
+    groups,
+    index: GroupIndex(band.area, groups),
+    matchers,
+    old_terrain: Terrain(band.before, band.area.shifted(band.offset().reversed()), band.tolerance),
+    new_terrain: Terrain(band.after, band.area, band.tolerance),
+  }
 }
 
 pub fn BlockFinder.start(edit self, group: Int, background: Color) -> Start {
@@ -45,6 +55,29 @@ pub fn BlockFinder.fits(edit self, group: Int, start: Start, offset: Offset) -> 
   start.strength != :blank
     and movable.encloses(ink)
     and @matchers[group].has_moved(@band, movable.overlap(ink.grown(1)), offset)
+}
+
+// The offsets that would keep a group's ink within the band, along with the ink that it touches.
+// They're given as the pixels of a rectangle.
+pub fn BlockFinder.room_for(edit self, seed: Seed) -> Rect {
+  Rect { width, height, .. } = @band.area
+  var room = Rect.between(1 - width, 1 - height, width, height)
+
+  // With no tolerance, there's no guess to rule out.
+  if @band.tolerance == 0 { return room }
+
+  old_ink = seed.old_ink.shifted(@band.offset().reversed())
+  was = @old_terrain.extent(old_ink, seed.background).shifted(@band.offset())
+  now = @new_terrain.extent(seed.new_ink, seed.background)
+  for (ink, is_old) in [(was, true), (now, false)] {
+    if ink.is_empty() { continue }
+    (across, down) = (width - ink.width, height - ink.height)
+    (left, up) = (ink.x - @band.area.x, ink.y - @band.area.y)
+    (x, y) = if is_old { (-left, -up) } else { (left - across, up - down) }
+    room = room.overlap(Rect(x, y, across + 1, down + 1))
+  }
+
+  room
 }
 
 // Returns the block that a group grows into, unless it's in one with that motion already.

@@ -51,14 +51,20 @@ fn Search.try_backgrounds(edit self, group: Int) {
   proved require are_sound(@blocks, @finder.band, @radius)
   claim are_sound(@blocks, @finder.band, @radius)
 
-  var misfits = Set<(Rect, Rect, Strength)>()
+  var known = Map<(Rect, Rect, Strength), List<Offset>>()
   for background in backgrounds(@band, @groups[group]) {
     start = Start(@band, @groups[group], background)
     ink = (start.seed.old_ink, start.seed.new_ink, start.strength)
-    if misfits.has(ink) { continue }
-    offsets = @fitting_offsets(group, start)
-    if offsets.is_empty() { misfits.add(ink) }
-    @try_offsets(group, background, offsets)
+    if not known.has(ink) { known[ink] = @candidates(group, start) }
+    if known[ink].is_empty() { continue }
+
+    room = @finder.room_for(start.seed)
+    if room == Rect(0, 0, 1, 1) { continue }
+    offsets = known[ink].filter(offset => {
+      room.has(offset.dx, offset.dy) and @finder.fits(group, start, offset)
+    })
+
+    @try_offsets(group, background, offsets.sorted_by(offset => offset.length()))
   }
 }
 
@@ -96,16 +102,18 @@ fn Search.try_offsets(edit self, group: Int, background: Color, offsets: [Offset
   for member in best { @is_explained[member] = true }
 }
 
-// From the shortest up. Faint ink gets none if it's amid noise, which it would match anywhere.
-fn Search.fitting_offsets(edit self, group: Int, start: Start) -> List<Offset> {
+// The likely offsets, from the first that fits. Faint ink gets none if it's amid noise, which it
+// would match anywhere.
+fn Search.candidates(edit self, group: Int, start: Start) -> List<Offset> {
   claim every offset in result {
     offset != Offset {} and goes_at_most(offset, @radius, @radius)
   }
 
   if start.strength != :clear and is_amid_noise(@band, @groups[group], @radius) { return [] }
   var offsets = likely_offsets(@band, @groups[group], start.seed.background, @radius)
-  offsets.retain(offset => offset != Offset {} and @finder.fits(group, start, offset))
-  offsets.sorted_by(offset => offset.length())
+  offsets.retain(offset => offset != Offset {})
+  first = offsets.find_where(offset => @finder.fits(group, start, offset)) else return []
+  offsets.split_off(first)
 }
 
 // Returns a block, and all that moved with it and are linked to it by steps within the radius.

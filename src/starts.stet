@@ -20,6 +20,13 @@ pub fn backgrounds(band: Band, group: Group) -> List<Color> {
 
   // If it has no ink on the likeliest one, another guess could only pass a faint change as a move.
   if is_within(band, group, farthest, band.tolerance) { return [] }
+
+  // A soft edge that moved has changed a little all around. A lone speck is on the color it's in.
+  if is_within(band, group, above[0], 2 * Int(band.tolerance))
+      and slight_changes(band, [band.around(group.area, 2)]) == 0 {
+    return [above[0]]
+  }
+
   var found = own.filter(color => above.has(color))
   found.push_unique(farthest)
   for color in above {
@@ -62,11 +69,14 @@ fn is_all(band: Band, area: Rect, color: Color) -> Bool {
 // Whether most pixels at some distance from a group have changed a little, within the tolerance.
 pub fn is_amid_noise(band: Band, group: Group, distance: Size) -> Bool {
   sides = band.around(group.area, distance).outline()
-  noise = runs_where(sides, (x, y) => {
-    band.old_color(x, y) != band.new_color(x, y) and not band.has_changed(x, y)
-  })
+  slight_changes(band, sides) * 2 > sides.sum(side => side.width * side.height)
+}
 
-  pixel_count(noise) * 2 > sides.sum(side => side.width * side.height)
+// How many pixels of some areas have changed, but within the tolerance.
+fn slight_changes(band: Band, areas: [Rect]) -> Int {
+  pixel_count(runs_where(areas, (x, y) => {
+    band.old_color(x, y) != band.new_color(x, y) and not band.has_changed(x, y)
+  }))
 }
 
 // With a tolerance, a group may have no ink at all, or only faint ink, which can match a pixel that

@@ -76,6 +76,9 @@ data Noise { pixel_count: Int, spread: Int }
 fn noise_in(band: Band, area: Rect) -> Noise {
   var lowest = 0, highest = 0, pixel_count = 0
   for y in area.y..area.bottom() {
+    // This is asked at every offset that a speck matches at, and most rows near one are untouched.
+    old_row = band.before.rows[y - band.shift][area.x..area.right()]
+    if old_row == band.after.rows[y][area.x..area.right()] { continue }
     for x in area.x..area.right() {
       if band.has_changed(x, y) or band.old_color(x, y) == band.new_color(x, y) { continue }
       pixel_count += 1
