@@ -1,5 +1,5 @@
 import random
-import shotjudge { Color, Grid, Options, Rect, compare }
+import shotjudge { Allowance, Color, Grid, Options, Rect, compare, unlimited }
 import ./drawing { black, blue, found, gray, kinds, page, red, speckle, white }
 import ./lettering { label, sum_38, sum_88, write }
 
@@ -77,6 +77,30 @@ test "on any gradient, a new box is content, and a recolored one is a color chan
   expect kinds(compare(bare, with_red, options)) == [:content]
   expect kinds(compare(with_red, bare, options)) == [:content]
   expect kinds(compare(with_red, with_blue, options)) == [:color]
+}
+
+const tile = Rect(20, 20, 60, 60)
+const white_box = Rect(35, 35, 30, 30)
+
+fn tiled(green: u8, has_box: Bool) -> Grid {
+  Grid.filled_by(100, 100, (x, y) => {
+    is_white = not tile.has(x, y) or (has_box and white_box.has(x, y))
+    if is_white { white } else { Color(u8(x + y - 40), green, 200) }
+  })
+}
+
+const new_theme = Options { allow: Allowance { color: unlimited } }
+
+test "a box that vanishes from a gradient is content, even if the gradient is recolored" {
+  (with_box, without) = (tiled(60, true), tiled(each(62, 160), false))
+  for report in [compare(with_box, without, new_theme), compare(without, with_box, new_theme)] {
+    expect report.verdict == :failed and found(report) == [(:content, tile)]
+  }
+}
+
+test "if the box is kept, it's a color change" {
+  report = compare(tiled(60, true), tiled(each(62, 160), true), new_theme)
+  expect report.verdict == :passed and report.counts.color == 2700
 }
 
 // A texture in one channel of a gray picture. No two neighbors are equal, even at half its depth.
