@@ -1,6 +1,6 @@
-import random
+import random { Rng }
 import shotjudge { Allowance, Color, Grid, Options, Rect, compare, unlimited }
-import ./drawing { black, blue, found, gray, kinds, page, red, speckle, white }
+import ./drawing { black, blue, found, gray, kinds, page, red, repainted, speckle, white }
 import ./lettering { label, sum_38, sum_88, write }
 
 const face = Rect(4, 4, 56, 20)
@@ -101,6 +101,58 @@ test "a box that vanishes from a gradient is content, even if the gradient is re
 test "if the box is kept, it's a color change" {
   report = compare(tiled(60, true), tiled(each(62, 160), true), new_theme)
   expect report.verdict == :passed and report.counts.color == 2700
+}
+
+// A tile at the edge of a white page. Its gradient is far from white, and may be grainy.
+fn any_gradient(way: Int, grain: Int, edit rng: Rng) -> Grid {
+  ends = List.filled_by(2, _ => [rng.between(3, 130), rng.between(3, 252), rng.between(3, 252)])
+  var grains = random.new(1)
+  Grid.filled_by(49, 32, (x, y) => {
+    if x == 48 { return white }
+    along = [x + y, 2 * y, 3 * x / 2, ((x - 24).pow(2) * 4 + (y - 16).pow(2) * 4).isqrt()][way]
+    levels = [0, 1, 2].map(at => {
+      u8((ends[0][at] * (80 - along) + ends[1][at] * along) / 80 + grains.between(-grain, grain))
+    })
+
+    Color(levels[0], levels[1], levels[2])
+  })
+}
+
+// A box of any size, a lower part, or lettering with soft edges.
+fn with_shape(take picture: Grid, seed: u64) -> Grid {
+  var rng = random.new(seed)
+  (x, y) = (rng.between(2, 5), rng.between(2, 18))
+  match rng.below(3) {
+    0 => picture.fill(Rect(x, y, rng.between(1, 40), rng.between(1, 12)), white)
+    1 => picture.fill(Rect(0, y, 47, 32), white)
+    else => write(edit picture, x, y, sum_38, white)
+  }
+
+  picture
+}
+
+test "whatever a gradient's new colors are, a shape that only one picture has is content" (
+  seed: u64,
+) {
+  var rng = random.new(seed)
+  (way, grain) = (rng.below(4), [0, 0, 1, 3][rng.below(4)])
+  (first, second) = (any_gradient(way, grain, edit rng), any_gradient(way, grain, edit rng))
+  options = Options { color_tolerance: u8([0, 0, 4][rng.below(3)]), max_row_shift: 0 }
+  shaped = with_shape(first, seed)
+  expect compare(shaped, second, options).counts.content > 0
+  expect compare(second, shaped, options).counts.content > 0
+}
+
+// These colors keep every step, and which of two neighbors is the lighter.
+test "and one that both have is a color change" (seed: u64) {
+  var rng = random.new(seed)
+  first = any_gradient(rng.below(4), [0, 0, 1, 3][rng.below(4)], edit rng)
+  redder = u8(4 * rng.between(1, 25))
+  second = repainted(first, color => {
+    if color == white { white } else { Color { ..color, red: color.red + redder } }
+  })
+
+  expect compare(with_shape(first, seed), with_shape(second, seed)).counts.content == 0
 }
 
 // A texture in one channel of a gray picture. No two neighbors are equal, even at half its depth.
