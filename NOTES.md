@@ -42,6 +42,8 @@ rest. Rules 3, 7, 8 and 10 hold of the rest and of each pane.
 16. The same pictures and options always give the same regions, in the same order.
 17. Smoothing, color and content in pushed rows are judged alike, whether or not they land in rows
     that only one picture has.
+18. A shape with strong, sharp edges that only one picture has is content, however the colors around
+    it changed. README.md's Limits says how strong and sharp.
 
 ## Other rules that a user would notice
 - The pictures are laid over each other at their top left corners.

@@ -2,6 +2,7 @@
 import ./band { Band }
 import ./geometry { Rect }
 import ./grid { Color }
+import ./groups { pixel_count }
 
 const sides = [(-1, 0), (1, 0), (0, -1), (0, 1)]
 
@@ -11,6 +12,17 @@ const faint_share = 16
 
 // A shadow that gets darker is steeper too. A shape's edge has to outdo a gradient by more.
 const clear_step = 16
+
+// A bend is how much one step differs from the next. A sharp edge bends by at least this much.
+const sharp_bend = 40
+
+// A gradient's grain bends by no more than this. An edge that keeps more than a twelfth of its bend
+// has only faded, however much grain there is.
+const max_grain = 12
+const faded_share = 12
+
+// A shape that's kept may meet its own color on a gradient, and so lose a little of its outline.
+const least_lone_bends = 4
 
 // The steps between neighboring pixels in one picture.
 data Edges {
@@ -62,6 +74,67 @@ pub fn is_recolored(band: Band, runs: [Rect]) -> Bool {
     and after.are_matched(band.tolerance)
     and not is_scrambled
     and not stands_on_gradient(band, runs)
+    and not has_lone_edge(band, runs)
+}
+
+// A gradient isn't flat anywhere, so its steps would match those of a shape that only one picture
+// has. But it doesn't bend, and a sharp edge does.
+fn has_lone_edge(band: Band, runs: [Rect]) -> Bool {
+  sharp = max(sharp_bend, 2 * Int(band.tolerance) + 2)
+  var before = Bends {}, after = Bends {}
+  for run in runs {
+    for x in run.x..run.right() {
+      for (dx, dy) in [(1, 0), (0, 1)] {
+        if not band.area.has(x - dx, run.y - dy) or not band.area.has(x + dx, run.y + dy) {
+          continue
+        }
+
+        was = bend(at => band.old_color(x + at * dx, run.y + at * dy))
+        now = bend(at => band.new_color(x + at * dx, run.y + at * dy))
+        before.add(was, now, sharp)
+        after.add(now, was, sharp)
+      }
+    }
+  }
+
+  // A single pixel only has two bends.
+  max(before.missing(), after.missing()) >= min(least_lone_bends, 2 * pixel_count(runs))
+}
+
+// One picture's bends.
+data Bends {
+  // How many there are of each slight size, where the other picture has a sharp edge.
+  at_edges: [Int; max_grain + 1] = [0; max_grain + 1],
+
+  // The sum and number of those where it has none.
+  total: Int = 0,
+  count: Int = 0,
+}
+
+fn Bends.add(edit self, size: Int, other: Int, sharp: Int) {
+  if other <= max_grain {
+    (@total, @count) = (@total + size, @count + 1)
+  } else if other >= sharp and size <= min(other / faded_share, max_grain) {
+    @at_edges[size] += 1
+  }
+}
+
+// How many of the other picture's sharp bends are only rounding here, or grain, which goes up to
+// about twice its mean.
+fn Bends.missing(self) -> Int {
+  grain = (2 * @total / max(@count, 1)).clamp(1, max_grain)
+  @at_edges[..=grain].sum()
+}
+
+// The largest bend that three pixels in a line have in any channel.
+fn bend(color_at: fn(Int) -> Color) -> Int {
+  (a, b, c) = (color_at(-1).channels(), color_at(0).channels(), color_at(1).channels())
+  var most = 0
+  for channel in 0..4 {
+    most = max(most, (Int(a[channel]) - 2 * Int(b[channel]) + Int(c[channel])).abs())
+  }
+
+  most
 }
 
 // A gradient has a step between any two pixels, so it would match any shape's outline. This says

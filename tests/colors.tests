@@ -152,7 +152,9 @@ test "and one that both have is a color change" (seed: u64) {
     if color == white { white } else { Color { ..color, red: color.red + redder } }
   })
 
-  expect compare(with_shape(first, seed), with_shape(second, seed)).counts.content == 0
+  // Rows of a downward gradient can match their neighbors' new colors, and so be taken for pushed.
+  options = Options { max_row_shift: 0 }
+  expect compare(with_shape(first, seed), with_shape(second, seed), options).counts.content == 0
 }
 
 // A texture in one channel of a gray picture. No two neighbors are equal, even at half its depth.
