@@ -102,7 +102,7 @@ rest. Rules 3, 7, 8 and 10 hold of the rest and of each pane.
 - A region in pushed rows, or a strip, may have a `pixel_count` of 0, if it landed on pixels just
   like its own or another region counts them.
 - In pushed rows, a block hasn't moved to or from a twin that stayed where it was, or one that made
-  another move of its own, even in an ignored area. A lost or new shape whose twin was pushed into its place gets a second
+  another move of its own, even in an ignored area. A lost or new shape that has no pixel to count, since a twin was pushed into its place, gets a second
   region, which counts the last of those twins whose pixels do differ.
 - A real change is counted with the softened pixels around it, unless they outnumber it by more than
   seven to one.

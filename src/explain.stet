@@ -53,7 +53,7 @@ pub fn explain(before: Grid, after: Grid, marks: Marks, options: Options) -> Lis
     }
   }
 
-  between + within
+  with_twins_traced(between + within, before, after, marks, options)
 }
 
 fn within_stretches(stretches: [Stretch], edit survey: Survey) -> List<Finding> {
@@ -95,7 +95,7 @@ fn within_stretches(stretches: [Stretch], edit survey: Survey) -> List<Finding> 
 
   // These come last, so that they only count what no other move can.
   findings.append(backgrounds)
-  with_twins_traced(findings, survey.before, survey.after, survey.marks, survey.options)
+  findings
 }
 
 spec fn has_only_top_rows(stretches: [Stretch]) -> Bool {

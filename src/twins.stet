@@ -27,6 +27,7 @@ data Tracer {
   marks: read Marks,
   options: read Options,
   panes: [Account],
+  strips: [Rect],
   findings: [Finding],
   links: Links,
 }
@@ -39,9 +40,12 @@ pub fn with_twins_traced(
   options: Options,
   panes: [Account] = [],
 ) -> List<Finding> {
+  if findings.all(each => each.push == 0) { return copy findings }
+
   bounds = before.bounds().hull(after.bounds())
   links = Links(findings, bounds, each => each.push != 0)
-  given = Tracer { before, after, marks, options, panes, findings, links }
+  strips = findings.filter(each => each.kind is :inserted | :removed).map(each => each.area)
+  given = Tracer { before, after, marks, options, panes, strips, findings, links }
   mended = given.with_blocks_mended()
   Tracer {
     ..given,
@@ -118,9 +122,9 @@ fn Tracer.where_counted(self, ink: Ink, finding: Int) -> List<(Rect, Int)> {
   var ends = List<(Rect, Int)>()
   for run in ink.runs {
     for x in run.x..run.right() {
-      if @follow(ink.side, x, run.y, finding) is :differing(end_x, end_y, by) {
-        ends.push((Rect(end_x, end_y, 1, 1), by))
-      }
+      :differing(end_x, end_y, by) = @follow(ink.side, x, run.y, finding) else continue
+      end = Rect(end_x, end_y, 1, 1)
+      if not @is_in_strip(end) { ends.push((end, by)) }
     }
   }
 
@@ -128,6 +132,9 @@ fn Tracer.where_counted(self, ink: Ink, finding: Int) -> List<(Rect, Int)> {
 }
 
 fn Tracer.is_counted(self, ink: Ink) -> Bool { @has_mark(ink.runs, :content) }
+
+// A strip's pixels are content already.
+fn Tracer.is_in_strip(self, run: Rect) -> Bool { @strips.any(strip => strip.encloses(run)) }
 
 fn Tracer.has_mark(self, runs: [Rect], mark: Mark) -> Bool {
   runs.any(run => @marks[run.y][run.x..run.right()].has(mark))
@@ -163,7 +170,12 @@ fn Tracer.uncounted_ink(self, at: Int) -> List<Ink> {
   if push == 0 or kind != :content or not stands_alone(@band(push), area) { return [] }
 
   (was, now) = inks_in(@band(push), area)
-  if @is_counted(was) or @is_counted(now) { [] } else { [was, now] }
+  if @is_counted(was) or @is_counted(now) { return [] }
+
+  // It also counts each pixel at its place in the other picture.
+  others = was.runs.map(run => run.shifted(Offset { dy: push }))
+    + now.runs.map(run => run.shifted(Offset { dy: -push }))
+  if @has_mark(others.filter(run => not @is_in_strip(run)), :content) { [] } else { [was, now] }
 }
 
 // All the rows that a push could have brought from the first picture to the second.

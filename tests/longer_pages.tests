@@ -71,6 +71,15 @@ test "a longer link in a footer is content only where it grew" {
   expect all_but_moves(compare(long, short))[1..] == [(:content, Rect(92, 96, 5, 2))]
 }
 
+test "a lost icon is one region, though the like icons above it landed on each other" {
+  extras = [(Rect(5, 46, 8, 8), dark_red), (Rect(5, 86, 8, 8), white)]
+  (short, long) = (titled([20, 50, 30, 60, 40], []), titled([20, 10, 50, 30, 60, 40], extras))
+  expect changes(compare(short, long)) == [
+    "color: 8x8 at (5, 46), offset (0, 20), 64 pixels",
+    "content: 8x8 at (5, 86), offset (0, 20), 64 pixels",
+  ]
+}
+
 // A soft edge, a new color, a lost icon, a dot or a link, in a row whose bar has some width.
 fn any_change(row: Int, width: Int, edit rng: Rng) -> (Rect, Color) {
   top = 20 * row
