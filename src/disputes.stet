@@ -9,7 +9,7 @@ import ./geometry { Offset, Rect }
 import ./grid { Grid, cut }
 import ./links { Account }
 import ./marks { Marks, mark_differences }
-import ./options { Options, unlimited }
+import ./options { Options }
 import ./regions { Finding }
 import ./twins { with_twins_traced }
 
@@ -31,12 +31,15 @@ pub fn undisputed(
   overlays: [Overlay],
 ) -> List<Finding> {
   // If this went by a pane's own row shift, turning alignment on could make a move content. So each
-  // pane is heard both with its rows in place and with them pushed any distance.
-  for shift in [0, unlimited] {
+  // pane is heard both with its rows in place and with them aligned.
+  for is_aligned in [false, true] {
     if not overlays.any(overlay => is_at_stake(findings, overlay.area, marks)) { break }
     accounts = overlays.map(overlay => {
       is_needed = is_at_stake(findings, overlay.area, marks)
-      Account(overlay.area, if is_needed { findings_in(overlay, before, after, shift) } else { [] })
+      Account(
+        overlay.area,
+        if is_needed { findings_in(overlay, before, after, is_aligned) } else { [] },
+      )
     })
 
     for account in accounts {
@@ -72,16 +75,27 @@ fn touches(move: Finding, area: Rect) -> Bool {
   [move.area, move.source()].any(end => not end.overlap(area).is_empty())
 }
 
-fn findings_in(overlay: Overlay, before: Grid, after: Grid, max_row_shift: Size) -> List<Finding> {
+fn findings_in(overlay: Overlay, before: Grid, after: Grid, is_aligned: Bool) -> List<Finding> {
   was = cut(before, overlay.area) else return []
   now = cut(after, overlay.area) else return []
-  options = Options { ..overlay.options, max_row_shift }
+  options = Options {
+    ..overlay.options,
+    max_row_shift: if is_aligned { reach(was, now) } else { 0 },
+  }
+
   corner = Offset { dx: overlay.area.x, dy: overlay.area.y }
   explain(was, now, mark_differences(was, now, options), options).map(each => Finding {
     ..each,
     area: each.area.shifted(corner),
     parts: each.parts.map(part => part.shifted(corner)),
   })
+}
+
+// Any distance in a pane of up to 5,792 rows. In a taller one that would take gigabytes, so it's
+// less, but always the change in height and the default shift together.
+fn reach(was: Grid, now: Grid) -> Size {
+  affordable = (1 << 25) / max(was.height, now.height)
+  (now.height - was.height).abs() + max(affordable, Options {}.max_row_shift)
 }
 
 // Nothing is hidden if the later pane reports the block that crossed its edge, or a copy of it. In

@@ -102,6 +102,14 @@ test "a box that's lost beside a pane hasn't moved to a twin that the pane's ban
   }
 }
 
+test "so it is for a push of more than the default shift, and whatever the pane's own shift is" {
+  (lost, line) = (Rect(38, 1270, 10, 10), Rect(55, 120, 40, 4))
+  before = picture(1400, no_banner, [lost, Rect(52, 30, 10, 10), line])
+  after = picture(1400, Rect(50, 0, 50, 1240), [Rect(52, 1270, 10, 10), Rect { ..line, y: 1360 }])
+  pane = Pane { name: "", area: Rect(50, 0, 50, 1400), max_row_shift: each(0, 2000) }
+  expect compare(before, after, Options { panes: [pane] }).rest.counts.content == 100
+}
+
 test "two boxes that became one at a pane's edge haven't both moved, if the page was pushed" {
   push = each(15, 40)
   lines: List<Rect> = [Rect(0, 10, 100, 4), Rect(0, 80, 100, 4)]
