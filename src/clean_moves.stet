@@ -53,6 +53,12 @@ fn Search.try_backgrounds(edit self, group: Int) {
 
   var known = Map<(Rect, Rect, Strength), List<Offset>>()
   for background in backgrounds(@band, @groups[group]) {
+    invariant every _, offsets in known {
+      every offset in offsets {
+        offset != Offset {} and goes_at_most(offset, @radius, @radius)
+      }
+    }
+
     start = Start(@band, @groups[group], background)
     ink = (start.seed.old_ink, start.seed.new_ink, start.strength)
     if not known.has(ink) { known[ink] = @candidates(group, start) }

@@ -33,7 +33,10 @@ pub fn crossings_as_content(
 }
 
 pub spec fn is_plain_content(finding: Finding) -> Bool {
-  finding.kind == :content and finding.offset == Offset {} and finding.holds_its_parts()
+  finding.kind == :content
+    and finding.offset == Offset {}
+    and finding.push == 0
+    and finding.holds_its_parts()
 }
 
 // A move that changes nothing in the overlap can't hide anything there. It may be how a clean move

@@ -9,9 +9,9 @@ import ./geometry { Offset, Rect }
 import ./grid { Grid, cut }
 import ./links { Account }
 import ./marks { Marks, mark_differences }
-import ./options { Options }
+import ./options { BandOptions, Options }
 import ./regions { Finding }
-import ./twins { with_twins_traced }
+import ./twins { are_revised, with_twins_traced }
 
 // The part of a later pane that lies over the pictures, and the options that it's judged with.
 pub data Overlay {
@@ -27,43 +27,49 @@ pub fn undisputed(
   before: Grid,
   after: Grid,
   marks: Marks,
-  options: Options,
+  tolerance: u8,
+  options: BandOptions,
   overlays: [Overlay],
 ) -> List<Finding> {
+  claim are_revised(result, old findings, before, after, tolerance, options.search_radius)
+
   // If this went by a pane's own row shift, turning alignment on could make a move content. So each
   // pane is heard both with its rows in place and with them aligned.
   for is_aligned in [false, true] {
+    invariant are_revised(findings, old findings, before, after, tolerance, options.search_radius)
+
     if not overlays.any(overlay => is_at_stake(findings, overlay.area, marks)) { break }
     accounts = overlays.map(overlay => {
-      is_needed = is_at_stake(findings, overlay.area, marks)
-      Account(
-        overlay.area,
-        if is_needed { findings_in(overlay, before, after, is_aligned) } else { [] },
-      )
+      if not is_at_stake(findings, overlay.area, marks) { return Account(overlay.area, []) }
+      Account(overlay.area, findings_in(overlay, before, after, is_aligned))
     })
 
-    for account in accounts {
-      findings.retain(each => {
-        not (moves_through(each, account.area) and is_disputed(each, account.findings, marks))
-      })
-    }
-
-    findings = with_twins_traced(findings, before, after, marks, options, accounts)
+    findings.retain(each => not is_lost_to(each, accounts, marks))
+    findings = with_twins_traced(findings, before, after, marks, tolerance, options, accounts)
   }
 
   findings
 }
 
+fn is_lost_to(finding: Finding, accounts: [Account], marks: Marks) -> Bool {
+  claim if result { finding.kind == :moved }
+
+  accounts.any(
+    pane => moves_through(finding, pane.area) and is_disputed(finding, pane.findings, marks)
+  )
+}
+
 // Pushed rows can only hide something in a pane if they carry something over its edge, and don't
 // explain all that it has.
 fn is_at_stake(findings: [Finding], area: Rect, marks: Marks) -> Bool {
-  findings.any(each => moves_through(each, area))
-    or (findings.any(each => {
-      each.push != 0 and (each.kind == :content or each.is_moved_block()) and touches(each, area)
-    })
-      and findings.any(
-        each => each.push != 0 and each.kind == :moved and crosses(each, area, marks)
-      ))
+  if findings.any(each => moves_through(each, area)) { return true }
+
+  has_change = findings.any(each => {
+    each.push != 0 and (each.kind == :content or each.is_moved_block()) and touches(each, area)
+  })
+
+  has_change
+    and findings.any(each => each.push != 0 and each.kind == :moved and crosses(each, area, marks))
 }
 
 // What's in pushed rows is traced instead, since it may have twins where nothing differs.

@@ -53,7 +53,14 @@ pub fn explain(before: Grid, after: Grid, marks: Marks, options: Options) -> Lis
     }
   }
 
-  with_twins_traced(between + within, before, after, marks, options)
+  with_twins_traced(
+    between + within,
+    before,
+    after,
+    marks,
+    options.color_tolerance,
+    BandOptions.of(options),
+  )
 }
 
 fn within_stretches(stretches: [Stretch], edit survey: Survey) -> List<Finding> {
@@ -156,7 +163,7 @@ fn pair_rows(edit survey: Survey) -> List<Stretch> {
 fn strips(before: Grid, after: Grid, stretches: [Stretch]) -> List<Finding> {
   claim every finding in result { finding.holds_its_parts() }
   claim every strip in result {
-    strip.kind is :inserted | :removed and strip.offset == Offset {}
+    strip.kind is :inserted | :removed and strip.offset == Offset {} and strip.push == 0
   }
 
   claim if 1 <= stretches.size <= 2 and stretches[0].shift == 0 {

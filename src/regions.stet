@@ -119,6 +119,7 @@ pub spec fn is_sound(
 pub spec fn are_sound(findings: [Finding], before: Grid, after: Grid, options: Options) -> Bool {
   every each in findings {
     is_sound(each.kind, each.area, each.offset, before, after, options)
+      and each.push.abs() <= options.max_row_shift
       and each.holds_its_parts()
       and each.hides_no_change(before, after, options.color_tolerance, options.smoothing_strength)
   }
@@ -140,14 +141,15 @@ pub spec fn Finding.hides_no_change(
 // Like `is_sound`, for what was found within one band of rows. If those were pushed, a move may
 // have undone that, and so have no offset.
 pub spec fn Finding.suits(self, band: Band, radius: Int) -> Bool {
-  if @kind == :moved {
-    (@offset != Offset {} or band.shift != 0)
-      and @offset.dx.abs() <= radius
-      and (@offset.dy - band.shift).abs() <= radius
-      and matches_at(band.before, band.after, @area, @offset, band.tolerance)
-  } else {
-    @kind is :content | :color | :smoothing and @offset.dx == 0 and @offset.dy == band.shift
-  }
+  @push == band.shift
+    and if @kind == :moved {
+      (@offset != Offset {} or band.shift != 0)
+        and @offset.dx.abs() <= radius
+        and (@offset.dy - band.shift).abs() <= radius
+        and matches_at(band.before, band.after, @area, @offset, band.tolerance)
+    } else {
+      @kind is :content | :color | :smoothing and @offset.dx == 0 and @offset.dy == band.shift
+    }
 }
 
 pub spec fn Finding.gives(self, region: Region) -> Bool {

@@ -6,7 +6,7 @@ import ./band { Band }
 import ./geometry { Offset, Rect }
 import ./marks { Marks }
 import ./regions { Finding }
-import ./trades { background_near }
+import ./trades { background_near, is_background }
 
 // What a column has, in the rows of both pictures where a band was or is.
 type Column = differing | like_rows | sidebar
@@ -18,6 +18,10 @@ pub fn around_sidebars(
   marks: Marks,
   radius: Size,
 ) -> List<Finding> {
+  claim every each in result {
+    is_background(each, band, radius) or any was in findings { is_part_of(each, was) }
+  }
+
   extra = extra_rows(band)
   columns = columns_of(band, extra, marks)
   var kept = List<Finding>(), backgrounds = List<Finding>()
@@ -36,6 +40,13 @@ pub fn around_sidebars(
   }
 
   kept + backgrounds
+}
+
+// A move is left whole, and anything else may be cut down.
+pub spec fn is_part_of(now: Finding, was: Finding) -> Bool {
+  (now.kind, now.offset, now.push) == (was.kind, was.offset, was.push)
+    and ((now.area == was.area and now.parts == was.parts)
+      or (now.kind != :moved and now.parts.is_empty()))
 }
 
 // The part of a band that is, or was, in rows that only the taller picture has.

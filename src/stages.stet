@@ -1,5 +1,5 @@
 // The steps of a comparison: mark the differences, explain them, and share them out among regions.
-import ./crossings { crossings_as_content, is_plain_content }
+import ./crossings { crossings_as_content }
 import ./disputes { Overlay, undisputed }
 import ./explain { explain, findings_in_place, is_explained_in_place }
 import ./geometry { Offset }
@@ -14,6 +14,7 @@ import ./regions {
 }
 import ./settle { settle }
 import ./soft_edges { is_smoothed }
+import ./twins { has_push, is_revision }
 
 pub data Sorted { marks: Marks, regions: List<Region> }
 
@@ -52,7 +53,8 @@ pub fn sort_differences(
   marks = mark_differences(before, after, options)
   if not marks.any(row => row.has(:content)) { return Sorted { marks, regions: [] } }
   found = explain(before, after, marks, options)
-  findings = upheld(found, before, after, marks, options, overlays)
+  findings =
+    upheld(found, before, after, marks, options.color_tolerance, BandOptions.of(options), overlays)
   prove are_sound(findings, before, after, options)
   pieces = settled(marks, findings, options.merge_gap)
   regions = join_moves(pieces.regions, before, after, options.color_tolerance)
@@ -66,15 +68,20 @@ fn upheld(
   before: Grid,
   after: Grid,
   marks: Marks,
-  options: Options,
+  tolerance: u8,
+  options: BandOptions,
   overlays: [Overlay],
 ) -> List<Finding> {
   claim every finding in old findings { finding.kind == :moved or result.has(finding) }
-  claim every finding in result { (old findings).has(finding) or is_plain_content(finding) }
+  claim every finding in result {
+    (old findings).has(finding)
+      or (is_revision(finding, before, after, tolerance, options.search_radius)
+        and (finding.push == 0 or has_push(old findings, finding.push)))
+  }
 
   overlaps = overlays.filter(each => each.reaches_outside).map(each => each.area)
   kept = crossings_as_content(findings, overlaps, marks, options.merge_gap)
-  undisputed(kept, before, after, marks, options, overlays)
+  undisputed(kept, before, after, marks, tolerance, options, overlays)
 }
 
 // A picture with nothing to compare it to is one strip.
@@ -131,7 +138,15 @@ pub proof fn alignment_is_needless(
     found = findings_in_place(before, after, marks, on.color_tolerance, BandOptions.of(on))
 
     // A real change would have kept its pixels, so none was found.
-    kept = upheld(explain(before, after, marks, off), before, after, marks, off, overlays)
+    kept = upheld(
+      explain(before, after, marks, off),
+      before,
+      after,
+      marks,
+      off.color_tolerance,
+      BandOptions.of(off),
+      overlays,
+    )
     prove every finding in kept { not finding.is_real() or not finding.has_content(marks) }
     prove every finding in explain(before, after, marks, off) {
       not finding.is_real() or not finding.has_content(marks)

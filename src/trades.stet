@@ -8,7 +8,7 @@ import ./rules { goes_at_most }
 import ./search { Matcher, nearest_offset }
 
 pub fn traded_background(band: Band, block: Finding, radius: Size) -> List<Finding> {
-  claim are_background(result, band, radius)
+  claim every finding in result { is_background(finding, band, radius) }
 
   vacated = block.source().shifted(band.offset())
   [above, below, left, right] = block.area.without(vacated)
@@ -28,19 +28,17 @@ pub fn traded_background(band: Band, block: Finding, radius: Size) -> List<Findi
 
 // Pairs a bare area of the taller picture's extra rows with like background near it.
 pub fn background_near(band: Band, area: Rect, radius: Size) -> List<Finding> {
-  claim are_background(result, band, radius)
+  claim every finding in result { is_background(finding, band, radius) }
 
   end: End = if band.shift > 0 { :target } else { :source }
   as_findings(band, short_moves(band, area, end, radius))
 }
 
-pub spec fn are_background(findings: [Finding], band: Band, radius: Int) -> Bool {
-  every finding in findings {
-    finding.kind == :moved
-      and finding.offset != Offset {}
-      and finding.suits(band, radius)
-      and finding.holds_its_parts()
-  }
+pub spec fn is_background(finding: Finding, band: Band, radius: Int) -> Bool {
+  finding.kind == :moved
+    and finding.offset != Offset {}
+    and finding.suits(band, radius)
+    and finding.holds_its_parts()
 }
 
 fn as_findings(band: Band, moves: [Move]) -> List<Finding> {

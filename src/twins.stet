@@ -11,8 +11,9 @@ import ./groups { Group, group_runs, runs_where }
 import ./links { Account, Links, Side }
 import ./marks { Mark, Marks }
 import ./moves { Move, ink_of }
-import ./options { Options }
+import ./options { BandOptions }
 import ./regions { Finding }
+import ./rules { matches_at }
 import ./search { Matcher, nearest_offset }
 
 // Pixels that have ink in one of the pictures.
@@ -25,7 +26,8 @@ data Tracer {
   before: read Grid,
   after: read Grid,
   marks: read Marks,
-  options: read Options,
+  tolerance: u8,
+  options: BandOptions,
   panes: [Account],
   strips: [Rect],
   findings: [Finding],
@@ -37,15 +39,19 @@ pub fn with_twins_traced(
   before: Grid,
   after: Grid,
   marks: Marks,
-  options: Options,
+  tolerance: u8,
+  options: BandOptions,
   panes: [Account] = [],
 ) -> List<Finding> {
+  claim if every each in findings { each.push == 0 } { result == findings }
+  claim are_revised(result, findings, before, after, tolerance, options.search_radius)
+
   if findings.all(each => each.push == 0) { return copy findings }
 
   bounds = before.bounds().hull(after.bounds())
   links = Links(findings, bounds, each => each.push != 0)
   strips = findings.filter(each => each.kind is :inserted | :removed).map(each => each.area)
-  given = Tracer { before, after, marks, options, panes, strips, findings, links }
+  given = Tracer { before, after, marks, tolerance, options, panes, strips, findings, links }
   mended = given.with_blocks_mended()
   Tracer {
     ..given,
@@ -54,9 +60,49 @@ pub fn with_twins_traced(
   }.with_hidden_content()
 }
 
+// Only moves are dropped. What's added is content or a true move, in rows that were pushed anyway.
+pub spec fn are_revised(
+  now: [Finding],
+  was: [Finding],
+  before: Grid,
+  after: Grid,
+  tolerance: Int,
+  radius: Int,
+) -> Bool {
+  (every each in was { each.kind == :moved or now.has(each) }) and every each in now {
+    was.has(each)
+      or (is_revision(each, before, after, tolerance, radius) and has_push(was, each.push))
+  }
+}
+
+pub spec fn has_push(findings: [Finding], push: Int) -> Bool {
+  any each in findings { each.push == push }
+}
+
+pub spec fn is_revision(
+  finding: Finding,
+  before: Grid,
+  after: Grid,
+  tolerance: Int,
+  radius: Int,
+) -> Bool {
+  Finding { kind, area, offset, push, .. } = finding
+  finding.holds_its_parts()
+    and if kind == :moved {
+      offset != Offset {}
+        and offset.dx.abs() <= radius
+        and (offset.dy - push).abs() <= radius
+        and matches_at(before, after, area, offset, tolerance)
+    } else {
+      kind == :content and offset == Offset { dy: push }
+    }
+}
+
 // A block that did move may have been taken for two: one that went to a still twin, and one that
 // came from there. This makes them one again.
 fn Tracer.with_blocks_mended(self) -> List<Finding> {
+  claim are_revised(result, @findings, @before, @after, @tolerance, @options.search_radius)
+
   var departures = List<Int>(), arrivals = List<Int>()
   for at in 0..@findings.size {
     [ink] = @loose_ends(at) else continue
@@ -78,6 +124,11 @@ fn Tracer.with_blocks_mended(self) -> List<Finding> {
 
 // The move from where one block was to where another is.
 fn Tracer.move_between(self, departure: Finding, arrival: Finding) -> Finding? {
+  claim if result is some(block) {
+    block.push == departure.push
+      and is_revision(block, @before, @after, @tolerance, @options.search_radius)
+  }
+
   band = @band(departure.push)
   (from, to) = (departure.source().shifted(band.offset()), arrival.area)
   offset = Offset { dx: to.x - from.x, dy: to.y - from.y }
@@ -93,10 +144,18 @@ fn Tracer.move_between(self, departure: Finding, arrival: Finding) -> Finding? {
 
 // Ink that nothing explains is content where it's counted, and no block took it from there.
 fn Tracer.with_hidden_content(self) -> List<Finding> {
+  claim are_revised(result, @findings, @before, @after, @tolerance, @options.search_radius)
+
   var found = Map<(Side, Int), List<Rect>>(), refuted = Set<Int>()
   for at in 0..@findings.size {
+    invariant every key, _ in found { has_push(@findings, key.1) }
+
     for ink in @loose_ends(at) + @uncounted_ink(at) {
+      invariant every key, _ in found { has_push(@findings, key.1) }
+
       for (run, by) in @where_counted(ink, at) {
+        invariant every key, _ in found { has_push(@findings, key.1) }
+
         found.get_or_insert((ink.side, @findings[by].push), []).push(run)
         refuted.extend([at, by])
       }
@@ -105,14 +164,28 @@ fn Tracer.with_hidden_content(self) -> List<Finding> {
 
   var findings = without_blocks(@findings, refuted)
   for (side, push), runs in found {
-    offset = Offset { dy: push }
-    for group in group_runs(runs.sorted_by(run => (run.y, run.x)), @options.merge_gap) {
-      area = if side == :old { group.area.shifted(offset) } else { group.area }
-      findings.push(Finding { kind: :content, area, offset, parts: group.runs, push })
-    }
+    invariant are_revised(findings, @findings, @before, @after, @tolerance, @options.search_radius)
+
+    findings.append(as_content(Ink { side, runs }, push, @options.merge_gap))
   }
 
   findings
+}
+
+// The runs may come in any order.
+fn as_content(ink: Ink, push: Int, merge_gap: Size) -> List<Finding> {
+  claim every each in result {
+    each.kind == :content
+      and each.push == push
+      and each.offset == Offset { dy: push }
+      and each.holds_its_parts()
+  }
+
+  offset = Offset { dy: push }
+  group_runs(ink.runs.sorted_by(run => (run.y, run.x)), merge_gap).map(group => {
+    area = if ink.side == :old { group.area.shifted(offset) } else { group.area }
+    Finding { kind: :content, area, offset, parts: group.runs, push }
+  })
 }
 
 // Some ink itself, or else the ends of its chains, each with the finding that leads there.
@@ -141,6 +214,9 @@ fn Tracer.has_mark(self, runs: [Rect], mark: Mark) -> Bool {
 }
 
 fn without_blocks(findings: [Finding], unwanted: Set<Int>) -> List<Finding> {
+  claim every each in findings { each.kind == :moved or result.has(each) }
+  claim every each in result { findings.has(each) }
+
   var kept = List<Finding>()
   for at, finding in findings {
     if not (finding.is_moved_block() and unwanted.has(at)) { kept.push(finding) }
@@ -181,7 +257,7 @@ fn Tracer.uncounted_ink(self, at: Int) -> List<Ink> {
 // All the rows that a push could have brought from the first picture to the second.
 fn Tracer.band(self, shift: Int) -> Band {
   area = @after.bounds().overlap(@before.bounds().shifted(Offset { dy: shift }))
-  Band { before: @before, after: @after, area, shift, tolerance: @options.color_tolerance }
+  Band { before: @before, after: @after, area, shift, tolerance: @tolerance }
 }
 
 // What an area of a band lost and gained, each at its positions in its own picture.
