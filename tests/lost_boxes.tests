@@ -217,6 +217,28 @@ test "so it is with panes, wherever their edges are" (seed: u64) {
   }
 }
 
+test "so it is if a banner only pushed the pane, and the rest stayed still" (seed: u64) {
+  var rng = random.new(seed)
+  push = [10, 15, 40][rng.below(3)]
+  var before = page(100, 170), after = page(100, 170, [(Rect(42, 0, 58, push), blue)])
+  for (top, look) in [(0, 1), (45, 2), (80, 3)] {
+    speckle(edit before, Rect(66, top, 34, 12), look)
+    speckle(edit after, Rect(66, top + push, 34, 12), look)
+  }
+
+  var places = List.filled_by(16, at => Rect(25 + 10 * (at % 4), 40 + 20 * (at / 4), 6, 6))
+  rng.shuffle(edit places)
+  for at, box in places[..rng.between(2, 5)] {
+    before.fill(box, black)
+    if at > 0 {
+      after.fill(box.shifted(Offset { dy: push * Int(box.x > 42) }), black)
+    }
+  }
+
+  pane = Pane { name: "", area: Rect(42, 0, 58, 170) }
+  expect_a_box_is_content(before, after, Options { panes: [pane] })
+}
+
 test "a box that was pushed into a pane hasn't also moved there from inside it" {
   short = article(160, no_banner, [Rect(91, 45, 8, 8), Rect(91, 75, 8, 8)])
   long = article(200, column_banner, [Rect(91, 85, 8, 8)])
