@@ -1,11 +1,12 @@
 # Notes
 
 ## Open questions
-- Should moved pieces be joined across something that didn't move with them? You asked for all that
-  share an offset to be joined, but the rectangle around them may hold a still divider, a real
-  change or a piece with another offset. It then doesn't match at their offset, which breaks rule 2.
-  So for now those stay apart. To join them too, rule 2 would have to speak of a region's pieces,
-  and a region would have to list them.
+- Should a content region of 0 pixels fail a comparison? Allowances count differing pixels, so a
+  shape that's lost under a banner, or whose pushed twins stand in for it up to a strip, is reported
+  but adds nothing to the count. For now the verdict goes by the count alone, as rule 5 says.
+- Should pushed rows be content where they carry a shape into a later pane that overlaps theirs in
+  part? A copy from outside can hide a loss there, and rule 13 keeps the first pane from seeing it.
+  For now they may cross, as you chose.
 
 ## Rules that must always hold
 A tolerance, strength, radius or shift is that of the pane in question, or the comparison's for the
@@ -102,8 +103,9 @@ rest. Rules 3, 7, 8 and 10 hold of the rest and of each pane.
 - A region in pushed rows, or a strip, may have a `pixel_count` of 0, if it landed on pixels just
   like its own or another region counts them.
 - In pushed rows, a block hasn't moved to or from a twin that stayed where it was, or one that made
-  another move of its own, even in an ignored area. A lost or new shape that has no pixel to count, since a twin was pushed into its place, gets a second
-  region, which counts the last of those twins whose pixels do differ.
+  another move of its own, even in an ignored area. A lost or new shape that has no pixel to count,
+  since a twin was pushed into its place, gets a second region, which counts the last of those twins
+  whose pixels do differ.
 - A real change is counted with the softened pixels around it, unless they outnumber it by more than
   seven to one.
 - A pane's allowance is one setting. A class that it doesn't name gets the usual default, and not
@@ -116,7 +118,7 @@ rest. Rules 3, 7, 8 and 10 hold of the rest and of each pane.
   explains the same end by another move of its own, the first is content. It stays a move if that
   pane has a real change at either of its ends, or one of just the size of the pane's own move,
   but not if either move is in pushed rows.
-- For that, the later pane's rows are tried both in place and pushed any distance, whatever its
+- For that, the later pane's rows are tried both in place and aligned, whatever its
   `max_row_shift` is. Otherwise turning alignment on could make a move content, against rule 7.
 - Pushed rows that carry a shape into a later pane, or out of it, give way in the same manner if
   that leaves a twin in the pane unexplained.
