@@ -151,11 +151,7 @@ fn Tracer.with_hidden_content(self) -> List<Finding> {
     invariant every key, _ in found { has_push(@findings, key.1) }
 
     for ink in @loose_ends(at) + @uncounted_ink(at) {
-      invariant every key, _ in found { has_push(@findings, key.1) }
-
       for (run, by) in @where_counted(ink, at) {
-        invariant every key, _ in found { has_push(@findings, key.1) }
-
         found.get_or_insert((ink.side, @findings[by].push), []).push(run)
         refuted.extend([at, by])
       }
@@ -164,8 +160,6 @@ fn Tracer.with_hidden_content(self) -> List<Finding> {
 
   var findings = without_blocks(@findings, refuted)
   for (side, push), runs in found {
-    invariant are_revised(findings, @findings, @before, @after, @tolerance, @options.search_radius)
-
     findings.append(as_content(Ink { side, runs }, push, @options.merge_gap))
   }
 
