@@ -90,10 +90,22 @@ fn classes_over(marks: [Mark], allow: Allowance) -> List<Mark> {
 }
 
 // Whether one of a pane's moves shares an end with another that a later pane finds in their
-// overlap.
-fn has_rival(before: Grid, after: Grid, own: Piece, panes: [Pane], options: Options) -> Bool {
+// overlap, if its rows may be pushed that far.
+fn has_rival(
+  before: Grid,
+  after: Grid,
+  own: Piece,
+  panes: [Pane],
+  options: Options,
+  shift: Size,
+) -> Bool {
   for at in 1..panes.size {
-    overlap = Pane { ..panes[at], area: panes[0].area.overlap(panes[at].area), max_row_shift: 0 }
+    overlap = Pane {
+      ..panes[at],
+      area: panes[0].area.overlap(panes[at].area),
+      max_row_shift: shift,
+    }
+
     other = judged_alone(before, after, overlap, panes[at + 1..].map(pane => pane.area), options)
     for a in own.moves {
       for b in other.moves.filter(each => each.offset != a.offset) {
@@ -127,7 +139,7 @@ fn expect_as_modeled(before: Grid, after: Grid, options: Options, report: Report
     var piece = judged_alone(before, after, pane, panes[at + 1..].map(each => each.area), options)
 
     // Rule 6 may take such a move away, so its pixels' classes are the report's to choose.
-    if has_rival(before, after, piece, panes[at..], options) {
+    if [0, 999].any(shift => has_rival(before, after, piece, panes[at..], options, shift)) {
       for (x, y) in piece.marks.keys() {
         if piece.marks.get((x, y)) == :moved { piece.marks[(x, y)] = report.marks[y][x] }
       }
@@ -179,11 +191,19 @@ fn expect_as_modeled(before: Grid, after: Grid, options: Options, report: Report
   })
 }
 
-test "each pane is judged as if both pictures were cut to it" (seed: u64) {
+fn expect_scene_as_modeled(seed: u64) {
   var rng = random.new(seed)
   (before, after) = scene(edit rng)
   options = Options { ..any_options(edit rng), panes: any_panes(edit rng) }
   expect_as_modeled(before, after, options, compare(before, after, options))
+}
+
+test "each pane is judged as if both pictures were cut to it" (seed: u64) {
+  expect_scene_as_modeled(seed)
+}
+
+test "so it is where only a pane's pushed rows dispute a move" {
+  expect_scene_as_modeled(16_049_858_577_357_213_778)
 }
 
 // It's also made wider or taller, if that adds nothing to the area.
