@@ -1,5 +1,5 @@
 import random { Rng }
-import shotjudge { Allowance, Color, Grid, Options, Rect, compare, unlimited }
+import shotjudge { Allowance, Color, Grid, Kind, Options, Rect, Verdict, compare, unlimited }
 import ./drawing { black, blue, found, gray, kinds, page, red, repainted, speckle, white }
 import ./lettering { label, sum_38, sum_88, write }
 
@@ -80,11 +80,11 @@ test "on any gradient, a new box is content, and a recolored one is a color chan
 }
 
 const tile = Rect(20, 20, 60, 60)
-const white_box = Rect(35, 35, 30, 30)
+const middle = Rect(35, 35, 30, 30)
 
 fn tiled(green: u8, has_box: Bool) -> Grid {
   Grid.filled_by(100, 100, (x, y) => {
-    is_white = not tile.has(x, y) or (has_box and white_box.has(x, y))
+    is_white = not tile.has(x, y) or (has_box and middle.has(x, y))
     if is_white { white } else { Color(u8(x + y - 40), green, 200) }
   })
 }
@@ -101,6 +101,18 @@ test "a box that vanishes from a gradient is content, even if the gradient is re
 test "if the box is kept, it's a color change" {
   report = compare(tiled(60, true), tiled(each(62, 160), true), new_theme)
   expect report.verdict == :passed and report.counts.color == 2700
+}
+
+test "a box that's lost from a recolored gradient is content from a contrast of 40 levels" {
+  (level, kind, verdict) =
+    each((u8(240), Kind.content, Verdict.failed), (u8(239), Kind.color, Verdict.passed))
+  var with_box = tiled(60, false)
+  with_box.fill(middle, Color(59, 60, level))
+  without = tiled(62, false)
+  for report in [compare(with_box, without, new_theme), compare(without, with_box, new_theme)] {
+    expect found(report) == [(kind, tile)] and report.regions[0].pixel_count == 3600
+    expect report.verdict == verdict
+  }
 }
 
 // A tile at the edge of a white page. Its gradient is far from white, and may be grainy.

@@ -1,6 +1,6 @@
 // Pushed rows hide nothing that appeared or vanished.
 import random { Rng }
-import shotjudge { Allowance, Grid, Offset, Options, Pane, Rect, Report, compare, unlimited }
+import shotjudge { Allowance, Color, Grid, Offset, Options, Pane, Rect, Report, compare, unlimited }
 import ./drawing { black, blue, page, red, speckle }
 
 fn picture(height: Int, banner: Rect, boxes: [Rect]) -> Grid {
@@ -13,6 +13,10 @@ fn allowing(content: Size) -> Options { Options { allow: Allowance { moved: unli
 
 fn content_of(report: Report) -> List<Text> {
   report.regions.filter(region => region.kind == :content).map(region => "{region}")
+}
+
+fn all_but_moved_lines(report: Report) -> List<Text> {
+  report.regions.filter(region => region.kind != :moved).map(region => "{region}")
 }
 
 // Four lines, which a banner of some height has pushed down, and some boxes.
@@ -87,6 +91,48 @@ test "a lost box is counted even if its twin was pushed into its place" {
   for report in [compare(short, long), compare(long, short)] {
     expect report.counts.content == 3064 and report.marks[55][91] == :content
   }
+}
+
+const wide_banner = Rect(0, 0, 100, 40)
+
+test "a box that's lost from pushed rows counts on top of the banner" {
+  (short, long) = (article(160, no_banner, [Rect(5, 50, 8, 8)]), article(200, wide_banner, []))
+  report = compare(short, long, allowing(4000))
+  expect report.verdict == :failed and report.counts.content == 4064
+  expect all_but_moved_lines(report) == [
+    "inserted: 100x40 at (0, 0), 4,000 pixels",
+    "content: 8x8 at (5, 90), offset (0, 40), 64 pixels",
+  ]
+  expect compare(long, short, allowing(4000)).verdict == :failed
+}
+
+test "a box that's lost where the banner now is gets a region, but adds nothing to the count" {
+  (short, long) = (article(160, no_banner, [Rect(5, 20, 8, 8)]), article(200, wide_banner, []))
+  report = compare(short, long, allowing(4000))
+  expect report.verdict == :passed and report.counts.content == 4000
+  expect all_but_moved_lines(report) == [
+    "inserted: 100x40 at (0, 0), 3,936 pixels",
+    "content: 8x8 at (5, 60), offset (0, 40), 64 pixels",
+  ]
+  expect compare(long, short, allowing(4000)).verdict == :passed
+}
+
+test "an ignored area doesn't follow a recolored box that was pushed out of it" {
+  (was, now) = (Rect(5, 60, 8, 8), Rect(5, 100, 8, 8))
+  short = article(160, no_banner, [was])
+  var long = article(200, wide_banner, [])
+  long.fill(now, Color(200, 0, 0))
+  strip = "inserted: 100x40 at (0, 0), 4,000 pixels"
+
+  old_place = Options { ..allowing(4000), ignore: [was] }
+  seen = compare(short, long, old_place)
+  expect all_but_moved_lines(seen) == [strip, "color: 8x8 at (5, 100), offset (0, 40), 64 pixels"]
+  expect seen.verdict == :failed and compare(long, short, old_place).verdict == :failed
+
+  both_places = Options { ..allowing(4000), ignore: [was, now] }
+  unseen = compare(short, long, both_places)
+  expect all_but_moved_lines(unseen) == [strip]
+  expect unseen.verdict == :passed and compare(long, short, both_places).verdict == :passed
 }
 
 test "a box that's lost beside a pane hasn't moved to a twin that the pane's banner pushed" {

@@ -1,6 +1,7 @@
 // Each pane is judged on its own.
 import shotjudge {
-  Allowance, Color, Counts, Grid, Options, Pane, PaneReport, Rect, Region, compare, unlimited,
+  Allowance, Color, Counts, Grid, Options, Pane, PaneReport, Rect, Region, Report, compare,
+  unlimited,
 }
 import ./drawing { black, gray, page, white }
 
@@ -174,4 +175,41 @@ test "a pane that covers everything gets what a comparison with no panes does" {
   expect (report.verdict, report.counts) == (plain.verdict, plain.counts)
   expect report.marks == plain.marks and report.regions == plain.regions
   expect report.panes == [PaneReport { ..plain.rest, name: "all" }] and is_untouched(report.rest)
+}
+
+test "a pane's merge gap groups its own differences, and not the rest's" {
+  dots = boxes([10, 17, 60, 67].map(x => Rect(x, 10, 3, 3)))
+  (merge_gap, expected): (Size, List<Text>) = each(
+    (3, ["content: 3x3 at (60, 10), 9 pixels", "content: 3x3 at (67, 10), 9 pixels"]),
+    (4, ["content: 10x3 at (60, 10), 18 pixels"]),
+  )
+
+  options = Options { panes: [Pane { ..right, merge_gap }] }
+  for report in [compare(boxes([]), dots, options), compare(dots, boxes([]), options)] {
+    expect lines(report.rest.regions) == ["content: 10x3 at (10, 10), 18 pixels"]
+    expect lines(report.panes[0].regions) == expected and report.verdict == :failed
+  }
+}
+
+// A box moves 3 to the right within a pane, or back, and the comparison allows any move.
+fn nudged_in(pane: Pane) -> Report {
+  (a, b) = (boxes([Rect(60, 10, 10, 10)]), boxes([Rect(63, 10, 10, 10)]))
+  options = Options { allow: Allowance { moved: unlimited }, panes: [pane] }
+  if each(false, true) { compare(b, a, options) } else { compare(a, b, options) }
+}
+
+test "a pane that sets nothing may move as much as the comparison allows" {
+  report = nudged_in(right)
+  expect report.verdict == :passed and report.counts == Counts { differing: 60, moved: 60 }
+}
+
+test "a class that a pane's allowance doesn't name gets the default, and not the comparison's" {
+  report = nudged_in(Pane { ..right, allow: Allowance { content: 60 } })
+  expect report.verdict == :failed and report.counts == Counts { differing: 60, moved: 60 }
+}
+
+test "a move past a pane's own search radius is content" {
+  report = nudged_in(Pane { ..right, allow: Allowance { content: 60 }, search_radius: 2 })
+  expect report.verdict == :passed
+  expect lines(report.regions) == ["content: 13x10 at (60, 10), 60 pixels"]
 }

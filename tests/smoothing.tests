@@ -143,3 +143,17 @@ test "a faint dot on blank paper fails, however much smoothing is around it" {
   report = compare(label(sum_38), after)
   expect report.marks[dot.y][dot.x] is :color | :content and report.verdict == :failed
 }
+
+test "a real change takes up to seven softened pixels for each of its own, and no more" {
+  (width, expected): (Size, List<Text>) = each(
+    (7, ["content: 7x5 at (10, 20), 8 pixels"]),
+    (8, ["smoothing: 8x5 at (10, 20), 8 pixels", "content: 1x1 at (12, 24), 1 pixel"]),
+  )
+
+  bar = (Rect(10, 10, 20, 10), black)
+  plain = page(100, 100, [bar])
+  dotted = page(100, 100, [bar, (Rect(10, 20, width, 1), gray(170)), (Rect(12, 24, 1, 1), black)])
+  for report in [compare(plain, dotted), compare(dotted, plain)] {
+    expect report.regions.map(region => "{region}") == expected and report.verdict == :failed
+  }
+}
