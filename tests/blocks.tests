@@ -1,9 +1,6 @@
 // A block of several pieces that moves cleanly, beside a sidebar that stays put.
-import shotjudge { Allowance, Color, Grid, Offset, Options, Rect, Report, compare, unlimited }
-import ./drawing { all_but_moves, black, gray, page, white, with_strip }
-
-const moves_allowed = Options { allow: Allowance { moved: unlimited } }
-const dark_red = Color(200, 0, 0)
+import shotjudge { Grid, Offset, Options, Rect, Report, compare }
+import ./drawing { all_but_moves, black, dark_red, gray, moves_allowed, page, white, with_strip }
 
 const first_price = Rect(100, 44, 10, 10)
 const labels = [Rect(50, 44, 20, 6), Rect(50, 74, 14, 6)]

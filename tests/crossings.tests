@@ -1,19 +1,11 @@
 // Where two panes overlap in part, a block that crosses the overlap's edge is content in the first.
 import random
-import shotjudge { Allowance, Color, Grid, Offset, Options, Pane, Rect, Region, compare, unlimited }
-import ./drawing { black, blue, census, page, speckle, with_strip }
+import shotjudge { Grid, Offset, Options, Pane, Rect, compare }
+import ./drawing { blue, boxes, census, lines, moves_allowed, page, speckle, with_strip }
+import ./pane_edges { far, like_boxes, near, outside, right }
 
 const left = Pane { name: "left", area: Rect(0, 0, 70, 100) }
-const right = Pane { name: "right", area: Rect(50, 0, 50, 100) }
-const lenient = Options { allow: Allowance { moved: unlimited }, panes: [left, right] }
-
-const outside = Rect(38, 10, 10, 10)
-const near = Rect(52, 10, 10, 10)
-const far = Rect(74, 10, 10, 10)
-
-fn boxes(areas: [Rect]) -> Grid { page(100, 100, areas.map(area => (area, black))) }
-
-fn lines(regions: [Region]) -> List<Text> { regions.map(region => "{region}") }
+const lenient = Options { ..moves_allowed, panes: [left, right] }
 
 test "a block that vanished or appeared doesn't pass for a copy that moved in the later pane" {
   (two, one) = (boxes([outside, far]), boxes([near]))
@@ -123,15 +115,7 @@ test "if moves explain everything in panes that overlap in part, no pixel was ga
   seed: u64,
 ) {
   var rng = random.new(seed)
-  var before = page(48, 32), after = page(48, 32)
-  (width, height) = (rng.between(1, 6), rng.between(1, 6))
-  for _ in 0..rng.between(2, 4) {
-    (x, y) = (rng.between(9, 33), rng.between(9, 17))
-    moved = Rect(x + rng.between(-9, 9), y + rng.between(-9, 9), width, height)
-    if rng.chance(0.75) { before.fill(Rect(x, y, width, height), black) }
-    if rng.chance(0.75) { after.fill(moved, black) }
-  }
-
+  (before, after) = like_boxes(edit rng)
   edge = rng.between(14, 26)
   areas = [Rect(0, 0, edge + rng.between(1, 12), 32), Rect(edge, 0, 99, 32)]
   panes = areas.map(area => Pane { name: "", area })

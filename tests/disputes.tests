@@ -1,17 +1,10 @@
 // A pane's edge doesn't let a move hide something that appeared or vanished.
 import random
-import shotjudge { Allowance, Grid, Options, Pane, Rect, compare, unlimited }
-import ./drawing { black, census, found, page }
+import shotjudge { Allowance, Options, Pane, Rect, compare, unlimited }
+import ./drawing { boxes, census, found, moves_allowed, page }
+import ./pane_edges { far, like_boxes, near, outside, right }
 
-const right = Pane { name: "right", area: Rect(50, 0, 50, 100) }
-const lenient = Options { allow: Allowance { moved: unlimited }, panes: [right] }
-
-// The first is just outside the pane, and is the nearer to the second.
-const outside = Rect(38, 10, 10, 10)
-const near = Rect(52, 10, 10, 10)
-const far = Rect(74, 10, 10, 10)
-
-fn boxes(areas: [Rect]) -> Grid { page(100, 100, areas.map(area => (area, black))) }
+const lenient = Options { ..moves_allowed, panes: [right] }
 
 test "two copies of a block haven't both moved to one place, or from it" {
   (two, one) = (boxes([outside, far]), boxes([near]))
@@ -45,15 +38,7 @@ test "only the disputed move is lost" {
 // Each pane is inside the one before it. crossings.tests has those that overlap in part.
 test "if moves explain everything in every pane, no pixel was gained or lost" (seed: u64) {
   var rng = random.new(seed)
-  var before = page(48, 32), after = page(48, 32)
-  (width, height) = (rng.between(1, 6), rng.between(1, 6))
-  for _ in 0..rng.between(2, 4) {
-    (x, y) = (rng.between(9, 33), rng.between(9, 17))
-    moved = Rect(x + rng.between(-9, 9), y + rng.between(-9, 9), width, height)
-    if rng.chance(0.75) { before.fill(Rect(x, y, width, height), black) }
-    if rng.chance(0.75) { after.fill(moved, black) }
-  }
-
+  (before, after) = like_boxes(edit rng)
   outer = Rect(rng.between(10, 30), 0, 99, 99)
   inner = Rect(outer.x + rng.below(12), rng.below(16), 50, 50)
   panes = [outer, inner][..rng.between(1, 2)].map(area => Pane { name: "", area })

@@ -1,11 +1,14 @@
-// Helpers that draw the pictures for the other tests.
+// Helpers that draw the pictures for the other tests, and read their reports.
 import random
-import shotjudge { Color, Grid, Kind, Offset, Rect, Report }
+import shotjudge { Allowance, Color, Grid, Kind, Options, Rect, Region, Report, unlimited }
 
 pub const white = Color(255, 255, 255)
 pub const black = Color(0, 0, 0)
 pub const red = Color(220, 30, 30)
+pub const dark_red = Color(200, 0, 0)
 pub const blue = Color(30, 60, 220)
+
+pub const moves_allowed = Options { allow: Allowance { moved: unlimited } }
 
 pub fn gray(level: u8) -> Color { Color(level, level, level) }
 
@@ -15,6 +18,9 @@ pub fn page(width: Int, height: Int, boxes: [(Rect, Color)] = []) -> Grid {
   for (area, color) in boxes { grid.fill(area, color) }
   grid
 }
+
+// A white page of 100x100 with black boxes.
+pub fn boxes(areas: [Rect]) -> Grid { page(100, 100, areas.map(area => (area, black))) }
 
 // Paints a texture in which every pixel is random. It depends on the seed, and not on where it is.
 pub fn speckle(edit grid: Grid, area: Rect, seed: Int) {
@@ -62,6 +68,8 @@ pub fn with_noise(grid: Grid, bits: Int, seed: u64) -> Grid {
     Color(stored[0], stored[1], stored[2], alpha)
   })
 }
+
+pub fn lines(regions: [Region]) -> List<Text> { regions.map(region => "{region}") }
 
 pub fn kinds(report: Report) -> List<Kind> { report.regions.map(region => region.kind) }
 

@@ -1,16 +1,12 @@
 // Pieces that moved together are one region, as far as the rectangle around them matches.
-import shotjudge { Allowance, Color, Grid, Offset, Options, Pane, Rect, Region, compare }
-import ./drawing { black, found, gray, moves, page, white }
+import shotjudge { Allowance, Color, Offset, Options, Pane, Rect, compare }
+import ./drawing { boxes, found, gray, lines, moves, white }
 
 const three = [Rect(10, 10, 20, 6), Rect(60, 40, 8, 8), Rect(20, 70, 30, 4)]
-
-fn boxes(areas: [Rect]) -> Grid { page(100, 100, areas.map(area => (area, black))) }
 
 fn moved(areas: [Rect], dx: Int, dy: Int = 0) -> List<Rect> {
   areas.map(area => area.shifted(Offset { dx, dy }))
 }
-
-fn lines(regions: [Region]) -> List<Text> { regions.map(region => "{region}") }
 
 test "boxes that move together are one region, whatever the merge gap" {
   (before, after) = (boxes(three), boxes(moved(three, 3)))

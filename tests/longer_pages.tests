@@ -1,11 +1,10 @@
 // Pushed rows are judged alike, whether or not they land in rows that only one picture has.
 import random { Rng }
 import shotjudge { Allowance, Color, Grid, Kind, Offset, Options, Rect, Report, compare, unlimited }
-import ./drawing { all_but_moves, black, gray, page, speckle, white }
+import ./drawing { all_but_moves, black, dark_red, gray, lines, page, speckle, white }
 
 const green = Color(0, 160, 0)
 const pale_green = Color(170, 220, 170)
-const dark_red = Color(200, 0, 0)
 
 // The content that's allowed is the new row.
 const lenient = Options { allow: Allowance { moved: unlimited, content: 160 } }
@@ -26,7 +25,7 @@ fn short_list() -> Grid { list([20, 50, 30, 60, 40]) }
 fn long_list(extras: [(Rect, Color)]) -> Grid { list([20, 10, 50, 30, 60, 40], extras) }
 
 fn changes(report: Report) -> List<Text> {
-  report.regions.filter(each => each.kind is :smoothing | :color | :content).map(each => "{each}")
+  lines(report.regions.filter(each => each.kind is :smoothing | :color | :content))
 }
 
 test "a soft edge in the last row of a list that grew is smoothing" {

@@ -1,7 +1,7 @@
 // Pushed rows hide nothing that appeared or vanished.
 import random { Rng }
-import shotjudge { Allowance, Color, Grid, Offset, Options, Pane, Rect, Report, compare, unlimited }
-import ./drawing { black, blue, page, red, speckle }
+import shotjudge { Allowance, Grid, Offset, Options, Pane, Rect, Report, compare, unlimited }
+import ./drawing { black, blue, dark_red, lines, page, red, speckle }
 
 fn picture(height: Int, banner: Rect, boxes: [Rect]) -> Grid {
   page(100, height, [(banner, blue)] + boxes.map(box => (box, black)))
@@ -12,17 +12,17 @@ const no_banner = Rect(0, 0, 0, 0)
 fn allowing(content: Size) -> Options { Options { allow: Allowance { moved: unlimited, content } } }
 
 fn content_of(report: Report) -> List<Text> {
-  report.regions.filter(region => region.kind == :content).map(region => "{region}")
+  lines(report.regions.filter(region => region.kind == :content))
 }
 
 fn all_but_moved_lines(report: Report) -> List<Text> {
-  report.regions.filter(region => region.kind != :moved).map(region => "{region}")
+  lines(report.regions.filter(region => region.kind != :moved))
 }
 
 // Four lines, which a banner of some height has pushed down, and some boxes.
 fn article(height: Int, banner: Rect, boxes: [Rect]) -> Grid {
-  lines = [(10, 50), (30, 60), (140, 30), (150, 60)]
-  picture(height, banner, lines.map(((y, width)) => Rect(30, y + banner.height, width, 4)) + boxes)
+  text = [(10, 50), (30, 60), (140, 30), (150, 60)]
+  picture(height, banner, text.map(((y, width)) => Rect(30, y + banner.height, width, 4)) + boxes)
 }
 
 const column_banner = Rect(25, 0, 75, 40)
@@ -121,7 +121,7 @@ test "an ignored area doesn't follow a recolored box that was pushed out of it" 
   (was, now) = (Rect(5, 60, 8, 8), Rect(5, 100, 8, 8))
   short = article(160, no_banner, [was])
   var long = article(200, wide_banner, [])
-  long.fill(now, Color(200, 0, 0))
+  long.fill(now, dark_red)
   strip = "inserted: 100x40 at (0, 0), 4,000 pixels"
 
   old_place = Options { ..allowing(4000), ignore: [was] }
@@ -143,8 +143,7 @@ test "a box that's lost beside a pane hasn't moved to a twin that the pane's ban
   options = Options { ..allowing(0), panes: [pane] }
   for report in [compare(before, after, options), compare(after, before, options)] {
     expect report.panes[0].verdict == :passed and report.rest.verdict == :failed
-    expect report.rest.regions.map(region => "{region}")
-      == ["content: 10x10 at (38, 70), 100 pixels"]
+    expect lines(report.rest.regions) == ["content: 10x10 at (38, 70), 100 pixels"]
   }
 }
 
@@ -158,9 +157,9 @@ test "so it is for a push of more than the default shift, and whatever the pane'
 
 test "two boxes that became one at a pane's edge haven't both moved, if the page was pushed" {
   push = each(15, 40)
-  lines: List<Rect> = [Rect(0, 10, 100, 4), Rect(0, 80, 100, 4)]
-  short = picture(100, no_banner, lines + [Rect(38, 40, 10, 10), Rect(74, 40, 10, 10)])
-  boxes = (lines + [Rect(52, 40, 10, 10)]).map(box => box.shifted(Offset { dy: push }))
+  rules: List<Rect> = [Rect(0, 10, 100, 4), Rect(0, 80, 100, 4)]
+  short = picture(100, no_banner, rules + [Rect(38, 40, 10, 10), Rect(74, 40, 10, 10)])
+  boxes = (rules + [Rect(52, 40, 10, 10)]).map(box => box.shifted(Offset { dy: push }))
   long = picture(100 + push, Rect(0, 0, 100, push), boxes)
   options = Options {
     ..allowing(100 * push),

@@ -1,5 +1,5 @@
-import shotjudge { Allowance, Options, Rect, compare, unlimited }
-import ./drawing { black, blue, gray, kinds, moves, page, red, speckle }
+import shotjudge { Options, Rect, compare, unlimited }
+import ./drawing { black, blue, gray, kinds, moves, moves_allowed, page, red, speckle }
 import ./lettering { label, sum_38, sum_88 }
 
 type Nudge = Int where -32 <= it <= 32
@@ -24,8 +24,7 @@ test "moved text fails unless moves are allowed" {
   (before, after) = (label(sum_38), label(sum_38, left: 9, top: 10))
   expect moves(compare(before, after)) == [(Rect(9, 10, 42, 10), 1, 2)]
   expect compare(before, after).verdict == :failed
-  expect compare(before, after, Options { allow: Allowance { moved: unlimited } }).verdict
-    == :passed
+  expect compare(before, after, moves_allowed).verdict == :passed
 }
 
 test "two blocks that move together are found, though one lands where the other was" {
@@ -62,9 +61,8 @@ test "a block that's duplicated, lost or covered up is content, even if moves ar
     page(50, 9, [(left, red), (middle, blue)]),
   )
 
-  options = Options { allow: Allowance { moved: unlimited } }
-  expect compare(one, two, options).counts.content == 16
-  expect compare(two, one, options).counts.content == 16
+  expect compare(one, two, moves_allowed).counts.content == 16
+  expect compare(two, one, moves_allowed).counts.content == 16
 }
 
 test "a stroke that moves within a shape changes the shape" {

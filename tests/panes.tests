@@ -1,19 +1,14 @@
 // Each pane is judged on its own.
 import shotjudge {
-  Allowance, Color, Counts, Grid, Options, Pane, PaneReport, Rect, Region, Report, compare,
-  unlimited,
+  Allowance, Color, Counts, Grid, Options, Pane, PaneReport, Rect, Report, compare, unlimited,
 }
-import ./drawing { black, gray, page, white }
+import ./drawing { black, boxes, dark_red, gray, lines, moves_allowed, page, white }
+import ./pane_edges { near, outside, right }
 
 const left = Pane { name: "left", area: Rect(0, 0, 50, 100) }
-const right = Pane { name: "right", area: Rect(50, 0, 50, 100) }
 const list = Pane { name: "list", area: Rect(30, 0, 70, 10_000) }
 
 const purple = Color(170, 70, 200)
-
-fn boxes(areas: [Rect]) -> Grid { page(100, 100, areas.map(area => (area, black))) }
-
-fn lines(regions: [Region]) -> List<Text> { regions.map(region => "{region}") }
 
 fn is_untouched(pane: PaneReport) -> Bool {
   pane.verdict == :passed and pane.counts == Counts {} and pane.regions.is_empty()
@@ -29,7 +24,7 @@ fn new_list(x: Int = 5) -> Grid {
   sidebar: List<Rect> = [Rect(x, 12, 20, 6), Rect(5, 32, 20, 6), Rect(5, 52, 20, 6)]
   bars = [20, 30, 40].map(size => Rect(40, size + 10, size, 10))
   var picture = boxes(sidebar + bars + [Rect(40, 10, 10, 10)])
-  picture.fill(Rect(40, 20, 50, 10), Color(200, 0, 0))
+  picture.fill(Rect(40, 20, 50, 10), dark_red)
   picture
 }
 
@@ -145,7 +140,7 @@ test "where panes overlap, a position belongs to the last" {
 }
 
 test "a block that crosses a pane's edge appears or vanishes in that pane" {
-  (before, after) = (boxes([Rect(38, 10, 10, 10)]), boxes([Rect(52, 10, 10, 10)]))
+  (before, after) = (boxes([outside]), boxes([near]))
   expect compare(before, after).counts == Counts { differing: 200, moved: 200 }
 
   one_box = Counts { differing: 100, content: 100 }
@@ -194,7 +189,7 @@ test "a pane's merge gap groups its own differences, and not the rest's" {
 // A box moves 3 to the right within a pane, or back, and the comparison allows any move.
 fn nudged_in(pane: Pane) -> Report {
   (a, b) = (boxes([Rect(60, 10, 10, 10)]), boxes([Rect(63, 10, 10, 10)]))
-  options = Options { allow: Allowance { moved: unlimited }, panes: [pane] }
+  options = Options { ..moves_allowed, panes: [pane] }
   if each(false, true) { compare(b, a, options) } else { compare(a, b, options) }
 }
 

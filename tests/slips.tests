@@ -1,10 +1,11 @@
 // A column that slips up or down, beside a sidebar that stays put.
 import random { Rng }
-import shotjudge { Allowance, Color, Grid, Offset, Options, Rect, Report, compare, unlimited }
-import ./drawing { all_but_moves, black, blue, found, kinds, page, red, speckle, white, with_strip }
+import shotjudge { Color, Grid, Offset, Options, Rect, Report, compare }
+import ./drawing {
+  all_but_moves, black, blue, found, kinds, moves_allowed, page, red, speckle, white, with_strip,
+}
 
 const amber = Color(255, 200, 0)
-const moves_allowed = Options { allow: Allowance { moved: unlimited } }
 
 fn layout(sidebar: [Rect], column: [Rect], slip: Int, height: Int = 160) -> Grid {
   boxes = column.map(bar => bar.shifted(Offset { dy: slip })) + sidebar

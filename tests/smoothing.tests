@@ -1,6 +1,6 @@
 import random
 import shotjudge { Allowance, Color, Grid, Options, Rect, Region, compare }
-import ./drawing { black, found, gray, kinds, page, shown }
+import ./drawing { black, found, gray, kinds, lines, page, shown }
 import ./lettering { label, sum_38, sum_38_nudged, sum_88, write }
 import ./scenes { pushed, scene }
 
@@ -154,6 +154,6 @@ test "a real change takes up to seven softened pixels for each of its own, and n
   plain = page(100, 100, [bar])
   dotted = page(100, 100, [bar, (Rect(10, 20, width, 1), gray(170)), (Rect(12, 24, 1, 1), black)])
   for report in [compare(plain, dotted), compare(dotted, plain)] {
-    expect report.regions.map(region => "{region}") == expected and report.verdict == :failed
+    expect lines(report.regions) == expected and report.verdict == :failed
   }
 }

@@ -1,6 +1,7 @@
-import shotjudge { Allowance, Color, Grid, Offset, Options, Rect, compare, unlimited }
+import shotjudge { Color, Grid, Offset, Options, Rect, compare }
 import ./drawing {
-  black, blue, found, gray, kinds, moves, page, red, speckle, with_noise, with_strip,
+  black, blue, dark_red, found, gray, kinds, moves, moves_allowed, page, red, speckle, with_noise,
+  with_strip,
 }
 import ./lettering { sum_38, sum_38_nudged, write }
 
@@ -12,8 +13,7 @@ fn article(height: Int, banner: Size) -> Grid {
 }
 
 test "an inserted strip is content, and what it pushed down has moved" {
-  report =
-    compare(article(100, 0), article(140, 40), Options { allow: Allowance { moved: unlimited } })
+  report = compare(article(100, 0), article(140, 40), moves_allowed)
   expect found(report) == [(:inserted, Rect(0, 10, 96, 40)), (:moved, Rect(0, 50, 96, 90))]
   expect report.regions[1].offset == Offset { dy: 40 }
   expect report.counts.content == 96 * 40 and report.verdict == :failed
@@ -126,14 +126,13 @@ test "equal lines that trade their smoothing aren't taken for a shift" {
 fn bars(banner: Size, square: Rect) -> Grid {
   lines = [Rect(0, 2, 50, 2), Rect(0, 30, 40, 2), Rect(0, 55, 20, 2)].map(line => (line, black))
   var grid = with_strip(page(60, 60, lines), 0, banner, Color(255, 200, 0))
-  grid.fill(square, Color(200, 0, 0))
+  grid.fill(square, dark_red)
   grid
 }
 
 test "a block that moves within the pushed rows counts only its own pixels" {
   square = Rect(20, 28, 6, 6)
-  options = Options { allow: Allowance { moved: unlimited } }
-  report = compare(bars(0, Rect(10, 20, 6, 6)), bars(8, square), options)
+  report = compare(bars(0, Rect(10, 20, 6, 6)), bars(8, square), moves_allowed)
   expect report.counts.content == 480 and report.counts.moved == 840 and report.verdict == :failed
   moved = report.regions.filter(region => region.kind == :moved)
   expect moved.sum(region => region.pixel_count) == 840

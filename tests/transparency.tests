@@ -1,7 +1,7 @@
 // A color counts only as far as it shows.
 import random { Rng }
-import shotjudge { Allowance, Color, Counts, Grid, Options, Rect, compare, unlimited }
-import ./drawing { found, kinds, moves, repainted, shown, white }
+import shotjudge { Color, Counts, Grid, Options, Rect, compare }
+import ./drawing { dark_red, found, kinds, moves, moves_allowed, repainted, shown, white }
 import ./scenes { any_options, pushed, scene }
 
 const clear = Color(0, 0, 0, 0)
@@ -30,14 +30,13 @@ test "a box on a transparent background that's a quarter of a pixel over is smoo
 
 test "a hidden color doesn't keep a move from being found" {
   place = Rect { ..box, x: 15 }
-  options = Options { allow: Allowance { moved: unlimited } }
-  report = compare(boxed(hidden_white), boxed(area: place), options)
+  report = compare(boxed(hidden_white), boxed(area: place), moves_allowed)
   expect report.verdict == :passed and report.counts == Counts { differing: 120, moved: 120 }
   expect report.regions.size == 1 and moves(report) == [(place, 5, 0)]
 }
 
 test "a hidden color isn't counted with a box's new color" {
-  report = compare(boxed(hidden_white), boxed(ink: Color(200, 0, 0)))
+  report = compare(boxed(hidden_white), boxed(ink: dark_red))
   expect report.verdict == :failed and report.counts == Counts { differing: 144, color: 144 }
   expect found(report) == [(:color, box)]
 }
