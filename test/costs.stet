@@ -1,14 +1,9 @@
-// A tolerance or a merge gap mustn't make a comparison many times slower. Times are only compared
-// with each other, so this holds on a slow machine too.
-import shotjudge { Color, Grid, Options, Rect, compare, unlimited }
+// A tolerance or a merge gap mustn't make a comparison many times slower.
+import shotjudge { Color, Grid, Options, Rect, unlimited }
 import ./judging { white }
+import ./timing { Limit, check_speed, timed }
 
-const max_slowdown = 10
-
-// Shorter times are mostly noise.
-const least_measured = 20ms
-
-data TooSlow { name: Text }
+const limit = Limit { max_slowdown: 10, least_measured: 20ms }
 
 type Paper = plain | gradient
 type Change = specks | nudged_box | hatching
@@ -32,26 +27,23 @@ fn picture(width: Int, height: Int, paper: Paper, change: Change, is_after: Bool
   })
 }
 
+// Rows aren't aligned, since only the searches within them are timed.
 fn time_of(before: Grid, after: Grid, options: Options) -> Duration {
-  start = Clock.monotonic()
-  if compare(before, after, options).verdict == :passed { panic("each pair has a real change") }
-  Clock.monotonic() - start
+  run = timed(before, after, Options { ..options, max_row_shift: 0 })
+  if run.report.verdict == :passed { panic("each pair has a real change") }
+  run.time
 }
 
-// It gets three tries, since other work on the machine can slow any one of them.
 fn check(width: Int, height: Int, paper: Paper, change: Change, options: Options) {
   name = "{width}x{height}, {paper}, {change}, tolerance {options.color_tolerance}, gap {options.merge_gap}"
   before = picture(width, height, paper, change, false)
   after = picture(width, height, paper, change, true)
-  unaligned = Options { ..options, max_row_shift: 0 }
-  for _ in 0..3 {
-    usual = time_of(before, after, Options { max_row_shift: 0 })
-    taken = time_of(before, after, unaligned)
-    Console.print("{name}: {taken.ms()} ms, against {usual.ms()} ms")
-    if taken <= max(usual, least_measured) * max_slowdown { return }
-  }
-
-  fail TooSlow { name }
+  check_speed(
+    name,
+    limit,
+    () => time_of(before, after, Options {}),
+    () => time_of(before, after, options),
+  )
 }
 
 fn main() {

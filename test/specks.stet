@@ -1,14 +1,11 @@
-// With a tolerance, faint changes mustn't take far longer on a gradient than on a flat gray. Times
-// are only compared with each other, so this holds on a slow machine too.
+// With a tolerance, faint changes mustn't take far longer on a gradient than on a flat gray.
 import random
-import shotjudge { Color, Counts, Grid, Options, compare }
+import shotjudge { Color, Counts, Grid, Options }
+import ./timing { Limit, check_speed, timed }
 
-const max_slowdown = 30
+const limit = Limit { max_slowdown: 30, least_measured: 40ms }
+const tolerant = Options { color_tolerance: 4 }
 
-// Shorter times are mostly noise.
-const least_measured = 40ms
-
-data TooSlow { name: Text }
 data WrongCounts { found: Counts }
 
 type Paper = flat | downward | upward | across | diagonal | round | there_and_back
@@ -47,23 +44,22 @@ fn pair(width: Int, height: Int, paper: Paper, change: Change) -> List<Grid> {
   }))
 }
 
-fn timed(pictures: [Grid]) -> (Duration, Counts) {
-  start = Clock.monotonic()
-  counts = compare(pictures[0], pictures[1], Options { color_tolerance: 4 }).counts
-  (Clock.monotonic() - start, counts)
-}
-
-// It gets three tries, since other work on the machine can slow any one of them.
 fn check(width: Int, height: Int, paper: Paper, change: Change) -> Counts {
   name = "{width}x{height}, {paper}, {change}"
   (flat, pictures) = (pair(width, height, :flat, change), pair(width, height, paper, change))
-  for _ in 0..3 {
-    ((usual, _), (taken, counts)) = (timed(flat), timed(pictures))
-    Console.print("{name}: {taken.ms()} ms, against {usual.ms()} ms")
-    if taken <= max(usual, least_measured) * max_slowdown { return counts }
-  }
+  var counts = Counts {}
+  check_speed(
+    name,
+    limit,
+    () => timed(flat[0], flat[1], tolerant).time,
+    () => {
+      run = timed(pictures[0], pictures[1], tolerant)
+      counts = run.report.counts
+      run.time
+    },
+  )
 
-  fail TooSlow { name }
+  counts
 }
 
 fn main() {
