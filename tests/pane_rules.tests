@@ -8,9 +8,15 @@ import ./before_joining { unjoined }
 import ./drawing { page, speckle }
 import ./scenes { any_options, any_panes, scene }
 
-// A pane's marks, by their positions in the whole picture, and its regions. `moves` has the moved
-// ones as they were before they were joined.
-data Piece { marks: Map<(Int, Int), Mark>, regions: List<Region>, moves: List<Region> }
+// What a pane has, by positions in the whole picture.
+data Piece {
+  marks: Map<(Int, Int), Mark>,
+  regions: List<Region>,
+
+  // The moved regions as they were before they were joined, and the blocks that got no region.
+  moves: List<Region>,
+  unreported: List<Region>,
+}
 
 fn cut_out(picture: Grid, area: Rect) -> Grid? {
   (left, top) = (max(area.x, 0), max(area.y, 0))
@@ -40,10 +46,11 @@ fn judged_alone(before: Grid, after: Grid, pane: Pane, later: [Rect], options: O
     max_row_shift: pane.max_row_shift else options.max_row_shift,
   }
 
-  var moves = List<Region>()
+  var moves = List<Region>(), unreported = List<Region>()
   (rows, regions) = match (cut_out(before, pane.area), cut_out(after, pane.area)) {
     (some(was), some(now)) => {
-      moves = unjoined(was, now, alone).regions.filter(each => each.kind == :moved)
+      pieces = unjoined(was, now, alone)
+      (moves, unreported) = (pieces.regions.filter(each => each.kind == :moved), pieces.unreported)
       report = compare(was, now, alone)
       (report.marks, report.regions)
     }
@@ -60,7 +67,12 @@ fn judged_alone(before: Grid, after: Grid, pane: Pane, later: [Rect], options: O
     }
   }
 
-  Piece { marks, regions: placed(regions, corner), moves: placed(moves, corner) }
+  Piece {
+    marks,
+    regions: placed(regions, corner),
+    moves: placed(moves, corner),
+    unreported: placed(unreported, corner),
+  }
 }
 
 fn placed(regions: [Region], corner: Offset) -> List<Region> {
@@ -118,9 +130,10 @@ fn has_rival(
   false
 }
 
-// The moves of which some pixel goes into or out of a later pane that isn't inside theirs.
+// The moves of which some pixel goes into or out of a later pane that isn't inside theirs. A block
+// whose pixels a strip counts has no region as a move, but gets one as content.
 fn crossing_moves(own: Piece, area: Rect, later: [Pane]) -> List<Region> {
-  own.moves.filter(region => {
+  (own.moves + own.unreported).filter(region => {
     Offset { dx, dy } = region.offset
     later.any(pane => {
       not area.encloses(pane.area)
@@ -204,6 +217,10 @@ test "each pane is judged as if both pictures were cut to it" (seed: u64) {
 
 test "so it is where only a pane's pushed rows dispute a move" {
   expect_scene_as_modeled(16_049_858_577_357_213_778)
+}
+
+test "the model of panes holds where a crossing block's pixels lie in a strip" {
+  expect_scene_as_modeled(2_004_289_436_107_685_718)
 }
 
 // It's also made wider or taller, if that adds nothing to the area.
