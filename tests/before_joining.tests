@@ -2,6 +2,7 @@
 import shotjudge { Grid, Mark, Options, Region }
 import /src/explain { explain }
 import /src/marks { mark_differences }
+import /src/regions { Finding }
 import /src/settle { settle }
 import ./drawing { repainted, shown }
 
@@ -9,8 +10,8 @@ pub data Unjoined {
   marks: List<List<Mark>>,
   regions: List<Region> = [],
 
-  // The moved blocks that are in no region, since they had no pixel left to count.
-  unreported: List<Region> = [],
+  // The moves that got no region, since they had no pixel left to count.
+  unreported: List<Finding> = [],
 }
 
 pub fn unjoined(before: Grid, after: Grid, options: Options) -> Unjoined {
@@ -19,10 +20,12 @@ pub fn unjoined(before: Grid, after: Grid, options: Options) -> Unjoined {
   if not marks.flatten().has(:content) { return Unjoined { marks } }
   findings = explain(was, now, marks, options)
   regions = settle(edit marks, findings, options.merge_gap)
-  unreported = findings
-    .filter(block => block.is_moved_block())
-    .map(block => Region { kind: :moved, area: block.area, offset: block.offset, pixel_count: 0 })
-    .filter(block => not regions.any(each => Region { ..each, pixel_count: 0 } == block))
+  unreported = findings.filter(move => {
+    move.kind == :moved
+      and not regions.any(
+        each => (each.kind, each.area, each.offset) == (move.kind, move.area, move.offset)
+      )
+  })
 
   Unjoined { marks, regions, unreported }
 }

@@ -4,6 +4,7 @@ import shotjudge {
   Allowance, Counts, Grid, Kind, Mark, Offset, Options, Pane, Rect, Region, Report, Verdict,
   compare,
 }
+import /src/regions { Finding }
 import ./before_joining { unjoined }
 import ./drawing { page, speckle }
 import ./scenes { any_options, any_panes, scene }
@@ -13,9 +14,12 @@ data Piece {
   marks: Map<(Int, Int), Mark>,
   regions: List<Region>,
 
-  // The moved regions as they were before they were joined, and the blocks that got no region.
+  // The positions in later panes that differ at this one's tolerance.
+  covered: List<(Int, Int)>,
+
+  // The moved regions as they were before they were joined, and the moves that got no region.
   moves: List<Region>,
-  unreported: List<Region>,
+  unreported: List<Finding>,
 }
 
 fn cut_out(picture: Grid, area: Rect) -> Grid? {
@@ -46,7 +50,7 @@ fn judged_alone(before: Grid, after: Grid, pane: Pane, later: [Rect], options: O
     max_row_shift: pane.max_row_shift else options.max_row_shift,
   }
 
-  var moves = List<Region>(), unreported = List<Region>()
+  var moves = List<Region>(), unreported = List<Finding>()
   (rows, regions) = match (cut_out(before, pane.area), cut_out(after, pane.area)) {
     (some(was), some(now)) => {
       pieces = unjoined(was, now, alone)
@@ -59,19 +63,21 @@ fn judged_alone(before: Grid, after: Grid, pane: Pane, later: [Rect], options: O
     (none, none) => ([], [])
   }
 
-  var marks = Map<(Int, Int), Mark>()
+  var marks = Map<(Int, Int), Mark>(), covered = List<(Int, Int)>()
   for down, row in rows {
     for across, mark in row {
       (x, y) = (corner.dx + across, corner.dy + down)
-      if mark != :same and not later.any(area => area.has(x, y)) { marks[(x, y)] = mark }
+      if mark == :same { continue }
+      if later.any(area => area.has(x, y)) { covered.push((x, y)) } else { marks[(x, y)] = mark }
     }
   }
 
   Piece {
     marks,
+    covered,
     regions: placed(regions, corner),
     moves: placed(moves, corner),
-    unreported: placed(unreported, corner),
+    unreported: unreported.map(each => Finding { ..each, area: each.area.shifted(corner) }),
   }
 }
 
@@ -124,6 +130,12 @@ fn has_rival(
         shared = [a.area.overlap(b.area), a.source().overlap(b.source())]
         if shared.any(end => not end.is_empty()) { return true }
       }
+
+      // Blank pushed rows often get no region. They're only a rival where a pixel differs.
+      for b in other.unreported.filter(each => each.offset != a.offset) {
+        shared = [a.area.overlap(b.area), a.source().overlap(b.source())]
+        if own.covered.any(((x, y)) => shared.any(end => end.has(x, y))) { return true }
+      }
     }
   }
 
@@ -133,7 +145,11 @@ fn has_rival(
 // The moves of which some pixel goes into or out of a later pane that isn't inside theirs. A block
 // whose pixels a strip counts has no region as a move, but gets one as content.
 fn crossing_moves(own: Piece, area: Rect, later: [Pane]) -> List<Region> {
-  (own.moves + own.unreported).filter(region => {
+  blocks = own.unreported
+    .filter(each => each.is_moved_block())
+    .map(each => Region { kind: :moved, area: each.area, offset: each.offset, pixel_count: 0 })
+
+  (own.moves + blocks).filter(region => {
     Offset { dx, dy } = region.offset
     later.any(pane => {
       not area.encloses(pane.area)
@@ -221,6 +237,10 @@ test "so it is where only a pane's pushed rows dispute a move" {
 
 test "the model of panes holds where a crossing block's pixels lie in a strip" {
   expect_scene_as_modeled(2_004_289_436_107_685_718)
+}
+
+test "the model of panes holds where pushed rows that count no pixel dispute a move" {
+  expect_scene_as_modeled(7_964_071_238_999_196_185)
 }
 
 // It's also made wider or taller, if that adds nothing to the area.
