@@ -35,7 +35,7 @@ test "an extent never reaches past the ink" (seed: u64) {
   }
 }
 
-test "on a gradient, it's all that's on its side of the background" {
+test "on a gradient, an extent is all that's on its side of the background" {
   picture = Grid.filled_by(90, 100, (_, y) => gray(100 + y))
   var terrain = Terrain(picture, picture.bounds(), 4)
   expect terrain.extent(Rect(40, 60, 1, 1), gray(110)) == Rect(0, 15, 90, 85)

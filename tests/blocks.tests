@@ -122,7 +122,7 @@ test "a faint line that goes from darker than its background to lighter hasn't m
   expect compare(before, after, Options { color_tolerance: 3 }).counts.moved == 0
 }
 
-test "nor has a faint box that appears over the corner of another" {
+test "a faint box that appears over the corner of another hasn't moved" {
   before = page(30, 30, [(Rect(0, 0, 30, 30), gray(128)), (Rect(7, 23, 9, 4), gray(124))])
   var after = copy before
   after.fill(Rect(15, 26, 5, 2), gray(136))

@@ -81,7 +81,7 @@ test "if one block moved cleanly, nothing else is reported" (seed: u64) {
   expect_only_moves(compare(before, after, Options { ..options, ignore: [ignore] }))
 }
 
-test "so it is through noise that's within the tolerance" (seed: u64) {
+test "a clean move is found through noise that's within the tolerance" (seed: u64) {
   var rng = random.new(seed)
   Scene { before, after, options, .. } = any_scene(edit rng)
   tolerant = Options { ..options, color_tolerance: 3 }
@@ -106,7 +106,7 @@ fn soft_scene(edit rng: Rng) -> (Grid, Grid) {
 }
 
 // Where a soft edge lands on itself, it may be ink and still not differ.
-test "so it is for lettering and shadows, with any tolerance" (seed: u64) {
+test "a clean move of lettering and shadows is found with any tolerance" (seed: u64) {
   var rng = random.new(seed)
   (before, after) = soft_scene(edit rng)
   options = Options { color_tolerance: u8(rng.below(25)), merge_gap: 8 * rng.below(2) }
@@ -114,7 +114,7 @@ test "so it is for lettering and shadows, with any tolerance" (seed: u64) {
 }
 
 // Noise can make some of a shadow seem to have come from nowhere.
-test "so it is for those through noise of up to half the tolerance" (seed: u64) {
+test "lettering and shadows still move through noise of up to half the tolerance" (seed: u64) {
   var rng = random.new(seed)
   ((before, after), bits) = (soft_scene(edit rng), rng.between(1, 3))
   options = Options { color_tolerance: u8((2 << bits) - 2 + rng.below(10)) }
@@ -181,7 +181,7 @@ test "a change beyond the merge gap is itself, and the block is still moved" (se
   expect_change_beside_move(seed, true)
 }
 
-test "so it is if a strip would cut the change in two, or make it a banner that pushed nothing" {
+test "a change beside a move is itself, though a strip would cut it in two or make it a banner" {
   expect_change_beside_move(each(137_375, 141_770, 162_597, 177_029, 322_995, 524_623), false)
 }
 
@@ -200,7 +200,7 @@ test "a true strip above or below a block is itself, and the block is still move
   expect_strip_beside_move(seed)
 }
 
-test "so it is where the block's rows match others by chance" {
+test "a strip beside a moved block is itself, though the block's rows match others by chance" {
   expect_strip_beside_move(each(7341, 8171, 11_418, 11_756, 11_914, 17_817, 17_979, 18_703, 48_672))
 }
 

@@ -17,7 +17,7 @@ test "a button in a new color is a color change" {
   expect report.counts.color == report.counts.differing
 }
 
-test "so is one that goes from light on dark to dark on light" {
+test "a button that goes from light on dark to dark on light is a color change" {
   expect kinds(compare(button(blue, sum_38), button(gray(235), sum_38, black))) == [:color]
 }
 
@@ -98,7 +98,7 @@ test "a box that vanishes from a gradient is content, even if the gradient is re
   }
 }
 
-test "if the box is kept, it's a color change" {
+test "a recolored gradient that keeps its box is a color change" {
   report = compare(tiled(60, true), tiled(each(62, 160), true), new_theme)
   expect report.verdict == :passed and report.counts.color == 2700
 }
@@ -156,7 +156,7 @@ test "whatever a gradient's new colors are, a shape that only one picture has is
 }
 
 // These colors keep every step, and which of two neighbors is the lighter.
-test "and one that both have is a color change" (seed: u64) {
+test "a gradient in new colors is a color change if both pictures have its shape" (seed: u64) {
   var rng = random.new(seed)
   first = any_gradient(rng.below(4), [0, 0, 1, 3][rng.below(4)], edit rng)
   redder = u8(4 * rng.between(1, 25))

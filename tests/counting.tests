@@ -12,7 +12,7 @@ test "a difference of exactly the tolerance matches, and one more doesn't" {
   expect compare(page(9, 9), after, Options { color_tolerance: 9 }).counts.differing == 9
 }
 
-test "alpha is compared too" {
+test "a pixel whose alpha changed differs" {
   after = page(3, 3, [(Rect(1, 1, 1, 1), Color(255, 255, 255, 0))])
   expect compare(page(3, 3), after).verdict == :failed
 }

@@ -16,20 +16,20 @@ test "a block that vanished or appeared doesn't pass for a copy that moved in th
   }
 }
 
-test "a block that did cross is content too, since the pane can't tell" {
+test "a block that did cross into an overlap is content, since the pane can't tell" {
   (a, b) = (boxes([outside]), boxes([near]))
   for report in [compare(a, b, lenient), compare(b, a, lenient)] {
     expect lines(report.panes[0].regions) == ["content: 10x10 at (38, 10), 100 pixels"]
   }
 }
 
-test "a block that stays clear of the overlap has moved" {
+test "a block that stays clear of two panes' overlap has moved" {
   report = compare(boxes([Rect(10, 10, 10, 10)]), boxes([Rect(24, 10, 10, 10)]), lenient)
   expect report.verdict == :passed
   expect lines(report.panes[0].regions) == ["moved: 10x10 at (24, 10), offset (14, 0), 200 pixels"]
 }
 
-test "a block that lies on the edge crosses it, unless it slides along it" {
+test "a block that lies on an overlap's edge crosses it, unless it slides along it" {
   box = boxes([Rect(45, 10, 10, 10)])
   expect lines(compare(box, boxes([Rect(47, 10, 10, 10)]), lenient).panes[0].regions)
     == ["content: 2x10 at (45, 10), 20 pixels"]
@@ -88,7 +88,7 @@ test "pushed rows may cross into an overlap" {
   expect report.panes[0].regions.map(region => region.kind) == [:inserted, :moved]
 }
 
-test "but a block that crosses by a move of its own within them is content" {
+test "a block that crosses into an overlap by its own move within pushed rows is content" {
   from = Rect(38, 40, 10, 10)
   after = with_strip(article(Rect(52, 40, 10, 10)), 5, 15, blue)
   report = compare(article(from), after, Options { panes: [column, footer] })
@@ -96,7 +96,7 @@ test "but a block that crosses by a move of its own within them is content" {
   expect lines(report.panes[0].regions).has("content: 10x10 at (38, 40), 100 pixels")
 }
 
-test "a lone block is content exactly when it crosses" (seed: u64) {
+test "a lone block is content exactly when it crosses an overlap's edge" (seed: u64) {
   var rng = random.new(seed)
   from = Rect(rng.between(8, 24), rng.between(8, 24), rng.between(1, 8), rng.between(1, 8))
   offset = Offset { dx: rng.between(-7, 7), dy: rng.between(-7, 7) }

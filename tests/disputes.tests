@@ -15,7 +15,7 @@ test "two copies of a block haven't both moved to one place, or from it" {
   }
 }
 
-test "nor if one pane lies on another, or has an unrelated change that it allows" {
+test "two copies haven't moved to one place if a pane lies on another, or allows another change" {
   (two, one) = (boxes([outside, far]), boxes([near, Rect(80, 80, 3, 2)]))
   page_pane = Pane { name: "page", area: Rect(5, 5, 90, 90) }
   clock = Pane { ..right, allow: Allowance { moved: unlimited, content: 6 } }
@@ -24,12 +24,12 @@ test "nor if one pane lies on another, or has an unrelated change that it allows
     == [(:failed, 100), (:passed, 6)]
 }
 
-test "the move stands if the later pane reports a copy of the block" {
+test "a move into a later pane stands if that pane reports a copy of the block" {
   report = compare(boxes([outside, far]), boxes([near, Rect(74, 45, 10, 10)]), lenient)
   expect report.rest.counts.moved == 100 and report.panes[0].counts.content == 100
 }
 
-test "only the disputed move is lost" {
+test "a move that a later pane disputes is lost, and another beside it stands" {
   before = boxes([outside, far, Rect(5, 60, 8, 8)])
   report = compare(before, boxes([near, Rect(15, 60, 8, 8)]), lenient)
   expect report.rest.regions.map(region => region.kind) == [:content, :moved]

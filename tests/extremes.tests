@@ -66,7 +66,7 @@ test "an ignored area may be as large and as far off as its type allows" {
   expect report.verdict == :passed and report.counts.masked == report.counts.differing
 }
 
-test "so may a pane, and an ignored area in it" {
+test "a pane, and an ignored area in it, may be as large and as far off as their types allow" {
   corner = each(Int.min_value(), 3 - unlimited, 0, Int.max_value() - 1, Int.max_value())
   size: Size = each(0, 1, unlimited)
   area = each(Rect(corner, 0, size, 9), Rect(0, corner, 9, size), Rect(corner, corner, size, size))

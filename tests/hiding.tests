@@ -22,7 +22,7 @@ test "a faint box hasn't moved from a paler one that's still there" {
   }
 }
 
-test "nor if a block beside it has truly moved by that offset" {
+test "a faint box hasn't moved from a paler one, though a block beside it moved by that offset" {
   (kept, gained) = (Rect(10, 30, 4, 4), Rect(30, 30, 4, 4))
   before = page(60, 60, [(Rect(10, 10, 15, 18), black), (kept, pale)])
   after = page(60, 60, [(Rect(30, 10, 15, 18), black), (kept, pale), (gained, faint)])
@@ -31,7 +31,7 @@ test "nor if a block beside it has truly moved by that offset" {
   }
 }
 
-test "nor if one pixel nearby got a little lighter, and another a little darker" {
+test "a faint box hasn't moved from a paler one, though one pixel got lighter and another darker" {
   (kept, gained) = (Rect(19, 28, 14, 12), Rect(30, 10, 13, 10))
   before = page(60, 60, [(kept, pale), (Rect(16, 8, 2, 1), gray(100))])
   var after = copy before
@@ -160,7 +160,7 @@ test "if moves explain all that isn't ignored, they gained and lost no pixel" (s
   expect_no_gain_or_loss(seed)
 }
 
-test "nor did they if an ignored box came or went between two pieces that are joined" {
+test "moves gain and lose no pixel if an ignored box came or went between two joined pieces" {
   expect_no_gain_or_loss(each(12_628, 16_289))
 }
 

@@ -74,7 +74,7 @@ test "scattered pieces are joined until no two could be, and no pixel's class ch
   expect_as_modeled(before, after, Options { merge_gap: rng.below(3), search_radius: 4 })
 }
 
-test "so are those of any scene, with any options and in pushed rows" (seed: u64) {
+test "the pieces of any scene are joined as the model says, in pushed rows too" (seed: u64) {
   var rng = random.new(seed)
   (before, after) = scene(edit rng)
   expect_as_modeled(before, after, any_options(edit rng))

@@ -25,7 +25,7 @@ test "a joined region has one frame, instead of its pieces'" {
   expect [rows[12][34], rows[38][61]] == [white, white]
 }
 
-test "boxes that move down together are joined too" {
+test "boxes that move down together are joined" {
   expect lines(compare(boxes(three), boxes(moved(three, -2, 5))).regions)
     == ["moved: 58x64 at (8, 15), offset (-2, 5), 536 pixels"]
   expect lines(compare(boxes(three), boxes(moved(three, 0, 1))).regions)
@@ -42,7 +42,7 @@ test "each offset has its own region" {
     ]
 }
 
-test "regions of other kinds aren't joined" {
+test "regions that aren't moves aren't joined" {
   after = boxes(moved(three, 3) + [Rect(10, 92, 3, 2), Rect(80, 92, 3, 2)])
   expect lines(compare(boxes(three), after).regions) == [
     "moved: 58x64 at (13, 10), offset (3, 0), 108 pixels",
@@ -71,7 +71,7 @@ test "two columns are each joined, but not across a divider that stayed still" {
     == [(Rect(12, 10, 18, 58), 2, 0), (Rect(72, 10, 12, 70), 2, 0)]
 }
 
-test "nor are pieces joined around a change, even if it's ignored or in a later pane" {
+test "pieces aren't joined around a change, even if it's ignored or in a later pane" {
   change = Rect(40, 56, 3, 2)
   options = each(
     Options {},
@@ -83,7 +83,7 @@ test "nor are pieces joined around a change, even if it's ignored or in a later 
     == [(Rect(13, 10, 58, 38), 3, 0), (Rect(23, 70, 30, 4), 3, 0)]
 }
 
-test "what's between the pieces only has to match within their pane's tolerance" {
+test "what's between joined pieces only has to match within their pane's tolerance" {
   var after = boxes(moved(three, 3))
   after.fill(Rect(40, 56, 3, 2), gray(250))
   (tolerance, count) = each((u8(5), 1), (u8(4), 2))

@@ -36,7 +36,7 @@ test "a soft edge in the last row of a list that grew is smoothing" {
   expect grew.verdict == :passed and shrank.verdict == :passed
 }
 
-test "a recolored icon there is a color change" {
+test "a recolored icon in the last row of a list that grew is a color change" {
   long = long_list([(Rect(5, 106, 8, 8), dark_red)])
   (grew, shrank) = (compare(short_list(), long, lenient), compare(long, short_list(), lenient))
   expect changes(grew) == ["color: 8x8 at (5, 106), offset (0, 20), 64 pixels"]
@@ -46,14 +46,14 @@ test "a recolored icon there is a color change" {
   }
 }
 
-test "the blank margin beside a soft edge there isn't content" {
+test "the blank margin beside a soft edge in the last row of a list that grew isn't content" {
   long = long_list([(Rect(30, 112, 40, 1), gray(170))])
   for report in [compare(short_list(), long, lenient), compare(long, short_list(), lenient)] {
     expect report.verdict == :passed and report.counts.content == 160
   }
 }
 
-test "a new dot beside that edge is content" {
+test "a new dot beside a soft edge in the last row of a list that grew is content" {
   long = long_list([(Rect(30, 112, 40, 1), gray(170)), (Rect(25, 116, 1, 1), black)])
   (grew, shrank) = (compare(short_list(), long, lenient), compare(long, short_list(), lenient))
   expect changes(grew).filter(line => line.starts_with("content"))

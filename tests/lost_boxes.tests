@@ -41,7 +41,7 @@ test "a box that's lost from pushed rows hasn't moved to its twin in a still sid
   }
 }
 
-test "if it was only pushed, the banner is all the content" {
+test "if a box was only pushed beside its still twin, the banner is all the content" {
   short = article(160, no_banner, [sidebar_box, Rect(30, 60, 8, 8)])
   long = article(200, column_banner, [sidebar_box, Rect(30, 100, 8, 8)])
   for report in [compare(short, long, allowing(3000)), compare(long, short, allowing(3000))] {
@@ -58,7 +58,7 @@ test "a still twin doesn't link a lost box to a new one that's beyond the search
   ]
 }
 
-test "nor has a lost box moved to a twin that slipped in an ignored sidebar" {
+test "a lost box hasn't moved to a twin that slipped in an ignored sidebar" {
   short = article(160, no_banner, [sidebar_box, Rect(30, 60, 8, 8)])
   long = article(200, column_banner, [sidebar_box.shifted(Offset { dy: each(-12, -2, 3) })])
   options = Options { ignore: [Rect(0, 0, 25, 200)] }
@@ -67,7 +67,7 @@ test "nor has a lost box moved to a twin that slipped in an ignored sidebar" {
   }
 }
 
-test "but a box can move into an ignored area" {
+test "a box in pushed rows can move into an ignored area" {
   short = article(160, no_banner, [Rect(30, 60, 8, 8)])
   long = article(200, column_banner, [sidebar_box])
   options = Options { ignore: [Rect(0, 0, 25, 200)] }
@@ -147,7 +147,7 @@ test "a box that's lost beside a pane hasn't moved to a twin that the pane's ban
   }
 }
 
-test "so it is for a push of more than the default shift, and whatever the pane's own shift is" {
+test "a box that's lost beside a pane is content after a long push, whatever the pane's shift is" {
   (lost, line) = (Rect(38, 1270, 10, 10), Rect(55, 120, 40, 4))
   before = picture(1400, no_banner, [lost, Rect(52, 30, 10, 10), line])
   after = picture(1400, Rect(50, 0, 50, 1240), [Rect(52, 1270, 10, 10), Rect { ..line, y: 1360 }])
@@ -253,7 +253,7 @@ fn any_panes(edit rng: Rng) -> List<Pane> {
 }
 
 // Few scenes have a twin in the right place, so each run draws several.
-test "so it is with panes, wherever their edges are" (seed: u64) {
+test "a pushed page's lost or new box is content, wherever the panes' edges are" (seed: u64) {
   set_time_limit(120s)
   var rng = random.new(seed)
   for _ in 0..3 {
@@ -262,7 +262,9 @@ test "so it is with panes, wherever their edges are" (seed: u64) {
   }
 }
 
-test "so it is if a banner only pushed the pane, and the rest stayed still" (seed: u64) {
+test "a lost or new box is content if a banner only pushed a pane, and the rest stayed still" (
+  seed: u64,
+) {
   var rng = random.new(seed)
   push = [10, 15, 40][rng.below(3)]
   var before = page(100, 170), after = page(100, 170, [(Rect(42, 0, 58, push), blue)])

@@ -1,7 +1,7 @@
 import shotjudge { Color, Grid, Options, Rect, compare }
 import ./drawing { black, gray, page, red, speckle, white }
 
-test "each class has its own color, and the rest is faded" {
+test "each class is drawn in its own color, and what didn't change is faded" {
   (still, recolored, ignored) = (Rect(5, 5, 4, 4), Rect(25, 5, 4, 4), Rect(95, 5, 4, 4))
   before = page(110, 14, [(still, black), (recolored, red), (Rect(45, 5, 5, 5), black)])
   after = page(110, 14, [
@@ -24,7 +24,7 @@ test "each class has its own color, and the rest is faded" {
   expect row[72..76] == [white, Color(205, 0, 25), white, Color(205, 0, 25)]
 }
 
-test "the picture covers both grids" {
+test "the marked-up picture covers both grids" {
   picture = compare(page(9, 2), page(2, 9)).marked_up
   expect (picture.width, picture.height) == (9, 9)
   expect picture.rows[0][8] == Color(255, 165, 165) and picture.rows[8][8] == white

@@ -18,7 +18,7 @@ test "an outline's new color isn't excused by a change in the ignored area insid
   expect found(compare(before, after, Options { ignore: [field] })) == [(:color, field.grown(1))]
 }
 
-test "nor by paper that changed within the tolerance" {
+test "an outline's new color isn't excused by paper that changed within the tolerance" {
   (before, after) = (outlined(gray(247), gray(64), gray(247)), outlined(white, black, white))
   expect found(compare(before, after, Options { color_tolerance: 8 })) == [(:color, field.grown(1))]
 }

@@ -231,7 +231,7 @@ test "each pane is judged as if both pictures were cut to it" (seed: u64) {
   expect_scene_as_modeled(seed)
 }
 
-test "so it is where only a pane's pushed rows dispute a move" {
+test "the model of panes holds where only a pane's pushed rows dispute a move" {
   expect_scene_as_modeled(16_049_858_577_357_213_778)
 }
 
