@@ -1,20 +1,15 @@
-// Rules about two comparisons. This file is only here for their proofs.
-import ./shotjudge { Grid, Options, Pane, PaneReport, Rect, Report, compare }
+// The package's rules about two comparisons. Those about one are the claims of `compare`. The
+// lemmas that either needs are all in src/proofs/.
+import ./shotjudge { Grid, Options, compare }
 import ./src/grid { as_cut, as_shown }
-import ./src/marks { Mark }
 import ./src/markup { hidden_colors_are_not_drawn, worth_framing }
-import ./src/pane_rules {
-  differ_only_in_shifts, differing_in, owner, pixels_in, settings, with_rest,
-}
-import ./src/panes {
-  Share, come_from_each_pane, judge_as_shown, needless_alignment_keeps_a_share,
-  only_the_cuts_matter,
+import ./src/pane_rules { differ_only_in_shifts, differing_in, pixels_in, settings, with_rest }
+import ./src/panes { judge_as_shown, needless_alignment_keeps_a_share, only_the_cuts_matter }
+import ./src/proofs/report_pairs {
+  count_never_rises, equal_cuts_show_the_same, equal_shares_add_up_the_same,
+  needless_alignment_keeps_every_share, parts, share, smaller_parts_give_less,
 }
 import ./src/rules { differ_only_where_hidden }
-
-spec fn parts(report: Report) -> [PaneReport] { [report.rest] + report.panes }
-
-spec fn share(part: PaneReport) -> Share { Share { counts: part.counts, regions: part.regions } }
 
 // The panes have the same areas, and no tolerance falls. The other options may differ too, since
 // the counts don't depend on them.
@@ -71,34 +66,6 @@ pub proof fn more_tolerance_never_counts_more(
   }
 }
 
-proof fn smaller_parts_give_less(a: [PaneReport], b: [PaneReport]) {
-  require a.size == b.size
-    and every at, part in a { part.counts.differing <= b[at].counts.differing }
-
-  claim a.sum(part => part.counts.differing) <= b.sum(part => part.counts.differing)
-
-  if a.size > 0 { smaller_parts_give_less(a[..a.size - 1], b[..b.size - 1]) }
-}
-
-proof fn count_never_rises(
-  before: Grid,
-  after: Grid,
-  a: [Pane],
-  b: [Pane],
-  at: Int,
-  low: Int,
-  high: Int,
-) {
-  require low <= high
-  require a.size == b.size and every i, pane in a { pane.area == b[i].area }
-
-  claim differing_in(before, after, b, at, high) <= differing_in(before, after, a, at, low)
-
-  prove every y in 0..max(before.height, after.height) {
-    every x in 0..max(before.width, after.width) { owner(a, x, y) == owner(b, x, y) }
-  }
-}
-
 // If moves and smoothing explain every difference with alignment off, turning it on changes
 // nothing.
 pub proof fn needless_alignment_changes_nothing(before: Grid, after: Grid, options: Options) {
@@ -132,38 +99,6 @@ pub proof fn needless_alignment_changes_nothing(before: Grid, after: Grid, optio
     )
     equal_shares_add_up_the_same(few, all)
   }
-}
-
-proof fn needless_alignment_keeps_every_share(
-  unaligned: [Share],
-  aligned: [Share],
-  before: Grid,
-  after: Grid,
-  options: Options,
-) {
-  spec off = Options { ..options, max_row_shift: 0 }
-
-  require unaligned.size == options.panes.size + 1 and aligned.size == unaligned.size
-  require come_from_each_pane(unaligned, before, after, off)
-  require come_from_each_pane(aligned, before, after, options)
-  require every each in unaligned { each.counts.content == 0 and each.counts.color == 0 }
-
-  claim aligned == unaligned
-
-  prove every at, each in unaligned { aligned[at] == each } by {
-    needless_alignment_keeps_a_share(each, aligned[at], before, after, at, off, options)
-  }
-}
-
-proof fn equal_shares_add_up_the_same(a: [PaneReport], b: [PaneReport]) {
-  require a.map(share) == b.map(share)
-
-  claim a.sum(part => part.counts.differing) == b.sum(part => part.counts.differing)
-  claim every mark: Mark {
-    a.sum(part => pixels_in(part.counts, mark)) == b.sum(part => pixels_in(part.counts, mark))
-  }
-
-  claim a.flat_map(part => part.regions) == b.flat_map(part => part.regions)
 }
 
 // The same holds of the rest or any one pane, whatever the others have and whatever their shifts.
@@ -239,12 +174,6 @@ pub proof fn nothing_outside_changes_a_pane(
       options,
     )
   }
-}
-
-proof fn equal_cuts_show_the_same(a: Grid, b: Grid, area: Rect) {
-  require as_cut(a, area) == as_cut(b, area)
-
-  claim as_cut(as_shown(a), area) == as_cut(as_shown(b), area)
 }
 
 // The color that a fully transparent pixel hides changes nothing, not even the marked-up picture.

@@ -5,12 +5,12 @@ pub module
 
 import ./src/geometry
 import ./src/grid
-import ./src/lemmas
 import ./src/marks as marking
 import ./src/markup { mark_up, worth_framing }
 import ./src/options as choices
 import ./src/pane_rules { owner, pixels_in, settings, tally_in, with_rest }
 import ./src/panes { Judged, judge_as_shown }
+import ./src/proofs/reports as lemmas
 import ./src/regions as sorting
 import ./src/rules
 import ./src/verdicts
@@ -29,7 +29,7 @@ pub type PaneReport = verdicts.PaneReport
 pub type Percent = choices.Percent
 pub type Rect = geometry.Rect
 pub type Region = sorting.Region
-pub type Verdict = marking.Verdict
+pub type Verdict = verdicts.Verdict
 
 // Allows any number of pixels in a class.
 pub const unlimited: Size = choices.unlimited

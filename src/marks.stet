@@ -1,9 +1,12 @@
-// Which pixels differ, how many are in each class, and the verdict that follows. Nothing here is a
-// guess: the rest of the package only chooses a class for each pixel that this module marks.
+// Which pixels differ, and how many are in each class. Nothing here is a guess: the rest of the
+// package only chooses a class for each pixel that this module marks.
+part proofs/marks
+
 import ./geometry { Rect }
 import ./grid { Grid }
 import ./options { Allowance, Options }
 import ./rules { is_differing, is_ignored }
+import ./verdicts { Verdict, shared_verdict }
 
 // What became of one position. The last four are the classes.
 pub type Mark = same | masked | smoothing | moved | color | content
@@ -20,8 +23,6 @@ pub data Counts {
   color: Int = 0,
   content: Int = 0,
 }
-
-pub type Verdict = passed | failed
 
 // A position differs if its colors exceed the tolerance, or if only one picture has it.
 fn differs(before: Grid, after: Grid, x: Size, y: Size, tolerance: u8) -> Bool {
@@ -96,18 +97,8 @@ pub fn total(counts: [Counts]) -> Counts {
   }
 }
 
+// Callers can use this, and a method has to be in its type's module. The rule is in verdicts.stet.
 pub fn Counts.verdict(self, allow: Allowance) -> Verdict { shared_verdict(self, self, allow) }
-
-// `pool` adds up all who share the allowance. If a class is over, it fails those who have any of
-// it.
-pub fn shared_verdict(own: Counts, pool: Counts, allow: Allowance) -> Verdict {
-  is_over = (own.smoothing > 0 and pool.smoothing > allow.smoothing)
-    or (own.moved > 0 and pool.moved > allow.moved)
-    or (own.color > 0 and pool.color > allow.color)
-    or (own.content > 0 and pool.content > allow.content)
-
-  if is_over { :failed } else { :passed }
-}
 
 // Every position has a mark. It's `:same` unless the pixel differs, and then it's `:masked` if the
 // caller asked to ignore it, and otherwise a class.

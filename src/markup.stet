@@ -1,4 +1,6 @@
 // Draws the picture for review: the second screenshot, faded, with its differences in color.
+part proofs/markup
+
 import ./geometry { Rect }
 import ./grid { Color, Grid }
 import ./groups { runs_where }
@@ -69,21 +71,4 @@ fn blend(from: Color, to: Color, amount: u8) -> Color {
 
 fn mix(from: u8, to: u8, amount: u8) -> u8 {
   u8((Int(from) * (255 - Int(amount)) + Int(to) * amount) / 255)
-}
-
-pub proof fn hidden_colors_are_not_drawn(
-  a: Grid,
-  b: Grid,
-  marks: Marks,
-  framed: [Region],
-  panes: [Rect],
-) {
-  require differ_only_where_hidden(a, b)
-  require mark_up(a, marks, framed, panes) returns _ and mark_up(b, marks, framed, panes) returns _
-
-  claim mark_up(a, marks, framed, panes) == mark_up(b, marks, framed, panes)
-
-  prove every y in 0..marks.size {
-    every x in 0..marks[0].size { lightness(a, x, y) == lightness(b, x, y) }
-  }
 }

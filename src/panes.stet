@@ -4,8 +4,7 @@ part proofs/panes, proofs/pane_pairs
 import ./disputes { Overlay }
 import ./geometry { Offset, Rect, nowhere }
 import ./grid { Grid, as_cut, as_shown, cut, is_opaque, multiplied_by_alpha }
-import ./lemmas { tally_is_zero_if_absent }
-import ./marks { Counts, Mark, Marks, are_faithful, covers_strip, tally }
+import ./marks { Counts, Mark, Marks, are_faithful, covers_strip, tally, tally_is_zero_if_absent }
 import ./options { Options, Pane, rest_pane }
 import ./pane_rules {
   differ_only_in_shifts, differing_in, is_past_either, is_smoothed_within, owner, pixels_in,

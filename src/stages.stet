@@ -1,4 +1,6 @@
 // The steps of a comparison: mark the differences, explain them, and share them out among regions.
+part proofs/stages
+
 import ./crossings { crossings_as_content }
 import ./disputes { Overlay, undisputed }
 import ./explain { explain, findings_in_place, is_explained_in_place }
@@ -109,66 +111,4 @@ fn settled(take marks: Marks, take findings: List<Finding>, merge_gap: Size) -> 
 
   regions = settle(edit marks, findings, merge_gap)
   Sorted { marks, regions }
-}
-
-pub spec fn has_no_real_change(marks: [List<Mark>]) -> Bool {
-  every row in marks {
-    every mark in row { mark is not (:content | :color) }
-  }
-}
-
-pub proof fn alignment_is_needless(
-  before: Grid,
-  after: Grid,
-  off: Options,
-  on: Options,
-  overlays: [Overlay],
-) {
-  require off == Options { ..on, max_row_shift: 0 }
-  require sort_differences(before, after, on, overlays) returns _
-  require sort_differences(before, after, off, overlays) returns _
-  require has_no_real_change(sort_differences(before, after, off, overlays).marks)
-
-  claim sort_differences(before, after, on, overlays)
-    == sort_differences(before, after, off, overlays)
-
-  marks = mark_differences(before, after, off)
-  first_marks_are_unique(marks, mark_differences(before, after, on), before, after, on)
-  if marks.any(row => row.has(:content)) {
-    found = findings_in_place(before, after, marks, on.color_tolerance, BandOptions.of(on))
-
-    // A real change would have kept its pixels, so none was found.
-    kept = upheld(
-      explain(before, after, marks, off),
-      before,
-      after,
-      marks,
-      off.color_tolerance,
-      BandOptions.of(off),
-      overlays,
-    )
-    prove every finding in kept { not finding.is_real() or not finding.has_content(marks) }
-    prove every finding in explain(before, after, marks, off) {
-      not finding.is_real() or not finding.has_content(marks)
-    }
-
-    // Then everything was explained in place.
-    prove is_explained_in_place(before, after, marks, found)
-
-    // So rows are never aligned, and the same findings are settled.
-    prove explain(before, after, marks, on) == explain(before, after, marks, off)
-  }
-}
-
-proof fn first_marks_are_unique(
-  a: [List<Mark>],
-  b: [List<Mark>],
-  before: Grid,
-  after: Grid,
-  options: Options,
-) {
-  require are_faithful(a, before, after, options) and are_unsorted(a)
-  require are_faithful(b, before, after, options) and are_unsorted(b)
-
-  claim a == b
 }

@@ -1,6 +1,10 @@
 // When two judgments give a pane the same share.
 part of panes
 
+// No list of the running program is longer. One in a claim may be, and then it couldn't be passed
+// to ordinary code.
+const max_list_size = 1 << 48
+
 // Each share is what `judge_pane` gives for its pane.
 pub spec fn come_from_each_pane(
   shares: [Share],
@@ -22,7 +26,7 @@ pub spec fn is_share_of(
   later: [Pane],
   options: Options,
 ) -> Bool {
-  later.size <= 1 << 48
+  later.size <= max_list_size
     and judge_pane(before, after, pane, later, options) returns _
     and judge_pane(before, after, pane, later, options).1 == share
 }

@@ -1,14 +1,14 @@
-// What follows for the counts, once the marks are known to be faithful.
-import ./grid { Grid, as_shown }
-import ./marks { Counts, Mark, tally }
-import ./options { Options, Pane }
-import ./pane_rules {
+// The lemmas of `compare`: what follows for a report, once each pane is known to be rightly judged.
+import ../grid { Grid, as_shown }
+import ../marks { Counts, Mark, tally, tally_is_zero_if_absent }
+import ../options { Options, Pane }
+import ../pane_rules {
   are_all_ignored, marks_each_difference, owner, pixels_in, settings, tally_in, tolerance_at,
   with_rest,
 }
-import ./panes { Share, is_right_region, is_rightly_judged }
-import ./regions { Region, counted }
-import ./verdicts { PaneReport }
+import ../panes { Share, is_right_region, is_rightly_judged }
+import ../regions { Region, counted }
+import ../verdicts { PaneReport }
 
 pub proof fn classes_are_empty_if_all_is_ignored(
   marks: [List<Mark>],
@@ -28,15 +28,6 @@ pub proof fn classes_are_empty_if_all_is_ignored(
   tally_is_zero_if_absent(marks, :moved)
   tally_is_zero_if_absent(marks, :color)
   tally_is_zero_if_absent(marks, :content)
-}
-
-pub proof fn tally_is_zero_if_absent(marks: [List<Mark>], wanted: Mark) {
-  claim tally(marks, wanted) >= 0
-  claim (tally(marks, wanted) == 0) == every row in marks {
-    every mark in row { mark != wanted }
-  }
-
-  if marks.size > 0 { tally_is_zero_if_absent(marks[..marks.size - 1], wanted) }
 }
 
 pub proof fn shares_add_up(
@@ -135,15 +126,17 @@ pub proof fn regions_add_up(reports: [PaneReport], regions: [Region], total: Cou
   claim every class: Mark {
     class is :same | :masked or counted(regions, class) == pixels_in(total, class)
   } by {
-    joining_keeps_counts(reports, class)
+    listing_together_keeps_counts(reports, class)
   }
 }
 
-proof fn joining_keeps_counts(reports: [PaneReport], class: Mark) {
+proof fn listing_together_keeps_counts(reports: [PaneReport], class: Mark) {
   claim counted(reports.flat_map(report => report.regions), class)
     == reports.sum(report => counted(report.regions, class))
 
-  if reports.size > 0 { joining_keeps_counts(reports[..reports.size - 1], class) }
+  if reports.size > 0 {
+    listing_together_keeps_counts(reports[..reports.size - 1], class)
+  }
 }
 
 pub proof fn alphas_are_respected(
