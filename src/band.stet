@@ -3,6 +3,7 @@ import ./alignment { Stretch }
 import ./geometry { Offset, Rect }
 import ./grid { Color, Grid }
 import ./rules { pixels_match }
+import ./versions { Version }
 
 // Positions are those of the second picture. In the first, the same rows are `shift` higher.
 pub data Band { before: read Grid, after: read Grid, area: Rect, shift: Int, tolerance: u8 }
@@ -30,6 +31,19 @@ pub fn Band.around(self, area: Rect, radius: Size) -> Rect {
 
 pub fn Band.old_color(self, x: Int, y: Int) -> Color { @before.rows[y - @shift][x] }
 pub fn Band.new_color(self, x: Int, y: Int) -> Color { @after.rows[y][x] }
+
+pub fn Band.color(self, version: Version, x: Int, y: Int) -> Color {
+  if version == :old { @old_color(x, y) } else { @new_color(x, y) }
+}
+
+pub fn Band.row(self, version: Version, y: Int) -> [Color] {
+  if version == :old { @before.rows[y - @shift][..] } else { @after.rows[y][..] }
+}
+
+// The picture in which pushed rows are lower down. Only there can they be past the other's end.
+pub fn Band.lower_version(self) -> Version {
+  if @shift > 0 { :new } else { :old }
+}
 
 pub fn Band.are_alike(self, a: Color, b: Color) -> Bool { a.distance(b) <= @tolerance }
 

@@ -12,6 +12,7 @@ import ./moves { Move, Seed, is_hopeless, with_ink_around, with_ink_in_the_way }
 import ./search { Matcher }
 import ./starts { Start }
 import ./trails { shows_at_both_ends }
+import ./versions { Version }
 
 // A clean move, and the groups that it explains. It explains all of each, and touches no other.
 pub data Block { move: Move, groups: List<Int> }
@@ -69,11 +70,11 @@ pub fn BlockFinder.room_for(edit self, seed: Seed) -> Rect {
   old_ink = seed.old_ink.shifted(@band.offset().reversed())
   was = @old_terrain.extent(old_ink, seed.background).shifted(@band.offset())
   now = @new_terrain.extent(seed.new_ink, seed.background)
-  for (ink, is_old) in [(was, true), (now, false)] {
+  for (ink, version) in [(was, Version.old), (now, Version.new)] {
     if ink.is_empty() { continue }
     (across, down) = (width - ink.width, height - ink.height)
     (left, up) = (ink.x - @band.area.x, ink.y - @band.area.y)
-    (x, y) = if is_old { (-left, -up) } else { (left - across, up - down) }
+    (x, y) = if version == :old { (-left, -up) } else { (left - across, up - down) }
     room = room.overlap(Rect(x, y, across + 1, down + 1))
   }
 

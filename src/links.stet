@@ -1,18 +1,7 @@
 // Looks up the finding that ties a pixel of one picture to a pixel of the other.
 import ./geometry { Offset, Rect }
 import ./regions { Finding }
-
-// The first picture, or the second.
-pub type Side = old | new
-
-pub fn Side.other(self) -> Side {
-  if self == :old { :new } else { :old }
-}
-
-// From a finding's place in this picture to its place in the other.
-pub fn Side.way_out(self, finding: Finding) -> Offset {
-  if self == :old { finding.offset } else { finding.offset.reversed() }
-}
+import ./versions { Version }
 
 // Content ties nothing, and so has no finding.
 data Link { left: Int, right: Int, finding: Int? }
@@ -46,8 +35,8 @@ fn add(edit rows: List<List<Link>>, top: Int, area: Rect, finding: Int?) {
 }
 
 // Returns its index among the findings.
-pub fn Links.finding_at(self, side: Side, x: Int, y: Int) -> Int? {
-  row = if side == :old { @old_rows[y - @top][..] } else { @new_rows[y - @top][..] }
+pub fn Links.finding_at(self, version: Version, x: Int, y: Int) -> Int? {
+  row = if version == :old { @old_rows[y - @top][..] } else { @new_rows[y - @top][..] }
   link = try row.first_where(each => each.left <= x < each.right)
   link.finding
 }
@@ -61,6 +50,6 @@ pub fn Account.new(area: Rect, take findings: List<Finding>) -> Account {
 }
 
 // The way from a pixel of one picture to the one that the pane ties it to.
-pub fn Account.way_out(self, side: Side, x: Int, y: Int) -> Offset? {
-  side.way_out(@findings[try @links.finding_at(side, x, y)])
+pub fn Account.way_out(self, version: Version, x: Int, y: Int) -> Offset? {
+  version.way_out(@findings[try @links.finding_at(version, x, y)].offset)
 }

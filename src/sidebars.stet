@@ -70,11 +70,8 @@ fn columns_of(band: Band, extra: Rect, marks: Marks) -> List<Column> {
 
 // Whether the taller picture has just one color in a part of its extra rows.
 fn is_bare(band: Band, area: Rect) -> Bool {
+  taller = band.lower_version()
   area.all_pixels((x, y) => {
-    if band.shift > 0 {
-      band.are_alike(band.new_color(x, y), band.new_color(area.x, area.y))
-    } else {
-      band.are_alike(band.old_color(x, y), band.old_color(area.x, area.y))
-    }
+    band.are_alike(band.color(taller, x, y), band.color(taller, area.x, area.y))
   })
 }

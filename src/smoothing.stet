@@ -27,13 +27,13 @@ const line_reach_down = 24
 const tint_slack = 8
 
 // The lowest and highest of some values.
-data Span { low: Int, high: Int }
+data LevelRange { low: Int, high: Int }
 
-fn Span.at(value: Int) -> Span { Span { low: value, high: value } }
-fn Span.extent(self) -> Int { @high - @low }
-fn Span.has(self, value: Int) -> Bool { @low <= value <= @high }
+fn LevelRange.at(value: Int) -> LevelRange { LevelRange { low: value, high: value } }
+fn LevelRange.extent(self) -> Int { @high - @low }
+fn LevelRange.has(self, value: Int) -> Bool { @low <= value <= @high }
 
-fn Span.include(edit self, value: Int) {
+fn LevelRange.include(edit self, value: Int) {
   @low = min(@low, value)
   @high = max(@high, value)
 }
@@ -58,7 +58,7 @@ fn is_tint_kept(band: Band, x: Int, y: Int, tint: Int) -> Bool {
   (was, now) = levels(band, x, y, tint)
   if (now - was).abs() <= Int(band.tolerance) + tint_slack { return true }
 
-  (before, after) = spans_nearby(band, x, y, tint)
+  (before, after) = ranges_nearby(band, x, y, tint)
   (before.has(now) and after.has(was)) or is_made_up_for(band, x, y, tint, now - was)
 }
 
@@ -94,7 +94,7 @@ fn is_channel_softened(band: Band, x: Int, y: Int, channel: Int, strength: Perce
   change = (now - was).abs()
   if change <= band.tolerance { return true }
 
-  (before, after) = spans_nearby(band, x, y, channel)
+  (before, after) = ranges_nearby(band, x, y, channel)
 
   // Both pictures need an edge here, and the pixel may only go part of the way across it.
   contrast = max(before.extent(), after.extent())
@@ -108,13 +108,13 @@ fn is_channel_softened(band: Band, x: Int, y: Int, channel: Int, strength: Perce
 }
 
 // The levels of a pixel and its neighbors, in each picture.
-inline fn spans_nearby(band: Band, x: Int, y: Int, channel: Int) -> (Span, Span) {
+inline fn ranges_nearby(band: Band, x: Int, y: Int, channel: Int) -> (LevelRange, LevelRange) {
   claim if band.shift == 0 {
     result.0.was_seen(band.before, x, y, channel) and result.1.was_seen(band.after, x, y, channel)
   }
 
   (was, now) = levels(band, x, y, channel)
-  var before = Span.at(was), after = Span.at(now)
+  var before = LevelRange.at(was), after = LevelRange.at(now)
   around = band.area.overlap(Rect(x - 1, y - 1, 3, 3))
   for near_y in around.y..around.bottom() {
     invariant if band.shift == 0 {
@@ -166,7 +166,7 @@ fn makes_up_for(other: Int, change: Int) -> Bool {
 fn surface_change(band: Band, x: Int, y: Int, channel: Int) -> Int {
   if not band.area.has(x, y) { return 0 }
   (was, now) = levels(band, x, y, channel)
-  (before, after) = spans_nearby(band, x, y, channel)
+  (before, after) = ranges_nearby(band, x, y, channel)
   if (now - was).abs() > max(before.extent(), after.extent()) { now - was } else { 0 }
 }
 
@@ -191,7 +191,7 @@ fn level_of(color: Color, channel: Int) -> Int {
 fn tint_between(one: Int, other: Int) -> Int { (255 + one - other) / 2 }
 
 // Both of its ends are found near a pixel.
-spec fn Span.was_seen(self, picture: Grid, x: Int, y: Int, channel: Int) -> Bool {
+spec fn LevelRange.was_seen(self, picture: Grid, x: Int, y: Int, channel: Int) -> Bool {
   0 <= @low <= @high <= 255
     and has_level_nearby(picture, x, y, channel, @low)
     and has_level_nearby(picture, x, y, channel, @high)

@@ -8,6 +8,7 @@ import ./grid { Color }
 import ./groups { Group, pixel_count, runs_where }
 import ./moves { Seed }
 import ./rules { goes_at_most }
+import ./versions { Version }
 
 // The backgrounds that a group may be on. There's usually one. Its first pixel was uncovered or
 // covered, so one of that pixel's own colors is the background, unless a soft edge lies over it.
@@ -136,16 +137,15 @@ pub fn likely_offsets(band: Band, group: Group, background: Color, radius: Size)
   claim every offset in result { goes_at_most(offset, radius, radius) }
 
   Rect { x, y, .. } = group.runs[0]
-  is_old = has_left(band, x, y, background)
-  ink = if is_old { band.old_color(x, y) } else { band.new_color(x, y) }
+  version: Version = if has_left(band, x, y, background) { :old } else { :new }
+  ink = band.color(version, x, y)
   nearby = band.around(Rect(x, y, 1, 1), radius)
   var offsets = List<Offset>()
   for row in nearby.y..nearby.bottom() {
-    other = if is_old { band.after.rows[row][..] } else { band.before.rows[row - band.shift][..] }
-    for at, color in other[nearby.x..nearby.right()] {
+    for at, color in band.row(version.other(), row)[nearby.x..nearby.right()] {
       if not band.are_alike(color, ink) { continue }
       away = Offset { dx: nearby.x + at - x, dy: row - y }
-      offsets.push(if is_old { away } else { away.reversed() })
+      offsets.push(version.way_out(away))
     }
   }
 

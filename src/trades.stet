@@ -6,6 +6,7 @@ import ./moves { Move }
 import ./regions { Finding }
 import ./rules { goes_at_most }
 import ./search { Matcher, nearest_offset }
+import ./versions { Version }
 
 pub fn traded_background(band: Band, block: Finding, radius: Size) -> List<Finding> {
   claim every finding in result { is_background(finding, band, radius) }
@@ -30,8 +31,7 @@ pub fn traded_background(band: Band, block: Finding, radius: Size) -> List<Findi
 pub fn background_near(band: Band, area: Rect, radius: Size) -> List<Finding> {
   claim every finding in result { is_background(finding, band, radius) }
 
-  end: End = if band.shift > 0 { :target } else { :source }
-  as_findings(band, short_moves(band, area, end, radius))
+  as_findings(band, short_moves(band, area, band.lower_version(), radius))
 }
 
 pub spec fn is_background(finding: Finding, band: Band, radius: Int) -> Bool {
@@ -72,19 +72,17 @@ fn trade(band: Band, covered: Rect, uncovered: Rect, radius: Size) -> List<Move>
     return [Move { from: covered, offset: step }]
   }
 
-  short_moves(band, covered, :source, radius) + short_moves(band, uncovered, :target, radius)
+  short_moves(band, covered, :old, radius) + short_moves(band, uncovered, :new, radius)
 }
 
-type End = source | target
-
-// The move that has an area as this end.
-fn End.move(self, area: Rect, offset: Offset) -> Move {
-  Move { from: if self == :source { area } else { area.shifted(offset.reversed()) }, offset }
+// The move that has an area as its end in one of the pictures.
+fn move_with(area: Rect, version: Version, offset: Offset) -> Move {
+  Move { from: if version == :old { area } else { area.shifted(offset.reversed()) }, offset }
 }
 
 // Matches as much of an area as it can. Where there's too little background nearby for all of it at
 // once, it's cut into thinner slices.
-fn short_moves(band: Band, whole: Rect, end: End, radius: Size) -> List<Move> {
+fn short_moves(band: Band, whole: Rect, version: Version, radius: Size) -> List<Move> {
   claim every move in result {
     goes_at_most(move.offset, radius, radius) and band.shows_move(move.from, move.offset)
   }
@@ -94,10 +92,10 @@ fn short_moves(band: Band, whole: Rect, end: End, radius: Size) -> List<Move> {
     found = nearest_offset(
       band,
       radius,
-      tried => matcher.has_moved(band, end.move(area, tried).from, tried),
+      tried => matcher.has_moved(band, move_with(area, version, tried).from, tried),
     )
     if found is some(offset) {
-      moves.push(end.move(area, offset))
+      moves.push(move_with(area, version, offset))
     } else if min(area.width, area.height) > 1 {
       pending.extend(slices(area))
     }

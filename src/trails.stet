@@ -5,6 +5,7 @@
 import ./band { Band }
 import ./geometry { Offset, Rect }
 import ./grid { Color }
+import ./versions { Version }
 
 // How far around a block to look for noise.
 const noise_margin = 4
@@ -13,8 +14,14 @@ const noise_margin = 4
 pub fn shows_at_both_ends(band: Band, from: Rect, offset: Offset, background: Color) -> Bool {
   if band.tolerance == 0 or matches_exactly(band, from, offset) { return true }
 
-  old_end = End { band, background, is_old: true, area: from, away: offset }
-  new_end = End { ..old_end, is_old: false, area: from.shifted(offset), away: offset.reversed() }
+  old_end = MoveEnd { band, background, version: :old, area: from, away: offset }
+  new_end = MoveEnd {
+    ..old_end,
+    version: :new,
+    area: from.shifted(offset),
+    away: offset.reversed(),
+  }
+
   old_end.is_accounted_for() and new_end.is_accounted_for()
 }
 
@@ -23,11 +30,11 @@ fn matches_exactly(band: Band, from: Rect, offset: Offset) -> Bool {
 }
 
 // A block's area in one of the pictures, and the way to its area in the other.
-data End { band: Band, background: Color, is_old: Bool, area: Rect, away: Offset }
+data MoveEnd { band: Band, background: Color, version: Version, area: Rect, away: Offset }
 
 // A stray is a differing pixel of ink that the other end doesn't make up for. It takes a pixel of
 // noise to excuse each. A few more may be left, if noise keeps as many from matching exactly.
-fn End.is_accounted_for(self) -> Bool {
+fn MoveEnd.is_accounted_for(self) -> Bool {
   var shortfalls = List<Int>(), inexact = 0
   for y in @area.y..@area.bottom() {
     for x in @area.x..@area.right() {
@@ -49,7 +56,7 @@ fn End.is_accounted_for(self) -> Bool {
 
 // Follows a pixel of ink by steps of the offset, across whatever its shape has landed on. The other
 // end is a pixel that differs, or a soft edge whose slight changes add up to as much ink.
-fn End.missing_ink(self, start_x: Int, start_y: Int) -> Int {
+fn MoveEnd.missing_ink(self, start_x: Int, start_y: Int) -> Int {
   var x = start_x, y = start_y, missing = @own_ink(x, y)
   while @area.has(x, y) and @own_ink(x, y) > @band.tolerance {
     (x, y) = (x + @away.dx, y + @away.dy)
@@ -61,12 +68,12 @@ fn End.missing_ink(self, start_x: Int, start_y: Int) -> Int {
 }
 
 // How far a pixel is from the background, in this end's picture and in the other.
-fn End.own_ink(self, x: Int, y: Int) -> Int {
-  @background.distance(if @is_old { @band.old_color(x, y) } else { @band.new_color(x, y) })
+fn MoveEnd.own_ink(self, x: Int, y: Int) -> Int {
+  @background.distance(@band.color(@version, x, y))
 }
 
-fn End.other_ink(self, x: Int, y: Int) -> Int {
-  @background.distance(if @is_old { @band.new_color(x, y) } else { @band.old_color(x, y) })
+fn MoveEnd.other_ink(self, x: Int, y: Int) -> Int {
+  @background.distance(@band.color(@version.other(), x, y))
 }
 
 // How many pixels changed within the tolerance, and how far apart their changes are. Noise goes

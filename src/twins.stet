@@ -8,19 +8,20 @@ import ./classify { moved_finding }
 import ./geometry { Offset, Rect }
 import ./grid { Grid }
 import ./groups { Group, group_runs, runs_where }
-import ./links { Account, Links, Side }
+import ./links { Account, Links }
 import ./marks { Mark, Marks }
 import ./moves { Move, ink_of }
 import ./options { BandOptions }
 import ./regions { Finding }
 import ./rules { matches_at }
 import ./search { Matcher, nearest_offset }
+import ./versions { Version }
 
 // Pixels that have ink in one of the pictures.
-data Ink { side: Side, runs: List<Rect> }
+data Footprint { version: Version, runs: List<Rect> }
 
 // Where a chain of twins ends. `by` is the last finding that it followed, or the one it began at.
-type End = differing(x: Int, y: Int, by: Int) | stayed | unseen
+type Destination = differing(x: Int, y: Int, by: Int) | stayed | unseen
 
 data Tracer {
   before: read Grid,
@@ -106,7 +107,7 @@ fn Tracer.with_blocks_mended(self) -> List<Finding> {
   var departures = List<Int>(), arrivals = List<Int>()
   for at in 0..@findings.size {
     [ink] = @loose_ends(at) else continue
-    if ink.side == :old { departures.push(at) } else { arrivals.push(at) }
+    if ink.version == :old { departures.push(at) } else { arrivals.push(at) }
   }
 
   var blocks = List<Finding>(), used = Set<Int>()
@@ -146,28 +147,28 @@ fn Tracer.move_between(self, departure: Finding, arrival: Finding) -> Finding? {
 fn Tracer.with_hidden_content(self) -> List<Finding> {
   claim are_revised(result, @findings, @before, @after, @tolerance, @options.search_radius)
 
-  var found = Map<(Side, Int), List<Rect>>(), refuted = Set<Int>()
+  var found = Map<(Version, Int), List<Rect>>(), refuted = Set<Int>()
   for at in 0..@findings.size {
     invariant every key, _ in found { has_push(@findings, key.1) }
 
     for ink in @loose_ends(at) + @uncounted_ink(at) {
       for (run, by) in @where_counted(ink, at) {
-        found.get_or_insert((ink.side, @findings[by].push), []).push(run)
+        found.get_or_insert((ink.version, @findings[by].push), []).push(run)
         refuted.extend([at, by])
       }
     }
   }
 
   var findings = without_blocks(@findings, refuted)
-  for (side, push), runs in found {
-    findings.append(as_content(Ink { side, runs }, push, @options.merge_gap))
+  for (version, push), runs in found {
+    findings.append(as_content(Footprint { version, runs }, push, @options.merge_gap))
   }
 
   findings
 }
 
 // The runs may come in any order.
-fn as_content(ink: Ink, push: Int, merge_gap: Size) -> List<Finding> {
+fn as_content(ink: Footprint, push: Int, merge_gap: Size) -> List<Finding> {
   claim every each in result {
     each.kind == :content
       and each.push == push
@@ -177,19 +178,19 @@ fn as_content(ink: Ink, push: Int, merge_gap: Size) -> List<Finding> {
 
   offset = Offset { dy: push }
   group_runs(ink.runs.sorted_by(run => (run.y, run.x)), merge_gap).map(group => {
-    area = if ink.side == :old { group.area.shifted(offset) } else { group.area }
+    area = if ink.version == :old { group.area.shifted(offset) } else { group.area }
     Finding { kind: :content, area, offset, parts: group.runs, push }
   })
 }
 
 // Some ink itself, or else the ends of its chains, each with the finding that leads there.
-fn Tracer.where_counted(self, ink: Ink, finding: Int) -> List<(Rect, Int)> {
+fn Tracer.where_counted(self, ink: Footprint, finding: Int) -> List<(Rect, Int)> {
   if @is_counted(ink) { return ink.runs.map(run => (run, finding)) }
 
   var ends = List<(Rect, Int)>()
   for run in ink.runs {
     for x in run.x..run.right() {
-      :differing(end_x, end_y, by) = @follow(ink.side, x, run.y, finding) else continue
+      :differing(end_x, end_y, by) = @follow(ink.version, x, run.y, finding) else continue
       end = Rect(end_x, end_y, 1, 1)
       if not @is_in_strip(end) { ends.push((end, by)) }
     }
@@ -198,7 +199,7 @@ fn Tracer.where_counted(self, ink: Ink, finding: Int) -> List<(Rect, Int)> {
   ends
 }
 
-fn Tracer.is_counted(self, ink: Ink) -> Bool { @has_mark(ink.runs, :content) }
+fn Tracer.is_counted(self, ink: Footprint) -> Bool { @has_mark(ink.runs, :content) }
 
 // A strip's pixels are content already.
 fn Tracer.is_in_strip(self, run: Rect) -> Bool { @strips.any(strip => strip.encloses(run)) }
@@ -220,13 +221,13 @@ fn without_blocks(findings: [Finding], unwanted: Set<Int>) -> List<Finding> {
 }
 
 // Each end of a block in pushed rows whose other end is something that wasn't pushed.
-fn Tracer.loose_ends(self, at: Int) -> List<Ink> {
+fn Tracer.loose_ends(self, at: Int) -> List<Footprint> {
   block = @findings[at]
   if block.push == 0 or not block.is_moved_block() { return [] }
 
   band = @band(block.push)
-  (was, _) = inks_in(band, block.source().shifted(band.offset()))
-  (_, now) = inks_in(band, block.area)
+  (was, _) = footprints_in(band, block.source().shifted(band.offset()))
+  (_, now) = footprints_in(band, block.area)
   [(was, now), (now, was)]
     .filter(((end, other)) => {
       @has_stayed(other, at) or (@is_counted(end) and @slipped_unseen(other))
@@ -235,11 +236,11 @@ fn Tracer.loose_ends(self, at: Int) -> List<Ink> {
 }
 
 // The ink of a shape that came or went in pushed rows, if it has no pixel to count.
-fn Tracer.uncounted_ink(self, at: Int) -> List<Ink> {
+fn Tracer.uncounted_ink(self, at: Int) -> List<Footprint> {
   Finding { kind, area, push, .. } = @findings[at]
   if push == 0 or kind != :content or not stands_alone(@band(push), area) { return [] }
 
-  (was, now) = inks_in(@band(push), area)
+  (was, now) = footprints_in(@band(push), area)
   if @is_counted(was) or @is_counted(now) { return [] }
 
   // It also counts each pixel at its place in the other picture.
@@ -255,10 +256,10 @@ fn Tracer.band(self, shift: Int) -> Band {
 }
 
 // What an area of a band lost and gained, each at its positions in its own picture.
-fn inks_in(band: Band, area: Rect) -> (Ink, Ink) {
+fn footprints_in(band: Band, area: Rect) -> (Footprint, Footprint) {
   ink = ink_of(band, Group { area, runs: runs_where([area], (x, y) => band.has_changed(x, y)) })
   lost = ink.old_runs.map(run => run.shifted(band.offset().reversed()))
-  (Ink { side: :old, runs: lost }, Ink { side: :new, runs: ink.new_runs })
+  (Footprint { version: :old, runs: lost }, Footprint { version: :new, runs: ink.new_runs })
 }
 
 // With more than one color around it, the background could be taken for ink.
@@ -270,25 +271,25 @@ fn stands_alone(band: Band, area: Rect) -> Bool {
 }
 
 // Whether one end of a block is a twin that didn't make way for it, or take its place.
-fn Tracer.has_stayed(self, end: Ink, block: Int) -> Bool {
+fn Tracer.has_stayed(self, end: Footprint, block: Int) -> Bool {
   differing = runs_where(end.runs, (x, y) => @marks[y][x] != :same)
   Rect { x, y, .. } = (differing + end.runs).first() else return false
 
   // Two moves that met at a twin could pass ink on by further than anything may move.
   is_relay = differing.is_empty()
-    and @links.finding_at(end.side.other(), x, y) is some(next)
+    and @links.finding_at(end.version.other(), x, y) is some(next)
     and @findings[next].is_moved_block()
     and @findings[next].offset != @findings[block].offset
 
-  is_relay or @follow(end.side, x, y, block) is :stayed
+  is_relay or @follow(end.version, x, y, block) is :stayed
 }
 
 // Whether an end that's ignored has an ignored twin nearby in the other picture, which nothing else
 // explains. The push can take those two out of each other's reach.
-fn Tracer.slipped_unseen(self, end: Ink) -> Bool {
+fn Tracer.slipped_unseen(self, end: Footprint) -> Bool {
   if end.runs.is_empty() or @is_counted(end) { return false }
 
-  (own, other) = if end.side == :old { (@before, @after) } else { (@after, @before) }
+  (own, other) = if end.version == :old { (@before, @after) } else { (@after, @before) }
   (band, first) = (@band(0), end.runs[0])
   slip = nearest_offset(band, @options.search_radius, away => {
     is_twin = end.runs.all(run => run.all_pixels((x, y) => {
@@ -300,7 +301,7 @@ fn Tracer.slipped_unseen(self, end: Ink) -> Bool {
 
     is_twin
       and @has_mark(end.runs.map(run => run.shifted(away)), :masked)
-      and @links.finding_at(end.side.other(), first.x + away.dx, first.y + away.dy) is none
+      and @links.finding_at(end.version.other(), first.x + away.dx, first.y + away.dy) is none
   })
 
   slip is not none
@@ -309,18 +310,18 @@ fn Tracer.slipped_unseen(self, end: Ink) -> Bool {
 // Where a pixel doesn't differ, the other picture has its ink too, and a later pane may say that
 // it has it somewhere else. So this goes on to where that ink is said to have come from, or gone
 // to.
-fn Tracer.follow(self, side: Side, start_x: Int, start_y: Int, start: Int) -> End {
+fn Tracer.follow(self, version: Version, start_x: Int, start_y: Int, start: Int) -> Destination {
   var x = start_x, y = start_y, by = start, seen = Set<(Int, Int)>()
   while @marks[y][x] != :content {
     if not seen.add((x, y)) { return :unseen }
     if @marks[y][x] == :masked {
       pane = @panes.last_where(each => each.area.has(x, y)) else return :unseen
-      across = pane.way_out(side, x, y) else return :unseen
+      across = pane.way_out(version, x, y) else return :unseen
       (x, y) = (x + across.dx, y + across.dy)
     }
 
-    by = @links.finding_at(side.other(), x, y) else return :stayed
-    step = side.other().way_out(@findings[by])
+    by = @links.finding_at(version.other(), x, y) else return :stayed
+    step = version.other().way_out(@findings[by].offset)
     (x, y) = (x + step.dx, y + step.dy)
   }
 

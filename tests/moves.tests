@@ -3,9 +3,14 @@ import ./drawing { black, blue, gray, kinds, moves, moves_allowed, page, red, sp
 import ./lettering { label, sum_38, sum_88 }
 
 type Nudge = Int where -32 <= it <= 32
-type Side = Int where 1 <= it <= 24
+type Length = Int where 1 <= it <= 24
 
-test "a block is found at any offset in range" (dx: Nudge, dy: Nudge, width: Side, height: Side) {
+test "a block is found at any offset in range" (
+  dx: Nudge,
+  dy: Nudge,
+  width: Length,
+  height: Length,
+) {
   if dx == 0 and dy == 0 { return }
   (from, to) = (Rect(32, 32, width, height), Rect(32 + dx, 32 + dy, width, height))
   var before = page(88, 88, [(from, blue)]), after = page(88, 88, [(to, blue)])
