@@ -58,6 +58,9 @@ pub fn BlockFinder.fits(edit self, group: Int, start: Start, offset: Offset) -> 
     and @matchers[group].has_moved(@band, movable.overlap(ink.grown(1)), offset)
 }
 
+// The room of ink that can only stay where it is. Its one offset is (0, 0).
+pub const no_room = Rect(0, 0, 1, 1)
+
 // The offsets that would keep a group's ink within the band, along with the ink that it touches.
 // They're given as the pixels of a rectangle.
 pub fn BlockFinder.room_for(edit self, seed: Seed) -> Rect {

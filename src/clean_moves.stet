@@ -5,7 +5,7 @@
 // around it, and the offsets that explain the most are chosen.
 import graph { UnionFind }
 import ./band { Band }
-import ./blocks { Block, BlockFinder, Motion }
+import ./blocks { Block, BlockFinder, Motion, no_room }
 import ./geometry { Offset, Rect, nowhere }
 import ./grid { Color }
 import ./groups { Group, pixel_count }
@@ -64,8 +64,9 @@ fn Search.try_backgrounds(edit self, group: Int) {
     if not known.has(ink) { known[ink] = @candidates(group, start) }
     if known[ink].is_empty() { continue }
 
+    // Most wrong guesses on a gradient leave no room, so their many offsets needn't be looked at.
     room = @finder.room_for(start.seed)
-    if room == Rect(0, 0, 1, 1) { continue }
+    if room == no_room { continue }
     offsets = known[ink].filter(offset => {
       room.has(offset.dx, offset.dy) and @finder.fits(group, start, offset)
     })

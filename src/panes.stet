@@ -112,6 +112,8 @@ fn settings_of(pane: Pane, later: [Pane], window: Rect, options: Options) -> Opt
 
 // Their row shifts are left out, so a dispute ends the same way whatever those are.
 fn overlays_on(area: Rect, window: Rect, later: [Pane], options: Options) -> List<Overlay> {
+  // Only the rest has every pane after it. It sees the whole of both pictures, so nothing can cross
+  // into a pane from out of its sight, even if that pane starts at a negative position.
   is_rest = later.size == options.panes.size
   var overlays = List<Overlay>()
   for at, pane in later {

@@ -5,8 +5,9 @@
 import ./band { Band }
 import ./geometry { Offset, Rect, nowhere }
 import ./grid { Color }
-import ./groups { Group, pixel_count, runs_where }
+import ./groups { Group }
 import ./moves { Seed }
+import ./noise { noise_in }
 import ./rules { goes_at_most }
 import ./versions { Version }
 
@@ -24,7 +25,7 @@ pub fn backgrounds(band: Band, group: Group) -> List<Color> {
 
   // A soft edge that moved has changed a little all around. A lone speck is on the color it's in.
   if is_within(band, group, above[0], 2 * Int(band.tolerance))
-      and slight_changes(band, [band.around(group.area, 2)]) == 0 {
+      and noise_in(band, [band.around(group.area, 2)]).pixel_count == 0 {
     return [above[0]]
   }
 
@@ -70,14 +71,7 @@ fn is_all(band: Band, area: Rect, color: Color) -> Bool {
 // Whether most pixels at some distance from a group have changed a little, within the tolerance.
 pub fn is_amid_noise(band: Band, group: Group, distance: Size) -> Bool {
   sides = band.around(group.area, distance).outline()
-  slight_changes(band, sides) * 2 > sides.sum(side => side.width * side.height)
-}
-
-// How many pixels of some areas have changed, but within the tolerance.
-fn slight_changes(band: Band, areas: [Rect]) -> Int {
-  pixel_count(runs_where(areas, (x, y) => {
-    band.old_color(x, y) != band.new_color(x, y) and not band.has_changed(x, y)
-  }))
+  noise_in(band, sides).pixel_count * 2 > sides.sum(side => side.width * side.height)
 }
 
 // With a tolerance, a group may have no ink at all, or only faint ink, which can match a pixel that

@@ -5,6 +5,7 @@
 import ./band { Band }
 import ./geometry { Offset, Rect }
 import ./grid { Color }
+import ./noise { noise_in }
 import ./versions { Version }
 
 // How far around a block to look for noise.
@@ -49,7 +50,7 @@ fn MoveEnd.is_accounted_for(self) -> Bool {
   }
 
   if shortfalls.is_empty() { return true }
-  noise = noise_in(@band, @band.around(@area.hull(@area.shifted(@away)), noise_margin))
+  noise = noise_in(@band, [@band.around(@area.hull(@area.shifted(@away)), noise_margin)])
   excused = min(shortfalls.count(shortfall => shortfall <= noise.spread), noise.pixel_count)
   noise.spread > 0 and shortfalls.size - excused <= inexact
 }
@@ -74,27 +75,4 @@ fn MoveEnd.own_ink(self, x: Int, y: Int) -> Int {
 
 fn MoveEnd.other_ink(self, x: Int, y: Int) -> Int {
   @background.distance(@band.color(@version.other(), x, y))
-}
-
-// How many pixels changed within the tolerance, and how far apart their changes are. Noise goes
-// both ways, so it has no spread if they only got lighter, or only darker.
-data Noise { pixel_count: Int, spread: Int }
-
-fn noise_in(band: Band, area: Rect) -> Noise {
-  var lowest = 0, highest = 0, pixel_count = 0
-  for y in area.y..area.bottom() {
-    // This is asked at every offset that a speck matches at, and most rows near one are untouched.
-    old_row = band.before.rows[y - band.shift][area.x..area.right()]
-    if old_row == band.after.rows[y][area.x..area.right()] { continue }
-    for x in area.x..area.right() {
-      if band.has_changed(x, y) or band.old_color(x, y) == band.new_color(x, y) { continue }
-      pixel_count += 1
-      for channel, was in band.old_color(x, y).channels() {
-        change = Int(band.new_color(x, y).channels()[channel]) - Int(was)
-        (lowest, highest) = (min(lowest, change), max(highest, change))
-      }
-    }
-  }
-
-  Noise { pixel_count, spread: if lowest < 0 < highest { highest - lowest } else { 0 } }
 }
