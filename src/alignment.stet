@@ -1,8 +1,7 @@
 // Pairs the rows of two pictures in order, as a text diff pairs lines, by dynamic programming.
 // The rows that are left over are the inserted and removed strips.
+import ./comparison { Comparison }
 import ./grid { Grid }
-import ./marks { Marks }
-import ./options { Options }
 import ./profiles { Profile, profile_rows }
 
 // The rows `top..top + height` of the second picture were `shift` rows higher in the first.
@@ -65,17 +64,16 @@ data Step { pair_follows_strip: Bool = false, open_from: Origin = :pair }
 // Returns stretches from top to bottom, with a strip between each and the next. The first starts at
 // the top of both pictures and the last ends at the bottom of both, so those two may be empty.
 pub fn align_rows(
-  before: Grid,
-  after: Grid,
-  marks: Marks,
-  options: Options,
+  comparison: Comparison,
+  max_row_shift: Size,
   excuses: Excuses = Excuses {},
 ) -> List<Stretch> {
-  claim are_in_reach(result, options.max_row_shift)
+  claim are_in_reach(result, max_row_shift)
 
+  Comparison { before, after, marks, tolerance, .. } = comparison
   width = min(before.width, after.width)
-  var old_rows = profile_rows(before, width, marks, options.color_tolerance)
-  var new_rows = profile_rows(after, width, marks, options.color_tolerance)
+  var old_rows = profile_rows(before, width, marks, tolerance)
+  var new_rows = profile_rows(after, width, marks, tolerance)
   for i, partners in excuses.partners {
     for j in partners { (old_rows[i].novelty, new_rows[j].novelty) = (0, 0) }
   }
@@ -83,7 +81,7 @@ pub fn align_rows(
   has_changed =
     List.filled_by(marks.size, y => marks[y][..width].has(:content) and not excuses.held.has(y))
   var stretches: List<Stretch> = [Stretch { top: 0, height: 0, shift: 0 }]
-  for (i, j) in best_pairs(old_rows, new_rows, has_changed, excuses, options.max_row_shift) {
+  for (i, j) in best_pairs(old_rows, new_rows, has_changed, excuses, max_row_shift) {
     extend(edit stretches, Stretch { top: j, height: 1, shift: j - i })
   }
 

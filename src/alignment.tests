@@ -1,6 +1,7 @@
 import ./geometry { Rect }
 import ./grid { Color }
 import ./marks { mark_differences }
+import ./options { Options }
 
 // A picture with a row for each letter.
 fn picture(letters: [u8]) -> Grid {
@@ -11,8 +12,9 @@ fn picture(letters: [u8]) -> Grid {
 
 // The top, height and shift of each stretch.
 fn aligned(before: [u8], after: [u8], reach: Size = 99) -> List<(Int, Int, Int)> {
-  (a, b, options) = (picture(before), picture(after), Options { max_row_shift: reach })
-  align_rows(a, b, mark_differences(a, b, options), options).map(s => (s.top, s.height, s.shift))
+  (a, b) = (picture(before), picture(after))
+  marks = mark_differences(a, b, Options {})
+  align_rows(Comparison(a, b, marks, Options {}), reach).map(s => (s.top, s.height, s.shift))
 }
 
 expect aligned("abc", "abc") == [(0, 3, 0)]

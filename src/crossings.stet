@@ -2,6 +2,7 @@
 // their overlap from somewhere that the earlier pane can't see, so that pane can't tell its own
 // move into the overlap from a block that vanished. It calls both content, and so with moves out of
 // it.
+import ./comparison { Comparison }
 import ./coverage { Coverage }
 import ./geometry { Offset, Rect }
 import ./groups { group_runs, runs_where }
@@ -12,9 +13,8 @@ import ./regions { Finding }
 // pushed rows around it would count its pixels as moved.
 pub fn crossings_as_content(
   take findings: List<Finding>,
+  comparison: Comparison,
   overlaps: [Rect],
-  marks: Marks,
-  merge_gap: Size,
 ) -> List<Finding> {
   // Only moves are dropped, and only content is added.
   claim every finding in old findings { finding.kind == :moved or result.has(finding) }
@@ -22,14 +22,15 @@ pub fn crossings_as_content(
 
   var parts = List<Rect>(), kept = List<Finding>()
   for finding in take findings {
-    if finding.is_moved_block() and overlaps.any(overlap => crosses(finding, overlap, marks)) {
+    if finding.is_moved_block()
+        and overlaps.any(overlap => crosses(finding, overlap, comparison.marks)) {
       parts.extend(finding.parts)
     } else {
       kept.push(finding)
     }
   }
 
-  kept + content_in(parts, marks, merge_gap)
+  kept + content_in(parts, comparison)
 }
 
 pub spec fn is_plain_content(finding: Finding) -> Bool {
@@ -48,14 +49,14 @@ pub fn crosses(move: Finding, overlap: Rect, marks: Marks) -> Bool {
 }
 
 // The parts may overlap, and come in any order.
-fn content_in(parts: [Rect], marks: Marks, merge_gap: Size) -> List<Finding> {
+fn content_in(parts: [Rect], comparison: Comparison) -> List<Finding> {
   claim every finding in result { is_plain_content(finding) }
 
   bounds = Rect.around(parts)
   var covered = Coverage(bounds)
   for part in parts { covered.add(part) }
-  runs = runs_where([bounds], (x, y) => covered.has(x, y) and marks[y][x] == :content)
-  group_runs(runs, merge_gap).map(group => {
+  runs = runs_where([bounds], (x, y) => covered.has(x, y) and comparison.marks[y][x] == :content)
+  group_runs(runs, comparison.options.merge_gap).map(group => {
     Finding {
       kind: :content,
       area: group.area,

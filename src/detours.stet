@@ -35,16 +35,16 @@ fn Span.narrowed(self, is_wanted: fn(Int) -> Bool) -> Span? {
 // shifts of the picture's top and bottom have two limits. Their spans stay within the search
 // radius, and one that was part of another's span can't resize a strip.
 pub fn straighten(edit stretches: List<Stretch>, edit survey: Survey) {
-  proved require are_in_reach(stretches, survey.options.max_row_shift)
-  claim are_in_reach(stretches, survey.options.max_row_shift)
+  proved require are_in_reach(stretches, survey.max_row_shift)
+  claim are_in_reach(stretches, survey.max_row_shift)
 
-  outer_shifts: List<Int> = [0, survey.after.height - survey.before.height]
+  outer_shifts: List<Int> = [0, survey.comparison.growth()]
   var spanned = Set<Int>()
   for shift in Set.of(outer_shifts + stretches.map(rows => rows.shift)) {
-    if shift.abs() > survey.options.max_row_shift { continue }
+    if shift.abs() > survey.max_row_shift { continue }
     (is_inner, may_resize) = (not outer_shifts.has(shift), not spanned.has(shift))
     var pending = Span { first: 0, last: stretches.size - 1 }.split(at => {
-      is_inner and (stretches[at].shift - shift).abs() > survey.options.search_radius
+      is_inner and (stretches[at].shift - shift).abs() > survey.comparison.options.search_radius
     })
 
     // The lowest goes first, so that the others keep their places in the list.
@@ -68,7 +68,7 @@ fn with_open_ends(stretches: [Stretch], closed: Span, bounds: Span, edit survey:
   (start, end) = (max(bounds.first, 1), min(bounds.last + 1, stretches.size - 1))
   var slips = Set<Int>(), span = closed
   for at in start..end {
-    if (stretches[at].shift - shift).abs() > survey.options.search_radius { continue }
+    if (stretches[at].shift - shift).abs() > survey.comparison.options.search_radius { continue }
     if closed.first <= at <= closed.last or may_have_slipped(stretches, at, shift, edit survey) {
       slips.add(stretches[at].shift)
     }
@@ -96,7 +96,7 @@ fn may_have_slipped(stretches: [Stretch], at: Int, shift: Int, edit survey: Surv
     return true
   }
 
-  gap = survey.options.merge_gap
+  gap = survey.comparison.options.merge_gap
   edges = [above.bottom(), rows.top, rows.bottom(), below.top]
   [above, rows, below].flat_map(each => survey.real_changes(each)).any(change => {
     edges.any(edge => change.area.y - gap <= edge <= change.area.bottom() + gap)
@@ -112,9 +112,9 @@ fn try_straight(
   edit survey: Survey,
 ) -> List<Span> {
   proved require span.first <= span.last
-  proved require shift.abs() <= survey.options.max_row_shift
-  proved require are_in_reach(stretches, survey.options.max_row_shift)
-  claim are_in_reach(stretches, survey.options.max_row_shift)
+  proved require shift.abs() <= survey.max_row_shift
+  proved require are_in_reach(stretches, survey.max_row_shift)
+  claim are_in_reach(stretches, survey.max_row_shift)
 
   trial = laid_straight(stretches, span, shift, survey)
   straight = trial[span.first]
@@ -139,10 +139,10 @@ fn try_straight(
 // Returns the alignment with a span made one stretch. If an end of the span had another shift, the
 // strip beyond that end is resized.
 fn laid_straight(stretches: [Stretch], span: Span, shift: Int, survey: Survey) -> List<Stretch> {
-  proved require shift.abs() <= survey.options.max_row_shift
-  proved require are_in_reach(stretches, survey.options.max_row_shift)
+  proved require shift.abs() <= survey.max_row_shift
+  proved require are_in_reach(stretches, survey.max_row_shift)
   proved require span.first <= span.last
-  claim are_in_reach(result, survey.options.max_row_shift)
+  claim are_in_reach(result, survey.max_row_shift)
 
   (first, last, at) = (stretches[span.first], stretches[span.last], span.first)
   var top = first.top, bottom = last.bottom()

@@ -3,13 +3,14 @@
 //
 // The later pane is examined afresh, and only where the two overlap. Its own report can't be used,
 // since that may depend on pixels that are outside the earlier pane.
+import ./comparison { Comparison }
 import ./crossings { crosses }
 import ./explain { explain }
 import ./geometry { Offset, Rect }
 import ./grid { Grid, cut }
 import ./links { Account }
 import ./marks { Marks, mark_differences }
-import ./options { BandOptions, Options }
+import ./options { Options }
 import ./regions { Finding }
 import ./twins { are_revised, with_twins_traced }
 
@@ -24,28 +25,26 @@ pub data Overlay {
 
 pub fn undisputed(
   take findings: List<Finding>,
-  before: Grid,
-  after: Grid,
-  marks: Marks,
-  tolerance: u8,
-  options: BandOptions,
+  comparison: Comparison,
   overlays: [Overlay],
 ) -> List<Finding> {
-  claim are_revised(result, old findings, before, after, tolerance, options.search_radius)
+  claim are_revised(result, old findings, comparison)
+
+  marks = comparison.marks
 
   // If this went by a pane's own row shift, turning alignment on could make a move content. So each
   // pane is heard both with its rows in place and with them aligned.
   for is_aligned in [false, true] {
-    invariant are_revised(findings, old findings, before, after, tolerance, options.search_radius)
+    invariant are_revised(findings, old findings, comparison)
 
     if not overlays.any(overlay => is_at_stake(findings, overlay.area, marks)) { break }
     accounts = overlays.map(overlay => {
       if not is_at_stake(findings, overlay.area, marks) { return Account(overlay.area, []) }
-      Account(overlay.area, findings_in(overlay, before, after, is_aligned))
+      Account(overlay.area, findings_in(overlay, comparison, is_aligned))
     })
 
     findings.retain(each => not is_lost_to(each, accounts, marks))
-    findings = with_twins_traced(findings, before, after, marks, tolerance, options, accounts)
+    findings = with_twins_traced(findings, comparison, accounts)
   }
 
   findings
@@ -81,16 +80,13 @@ fn touches(move: Finding, area: Rect) -> Bool {
   [move.area, move.source()].any(end => not end.overlap(area).is_empty())
 }
 
-fn findings_in(overlay: Overlay, before: Grid, after: Grid, is_aligned: Bool) -> List<Finding> {
-  was = cut(before, overlay.area) else return []
-  now = cut(after, overlay.area) else return []
-  options = Options {
-    ..overlay.options,
-    max_row_shift: if is_aligned { reach(was, now) } else { 0 },
-  }
-
+fn findings_in(overlay: Overlay, comparison: Comparison, is_aligned: Bool) -> List<Finding> {
+  was = cut(comparison.before, overlay.area) else return []
+  now = cut(comparison.after, overlay.area) else return []
+  marks = mark_differences(was, now, overlay.options)
+  max_row_shift = if is_aligned { reach(was, now) } else { 0 }
   corner = Offset { dx: overlay.area.x, dy: overlay.area.y }
-  explain(was, now, mark_differences(was, now, options), options).map(each => Finding {
+  explain(Comparison(was, now, marks, overlay.options), max_row_shift).map(each => Finding {
     ..each,
     area: each.area.shifted(corner),
     parts: each.parts.map(part => part.shifted(corner)),

@@ -1,74 +1,59 @@
 // Proposes an explanation for each difference between two pictures.
 import ./alignment { Stretch, align_rows, are_in_reach }
-import ./band { Band }
-import ./classify { examine }
+import ./comparison { Comparison }
 import ./detours { straighten }
 import ./geometry { Offset, Rect, is_in }
 import ./grid { Grid }
-import ./marks { Mark, Marks, are_faithful }
-import ./options { BandOptions, Options }
 import ./realign { realign }
 import ./regions { Finding, are_sound }
 import ./rules { has_pixel }
 import ./shifts { explain_shifted }
 import ./sidebars { around_sidebars }
-import ./survey { Survey }
+import ./survey { Survey, findings_within }
 import ./trades { traded_background }
 import ./twins { with_twins_traced }
 
-pub fn explain(before: Grid, after: Grid, marks: Marks, options: Options) -> List<Finding> {
-  proved require are_faithful(marks, before, after, options)
+pub fn explain(comparison: Comparison, max_row_shift: Size) -> List<Finding> {
+  proved require comparison.is_marked()
 
-  claim are_sound(result, before, after, options)
+  claim are_sound(result, comparison, max_row_shift)
 
   // If everything is explained where it is, `max_row_shift` makes no difference. If it isn't, a
   // real change is found with alignment off.
-  spec found =
-    findings_in_place(before, after, marks, options.color_tolerance, BandOptions.of(options))
-  spec is_explained = is_explained_in_place(before, after, marks, found)
+  spec found = findings_within(comparison.in_place(), comparison)
+  spec is_explained = is_explained_in_place(comparison, found)
   claim if is_explained {
-    result == strips(before, after, [Stretch.in_place(before, after)]) + found
+    result == strips(comparison.before, comparison.after, [comparison.in_place()]) + found
   }
 
-  claim if not is_explained and options.max_row_shift == 0 {
-    any finding in result { finding.is_real() and finding.has_content(marks) }
+  claim if not is_explained and max_row_shift == 0 {
+    any finding in result { finding.is_real() and finding.has_content(comparison.marks) }
   }
 
-  var survey = Survey(before, after, marks, options)
+  var survey = Survey(comparison, max_row_shift)
   stretches = pair_rows(edit survey)
-  between = strips(before, after, stretches)
+  between = strips(comparison.before, comparison.after, stretches)
   within = within_stretches(stretches, edit survey)
-  prove if options.max_row_shift == 0 {
-    within
-      == findings_in_place(before, after, marks, options.color_tolerance, BandOptions.of(options))
-  }
-
-  prove if options.max_row_shift == 0 {
-    every y, row in marks {
+  prove if max_row_shift == 0 { within == findings_within(comparison.in_place(), comparison) }
+  prove if max_row_shift == 0 {
+    every y, row in comparison.marks {
       every mark in row {
-        if y >= min(before.height, after.height) and mark == :content {
-          any strip in between { strip.is_real() and strip.has_content(marks) }
+        if y >= min(comparison.before.height, comparison.after.height) and mark == :content {
+          any strip in between { strip.is_real() and strip.has_content(comparison.marks) }
         }
       }
     }
   }
 
-  with_twins_traced(
-    between + within,
-    before,
-    after,
-    marks,
-    options.color_tolerance,
-    BandOptions.of(options),
-  )
+  with_twins_traced(between + within, comparison)
 }
 
 fn within_stretches(stretches: [Stretch], edit survey: Survey) -> List<Finding> {
-  proved require are_in_reach(stretches, survey.options.max_row_shift)
+  proved require are_in_reach(stretches, survey.max_row_shift)
 
-  claim are_sound(result, survey.before, survey.after, survey.options)
+  claim are_sound(result, survey.comparison, survey.max_row_shift)
   claim if has_only_top_rows(stretches) {
-    result == examine(survey.band(stretches[0]), survey.marks, BandOptions.of(survey.options))
+    result == findings_within(stretches[0], survey.comparison)
   }
 
   var findings = List<Finding>(), backgrounds = List<Finding>()
@@ -78,23 +63,22 @@ fn within_stretches(stretches: [Stretch], edit survey: Survey) -> List<Finding> 
         and if at == 0 {
           findings.is_empty()
         } else {
-          findings
-            == examine(survey.band(stretches[0]), survey.marks, BandOptions.of(survey.options))
+          findings == findings_within(stretches[0], survey.comparison)
         }
     }
 
-    invariant are_sound(backgrounds, survey.before, survey.after, survey.options)
+    invariant are_sound(backgrounds, survey.comparison, survey.max_row_shift)
 
     if rows.height == 0 { continue }
     var within = survey.findings(rows)
     if rows.shift != 0 {
       band = survey.band(rows)
-      radius = survey.options.search_radius
+      radius = survey.comparison.options.search_radius
       for finding in within {
         if finding.kind == :moved { backgrounds.append(traded_background(band, finding, radius)) }
       }
 
-      within = around_sidebars(band, explain_shifted(band, within), survey.marks, radius)
+      within = around_sidebars(band, explain_shifted(band, within), survey.comparison.marks, radius)
     }
 
     findings.append(within)
@@ -111,49 +95,29 @@ spec fn has_only_top_rows(stretches: [Stretch]) -> Bool {
     and every at, rows in stretches { (rows.height > 0) == (at == 0) }
 }
 
-// What's found with the pictures' tops laid together.
-pub fn findings_in_place(
-  before: Grid,
-  after: Grid,
-  marks: Marks,
-  tolerance: u8,
-  options: BandOptions,
-) -> List<Finding> {
-  examine(Band(before, after, Stretch.in_place(before, after), tolerance), marks, options)
-}
-
-pub spec fn is_explained_in_place(
-  before: Grid,
-  after: Grid,
-  marks: [List<Mark>],
-  found: [Finding],
-) -> Bool {
-  (every finding in found { not finding.is_real() }) and every y, row in marks {
-    y < min(before.height, after.height) or not row.has(:content)
+pub spec fn is_explained_in_place(comparison: Comparison, found: [Finding]) -> Bool {
+  (every finding in found { not finding.is_real() }) and every y, row in comparison.marks {
+    y < min(comparison.before.height, comparison.after.height) or not row.has(:content)
   }
 }
 
 // Rows are only aligned if moves and smoothing can't explain every difference where it is.
 fn pair_rows(edit survey: Survey) -> List<Stretch> {
-  claim are_in_reach(result, survey.options.max_row_shift)
-  spec given = old survey
-  spec in_place = Stretch.in_place(given.before, given.after)
-  spec found = examine(given.band(in_place), given.marks, BandOptions.of(given.options))
-  claim if is_explained_in_place(survey.before, survey.after, survey.marks, found) {
+  claim are_in_reach(result, survey.max_row_shift)
+  spec given = (old survey).comparison
+  spec in_place = given.in_place()
+  claim if is_explained_in_place(given, findings_within(in_place, given)) {
     result == [in_place]
   } else {
-    survey.options.max_row_shift > 0
-      or result == [in_place, Stretch.at_end(survey.before, survey.after)]
+    survey.max_row_shift > 0 or result == [in_place, survey.comparison.at_end()]
   }
 
-  rows = Stretch.in_place(survey.before, survey.after)
-  has_extra_rows = survey.marks[rows.height..].any(row => row.has(:content))
+  rows = survey.comparison.in_place()
+  has_extra_rows = survey.comparison.marks[rows.height..].any(row => row.has(:content))
   if not has_extra_rows and survey.real_changes(rows).is_empty() { return [rows] }
-  if survey.options.max_row_shift == 0 {
-    return [rows, Stretch.at_end(survey.before, survey.after)]
-  }
+  if survey.max_row_shift == 0 { return [rows, survey.comparison.at_end()] }
 
-  var stretches = align_rows(survey.before, survey.after, survey.marks, survey.options)
+  var stretches = align_rows(survey.comparison, survey.max_row_shift)
   straighten(edit stretches, edit survey)
   realign(edit stretches, edit survey)
   stretches

@@ -11,16 +11,16 @@ import ./survey { Survey }
 
 // Returns the stretches above and below the banner, if moves and smoothing explain all of both.
 pub fn around_lone_banner(edit survey: Survey) -> List<Stretch>? {
-  claim if result is some(found) { are_in_reach(found, survey.options.max_row_shift) }
+  claim if result is some(found) { are_in_reach(found, survey.max_row_shift) }
 
-  growth = survey.after.height - survey.before.height
-  if growth == 0 or growth.abs() > survey.options.max_row_shift { return none }
+  growth = survey.comparison.growth()
+  if growth == 0 or growth.abs() > survey.max_row_shift { return none }
 
-  in_place = Stretch.in_place(survey.before, survey.after)
+  in_place = survey.comparison.in_place()
   above = Stretch { ..in_place, height: explained_rows(in_place, survey) }
-  taller = if growth > 0 { survey.after } else { survey.before }
+  taller = if growth > 0 { survey.comparison.after } else { survey.comparison.before }
   edges = [above.height, above.height + growth.abs()]
-  if not edges.all(y => has_edge_above(taller, y, survey.options.color_tolerance)) { return none }
+  if not edges.all(y => has_edge_above(taller, y, survey.comparison.tolerance)) { return none }
 
   below = Stretch {
     top: above.height + max(growth, 0),
@@ -42,7 +42,7 @@ fn explained_rows(in_place: Stretch, survey: Survey) -> Int {
 
   for row in 0..area.height {
     is_explained = Rect(0, row, area.width, 1)
-      .all_pixels((x, y) => { survey.marks[y][x] != :content or moved.has(x, y) })
+      .all_pixels((x, y) => { survey.comparison.marks[y][x] != :content or moved.has(x, y) })
 
     if not is_explained { return row }
   }

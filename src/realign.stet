@@ -3,6 +3,7 @@
 // A block that moves up or down is evidence for strips, which would count its pixels as content. So
 // the rows are aligned a second time, as if such blocks matched where they are.
 import ./alignment { Excuses, Stretch, align_rows, are_in_reach }
+import ./comparison { Comparison }
 import ./detours { changed_area, straighten }
 import ./geometry { Offset, Rect }
 import ./groups { pixel_count }
@@ -11,8 +12,8 @@ import ./lone_banner { around_lone_banner }
 import ./survey { Survey }
 
 pub fn realign(edit stretches: List<Stretch>, edit survey: Survey) {
-  proved require are_in_reach(stretches, survey.options.max_row_shift)
-  claim are_in_reach(stretches, survey.options.max_row_shift)
+  proved require are_in_reach(stretches, survey.max_row_shift)
+  claim are_in_reach(stretches, survey.max_row_shift)
 
   if not is_in_doubt(stretches, edit survey) { return }
   align_again(edit stretches, edit survey)
@@ -26,11 +27,11 @@ pub fn realign(edit stretches: List<Stretch>, edit survey: Survey) {
 // The second alignment is kept unless it leaves more unexplained, as it may if the blocks were
 // truly pushed, and only happened to match where they are.
 fn align_again(edit stretches: List<Stretch>, edit survey: Survey) {
-  proved require are_in_reach(stretches, survey.options.max_row_shift)
-  claim are_in_reach(stretches, survey.options.max_row_shift)
+  proved require are_in_reach(stretches, survey.max_row_shift)
+  claim are_in_reach(stretches, survey.max_row_shift)
 
   excuses = excuses_for(stretches, edit survey) else return
-  var trial = align_rows(survey.before, survey.after, survey.marks, survey.options, excuses)
+  var trial = align_rows(survey.comparison, survey.max_row_shift, excuses)
   straighten(edit trial, edit survey)
 
   // A strip through a sprawling change makes its rectangles smaller, and explains nothing by that.
@@ -46,7 +47,7 @@ fn align_again(edit stretches: List<Stretch>, edit survey: Survey) {
 
 // Returns none if the alignment already leaves each block's rows alone.
 fn excuses_for(stretches: [Stretch], edit survey: Survey) -> Excuses? {
-  push = Offset { dy: survey.after.height - survey.before.height }
+  push = Offset { dy: survey.comparison.growth() }
   var excuses = Excuses {}, is_any_disturbed = false
   for rows in rows_to_search(stretches, edit survey) {
     for move in survey.clean_moves(rows) {
@@ -77,15 +78,13 @@ fn has_rows(stretch: Stretch, area: Rect, shift: Int) -> Bool {
 // or is wide enough to be the true strip. This spares most pictures the search.
 fn is_in_doubt(stretches: [Stretch], edit survey: Survey) -> Bool {
   if stretches.size == 1 { return false }
-  if unpaired_rows(stretches, survey) > (survey.after.height - survey.before.height).abs() {
-    return true
-  }
+  if unpaired_rows(stretches, survey) > survey.comparison.growth().abs() { return true }
 
-  reach = survey.options.search_radius
+  reach = survey.comparison.options.search_radius
   for at, rows in stretches {
     for change in survey.findings(rows) {
       if change.kind == :smoothing { continue }
-      if change.area.width * 2 > survey.after.width { return true }
+      if change.area.width * 2 > survey.comparison.after.width { return true }
       if at > 0 and change.area.y - rows.top <= reach { return true }
       if at < stretches.size - 1 and rows.bottom() - change.area.bottom() <= reach { return true }
     }
@@ -98,8 +97,8 @@ fn is_in_doubt(stretches: [Stretch], edit survey: Survey) -> Bool {
 // fixed height, the rows that a banner pushed are left out, since they show it to be a strip.
 // Rows that are just as they were show nothing.
 fn rows_to_search(stretches: [Stretch], edit survey: Survey) -> List<Stretch> {
-  growth = survey.after.height - survey.before.height
-  in_place = Stretch.in_place(survey.before, survey.after)
+  growth = survey.comparison.growth()
+  in_place = survey.comparison.in_place()
   if growth != 0 {
     return [in_place, Stretch { ..in_place, top: max(growth, 0), shift: growth }]
   }
@@ -121,10 +120,11 @@ fn rows_to_search(stretches: [Stretch], edit survey: Survey) -> List<Stretch> {
 
 // The area of the strips and of the real changes.
 fn unexplained_area(stretches: [Stretch], edit survey: Survey) -> Int {
-  width = min(survey.before.width, survey.after.width)
+  width = survey.band(survey.comparison.in_place()).area.width
   unpaired_rows(stretches, survey) * width + changed_area(stretches, edit survey)
 }
 
 fn unpaired_rows(stretches: [Stretch], survey: Survey) -> Int {
-  survey.before.height + survey.after.height - 2 * stretches.sum(rows => rows.height)
+  Comparison { before, after, .. } = survey.comparison
+  before.height + after.height - 2 * stretches.sum(rows => rows.height)
 }

@@ -1,5 +1,6 @@
 // The classified rectangles of a report, and the findings that they come from.
 import ./band { Band }
+import ./comparison { Comparison }
 import ./geometry { Offset, Rect, is_in }
 import ./grid { Grid }
 import ./marks { Mark }
@@ -116,13 +117,24 @@ pub spec fn is_sound(
   }
 }
 
-pub spec fn are_sound(findings: [Finding], before: Grid, after: Grid, options: Options) -> Bool {
-  every each in findings {
-    is_sound(each.kind, each.area, each.offset, before, after, options)
-      and each.push.abs() <= options.max_row_shift
-      and each.holds_its_parts()
-      and each.hides_no_change(before, after, options.color_tolerance, options.smoothing_strength)
+pub spec fn are_sound(findings: [Finding], comparison: Comparison, max_row_shift: Size) -> Bool {
+  limits = Options {
+    color_tolerance: comparison.tolerance,
+    search_radius: comparison.options.search_radius,
+    max_row_shift,
   }
+
+  every each in findings {
+    is_sound(each.kind, each.area, each.offset, comparison.before, comparison.after, limits)
+      and each.push.abs() <= max_row_shift
+      and each.holds_its_parts()
+      and each.hides_no_change_in(comparison)
+  }
+}
+
+pub spec fn Finding.hides_no_change_in(self, comparison: Comparison) -> Bool {
+  Comparison { before, after, tolerance, options, .. } = comparison
+  @hides_no_change(before, after, tolerance, options.smoothing_strength)
 }
 
 // Smoothing is only found if it's turned on, and in rows that stayed put, only in smoothed pixels.

@@ -1,21 +1,23 @@
 // The steps of a comparison: mark the differences, explain them, and share them out among regions.
 part proofs/stages
 
+import ./comparison { Comparison }
 import ./crossings { crossings_as_content }
 import ./disputes { Overlay, undisputed }
-import ./explain { explain, findings_in_place, is_explained_in_place }
+import ./explain { explain, is_explained_in_place }
 import ./geometry { Offset }
 import ./grid { Grid }
 import ./joins { join_moves }
 import ./marks {
   Mark, Marks, are_faithful, are_unsorted, covers_strip, mark_differences, mark_strip, tally,
 }
-import ./options { BandOptions, Options }
+import ./options { Options }
 import ./regions {
   Finding, Kind, Region, are_sound, counted, is_in_pushed_region, is_in_region, is_sound,
 }
 import ./settle { settle }
 import ./soft_edges { is_smoothed }
+import ./survey { findings_within }
 import ./twins { has_push, is_revision }
 
 pub data Sorted { marks: Marks, regions: List<Region> }
@@ -54,10 +56,9 @@ pub fn sort_differences(
 
   marks = mark_differences(before, after, options)
   if not marks.any(row => row.has(:content)) { return Sorted { marks, regions: [] } }
-  found = explain(before, after, marks, options)
-  findings =
-    upheld(found, before, after, marks, options.color_tolerance, BandOptions.of(options), overlays)
-  prove are_sound(findings, before, after, options)
+  comparison = Comparison(before, after, marks, options)
+  findings = upheld(explain(comparison, options.max_row_shift), comparison, overlays)
+  prove are_sound(findings, comparison, options.max_row_shift)
   pieces = settled(marks, findings, options.merge_gap)
   regions = join_moves(pieces.regions, before, after, options.color_tolerance)
   prove every piece in pieces.regions { piece.kind == :moved or regions.has(piece) }
@@ -67,23 +68,19 @@ pub fn sort_differences(
 // Takes away the moves that could hide something at a later pane's edge.
 fn upheld(
   take findings: List<Finding>,
-  before: Grid,
-  after: Grid,
-  marks: Marks,
-  tolerance: u8,
-  options: BandOptions,
+  comparison: Comparison,
   overlays: [Overlay],
 ) -> List<Finding> {
   claim every finding in old findings { finding.kind == :moved or result.has(finding) }
   claim every finding in result {
     (old findings).has(finding)
-      or (is_revision(finding, before, after, tolerance, options.search_radius)
+      or (is_revision(finding, comparison)
         and (finding.push == 0 or has_push(old findings, finding.push)))
   }
 
   overlaps = overlays.filter(each => each.reaches_outside).map(each => each.area)
-  kept = crossings_as_content(findings, overlaps, marks, options.merge_gap)
-  undisputed(kept, before, after, marks, tolerance, options, overlays)
+  kept = crossings_as_content(findings, comparison, overlaps)
+  undisputed(kept, comparison, overlays)
 }
 
 // A picture with nothing to compare it to is one strip.

@@ -5,13 +5,12 @@
 // far end of the moves that link the ink with its twins, where a pixel does differ.
 import ./band { Band }
 import ./classify { moved_finding }
+import ./comparison { Comparison }
 import ./geometry { Offset, Rect }
-import ./grid { Grid }
 import ./groups { Group, group_runs, runs_where }
 import ./links { Account, Links }
-import ./marks { Mark, Marks }
+import ./marks { Mark }
 import ./moves { Move, ink_of }
-import ./options { BandOptions }
 import ./regions { Finding }
 import ./rules { matches_at }
 import ./search { Matcher, nearest_offset }
@@ -24,11 +23,7 @@ data Footprint { version: Version, runs: List<Rect> }
 type Destination = differing(x: Int, y: Int, by: Int) | stayed | unseen
 
 data Tracer {
-  before: read Grid,
-  after: read Grid,
-  marks: read Marks,
-  tolerance: u8,
-  options: BandOptions,
+  comparison: Comparison,
   panes: [Account],
   strips: [Rect],
   findings: [Finding],
@@ -37,22 +32,18 @@ data Tracer {
 
 pub fn with_twins_traced(
   findings: [Finding],
-  before: Grid,
-  after: Grid,
-  marks: Marks,
-  tolerance: u8,
-  options: BandOptions,
+  comparison: Comparison,
   panes: [Account] = [],
 ) -> List<Finding> {
   claim if every each in findings { each.push == 0 } { result == findings }
-  claim are_revised(result, findings, before, after, tolerance, options.search_radius)
+  claim are_revised(result, findings, comparison)
 
   if findings.all(each => each.push == 0) { return copy findings }
 
-  bounds = before.bounds().hull(after.bounds())
+  bounds = comparison.before.bounds().hull(comparison.after.bounds())
   links = Links(findings, bounds, each => each.push != 0)
   strips = findings.filter(each => each.kind is :inserted | :removed).map(each => each.area)
-  given = Tracer { before, after, marks, tolerance, options, panes, strips, findings, links }
+  given = Tracer { comparison, panes, strips, findings, links }
   mended = given.with_blocks_mended()
   Tracer {
     ..given,
@@ -62,17 +53,9 @@ pub fn with_twins_traced(
 }
 
 // Only moves are dropped. What's added is content or a true move, in rows that were pushed anyway.
-pub spec fn are_revised(
-  now: [Finding],
-  was: [Finding],
-  before: Grid,
-  after: Grid,
-  tolerance: Int,
-  radius: Int,
-) -> Bool {
+pub spec fn are_revised(now: [Finding], was: [Finding], comparison: Comparison) -> Bool {
   (every each in was { each.kind == :moved or now.has(each) }) and every each in now {
-    was.has(each)
-      or (is_revision(each, before, after, tolerance, radius) and has_push(was, each.push))
+    was.has(each) or (is_revision(each, comparison) and has_push(was, each.push))
   }
 }
 
@@ -80,20 +63,15 @@ pub spec fn has_push(findings: [Finding], push: Int) -> Bool {
   any each in findings { each.push == push }
 }
 
-pub spec fn is_revision(
-  finding: Finding,
-  before: Grid,
-  after: Grid,
-  tolerance: Int,
-  radius: Int,
-) -> Bool {
+pub spec fn is_revision(finding: Finding, comparison: Comparison) -> Bool {
   Finding { kind, area, offset, push, .. } = finding
+  radius = comparison.options.search_radius
   finding.holds_its_parts()
     and if kind == :moved {
       offset != Offset {}
         and offset.dx.abs() <= radius
         and (offset.dy - push).abs() <= radius
-        and matches_at(before, after, area, offset, tolerance)
+        and matches_at(comparison.before, comparison.after, area, offset, comparison.tolerance)
     } else {
       kind == :content and offset == Offset { dy: push }
     }
@@ -102,7 +80,7 @@ pub spec fn is_revision(
 // A block that did move may have been taken for two: one that went to a still twin, and one that
 // came from there. This makes them one again.
 fn Tracer.with_blocks_mended(self) -> List<Finding> {
-  claim are_revised(result, @findings, @before, @after, @tolerance, @options.search_radius)
+  claim are_revised(result, @findings, @comparison)
 
   var departures = List<Int>(), arrivals = List<Int>()
   for at in 0..@findings.size {
@@ -126,18 +104,17 @@ fn Tracer.with_blocks_mended(self) -> List<Finding> {
 // The move from where one block was to where another is.
 fn Tracer.move_between(self, departure: Finding, arrival: Finding) -> Finding? {
   claim if result is some(block) {
-    block.push == departure.push
-      and is_revision(block, @before, @after, @tolerance, @options.search_radius)
+    block.push == departure.push and is_revision(block, @comparison)
   }
 
-  band = @band(departure.push)
+  band = @comparison.pushed_band(departure.push)
   (from, to) = (departure.source().shifted(band.offset()), arrival.area)
   offset = Offset { dx: to.x - from.x, dy: to.y - from.y }
   var matcher = Matcher(from)
   is_move = arrival.push == departure.push
     and from.shifted(offset) == to
     and to != departure.source()
-    and max(offset.dx.abs(), offset.dy.abs()) <= @options.search_radius
+    and max(offset.dx.abs(), offset.dy.abs()) <= @comparison.options.search_radius
     and matcher.has_moved(band, from, offset)
 
   if is_move { moved_finding(band, Move { from, offset }, from, to) } else { none }
@@ -145,7 +122,7 @@ fn Tracer.move_between(self, departure: Finding, arrival: Finding) -> Finding? {
 
 // Ink that nothing explains is content where it's counted, and no block took it from there.
 fn Tracer.with_hidden_content(self) -> List<Finding> {
-  claim are_revised(result, @findings, @before, @after, @tolerance, @options.search_radius)
+  claim are_revised(result, @findings, @comparison)
 
   var found = Map<(Version, Int), List<Rect>>(), refuted = Set<Int>()
   for at in 0..@findings.size {
@@ -161,7 +138,7 @@ fn Tracer.with_hidden_content(self) -> List<Finding> {
 
   var findings = without_blocks(@findings, refuted)
   for (version, push), runs in found {
-    findings.append(as_content(Footprint { version, runs }, push, @options.merge_gap))
+    findings.append(as_content(Footprint { version, runs }, push, @comparison.options.merge_gap))
   }
 
   findings
@@ -205,7 +182,7 @@ fn Tracer.is_counted(self, ink: Footprint) -> Bool { @has_mark(ink.runs, :conten
 fn Tracer.is_in_strip(self, run: Rect) -> Bool { @strips.any(strip => strip.encloses(run)) }
 
 fn Tracer.has_mark(self, runs: [Rect], mark: Mark) -> Bool {
-  runs.any(run => @marks[run.y][run.x..run.right()].has(mark))
+  runs.any(run => @comparison.marks[run.y][run.x..run.right()].has(mark))
 }
 
 fn without_blocks(findings: [Finding], unwanted: Set<Int>) -> List<Finding> {
@@ -225,7 +202,7 @@ fn Tracer.loose_ends(self, at: Int) -> List<Footprint> {
   block = @findings[at]
   if block.push == 0 or not block.is_moved_block() { return [] }
 
-  band = @band(block.push)
+  band = @comparison.pushed_band(block.push)
   (was, _) = footprints_in(band, block.source().shifted(band.offset()))
   (_, now) = footprints_in(band, block.area)
   [(was, now), (now, was)]
@@ -238,21 +215,17 @@ fn Tracer.loose_ends(self, at: Int) -> List<Footprint> {
 // The ink of a shape that came or went in pushed rows, if it has no pixel to count.
 fn Tracer.uncounted_ink(self, at: Int) -> List<Footprint> {
   Finding { kind, area, push, .. } = @findings[at]
-  if push == 0 or kind != :content or not stands_alone(@band(push), area) { return [] }
+  if push == 0 or kind != :content or not stands_alone(@comparison.pushed_band(push), area) {
+    return []
+  }
 
-  (was, now) = footprints_in(@band(push), area)
+  (was, now) = footprints_in(@comparison.pushed_band(push), area)
   if @is_counted(was) or @is_counted(now) { return [] }
 
   // It also counts each pixel at its place in the other picture.
   others = was.runs.map(run => run.shifted(Offset { dy: push }))
     + now.runs.map(run => run.shifted(Offset { dy: -push }))
   if @has_mark(others.filter(run => not @is_in_strip(run)), :content) { [] } else { [was, now] }
-}
-
-// All the rows that a push could have brought from the first picture to the second.
-fn Tracer.band(self, shift: Int) -> Band {
-  area = @after.bounds().overlap(@before.bounds().shifted(Offset { dy: shift }))
-  Band { before: @before, after: @after, area, shift, tolerance: @tolerance }
 }
 
 // What an area of a band lost and gained, each at its positions in its own picture.
@@ -272,7 +245,7 @@ fn stands_alone(band: Band, area: Rect) -> Bool {
 
 // Whether one end of a block is a twin that didn't make way for it, or take its place.
 fn Tracer.has_stayed(self, end: Footprint, block: Int) -> Bool {
-  differing = runs_where(end.runs, (x, y) => @marks[y][x] != :same)
+  differing = runs_where(end.runs, (x, y) => @comparison.marks[y][x] != :same)
   Rect { x, y, .. } = (differing + end.runs).first() else return false
 
   // Two moves that met at a twin could pass ink on by further than anything may move.
@@ -289,13 +262,18 @@ fn Tracer.has_stayed(self, end: Footprint, block: Int) -> Bool {
 fn Tracer.slipped_unseen(self, end: Footprint) -> Bool {
   if end.runs.is_empty() or @is_counted(end) { return false }
 
-  (own, other) = if end.version == :old { (@before, @after) } else { (@after, @before) }
-  (band, first) = (@band(0), end.runs[0])
-  slip = nearest_offset(band, @options.search_radius, away => {
+  (own, other) = if end.version == :old {
+    (@comparison.before, @comparison.after)
+  } else {
+    (@comparison.after, @comparison.before)
+  }
+
+  (band, first) = (@comparison.pushed_band(0), end.runs[0])
+  slip = nearest_offset(band, @comparison.options.search_radius, away => {
     is_twin = end.runs.all(run => run.all_pixels((x, y) => {
       (far_x, far_y) = (x + away.dx, y + away.dy)
       other.bounds().has(far_x, far_y)
-        and @marks[far_y][far_x] != :content
+        and @comparison.marks[far_y][far_x] != :content
         and band.are_alike(own.rows[y][x], other.rows[far_y][far_x])
     }))
 
@@ -312,9 +290,9 @@ fn Tracer.slipped_unseen(self, end: Footprint) -> Bool {
 // to.
 fn Tracer.follow(self, version: Version, start_x: Int, start_y: Int, start: Int) -> Destination {
   var x = start_x, y = start_y, by = start, seen = Set<(Int, Int)>()
-  while @marks[y][x] != :content {
+  while @comparison.marks[y][x] != :content {
     if not seen.add((x, y)) { return :unseen }
-    if @marks[y][x] == :masked {
+    if @comparison.marks[y][x] == :masked {
       pane = @panes.last_where(each => each.area.has(x, y)) else return :unseen
       across = pane.way_out(version, x, y) else return :unseen
       (x, y) = (x + across.dx, y + across.dy)

@@ -1,5 +1,6 @@
 // What a comparison with no panes has found before it joins the moved regions.
 import shotjudge { Grid, Mark, Options, Region }
+import /src/comparison { Comparison }
 import /src/explain { explain }
 import /src/marks { mark_differences }
 import /src/regions { Finding }
@@ -18,7 +19,7 @@ pub fn unjoined(before: Grid, after: Grid, options: Options) -> Unjoined {
   (was, now) = (repainted(before, shown), repainted(after, shown))
   var marks = mark_differences(was, now, options)
   if not marks.flatten().has(:content) { return Unjoined { marks } }
-  findings = explain(was, now, marks, options)
+  findings = explain(Comparison(was, now, marks, options), options.max_row_shift)
   regions = settle(edit marks, findings, options.merge_gap)
   unreported = findings.filter(move => {
     move.kind == :moved

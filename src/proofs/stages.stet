@@ -25,28 +25,21 @@ pub proof fn alignment_is_needless(
   marks = mark_differences(before, after, off)
   first_marks_are_unique(marks, mark_differences(before, after, on), before, after, on)
   if marks.any(row => row.has(:content)) {
-    found = findings_in_place(before, after, marks, on.color_tolerance, BandOptions.of(on))
+    comparison = Comparison(before, after, marks, on)
+    found = findings_within(comparison.in_place(), comparison)
 
     // A real change would have kept its pixels, so none was found.
-    kept = upheld(
-      explain(before, after, marks, off),
-      before,
-      after,
-      marks,
-      off.color_tolerance,
-      BandOptions.of(off),
-      overlays,
-    )
+    kept = upheld(explain(comparison, 0), comparison, overlays)
     prove every finding in kept { not finding.is_real() or not finding.has_content(marks) }
-    prove every finding in explain(before, after, marks, off) {
+    prove every finding in explain(comparison, 0) {
       not finding.is_real() or not finding.has_content(marks)
     }
 
     // Then everything was explained in place.
-    prove is_explained_in_place(before, after, marks, found)
+    prove is_explained_in_place(comparison, found)
 
     // So rows are never aligned, and the same findings are settled.
-    prove explain(before, after, marks, on) == explain(before, after, marks, off)
+    prove explain(comparison, on.max_row_shift) == explain(comparison, 0)
   }
 }
 
