@@ -11,7 +11,6 @@ import ./shifts { explain_shifted }
 import ./sidebars { around_sidebars }
 import ./survey { Survey, findings_within }
 import ./trades { traded_background }
-import ./twins { with_twins_traced }
 
 pub fn explain(comparison: Comparison, max_row_shift: Size) -> List<Finding> {
   proved require comparison.is_marked()
@@ -45,7 +44,7 @@ pub fn explain(comparison: Comparison, max_row_shift: Size) -> List<Finding> {
     }
   }
 
-  with_twins_traced(between + within, comparison)
+  between + within
 }
 
 fn within_stretches(stretches: [Stretch], edit survey: Survey) -> List<Finding> {

@@ -1,7 +1,6 @@
 // Judges the rest and each pane on its own, and puts their marks together.
 part proofs/panes, proofs/pane_pairs
 
-import ./disputes { Overlay }
 import ./geometry { Offset, Rect, nowhere }
 import ./grid { Grid, as_cut, as_shown, cut, is_opaque, multiplied_by_alpha }
 import ./marks { Counts, Mark, Marks, are_faithful, covers_strip, tally, tally_is_zero_if_absent }
@@ -12,6 +11,7 @@ import ./pane_rules {
 }
 import ./regions { Region, counted, is_in_pushed_region, is_in_region, is_sound }
 import ./rules { goes_at_most, has_pixel, is_differing, is_ignored, matches_at, pixels_match }
+import ./safeguards/overlays { Overlay }
 import ./soft_edges { is_smoothed }
 import ./stages {
   Sorted, adds_up, alignment_is_needless, has_no_real_change, sort_differences, sort_strip,

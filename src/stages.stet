@@ -1,9 +1,8 @@
-// The steps of a comparison: mark the differences, explain them, and share them out among regions.
+// The steps of a comparison, for one pane: mark the differences, explain them, check that no move
+// hides anything, share the pixels out among regions, and join the moves that belong together.
 part proofs/stages
 
 import ./comparison { Comparison }
-import ./crossings { crossings_as_content }
-import ./disputes { Overlay, undisputed }
 import ./explain { explain, is_explained_in_place }
 import ./geometry { Offset }
 import ./grid { Grid }
@@ -15,10 +14,11 @@ import ./options { Options }
 import ./regions {
   Finding, Kind, Region, are_sound, counted, is_in_pushed_region, is_in_region, is_sound,
 }
+import ./safeguards { safeguarded }
+import ./safeguards/overlays { Overlay }
 import ./settle { settle }
 import ./soft_edges { is_smoothed }
 import ./survey { findings_within }
-import ./twins { has_push, is_revision }
 
 pub data Sorted { marks: Marks, regions: List<Region> }
 
@@ -57,30 +57,12 @@ pub fn sort_differences(
   marks = mark_differences(before, after, options)
   if not marks.any(row => row.has(:content)) { return Sorted { marks, regions: [] } }
   comparison = Comparison(before, after, marks, options)
-  findings = upheld(explain(comparison, options.max_row_shift), comparison, overlays)
+  findings = safeguarded(explain(comparison, options.max_row_shift), comparison, overlays)
   prove are_sound(findings, comparison, options.max_row_shift)
   pieces = settled(marks, findings, options.merge_gap)
   regions = join_moves(pieces.regions, before, after, options.color_tolerance)
   prove every piece in pieces.regions { piece.kind == :moved or regions.has(piece) }
   Sorted { marks: take pieces.marks, regions }
-}
-
-// Takes away the moves that could hide something at a later pane's edge.
-fn upheld(
-  take findings: List<Finding>,
-  comparison: Comparison,
-  overlays: [Overlay],
-) -> List<Finding> {
-  claim every finding in old findings { finding.kind == :moved or result.has(finding) }
-  claim every finding in result {
-    (old findings).has(finding)
-      or (is_revision(finding, comparison)
-        and (finding.push == 0 or has_push(old findings, finding.push)))
-  }
-
-  overlaps = overlays.filter(each => each.reaches_outside).map(each => each.area)
-  kept = crossings_as_content(findings, comparison, overlaps)
-  undisputed(kept, comparison, overlays)
 }
 
 // A picture with nothing to compare it to is one strip.

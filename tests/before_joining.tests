@@ -4,6 +4,7 @@ import /src/comparison { Comparison }
 import /src/explain { explain }
 import /src/marks { mark_differences }
 import /src/regions { Finding }
+import /src/safeguards { safeguarded }
 import /src/settle { settle }
 import ./drawing { repainted, shown }
 
@@ -19,7 +20,8 @@ pub fn unjoined(before: Grid, after: Grid, options: Options) -> Unjoined {
   (was, now) = (repainted(before, shown), repainted(after, shown))
   var marks = mark_differences(was, now, options)
   if not marks.flatten().has(:content) { return Unjoined { marks } }
-  findings = explain(Comparison(was, now, marks, options), options.max_row_shift)
+  comparison = Comparison(was, now, marks, options)
+  findings = safeguarded(explain(comparison, options.max_row_shift), comparison, [])
   regions = settle(edit marks, findings, options.merge_gap)
   unreported = findings.filter(move => {
     move.kind == :moved

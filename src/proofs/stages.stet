@@ -29,7 +29,7 @@ pub proof fn alignment_is_needless(
     found = findings_within(comparison.in_place(), comparison)
 
     // A real change would have kept its pixels, so none was found.
-    kept = upheld(explain(comparison, 0), comparison, overlays)
+    kept = safeguarded(explain(comparison, 0), comparison, overlays)
     prove every finding in kept { not finding.is_real() or not finding.has_content(marks) }
     prove every finding in explain(comparison, 0) {
       not finding.is_real() or not finding.has_content(marks)

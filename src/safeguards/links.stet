@@ -1,7 +1,7 @@
 // Looks up the finding that ties a pixel of one picture to a pixel of the other.
-import ./geometry { Offset, Rect }
-import ./regions { Finding }
-import ./versions { Version }
+import ../geometry { Offset, Rect }
+import ../regions { Finding }
+import ../versions { Version }
 
 // Content ties nothing, and so has no finding.
 data Link { left: Int, right: Int, finding: Int? }

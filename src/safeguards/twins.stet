@@ -3,18 +3,18 @@
 // Those rows are compared with others, so ink can seem to come or go where no pixel differs. Such a
 // change counts nothing, and a block that has such an end may not have moved. The truth is at the
 // far end of the moves that link the ink with its twins, where a pixel does differ.
-import ./band { Band }
-import ./classify { moved_finding }
-import ./comparison { Comparison }
-import ./geometry { Offset, Rect }
-import ./groups { Group, group_runs, runs_where }
+import ../band { Band }
+import ../classify { moved_finding }
+import ../comparison { Comparison }
+import ../geometry { Offset, Rect }
+import ../groups { Group, runs_where }
+import ../marks { Mark }
+import ../moves { Move, ink_of }
+import ../regions { Finding }
+import ../search { Matcher, nearest_offset }
+import ../versions { Version }
 import ./links { Account, Links }
-import ./marks { Mark }
-import ./moves { Move, ink_of }
-import ./regions { Finding }
-import ./rules { matches_at }
-import ./search { Matcher, nearest_offset }
-import ./versions { Version }
+import ./revisions { are_revised, content_in, has_push, is_revision }
 
 // Pixels that have ink in one of the pictures.
 data Footprint { version: Version, runs: List<Rect> }
@@ -50,31 +50,6 @@ pub fn with_twins_traced(
     findings: mended,
     links: Links(mended, bounds, each => each.push != 0),
   }.with_hidden_content()
-}
-
-// Only moves are dropped. What's added is content or a true move, in rows that were pushed anyway.
-pub spec fn are_revised(now: [Finding], was: [Finding], comparison: Comparison) -> Bool {
-  (every each in was { each.kind == :moved or now.has(each) }) and every each in now {
-    was.has(each) or (is_revision(each, comparison) and has_push(was, each.push))
-  }
-}
-
-pub spec fn has_push(findings: [Finding], push: Int) -> Bool {
-  any each in findings { each.push == push }
-}
-
-pub spec fn is_revision(finding: Finding, comparison: Comparison) -> Bool {
-  Finding { kind, area, offset, push, .. } = finding
-  radius = comparison.options.search_radius
-  finding.holds_its_parts()
-    and if kind == :moved {
-      offset != Offset {}
-        and offset.dx.abs() <= radius
-        and (offset.dy - push).abs() <= radius
-        and matches_at(comparison.before, comparison.after, area, offset, comparison.tolerance)
-    } else {
-      kind == :content and offset == Offset { dy: push }
-    }
 }
 
 // A block that did move may have been taken for two: one that went to a still twin, and one that
@@ -138,26 +113,11 @@ fn Tracer.with_hidden_content(self) -> List<Finding> {
 
   var findings = without_blocks(@findings, refuted)
   for (version, push), runs in found {
-    findings.append(as_content(Footprint { version, runs }, push, @comparison.options.merge_gap))
+    in_order = runs.sorted_by(run => (run.y, run.x))
+    findings.append(content_in(in_order, version, push, @comparison.options.merge_gap))
   }
 
   findings
-}
-
-// The runs may come in any order.
-fn as_content(ink: Footprint, push: Int, merge_gap: Size) -> List<Finding> {
-  claim every each in result {
-    each.kind == :content
-      and each.push == push
-      and each.offset == Offset { dy: push }
-      and each.holds_its_parts()
-  }
-
-  offset = Offset { dy: push }
-  group_runs(ink.runs.sorted_by(run => (run.y, run.x)), merge_gap).map(group => {
-    area = if ink.version == :old { group.area.shifted(offset) } else { group.area }
-    Finding { kind: :content, area, offset, parts: group.runs, push }
-  })
 }
 
 // Some ink itself, or else the ends of its chains, each with the finding that leads there.
