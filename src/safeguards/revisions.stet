@@ -18,6 +18,19 @@ pub fn content_in(runs: [Rect], version: Version, push: Int, merge_gap: Size) ->
   })
 }
 
+// Drops the moved blocks that are at some indexes.
+pub fn without_blocks(findings: [Finding], unwanted: Set<Int>) -> List<Finding> {
+  claim every each in findings { each.kind == :moved or result.has(each) }
+  claim every each in result { findings.has(each) }
+
+  var kept = List<Finding>()
+  for at, finding in findings {
+    if not (finding.is_moved_block() and unwanted.has(at)) { kept.push(finding) }
+  }
+
+  kept
+}
+
 pub spec fn is_content_at(finding: Finding, push: Int) -> Bool {
   finding.kind == :content
     and finding.offset == Offset { dy: push }
