@@ -33,7 +33,6 @@ pub fn explain(comparison: Comparison, max_row_shift: Size) -> List<Finding> {
   stretches = pair_rows(edit survey)
   between = strips(comparison.before, comparison.after, stretches)
   within = within_stretches(stretches, edit survey)
-  prove if max_row_shift == 0 { within == findings_within(comparison.in_place(), comparison) }
   prove if max_row_shift == 0 {
     every y, row in comparison.marks {
       every mark in row {

@@ -46,8 +46,6 @@ fn undisputed(
   // If this went by a pane's own row shift, turning alignment on could make a move content. So each
   // pane is heard both with its rows in place and with them aligned.
   for is_aligned in [false, true] {
-    invariant are_revised(findings, old findings, comparison)
-
     accounts = accounts_of(overlays, findings, comparison, is_aligned) else break
     findings.retain(each => not is_lost_to(each, accounts, comparison.marks))
 

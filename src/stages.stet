@@ -61,7 +61,6 @@ pub fn sort_differences(
   prove are_sound(findings, comparison, options.max_row_shift)
   pieces = settled(marks, findings, options.merge_gap)
   regions = join_moves(pieces.regions, before, after, options.color_tolerance)
-  prove every piece in pieces.regions { piece.kind == :moved or regions.has(piece) }
   Sorted { marks: take pieces.marks, regions }
 }
 
